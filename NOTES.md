@@ -1,0 +1,14 @@
+# Notes
+
+## Open questions about the spec
+- The spec doesn't say how many may be taken of an item that has no quantity limit. Here that's one, as in the usual knapsack problem, and a caller who wants any number says `:unlimited`.
+- "A quantity limit or belong to a group" is read as one or the other, so a group never gives two of the same item.
+- "Within a chosen fraction of the best" is read as the share that may be lost: 0.01 asks for at least 99% of the best value.
+
+## Rules that must always hold
+1. What I'm told to take never weighs more than my capacity.
+2. I'm never told to take more of an item than its limit, or two items from one group.
+3. In exact mode, no other allowed selection is worth more.
+4. In approximate mode, I never lose more than the fraction that I chose.
+5. The weight and value that I'm told are the real totals of what was chosen.
+6. A problem that would overflow or need too much memory is refused with a reason. It never gets a wrong answer or a crash.
