@@ -1,0 +1,48 @@
+// What a problem and its answer are, apart from any way of solving it.
+
+// What the caller's functions said about one of its items. Nothing has checked it yet.
+pub data Item { weight: Int, value: Int }
+
+pub data Selection {
+  // How many to take of each item, in the order that the items were given.
+  counts: List<Int>,
+  weight: Int,
+  value: Int,
+}
+
+// Why a problem wasn't solved. A case that holds one number has the position of the item at fault.
+pub type Refusal =
+  | negative_capacity
+  | negative_weight(Int)
+  | negative_value(Int)
+  | overflow
+  | too_much_memory(Shortage)
+
+// Both are in bytes.
+pub data Shortage { needed: i128, max_memory: Size }
+
+Refusal is Shown {
+  fn text(self) -> Text {
+    match self {
+      :negative_capacity => "the capacity is negative"
+      :negative_weight(at) => "item {at} has a negative weight"
+      :negative_value(at) => "item {at} has a negative value"
+      :overflow => "the best total value may not fit in an Int"
+      :too_much_memory(Shortage { needed, max_memory }) =>
+        "solving this takes {needed} bytes, and max_memory is {max_memory}"
+    }
+  }
+}
+
+// Adds up the weight and value of so many of each item.
+pub fn selection_of(items: [Item], take counts: List<Int>) -> Selection {
+  require counts.size == items.size
+
+  var weight = 0, value = 0
+  for at, item in items {
+    weight += counts[at] * item.weight
+    value += counts[at] * item.value
+  }
+
+  Selection { counts, weight, value }
+}

@@ -1,0 +1,50 @@
+// The spec's rules, written as plainly as possible. Nothing here calls the solver's code.
+import knapsack
+
+pub data Thing { weight: Int, value: Int }
+pub data Totals { weight: i128, value: i128 }
+
+pub fn totals(things: [Thing], counts: [Int]) -> Totals {
+  var sum = Totals { weight: 0, value: 0 }
+  for at, thing in things {
+    sum.weight += i128(counts[at]) * thing.weight
+    sum.value += i128(counts[at]) * thing.value
+  }
+
+  sum
+}
+
+pub fn is_allowed(things: [Thing], capacity: Int, counts: [Int]) -> Bool {
+  counts.size == things.size
+    and counts.all(count => 0 <= count <= 1)
+    and totals(things, counts).weight <= capacity
+}
+
+// Tries every combination, and returns the totals of the lightest of the most valuable.
+pub fn best(things: [Thing], capacity: Int) -> Totals {
+  var counts = List.filled(things.size, 0), found = Totals { weight: 0, value: 0 }
+  while advance(edit counts) {
+    if not is_allowed(things, capacity, counts) { continue }
+    sum = totals(things, counts)
+    if (sum.value, -sum.weight) > (found.value, -found.weight) { found = sum }
+  }
+
+  found
+}
+
+// Moves to the next combination, as an odometer does. Returns false after the last.
+fn advance(edit counts: [Int]) -> Bool {
+  for at in 0..counts.size {
+    counts[at] += 1
+    if counts[at] <= 1 { return true }
+    counts[at] = 0
+  }
+
+  false
+}
+
+// Whether a selection keeps the rules, and reports its real totals.
+pub fn is_sound(things: [Thing], capacity: Int, chosen: knapsack.Selection) -> Bool {
+  is_allowed(things, capacity, chosen.counts)
+    and totals(things, chosen.counts) == Totals { weight: chosen.weight, value: chosen.value }
+}
