@@ -5,6 +5,7 @@ pub module
 import ./core/problem
 import ./core/solver
 
+pub type Rule = problem.Rule
 pub type Selection = problem.Selection
 pub type Refusal = problem.Refusal
 pub type Shortage = problem.Shortage
@@ -15,14 +16,19 @@ pub const default_max_memory: Size = 1 << 30
 // Returns the most valuable selection of the items that weighs no more than `capacity`. Of several
 // that are equally valuable, it returns a lightest one.
 //
-// Each function is called once for each item.
+// Without a `rule`, at most one of each item is taken. Each function is called once for each item.
 pub fn choose<T: Any>(
   items: [T],
   capacity: Int,
   weight: fn(T) -> Int,
   value: fn(T) -> Int,
+  rule: fn(T) -> Rule = at_most_one,
   max_memory: Size = default_max_memory,
 ) -> Selection fails Refusal {
-  described = items.map(item => problem.Item { weight: weight(item), value: value(item) })
+  described =
+    items.map(item => problem.Item { weight: weight(item), value: value(item), rule: rule(item) })
   solver.solve(described, capacity, max_memory)
 }
+
+// The rule for every item, unless a call passes its own.
+pub fn at_most_one<T: Any>(_item: T) -> Rule { :up_to(1) }

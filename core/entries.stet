@@ -5,16 +5,42 @@ import ./problem { Item, Refusal }
 pub type Amount = Int where it >= 0
 pub type Positive = Int where it >= 1
 
-// An item that fits the capacity and is worth something. `item` is its position among the caller's.
-pub data Entry { item: Size, weight: Amount, value: Positive }
+// An item that fits the capacity and is worth something.
+pub data Entry {
+  // Its position among the caller's items.
+  item: Size,
+  weight: Amount,
+  value: Positive,
+  // The most that its rule allows and the capacity has room for.
+  limit: Positive,
+}
+
+// The most copies that weigh no more than `room`.
+pub fn Entry.most_within(self, room: Amount) -> Amount {
+  if @weight == 0 { @limit } else { min(@limit, room / @weight) }
+}
 
 pub fn entries_of(items: [Item], capacity: Amount) -> List<Entry> fails Refusal {
   var entries = List<Entry>()
   for at, item in items {
-    weight = Amount.of(item.weight) else fail :negative_weight(at)
-    value = Amount.of(item.value) else fail :negative_value(at)
-    if value > 0 and weight <= capacity { entries.push(Entry { item: at, weight, value }) }
+    if entry_of(item, at, capacity) is some(entry) { entries.push(entry) }
   }
 
   entries
+}
+
+// Returns none for an item that can't add to any selection's value.
+fn entry_of(item: Item, at: Size, capacity: Amount) -> Entry? fails Refusal {
+  weight = Amount.of(item.weight) else fail :negative_weight(at)
+  value = Amount.of(item.value) else fail :negative_value(at)
+  allowed = match item.rule {
+    :up_to(limit) => Amount.of(limit) else fail :negative_limit(at)
+    :unlimited if weight == 0 and value > 0 => fail :unbounded(at)
+    :unlimited => Int.max_value()
+  }
+
+  limit = if weight == 0 { allowed } else { min(allowed, capacity / weight) }
+  if value == 0 or limit == 0 { return none }
+  if value.checked_mul(limit) is none { fail :overflow }
+  Entry { item: at, weight, value, limit }
 }

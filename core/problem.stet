@@ -1,7 +1,10 @@
 // What a problem and its answer are, apart from any way of solving it.
 
+// How many of an item may be taken.
+pub type Rule = up_to(Int) | unlimited
+
 // What the caller's functions said about one of its items. Nothing has checked it yet.
-pub data Item { weight: Int, value: Int }
+pub data Item { weight: Int, value: Int, rule: Rule }
 
 pub data Selection {
   // How many to take of each item, in the order that the items were given.
@@ -15,6 +18,8 @@ pub type Refusal =
   | negative_capacity
   | negative_weight(Int)
   | negative_value(Int)
+  | negative_limit(Int)
+  | unbounded(Int)
   | overflow
   | too_much_memory(Shortage)
 
@@ -27,6 +32,8 @@ Refusal is Shown {
       :negative_capacity => "the capacity is negative"
       :negative_weight(at) => "item {at} has a negative weight"
       :negative_value(at) => "item {at} has a negative value"
+      :negative_limit(at) => "item {at} has a negative limit"
+      :unbounded(at) => "item {at} has a value but no weight or limit, so no selection is the best"
       :overflow => "the best total value may not fit in an Int"
       :too_much_memory(Shortage { needed, max_memory }) =>
         "solving this takes {needed} bytes, and max_memory is {max_memory}"

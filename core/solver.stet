@@ -7,7 +7,7 @@ import ./table
 pub fn solve(items: [Item], capacity: Int, max_memory: Size) -> Selection fails Refusal {
   room = Amount.of(capacity) else fail :negative_capacity
   entries = entries_of(items, room)
-  if entries.sum(entry => i128(entry.value)) > Int.max_value() { fail :overflow }
+  if entries.sum(entry => i128(entry.value) * entry.limit) > Int.max_value() { fail :overflow }
 
   needed = (i128(room) + 1) * table.bytes_per_cell
   if needed > max_memory { fail :too_much_memory(Shortage { needed, max_memory }) }

@@ -5,14 +5,27 @@
 import ./entries { Amount, Entry }
 import ./rows
 
-// While it halves a problem, `trace_back` holds two rows of Ints.
-pub const bytes_per_cell = 16
+// While it halves a problem, `trace_back` holds two rows of Ints and a spare one.
+pub const bytes_per_cell = 24
+
+// Up to this limit, offering the copies one at a time is quicker than `rows.offer_many`.
+const few_copies = 4
 
 // Returns the table's last row, which has the best value within each weight up to `last`.
 pub fn last_row(entries: [Entry], last: Amount) -> List<Int> {
-  var row = List.filled(last + 1, 0)
-  for entry in entries { rows.offer(edit row, entry.weight, entry.value) }
+  var row = List.filled(last + 1, 0), spare = List.filled(last + 1, 0)
+  for entry in entries { offer_by_weight(edit row, edit spare, entry) }
   row
+}
+
+fn offer_by_weight(edit row: [Int], edit spare: [Int], entry: Entry) {
+  if entry.weight == 0 {
+    rows.offer(edit row, 0, entry.limit * entry.value)
+  } else if entry.limit <= few_copies {
+    for _ in 0..entry.limit { rows.offer(edit row, entry.weight, entry.value) }
+  } else {
+    rows.offer_many(edit row, edit spare, entry.weight, entry.value, entry.limit)
+  }
 }
 
 // Sets the entries' counts to a selection that scores what the last row has at `cell`.
@@ -20,7 +33,7 @@ pub fn trace_back(entries: [Entry], cell: Amount, edit counts: [Int]) {
   decreases entries.size
 
   if entries.size < 2 {
-    if entries.first() is some(entry) and entry.weight <= cell { counts[entry.item] = 1 }
+    if entries.first() is some(entry) { counts[entry.item] = entry.most_within(cell) }
     return
   }
 

@@ -1,27 +1,40 @@
-import knapsack
+import random
 import ./model { Thing }
+import ./problems { Capacity, Few, choose, limited, single, unlimited }
 
-type Small = Int where 0 <= it <= 12
-type Capacity = Int where 0 <= it <= 40
-data Drawn { weight: Small, value: Small }
-type Few = List<Drawn> where it.size <= 8
-
-fn choose(things: [Thing], capacity: Int) -> knapsack.Selection {
-  knapsack.choose(things, capacity, thing => thing.weight, thing => thing.value)
-}
-
-fn single(weight: Int, value: Int) -> Thing { Thing { weight, value } }
-
-test "exact mode matches trying every combination" (drawn: Few, capacity: Capacity) {
-  things = drawn.map(each_one => single(each_one.weight, each_one.value))
+fn expect_best(things: [Thing], capacity: Int) {
   chosen = choose(things, capacity)
   expect model.is_sound(things, capacity, chosen)
   expect model.totals(things, chosen.counts) == model.best(things, capacity)
 }
 
+test "exact mode matches trying every combination" (drawn: Few, capacity: Capacity) {
+  expect_best(problems.things_of(drawn), capacity)
+}
+
+test "exact mode matches it on crowded problems too" (seed: u32) {
+  var rng = random.new(seed)
+  for _ in 0..10 {
+    expect_best(problems.crowded(edit rng, 6, 15, 30), rng.below(45))
+  }
+}
+
 test "the densest item is left out when two others are worth more" {
   chosen = choose([single(10, 60), single(20, 100), single(30, 120)], 50)
   expect chosen.counts == [0, 1, 1] and chosen.weight == 50 and chosen.value == 220
+}
+
+test "an item is taken up to its limit, and an unlimited one while there's room" {
+  expect choose([limited(3, 10, 7), unlimited(2, 1), limited(1, 99, 0)], 30).counts == [7, 4, 0]
+}
+
+test "a huge limit costs no more than a small one" {
+  expect choose([limited(3, 5, Int.max_value()), limited(0, 1, 1 << 60)], 10).counts == [3, 1 << 60]
+}
+
+test "an unlimited weightless item is refused, unless it's worthless" {
+  expect choose([single(1, 1), unlimited(0, 1)], 5) fails :unbounded(1)
+  expect choose([unlimited(0, 0)], 5).counts == [0]
 }
 
 test "nothing is taken if there's nothing, or nothing fits" {
@@ -42,10 +55,12 @@ test "negative numbers are refused" {
   expect choose([], -1) fails :negative_capacity
   expect choose([single(1, 1), single(-1, 1)], 5) fails :negative_weight(1)
   expect choose([single(9, -1)], 5) fails :negative_value(0)
+  expect choose([limited(9, 0, -1)], 5) fails :negative_limit(0)
 }
 
 test "a total value that overflows is refused" {
   expect choose([single(1, Int.max_value()), single(1, 1)], 2) fails :overflow
+  expect choose([unlimited(1, 1 << 62)], 2) fails :overflow
   expect choose([single(1, Int.max_value() - 1), single(1, 1)], 2).value == Int.max_value()
 }
 

@@ -1,7 +1,7 @@
 // The spec's rules, written as plainly as possible. Nothing here calls the solver's code.
 import knapsack
 
-pub data Thing { weight: Int, value: Int }
+pub data Thing { weight: Int, value: Int, rule: knapsack.Rule }
 pub data Totals { weight: i128, value: i128 }
 
 pub fn totals(things: [Thing], counts: [Int]) -> Totals {
@@ -15,16 +15,18 @@ pub fn totals(things: [Thing], counts: [Int]) -> Totals {
 }
 
 pub fn is_allowed(things: [Thing], capacity: Int, counts: [Int]) -> Bool {
-  counts.size == things.size
-    and counts.all(count => 0 <= count <= 1)
-    and totals(things, counts).weight <= capacity
+  if counts.size != things.size or counts.any(count => count < 0) { return false }
+  for at, thing in things {
+    if thing.rule is :up_to(limit) and counts[at] > limit { return false }
+  }
+
+  totals(things, counts).weight <= capacity
 }
 
 // Tries every combination, and returns the totals of the lightest of the most valuable.
 pub fn best(things: [Thing], capacity: Int) -> Totals {
   var counts = List.filled(things.size, 0), found = Totals { weight: 0, value: 0 }
-  while advance(edit counts) {
-    if not is_allowed(things, capacity, counts) { continue }
+  while advance(things, capacity, edit counts) {
     sum = totals(things, counts)
     if (sum.value, -sum.weight) > (found.value, -found.weight) { found = sum }
   }
@@ -32,11 +34,11 @@ pub fn best(things: [Thing], capacity: Int) -> Totals {
   found
 }
 
-// Moves to the next combination, as an odometer does. Returns false after the last.
-fn advance(edit counts: [Int]) -> Bool {
+// Moves to the next allowed combination, as an odometer does. Returns false after the last.
+fn advance(things: [Thing], capacity: Int, edit counts: [Int]) -> Bool {
   for at in 0..counts.size {
     counts[at] += 1
-    if counts[at] <= 1 { return true }
+    if is_allowed(things, capacity, counts) { return true }
     counts[at] = 0
   }
 

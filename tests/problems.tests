@@ -1,0 +1,53 @@
+// Ways to write and to generate problems.
+import knapsack
+import random
+import ./model { Thing }
+
+pub fn choose(things: [Thing], capacity: Int) -> knapsack.Selection {
+  knapsack.choose(
+    things,
+    capacity,
+    thing => thing.weight,
+    thing => thing.value,
+    thing => thing.rule,
+  )
+}
+
+pub fn single(weight: Int, value: Int) -> Thing { limited(weight, value, 1) }
+
+pub fn limited(weight: Int, value: Int, limit: Int) -> Thing {
+  Thing { weight, value, rule: :up_to(limit) }
+}
+
+pub fn unlimited(weight: Int, value: Int) -> Thing { Thing { weight, value, rule: :unlimited } }
+
+// These are small enough that every combination can be tried.
+pub type Small = Int where 0 <= it <= 12
+pub type Limit = Int where 0 <= it <= 6
+pub type Capacity = Int where 0 <= it <= 24
+pub type Kind = once | up_to(Limit) | unlimited
+pub data Drawn { weight: Small, value: Small, kind: Kind }
+pub type Few = List<Drawn> where it.size <= 5
+
+pub fn things_of(drawn: [Drawn]) -> List<Thing> {
+  drawn.map(Drawn { weight, value, kind } => match kind {
+    :once => single(weight, value)
+    :up_to(limit) => limited(weight, value, limit)
+    // A weightless one would have endless combinations. It has a test of its own.
+    :unlimited => unlimited(weight + 1, value)
+  })
+}
+
+// Generated values lean toward zeros and short lists. These have weights and values that are spread
+// evenly from 1, so that many selections compete.
+pub fn crowded(edit rng: random.Rng, count: Size, max_weight: Int, max_value: Int) -> List<Thing> {
+  List.filled_by(count, _ => {
+    rule: knapsack.Rule = match rng.below(6) {
+      0 => :unlimited
+      1 | 2 => :up_to(rng.below(9))
+      else => :up_to(1)
+    }
+
+    Thing { weight: 1 + rng.below(max_weight), value: 1 + rng.below(max_value), rule }
+  })
+}
