@@ -1,7 +1,8 @@
 // What a problem and its answer are, apart from any way of solving it.
 
-// How many of an item may be taken.
-pub type Rule = up_to(Int) | unlimited
+// How many of an item may be taken. Of all the items that are `:one_of` the same name, just one may
+// be taken, once.
+pub type Rule = up_to(Int) | unlimited | one_of(Text)
 
 // What the caller's functions said about one of its items. Nothing has checked it yet.
 pub data Item { weight: Int, value: Int, rule: Rule }

@@ -9,6 +9,14 @@ pub simd fn offer(edit row: [Int], cost: Amount, gain: Int) {
   for at in reverse cost..row.size { row[at] = max(row[at], row[at - cost] + gain) }
 }
 
+// Offers one of several alternatives. `before` is the row as it was before the first of them, so
+// that none builds on another.
+pub fn offer_instead(edit row: [Int], before: [Int], cost: Amount, gain: Int) {
+  require before.size == row.size
+
+  if cost < row.size { raise(edit row[cost..], before[..before.size - cost], gain) }
+}
+
 // Offers something that can be taken up to `limit` times, in a time that doesn't depend on the
 // limit. No cell of the row may be negative. `spare` is scratch space.
 //

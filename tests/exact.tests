@@ -1,6 +1,6 @@
 import random
 import ./model { Thing }
-import ./problems { Capacity, Few, choose, limited, single, unlimited }
+import ./problems { Capacity, Few, choose, grouped, limited, single, unlimited }
 
 fn expect_best(things: [Thing], capacity: Int) {
   chosen = choose(things, capacity)
@@ -15,7 +15,7 @@ test "exact mode matches trying every combination" (drawn: Few, capacity: Capaci
 test "exact mode matches it on crowded problems too" (seed: u32) {
   var rng = random.new(seed)
   for _ in 0..10 {
-    expect_best(problems.crowded(edit rng, 6, 15, 30), rng.below(45))
+    expect_best(problems.crowded(edit rng, 8, 15, 30), rng.below(45))
   }
 }
 
@@ -26,6 +26,20 @@ test "the densest item is left out when two others are worth more" {
 
 test "an item is taken up to its limit, and an unlimited one while there's room" {
   expect choose([limited(3, 10, 7), unlimited(2, 1), limited(1, 99, 0)], 30).counts == [7, 4, 0]
+}
+
+test "one item is taken from a group, wherever its members are in the list" {
+  things = [grouped(2, 5, "a"), grouped(1, 2, "b"), single(1, 1), grouped(3, 6, "a")]
+  expect choose(things, 20).counts == [0, 1, 1, 1]
+  expect choose(things, 3).counts == [1, 1, 0, 0]
+}
+
+test "a group may be left out" {
+  expect choose([grouped(3, 1, "a"), grouped(4, 2, "a"), single(4, 9)], 6).counts == [0, 0, 1]
+}
+
+test "a group whose name is empty is still a group" {
+  expect choose([grouped(0, 1, ""), single(0, 1), grouped(0, 2, "")], 0).counts == [0, 1, 1]
 }
 
 test "a huge limit costs no more than a small one" {

@@ -18,9 +18,19 @@ pub fn is_allowed(things: [Thing], capacity: Int, counts: [Int]) -> Bool {
   if counts.size != things.size or counts.any(count => count < 0) { return false }
   for at, thing in things {
     if thing.rule is :up_to(limit) and counts[at] > limit { return false }
+    if thing.rule is :one_of(_) and taken_under(thing.rule, things, counts) > 1 { return false }
   }
 
   totals(things, counts).weight <= capacity
+}
+
+fn taken_under(rule: knapsack.Rule, things: [Thing], counts: [Int]) -> Int {
+  var taken = 0
+  for at, thing in things {
+    if thing.rule == rule { taken += counts[at] }
+  }
+
+  taken
 }
 
 // Tries every combination, and returns the totals of the lightest of the most valuable.

@@ -21,11 +21,15 @@ pub fn limited(weight: Int, value: Int, limit: Int) -> Thing {
 
 pub fn unlimited(weight: Int, value: Int) -> Thing { Thing { weight, value, rule: :unlimited } }
 
+pub fn grouped(weight: Int, value: Int, group: Str) -> Thing {
+  Thing { weight, value, rule: :one_of(group) }
+}
+
 // These are small enough that every combination can be tried.
 pub type Small = Int where 0 <= it <= 12
 pub type Limit = Int where 0 <= it <= 6
 pub type Capacity = Int where 0 <= it <= 24
-pub type Kind = once | up_to(Limit) | unlimited
+pub type Kind = once | up_to(Limit) | unlimited | red | blue
 pub data Drawn { weight: Small, value: Small, kind: Kind }
 pub type Few = List<Drawn> where it.size <= 5
 
@@ -35,6 +39,8 @@ pub fn things_of(drawn: [Drawn]) -> List<Thing> {
     :up_to(limit) => limited(weight, value, limit)
     // A weightless one would have endless combinations. It has a test of its own.
     :unlimited => unlimited(weight + 1, value)
+    :red => grouped(weight, value, "red")
+    :blue => grouped(weight, value, "blue")
   })
 }
 
@@ -42,10 +48,11 @@ pub fn things_of(drawn: [Drawn]) -> List<Thing> {
 // evenly from 1, so that many selections compete.
 pub fn crowded(edit rng: random.Rng, count: Size, max_weight: Int, max_value: Int) -> List<Thing> {
   List.filled_by(count, _ => {
-    rule: knapsack.Rule = match rng.below(6) {
+    rule: knapsack.Rule = match rng.below(10) {
       0 => :unlimited
       1 | 2 => :up_to(rng.below(9))
-      else => :up_to(1)
+      3..=5 => :up_to(1)
+      else => :one_of("{rng.below(1 + count / 4)}")
     }
 
     Thing { weight: 1 + rng.below(max_weight), value: 1 + rng.below(max_value), rule }
