@@ -83,3 +83,19 @@ test "a table that's too large is refused" {
   things = [single(3 * unit, 4 * unit), single(2 * unit, 2 * unit), single(2 * unit, 2 * unit + 1)]
   expect choose(things, 4 * unit) fails :too_much_memory(_)
 }
+
+test "values that overflow together are accepted if they can't be taken together" {
+  most = Int.max_value()
+  expect choose([single(1, most), single(1, most), unlimited(1, most)], 1).value == most
+  expect choose([grouped(1, most, "a"), grouped(2, most - 1, "a")], 9).counts == [1, 0]
+}
+
+test "no table is needed when everything fits" {
+  things = [
+    single(1 << 61, 1 << 60),
+    limited(1 << 50, 3, 9),
+    grouped(5, 1, "a"),
+    grouped(7, 2, "a"),
+  ]
+  expect choose(things, Int.max_value()).counts == [1, 9, 0, 1]
+}
