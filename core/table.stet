@@ -2,7 +2,7 @@
 // number of items. What to take is found afterward by halving the problem, as in Hirschberg's
 // algorithm, which takes about twice as long as filling the table did.
 
-import ./entries { Amount, Entry, starts_stage }
+import ./entries { Amount, Entry, Positive, starts_stage }
 import ./rows
 
 // While it halves a problem, `trace_back` holds two rows of Ints and a spare one.
@@ -11,18 +11,42 @@ pub const bytes_per_cell = 24
 // Up to this limit, offering the copies one at a time is quicker than `rows.offer_many`.
 const few_copies = 4
 
-// Returns the table's last row, which has the best value within each weight up to `last`.
-pub fn last_row(entries: [Entry], last: Amount) -> List<Int> {
-  var row = List.filled(last + 1, 0), spare = List.filled(last + 1, 0)
+// What a table's cells stand for.
+pub type Axis =
+  // Cell n has the most value that weighs no more than n.
+  | by_weight
+  // Cell n has the most capacity that can be left over by a selection that's worth n units, or -1
+  // if none fits. Values are rounded down to whole units.
+  | by_value(Scale)
+
+pub data Scale { unit: Positive, capacity: Amount }
+
+// Returns the table's last row, from cell 0 to cell `last`.
+pub fn last_row(entries: [Entry], axis: Axis, last: Amount) -> List<Int> {
+  var row = first_row(axis, last), spare = List.filled(last + 1, 0)
   for at, entry in entries {
     if entry.group is none {
-      offer_by_weight(edit row, edit spare, entry)
+      match axis {
+        :by_weight => offer_by_weight(edit row, edit spare, entry)
+        :by_value(scale) => offer_by_value(edit row, entry, scale.unit)
+      }
     } else {
       if starts_stage(entries, at) { spare.copy_from(row) }
-      rows.offer_instead(edit row, spare, entry.weight, entry.value)
+      match axis {
+        :by_weight => rows.offer_instead(edit row, spare, entry.weight, entry.value)
+        :by_value(scale) =>
+          rows.offer_instead(edit row, spare, entry.value / scale.unit, -entry.weight)
+      }
     }
   }
 
+  row
+}
+
+fn first_row(axis: Axis, last: Amount) -> List<Int> {
+  :by_value(scale) = axis else return List.filled(last + 1, 0)
+  var row = List.filled(last + 1, -1)
+  row[0] = scale.capacity
   row
 }
 
@@ -36,18 +60,45 @@ fn offer_by_weight(edit row: [Int], edit spare: [Int], entry: Entry) {
   }
 }
 
-// Sets the entries' counts to a selection that scores what the last row has at `cell`.
-pub fn trace_back(entries: [Entry], cell: Amount, edit counts: [Int]) {
+// Offers the copies in bundles, each with half of those that are left, from which any count can be
+// made. Rounding a bundle's value loses less than rounding that of each copy would.
+fn offer_by_value(edit row: [Int], entry: Entry, unit: Positive) {
+  var left: Amount = entry.limit
+  while left > 0 {
+    bundle = left - left / 2
+    rows.offer(edit row, bundle * entry.value / unit, -(bundle * entry.weight))
+    left /= 2
+  }
+}
+
+// About how many times `last_row` goes over its row.
+pub fn passes(entries: [Entry], axis: Axis) -> Int {
+  entries.sum(entry => match axis {
+    :by_weight => min(entry.limit, few_copies)
+    :by_value(_) => entry.limit.bit_width()
+  })
+}
+
+// Returns the cell of a last row that has the most value, and of those the least weight.
+pub fn best_cell(row: [Int], axis: Axis) -> Amount {
+  match axis {
+    :by_weight => row.partition_point(value => value < row[row.size - 1])
+    :by_value(_) => row.find_last_where(room => room >= 0) else panic("taking nothing always fits")
+  }
+}
+
+// Sets the entries' counts to a selection that's as good as the last row's at `cell`.
+pub fn trace_back(entries: [Entry], axis: Axis, cell: Amount, edit counts: [Int]) {
   decreases entries.size
 
   middle = middle_of(entries) else {
-    settle_stage(entries, cell, edit counts)
+    settle_stage(entries, axis, cell, edit counts)
     return
   }
 
-  share = best_share(entries[..middle], entries[middle..], cell)
-  trace_back(entries[..middle], share, edit counts)
-  trace_back(entries[middle..], cell - share, edit counts)
+  share = best_share(entries[..middle], entries[middle..], axis, cell)
+  trace_back(entries[..middle], axis, share, edit counts)
+  trace_back(entries[middle..], axis, cell - share, edit counts)
 }
 
 // Returns the most even place to cut that doesn't split a group, or none if there's just one stage.
@@ -61,17 +112,26 @@ fn middle_of(entries: [Entry]) -> Size? {
   middle
 }
 
-// Takes the most valuable of a stage's choices that weigh no more than `room`.
-fn settle_stage(stage: [Entry], room: Amount, edit counts: [Int]) {
-  if stage.max_by(entry => entry.most_within(room) * entry.value) is some(best) {
-    counts[best.item] = best.most_within(room)
+// Takes the best of one stage's choices for `cell`. A tie goes to the earlier entry.
+fn settle_stage(stage: [Entry], axis: Axis, cell: Amount, edit counts: [Int]) {
+  match axis {
+    :by_weight => if stage.max_by(entry => entry.most_within(cell) * entry.value) is some(best) {
+      counts[best.item] = best.most_within(cell)
+    }
+    :by_value(scale) => {
+      wanted = cell * scale.unit
+      enough = stage.filter(entry => entry.limit * entry.value >= wanted)
+      if enough.min_by(entry => entry.weight) is some(best) {
+        counts[best.item] = wanted.ceil_div(best.value)
+      }
+    }
   }
 }
 
 // Returns how much of `cell` the earlier entries should get. A tie goes to them.
-fn best_share(earlier: [Entry], later: [Entry], cell: Amount) -> Amount {
-  left = last_row(earlier, cell)
-  right = last_row(later, cell)
+fn best_share(earlier: [Entry], later: [Entry], axis: Axis, cell: Amount) -> Amount {
+  left = last_row(earlier, axis, cell)
+  right = last_row(later, axis, cell)
   var best: Amount = 0, best_score = i128.min_value()
   for share in 0..=cell {
     score = i128(left[share]) + right[cell - share]

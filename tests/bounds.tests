@@ -2,7 +2,6 @@ import random
 import ../core/ceiling
 import ../core/entries { entries_of }
 import ../core/greedy
-import ../core/problem { Item }
 import ./model
 import ./problems
 
@@ -11,8 +10,7 @@ test "the greedy selection is allowed, and the bound is within one item of it" (
   for _ in 0..10 {
     things = problems.crowded(edit rng, 8, 15, 30)
     capacity = rng.below(45)
-    items = things.map(thing => Item { weight: thing.weight, value: thing.value, rule: thing.rule })
-    entries = entries_of(items, capacity)
+    entries = entries_of(problems.items_of(things), capacity)
     steps = greedy.steps_of(entries)
     var counts = List.filled(things.size, 0)
     greedy.fill(entries, steps, capacity, edit counts)

@@ -99,3 +99,15 @@ test "no table is needed when everything fits" {
   ]
   expect choose(things, Int.max_value()).counts == [1, 9, 0, 1]
 }
+
+test "huge weights are solved exactly if the values are small" {
+  unit = 1_000_000_000_000
+  things = [single(3 * unit, 4), single(2 * unit, 2), single(2 * unit, 3)]
+  expect choose(things, 4 * unit).counts == [0, 1, 1]
+}
+
+test "huge values are solved exactly if the weights are small" {
+  unit = 1_000_000_000_000
+  things = [single(3, 4 * unit), single(2, 2 * unit), single(2, 2 * unit + 1)]
+  expect choose(things, 4).counts == [0, 1, 1]
+}

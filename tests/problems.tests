@@ -1,6 +1,7 @@
 // Ways to write and to generate problems.
 import knapsack
 import random
+import ../core/problem { Item }
 import ./model { Thing }
 
 pub fn choose(things: [Thing], capacity: Int) -> knapsack.Selection {
@@ -11,6 +12,10 @@ pub fn choose(things: [Thing], capacity: Int) -> knapsack.Selection {
     thing => thing.value,
     thing => thing.rule,
   )
+}
+
+pub fn items_of(things: [Thing]) -> List<Item> {
+  things.map(Thing { weight, value, rule } => Item { weight, value, rule })
 }
 
 pub fn single(weight: Int, value: Int) -> Thing { limited(weight, value, 1) }
