@@ -6,6 +6,7 @@ import ./core/problem
 import ./core/solver
 
 pub type Rule = problem.Rule
+pub type Tolerance = problem.Tolerance
 pub type Selection = problem.Selection
 pub type Refusal = problem.Refusal
 pub type Shortage = problem.Shortage
@@ -16,6 +17,8 @@ pub const default_max_memory: Size = 1 << 30
 // Returns the most valuable selection of the items that weighs no more than `capacity`. Of several
 // that are equally valuable, it returns a lightest one.
 //
+// With a `tolerance` above 0, it may give up that share of the best value to save time and memory.
+//
 // Without a `rule`, at most one of each item is taken. Each function is called once for each item.
 pub fn choose<T: Any>(
   items: [T],
@@ -23,11 +26,12 @@ pub fn choose<T: Any>(
   weight: fn(T) -> Int,
   value: fn(T) -> Int,
   rule: fn(T) -> Rule = at_most_one,
+  tolerance: Tolerance = 0,
   max_memory: Size = default_max_memory,
 ) -> Selection fails Refusal {
   described =
     items.map(item => problem.Item { weight: weight(item), value: value(item), rule: rule(item) })
-  solver.solve(described, capacity, max_memory)
+  solver.solve(described, capacity, tolerance, max_memory)
 }
 
 // The rule for every item, unless a call passes its own.

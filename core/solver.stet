@@ -1,31 +1,51 @@
 // Decides how to solve a problem, or refuses it.
 
 import ./ceiling
-import ./entries { Amount, Entry, entries_of }
+import ./entries { Amount, Entry, Positive, entries_of }
 import ./greedy { Step }
-import ./problem { Item, Refusal, Selection, Shortage, selection_of }
+import ./problem { Item, Refusal, Selection, Shortage, Tolerance, allowed_loss, selection_of }
 import ./table { Axis, Scale }
 
 // A table that would solve the problem, with cells from 0 to `last`.
 data Plan { axis: Axis, last: Amount }
 
-pub fn solve(items: [Item], capacity: Int, max_memory: Size) -> Selection fails Refusal {
+pub fn solve(items: [Item], capacity: Int, tolerance: Tolerance, max_memory: Size) -> Selection
+    fails Refusal {
   room = Amount.of(capacity) else fail :negative_capacity
   entries = entries_of(items, room)
   steps = greedy.steps_of(entries)
 
   // Once this fits in an Int, so does the value of every selection that's tried below.
   bound = bound_within(entries, steps, room)
-  quick = filled(items, entries, steps, room, List.filled(items.size, 0))
-  if quick.value == bound and is_lightest(quick, entries, steps) { return quick }
+  var greedy_counts = List.filled(items.size, 0)
+  greedy.fill(entries, steps, room, edit greedy_counts)
+  quick = selection_of(items, greedy_counts, bound)
+  if quick.is_within(tolerance) and (tolerance > 0 or is_lightest(quick, entries, steps)) {
+    return quick
+  }
 
+  unit = value_unit(entries, quick.value, tolerance)
   by_weight = Plan { axis: :by_weight, last: room }
-  by_value = Plan { axis: :by_value(Scale { unit: 1, capacity: room }), last: bound }
+  by_value = Plan { axis: :by_value(Scale { unit, capacity: room }), last: bound / unit }
   Plan { axis, last } = quickest(entries, by_weight, by_value, max_memory)
-  cell = table.best_cell(table.last_row(entries, axis, last), axis)
+  peak = table.peak(entries, axis, last)
   var counts = List.filled(items.size, 0)
-  table.trace_back(entries, axis, cell, edit counts)
-  selection_of(items, counts)
+  table.trace_back(entries, axis, peak.cell, edit counts)
+
+  // The table ignores what's worth less than a unit, though there may be room for it.
+  greedy.fill(entries, steps, room, edit counts)
+  upper_bound = Int(min(peak.upper_bound, i128(bound)))
+  thorough = selection_of(items, counts, upper_bound)
+  if quick.value > thorough.value { Selection { ..quick, upper_bound } } else { thorough }
+}
+
+// Returns the coarsest unit that values can be rounded down to within the tolerance. Each rounding
+// loses less than a unit. The greedy selection or the dearest item is worth at least half of the
+// bound, so a table needs at most `2 * roundings / tolerance` cells.
+fn value_unit(entries: [Entry], greedy_value: Int, tolerance: Tolerance) -> Positive {
+  dearest = entries.max_by(entry => entry.value) else return 1
+  loss = allowed_loss(max(greedy_value, dearest.value), tolerance)
+  loss / table.roundings(entries) + 1
 }
 
 // Returns the quicker plan, unless only the other fits in memory.
@@ -45,17 +65,6 @@ fn Plan.work(self, entries: [Entry]) -> i128 { (i128(@last) + 1) * table.passes(
 fn bound_within(entries: [Entry], steps: [Step], capacity: Amount) -> Amount fails Refusal {
   price = greedy.marginal_price(entries, steps, capacity)
   ceiling.at_price(entries, capacity, price) else fail :overflow
-}
-
-fn filled(
-  items: [Item],
-  entries: [Entry],
-  steps: [Step],
-  capacity: Amount,
-  take counts: List<Int>,
-) -> Selection {
-  greedy.fill(entries, steps, capacity, edit counts)
-  selection_of(items, counts)
 }
 
 // Returns true only if every lighter selection is worth less.

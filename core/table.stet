@@ -22,7 +22,7 @@ pub type Axis =
 pub data Scale { unit: Positive, capacity: Amount }
 
 // Returns the table's last row, from cell 0 to cell `last`.
-pub fn last_row(entries: [Entry], axis: Axis, last: Amount) -> List<Int> {
+fn last_row(entries: [Entry], axis: Axis, last: Amount) -> List<Int> {
   var row = first_row(axis, last), spare = List.filled(last + 1, 0)
   for at, entry in entries {
     if entry.group is none {
@@ -79,11 +79,31 @@ pub fn passes(entries: [Entry], axis: Axis) -> Int {
   })
 }
 
-// Returns the cell of a last row that has the most value, and of those the least weight.
-pub fn best_cell(row: [Int], axis: Axis) -> Amount {
+// The most values that are rounded in any one selection: one for each bundle, and one for a group.
+pub fn roundings(entries: [Entry]) -> Amount {
+  var count: Amount = 0
+  for at, entry in entries {
+    if starts_stage(entries, at) { count += entry.limit.bit_width() }
+  }
+
+  count
+}
+
+// The best cell of a last row, and a value that the row shows no selection can beat.
+pub data Peak { cell: Amount, upper_bound: i128 }
+
+// Fills a table, and finds the cell with the most value, and of those the least weight.
+pub fn peak(entries: [Entry], axis: Axis, last: Amount) -> Peak {
+  row = last_row(entries, axis, last)
   match axis {
-    :by_weight => row.partition_point(value => value < row[row.size - 1])
-    :by_value(_) => row.find_last_where(room => room >= 0) else panic("taking nothing always fits")
+    :by_weight => Peak {
+      cell: row.partition_point(value => value < row[last]),
+      upper_bound: row[last],
+    }
+    :by_value(Scale { unit, .. }) => {
+      cell = row.find_last_where(room => room >= 0) else panic("taking nothing always fits")
+      Peak { cell, upper_bound: i128(cell) * unit + i128(unit - 1) * roundings(entries) }
+    }
   }
 }
 

@@ -6,6 +6,7 @@ fn expect_best(things: [Thing], capacity: Int) {
   chosen = choose(things, capacity)
   expect model.is_sound(things, capacity, chosen)
   expect model.totals(things, chosen.counts) == model.best(things, capacity)
+  expect chosen.upper_bound == chosen.value
 }
 
 test "exact mode matches trying every combination" (drawn: Few, capacity: Capacity) {

@@ -4,13 +4,18 @@ import random
 import ../core/problem { Item }
 import ./model { Thing }
 
-pub fn choose(things: [Thing], capacity: Int) -> knapsack.Selection {
+pub fn choose(
+  things: [Thing],
+  capacity: Int,
+  tolerance: knapsack.Tolerance = 0,
+) -> knapsack.Selection {
   knapsack.choose(
     things,
     capacity,
     thing => thing.weight,
     thing => thing.value,
     thing => thing.rule,
+    tolerance,
   )
 }
 
