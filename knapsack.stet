@@ -34,5 +34,25 @@ pub fn choose<T: Any>(
   solver.solve(described, capacity, tolerance, max_memory)
 }
 
+// Returns the selection whose weight comes closest to `target` without going over. It's `choose`
+// with each item's weight as its value.
+//
+// With a `tolerance` above 0, it may fall short of a target that could have been met exactly.
+pub fn subset_sum<T: Any>(
+  items: [T],
+  target: Int,
+  weight: fn(T) -> Int,
+  rule: fn(T) -> Rule = at_most_one,
+  tolerance: Tolerance = 0,
+  max_memory: Size = default_max_memory,
+) -> Selection fails Refusal {
+  described = items.map(item => {
+    amount = weight(item)
+    problem.Item { weight: amount, value: amount, rule: rule(item) }
+  })
+
+  solver.solve(described, target, tolerance, max_memory)
+}
+
 // The rule for every item, unless a call passes its own.
 pub fn at_most_one<T: Any>(_item: T) -> Rule { :up_to(1) }
