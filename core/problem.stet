@@ -47,19 +47,6 @@ Refusal is Shown {
   }
 }
 
-// Adds up the weight and value of so many of each item.
-pub fn selection_of(items: [Item], take counts: List<Int>, upper_bound: Int) -> Selection {
-  require counts.size == items.size
-
-  var weight = 0, value = 0
-  for at, item in items {
-    weight += counts[at] * item.weight
-    value += counts[at] * item.value
-  }
-
-  Selection { counts, weight, value, upper_bound }
-}
-
 // The most that may be given up of a value.
 pub fn allowed_loss(value: Int, tolerance: Tolerance) -> Int {
   Int(i128(value) * tolerance.units / 1_000_000_000)
@@ -67,4 +54,47 @@ pub fn allowed_loss(value: Int, tolerance: Tolerance) -> Int {
 
 pub fn Selection.is_within(self, tolerance: Tolerance) -> Bool {
   @upper_bound - @value <= allowed_loss(@upper_bound, tolerance)
+}
+
+// The claims are written in terms of these definitions, which are never compiled.
+
+// Whether so many of each item keep to the capacity, the limits and the groups.
+pub spec fn is_allowed(items: [Item], capacity: Int, counts: [Int]) -> Bool {
+  counts.size == items.size
+    and (every at, item in items { obeys(item.rule, counts[at]) })
+    and (every b in 0..items.size {
+      every a in 0..b {
+        if items[a].rule is :one_of(_) and items[a].rule == items[b].rule {
+          counts[a] == 0 or counts[b] == 0
+        }
+      }
+    })
+    and total_weight(items, counts) <= capacity
+}
+
+pub spec fn obeys(rule: Rule, count: Int) -> Bool {
+  match rule {
+    :up_to(limit) => 0 <= count <= limit
+    :unlimited => 0 <= count
+    :one_of(_) => 0 <= count <= 1
+  }
+}
+
+pub spec fn total_weight(items: [Item], counts: [Int]) -> Int {
+  last = items.last() else return 0
+  total_weight(items[..items.size - 1], counts) + count_at(counts, items.size - 1) * last.weight
+}
+
+pub spec fn total_value(items: [Item], counts: [Int]) -> Int {
+  last = items.last() else return 0
+  total_value(items[..items.size - 1], counts) + count_at(counts, items.size - 1) * last.value
+}
+
+pub spec fn count_at(counts: [Int], at: Int) -> Int { counts.get(at) else 0 }
+
+// Whether a selection is allowed, and reports its real totals.
+pub spec fn is_sound(items: [Item], capacity: Int, chosen: Selection) -> Bool {
+  is_allowed(items, capacity, chosen.counts)
+    and chosen.weight == total_weight(items, chosen.counts)
+    and chosen.value == total_value(items, chosen.counts)
 }

@@ -1,9 +1,10 @@
 // Decides how to solve a problem, or refuses it.
 
+import ./audit { audit }
 import ./ceiling
 import ./entries { Amount, Entry, Positive, entries_of }
 import ./greedy { Step }
-import ./problem { Item, Refusal, Selection, Shortage, Tolerance, allowed_loss, selection_of }
+import ./problem { Item, Refusal, Selection, Shortage, Tolerance, allowed_loss, is_sound }
 import ./table { Axis, Scale }
 
 // A table that would solve the problem, with cells from 0 to `last`.
@@ -11,6 +12,8 @@ data Plan { axis: Axis, last: Amount }
 
 pub fn solve(items: [Item], capacity: Int, tolerance: Tolerance, max_memory: Size) -> Selection
     fails Refusal {
+  claim if succeeds { is_sound(items, capacity, result) }
+
   room = Amount.of(capacity) else fail :negative_capacity
   entries = entries_of(items, room)
   steps = greedy.steps_of(entries)
@@ -19,7 +22,7 @@ pub fn solve(items: [Item], capacity: Int, tolerance: Tolerance, max_memory: Siz
   bound = bound_within(entries, steps, room)
   var greedy_counts = List.filled(items.size, 0)
   greedy.fill(entries, steps, room, edit greedy_counts)
-  quick = selection_of(items, greedy_counts, bound)
+  quick = audit(items, room, greedy_counts, bound) else panic("the greedy selection is allowed")
   if quick.is_within(tolerance) and (tolerance > 0 or is_lightest(quick, entries, steps)) {
     return quick
   }
@@ -35,8 +38,10 @@ pub fn solve(items: [Item], capacity: Int, tolerance: Tolerance, max_memory: Siz
   // The table ignores what's worth less than a unit, though there may be room for it.
   greedy.fill(entries, steps, room, edit counts)
   upper_bound = Int(min(peak.upper_bound, i128(bound)))
-  thorough = selection_of(items, counts, upper_bound)
-  if quick.value > thorough.value { Selection { ..quick, upper_bound } } else { thorough }
+  traced = audit(items, room, counts, upper_bound) else panic("the table's selection is allowed")
+  chosen = if quick.value > traced.value { Selection { ..quick, upper_bound } } else { traced }
+  if not chosen.is_within(tolerance) { panic("the table's selection is as good as its peak") }
+  chosen
 }
 
 // Returns the coarsest unit that values can be rounded down to within the tolerance. Each rounding

@@ -110,6 +110,7 @@ pub fn peak(entries: [Entry], axis: Axis, last: Amount) -> Peak {
 // Sets the entries' counts to a selection that's as good as the last row's at `cell`.
 pub fn trace_back(entries: [Entry], axis: Axis, cell: Amount, edit counts: [Int]) {
   decreases entries.size
+  claim terminates
 
   middle = middle_of(entries) else {
     settle_stage(entries, axis, cell, edit counts)
@@ -123,6 +124,8 @@ pub fn trace_back(entries: [Entry], axis: Axis, cell: Amount, edit counts: [Int]
 
 // Returns the most even place to cut that doesn't split a group, or none if there's just one stage.
 fn middle_of(entries: [Entry]) -> Size? {
+  claim if result is some(middle) { 0 < middle < entries.size }
+
   var middle: Size? = none
   for at in 1..entries.size {
     is_closer = middle is not some(other) or other + at <= entries.size
