@@ -1,6 +1,10 @@
 // Checks the caller's items, and turns them into the form that the solver works on.
 
-import ./problem { Item, Refusal }
+part proofs/entries
+
+import ./problem {
+  Item, Refusal, count_at, is_allowed, keeps_rules, obeys, total_value, total_weight,
+}
 
 pub type Amount = Int where it >= 0
 pub type Positive = Int where it >= 1
@@ -30,17 +34,53 @@ pub fn starts_stage(entries: [Entry], at: Size) -> Bool {
 
 // Each group's entries are side by side in the result. Otherwise they keep the items' order.
 pub fn entries_of(items: [Item], capacity: Amount) -> List<Entry> fails Refusal {
-  var entries = List<Entry>()
-  for at, item in items {
-    if entry_of(item, at, capacity) is some(entry) { entries.push(entry) }
+  // No allowed selection is lost.
+  claim if succeeds {
+    every counts: List<Int> {
+      if is_allowed(items, capacity, counts) {
+        fits(result, capacity, counts)
+          and packed_value(result, counts) == total_value(items, counts)
+      }
+    }
   }
 
+  var entries = List<Entry>()
+  for at, item in items {
+    invariant describes(entries, items[..at], capacity)
+
+    spec before = entries
+    found = entry_of(item, at, capacity)
+    if found is some(entry) { entries.push(entry) }
+    prove items[..at + 1][..at] == items[..at]
+    prove if found is not none { entries[..entries.size - 1] == before }
+  }
+
+  spec unsorted = entries
   entries.sort_by(entry => (entry.group is not none, entry.group else ""))
+  prove every counts: List<Int> {
+    if is_allowed(items, capacity, counts) {
+      fits(entries, capacity, counts)
+        and packed_value(entries, counts) == total_value(items, counts)
+    }
+  } by {
+    keeps_selection(unsorted, items, capacity, counts, items.size)
+    order_is_ignored(unsorted, entries, capacity, counts)
+  }
+
   entries
 }
 
 // Returns none for an item that can't add to any selection's value.
 fn entry_of(item: Item, at: Size, capacity: Amount) -> Entry? fails Refusal {
+  claim if succeeds { item.weight >= 0 and item.value >= 0 }
+  claim if succeeds {
+    if result is some(entry) {
+      entry.item == at and stands_for(entry, item, capacity)
+    } else {
+      is_useless(item, capacity)
+    }
+  }
+
   weight = Amount.of(item.weight) else fail :negative_weight(at)
   value = Amount.of(item.value) else fail :negative_value(at)
   allowed = match item.rule {
@@ -55,4 +95,36 @@ fn entry_of(item: Item, at: Size, capacity: Amount) -> Entry? fails Refusal {
   if value.checked_mul(limit) is none { fail :overflow }
   group: Text? = if item.rule is :one_of(name) { name } else { none }
   Entry { item: at, weight, value, limit, group }
+}
+
+// The solver's claims compare its bounds with any counts that fit the entries.
+
+pub spec fn taken(entry: Entry, counts: [Int]) -> Int { count_at(counts, entry.item) }
+
+pub spec fn packed_weight(entries: [Entry], counts: [Int]) -> Int {
+  entries.sum(entry => taken(entry, counts) * entry.weight)
+}
+
+pub spec fn packed_value(entries: [Entry], counts: [Int]) -> Int {
+  entries.sum(entry => taken(entry, counts) * entry.value)
+}
+
+pub spec fn taken_from(entries: [Entry], counts: [Int], group: Text) -> Int {
+  entries.count(entry => entry.group == some(group) and taken(entry, counts) > 0)
+}
+
+// Whether the counts keep to the limits and the groups.
+pub spec fn respects(entries: [Entry], counts: [Int]) -> Bool {
+  (every entry in entries { 0 <= taken(entry, counts) <= entry.limit })
+    and every group: Text { taken_from(entries, counts, group) <= 1 }
+}
+
+pub spec fn fits(entries: [Entry], capacity: Int, counts: [Int]) -> Bool {
+  respects(entries, counts) and packed_weight(entries, counts) <= capacity
+}
+
+pub spec fn is_upper_bound(entries: [Entry], capacity: Int, bound: Int) -> Bool {
+  every counts: List<Int> {
+    if fits(entries, capacity, counts) { packed_value(entries, counts) <= bound }
+  }
 }

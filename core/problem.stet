@@ -60,6 +60,10 @@ pub fn Selection.is_within(self, tolerance: Tolerance) -> Bool {
 
 // Whether so many of each item keep to the capacity, the limits and the groups.
 pub spec fn is_allowed(items: [Item], capacity: Int, counts: [Int]) -> Bool {
+  keeps_rules(items, counts) and total_weight(items, counts) <= capacity
+}
+
+pub spec fn keeps_rules(items: [Item], counts: [Int]) -> Bool {
   counts.size == items.size
     and (every at, item in items { obeys(item.rule, counts[at]) })
     and (every b in 0..items.size {
@@ -69,7 +73,6 @@ pub spec fn is_allowed(items: [Item], capacity: Int, counts: [Int]) -> Bool {
         }
       }
     })
-    and total_weight(items, counts) <= capacity
 }
 
 pub spec fn obeys(rule: Rule, count: Int) -> Bool {

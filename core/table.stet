@@ -108,6 +108,7 @@ pub fn peak(entries: [Entry], axis: Axis, last: Amount) -> Peak {
 }
 
 // Sets the entries' counts to a selection that's as good as the last row's at `cell`.
+// allow(deep-input): two cuts either halve the entries or leave just one stage.
 pub fn trace_back(entries: [Entry], axis: Axis, cell: Amount, edit counts: [Int]) {
   decreases entries.size
   claim terminates
