@@ -28,6 +28,7 @@ pub fn Entry.most_within(self, room: Amount) -> Amount {
 // A stage is one decision: it's either a whole group, or an entry that has none.
 pub fn starts_stage(entries: [Entry], at: Size) -> Bool {
   require at < entries.size
+  claim result == is_stage_start(entries, at)
 
   at == 0 or entries[at].group is none or entries[at].group != entries[at - 1].group
 }
@@ -127,4 +128,17 @@ pub spec fn is_upper_bound(entries: [Entry], capacity: Int, bound: Int) -> Bool 
   every counts: List<Int> {
     if fits(entries, capacity, counts) { packed_value(entries, counts) <= bound }
   }
+}
+
+// Whether nothing has been taken so far in the stage that the first `end` entries finish in.
+pub spec fn is_untouched(entries: [Entry], counts: [Int], end: Int) -> Bool {
+  if end <= 0 or end > entries.size { return true }
+  taken(entries[end - 1], counts) == 0
+    and (is_stage_start(entries, end - 1) or is_untouched(entries, counts, end - 1))
+}
+
+pub spec fn is_stage_start(entries: [Entry], at: Int) -> Bool {
+  require 0 <= at < entries.size
+
+  at == 0 or entries[at].group is none or entries[at].group != entries[at - 1].group
 }

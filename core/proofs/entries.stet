@@ -93,3 +93,31 @@ proof fn order_is_ignored(a: [Entry], b: [Entry], capacity: Int, counts: [Int]) 
   permutation_sum(b, a, entry => taken(entry, counts) * entry.value)
   prove every group: Text { taken_from(b, counts, group) == taken_from(a, counts, group) }
 }
+
+// What a loop over the entries needs to know of the one at `at`: how it adds to the totals, and
+// that if it's taken, nothing else in its stage was.
+pub proof fn next_entry(entries: [Entry], counts: [Int], at: Int) {
+  require 0 <= at < entries.size, respects(entries, counts)
+  claim 0 <= taken(entries[at], counts) <= entries[at].limit
+  claim packed_weight(entries[..at + 1], counts)
+    == packed_weight(entries[..at], counts) + taken(entries[at], counts) * entries[at].weight
+  claim packed_value(entries[..at + 1], counts)
+    == packed_value(entries[..at], counts) + taken(entries[at], counts) * entries[at].value
+  claim taken(entries[at], counts) == 0
+    or is_stage_start(entries, at)
+    or is_untouched(entries, counts, at)
+
+  if entries[at].group is some(group) and not is_stage_start(entries, at) {
+    touched_is_counted(entries, counts, at, group)
+    prove taken_from(entries[..at + 1], counts, group) <= taken_from(entries, counts, group)
+  }
+}
+
+proof fn touched_is_counted(entries: [Entry], counts: [Int], end: Int, group: Text) {
+  require 0 < end <= entries.size, entries[end - 1].group == some(group)
+  require every entry in entries { 0 <= taken(entry, counts) }
+  decreases end
+  claim is_untouched(entries, counts, end) or taken_from(entries[..end], counts, group) >= 1
+
+  if not is_stage_start(entries, end - 1) { touched_is_counted(entries, counts, end - 1, group) }
+}
