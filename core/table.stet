@@ -2,8 +2,13 @@
 // number of items. What to take is found afterward by halving the problem, as in Hirschberg's
 // algorithm, which takes about twice as long as filling the table did.
 
-import ./entries { Amount, Entry, Positive, starts_stage }
-import ./rows
+part proofs/table
+
+import ./entries {
+  Amount, Entry, Positive, is_stage_start, is_untouched, next_entry, packed_value, packed_weight,
+  respects, starts_stage, taken,
+}
+import ./rows { builds_on }
 
 // While it halves a problem, `trace_back` holds two rows of Ints and a spare one.
 pub const bytes_per_cell = 24
@@ -23,13 +28,26 @@ pub data Scale { unit: Positive, capacity: Amount }
 
 // Returns the table's last row, from cell 0 to cell `last`.
 fn last_row(entries: [Entry], axis: Axis, last: Amount) -> List<Int> {
+  claim result.size == last + 1
+  claim every counts: List<Int> {
+    if respects(entries, counts) { covers(result, entries, axis, counts) }
+  }
+
   var row = first_row(axis, last), spare = List.filled(last + 1, 0)
+  proof nothing_is_covered(row, spare, entries, axis)
   for at, entry in entries {
+    invariant row.size == last + 1 and spare.size == last + 1
+    invariant covers_all(row, spare, entries, at, axis)
+
+    spec row_before = row
+    spec spare_before = spare
     if entry.group is none {
       match axis {
         :by_weight => offer_by_weight(edit row, edit spare, entry)
-        :by_value(scale) => offer_by_value(edit row, entry, scale.unit)
+        :by_value(scale) => offer_by_value(edit row, entry, entry.limit, scale.unit)
       }
+
+      proof covers_alone(row, spare, row_before, spare_before, entries, at, axis)
     } else {
       if starts_stage(entries, at) { spare.copy_from(row) }
       match axis {
@@ -37,13 +55,19 @@ fn last_row(entries: [Entry], axis: Axis, last: Amount) -> List<Int> {
         :by_value(scale) =>
           rows.offer_instead(edit row, spare, entry.value / scale.unit, -entry.weight)
       }
+
+      proof one_copy(entry, axis)
+      proof covers_in_group(row, spare, row_before, spare_before, entries, at, axis)
     }
   }
 
+  prove entries[..entries.size] == entries
   row
 }
 
 fn first_row(axis: Axis, last: Amount) -> List<Int> {
+  claim result.size == last + 1 and result[0] == first_score(axis)
+
   :by_value(scale) = axis else return List.filled(last + 1, 0)
   var row = List.filled(last + 1, -1)
   row[0] = scale.capacity
@@ -51,10 +75,25 @@ fn first_row(axis: Axis, last: Amount) -> List<Int> {
 }
 
 fn offer_by_weight(edit row: [Int], edit spare: [Int], entry: Entry) {
+  claim every count in 0..=entry.limit {
+    builds_on(row, old row, count * entry.weight, count * entry.value)
+  }
+
   if entry.weight == 0 {
     rows.offer(edit row, 0, entry.limit * entry.value)
+    prove every count in 0..=entry.limit { builds_on(row, old row, 0, count * entry.value) } by {
+      mul_monotonic(count, entry.limit, entry.value)
+    }
   } else if entry.limit <= few_copies {
-    for _ in 0..entry.limit { rows.offer(edit row, entry.weight, entry.value) }
+    for done in 0..entry.limit {
+      invariant every count in 0..=done {
+        builds_on(row, old row, count * entry.weight, count * entry.value)
+      }
+
+      spec before = row
+      rows.offer(edit row, entry.weight, entry.value)
+      proof one_more_copy(row, before, old row, done, entry.weight, entry.value)
+    }
   } else {
     rows.offer_many(edit row, edit spare, entry.weight, entry.value, entry.limit)
   }
@@ -62,13 +101,19 @@ fn offer_by_weight(edit row: [Int], edit spare: [Int], entry: Entry) {
 
 // Offers the copies in bundles, each with half of those that are left, from which any count can be
 // made. Rounding a bundle's value loses less than rounding that of each copy would.
-fn offer_by_value(edit row: [Int], entry: Entry, unit: Positive) {
-  var left: Amount = entry.limit
-  while left > 0 {
-    bundle = left - left / 2
-    rows.offer(edit row, bundle * entry.value / unit, -(bundle * entry.weight))
-    left /= 2
+// allow(deep-input): `left` is halved in each call.
+fn offer_by_value(edit row: [Int], entry: Entry, left: Amount, unit: Positive) {
+  decreases left
+  claim every count in 0..=left {
+    builds_on(row, old row, units_of(count, left, entry.value, unit), -(count * entry.weight))
   }
+
+  if left == 0 { return }
+  bundle = left - left / 2
+  rows.offer(edit row, bundle * entry.value / unit, -(bundle * entry.weight))
+  spec between = row
+  offer_by_value(edit row, entry, left / 2, unit)
+  proof one_more_bundle(row, between, old row, entry, left, unit)
 }
 
 // About how many times `last_row` goes over its row.
@@ -81,8 +126,12 @@ pub fn passes(entries: [Entry], axis: Axis) -> Int {
 
 // The most values that are rounded in any one selection: one for each bundle, and one for a group.
 pub fn roundings(entries: [Entry]) -> Amount {
+  claim result == roundings_before(entries, entries.size)
+
   var count: Amount = 0
   for at, entry in entries {
+    invariant count == roundings_before(entries, at)
+
     if starts_stage(entries, at) { count += entry.limit.bit_width() }
   }
 
@@ -94,16 +143,34 @@ pub data Peak { cell: Amount, upper_bound: i128 }
 
 // Fills a table, and finds the cell with the most value, and of those the least weight.
 pub fn peak(entries: [Entry], axis: Axis, last: Amount) -> Peak {
+  claim every counts: List<Int> {
+    if respects(entries, counts) and is_in_table(entries, axis, last, counts) {
+      packed_value(entries, counts) <= result.upper_bound
+    }
+  }
+
   row = last_row(entries, axis, last)
   match axis {
-    :by_weight => Peak {
-      cell: row.partition_point(value => value < row[last]),
-      upper_bound: row[last],
+    :by_weight => {
+      cell = row.find_max_by(value => value) else panic("a row isn't empty")
+      proof peak_by_weight(row, entries, row[cell])
+      Peak { cell, upper_bound: row[cell] }
     }
-    :by_value(Scale { unit, .. }) => {
+    :by_value(scale) => {
       cell = row.find_last_where(room => room >= 0) else panic("taking nothing always fits")
-      Peak { cell, upper_bound: i128(cell) * unit + i128(unit - 1) * roundings(entries) }
+      proof peak_by_value(row, entries, scale, cell)
+      most_lost = i128(scale.unit - 1) * roundings(entries)
+      Peak { cell, upper_bound: i128(cell) * scale.unit + most_lost }
     }
+  }
+}
+
+// Whether a table that ends at cell `last` is long enough for these counts, and they fit.
+pub spec fn is_in_table(entries: [Entry], axis: Axis, last: Int, counts: [Int]) -> Bool {
+  match axis {
+    :by_weight => packed_weight(entries, counts) <= last
+    :by_value(scale) => packed_weight(entries, counts) <= scale.capacity
+      and packed_value(entries, counts) < (last + 1) * scale.unit
   }
 }
 
