@@ -53,6 +53,8 @@ pub fn allowed_loss(value: Int, tolerance: Tolerance) -> Int {
 }
 
 pub fn Selection.is_within(self, tolerance: Tolerance) -> Bool {
+  claim if result and @upper_bound >= 0 { is_close(@value, @upper_bound, tolerance) }
+
   @upper_bound - @value <= allowed_loss(@upper_bound, tolerance)
 }
 
@@ -100,4 +102,16 @@ pub spec fn is_sound(items: [Item], capacity: Int, chosen: Selection) -> Bool {
   is_allowed(items, capacity, chosen.counts)
     and chosen.weight == total_weight(items, chosen.counts)
     and chosen.value == total_value(items, chosen.counts)
+}
+
+// Whether trying every combination would find none that's worth more than `bound`.
+pub spec fn nothing_beats(items: [Item], capacity: Int, bound: Int) -> Bool {
+  every counts: List<Int> {
+    if is_allowed(items, capacity, counts) { total_value(items, counts) <= bound }
+  }
+}
+
+// Whether `value` is at least `1 - tolerance` of `best`. A Tolerance counts in billionths.
+pub spec fn is_close(value: Int, best: Int, tolerance: Tolerance) -> Bool {
+  value * 1_000_000_000 >= best * (1_000_000_000 - tolerance.units)
 }

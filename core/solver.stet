@@ -2,9 +2,11 @@
 
 import ./audit { audit }
 import ./ceiling
-import ./entries { Amount, Entry, Positive, entries_of }
+import ./entries { Amount, Entry, Positive, entries_of, is_upper_bound }
 import ./greedy { Step }
-import ./problem { Item, Refusal, Selection, Shortage, Tolerance, allowed_loss, is_sound }
+import ./problem {
+  Item, Refusal, Selection, Shortage, Tolerance, allowed_loss, is_close, is_sound, nothing_beats,
+}
 import ./table { Axis, Scale }
 
 // A table that would solve the problem, with cells from 0 to `last`.
@@ -13,6 +15,8 @@ data Plan { axis: Axis, last: Amount }
 pub fn solve(items: [Item], capacity: Int, tolerance: Tolerance, max_memory: Size) -> Selection
     fails Refusal {
   claim if succeeds { is_sound(items, capacity, result) }
+  claim if succeeds { nothing_beats(items, capacity, result.upper_bound) }
+  claim if succeeds { is_close(result.value, result.upper_bound, tolerance) }
 
   room = Amount.of(capacity) else fail :negative_capacity
   entries = entries_of(items, room)
@@ -32,6 +36,8 @@ pub fn solve(items: [Item], capacity: Int, tolerance: Tolerance, max_memory: Siz
   by_value = Plan { axis: :by_value(Scale { unit, capacity: room }), last: bound / unit }
   Plan { axis, last } = quickest(entries, by_weight, by_value, max_memory)
   peak = table.peak(entries, axis, last)
+  prove bound < (bound / unit + 1) * unit
+  prove is_upper_bound(entries, room, peak.upper_bound)
   var counts = List.filled(items.size, 0)
   table.trace_back(entries, axis, peak.cell, edit counts)
 
@@ -55,6 +61,9 @@ fn value_unit(entries: [Entry], greedy_value: Int, tolerance: Tolerance) -> Posi
 
 // Returns the quicker plan, unless only the other fits in memory.
 fn quickest(entries: [Entry], a: Plan, b: Plan, max_memory: Size) -> Plan fails Refusal {
+  claim if succeeds { result == a or result == b }
+  claim if succeeds { (result.last + 1) * table.bytes_per_cell <= max_memory }
+
   (smaller, larger) = if a.last <= b.last { (a, b) } else { (b, a) }
   needed = smaller.bytes()
   if needed > max_memory { fail :too_much_memory(Shortage { needed, max_memory }) }
@@ -68,6 +77,8 @@ fn Plan.work(self, entries: [Entry]) -> i128 { (i128(@last) + 1) * table.passes(
 
 // Returns what the entries would be worth if they could be cut, which is at most twice the best.
 fn bound_within(entries: [Entry], steps: [Step], capacity: Amount) -> Amount fails Refusal {
+  claim if succeeds { is_upper_bound(entries, capacity, result) }
+
   price = greedy.marginal_price(entries, steps, capacity)
   ceiling.at_price(entries, capacity, price) else fail :overflow
 }

@@ -1,0 +1,47 @@
+// The package's promises, stated of its public functions. This file is only here for its proofs,
+// and the package's users can't import it.
+import ./core/problem { Item, is_allowed, is_close, is_sound, nothing_beats, total_value }
+import ./knapsack { Selection, Tolerance }
+
+pub fn choose(items: [Item], capacity: Int, tolerance: Tolerance, max_memory: Size) -> Selection {
+  // It never overloads the caller, breaks a limit or a group, or misreports its totals.
+  claim if succeeds {
+    result.weight <= capacity and is_sound(items, capacity, result)
+  }
+
+  // In exact mode, no combination is worth more.
+  claim if succeeds and tolerance == 0 { nothing_beats(items, capacity, result.value) }
+
+  // No combination is worth more than the tolerance allows for, or than the bound that's reported.
+  claim if succeeds {
+    every counts: List<Int> {
+      if is_allowed(items, capacity, counts) {
+        is_close(result.value, total_value(items, counts), tolerance)
+      }
+    }
+  }
+
+  claim if succeeds { nothing_beats(items, capacity, result.upper_bound) }
+
+  prove items.map(item => Item { weight: item.weight, value: item.value, rule: item.rule }) == items
+  knapsack.choose(
+    items,
+    capacity,
+    item => item.weight,
+    item => item.value,
+    item => item.rule,
+    tolerance,
+    max_memory,
+  )
+}
+
+pub fn subset_sum(items: [Item], target: Int, tolerance: Tolerance, max_memory: Size) -> Selection {
+  // It promises the same, of items that are worth their weights.
+  spec weighed =
+    items.map(item => Item { weight: item.weight, value: item.weight, rule: item.rule })
+  claim if succeeds { is_sound(weighed, target, result) }
+  claim if succeeds { nothing_beats(weighed, target, result.upper_bound) }
+  claim if succeeds { is_close(result.value, result.upper_bound, tolerance) }
+
+  knapsack.subset_sum(items, target, item => item.weight, item => item.rule, tolerance, max_memory)
+}
