@@ -23,7 +23,6 @@ pub fn choose(items: [Item], capacity: Int, tolerance: Tolerance, max_memory: Si
 
   claim if succeeds { nothing_beats(items, capacity, result.upper_bound) }
 
-  prove items.map(item => Item { weight: item.weight, value: item.value, rule: item.rule }) == items
   knapsack.choose(
     items,
     capacity,

@@ -19,7 +19,7 @@ pub fn at_price(entries: [Entry], capacity: Amount, price: Price) -> Amount? {
   // To stay whole, these are multiplied by `price.per_weight`.
   var total = i128(capacity) * price.value, stage_profit = i128(0)
   for at, entry in entries {
-    invariant stage_profit >= 0 and total >= 0
+    // No counts make more profit from the entries so far than has been added to the total.
     invariant bounds_profits(entries, at, price, total - capacity * price.value, stage_profit)
 
     proof profits_step(entries, at, price, total - capacity * price.value, stage_profit)

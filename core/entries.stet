@@ -47,13 +47,10 @@ pub fn entries_of(items: [Item], capacity: Amount) -> List<Entry> fails Refusal 
 
   var entries = List<Entry>()
   for at, item in items {
+    // Each item so far either has its entry, or can add nothing.
     invariant describes(entries, items[..at], capacity)
 
-    spec before = entries
-    found = entry_of(item, at, capacity)
-    if found is some(entry) { entries.push(entry) }
-    prove items[..at + 1][..at] == items[..at]
-    prove if found is not none { entries[..entries.size - 1] == before }
+    if entry_of(item, at, capacity) is some(entry) { entries.push(entry) }
   }
 
   spec unsorted = entries

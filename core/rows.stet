@@ -10,18 +10,7 @@ pub simd fn offer(edit row: [Int], cost: Amount, gain: Int) {
   claim builds_on(row, old row, 0, 0) and builds_on(row, old row, cost, gain)
 
   // Going downward, no cell is read after it has been raised.
-  for at in reverse cost..row.size {
-    invariant every x in 0..row.size {
-      row[x]
-        == if x >= at and x >= cost {
-          max((old row)[x], (old row)[x - cost] + gain)
-        } else {
-          (old row)[x]
-        }
-    }
-
-    row[at] = max(row[at], row[at - cost] + gain)
-  }
+  for at in reverse cost..row.size { row[at] = max(row[at], row[at - cost] + gain) }
 }
 
 // Offers one of several alternatives. `before` is the row as it was before the first of them, so
@@ -69,7 +58,7 @@ pub fn offer_many(
     if start > 0 {
       prove spare[start - span..start] == (old row)[start - span..start]
 
-      // This cell is reached from the block before by taking every copy, and giving some back.
+      // These cells are reached from the block before by taking every copy, and giving some back.
       give_copies_back(edit spare[start - span..start], cost, gain)
       raise(edit row[start..start + size], spare[start - span..start - span + size], gain * limit)
     }
@@ -92,24 +81,14 @@ pub fn offer_many(
 fn add_copies(edit block: [Int], cost: Positive, gain: Amount) {
   claim climbs(block, old block, cost, gain)
 
-  for at in cost..block.size {
-    invariant every x in 0..block.size { block[x] >= (old block)[x] }
-    invariant every x in cost..min(at, block.size) { block[x] >= block[x - cost] + gain }
-
-    block[at] = max(block[at], block[at - cost] + gain)
-  }
+  for at in cost..block.size { block[at] = max(block[at], block[at - cost] + gain) }
 }
 
 // Raises each cell from those that are any multiple of `cost` above it, less that many gains.
 fn give_copies_back(edit block: [Int], cost: Positive, gain: Amount) {
   claim descends(block, old block, cost, gain)
 
-  for at in reverse cost..block.size {
-    invariant every x in 0..block.size { block[x] >= (old block)[x] }
-    invariant every x in max(at, cost)..block.size { block[x - cost] >= block[x] - gain }
-
-    block[at - cost] = max(block[at - cost], block[at] - gain)
-  }
+  for at in reverse cost..block.size { block[at - cost] = max(block[at - cost], block[at] - gain) }
 }
 
 simd fn raise(edit cells: [Int], sources: [Int], gain: Int) {

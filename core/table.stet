@@ -34,9 +34,8 @@ fn last_row(entries: [Entry], axis: Axis, last: Amount) -> List<Int> {
   }
 
   var row = first_row(axis, last), spare = List.filled(last + 1, 0)
-  proof nothing_is_covered(row, spare, entries, axis)
   for at, entry in entries {
-    invariant row.size == last + 1 and spare.size == last + 1
+    // Any counts of the entries so far lead to a cell whose score is at least theirs.
     invariant covers_all(row, spare, entries, at, axis)
 
     spec row_before = row
@@ -56,12 +55,10 @@ fn last_row(entries: [Entry], axis: Axis, last: Amount) -> List<Int> {
           rows.offer_instead(edit row, spare, entry.value / scale.unit, -entry.weight)
       }
 
-      proof one_copy(entry, axis)
       proof covers_in_group(row, spare, row_before, spare_before, entries, at, axis)
     }
   }
 
-  prove entries[..entries.size] == entries
   row
 }
 
@@ -81,18 +78,13 @@ fn offer_by_weight(edit row: [Int], edit spare: [Int], entry: Entry) {
 
   if entry.weight == 0 {
     rows.offer(edit row, 0, entry.limit * entry.value)
-    prove every count in 0..=entry.limit { builds_on(row, old row, 0, count * entry.value) } by {
-      mul_monotonic(count, entry.limit, entry.value)
-    }
   } else if entry.limit <= few_copies {
     for done in 0..entry.limit {
       invariant every count in 0..=done {
         builds_on(row, old row, count * entry.weight, count * entry.value)
       }
 
-      spec before = row
       rows.offer(edit row, entry.weight, entry.value)
-      proof one_more_copy(row, before, old row, done, entry.weight, entry.value)
     }
   } else {
     rows.offer_many(edit row, edit spare, entry.weight, entry.value, entry.limit)
@@ -111,9 +103,7 @@ fn offer_by_value(edit row: [Int], entry: Entry, left: Amount, unit: Positive) {
   if left == 0 { return }
   bundle = left - left / 2
   rows.offer(edit row, bundle * entry.value / unit, -(bundle * entry.weight))
-  spec between = row
   offer_by_value(edit row, entry, left / 2, unit)
-  proof one_more_bundle(row, between, old row, entry, left, unit)
 }
 
 // About how many times `last_row` goes over its row.
@@ -130,8 +120,6 @@ pub fn roundings(entries: [Entry]) -> Amount {
 
   var count: Amount = 0
   for at, entry in entries {
-    invariant count == roundings_before(entries, at)
-
     if starts_stage(entries, at) { count += entry.limit.bit_width() }
   }
 
@@ -153,7 +141,6 @@ pub fn peak(entries: [Entry], axis: Axis, last: Amount) -> Peak {
   match axis {
     :by_weight => {
       cell = row.find_max_by(value => value) else panic("a row isn't empty")
-      proof peak_by_weight(row, entries, row[cell])
       Peak { cell, upper_bound: row[cell] }
     }
     :by_value(scale) => {

@@ -44,8 +44,6 @@ proof fn profits_step(entries: [Entry], at: Int, price: Price, most: Int, share:
   } by {
     next_entry(entries, counts, at)
     adds_profit(entries, counts, at, price)
-    at_most_every_copy(margin(entries[at], price), taken(entries[at], counts), entries[at].limit)
-    cases taken(entries[at], counts) == 0
   }
 }
 
@@ -54,13 +52,6 @@ proof fn adds_profit(entries: [Entry], counts: [Int], at: Int, price: Price) {
   claim profit_on(entries[..at + 1], counts, price)
     == profit_on(entries[..at], counts, price)
       + margin(entries[at], price) * taken(entries[at], counts)
-
-  next_entry(entries, counts, at)
-}
-
-proof fn at_most_every_copy(each_copy: Int, count: Int, limit: Int) {
-  require 0 <= count <= limit
-  claim each_copy * count <= max(0, each_copy * limit)
 }
 
 proof fn profits_bound_value(
@@ -73,12 +64,4 @@ proof fn profits_bound_value(
   require share >= 0, total >= 0
   require bounds_profits(entries, entries.size, price, total - capacity * price.value, share)
   claim is_upper_bound(entries, capacity, total / price.per_weight)
-
-  prove entries[..entries.size] == entries
-  prove every counts: List<Int> {
-    if fits(entries, capacity, counts) { packed_value(entries, counts) <= total / price.per_weight }
-  } by {
-    mul_monotonic(packed_weight(entries, counts), capacity, price.value)
-    prove packed_value(entries, counts) * price.per_weight <= total
-  }
 }

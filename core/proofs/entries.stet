@@ -58,29 +58,14 @@ proof fn keeps_selection(
     item = items[end - 1]
     count = counts[end - 1]
     earlier = items[..end - 1]
-    prove items[..end][..end - 1] == earlier
-    prove obeys(item.rule, count) and count >= 0 and item.weight >= 0
-    prove count * item.weight >= 0
-    prove total_weight(items[..end], counts) == total_weight(earlier, counts) + count * item.weight
-    prove total_value(items[..end], counts) == total_value(earlier, counts) + count * item.value
-    prove every group: Text {
-      if uses_group(items, counts, end - 1, group) { uses_group(items, counts, end, group) }
-    }
 
     if is_useless(item, capacity) and describes(entries, earlier, capacity) {
       keeps_selection(entries, items, capacity, counts, end - 1)
-      prove count * item.weight <= capacity
-      prove count == 0 or item.value == 0
-      prove count * item.value == 0 by { cases count == 0 }
     } else {
       rest = entries[..entries.size - 1]
       entry = entries[entries.size - 1]
       keeps_selection(rest, items, capacity, counts, end - 1)
-      prove entries == rest + [entry]
       prove taken(entry, counts) == count and count <= entry.limit
-      prove if entry.group is some(group) and count > 0 {
-        uses_group(items, counts, end, group) and not uses_group(items, counts, end - 1, group)
-      }
     }
   }
 }
@@ -88,10 +73,6 @@ proof fn keeps_selection(
 proof fn order_is_ignored(a: [Entry], b: [Entry], capacity: Int, counts: [Int]) {
   require is_permutation(b, a), fits(a, capacity, counts)
   claim fits(b, capacity, counts) and packed_value(b, counts) == packed_value(a, counts)
-
-  permutation_sum(b, a, entry => taken(entry, counts) * entry.weight)
-  permutation_sum(b, a, entry => taken(entry, counts) * entry.value)
-  prove every group: Text { taken_from(b, counts, group) == taken_from(a, counts, group) }
 }
 
 // What a loop over the entries needs to know of the one at `at`: how it adds to the totals, and
@@ -109,7 +90,6 @@ pub proof fn next_entry(entries: [Entry], counts: [Int], at: Int) {
 
   if entries[at].group is some(group) and not is_stage_start(entries, at) {
     touched_is_counted(entries, counts, at, group)
-    prove taken_from(entries[..at + 1], counts, group) <= taken_from(entries, counts, group)
   }
 }
 

@@ -24,10 +24,7 @@ proof fn climbs_many(block: [Int], before: [Int], cost: Int, gain: Int, at: Int,
   decreases count
   claim block[at] >= before[at - count * cost] + count * gain
 
-  if count > 0 {
-    mul_nonnegative(count - 1, cost)
-    climbs_many(block, before, cost, gain, at - cost, count - 1)
-  }
+  if count > 0 { climbs_many(block, before, cost, gain, at - cost, count - 1) }
 }
 
 proof fn descends_many(block: [Int], before: [Int], cost: Int, gain: Int, at: Int, count: Int) {
@@ -36,7 +33,6 @@ proof fn descends_many(block: [Int], before: [Int], cost: Int, gain: Int, at: In
   claim block[at] >= before[at + count * cost] - count * gain
 
   if count > 0 {
-    mul_nonnegative(count - 1, cost)
     descends_many(block, before, cost, gain, at + cost, count - 1)
   }
 }
@@ -69,8 +65,6 @@ proof fn block_has_copies(
   prove every count in 0..=limit {
     if 0 <= at - count * cost < before.size { cell >= before[at - count * cost] + count * gain }
   } by {
-    mul_nonnegative(count, cost)
-    mul_nonnegative(limit - count, cost)
     if at - count * cost >= start {
       climbs_many(added, before[start..start + added.size], cost, gain, at - start, count)
     } else {
@@ -83,11 +77,4 @@ proof fn cells_make_row(row: [Int], before: [Int], cost: Int, gain: Int, limit: 
   require row.size == before.size, cost >= 0, 0 <= count <= limit
   require every at in 0..row.size { has_copies(row[at], before, at, cost, gain, limit) }
   claim builds_on(row, before, count * cost, count * gain)
-
-  mul_nonnegative(count, cost)
-  prove every at in count * cost..row.size {
-    row[at] >= before[at - count * cost] + count * gain
-  } by {
-    prove has_copies(row[at], before, at, cost, gain, limit)
-  }
 }

@@ -71,114 +71,6 @@ spec fn covers_all(row: [Int], spare: [Int], entries: [Entry], end: Int, axis: A
   }
 }
 
-proof fn builds_twice(
-  row: [Int],
-  between: [Int],
-  before: [Int],
-  cost: Int,
-  gain: Int,
-  more_cost: Int,
-  more_gain: Int,
-) {
-  require builds_on(between, before, cost, gain), builds_on(row, between, more_cost, more_gain)
-  claim builds_on(row, before, cost + more_cost, gain + more_gain)
-
-  prove every at in cost + more_cost..row.size {
-    row[at] >= before[at - cost - more_cost] + gain + more_gain
-  } by {
-    prove between[at - more_cost] >= before[at - more_cost - cost] + gain
-  }
-}
-
-proof fn one_more_copy(row: [Int], between: [Int], before: [Int], done: Int, cost: Int, gain: Int) {
-  require done >= 0,
-    every count in 0..=done { builds_on(between, before, count * cost, count * gain) }
-  require builds_on(row, between, 0, 0), builds_on(row, between, cost, gain)
-  claim every count in 0..=done + 1 { builds_on(row, before, count * cost, count * gain) }
-
-  prove every count in 0..=done + 1 { builds_on(row, before, count * cost, count * gain) } by {
-    if count <= done {
-      builds_twice(row, between, before, count * cost, count * gain, 0, 0)
-    } else {
-      builds_twice(row, between, before, done * cost, done * gain, cost, gain)
-    }
-  }
-}
-
-proof fn one_more_bundle(
-  row: [Int],
-  between: [Int],
-  before: [Int],
-  entry: Entry,
-  left: Int,
-  unit: Positive,
-) {
-  spec bundle = left - left / 2
-  spec cost = bundle * entry.value / unit
-  spec gain = -(bundle * entry.weight)
-
-  require left > 0, builds_on(between, before, 0, 0), builds_on(between, before, cost, gain)
-  require every count in 0..=left / 2 {
-    builds_on(row, between, units_of(count, left / 2, entry.value, unit), -(count * entry.weight))
-  }
-
-  claim every count in 0..=left {
-    builds_on(row, before, units_of(count, left, entry.value, unit), -(count * entry.weight))
-  }
-
-  prove every count in 0..=left {
-    builds_on(row, before, units_of(count, left, entry.value, unit), -(count * entry.weight))
-  } by {
-    rest = if count < bundle { count } else { count - bundle }
-    units = units_of(rest, left / 2, entry.value, unit)
-    if count < bundle {
-      builds_twice(row, between, before, 0, 0, units, -(rest * entry.weight))
-    } else {
-      builds_twice(row, between, before, cost, gain, units, -(rest * entry.weight))
-    }
-  }
-}
-
-proof fn one_copy(entry: Entry, axis: Axis) {
-  require entry.limit == 1
-  claim if axis is :by_value(scale) { cost_of(entry, axis, 1) == entry.value / scale.unit }
-}
-
-proof fn nothing_is_covered(row: [Int], spare: [Int], entries: [Entry], axis: Axis) {
-  require row.size > 0, row[0] == first_score(axis)
-  claim covers_all(row, spare, entries, 0, axis)
-}
-
-proof fn covers_next(
-  row: [Int],
-  before: [Int],
-  entries: [Entry],
-  at: Int,
-  axis: Axis,
-  counts: [Int],
-) {
-  require 0 <= at < entries.size,
-    respects(entries, counts),
-    covers(before, entries[..at], axis, counts)
-
-  spec count = taken(entries[at], counts)
-
-  require builds_on(
-    row,
-    before,
-    cost_of(entries[at], axis, count),
-    gain_of(entries[at], axis, count),
-  )
-
-  claim covers(row, entries[..at + 1], axis, counts)
-
-  next_entry(entries, counts, at)
-  prove cell_of(entries[..at + 1], axis, counts)
-    == cell_of(entries[..at], axis, counts) + cost_of(entries[at], axis, count)
-  prove score_of(entries[..at + 1], axis, counts)
-    == score_of(entries[..at], axis, counts) + gain_of(entries[at], axis, count)
-}
-
 proof fn covers_alone(
   row: [Int],
   spare: [Int],
@@ -198,10 +90,6 @@ proof fn covers_alone(
 
   prove every counts: List<Int> {
     if respects(entries, counts) { both_cover(row, spare, entries, at + 1, axis, counts) }
-  } by {
-    next_entry(entries, counts, at)
-    prove both_cover(row_before, spare_before, entries, at, axis, counts)
-    covers_next(row, row_before, entries, at, axis, counts)
   }
 }
 
@@ -225,38 +113,6 @@ proof fn covers_in_group(
     if respects(entries, counts) { both_cover(row, spare, entries, at + 1, axis, counts) }
   } by {
     next_entry(entries, counts, at)
-    prove both_cover(row_before, spare_before, entries, at, axis, counts)
-    if taken(entries[at], counts) == 0 {
-      covers_next(row, row_before, entries, at, axis, counts)
-      if is_untouched(entries, counts, at + 1) {
-        covers_next(spare, spare, entries, at, axis, counts)
-      }
-    } else {
-      prove taken(entries[at], counts) == 1
-      covers_next(row, spare, entries, at, axis, counts)
-    }
-  }
-}
-
-proof fn peak_by_weight(row: [Int], entries: [Entry], most: Int) {
-  require every counts: List<Int> {
-    if respects(entries, counts) { covers(row, entries, :by_weight, counts) }
-  }
-
-  require every value in row { value <= most }
-  claim every counts: List<Int> {
-    if respects(entries, counts) and packed_weight(entries, counts) < row.size {
-      packed_value(entries, counts) <= most
-    }
-  }
-
-  prove every counts: List<Int> {
-    if respects(entries, counts) and packed_weight(entries, counts) < row.size {
-      packed_value(entries, counts) <= most
-    }
-  } by {
-    prove cell_of(entries, :by_weight, counts) == packed_weight(entries, counts)
-    prove covers(row, entries, :by_weight, counts)
   }
 }
 
@@ -276,9 +132,7 @@ proof fn bundles_lose_little(count: Int, left: Amount, value: Amount, unit: Posi
 
   if left > 0 {
     bundle = left - left / 2
-    prove left.bit_width() == (left / 2).bit_width() + 1
     bundles_lose_little(if count < bundle { count } else { count - bundle }, left / 2, value, unit)
-    prove 0 <= bundle * value - bundle * value / unit * unit <= unit - 1
   }
 }
 
@@ -304,7 +158,6 @@ proof fn counts_lose_little(entries: [Entry], scale: Scale, counts: [Int], end: 
     prove cell_of(entries[..end], :by_value(scale), counts)
       == cell_of(entries[..end - 1], :by_value(scale), counts)
         + units_of(count, entry.limit, entry.value, scale.unit)
-    prove if entry.group is not none { entry.limit.bit_width() == 1 }
   }
 }
 
@@ -322,17 +175,11 @@ proof fn peak_by_value(row: [Int], entries: [Entry], scale: Scale, cell: Int) {
     }
   }
 
-  prove entries[..entries.size] == entries
   prove every counts: List<Int> {
     if respects(entries, counts) and is_in_table(entries, :by_value(scale), row.size - 1, counts) {
       packed_value(entries, counts) <= bound
     }
   } by {
-    own = cell_of(entries, :by_value(scale), counts)
     counts_lose_little(entries, scale, counts, entries.size)
-    prove own * scale.unit < row.size * scale.unit
-    prove own < row.size
-    prove covers(row, entries, :by_value(scale), counts)
-    mul_monotonic(own, cell, scale.unit)
   }
 }
