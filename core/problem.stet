@@ -52,6 +52,7 @@ pub fn allowed_loss(value: Int, tolerance: Tolerance) -> Int {
   Int(i128(value) * tolerance.units / 1_000_000_000)
 }
 
+// Whether the upper bound shows that this selection is within the tolerance of the best.
 pub fn Selection.is_within(self, tolerance: Tolerance) -> Bool {
   claim if result and @upper_bound >= 0 { is_close(@value, @upper_bound, tolerance) }
 
