@@ -64,10 +64,11 @@ There's no limit on time. These hard cases are from bench/main.stet, on one core
 
 | Problem | Time |
 |-|-|
-| 1,000 items, capacity 1,000,000, exact | 2 s, or 4 s in groups, or 12 s with high limits |
-| 100 items, capacity 44,000,000, exact, which is at the default memory limit | 25 s |
+| 1,000 items, capacity 1,000,000, exact | 1.2 s, or 2.3 s in groups, or 8 s with high limits |
+| 100 items, capacity 44,000,000, exact, which is at the default memory limit | 22 s |
 | 1,000 items with weights up to 10^12, within 0.1% | 2 s |
-| 1,000,000 such items, where the greedy selection is enough | 0.4 s |
+| 10,000 small items and two huge ones that defeat the greedy selection, within 1% | 14 s |
+| 1,000,000 items within 0.1%, where the greedy selection is enough | 0.4 s |
 
 ## What's proved
 These hold of every selection that's returned. proved.stet states them, for items that hold their own weights, values and rules.
