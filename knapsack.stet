@@ -3,7 +3,8 @@
 pub module
 
 import ./core/problem
-import ./core/solver
+import ./fast/catalog { catalog_of }
+import ./fast/solver
 
 pub type Rule = problem.Rule
 pub type Tolerance = problem.Tolerance
@@ -29,9 +30,11 @@ pub fn choose<T: Any>(
   tolerance: Tolerance = 0,
   max_memory: Size = default_max_memory,
 ) -> Selection fails Refusal {
-  described =
-    items.map(item => problem.Item { weight: weight(item), value: value(item), rule: rule(item) })
-  solver.solve(described, capacity, tolerance, max_memory)
+  catalog = catalog_of(items, capacity, item => {
+    problem.Item { weight: weight(item), value: value(item), rule: rule(item) }
+  })
+
+  solver.solve(catalog, tolerance, max_memory)
 }
 
 // Returns the selection whose weight comes closest to `target` without going over. It's `choose`
@@ -46,12 +49,12 @@ pub fn subset_sum<T: Any>(
   tolerance: Tolerance = 0,
   max_memory: Size = default_max_memory,
 ) -> Selection fails Refusal {
-  described = items.map(item => {
+  catalog = catalog_of(items, target, item => {
     amount = weight(item)
     problem.Item { weight: amount, value: amount, rule: rule(item) }
   })
 
-  solver.solve(described, target, tolerance, max_memory)
+  solver.solve(catalog, tolerance, max_memory)
 }
 
 // The rule for every item, unless a call passes its own.

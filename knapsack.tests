@@ -52,3 +52,13 @@ test "a refusal says what's wrong" {
   expect "{Refusal.too_much_memory(Shortage { needed: 48, max_memory: 9 })}"
     == "this needs 48 bytes, and max_memory is 9: raise that or the tolerance"
 }
+
+test "each item is still looked at once if the problem is refused" {
+  var weighed = List<Int>()
+  expect subset_sum([4, -5, 6], each(-1, 9), n => {
+    weighed.push(n)
+    n
+  }) fails _
+
+  expect weighed == [4, -5, 6]
+}

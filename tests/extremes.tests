@@ -3,6 +3,7 @@
 import knapsack { Rule, Tolerance }
 import random
 import ./model { Thing }
+import ./problems { expect_as_plain }
 
 fn choose_in_little_memory(
   things: [Thing],
@@ -21,6 +22,7 @@ fn choose_in_little_memory(
 }
 
 fn expect_answer_or_reason(things: [Thing], capacity: Int, tolerance: Tolerance) {
+  expect_as_plain(things, capacity, tolerance, max_memory: 20_000)
   chosen = choose_in_little_memory(things, capacity, tolerance) catch refusal {
     expect match refusal {
       :negative_capacity => capacity < 0

@@ -2,12 +2,14 @@
 import knapsack
 import random
 import ../core/problem { Item }
+import ../core/solver as plain
 import ./model { Thing }
 
 pub fn choose(
   things: [Thing],
   capacity: Int,
   tolerance: knapsack.Tolerance = 0,
+  max_memory: Size = knapsack.default_max_memory,
 ) -> knapsack.Selection {
   knapsack.choose(
     things,
@@ -16,7 +18,26 @@ pub fn choose(
     thing => thing.value,
     thing => thing.rule,
     tolerance,
+    max_memory,
   )
+}
+
+type Outcome = chosen(knapsack.Selection) | refused(knapsack.Refusal)
+
+// The package has to give the plain solver's very counts, bound or refusal.
+pub fn expect_as_plain(
+  things: [Thing],
+  capacity: Int,
+  tolerance: knapsack.Tolerance = 0,
+  max_memory: Size = knapsack.default_max_memory,
+) {
+  expect outcome_of(() => choose(things, capacity, tolerance, max_memory))
+    == outcome_of(() => plain.solve(items_of(things), capacity, tolerance, max_memory))
+}
+
+fn outcome_of(solve: fn() -> knapsack.Selection fails knapsack.Refusal) -> Outcome {
+  chosen = solve() catch refusal { return :refused(refusal) }
+  :chosen(chosen)
 }
 
 pub fn items_of(things: [Thing]) -> List<Item> {

@@ -1,0 +1,38 @@
+// Compares the package with the plain solver, on problems too large to try every combination.
+import knapsack { Tolerance }
+import random
+import ./model { Thing }
+import ./problems { Capacity, Few, crowded, expect_as_plain, single }
+
+const tolerances: List<Tolerance> = [0, 0, 0.001, 0.01, 0.03, 0.1, 1]
+
+test "small problems" (drawn: Few, capacity: Capacity, tolerance: Tolerance) {
+  expect_as_plain(problems.things_of(drawn), capacity)
+  expect_as_plain(problems.things_of(drawn), capacity, tolerance)
+}
+
+test "problems that are full of ties, on either axis" (seed: u32) {
+  var rng = random.new(seed)
+  for tolerance in tolerances {
+    things = crowded(edit rng, rng.below(40), rng.between(1, 12), rng.between(1, 12))
+    (heavier, dearer) = (rng.between(-1, 9), rng.between(-1, 9))
+    shifted = things.map(thing => {
+      Thing { ..thing, weight: thing.weight + heavier, value: thing.value + dearer }
+    })
+
+    expect_as_plain(shifted, rng.below(150), tolerance)
+  }
+}
+
+test "the greedy selection, where densities are too close for a float to tell apart" (seed: u32) {
+  var rng = random.new(seed)
+  things = crowded(edit rng, 60, 1 << 50, 1 << rng.below(36))
+    .map(thing => Thing { ..thing, value: 3 * thing.weight + thing.value })
+  expect_as_plain(things, rng.below(1 << 55), tolerance: 1)
+}
+
+test "the greedy selection, where a boulder leaves room for many pebbles" (seed: u32) {
+  var rng = random.new(seed)
+  boulders = List.filled(2, single(1000, 1_000_000))
+  expect_as_plain(crowded(edit rng, 80, 9, 30) + boulders, rng.between(1000, 1999), tolerance: 1)
+}
