@@ -112,6 +112,33 @@ fn is_lighter(a: Entry, b: Entry) -> Bool {
   a.weight < b.weight or (a.weight == b.weight and a.value > b.value)
 }
 
+pub fn Catalog.whole(self) -> Span { Span { start: 0, end: @entries.size } }
+
+pub fn Catalog.stage_at(self, at: Size) -> Span {
+  if at < @loose_count { return Span { start: at, end: at + 1 } }
+  @groups[@groups.partition_point(group => group.end <= at)]
+}
+
+// Cuts a span as evenly as it can without splitting a group. Returns none if it's just one stage.
+pub fn Catalog.halves(self, span: Span) -> (Span, Span)? {
+  Span { start, end } = span
+  central = @stage_at((start + end) / 2)
+  if central == span { return none }
+  middle = if central.start + central.end <= start + end { central.end } else { central.start }
+  (Span { start, end: middle }, Span { start: middle, end })
+}
+
+// Sets a stage's counts to its lightest choice that's worth `wanted`. A tie goes to the earlier
+// item.
+pub fn Catalog.settle(self, stage: Span, wanted: Int, edit counts: [Int]) {
+  members = @entries[stage.start..stage.end]
+  best = members.find_min_by(
+    entry => (entry.limit * entry.value < wanted, entry.weight, entry.item)
+  ) else panic("a stage isn't empty")
+  counts[stage.start..stage.end].fill(0)
+  counts[stage.start + best] = wanted.ceil_div(members[best].value)
+}
+
 // Adds up so many of each entry. Returns none if that breaks the capacity, a limit or a group.
 pub fn Catalog.audit(self, taken: [Int], upper_bound: Int) -> Selection? {
   var counts = List.filled(@item_count, 0), weight = 0, value = 0

@@ -1,33 +1,56 @@
 // Gives the same answers as the plain solver in core/, but usually without filling its table.
 
-import ../core/entries { Amount }
+import ../core/entries { Amount, Positive }
 import ../core/problem { Refusal, Selection, Tolerance, allowed_loss }
 import ../core/solver as plain
 import ./catalog { Catalog }
+import ./front { GaveUp }
+import ./moves { Base }
+import ./plan { Plan }
+import ./search
 import ./steps { Packing, Steps }
 
 pub fn solve(catalog: Catalog, tolerance: Tolerance, max_memory: Size) -> Selection fails Refusal {
-  chosen = without_table(catalog, tolerance)
+  chosen = without_table(catalog, tolerance, max_memory)
     else return plain.solve(catalog.items(), catalog.capacity, tolerance, max_memory)
   if not chosen.is_within(tolerance) { panic("the selection is as good as its bound says") }
   chosen
 }
 
 // Returns none if the problem needs the table after all.
-fn without_table(catalog: Catalog, tolerance: Tolerance) -> Selection? fails Refusal {
+fn without_table(catalog: Catalog, tolerance: Tolerance, max_memory: Size) -> Selection?
+    fails Refusal {
   steps = Steps(catalog)
   prefix = steps.prefix_within(catalog.capacity)
 
   // Once this fits in an Int, so does the value of every allowed selection.
   bound: Amount = Int.of(prefix.bound()) else fail :overflow
+  price = prefix.price
   var greedy = take prefix.packing
   steps.fill(edit greedy)
   if bound - greedy.value <= allowed_loss(bound, tolerance)
       and (tolerance > 0 or is_lightest(greedy, steps, catalog.capacity)) {
-    return catalog.audit(greedy.counts, bound) else panic("the greedy selection is allowed")
+    return audited(catalog, greedy.counts, bound)
   }
 
-  none
+  plan = Plan(catalog, Int(greedy.value), bound, tolerance, max_memory)
+  if max(catalog.capacity, bound) > search.max_amount { return none }
+
+  // Even after rounding, the best selection is as close to the bound as the greedy one.
+  max_loss = (bound + 1 - greedy.value + plan.most_lost) * price.per_weight
+  base = Base(catalog, price, plan.unit, max_loss)
+  found = search.best(catalog, base, plan.budget) catch GaveUp(_) { return none }
+  if plan.unit == 1 { return audited(catalog, found.counts, found.value) }
+
+  // Rounding ignores what's worth less than a unit, though there may be room for it.
+  var filled = steps.packing_of(found.counts)
+  steps.fill(edit filled)
+  better = if greedy.value > filled.value { greedy } else { filled }
+  audited(catalog, better.counts, min(found.value + plan.most_lost, bound))
+}
+
+fn audited(catalog: Catalog, counts: [Int], upper_bound: Int) -> Selection {
+  catalog.audit(counts, upper_bound) else panic("the selection is allowed")
 }
 
 // Returns true only if every lighter selection is worth less.

@@ -173,6 +173,18 @@ inline fn Steps.take_step(self, edit packing: Packing, at: Size, copies: Int) {
   }
 }
 
+// Adds up an allowed count of each entry.
+pub fn Steps.packing_of(self, take counts: List<Int>) -> Packing {
+  var room = @catalog.capacity, value = 0
+  for at, entry in @catalog.entries {
+    room -= counts[at] * entry.weight
+    value += counts[at] * entry.value
+  }
+
+  for group in @catalog.groups { counts.push(1 - counts[group.start..group.end].sum()) }
+  Packing { counts, room, value }
+}
+
 // Adds each step that there's still room for, the densest first.
 pub fn Steps.fill(self, edit packing: Packing) {
   var open = @open_steps(packing)

@@ -36,3 +36,24 @@ test "the greedy selection, where a boulder leaves room for many pebbles" (seed:
   boulders = List.filled(2, single(1000, 1_000_000))
   expect_as_plain(crowded(edit rng, 80, 9, 30) + boulders, rng.between(1000, 1999), tolerance: 1)
 }
+
+test "values that follow the weights, and are rounded" (seed: u32) {
+  var rng = random.new(seed)
+  for tolerance in tolerances[3..6] {
+    things = crowded(edit rng, rng.below(16), 12, 1 << rng.between(10, 24)).map(thing => {
+      weight = thing.weight + 3
+      Thing { ..thing, weight: weight << 30, value: (weight << 20) + thing.value }
+    })
+
+    expect_as_plain(things, rng.below(60 << 30), tolerance)
+  }
+}
+
+test "more moves that lose little than there are marks" (seed: u32) {
+  var rng = random.new(seed)
+  things = crowded(edit rng, 150, 4, 1).map(thing => {
+    Thing { ..thing, weight: 100 * thing.weight, value: 200 * thing.weight + rng.below(2) }
+  })
+
+  expect_as_plain(things, rng.between(1000, 1500))
+}

@@ -1,0 +1,51 @@
+// Sizes the table that the plain solver would fill. That decides how values are rounded, whether
+// the problem is refused, and how long it's worth trying to do without the table.
+
+import ../core/entries { Amount, Positive }
+import ../core/problem { Refusal, Shortage, Tolerance, allowed_loss }
+import ../core/table
+import ./catalog { Catalog }
+import ./front { Budget }
+
+// A search may handle one change for this many of the table's cells, so that one which gives up
+// has added little to the table's time.
+const cells_per_change = 16
+
+// A search may always do this much, and take this much if `max_memory` allows.
+const min_work = 1000
+const min_bytes = 1 << 16
+
+// Values are rounded down to a multiple of `unit`, which costs no selection more than `most_lost`.
+pub data Plan { unit: Positive, most_lost: Amount, budget: Budget }
+
+pub fn Plan.new(
+  catalog: Catalog,
+  greedy_value: Int,
+  bound: Amount,
+  tolerance: Tolerance,
+  max_memory: Size,
+) -> Plan fails Refusal {
+  (unit, most_lost) = rounding(catalog, greedy_value, tolerance)
+  cells = i128(min(catalog.capacity, bound / unit)) + 1
+  needed = cells * table.bytes_per_cell
+  if needed > max_memory { fail :too_much_memory(Shortage { needed, max_memory }) }
+
+  work = cells * catalog.entries.size / cells_per_change + min_work
+  Plan {
+    unit,
+    most_lost,
+    budget: Budget { work, bytes: min(max(Int(needed), min_bytes), max_memory) },
+  }
+}
+
+// Returns the coarsest unit that's within the tolerance, and the most that it loses. A selection
+// has a rounding for each bundle of copies, and one for each group.
+fn rounding(catalog: Catalog, greedy_value: Int, tolerance: Tolerance) -> (Positive, Amount) {
+  if tolerance == 0 { return (1, 0) }
+  var known_value = greedy_value
+  for entry in catalog.entries { known_value = max(known_value, entry.value) }
+  bundles = catalog.entries[..catalog.loose_count].sum(entry => entry.limit.bit_width())
+  roundings = bundles + catalog.groups.size
+  slack = allowed_loss(known_value, tolerance) / roundings
+  (slack + 1, slack * roundings)
+}
