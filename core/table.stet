@@ -14,7 +14,7 @@ import ./rows { builds_on }
 pub const bytes_per_cell = 24
 
 // Up to this limit, offering the copies one at a time is quicker than `rows.offer_many`.
-const few_copies = 4
+pub const few_copies = 4
 
 // What a table's cells stand for.
 pub type Axis =

@@ -31,11 +31,24 @@ pub fn Plan.new(
   if needed > max_memory { fail :too_much_memory(Shortage { needed, max_memory }) }
 
   work = cells * catalog.entries.size / cells_per_change + min_work
-  Plan {
-    unit,
-    most_lost,
-    budget: Budget { work, bytes: min(max(Int(needed), min_bytes), max_memory) },
+  budget = Budget { work, bytes: min(max(Int(needed), min_bytes), max_memory) }
+
+  // Without rounding, the two axes give the same answer.
+  if unit == 1 or is_by_weight(catalog, bound / unit, max_memory) {
+    return Plan { unit: 1, most_lost: 0, budget }
   }
+
+  Plan { unit, most_lost, budget }
+}
+
+// Whether the exact table by weight is quicker than the rounded one, or is the only one that fits.
+// A tie goes to the smaller.
+fn is_by_weight(catalog: Catalog, last_value: Amount, max_memory: Size) -> Bool {
+  (by_weight, by_value) = (i128(catalog.capacity) + 1, i128(last_value) + 1)
+  if max(by_weight, by_value) * table.bytes_per_cell > max_memory { return by_weight <= by_value }
+  weight_work = by_weight * catalog.entries.sum(entry => min(entry.limit, table.few_copies))
+  value_work = by_value * catalog.entries.sum(entry => entry.limit.bit_width())
+  (weight_work, by_weight) <= (value_work, by_value)
 }
 
 // Returns the coarsest unit that's within the tolerance, and the most that it loses. A selection

@@ -75,3 +75,8 @@ test "the largest numbers don't overflow" {
   expect_within(things, most, most - 99, each(tolerances))
   expect_within([single(most, most)], most, most, each(tolerances))
 }
+
+test "the answer is exact if that's quicker than rounding" {
+  things = [grouped(3, 5, ""), unlimited(16, 500_000_000)]
+  expect choose(things, 18, 0.000000004, max_memory: 960).upper_bound == 500_000_000
+}

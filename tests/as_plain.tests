@@ -57,3 +57,11 @@ test "more moves that lose little than there are marks" (seed: u32) {
 
   expect_as_plain(things, rng.between(1000, 1500))
 }
+
+test "a tolerance, where either table might be the quicker or the only one that fits" (seed: u32) {
+  var rng = random.new(seed)
+  for tolerance in tolerances[3..6] {
+    things = crowded(edit rng, 5, 20, 900).map(thing => Thing { ..thing, weight: thing.weight + 9 })
+    expect_as_plain(things, rng.below(200), tolerance, max_memory: rng.below(9000))
+  }
+}
