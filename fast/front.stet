@@ -2,37 +2,46 @@
 // beats in both weight and value, from the lightest to the most valuable.
 
 import ../core/ceiling { Price }
+import ./moves { loss_of }
+import ./residues { Residues }
 
 // Either number may be negative. `marks` has a bit for each move in any way of making the change.
 pub data Change { weight: Int, value: Int, marks: u64 = 0 }
-
-// How far a value falls short of paying for a weight, multiplied by `price.per_weight` to stay
-// whole.
-pub inline fn loss_of(weight: Int, value: Int, price: Price) -> i128 {
-  i128(weight) * price.value - i128(value) * price.per_weight
-}
 
 // What a search may use before it leaves the problem to the table. `work` counts changes.
 pub data Budget { work: i128, bytes: Size }
 pub data GaveUp {}
 
-// Two fronts, the spare and the two lists that a group needs are alive at once, and a list may
-// have room for twice what it holds.
-const bytes_per_change = 24 * 5 * 2
+// Five lists of 24-byte changes are alive at once, each may have room for twice what it holds, and
+// half of the budget is kept for the residues.
+const bytes_per_change = 5 * 24 * 2 * 2
+
+// Decides which changes could be part of one that fits in `room`, loses no more than `max_loss` and
+// falls short of the bound by no more than `max_gap`.
+pub data Sieve {
+  price: Price,
+  capacity: Int,
+  room: Int,
+  max_loss: i128 = 0,
+  max_gap: i128 = 0,
+  residues: Residues? = none,
+}
+
+pub inline fn Sieve.admits(self, weight: Int, value: Int) -> Bool {
+  loss = loss_of(weight, value, @price)
+  gap = loss + (@residues?.least_gap(@room - weight) else 0)
+  (weight <= @capacity) & (loss <= @max_loss) & (gap <= @max_gap)
+}
 
 pub type Builder {
-  price: Price,
-  budget: Budget,
-  // Changes that add more weight or lose more than these are left out.
-  max_weight: Int,
-  pub max_loss: i128 = 0,
+  pub sieve: Sieve,
+  pub readonly budget: Budget,
+  pub readonly work_done: Int = 0,
   offered: List<Change> = [],
   spare: List<Change> = [],
 }
 
-pub fn Builder.new(price: Price, budget: Budget, max_weight: Int) -> Builder {
-  Builder { price, budget, max_weight }
-}
+pub fn Builder.new(take sieve: Sieve, budget: Budget) -> Builder { Builder { sieve, budget } }
 
 pub fn unchanged() -> List<Change> { [Change { weight: 0, value: 0 }] }
 
@@ -46,13 +55,12 @@ pub fn Builder.offer(edit self, edit front: List<Change>, alternatives: [Change]
 }
 
 fn Builder.build_on(edit self, front: [Change], change: Change) {
-  (price, max_weight, max_loss) = (@price, @max_weight, @max_loss)
   @offered.grow_to(front.size, change)
   var kept: Size = 0
   for earlier in front {
     (weight, value) = (earlier.weight + change.weight, earlier.value + change.value)
     @offered[kept] = Change { weight, value, marks: earlier.marks | change.marks }
-    kept += Int((weight <= max_weight) & (loss_of(weight, value, price) <= max_loss))
+    kept += Int(@sieve.admits(weight, value))
   }
 
   @offered.truncate(kept)
@@ -60,8 +68,8 @@ fn Builder.build_on(edit self, front: [Change], change: Change) {
 
 fn Builder.merge_into(edit self, edit front: List<Change>) fails GaveUp {
   size = front.size + @offered.size
-  @budget.work -= size
-  if @budget.work < 0 or size * bytes_per_change > @budget.bytes { fail GaveUp {} }
+  @work_done += size
+  if @work_done > @budget.work or size * bytes_per_change > @budget.bytes { fail GaveUp {} }
 
   @spare.grow_to(size, front[0])
   kept = merge(front, @offered, edit @spare)

@@ -5,7 +5,12 @@
 import ../core/ceiling { Price }
 import ../core/entries { Positive }
 import ./catalog { Catalog, Entry, Span }
-import ./front { loss_of }
+
+// How far a value falls short of paying for a weight, multiplied by `price.per_weight` to stay
+// whole.
+pub inline fn loss_of(weight: Int, value: Int, price: Price) -> i128 {
+  i128(weight) * price.value - i128(value) * price.per_weight
+}
 
 // A change to one stage, which can be made up to `copies` times. A group can make just one of its
 // moves. `base_value` is what the stage is worth in the base, and `loss` is never negative.

@@ -13,7 +13,7 @@ const cells_per_change = 16
 
 // A search may always do this much, and take this much if `max_memory` allows.
 const min_work = 1000
-const min_bytes = 1 << 16
+const min_bytes = 1 << 27
 
 // Values are rounded down to a multiple of `unit`, which costs no selection more than `most_lost`.
 pub data Plan { unit: Positive, most_lost: Amount, budget: Budget }

@@ -1,11 +1,16 @@
 // Finds the selection that the table would, by trying only the moves that lose little.
 
 import ./catalog { Catalog, Span }
-import ./front { Budget, Builder, Change, GaveUp, best_pair, loss_of, unchanged }
-import ./moves { Base, Move }
+import ./front { Budget, Builder, Change, GaveUp, Sieve, best_pair, unchanged }
+import ./moves { Base, Move, loss_of }
+import ./residues { Residues, bytes_per_residue }
 
 // The first round allows about this many moves that lose something.
 const first_moves = 8
+
+// A table of this many residues is quick enough to make at once. A larger one waits until the
+// search has done about as much work without it.
+const few_residues = 4096
 
 // `value` is the total of the rounded values.
 pub data Found { counts: List<Int>, value: Int }
@@ -17,8 +22,13 @@ pub const max_amount = 1 << 60
 
 pub fn best(catalog: Catalog, take base: Base, budget: Budget) -> Found fails GaveUp {
   if base.weight > max_amount or base.value > max_amount { fail GaveUp {} }
-  builder = Builder(base.price, budget, max_weight: catalog.capacity)
-  var search = Search { catalog, base, builder }
+  sieve = Sieve {
+    price: base.price,
+    capacity: catalog.capacity,
+    room: catalog.capacity - Int(base.weight),
+  }
+
+  var search = Search { catalog, base, builder: Builder(sieve, budget) }
   (change, moves) = search.best_change()
   search.trace(catalog.whole(), moves, change)
   Found { value: Int(search.base.value) + change.value, counts: take search.base.counts }
@@ -27,25 +37,47 @@ pub fn best(catalog: Catalog, take base: Base, budget: Budget) -> Found fails Ga
 // Returns the best change to the base, and a list with every move in any way of making it. Each
 // round allows more loss, until what has been found shows that no more is needed.
 fn Search.best_change(edit self) -> (Change, List<Move>) fails GaveUp {
-  (price, room) = (@base.price, @catalog.capacity - Int(@base.weight))
-  var allowed = first_allowance(@base.moves, @base.max_loss)
+  (price, room) = (@base.price, @builder.sieve.room)
+  one_unit = i128(@base.unit) * price.per_weight
+  var least_gap = 0, margin = first_allowance(@base.moves, @base.max_loss), needed = @base.max_loss
   loop {
-    @builder.max_loss = allowed
-    moves = @base.moves.filter(move => move.loss <= allowed)
+    if @wants_residues() {
+      var residues = Residues(price)
+      least_gap = residues.settled_gap(@base.moves, room, margin)
+      margin = least_gap / 16
+      @builder.sieve.residues = residues
+    }
+
+    allowed = min(least_gap + margin, needed)
+    moves = @allow(allowed, max_gap: allowed + one_unit)
     (first, second) = @even_fronts(moves)
-    var needed = @base.max_loss
     if best_pair(first, second, room)?.total is some(change) {
       // A rival is either worth as much and no heavier, or worth a unit more and within the room.
       needed = max(
         loss_of(change.weight, change.value, price),
-        loss_of(room, change.value + @base.unit, price),
+        loss_of(room, change.value, price) - one_unit,
       )
 
       if needed <= allowed { return (change, marked(moves, change.marks)) }
     }
 
-    allowed = min(2 * allowed + 1, needed)
+    margin = 2 * margin + 1
   }
+}
+
+fn Search.wants_residues(self) -> Bool {
+  size = @base.price.per_weight
+  @builder.sieve.residues is none
+    and size <= few_residues + @builder.work_done
+    and size * bytes_per_residue <= @builder.budget.bytes / 2
+}
+
+// Sets the limits for a round, and returns the moves that are within them.
+fn Search.allow(edit self, max_loss: i128, max_gap: i128) -> List<Move> {
+  edit sieve = @builder.sieve
+  (sieve.max_loss, sieve.max_gap) = (max_loss, max_gap)
+  if edit sieve.residues is some(residues) { residues.cover(@base.moves, max_loss) }
+  @base.moves.filter(move => move.loss <= max_loss and sieve.admits(move.weight, move.value))
 }
 
 fn first_allowance(moves: [Move], max_loss: i128) -> i128 {
@@ -86,7 +118,7 @@ fn Search.choices_of(self, moves: [Move]) -> (List<Choice>, List<Change>) {
     var left = if loss == 0 or copies == 1 {
       copies
     } else {
-      Int(min(@builder.max_loss / loss, i128(copies)))
+      Int(min(@builder.sieve.max_loss / loss, i128(copies)))
     }
 
     while left > 0 {
@@ -144,7 +176,9 @@ fn Search.trace(edit self, span: Span, moves: [Move], change: Change) fails Gave
     return
   }
 
-  @builder.max_loss = loss_of(change.weight, change.value, @base.price)
+  loss = loss_of(change.weight, change.value, @base.price)
+  edit sieve = @builder.sieve
+  (sieve.room, sieve.max_loss, sieve.max_gap) = (change.weight, loss, loss)
   pair = best_pair(@front_of(moves[..cut]), @front_of(moves[cut..]), change.weight)
     else panic("the moves can make the change")
   @trace(earlier, moves[..cut], pair.earlier)

@@ -65,3 +65,15 @@ test "a tolerance, where either table might be the quicker or the only one that 
     expect_as_plain(things, rng.below(200), tolerance, max_memory: rng.below(9000))
   }
 }
+
+test "many copies of items that earn a fee and a rate, where remainders decide" (seed: u32) {
+  var rng = random.new(seed)
+  scale = 1 << (12 * rng.below(3))
+  things = List.filled_by(30, _ => {
+    weight = rng.between(5, 30)
+    value = scale * (50 + weight * rng.between(9, 11))
+    problems.limited(weight, value, rng.between(1, 12))
+  })
+
+  expect_as_plain(things, rng.below(1500))
+}
