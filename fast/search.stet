@@ -2,6 +2,7 @@
 
 import ./catalog { Catalog, Span }
 import ./front { Budget, Builder, Change, GaveUp, Sieve, best_pair, unchanged }
+import ./menu { Menu }
 import ./moves { Base, Move, loss_of }
 import ./residues { Residues, bytes_per_residue }
 
@@ -50,7 +51,8 @@ fn Search.best_change(edit self) -> (Change, List<Move>) fails GaveUp {
 
     allowed = min(least_gap + margin, needed)
     moves = @allow(allowed, max_gap: allowed + one_unit)
-    (first, second) = @even_fronts(moves)
+    menu = Menu(moves, @catalog.loose_count, allowed)
+    (first, second) = @even_fronts(menu)
     if best_pair(first, second, room)?.total is some(change) {
       // A rival is either worth as much and no heavier, or worth a unit more and within the room.
       needed = max(
@@ -58,7 +60,7 @@ fn Search.best_change(edit self) -> (Change, List<Move>) fails GaveUp {
         loss_of(room, change.value, price) - one_unit,
       )
 
-      if needed <= allowed { return (change, marked(moves, change.marks)) }
+      if needed <= allowed { return (change, menu.marked(change.marks)) }
     }
 
     margin = 2 * margin + 1
@@ -86,76 +88,21 @@ fn first_allowance(moves: [Move], max_loss: i128) -> i128 {
   allowed
 }
 
-// With more than 64 moves, some share a mark, which only leaves more for `trace` to try.
-fn mark_of(at: Size) -> u64 { u64(1) << (at % 64) }
-
-fn marked(moves: [Move], marks: u64) -> List<Move> {
-  var kept = List<Move>()
-  for at, move in moves {
-    if (marks & mark_of(at)) != 0 { kept.push(move) }
-  }
-
-  kept
-}
-
-// Changes of which at most one can be made, and the least that any of them loses.
-data Choice { changes: Span, loss: i128 }
-
-// A group's moves are one choice, and a loose entry's copies are offered in bundles. The choices
-// that lose most come first, since few of them go together, and so the fronts stay short for
-// longer.
-fn Search.choices_of(self, moves: [Move]) -> (List<Choice>, List<Change>) {
-  var choices = List<Choice>(), changes = List<Change>()
-  for at, Move { stage, weight, value, copies, loss, .. } in moves {
-    is_alternative = at > 0 and stage == moves[at - 1].stage and stage.start >= @catalog.loose_count
-    if is_alternative and edit choices.last() is some(choice) {
-      changes.push(Change { weight, value, marks: mark_of(at) })
-      choice.changes.end = changes.size
-      choice.loss = min(choice.loss, loss)
-      continue
-    }
-
-    var left = if loss == 0 or copies == 1 {
-      copies
-    } else {
-      Int(min(@builder.sieve.max_loss / loss, i128(copies)))
-    }
-
-    while left > 0 {
-      bundle = left - left / 2
-      choices.push(Choice {
-        changes: Span { start: changes.size, end: changes.size + 1 },
-        loss: bundle * loss,
-      })
-
-      changes.push(Change { weight: bundle * weight, value: bundle * value, marks: mark_of(at) })
-      left /= 2
-    }
-  }
-
-  choices.sort_with((a, b) => a.loss > b.loss)
-  (choices, changes)
-}
-
-// Shares the moves between two fronts, so that each is about the square root of what one would be.
-fn Search.even_fronts(edit self, moves: [Move]) -> (List<Change>, List<Change>) fails GaveUp {
-  (choices, changes) = @choices_of(moves)
+// Shares the choices between two fronts, so that each is about the square root of what one would
+// be.
+fn Search.even_fronts(edit self, menu: Menu) -> (List<Change>, List<Change>) fails GaveUp {
   var first = unchanged(), second = unchanged()
-  for choice in choices {
+  for choice in menu.choices {
     edit shorter = if first.size <= second.size { first } else { second }
-    @builder.offer(edit shorter, changes[choice.changes.start..choice.changes.end])
+    @builder.offer(edit shorter, menu.alternatives(choice))
   }
 
   (first, second)
 }
 
-fn Search.front_of(edit self, moves: [Move]) -> List<Change> fails GaveUp {
-  (choices, changes) = @choices_of(moves)
+fn Search.front_of(edit self, menu: Menu) -> List<Change> fails GaveUp {
   var front = unchanged()
-  for choice in choices {
-    @builder.offer(edit front, changes[choice.changes.start..choice.changes.end])
-  }
-
+  for choice in menu.choices { @builder.offer(edit front, menu.alternatives(choice)) }
   front
 }
 
@@ -179,8 +126,10 @@ fn Search.trace(edit self, span: Span, moves: [Move], change: Change) fails Gave
   loss = loss_of(change.weight, change.value, @base.price)
   edit sieve = @builder.sieve
   (sieve.room, sieve.max_loss, sieve.max_gap) = (change.weight, loss, loss)
-  pair = best_pair(@front_of(moves[..cut]), @front_of(moves[cut..]), change.weight)
+  first = Menu(moves[..cut], @catalog.loose_count, loss)
+  second = Menu(moves[cut..], @catalog.loose_count, loss)
+  pair = best_pair(@front_of(first), @front_of(second), change.weight)
     else panic("the moves can make the change")
-  @trace(earlier, moves[..cut], pair.earlier)
-  @trace(later, moves[cut..], pair.later)
+  @trace(earlier, first.marked(pair.earlier.marks), pair.earlier)
+  @trace(later, second.marked(pair.later.marks), pair.later)
 }
