@@ -9,6 +9,7 @@ import ./moves { Base }
 import ./plan { Plan }
 import ./search
 import ./steps { Packing, Steps }
+import ./sums
 
 pub fn solve(catalog: Catalog, tolerance: Tolerance, max_memory: Size) -> Selection fails Refusal {
   chosen = without_table(catalog, tolerance, max_memory)
@@ -34,6 +35,11 @@ fn without_table(catalog: Catalog, tolerance: Tolerance, max_memory: Size) -> Se
   }
 
   plan = Plan(catalog, Int(greedy.value), bound, tolerance, max_memory)
+  if plan.unit == 1 and sums.is_evenly_dense(catalog.entries) {
+    chosen = audited(catalog, sums.heaviest(catalog), bound)
+    return Selection { ..chosen, upper_bound: chosen.value }
+  }
+
   if max(catalog.capacity, bound) > search.max_amount { return none }
 
   // Even after rounding, the best selection is as close to the bound as the greedy one.

@@ -77,3 +77,15 @@ test "many copies of items that earn a fee and a rate, where remainders decide" 
 
   expect_as_plain(things, rng.below(1500))
 }
+
+test "evenly dense items under every rule, with or without a common factor" (seed: u32) {
+  var rng = random.new(seed)
+  for tolerance in tolerances[..3] {
+    (factor, worth) = (rng.between(1, 3), rng.between(1, 3))
+    things = crowded(edit rng, rng.below(20), 1 << rng.between(2, 8), 1).map(thing => {
+      Thing { ..thing, weight: factor * (thing.weight + 4), value: worth * (thing.weight + 4) }
+    })
+
+    expect_as_plain(things, rng.below(600), tolerance)
+  }
+}

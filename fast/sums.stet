@@ -1,0 +1,98 @@
+// Subset sum, and any problem whose entries are all equally dense. No move loses anything there, so
+// a search would rule nothing out. But with many entries nearly every sum can be made, so it pays
+// to guess that a sum can be, and to try the guess on ever fewer entries.
+
+import ./catalog { Catalog, Entry, Span }
+import ./sum_bits { sums_of }
+
+pub fn is_evenly_dense(entries: [Entry]) -> Bool {
+  first = entries.first() else return false
+  first.weight > 0
+    and entries.all(entry => i128(entry.value) * first.weight == i128(first.value) * entry.weight)
+}
+
+// The catalog's weights have no common factor, and are also its values. At the start of each stage,
+// and at the end, `totals` has the most that the stages before it can weigh.
+type Sums { catalog: Catalog, totals: List<Int>, counts: List<Int> }
+
+// Returns how many of each entry the table would take. They must be evenly dense.
+pub fn heaviest(catalog: Catalog) -> List<Int> {
+  var factor = 0
+  for entry in catalog.entries {
+    if factor == 0 or entry.weight % factor != 0 { factor = factor.gcd(entry.weight) }
+    if factor == 1 { break }
+  }
+
+  var sums = Sums(catalog, factor)
+  (whole, target) = (catalog.whole(), catalog.capacity / factor)
+  if not sums.make(whole, target) {
+    closest = sums_of(sums.catalog, whole, target).last() else panic("0 can always be made")
+    if not sums.make(whole, closest) { panic("the closest sum can be made") }
+  }
+
+  take sums.counts
+}
+
+fn Sums.new(take catalog: Catalog, factor: Int) -> Sums {
+  for edit entry in catalog.entries {
+    if factor > 1 { entry.weight /= factor }
+    entry.value = entry.weight
+  }
+
+  var totals = List.filled(catalog.entries.size + 1, 0)
+  for at, entry in catalog.entries[..catalog.loose_count] {
+    totals[at + 1] = totals[at] + entry.limit * entry.weight
+  }
+
+  for Span { start, end } in catalog.groups {
+    totals[end] = totals[start] + catalog.entries[end - 1].weight
+  }
+
+  Sums { counts: List.filled(catalog.entries.size, 0), catalog, totals }
+}
+
+fn Sums.total(self, span: Span) -> Int { @totals[span.end] - @totals[span.start] }
+
+// Sets a span's counts so that they weigh exactly `target`, or returns false if none do. Like
+// `table.trace_back`, it gives the earlier half as much as it can.
+// allow(deep-input): two cuts either halve the span or leave just one stage.
+fn Sums.make(edit self, span: Span, target: Int) -> Bool {
+  if target > @total(span) { return false }
+  if target == 0 {
+    @counts[span.start..span.end].fill(0)
+    return true
+  }
+
+  if target == @total(span) and span.end <= @catalog.loose_count {
+    for at in span.start..span.end { @counts[at] = @catalog.entries[at].limit }
+    return true
+  }
+
+  (earlier, later) = @catalog.halves(span) else return @make_in_stage(span, target)
+
+  // If the earlier half gets all that it could hold, one half is either empty or full.
+  most = min(target, @total(earlier))
+  if @make(earlier, most) and @make(later, target - most) { return true }
+
+  share = @largest_share(earlier, later, target) else return false
+  @make(earlier, share) and @make(later, target - share)
+}
+
+fn Sums.make_in_stage(edit self, stage: Span, target: Int) -> Bool {
+  can_make = @catalog.entries[stage.start..stage.end].any(
+    entry => target % entry.weight == 0 and target / entry.weight <= entry.limit
+  )
+  if can_make { @catalog.settle(stage, target, edit @counts) }
+  can_make
+}
+
+// Returns the most that the earlier span can weigh while the two weigh exactly `target`.
+fn Sums.largest_share(self, earlier: Span, later: Span, target: Int) -> Int? {
+  shares = sums_of(@catalog, earlier, min(target, @total(earlier)))
+  rests = sums_of(@catalog, later, min(target, @total(later)))
+  for rest in rests.iter_from(target - @total(earlier)) {
+    if shares.has(target - rest) { return target - rest }
+  }
+
+  none
+}
