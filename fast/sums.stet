@@ -3,7 +3,9 @@
 // to guess that a sum can be, and to try the guess on ever fewer entries.
 
 import ./catalog { Catalog, Entry, Span }
+import ./front { GaveUp }
 import ./sum_bits { sums_of }
+import ./sum_lists { least_part }
 
 pub fn is_evenly_dense(entries: [Entry]) -> Bool {
   first = entries.first() else return false
@@ -88,6 +90,19 @@ fn Sums.make_in_stage(edit self, stage: Span, target: Int) -> Bool {
 
 // Returns the most that the earlier span can weigh while the two weigh exactly `target`.
 fn Sums.largest_share(self, earlier: Span, later: Span, target: Int) -> Int? {
+  if later.end > @catalog.loose_count { return @share_by_bits(earlier, later, target) }
+  @share_by_lists(earlier, later, target) catch GaveUp(_) { @share_by_bits(earlier, later, target) }
+}
+
+// The later span takes as little as it can, or equally, the earlier leaves out as little as it can.
+fn Sums.share_by_lists(self, earlier: Span, later: Span, target: Int) -> Int? fails GaveUp {
+  first = @catalog.entries[earlier.start..earlier.end]
+  second = @catalog.entries[later.start..later.end]
+  if target <= @total(earlier) { return target - try least_part(second, first, target) }
+  @total(earlier) - try least_part(first, second, @total(earlier) + @total(later) - target)
+}
+
+fn Sums.share_by_bits(self, earlier: Span, later: Span, target: Int) -> Int? {
   shares = sums_of(@catalog, earlier, min(target, @total(earlier)))
   rests = sums_of(@catalog, later, min(target, @total(later)))
   for rest in rests.iter_from(target - @total(earlier)) {

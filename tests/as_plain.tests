@@ -89,3 +89,13 @@ test "evenly dense items under every rule, with or without a common factor" (see
     expect_as_plain(things, rng.below(600), tolerance)
   }
 }
+
+test "a subset sum whose sums are sparse" (seed: u32) {
+  var rng = random.new(seed)
+  things = List.filled_by(rng.below(14), _ => {
+    weight = rng.between(100, 2000)
+    single(weight, weight)
+  })
+
+  expect_as_plain(things, rng.below(8000))
+}
