@@ -2,6 +2,7 @@
 
 import ../core/entries { Amount, Positive }
 import ../core/problem { Item, Refusal, Rule, Selection }
+import ./scan { nonzero_positions }
 
 // An item that fits the capacity and is worth something. `item` is its position among the caller's,
 // and `limit` is the most that its rule allows and the capacity has room for.
@@ -142,18 +143,24 @@ pub fn Catalog.settle(self, stage: Span, wanted: Int, edit counts: [Int]) {
 // Adds up so many of each entry. Returns none if that breaks the capacity, a limit or a group.
 pub fn Catalog.audit(self, taken: [Int], upper_bound: Int) -> Selection? {
   var counts = List.filled(@item_count, 0), weight = 0, value = 0
-  for at, entry in @entries {
-    count = taken[at]
+
+  // The groups before this one have been used or passed.
+  var group: Size = 0
+  for at in nonzero_positions(taken[..@entries.size]) {
+    (entry, count) = (@entries[at], taken[at])
     if count < 0 or count > entry.limit { return none }
+    if at >= @loose_count {
+      while group < @groups.size and @groups[group].end <= at { group += 1 }
+      if group == @groups.size or at < @groups[group].start { return none }
+      group += 1
+    }
+
     counts[entry.item] = count
     weight += count * entry.weight
     value += count * entry.value
   }
 
-  if weight > @capacity or @groups.any(group => taken[group.start..group.end].sum() > 1) {
-    return none
-  }
-
+  if weight > @capacity { return none }
   Selection { counts, weight, value, upper_bound }
 }
 

@@ -27,8 +27,9 @@ fn without_table(catalog: Catalog, tolerance: Tolerance, max_memory: Size) -> Se
   // Once this fits in an Int, so does the value of every allowed selection.
   bound: Amount = Int.of(prefix.bound()) else fail :overflow
   price = prefix.price
-  var greedy = take prefix.packing
-  steps.fill(edit greedy)
+
+  // In exact mode, the greedy selection is of no use unless it meets the bound.
+  greedy = if tolerance == 0 { steps.hasty(prefix) } else { steps.greedy(prefix) }
   if bound - greedy.value <= allowed_loss(bound, tolerance)
       and (tolerance > 0 or is_lightest(greedy, steps, catalog.capacity)) {
     return audited(catalog, greedy.counts, bound)

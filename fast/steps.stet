@@ -4,9 +4,11 @@
 // Each entry has at most one step, which is named by the entry's position. A loose entry's step is
 // one more copy, and in a group it's the move to that entry along the group's upper convex hull.
 
+import hint
 import ../core/ceiling { Price }
 import ../core/entries { Amount }
 import ./catalog { Catalog, Entry, Span }
+import ./scan { positions_between }
 
 // A grade is a step's density, as the bits of an F32, which sort as the number does. Rounding moves
 // a grade by a few at most, so two that are further apart than this are in their true order.
@@ -21,6 +23,8 @@ const max_buckets = 1024
 pub type Steps {
   catalog: read Catalog,
   grades: List<u32>,
+  // What each step adds for one copy.
+  weights: List<Amount>,
   // For each entry after the loose ones, the slot in `Packing.counts` that its step empties.
   replaces: List<Size>,
 }
@@ -57,19 +61,51 @@ pub fn Steps.new(catalog: read Catalog) -> Steps {
   var steps = Steps {
     catalog,
     grades: List.filled(entries.size, u32(no_step)),
-    replaces: List.filled(entries.size - loose_count, Size(entries.size)),
+    weights: List.filled(entries.size, Amount(0)),
+    replaces: List.filled_by(
+      entries.size - loose_count,
+      offset => Size(max(loose_count + offset - 1, 0)),
+    ),
   }
 
   for at, Entry { weight, value, .. } in entries[..loose_count] {
     steps.grades[at] = Gain { weight, value }.grade()
+    steps.weights[at] = weight
   }
 
-  for rank, group in catalog.groups { steps.climb_hull(group, entries.size + rank) }
+  for rank, Span { start, end } in catalog.groups {
+    steps.replaces[start - loose_count] = entries.size + rank
+    if not climb_ladder(
+      entries[start..end],
+      edit steps.grades[start..end],
+      edit steps.weights[start..end],
+    ) {
+      steps.climb_hull(Span { start, end }, entries.size + rank)
+    }
+  }
+
   steps
 }
 
-inline fn Steps.climb_hull(edit self, group: Span, empty_slot: Size) {
+// Steps from each member of a group to the next. Returns true only if they're all on its hull.
+inline fn climb_ladder(members: [Entry], edit grades: [u32], edit weights: [Amount]) -> Bool {
+  require grades.size == members.size, weights.size == members.size
+
+  var held_weight: Amount = 0, held_value: Amount = 0, ceiling = Int.max_value()
+  for at, Entry { weight, value, .. } in members {
+    grade = Gain { weight: weight - held_weight, value: value - held_value }.grade()
+    if value <= held_value or grade >= ceiling { return false }
+    (grades[at], weights[at]) = (grade, weight - held_weight)
+    (held_weight, held_value, ceiling) = (weight, value, Int(grade) - blur)
+  }
+
+  true
+}
+
+fn Steps.climb_hull(edit self, group: Span, empty_slot: Size) {
+  hint.no_inline()
   Catalog { entries, loose_count, .. } = @catalog
+  @grades[group.start..group.end].fill(no_step)
   var top = empty_slot
   for at in group.start..group.end {
     var gain = gain_over(entries, at, top)
@@ -80,7 +116,7 @@ inline fn Steps.climb_hull(edit self, group: Span, empty_slot: Size) {
       gain = gain_over(entries, at, top)
     }
 
-    @grades[at] = gain.grade()
+    (@grades[at], @weights[at]) = (gain.grade(), gain.weight)
     @replaces[at - loose_count] = top
     top = at
   }
@@ -99,22 +135,9 @@ inline fn Steps.is_before(self, a: Size, b: Size) -> Bool {
 }
 
 pub fn Steps.prefix_within(self, capacity: Amount) -> Prefix {
-  Catalog { entries, groups, .. } = @catalog
+  entries = @catalog.entries
   (low, high) = @marginal_grades(capacity)
-  var packing = Packing {
-    counts: List.filled(entries.size + groups.size, 0),
-    room: capacity,
-    value: 0,
-  }
-
-  packing.counts[entries.size..].fill(1)
-
-  var close = List<Size>()
-  for at, grade in @grades {
-    if grade < low { continue }
-    if grade > high { @take_step(edit packing, at, entries[at].limit) } else { close.push(at) }
-  }
-
+  var packing = @packing_above(high, capacity), close = positions_between(@grades, low, high)
   close.sort_with((a, b) => @is_before(a, b))
   for at in close {
     Gain { weight, value } = @gain(at)
@@ -128,23 +151,49 @@ pub fn Steps.prefix_within(self, capacity: Amount) -> Prefix {
   Prefix { packing, price: Price { value: 0, per_weight: 1 } }
 }
 
+// Takes every step whose grade is above `high`.
+fn Steps.packing_above(self, high: u32, capacity: Amount) -> Packing {
+  Catalog { entries, loose_count, groups, .. } = @catalog
+  var counts = List.filled(entries.size + groups.size, 0), room: Int = capacity, value = i128(0)
+  counts[entries.size..].fill(1)
+  for at in positions_between(@grades, high + 1, u32.max_value()) {
+    entry = entries[at]
+    counts[at] = entry.limit
+    room -= entry.limit * @weights[at]
+    value += entry.limit * entry.value
+    if at >= loose_count {
+      slot = @replaces[at - loose_count]
+      counts[slot] -= 1
+      value -= entries.get(slot)?.value else 0
+    }
+  }
+
+  Packing { counts, room, value }
+}
+
 // Returns a range of grades. The steps above it are denser than the first that doesn't wholly fit,
 // and those below it are less dense. It's found by adding up the weight in each bucket of grades.
-fn Steps.marginal_grades(self, capacity: Amount) -> (Int, Int) {
+fn Steps.marginal_grades(self, capacity: Amount) -> (u32, u32) {
   (lowest, highest) = range_of(@grades) else return (1, 0)
   shift = (Int(highest - lowest) / min(@grades.size / 2 + 1, max_buckets)).bit_width()
   var weights = List.filled((Int(highest - lowest) >> shift) + 1, i128(0))
-  for at, grade in @grades {
-    if grade != no_step {
-      weights[Int(grade - lowest) >> shift] += @gain(at).weight * @catalog.entries[at].limit
-    }
+  Catalog { entries, loose_count, .. } = @catalog
+  for at, entry in entries[..loose_count] {
+    weights[Int(@grades[at] - lowest) >> shift] += i128(entry.weight) * entry.limit
+  }
+
+  for at in loose_count..entries.size {
+    if @grades[at] != no_step { weights[Int(@grades[at] - lowest) >> shift] += @weights[at] }
   }
 
   var total = i128(0)
   for bucket, weight in reverse weights {
     total += weight
     if total > capacity {
-      return (lowest + (bucket << shift) - blur, lowest + ((bucket + 1) << shift) + blur)
+      return (
+        u32(lowest + (bucket << shift) - blur),
+        u32(min(lowest + ((bucket + 1) << shift) + blur, Int(highest))),
+      )
     }
   }
 
@@ -185,9 +234,38 @@ pub fn Steps.packing_of(self, take counts: List<Int>) -> Packing {
   Packing { counts, room, value }
 }
 
+// Returns the greedy selection.
+pub fn Steps.greedy(self, take prefix: Prefix) -> Packing {
+  @fill_between(edit prefix.packing, no_step + 1, grade_of(prefix.price) + blur)
+  take prefix.packing
+}
+
+// Returns the greedy selection if that meets the bound, and otherwise some allowed selection. It
+// leaves out the steps that are a whole unit less dense than the price, as one of those loses too
+// much.
+pub fn Steps.hasty(self, take prefix: Prefix) -> Packing {
+  Price { value, per_weight } = prefix.price
+  lowest = if value > per_weight {
+    grade_of(Price { value: value - per_weight, per_weight }) - blur
+  } else {
+    no_step + 1
+  }
+
+  @fill_between(edit prefix.packing, lowest, grade_of(prefix.price) + blur)
+  take prefix.packing
+}
+
+fn grade_of(price: Price) -> u32 {
+  Gain { weight: price.per_weight, value: price.value }.grade()
+}
+
 // Adds each step that there's still room for, the densest first.
 pub fn Steps.fill(self, edit packing: Packing) {
-  var open = @open_steps(packing)
+  @fill_between(edit packing, no_step + 1, u32.max_value())
+}
+
+fn Steps.fill_between(self, edit packing: Packing, low: u32, high: u32) {
+  var open = @open_steps(packing, low, high)
 
   // Each step that's taken usually leaves too little room for most of the others. If that hasn't
   // happened in about the time of a sort, the rest are sorted.
@@ -198,8 +276,8 @@ pub fn Steps.fill(self, edit packing: Packing) {
       if @is_before(open[place], open[first]) { first = place }
     }
 
-    @take_what_fits(edit packing, open.remove(first))
-    open.retain(at => @gain(at).weight <= packing.room)
+    @take_what_fits(edit packing, open.swap_remove(first))
+    @keep_fitting(edit open, packing.room)
   }
 
   open.sort_with((a, b) => @is_before(a, b))
@@ -207,20 +285,29 @@ pub fn Steps.fill(self, edit packing: Packing) {
 }
 
 // Returns the steps that fit and haven't been taken, if their group can still reach them.
-fn Steps.open_steps(self, packing: Packing) -> List<Size> {
+fn Steps.open_steps(self, packing: Packing, low: u32, high: u32) -> List<Size> {
   Catalog { entries, loose_count, .. } = @catalog
-  var open = List<Size>()
-  for at, entry in entries[..loose_count] {
-    if (entry.weight <= packing.room) & (packing.counts[at] < entry.limit) { open.push(at) }
-  }
-
-  for offset, slot in @replaces {
-    at = loose_count + offset
-    is_next = packing.counts[slot] == 1 or open.last() == some(slot)
-    if is_next and @grades[at] != no_step and @gain(at).weight <= packing.room { open.push(at) }
-  }
+  var open = positions_between(@grades, low, high), latest = -1
+  @keep_fitting(edit open, packing.room)
+  open.retain(at => {
+    if at < loose_count { return packing.counts[at] < entries[at].limit }
+    slot = @replaces[at - loose_count]
+    if packing.counts[slot] == 1 or slot == latest { latest = at }
+    latest == at
+  })
 
   open
+}
+
+fn Steps.keep_fitting(self, edit steps: List<Size>, room: Int) {
+  var kept: Size = 0
+  for place in 0..steps.size {
+    at = steps[place]
+    steps[kept] = at
+    kept += Int(@weights[at] <= room)
+  }
+
+  steps.truncate(kept)
 }
 
 fn Steps.take_what_fits(self, edit packing: Packing, at: Size) {
@@ -231,6 +318,6 @@ fn Steps.take_what_fits(self, edit packing: Packing, at: Size) {
     packing.counts[@replaces[at - loose_count]]
   }
 
-  weight = @gain(at).weight
+  weight = @weights[at]
   @take_step(edit packing, at, if weight == 0 { left } else { min(left, packing.room / weight) })
 }
