@@ -22,8 +22,8 @@ pub data Sieve {
   price: Price,
   capacity: Int,
   room: Int,
-  max_loss: i128 = 0,
-  max_gap: i128 = 0,
+  max_loss: Int = 0,
+  max_gap: Int = 0,
   residues: Residues? = none,
 }
 

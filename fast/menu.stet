@@ -5,7 +5,7 @@ import ./front { Change }
 import ./moves { Move }
 
 // Changes of which at most one can be made, and the least that any of them loses.
-pub type Choice { changes: Span, loss: i128 }
+pub type Choice { changes: Span, loss: Int }
 
 // So many copies of the move at a position.
 data Bundle { move: Size, copies: Int }
@@ -20,7 +20,7 @@ pub type Menu {
 }
 
 // A group's moves are one choice, and each bundle of a loose entry's copies is one.
-pub fn Menu.new(moves: [Move], loose_count: Size, max_loss: i128) -> Menu {
+pub fn Menu.new(moves: [Move], loose_count: Size, max_loss: Int) -> Menu {
   var menu = Menu { moves }
   menu.choices.reserve(2 * moves.size)
   menu.changes.reserve(2 * moves.size)
@@ -32,11 +32,7 @@ pub fn Menu.new(moves: [Move], loose_count: Size, max_loss: i128) -> Menu {
       continue
     }
 
-    var left = if copies == 1 or loss == 0 {
-      copies
-    } else {
-      Int(min(max_loss / loss, i128(copies)))
-    }
+    var left = if copies == 1 or loss == 0 { copies } else { min(max_loss / loss, copies) }
 
     while left > 0 {
       menu.start_choice()
@@ -51,7 +47,7 @@ pub fn Menu.new(moves: [Move], loose_count: Size, max_loss: i128) -> Menu {
 
 inline fn Menu.start_choice(edit self) {
   changes = Span { start: @changes.size, end: @changes.size }
-  @choices.push(Choice { changes, loss: i128.max_value() })
+  @choices.push(Choice { changes, loss: Int.max_value() })
 }
 
 // Adds a bundle to the latest choice.

@@ -4,7 +4,7 @@
 // cheap moves all weigh about the same, as they do when values follow weights.
 
 import ../core/ceiling { Price }
-import ./moves { Move }
+import ./moves { Base, Move }
 
 // A cell holds this for any greater gap, which is still a lower bound.
 const max_cell = 1 << 29
@@ -14,7 +14,7 @@ pub const bytes_per_residue = 8
 
 // A gap is what a selection's moves lose, plus the price of the room that it leaves. `gaps` has the
 // least for each remainder of the room, using the bundles that lose no more than `covered`.
-pub type Residues { gaps: List<Cell>, spare: List<Cell>, covered: i128 = -1 }
+pub type Residues { gaps: List<Cell>, spare: List<Cell>, covered: Int = -1 }
 
 pub fn Residues.new(price: Price) -> Residues {
   step = min(price.value, max_cell)
@@ -26,14 +26,19 @@ pub fn Residues.new(price: Price) -> Residues {
 pub inline fn Residues.least_gap(self, room: Int) -> Int { @gaps[room.floor_mod(@gaps.size)] }
 
 // Covers ever dearer moves until the rest can't lower the least gap, and returns that.
-pub fn Residues.settled_gap(edit self, moves: [Move], room: Int, first_loss: i128) -> Int {
-  @cover(moves, first_loss)
-  while @least_gap(room) > @covered { @cover(moves, min(2 * @covered + 1, i128(@least_gap(room)))) }
+pub fn Residues.settled_gap(edit self, base: Base, room: Int, first_loss: Int) -> Int {
+  var max_loss = first_loss
+  while @least_gap(room) > @covered {
+    max_loss = min(max_loss, @least_gap(room))
+    @cover(base.moves_within(max_loss), max_loss)
+    max_loss = 2 * max_loss + 1
+  }
+
   @least_gap(room)
 }
 
 // Covers every count of every move that loses no more than `max_loss`.
-pub fn Residues.cover(edit self, moves: [Move], max_loss: i128) {
+pub fn Residues.cover(edit self, moves: [Move], max_loss: Int) {
   if max_loss <= @covered { return }
   dearest = min(max_loss, max_cell)
   for move in moves {
@@ -41,7 +46,7 @@ pub fn Residues.cover(edit self, moves: [Move], max_loss: i128) {
     var offered = 0
     while offered < move.copies {
       bundle = min(offered + 1, move.copies - offered)
-      loss = bundle * move.loss
+      loss = i128(bundle) * move.loss
       if @covered < loss <= dearest { @offer(bundle * move.weight, Cell(loss)) }
       offered += bundle
     }

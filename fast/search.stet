@@ -3,7 +3,7 @@
 import ./catalog { Catalog, Span }
 import ./front { Budget, Builder, Change, GaveUp, Sieve, best_pair, unchanged }
 import ./menu { Menu }
-import ./moves { Base, Move, loss_of }
+import ./moves { Base, Move, loss_of, max_amount }
 import ./residues { Residues, bytes_per_residue }
 
 // The first round allows about this many moves that lose something.
@@ -18,11 +18,13 @@ pub data Found { counts: List<Int>, value: Int }
 
 type Search { catalog: read Catalog, base: Base, builder: Builder }
 
-// Sums of a few numbers up to this size can't overflow. Larger problems are left to the table.
-pub const max_amount = 1 << 60
+// Some selection is known to be worth `known_value`, even after rounding.
+pub fn best(catalog: Catalog, take base: Base, known_value: Int, budget: Budget) -> Found
+    fails GaveUp {
+  if base.weight > 2 * max_amount or base.value > 2 * max_amount / base.price.per_weight {
+    fail GaveUp {}
+  }
 
-pub fn best(catalog: Catalog, take base: Base, budget: Budget) -> Found fails GaveUp {
-  if base.weight > max_amount or base.value > max_amount { fail GaveUp {} }
   sieve = Sieve {
     price: base.price,
     capacity: catalog.capacity,
@@ -30,21 +32,22 @@ pub fn best(catalog: Catalog, take base: Base, budget: Budget) -> Found fails Ga
   }
 
   var search = Search { catalog, base, builder: Builder(sieve, budget) }
-  (change, moves) = search.best_change()
+  (change, moves) = search.best_change(known_value)
   search.trace(catalog.whole(), moves, change)
   Found { value: Int(search.base.value) + change.value, counts: take search.base.counts }
 }
 
 // Returns the best change to the base, and a list with every move in any way of making it. Each
 // round allows more loss, until what has been found shows that no more is needed.
-fn Search.best_change(edit self) -> (Change, List<Move>) fails GaveUp {
+fn Search.best_change(edit self, known_value: Int) -> (Change, List<Move>) fails GaveUp {
   (price, room) = (@base.price, @builder.sieve.room)
-  one_unit = i128(@base.unit) * price.per_weight
-  var least_gap = 0, margin = first_allowance(@base.moves, @base.max_loss), needed = @base.max_loss
+  one_unit = @base.unit * price.per_weight
+  var needed = loss_of(room, known_value - Int(@base.value), price)
+  var least_gap = 0, margin = min(@base.loss_of_cheapest(first_moves), needed)
   loop {
     if @wants_residues() {
       var residues = Residues(price)
-      least_gap = residues.settled_gap(@base.moves, room, margin)
+      least_gap = residues.settled_gap(@base, room, margin)
       margin = least_gap / 16
       @builder.sieve.residues = residues
     }
@@ -75,17 +78,13 @@ fn Search.wants_residues(self) -> Bool {
 }
 
 // Sets the limits for a round, and returns the moves that are within them.
-fn Search.allow(edit self, max_loss: i128, max_gap: i128) -> List<Move> {
+fn Search.allow(edit self, max_loss: Int, max_gap: Int) -> List<Move> {
   edit sieve = @builder.sieve
   (sieve.max_loss, sieve.max_gap) = (max_loss, max_gap)
-  if edit sieve.residues is some(residues) { residues.cover(@base.moves, max_loss) }
-  @base.moves.filter(move => move.loss <= max_loss and sieve.admits(move.weight, move.value))
-}
-
-fn first_allowance(moves: [Move], max_loss: i128) -> i128 {
-  var allowed = max_loss
-  while moves.count(move => (move.loss > 0) & (move.loss <= allowed)) > first_moves { allowed /= 2 }
-  allowed
+  var moves = @base.moves_within(max_loss)
+  if edit sieve.residues is some(residues) { residues.cover(moves, max_loss) }
+  moves.retain(move => sieve.admits(move.weight, move.value))
+  moves
 }
 
 // Shares the choices between two fronts, so that each is about the square root of what one would
@@ -108,7 +107,7 @@ fn Search.front_of(edit self, menu: Menu) -> List<Change> fails GaveUp {
 
 // Makes `change` with the moves of a span. It cuts the span where `table.trace_back` would, and
 // gives the earlier part as much as it can, so that ties are broken in the same way.
-// allow(deep-input): two cuts either halve the span or leave just one stage.
+// allow(may-not-terminate): two cuts either halve the span or leave just one stage.
 fn Search.trace(edit self, span: Span, moves: [Move], change: Change) fails GaveUp {
   move = moves.first() else return
   if move.stage == moves[moves.size - 1].stage {

@@ -5,7 +5,7 @@ import ../core/problem { Refusal, Selection, Tolerance, allowed_loss }
 import ../core/solver as plain
 import ./catalog { Catalog }
 import ./front { GaveUp }
-import ./moves { Base }
+import ./moves { Base, max_amount, workable }
 import ./plan { Plan }
 import ./search
 import ./steps { Packing, Steps }
@@ -41,12 +41,10 @@ fn without_table(catalog: Catalog, tolerance: Tolerance, max_memory: Size) -> Se
     return Selection { ..chosen, upper_bound: chosen.value }
   }
 
-  if max(catalog.capacity, bound) > search.max_amount { return none }
-
-  // Even after rounding, the best selection is as close to the bound as the greedy one.
-  max_loss = (bound + 1 - greedy.value + plan.most_lost) * price.per_weight
-  base = Base(catalog, price, plan.unit, max_loss)
-  found = search.best(catalog, base, plan.budget) catch GaveUp(_) { return none }
+  if max(catalog.capacity, bound) >= max_amount { return none }
+  base = Base(catalog, workable(price, bound), plan.unit)
+  known_value = Int(greedy.value) - plan.most_lost
+  found = search.best(catalog, base, known_value, plan.budget) catch GaveUp(_) { return none }
   if plan.unit == 1 { return audited(catalog, found.counts, found.value) }
 
   // Rounding ignores what's worth less than a unit, though there may be room for it.

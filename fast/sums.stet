@@ -57,7 +57,7 @@ fn Sums.total(self, span: Span) -> Int { @totals[span.end] - @totals[span.start]
 
 // Sets a span's counts so that they weigh exactly `target`, or returns false if none do. Like
 // `table.trace_back`, it gives the earlier half as much as it can.
-// allow(deep-input): two cuts either halve the span or leave just one stage.
+// allow(may-not-terminate): two cuts either halve the span or leave just one stage.
 fn Sums.make(edit self, span: Span, target: Int) -> Bool {
   if target > @total(span) { return false }
   if target == 0 {
