@@ -1,4 +1,5 @@
-// Times the package on large problems. Values follow weights closely, which is the hard case.
+// Times the package on large problems and tiny ones. Values follow weights closely, which is the
+// hard case.
 import knapsack { Rule, Tolerance }
 import random
 
@@ -49,4 +50,41 @@ fn main() {
   boulder = Thing { weight: 6000 * huge, value: 9000 * huge, rule: :up_to(1) }
   mixed = things(10_000, huge / 10, _ => :up_to(1)) + [boulder, boulder]
   time("10,000 small items and two large, within 1%", mixed, 10_000 * huge, 0.01)
+
+  // Nearly every item is as dense as the rest, and no selection fills the capacity.
+  even = things(300, 2000, _ => :up_to(1)).map(thing => {
+    Thing { ..thing, weight: 10 * thing.weight, value: 1000 * thing.weight + thing.weight % 7 }
+  })
+
+  time("300 items that bounds can't tell apart", even, million + 9)
+
+  // One odd amount hides the common factor of the rest.
+  amounts = things(200, 5000, _ => :up_to(1)).map(thing => 100 * thing.weight) + [1001]
+  invoices = amounts.map(cents => Thing { weight: cents, value: cents, rule: :up_to(1) })
+  time("a subset sum of 201 that can't be met", invoices, 16 * million + 50)
+
+  time_tiny(3, 10)
+  time_tiny(8, 30)
+  time_tiny(8, 1000)
+}
+
+fn time_tiny(count: Size, max_weight: Int) {
+  calls = 100_000
+  items = things(calls + count, max_weight, _ => :up_to(1))
+  start = Clock.monotonic()
+  var total = 0
+  for at in 0..calls {
+    few = items[at..at + count]
+    total += knapsack.choose(
+      few,
+      count * max_weight / 4,
+      thing => thing.weight,
+      thing => thing.value,
+    ).value
+  }
+
+  nanoseconds = 1000 * (Clock.monotonic() - start).micros() / calls
+  Console.print(
+    "{count} items of up to {max_weight}: {nanoseconds} ns a call, worth {total} in all"
+  )
 }

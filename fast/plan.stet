@@ -9,7 +9,7 @@ import ./front { Budget }
 
 // A search may handle one change for this many of the table's cells, so that one which gives up
 // has added little to the table's time.
-const cells_per_change = 16
+const cells_per_change = 64
 
 // A search may always do this much, and take this much if `max_memory` allows.
 const min_work = 1000

@@ -7,7 +7,7 @@ import ./moves { Base, Move, loss_of, max_amount }
 import ./residues { Residues, bytes_per_residue }
 
 // The first round allows about this many moves that lose something.
-const first_moves = 8
+const first_moves = 16
 
 // A table of this many residues is quick enough to make at once. A larger one waits until the
 // search has done about as much work without it.

@@ -17,6 +17,9 @@ const blur = 32
 // The grade of an entry that's under its group's hull, and so has no step.
 const no_step = 0
 
+// Up to this many steps are quicker to sort than to put in buckets.
+const few_steps = 8
+
 // Up to this many buckets stay in the processor's fastest cache.
 const max_buckets = 1024
 
@@ -175,6 +178,7 @@ fn Steps.packing_above(self, high: u32, capacity: Amount) -> Packing {
 // and those below it are less dense. It's found by adding up the weight in each bucket of grades.
 fn Steps.marginal_grades(self, capacity: Amount) -> (u32, u32) {
   (lowest, highest) = range_of(@grades) else return (1, 0)
+  if @grades.size <= few_steps { return (lowest, highest) }
   shift = (Int(highest - lowest) / min(@grades.size / 2 + 1, max_buckets)).bit_width()
   var weights = List.filled((Int(highest - lowest) >> shift) + 1, i128(0))
   Catalog { entries, loose_count, .. } = @catalog
