@@ -4,8 +4,9 @@ import ./catalog { Span }
 import ./front { Change }
 import ./moves { Move }
 
-// Changes of which at most one can be made, and the least that any of them loses.
-pub type Choice { changes: Span, loss: Int }
+// Changes of which at most one can be made, and the least that any of them loses. `least` and
+// `most` are the weights that the choice can add.
+pub data Choice { changes: Span, loss: Int, least: Int = 0, most: Int = 0 }
 
 // So many copies of the move at a position.
 data Bundle { move: Size, copies: Int }
@@ -58,8 +59,13 @@ inline fn Menu.add(edit self, move: Size, copies: Int) {
   @bundles.push(Bundle { move, copies })
   edit choice = @choices[@choices.size - 1]
   choice.changes.end = @changes.size
+  choice.least = min(choice.least, copies * weight)
+  choice.most = max(choice.most, copies * weight)
   choice.loss = min(choice.loss, copies * loss)
 }
+
+pub fn Menu.least(self) -> i128 { @choices.sum(choice => i128(choice.least)) }
+pub fn Menu.most(self) -> i128 { @choices.sum(choice => i128(choice.most)) }
 
 pub fn Menu.alternatives(self, choice: Choice) -> [Change] {
   @changes[choice.changes.start..choice.changes.end]

@@ -99,9 +99,18 @@ fn Search.even_fronts(edit self, menu: Menu) -> (List<Change>, List<Change>) fai
   (first, second)
 }
 
-fn Search.front_of(edit self, menu: Menu) -> List<Change> fails GaveUp {
+// Returns the front of a menu's changes that `others` might bring to exactly the sieve's room.
+fn Search.front_of(edit self, menu: Menu, others: Menu) -> List<Change> fails GaveUp {
+  room = @builder.sieve.room
+  var lightest = room - menu.most() - others.most(), heaviest = room - menu.least() - others.least()
   var front = unchanged()
-  for choice in menu.choices { @builder.offer(edit front, menu.alternatives(choice)) }
+  for choice in menu.choices {
+    @builder.offer(edit front, menu.alternatives(choice))
+    (lightest, heaviest) = (lightest + choice.most, heaviest + choice.least)
+    front.truncate(front.partition_point(change => change.weight <= heaviest))
+    front.remove_range(0, front.partition_point(change => change.weight < lightest))
+  }
+
   front
 }
 
@@ -127,7 +136,7 @@ fn Search.trace(edit self, span: Span, moves: [Move], change: Change) fails Gave
   (sieve.room, sieve.max_loss, sieve.max_gap) = (change.weight, loss, loss)
   first = Menu(moves[..cut], @catalog.loose_count, loss)
   second = Menu(moves[cut..], @catalog.loose_count, loss)
-  pair = best_pair(@front_of(first), @front_of(second), change.weight)
+  pair = best_pair(@front_of(first, second), @front_of(second, first), change.weight)
     else panic("the moves can make the change")
   @trace(earlier, first.marked(pair.earlier.marks), pair.earlier)
   @trace(later, second.marked(pair.later.marks), pair.later)

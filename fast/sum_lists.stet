@@ -44,8 +44,9 @@ pub fn least_part(few: [Entry], others: [Entry], target: Int) -> Int? fails Gave
   none
 }
 
-// Even at their densest, the sums of some weights are about this far apart.
-fn fewest_worth_trying(weights: [Int]) -> Int { (weights.sum() >> min(weights.size, 62)) + 8 }
+// A candidate is unlikely to be completed until there are about as many as the gaps between the
+// weights' sums are wide.
+fn fewest_worth_trying(weights: [Int]) -> Int { (weights.sum() >> min(weights.size + 1, 62)) + 4 }
 
 // Returns weights from which any count of each entry can be made. The heaviest come first, since
 // few of them go together, and so a list of sums stays short for longer.
