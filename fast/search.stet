@@ -6,8 +6,11 @@ import ./menu { Menu }
 import ./moves { Base, Move, loss_of, max_amount }
 import ./residues { Residues, bytes_per_residue }
 
-// The first round allows about this many moves that lose something.
-const first_moves = 16
+// The first round allows the moves of about this many stages.
+const first_stages = 16
+
+// After this much work, each round allows only a little more, since going too far is costly.
+const light_work = 4096
 
 // A table of this many residues is quick enough to make at once. A larger one waits until the
 // search has done about as much work without it.
@@ -43,7 +46,7 @@ fn Search.best_change(edit self, known_value: Int) -> (Change, List<Move>) fails
   (price, room) = (@base.price, @builder.sieve.room)
   one_unit = @base.unit * price.per_weight
   var needed = loss_of(room, known_value - Int(@base.value), price)
-  var least_gap = 0, margin = min(@base.loss_of_cheapest(first_moves), needed)
+  var least_gap = 0, margin = min(@base.loss_of_cheapest(first_stages), needed)
   loop {
     if @wants_residues() {
       var residues = Residues(price)
@@ -66,7 +69,7 @@ fn Search.best_change(edit self, known_value: Int) -> (Change, List<Move>) fails
       if needed <= allowed { return (change, menu.marked(change.marks)) }
     }
 
-    margin = 2 * margin + 1
+    margin += 1 + if @builder.work_done < light_work { margin } else { margin / 4 }
   }
 }
 

@@ -143,6 +143,8 @@ pub fn Steps.prefix_within(self, capacity: Amount) -> Prefix {
   var packing = @packing_above(high, capacity), close = positions_between(@grades, low, high)
   close.sort_with((a, b) => @is_before(a, b))
   for at in close {
+    // Grades are blurred, so a group may already be past this step.
+    if @copies_left(packing, at) == 0 { continue }
     Gain { weight, value } = @gain(at)
     if weight * entries[at].limit > packing.room {
       return Prefix { packing, price: Price { value, per_weight: weight } }
@@ -154,20 +156,27 @@ pub fn Steps.prefix_within(self, capacity: Amount) -> Prefix {
   Prefix { packing, price: Price { value: 0, per_weight: 1 } }
 }
 
-// Takes every step whose grade is above `high`.
+// Takes every step whose grade is above `high`, and those that lead up to it.
 fn Steps.packing_above(self, high: u32, capacity: Amount) -> Packing {
   Catalog { entries, loose_count, groups, .. } = @catalog
   var counts = List.filled(entries.size + groups.size, 0), room: Int = capacity, value = i128(0)
-  counts[entries.size..].fill(1)
-  for at in positions_between(@grades, high + 1, u32.max_value()) {
+  for at in positions_between(@grades[..loose_count], high + 1, u32.max_value()) {
     entry = entries[at]
     counts[at] = entry.limit
-    room -= entry.limit * @weights[at]
+    room -= entry.limit * entry.weight
     value += entry.limit * entry.value
-    if at >= loose_count {
-      slot = @replaces[at - loose_count]
-      counts[slot] -= 1
-      value -= entries.get(slot)?.value else 0
+  }
+
+  for rank, Span { start, end } in groups {
+    var slot = entries.size + rank
+    for offset, grade in @grades[start..end] {
+      slot = if grade > high { start + offset } else { slot }
+    }
+
+    counts[slot] = 1
+    if entries.get(slot) is some(entry) {
+      room -= entry.weight
+      value += entry.value
     }
   }
 
@@ -215,7 +224,6 @@ simd fn range_of(grades: [u32]) -> (u32, u32)? {
   if highest == no_step { none } else { (lowest, highest) }
 }
 
-// A group's slots come out right whatever order its steps are taken in.
 inline fn Steps.take_step(self, edit packing: Packing, at: Size, copies: Int) {
   gain = @gain(at)
   packing.counts[at] += copies
@@ -314,14 +322,14 @@ fn Steps.keep_fitting(self, edit steps: List<Size>, room: Int) {
   steps.truncate(kept)
 }
 
-fn Steps.take_what_fits(self, edit packing: Packing, at: Size) {
+// A group's step can only be taken while the group holds what it replaces.
+fn Steps.copies_left(self, packing: Packing, at: Size) -> Int {
   Catalog { entries, loose_count, .. } = @catalog
-  left = if at < loose_count {
-    entries[at].limit - packing.counts[at]
-  } else {
-    packing.counts[@replaces[at - loose_count]]
-  }
+  if at < loose_count { return entries[at].limit - packing.counts[at] }
+  packing.counts[@replaces[at - loose_count]]
+}
 
-  weight = @weights[at]
+fn Steps.take_what_fits(self, edit packing: Packing, at: Size) {
+  (left, weight) = (@copies_left(packing, at), @weights[at])
   @take_step(edit packing, at, if weight == 0 { left } else { min(left, packing.room / weight) })
 }
