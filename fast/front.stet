@@ -9,7 +9,7 @@ import ./residues { Residues }
 pub data Change { weight: Int, value: Int, marks: u64 = 0 }
 
 // What a search may use before it leaves the problem to the table. `work` counts changes.
-pub data Budget { work: i128, bytes: Size }
+pub data Budget { work: i128, bytes: Size, residues: Size }
 pub data GaveUp {}
 
 // Five lists of 24-byte changes are alive at once, each may have room for twice what it holds, and

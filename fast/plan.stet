@@ -6,6 +6,7 @@ import ../core/problem { Refusal, Shortage, Tolerance, allowed_loss }
 import ../core/table
 import ./catalog { Catalog }
 import ./front { Budget }
+import ./residues { bytes_per_residue }
 
 // A search may handle one change for this many of the table's cells, so that one which gives up
 // has added little to the table's time.
@@ -31,7 +32,10 @@ pub fn Plan.new(
   if needed > max_memory { fail :too_much_memory(Shortage { needed, max_memory }) }
 
   work = cells * catalog.entries.size / cells_per_change + min_work
-  budget = Budget { work, bytes: min(max(Int(needed), min_bytes), max_memory) }
+  bytes = min(max(Int(needed), min_bytes), max_memory)
+
+  // More residues than the table has cells could take longer than the table.
+  budget = Budget { work, bytes, residues: min(Int(cells), bytes / 2 / bytes_per_residue) }
 
   // Without rounding, the two axes give the same answer.
   if unit == 1 or is_by_weight(catalog, bound / unit, max_memory) {

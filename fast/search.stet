@@ -4,7 +4,7 @@ import ./catalog { Catalog, Span }
 import ./front { Budget, Builder, Change, GaveUp, Sieve, best_pair, unchanged }
 import ./menu { Menu }
 import ./moves { Base, Move, loss_of, max_amount }
-import ./residues { Residues, bytes_per_residue }
+import ./residues { Residues }
 
 // The first round allows the moves of about this many stages.
 const first_stages = 16
@@ -74,10 +74,8 @@ fn Search.best_change(edit self, known_value: Int) -> (Change, List<Move>) fails
 }
 
 fn Search.wants_residues(self) -> Bool {
-  size = @base.price.per_weight
   @builder.sieve.residues is none
-    and size <= few_residues + @builder.work_done
-    and size * bytes_per_residue <= @builder.budget.bytes / 2
+    and @base.price.per_weight <= min(few_residues + @builder.work_done, @builder.budget.residues)
 }
 
 // Sets the limits for a round, and returns the moves that are within them.

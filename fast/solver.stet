@@ -1,6 +1,6 @@
 // Gives the same answers as the plain solver in core/, but usually without filling its table.
 
-import ../core/entries { Amount, Positive }
+import ../core/entries { Amount }
 import ../core/problem { Refusal, Selection, Tolerance, allowed_loss }
 import ../core/solver as plain
 import ./catalog { Catalog }
