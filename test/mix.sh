@@ -1,0 +1,27 @@
+#!/bin/sh
+# Runs the benchmark's jobs at their full size. The digests are of the plain solver's answers, which
+# take it about twenty minutes, so they have to be made again if bench/jobs.stet draws other jobs.
+set -eu
+
+stet build bench/mix.stet -o tmp/test_mix
+
+{
+  tmp/test_mix 200 truck projects
+  tmp/test_mix 15 barge video_exact payment_met payment_unmet
+  tmp/test_mix 2000 video_loose
+  tmp/test_mix 3 video_tight
+} > tmp/test_mix.out
+
+diff - tmp/test_mix.out <<END
+truck: 8118549497801632870
+projects: 17727442475522628161
+barge: 17481545710985039788
+video_exact: 16034717004570665232
+payment_met: 12598153565519143334
+payment_unmet: 3380287275729197309
+video_loose: 3376561534301817374
+video_tight: 14040713904216047963
+END
+
+# This takes about a second, and would take hours if the jobs fell back on the table.
+timeout 60 tmp/test_mix 1000
