@@ -4,7 +4,6 @@
 // Each entry has at most one step, which is named by the entry's position. A loose entry's step is
 // one more copy, and in a group it's the move to that entry along the group's upper convex hull.
 
-import hint
 import ../core/ceiling { Price }
 import ../core/entries { Amount }
 import ./catalog { Catalog, Entry, Span }
@@ -106,7 +105,6 @@ inline fn climb_ladder(members: [Entry], edit grades: [u32], edit weights: [Amou
 }
 
 fn Steps.climb_hull(edit self, group: Span, empty_slot: Size) {
-  hint.no_inline()
   Catalog { entries, loose_count, .. } = @catalog
   @grades[group.start..group.end].fill(no_step)
   var top = empty_slot
