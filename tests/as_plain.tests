@@ -2,7 +2,7 @@
 import knapsack { Tolerance }
 import random
 import ./model { Thing }
-import ./problems { Capacity, Few, crowded, expect_as_plain, single }
+import ./problems { Capacity, Few, crowded, expect_as_plain, grouped, single }
 
 const tolerances: List<Tolerance> = [0, 0, 0.001, 0.01, 0.03, 0.1, 1]
 
@@ -98,4 +98,10 @@ test "a subset sum whose sums are sparse" (seed: u32) {
   })
 
   expect_as_plain(things, rng.below(8000))
+}
+
+test "members of a group that rounding makes equal" {
+  unit = 1_000_000_000_000
+  twins = [grouped(4 * unit, 4 * unit, "a"), grouped(4 * unit, 4 * unit + 1, "a")]
+  expect_as_plain(twins + [single(4 * unit, 4 * unit), single(6 * unit, 7 * unit)], 8 * unit, 0.01)
 }
