@@ -40,7 +40,7 @@ demo/main.stet also chooses video encodings to fit a bandwidth, with groups and 
 |-|-|-|
 | `rule` | one of each | A function that gives an item's rule: `:up_to(n)`, `:unlimited`, or `:one_of("name")` for a group from which at most one item is taken. A group may get nothing. |
 | `tolerance` | 0, which is exact | The share of the best value that may be given up, as a decimal from 0 to 1 with up to nine places. 0.01 keeps at least 99%. Above 0, an exact subset sum may be missed. |
-| `max_memory` | 1 GiB | The most bytes that the solver's table may take. Its lists of the items are on top of that. |
+| `max_memory` | 1 GiB | The most bytes that the solver's table, or its search, may take. Its lists of the items are on top of that. |
 
 The `Selection` has `counts`, which says how many to take of each item, their total `weight` and `value`, and an `upper_bound` that no allowed selection is worth more than.
 
@@ -53,10 +53,19 @@ The `Selection` has `counts`, which says how many to take of each item, their to
 | `:negative_capacity`, `:negative_weight(at)`, `:negative_value(at)`, `:negative_limit(at)` | That number is below 0. |
 | `:unbounded(at)` | An unlimited item has a value and no weight. |
 | `:overflow` | The best value might not fit in an Int. That never happens while it's under 2^62, or in a subset sum. |
-| `:too_much_memory(shortage)` | The table would take `shortage.needed` bytes. Raise `max_memory` or the tolerance, or use coarser units. |
+| `:too_much_memory(shortage)` | The table would take `shortage.needed` bytes, even if a search might have done without it. Raise `max_memory` or the tolerance, or use coarser units. |
 
 ## What it costs
-A greedy selection is tried first, and returned if a bound shows that it's good enough. Otherwise the solver fills a table, which takes 24 bytes a cell however many items there are.
+A greedy selection is tried first, and returned if a bound shows that it's good enough. Otherwise the solver searches among the few choices that the bound can't rule out, or for a subset sum, among the sums that can be made. Usually that takes about as long as reading the items. These everyday jobs are from bench/mix.stet, on one core, and 5,000 of each peak at 2.3 MB for the whole program:
+
+| Job | Mean time |
+|-|-|
+| 2,000 kinds of cargo with up to 40 of each, exact | 35 µs for 24,000 kg, or 60 µs for 1,000,000 kg |
+| 500 video streams with six encodings each | 120 µs exactly or within 0.001%, or 95 µs within 0.1% |
+| A subset sum of 200 invoices, to about 17,000,000 | 40 µs, or 30 µs if they're even and the payment is odd |
+| 100 to 300 projects that cost up to 100,000,000, within 0.01% | 22 µs |
+
+If the search goes on too long, it gives up, having added about a tenth to the time. The solver then fills a table, which takes 24 bytes a cell however many items there are, and gives the same answer. So the table sets the worst case:
 - **Exact mode** has a cell for each unit of capacity, so its time grows with the items times the capacity, however high their limits are. It uses a cell for each unit of value instead if that's quicker, or if only that fits.
 - **Approximate mode** rounds values down, and has at most 2n / tolerance cells, so its time grows with n² / tolerance. Here a group counts as one item for the cells, and an item with k copies as about log₂ k. If an exact table is quicker, it uses that.
 
@@ -64,16 +73,22 @@ There's no limit on time. These hard cases are from bench/main.stet, on one core
 
 | Problem | Time |
 |-|-|
-| 1,000 items, capacity 1,000,000, exact | 1.2 s, or 2.3 s in groups, or 8 s with high limits |
-| 100 items, capacity 44,000,000, exact, which is at the default memory limit | 22 s |
-| 1,000 items with weights up to 10^12, within 0.1% | 2 s |
-| 10,000 small items and two huge ones that defeat the greedy selection, within 1% | 14 s |
-| 1,000,000 items within 0.1%, where the greedy selection is enough | 0.4 s |
+| 1,000 items whose values follow their weights, capacity 1,000,000, exact | 0.1 s, or under 1 ms with high limits, or 2.3 s in groups, which needs the table |
+| 100 items, capacity 44,000,000, exact, which is at the default memory limit | 0.02 s |
+| 1,000 items with weights up to 10^12, within 0.1% | 2 ms |
+| 10,000 small items and two huge ones that defeat the greedy selection, within 1%, which needs the table | 20 s |
+| 1,000,000 items within 0.1%, where the greedy selection is enough | 0.03 s |
+| A subset sum of 201 amounts with no common factor, to 16,000,050, which can't be met | 0.06 s |
+| Three items, or eight | 0.6 µs, or 3 to 4 µs |
 
 ## What's proved
-These hold of every selection that's returned. proved.stet states them, for items that hold their own weights, values and rules.
+The package has two solvers. Calls go to the fast one, in fast/, which **isn't proved**. The plain one, in core/, has the table, and the fast one falls back on it.
+
+These hold of every selection that the plain solver returns. proved.stet states them, for items that hold their own weights, values and rules.
 - No allowed combination is worth more than `upper_bound`. This is proved of the algorithm itself.
 - The selection keeps to the capacity, the limits and the groups, and its weight and value are its real totals. This is checked on every call, and the check is proved.
 - Its value is within the tolerance of `upper_bound`, and so in exact mode it's the best. This too is checked on every call, by a proved check.
+
+That `choose` and `subset_sum` give the plain solver's very counts, bound and refusals is only tested, on generated problems of many shapes and on the benchmark's jobs. Their selections are also checked on every call against the capacity, the limits, the groups and the tolerance, but only the check of the tolerance is proved, and it trusts `upper_bound`.
 
 A selection that failed a check would be a bug, and the call would panic. That no call panics is only tested, by comparing with trying every combination, and on numbers of every size. Tie-breaking and refusals are only tested too. Time and memory were measured by hand.

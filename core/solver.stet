@@ -1,4 +1,4 @@
-// Decides how to solve a problem, or refuses it.
+// The plain solver, which defines every answer. It decides how to solve a problem, or refuses it.
 
 import ./audit { audit }
 import ./ceiling
