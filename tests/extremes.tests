@@ -3,7 +3,7 @@
 import knapsack { Rule, Tolerance }
 import random
 import ./model { Thing }
-import ./problems { expect_as_plain }
+import ./problems { choose, crowded, expect_as_plain }
 
 fn choose_in_little_memory(
   things: [Thing],
@@ -30,7 +30,7 @@ fn expect_answer_or_reason(things: [Thing], capacity: Int, tolerance: Tolerance)
       :negative_value(at) => things[at].value < 0
       :negative_limit(at) => things[at].rule is :up_to(limit) and limit < 0
       :unbounded(at) => things[at].weight == 0 and things[at].rule is :unlimited
-      :overflow => overflows_apart(things, capacity)
+      :overflow => reaches_half_range(things, capacity)
       :too_much_memory(shortage) => shortage.needed > 20_000 and capacity > 800
     }
 
@@ -40,20 +40,34 @@ fn expect_answer_or_reason(things: [Thing], capacity: Int, tolerance: Tolerance)
   expect model.is_sound(things, capacity, chosen)
 }
 
-// Whether the value overflows if each item has the whole capacity to itself.
-fn overflows_apart(things: [Thing], capacity: Int) -> Bool {
-  var total = i128(0)
-  for thing in things {
-    if thing.weight < 0 or thing.value < 0 { continue }
-    allowed = match thing.rule {
-      :up_to(limit) => max(limit, 0)
-      :unlimited => Int.max_value()
-      :one_of(_) => 1
-    }
+// Whether some allowed selection is worth 2^62. It only tries taking each item as often as it fits
+// or not at all, which is enough whenever the best value may overflow.
+fn reaches_half_range(things: [Thing], capacity: Int) -> Bool {
+  lots = things.filter_map(thing => lot_of(thing, capacity)).sorted_by(lot => -lot.value)
+  reaches(lots, capacity, 1 << 62)
+}
 
-    copies = if thing.weight == 0 { allowed } else { min(allowed, capacity / thing.weight) }
-    total += i128(copies) * thing.value
-    if total > Int.max_value() { return true }
+data Lot { weight: Int, value: i128, rule: Rule }
+
+fn lot_of(thing: Thing, capacity: Int) -> Lot? {
+  if thing.weight < 0 or thing.value < 0 { return none }
+  allowed = match thing.rule {
+    :up_to(limit) => max(limit, 0)
+    :unlimited => Int.max_value()
+    :one_of(_) => 1
+  }
+
+  copies = if thing.weight == 0 { allowed } else { min(allowed, capacity / thing.weight) }
+  Lot { weight: copies * thing.weight, value: i128(copies) * thing.value, rule: thing.rule }
+}
+
+fn reaches(lots: [Lot], room: Int, wanted: i128) -> Bool {
+  for at, lot in lots {
+    if lot.weight > room { continue }
+    if lot.value >= wanted { return true }
+    if lot.value * (lots.size - at) < wanted { return false }
+    rest = lots[at + 1..].filter(other => lot.rule is not :one_of(_) or other.rule != lot.rule)
+    if reaches(rest, room - lot.weight, wanted - lot.value) { return true }
   }
 
   false
@@ -86,4 +100,49 @@ test "numbers of every size are answered or refused" (seed: u32) {
 
     expect_answer_or_reason(things, any_size(edit rng), tolerances[round % tolerances.size])
   }
+}
+
+test "a problem whose best value is just under 2^62 is solved" (seed: u32) {
+  var rng = random.new(seed)
+  for _ in 0..10 {
+    (things, capacity) = (crowded(edit rng, 7, 15, 30), rng.between(15, 30))
+    best = Int(model.best(things, capacity).value)
+    scale = ((1 << 62) - 1) / max(best, 30)
+    dear = things.map(thing => Thing { ..thing, value: thing.value * scale })
+    expect choose(dear, capacity).value == best * scale
+    expect choose(dear, capacity, 0.1).upper_bound >= best * scale
+  }
+}
+
+test "a refusal for memory asks for what's enough, and no more than README.md says" (seed: u32) {
+  var rng = random.new(seed)
+  things = crowded(edit rng, 12, 1 << rng.between(3, 10), 1 << rng.between(3, 30))
+  capacity = rng.below(1 << rng.between(3, 11))
+  tolerances: List<Tolerance> = [0, 0.02, 0.3]
+  for tolerance in tolerances {
+    needed = bytes_needed(things, capacity, tolerance) else continue
+    expect needed <= 24 * (capacity + 1)
+    expect (needed / 24 - 1) * tolerance.units <= 2_000_000_000 * rounded_count(things, capacity)
+    expect choose(things, capacity, tolerance, max_memory: needed) succeeds
+    expect choose(things, capacity, tolerance, max_memory: needed - 1) fails :too_much_memory(_)
+  }
+}
+
+// Returns none for a problem that needs no table.
+fn bytes_needed(things: [Thing], capacity: Int, tolerance: Tolerance) -> Int? {
+  _ = choose(things, capacity, tolerance, max_memory: 0) catch :too_much_memory(shortage) {
+    return Int(shortage.needed)
+  }
+
+  none
+}
+
+// A group counts as one item, and an item with k copies as about log₂ k.
+fn rounded_count(things: [Thing], capacity: Int) -> Int {
+  groups = Set.of(things.map(thing => thing.rule).filter(rule => rule is :one_of(_)))
+  groups.size + things.sum(thing => match thing.rule {
+    :up_to(limit) => limit.bit_width()
+    :unlimited => (capacity / thing.weight).bit_width()
+    :one_of(_) => 0
+  })
 }
