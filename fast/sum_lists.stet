@@ -16,10 +16,11 @@ const bits_per_sum = 512
 type Lister { max_size: Size, work_left: Int }
 
 // Returns the least sum of `few` that `others` can bring to exactly `target`. All must be loose. It
-// gives up once bit sets would have been as quick.
-pub fn least_part(few: [Entry], others: [Entry], target: Int) -> Int? fails GaveUp {
+// gives up once bit sets would have been as quick, or before it takes more memory than a table of
+// so many `cells`.
+pub fn least_part(few: [Entry], others: [Entry], target: Int, cells: Int) -> Int? fails GaveUp {
   var lister = Lister {
-    max_size: min(target / cells_per_sum, max_sums),
+    max_size: min(min(target, cells) / cells_per_sum, max_sums),
     work_left: target / bits_per_sum * (few.size + others.size),
   }
 

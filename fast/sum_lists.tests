@@ -24,6 +24,7 @@ test "the least part matches listing every sum" (seed: u32) {
   (parts, rests) = (every_sum(few).keys(), every_sum(others))
   for _ in 0..10 {
     target = scale * rng.between(1, 2000)
-    expect least_part(few, others, target) == parts.filter(part => rests.has(target - part)).min()
+    expect least_part(few, others, target, cells: target)
+      == parts.filter(part => rests.has(target - part)).min()
   }
 }

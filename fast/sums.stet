@@ -26,7 +26,7 @@ pub fn heaviest(catalog: Catalog) -> List<Int> {
   }
 
   var sums = Sums(catalog, factor)
-  (whole, target) = (catalog.whole(), catalog.capacity / factor)
+  (whole, target) = (catalog.whole(), sums.catalog.capacity)
   if not sums.make(whole, target) {
     closest = sums_of(sums.catalog, whole, target).last() else panic("0 can always be made")
     if not sums.make(whole, closest) { panic("the closest sum can be made") }
@@ -36,6 +36,7 @@ pub fn heaviest(catalog: Catalog) -> List<Int> {
 }
 
 fn Sums.new(take catalog: Catalog, factor: Int) -> Sums {
+  catalog.capacity /= factor
   for edit entry in catalog.entries {
     if factor > 1 { entry.weight /= factor }
     entry.value = entry.weight
@@ -98,8 +99,9 @@ fn Sums.largest_share(self, earlier: Span, later: Span, target: Int) -> Int? {
 fn Sums.share_by_lists(self, earlier: Span, later: Span, target: Int) -> Int? fails GaveUp {
   first = @catalog.entries[earlier.start..earlier.end]
   second = @catalog.entries[later.start..later.end]
-  if target <= @total(earlier) { return target - try least_part(second, first, target) }
-  @total(earlier) - try least_part(first, second, @total(earlier) + @total(later) - target)
+  cells = @catalog.capacity
+  if target <= @total(earlier) { return target - try least_part(second, first, target, cells) }
+  @total(earlier) - try least_part(first, second, @total(earlier) + @total(later) - target, cells)
 }
 
 fn Sums.share_by_bits(self, earlier: Span, later: Span, target: Int) -> Int? {

@@ -1,0 +1,133 @@
+// Solves a problem with the least `max_memory` that it's accepted with, so that test/memory.sh can
+// see what the call really takes. `memory CASE CAPACITY` prints what it may take, and then how much
+// it raised the process's peak. A process has only one peak, so each case needs its own run.
+import knapsack { Rule, Shortage, Tolerance }
+import random { Rng }
+import unix { Process }
+
+// The lists of the items are on top of `max_memory`.
+const bytes_per_item = 512
+
+data Thing { weight: Int, value: Int, rule: Rule }
+data Problem { things: List<Thing>, capacity: Int, tolerance: Tolerance = 0 }
+
+type Case =
+  | table_by_weight
+  | table_by_value
+  | rounded_table
+  | search
+  | search_then_table
+  | sum_by_bits
+  | sum_by_lists
+
+fn drawn(count: Size, draw: fn(edit Rng, Int) -> Thing) -> List<Thing> {
+  var rng = random.new(1)
+  List.filled_by(count, at => draw(edit rng, at))
+}
+
+// Values that follow the weights are the hardest to search among. A group makes the table use its
+// spare row.
+fn with_fee(capacity: Int, heavier: Int = 1, dearer: Int = 1) -> List<Thing> {
+  drawn(60, (edit rng, at) => {
+    weight = rng.between(capacity / 20, capacity / 5)
+    value = weight + capacity / 50
+    Thing { weight: heavier * weight, value: dearer * value, rule: :one_of("{at / 2}") }
+  })
+}
+
+fn amount(weight: Int, rule: Rule) -> Thing { Thing { weight, value: weight, rule } }
+
+// The capacity should be a multiple of 1,000.
+fn problem_for(case: Case, capacity: Int) -> Problem {
+  // The search leaves a problem with a number this large to the table.
+  huge = (1 << 60) / capacity
+  match case {
+    :table_by_weight => Problem { things: with_fee(capacity, dearer: huge), capacity }
+    :table_by_value => Problem {
+      things: with_fee(capacity, heavier: huge),
+      capacity: capacity * huge,
+    }
+    :rounded_table => Problem {
+      things: with_fee(capacity, huge, huge),
+      capacity: capacity * huge,
+      tolerance: Tolerance.units(30_000_000_000 / capacity),
+    }
+
+    // Nearly every item is as dense as the rest, and no selection fills the capacity.
+    :search => Problem {
+      things: drawn(300, (edit rng, at) => {
+        tens = rng.between(1, capacity / 200)
+        Thing { weight: 10 * tens, value: 1000 * tens + tens % 7, rule: :one_of("{at / 2}") }
+      }),
+      capacity: capacity + 9,
+    }
+
+    // Without its limit on memory, the search would take about twice as much as the table.
+    :search_then_table => Problem {
+      things: drawn(600, (edit rng, at) => {
+        pairs = rng.between(capacity / 50, capacity / 10)
+        Thing { weight: 2 * pairs, value: 1000 * pairs + at % 2, rule: :up_to(1) }
+      }),
+      capacity: capacity + 1,
+    }
+
+    // One odd amount hides the common factor of the rest.
+    :sum_by_bits => Problem {
+      things: drawn(200, (edit rng, at) => {
+        amount(if at == 0 { 11 } else { 10 * rng.between(1, capacity / 100) }, :one_of("{at / 2}"))
+      }),
+      capacity: capacity + 5,
+    }
+
+    // The later amounts come to far more than the capacity, and make the same sums in many ways.
+    :sum_by_lists => Problem {
+      things: drawn(400, (edit rng, at) => {
+        weight = if at < 200 { 2 * rng.between(1, 4) } else { 100 * rng.between(1, capacity / 100) }
+        amount(if at == 399 { capacity - 1 } else { weight }, :up_to(1))
+      }),
+      capacity: capacity + 1,
+    }
+  }
+}
+
+fn solve(problem: Problem, max_memory: Size) {
+  _ = knapsack.choose(
+    problem.things,
+    problem.capacity,
+    thing => thing.weight,
+    thing => thing.value,
+    thing => thing.rule,
+    problem.tolerance,
+    max_memory,
+  )
+}
+
+// Returns the most bytes that the call should have taken.
+fn solve_in_least_memory(problem: Problem) -> Int {
+  solve(problem, 0) catch :too_much_memory(Shortage { needed, .. }) {
+    solve(problem, Size(needed))
+    return Int(needed) + bytes_per_item * problem.things.size
+  }
+
+  panic("the greedy selection isn't enough for any of the cases")
+}
+
+fn peak_bytes() -> Int {
+  :ok(_, _, peak) = Process.resource_usage() else panic("a process can read its own usage")
+  peak
+}
+
+fn main() -> u8 {
+  [name, size] = Env.args() else return usage()
+  case = Case.all.first_where(case => name == case.name) else return usage()
+  problem = problem_for(case, size.to_int() else return usage())
+  before = peak_bytes()
+  allowed = solve_in_least_memory(problem)
+  Console.print("{allowed} {peak_bytes() - before}")
+  0
+}
+
+fn usage() -> u8 {
+  Log.line("usage: memory CASE CAPACITY")
+  2
+}

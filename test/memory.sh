@@ -1,0 +1,44 @@
+#!/bin/sh
+# Sets the memory that a call really takes beside `max_memory`, for each way of solving a problem.
+# bench/memory.stet has the problems, and passes the least limit that each is accepted with.
+set -eu
+
+# `check CASE WAY ALLOWED TAKEN`. Only a table takes over half of what's allowed, which shows that a
+# case still goes the way that it's named for.
+check() {
+  echo "$1 took $4 bytes of $3"
+  test "$4" -le "$3"
+  if [ "$2" = table ]; then test "$4" -gt $(($3 / 2)); else test "$4" -le $(($3 / 2)); fi
+}
+
+# `heap CASE CAPACITY WAY` counts every byte that's allocated at once.
+heap() {
+  report=$(stet eval bench/memory.stet --cost "solve_in_least_memory(problem_for(:$1, $2))")
+  allowed=$(echo "$report" | sed -n 's/.* => \([0-9]*\)$/\1/p')
+  taken=$(echo "$report" | sed -n 's/.* \([0-9]*\) bytes of heap at most$/\1/p')
+  check "$1" "$3" "$allowed" "$taken"
+}
+
+heap table_by_weight 50000 table
+heap table_by_value 50000 table
+heap rounded_table 50000 table
+heap search 50000 no_table
+heap search_then_table 20000 table
+heap sum_by_bits 50000 no_table
+heap sum_by_lists 2000 no_table
+heap sum_by_lists 50000 no_table
+
+# `resident CASE CAPACITY WAY` asks the system, which also sees what's been freed but not given
+# back. Its count is only good to about a megabyte.
+resident() {
+  report=$(tmp/test_memory "$1" "$2")
+  check "$1" "$3" $((${report% *} + 1000000)) "${report#* }"
+}
+
+stet build bench/memory.stet -o tmp/test_memory
+
+resident table_by_weight 1000000 table
+resident table_by_value 1000000 table
+resident rounded_table 1000000 table
+resident search_then_table 1000000 table
+resident sum_by_bits 10000000 no_table
