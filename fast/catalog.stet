@@ -1,7 +1,9 @@
 // Checks the caller's items one at a time, and keeps just their numbers.
 
+part proofs/catalog
+
 import ../core/entries { Amount, Positive }
-import ../core/problem { Item, Refusal, Rule, Selection }
+import ../core/problem { Item, Refusal, Rule, Selection, obeys }
 import ./scan { nonzero_positions }
 
 // An item that fits the capacity and is worth something. `item` is its position among the caller's,
@@ -20,48 +22,77 @@ pub data Catalog {
   groups: List<Span>,
   capacity: Amount,
   item_count: Size,
+  // What the caller's functions said about its items.
+  given: ProofOnly<List<Item>>,
 }
 
-// Entries of one group that came one after another. A name is kept once for each run.
+// The entries in the items' order, with the groups' members apart from the loose ones.
+data Listing {
+  capacity: Amount,
+  item_count: Size,
+  given: ProofOnly<List<Item>> = proof_only([]),
+  loose: List<Entry> = [],
+  members: List<Entry> = [],
+  runs: List<Run> = [],
+}
+
+// Members of one group that came one after another. A name is kept once for each run.
 data Run { name: Text, start: Size, end: Size }
 
 // Calls `describe` once for each item, even if the problem is then refused.
 pub fn catalog_of<T: Any>(items: [T], capacity: Int, describe: fn(T) -> Item) -> Catalog
     fails Refusal {
+  claim if succeeds {
+    result.given == items.map(describe) and result.capacity == capacity
+  }
+
+  claim if succeeds { result.is_faithful() }
+
   room = Amount.of(capacity) else {
     for item in items { _ = describe(item) }
     fail :negative_capacity
   }
 
-  var entries = List<Entry>(), runs = List<Run>()
-  entries.reserve_exact(items.size)
+  var listing = Listing { capacity: room, item_count: items.size }
+  listing.loose.reserve_exact(items.size)
   for at, item in items {
-    Item { weight, value, rule } = describe(item)
-    limit = limit_of(weight, value, rule, at, room) catch refusal {
+    invariant listing.given == items[..at].map(describe) and listing.is_faithful()
+
+    listing.add(describe(item), at) catch refusal {
       for later in items[at + 1..] { _ = describe(later) }
       fail refusal
     }
-
-    if limit == 0 or value == 0 { continue }
-    if take rule is :one_of(name) { note_member(edit runs, name, entries.size) }
-    entries.push(Entry { weight, value, limit, item: at })
   }
 
-  var catalog = Catalog {
-    loose_count: entries.size,
-    entries,
-    groups: [],
-    capacity: room,
-    item_count: items.size,
-  }
+  listing.gathered()
+}
 
-  if not runs.is_empty() { catalog.gather_groups(runs) }
-  catalog
+inline fn Listing.add(edit self, take item: Item, at: Size) fails Refusal {
+  proved require @is_faithful() and at == @given.size
+  claim if succeeds { @is_faithful() and @given == old @given + [item] }
+
+  spec before = self
+  @given = proof_only(@given + [item])
+  Item { weight, value, rule } = take item
+  limit = limit_of(weight, value, rule, at, @capacity)
+  if limit == 0 or value == 0 { return }
+  entry = Entry { weight, value, limit, item: at }
+  if take rule is :one_of(name) {
+    if @members.is_empty() { @members.reserve_exact(@item_count - at) }
+    note_member(edit @runs, name, @members.size)
+    @members.push(entry)
+  } else {
+    @loose.push(entry)
+  }
 }
 
 // Checks an item, and returns the most copies that can be taken of it.
 inline fn limit_of(weight: Int, value: Int, rule: Rule, at: Size, capacity: Amount) -> Amount
     fails Refusal {
+  claim if succeeds {
+    weight >= 0 and value >= 0 and is_limit(result, weight, rule, capacity)
+  }
+
   if weight < 0 { fail :negative_weight(at) }
   if value < 0 { fail :negative_value(at) }
   allowed = match rule {
@@ -77,36 +108,67 @@ inline fn limit_of(weight: Int, value: Int, rule: Rule, at: Size, capacity: Amou
 }
 
 inline fn note_member(edit runs: List<Run>, take name: Text, at: Size) {
-  if edit runs.last() is some(run) and run.end == at and run.name == name {
+  if edit runs.last() is some(run) and run.name == name {
     run.end = at + 1
   } else {
     runs.push(Run { name, start: at, end: at + 1 })
   }
 }
 
-// Puts the entries in their stages' order. Those between the runs are loose.
-fn Catalog.gather_groups(edit self, runs: [Run]) {
-  var entries = List<Entry>(), next: Size = 0
-  entries.reserve_exact(@entries.size)
-  for run in runs {
-    if run.start > next { entries.extend(@entries[next..run.start]) }
-    next = run.end
-  }
+// Puts the entries in their stages' order.
+fn Listing.gathered(take self) -> Catalog {
+  proved require @is_faithful() and @item_count == @given.size
+  claim result.is_faithful() and result.given == @given and result.capacity == @capacity
 
-  entries.extend(@entries[next..])
-  @loose_count = entries.size
+  Listing { capacity, item_count, given, loose, members, runs } = take self
+  loose_count = loose.size
+  var entries = loose, groups = List<Span>()
+  if not runs.is_empty() { groups = append_groups(edit entries, members, runs, given) }
+  Catalog { entries, loose_count, groups, capacity, item_count, given }
+}
 
-  order = runs.sorted_indexes((a, b) => a.name < b.name)
-  var start = entries.size
-  for rank, at in order {
-    entries.extend(@entries[runs[at].start..runs[at].end])
-    if order.get(rank + 1) is some(later) and runs[later].name == runs[at].name { continue }
+// Adds the groups' members to the loose entries, and returns where each group is.
+fn append_groups(
+  edit entries: List<Entry>,
+  members: [Entry],
+  take runs: List<Run>,
+  given: ProofOnly<List<Item>>,
+) -> List<Span> {
+  proved require are_loose(entries, given) and are_runs(runs, members, given)
+  claim is_permutation(entries, old entries + members)
+  claim are_stages(entries, (old entries).size, result, given)
+
+  spec loose = entries
+  spec unsorted = runs
+  runs.sort_with((a, b) => a.name < b.name)
+  proof runs_tile(unsorted, runs, members, given)
+  var groups = List<Span>(), start = entries.size
+  for rank, run in runs {
+    invariant every entry: Entry {
+      entries.count_of(entry) == loose.count_of(entry) + count_in_runs(runs[..rank], members, entry)
+    }
+
+    invariant start <= entries.size and are_stages(entries[..start], loose.size, groups, given)
+    invariant every at in start..entries.size {
+      rank < runs.size and group_of(entries[at], given) == runs[rank].name
+    }
+
+    invariant every at in 0..start {
+      every later in rank..runs.size { group_of(entries[at], given) != runs[later].name }
+    }
+
+    entries.extend(members[run.start..run.end])
+    if runs.get(rank + 1) is some(later) and later.name == run.name { continue }
+    spec before = entries
     entries[start..].sort_with(is_lighter)
-    @groups.push(Span { start, end: entries.size })
+    prove entries[..start] == before[..start]
+    prove every at in start..entries.size { group_of(entries[at], given) == run.name }
+    proof one_more_group(entries, loose.size, groups, start, run.name, given)
+    groups.push(Span { start, end: entries.size })
     start = entries.size
   }
 
-  @entries = entries
+  groups
 }
 
 fn is_lighter(a: Entry, b: Entry) -> Bool {
@@ -176,4 +238,27 @@ pub fn Catalog.items(self) -> List<Item> {
   }
 
   items
+}
+
+// Whether the catalog says all that its items do, and nothing else.
+pub spec fn Catalog.is_faithful(self) -> Bool {
+  @item_count == @given.size
+    and stand_for(@entries, @given, @capacity)
+    and are_stages(@entries, @loose_count, @groups, @given)
+}
+
+// Whether the groups follow the loose entries, with no gaps, up to the last entry.
+pub spec fn is_laid_out(size: Int, loose_count: Int, groups: [Span]) -> Bool {
+  0 <= loose_count <= size
+    and group_start(loose_count, groups, groups.size) == size
+    and every rank, group in groups {
+      loose_count <= group.start < group.end <= size
+        and group.start == group_start(loose_count, groups, rank)
+        and every earlier in 0..rank { groups[earlier].end <= group.start }
+    }
+}
+
+// Where the group of this rank starts, or would if there were one more.
+pub spec fn group_start(loose_count: Int, groups: [Span], rank: Int) -> Int {
+  if 0 < rank <= groups.size { groups[rank - 1].end } else { loose_count }
 }
