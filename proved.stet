@@ -8,6 +8,11 @@ import ./knapsack { Selection, Tolerance }
 pub fn choose(items: [Item], capacity: Int, tolerance: Tolerance, max_memory: Size) -> Selection {
   tested claim same as plain_choose
 
+  // It never overloads the caller, breaks a limit or a group, or misreports its totals.
+  claim if succeeds {
+    result.weight <= capacity and is_sound(items, capacity, result)
+  }
+
   knapsack.choose(
     items,
     capacity,
@@ -21,6 +26,11 @@ pub fn choose(items: [Item], capacity: Int, tolerance: Tolerance, max_memory: Si
 
 pub fn subset_sum(items: [Item], target: Int, tolerance: Tolerance, max_memory: Size) -> Selection {
   tested claim same as plain_subset_sum
+
+  // It promises the same, of items that are worth their weights.
+  spec weighed =
+    items.map(item => Item { weight: item.weight, value: item.weight, rule: item.rule })
+  claim if succeeds { is_sound(weighed, target, result) }
 
   knapsack.subset_sum(items, target, item => item.weight, item => item.rule, tolerance, max_memory)
 }

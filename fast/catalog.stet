@@ -3,7 +3,9 @@
 part proofs/catalog
 
 import ../core/entries { Amount, Positive }
-import ../core/problem { Item, Refusal, Rule, Selection, obeys }
+import ../core/problem {
+  Item, Refusal, Rule, Selection, count_at, is_sound, keeps_rules, obeys, total_value, total_weight,
+}
 import ./scan { nonzero_positions }
 
 // An item that fits the capacity and is worth something. `item` is its position among the caller's,
@@ -204,11 +206,29 @@ pub fn Catalog.settle(self, stage: Span, wanted: Int, edit counts: [Int]) {
 
 // Adds up so many of each entry. Returns none if that breaks the capacity, a limit or a group.
 pub fn Catalog.audit(self, taken: [Int], upper_bound: Int) -> Selection? {
+  proved require @is_faithful()
+  claim if result is some(chosen) {
+    is_sound(@given, @capacity, chosen) and chosen.upper_bound == upper_bound
+  }
+
   var counts = List.filled(@item_count, 0), weight = 0, value = 0
 
   // The groups before this one have been used or passed.
   var group: Size = 0
-  for at in nonzero_positions(taken[..@entries.size]) {
+  positions = nonzero_positions(taken[..@entries.size])
+  proof nothing_adds_nothing(@given, counts)
+  for done, at in positions {
+    invariant keeps_rules(@given, counts) and group <= @groups.size
+    invariant weight == total_weight(@given, counts) and value == total_value(@given, counts)
+    invariant every item in 0..counts.size { counts[item] == 0 or is_listed(@entries, item) }
+    invariant every place, entry in @entries {
+      if counts[entry.item] != 0 {
+        done > 0
+          and place <= positions[done - 1]
+          and place < group_start(@loose_count, @groups, group)
+      }
+    }
+
     (entry, count) = (@entries[at], taken[at])
     if count < 0 or count > entry.limit { return none }
     if at >= @loose_count {
@@ -217,6 +237,7 @@ pub fn Catalog.audit(self, taken: [Int], upper_bound: Int) -> Selection? {
       group += 1
     }
 
+    proof totals_with(@given, counts, entry.item, count)
     counts[entry.item] = count
     weight += count * entry.weight
     value += count * entry.value

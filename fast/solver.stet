@@ -1,7 +1,7 @@
 // Gives the same answers as the plain solver in core/, but usually without filling its table.
 
 import ../core/entries { Amount }
-import ../core/problem { Refusal, Selection, Tolerance, allowed_loss }
+import ../core/problem { Refusal, Selection, Tolerance, allowed_loss, is_sound }
 import ../core/solver as plain
 import ./catalog { Catalog }
 import ./front { GaveUp }
@@ -12,15 +12,29 @@ import ./steps { Packing, Steps }
 import ./sums
 
 pub fn solve(catalog: Catalog, tolerance: Tolerance, max_memory: Size) -> Selection fails Refusal {
-  chosen = without_table(catalog, tolerance, max_memory)
-    else return plain.solve(catalog.items(), catalog.capacity, tolerance, max_memory)
+  proved require catalog.is_faithful()
+  claim if succeeds { is_sound(catalog.given, catalog.capacity, result) }
+
+  chosen =
+    without_table(catalog, tolerance, max_memory) else with_table(catalog, tolerance, max_memory)
   if not chosen.is_within(tolerance) { panic("the selection is as good as its bound says") }
   chosen
+}
+
+fn with_table(catalog: Catalog, tolerance: Tolerance, max_memory: Size) -> Selection fails Refusal {
+  proved require catalog.is_faithful()
+  claim if succeeds { is_sound(catalog.given, catalog.capacity, result) }
+
+  chosen = plain.solve(catalog.items(), catalog.capacity, tolerance, max_memory)
+  audited(catalog, catalog.entries.map(entry => chosen.counts[entry.item]), chosen.upper_bound)
 }
 
 // Returns none if the problem needs the table after all.
 fn without_table(catalog: Catalog, tolerance: Tolerance, max_memory: Size) -> Selection?
     fails Refusal {
+  proved require catalog.is_faithful()
+  claim if succeeds and result is some(chosen) { is_sound(catalog.given, catalog.capacity, chosen) }
+
   steps = Steps(catalog)
   prefix = steps.prefix_within(catalog.capacity)
 
@@ -55,6 +69,9 @@ fn without_table(catalog: Catalog, tolerance: Tolerance, max_memory: Size) -> Se
 }
 
 fn audited(catalog: Catalog, counts: [Int], upper_bound: Int) -> Selection {
+  proved require catalog.is_faithful()
+  claim is_sound(catalog.given, catalog.capacity, result) and result.upper_bound == upper_bound
+
   catalog.audit(counts, upper_bound) else panic("the selection is allowed")
 }
 

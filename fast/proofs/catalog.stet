@@ -118,3 +118,22 @@ proof fn one_more_group(
   require every at, entry in entries { (group_of(entry, items) == name) == (at >= start) }
   claim are_stages(entries, loose_count, groups + [Span { start, end: entries.size }], items)
 }
+
+proof fn nothing_adds_nothing(items: [Item], counts: [Int]) {
+  require every count in counts { count == 0 }
+  claim total_weight(items, counts) == 0 and total_value(items, counts) == 0
+}
+
+// What the totals become when an item that wasn't taken is.
+proof fn totals_with(items: [Item], counts: [Int], at: Int, count: Int) {
+  require 0 <= at < counts.size, counts[at] == 0
+  decreases items.size
+
+  spec raised = counts.with_item_at(at, count)
+  claim total_weight(items, raised)
+    == total_weight(items, counts) + if at < items.size { count * items[at].weight } else { 0 }
+  claim total_value(items, raised)
+    == total_value(items, counts) + if at < items.size { count * items[at].value } else { 0 }
+
+  if items.size > 0 { totals_with(items[..items.size - 1], counts, at, count) }
+}
