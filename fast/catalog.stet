@@ -4,8 +4,10 @@ part proofs/catalog
 
 import ../core/entries { Amount, Positive }
 import ../core/problem {
-  Item, Refusal, Rule, Selection, count_at, is_sound, keeps_rules, obeys, total_value, total_weight,
+  Item, Refusal, Rule, Selection, count_at, is_allowed, is_sound, nothing_beats, keeps_rules, obeys,
+  total_value, total_weight,
 }
+import ./rival { Rival, best_counts, best_is_best, copies_in, fits, taken, value_in, weight_in }
 import ./scan { nonzero_positions }
 
 // An item that fits the capacity and is worth something. `item` is its position among the caller's,
@@ -119,7 +121,7 @@ inline fn note_member(edit runs: List<Run>, take name: Text, at: Size) {
 
 // Puts the entries in their stages' order.
 fn Listing.gathered(take self) -> Catalog {
-  proved require @is_faithful() and @item_count == @given.size
+  proved require @is_faithful() and @item_count == @given.size <= 1 << 48
   claim result.is_faithful() and result.given == @given and result.capacity == @capacity
 
   Listing { capacity, item_count, given, loose, members, runs } = take self
@@ -205,7 +207,7 @@ pub fn Catalog.settle(self, stage: Span, wanted: Int, edit counts: [Int]) {
 }
 
 // Adds up so many of each entry. Returns none if that breaks the capacity, a limit or a group.
-pub fn Catalog.audit(self, taken: [Int], upper_bound: Int) -> Selection? {
+pub fn Catalog.audit(self, held: [Int], upper_bound: Int) -> Selection? {
   proved require @is_faithful()
   claim if result is some(chosen) {
     is_sound(@given, @capacity, chosen) and chosen.upper_bound == upper_bound
@@ -215,7 +217,7 @@ pub fn Catalog.audit(self, taken: [Int], upper_bound: Int) -> Selection? {
 
   // The groups before this one have been used or passed.
   var group: Size = 0
-  positions = nonzero_positions(taken[..@entries.size])
+  positions = nonzero_positions(held[..@entries.size])
   proof nothing_adds_nothing(@given, counts)
   for done, at in positions {
     invariant keeps_rules(@given, counts) and group <= @groups.size
@@ -229,7 +231,7 @@ pub fn Catalog.audit(self, taken: [Int], upper_bound: Int) -> Selection? {
       }
     }
 
-    (entry, count) = (@entries[at], taken[at])
+    (entry, count) = (@entries[at], held[at])
     if count < 0 or count > entry.limit { return none }
     if at >= @loose_count {
       while group < @groups.size and @groups[group].end <= at { group += 1 }
@@ -248,22 +250,44 @@ pub fn Catalog.audit(self, taken: [Int], upper_bound: Int) -> Selection? {
 }
 
 // Returns items that the plain solver treats just as it would the caller's.
-pub fn Catalog.items(self) -> List<Item> {
-  var items = List.filled(@item_count, Item { weight: 0, value: 0, rule: :up_to(0) })
-  for Entry { weight, value, limit, item } in @entries {
+pub fn Catalog.items(self, rival: Rival) -> List<Item> {
+  proved require @is_faithful() and is_allowed(@given, @capacity, rival) and fits(self, rival)
+  claim is_allowed(result, @capacity, rival)
+    and total_value(result, rival) == value_in(@entries, rival)
+
+  var items = List.filled(@item_count, Item { weight: 0, value: 0, rule: :unlimited })
+  for done, Entry { weight, value, limit, item } in @entries {
+    invariant has_numbers_of(items, @entries[..done]) and items.size == @item_count
+    invariant every at, each in items {
+      each.rule is not :one_of(_) and obeys(each.rule, rival[at])
+    }
+
     items[item] = Item { weight, value, rule: :up_to(limit) }
   }
 
   for rank, group in @groups {
-    for at in group.start..group.end { items[@entries[at].item].rule = :one_of(rank.sort_key()) }
+    invariant has_numbers_of(items, @entries) and keeps_rules(items, rival)
+    invariant every later in rank..@groups.size { not takes_from(items, rival, later) }
+
+    for at in group.start..group.end {
+      invariant has_numbers_of(items, @entries) and keeps_rules(items, rival)
+      invariant every later in rank + 1..@groups.size { not takes_from(items, rival, later) }
+      invariant if takes_from(items, rival, rank) {
+        copies_in(@entries[group.start..at], rival) >= 1
+      }
+
+      prove copies_in(@entries[group.start..at + 1], rival) <= 1
+      items[@entries[at].item].rule = :one_of(rank.sort_key())
+    }
   }
 
+  proof totals_by_entry(@entries, items, rival, items.size)
   items
 }
 
-// Whether the catalog says all that its items do, and nothing else.
+// Whether the catalog says all that its items do, and nothing else. No list is longer than 2^48.
 pub spec fn Catalog.is_faithful(self) -> Bool {
-  @item_count == @given.size
+  @item_count == @given.size <= 1 << 48
     and stand_for(@entries, @given, @capacity)
     and are_stages(@entries, @loose_count, @groups, @given)
 }
@@ -282,4 +306,19 @@ pub spec fn is_laid_out(size: Int, loose_count: Int, groups: [Span]) -> Bool {
 // Where the group of this rank starts, or would if there were one more.
 pub spec fn group_start(loose_count: Int, groups: [Span], rank: Int) -> Int {
   if 0 < rank <= groups.size { groups[rank - 1].end } else { loose_count }
+}
+
+// The best selection of the caller's items can be the solver's rival.
+pub proof fn best_fits(catalog: Catalog) {
+  require catalog.is_faithful()
+
+  spec best = best_counts(catalog.given, catalog.capacity)
+  claim is_allowed(catalog.given, catalog.capacity, best) and fits(catalog, best)
+  claim nothing_beats(catalog.given, catalog.capacity, value_in(catalog.entries, best))
+
+  nothing = catalog.given.map(_ => 0)
+  nothing_adds_nothing(catalog.given, nothing)
+  best_is_best(catalog.given, catalog.capacity, nothing)
+  prove every count in best { 0 <= count <= Int.max_value() }
+  allowed_fits(catalog, best)
 }

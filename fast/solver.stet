@@ -1,12 +1,13 @@
 // Gives the same answers as the plain solver in core/, but usually without filling its table.
 
 import ../core/entries { Amount }
-import ../core/problem { Refusal, Selection, Tolerance, allowed_loss, is_sound }
+import ../core/problem { Refusal, Selection, Tolerance, allowed_loss, is_allowed, is_sound }
 import ../core/solver as plain
-import ./catalog { Catalog }
+import ./catalog { Catalog, best_fits }
 import ./front { GaveUp }
 import ./moves { Base, max_amount, workable }
 import ./plan { Plan }
+import ./rival { Rival, best_counts, fits, value_in }
 import ./search
 import ./steps { Packing, Steps }
 import ./sums
@@ -15,17 +16,22 @@ pub fn solve(catalog: Catalog, tolerance: Tolerance, max_memory: Size) -> Select
   proved require catalog.is_faithful()
   claim if succeeds { is_sound(catalog.given, catalog.capacity, result) }
 
-  chosen =
-    without_table(catalog, tolerance, max_memory) else with_table(catalog, tolerance, max_memory)
+  proof best_fits(catalog)
+  rival: Rival = proof_only(best_counts(catalog.given, catalog.capacity))
+  chosen = without_table(catalog, tolerance, max_memory)
+    else with_table(catalog, tolerance, max_memory, rival)
   if not chosen.is_within(tolerance) { panic("the selection is as good as its bound says") }
   chosen
 }
 
-fn with_table(catalog: Catalog, tolerance: Tolerance, max_memory: Size) -> Selection fails Refusal {
-  proved require catalog.is_faithful()
+fn with_table(catalog: Catalog, tolerance: Tolerance, max_memory: Size, rival: Rival) -> Selection
+    fails Refusal {
+  proved require catalog.is_faithful() and fits(catalog, rival)
+  proved require is_allowed(catalog.given, catalog.capacity, rival)
   claim if succeeds { is_sound(catalog.given, catalog.capacity, result) }
+  claim if succeeds { value_in(catalog.entries, rival) <= result.upper_bound }
 
-  chosen = plain.solve(catalog.items(), catalog.capacity, tolerance, max_memory)
+  chosen = plain.solve(catalog.items(rival), catalog.capacity, tolerance, max_memory)
   audited(catalog, catalog.entries.map(entry => chosen.counts[entry.item]), chosen.upper_bound)
 }
 

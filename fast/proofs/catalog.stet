@@ -137,3 +137,108 @@ proof fn totals_with(items: [Item], counts: [Int], at: Int, count: Int) {
 
   if items.size > 0 { totals_with(items[..items.size - 1], counts, at, count) }
 }
+
+// Whether the entries' items have their weights and values, and the other items have none.
+spec fn has_numbers_of(items: [Item], entries: [Entry]) -> Bool {
+  (every entry in entries { has_numbers(items, entry) }) and every at, item in items {
+    is_listed(entries, at) or (item.weight == 0 and item.value == 0)
+  }
+}
+
+spec fn has_numbers(items: [Item], entry: Entry) -> Bool {
+  items.get(entry.item) is some(item) and item.weight == entry.weight and item.value == entry.value
+}
+
+// Whether the rival takes from the group that `Catalog.items` names for this rank.
+spec fn takes_from(items: [Item], rival: [Int], rank: Int) -> Bool {
+  any at, item in items {
+    item.rule is :one_of(name) and name.bytes == sort_key_of(rank) and count_at(rival, at) != 0
+  }
+}
+
+// What the entries of the first `end` items add up to.
+spec fn total_before(entries: [Entry], end: Int, amount: fn(Entry) -> Int) -> Int {
+  entries.sum(entry => if entry.item < end { amount(entry) } else { 0 })
+}
+
+// Adding up the items is the same as adding up their entries, unless those without one add
+// something.
+proof fn totals_by_entry(entries: [Entry], items: [Item], rival: [Int], end: Int) {
+  require 0 <= end <= items.size, entries.all_distinct(entry => entry.item)
+  require every entry in entries { has_numbers(items, entry) }
+  require every at, item in items {
+    is_listed(entries, at)
+      or (count_at(rival, at) * item.weight >= 0 and count_at(rival, at) * item.value == 0)
+  }
+
+  decreases end
+
+  spec weight = total_before(entries, end, entry => taken(entry, rival) * entry.weight)
+  claim total_value(items[..end], rival)
+    == total_before(entries, end, entry => taken(entry, rival) * entry.value)
+  claim total_weight(items[..end], rival) >= weight
+  claim if has_numbers_of(items, entries) { total_weight(items[..end], rival) == weight }
+
+  if end > 0 {
+    totals_by_entry(entries, items, rival, end - 1)
+    one_more_item(entries, end - 1, entry => taken(entry, rival) * entry.weight)
+    one_more_item(entries, end - 1, entry => taken(entry, rival) * entry.value)
+  }
+}
+
+proof fn one_more_item(entries: [Entry], at: Int, amount: fn(Entry) -> Int) {
+  require entries.all_distinct(entry => entry.item)
+  decreases entries.size
+
+  spec added = total_before(entries, at + 1, amount) - total_before(entries, at, amount)
+  claim is_listed(entries, at) or added == 0
+  claim every entry in entries {
+    if entry.item == at { added == amount(entry) }
+  }
+
+  if entries.size > 0 { one_more_item(entries[..entries.size - 1], at, amount) }
+}
+
+// No one item weighs more than the whole selection.
+proof fn total_has_each(items: [Item], rival: [Int]) {
+  require every at, item in items { item.weight >= 0 and count_at(rival, at) >= 0 }
+  decreases items.size
+  claim total_weight(items, rival) >= 0
+  claim every at, item in items {
+    count_at(rival, at) * item.weight <= total_weight(items, rival)
+  }
+
+  if items.size > 0 { total_has_each(items[..items.size - 1], rival) }
+}
+
+proof fn one_from_group(members: [Entry], rival: [Int]) {
+  require every entry in members { 0 <= taken(entry, rival) <= 1 }
+  require every b in 0..members.size {
+    every a in 0..b {
+      taken(members[a], rival) == 0 or taken(members[b], rival) == 0
+    }
+  }
+
+  decreases members.size
+  claim copies_in(members, rival) <= 1
+
+  if members.size > 0 { one_from_group(members[..members.size - 1], rival) }
+}
+
+proof fn allowed_fits(catalog: Catalog, rival: [Int]) {
+  require catalog.is_faithful(), is_allowed(catalog.given, catalog.capacity, rival)
+  claim fits(catalog, rival)
+    and value_in(catalog.entries, rival) == total_value(catalog.given, rival)
+
+  total_has_each(catalog.given, rival)
+  prove every at, item in catalog.given {
+    if is_useless(item, catalog.capacity) { item.value == 0 or rival[at] == 0 }
+  }
+
+  totals_by_entry(catalog.entries, catalog.given, rival, catalog.given.size)
+  prove every group in catalog.groups {
+    copies_in(catalog.entries[group.start..group.end], rival) <= 1
+  } by {
+    one_from_group(catalog.entries[group.start..group.end], rival)
+  }
+}
