@@ -35,6 +35,14 @@ pub spec fn fits(catalog: Catalog, rival: [Int]) -> Bool {
     and weight_in(entries, rival) <= catalog.capacity
 }
 
+pub proof fn totals_join(entries: [Entry], start: Int, end: Int, rival: [Int]) {
+  require 0 <= start <= end <= entries.size
+  claim weight_in(entries[..end], rival)
+    == weight_in(entries[..start], rival) + weight_in(entries[start..end], rival)
+  claim value_in(entries[..end], rival)
+    == value_in(entries[..start], rival) + value_in(entries[start..end], rival)
+}
+
 pub spec fn best_counts(items: [Item], capacity: Int) -> [Int] {
   opaque
 

@@ -4,6 +4,7 @@ import ../core/entries { Amount }
 import ../core/problem { Refusal, Selection, Tolerance, allowed_loss, is_allowed, is_sound }
 import ../core/solver as plain
 import ./catalog { Catalog, best_fits }
+import ./ceiling
 import ./front { GaveUp }
 import ./moves { Base, max_amount, workable }
 import ./plan { Plan }
@@ -18,7 +19,7 @@ pub fn solve(catalog: Catalog, tolerance: Tolerance, max_memory: Size) -> Select
 
   proof best_fits(catalog)
   rival: Rival = proof_only(best_counts(catalog.given, catalog.capacity))
-  chosen = without_table(catalog, tolerance, max_memory)
+  chosen = without_table(catalog, tolerance, max_memory, rival)
     else with_table(catalog, tolerance, max_memory, rival)
   if not chosen.is_within(tolerance) { panic("the selection is as good as its bound says") }
   chosen
@@ -36,9 +37,13 @@ fn with_table(catalog: Catalog, tolerance: Tolerance, max_memory: Size, rival: R
 }
 
 // Returns none if the problem needs the table after all.
-fn without_table(catalog: Catalog, tolerance: Tolerance, max_memory: Size) -> Selection?
-    fails Refusal {
-  proved require catalog.is_faithful()
+fn without_table(
+  catalog: Catalog,
+  tolerance: Tolerance,
+  max_memory: Size,
+  rival: Rival,
+) -> Selection? fails Refusal {
+  proved require catalog.is_faithful() and fits(catalog, rival)
   claim if succeeds and result is some(chosen) { is_sound(catalog.given, catalog.capacity, chosen) }
 
   steps = Steps(catalog)
@@ -52,7 +57,7 @@ fn without_table(catalog: Catalog, tolerance: Tolerance, max_memory: Size) -> Se
   greedy = if tolerance == 0 { steps.hasty(prefix) } else { steps.greedy(prefix) }
   if bound - greedy.value <= allowed_loss(bound, tolerance)
       and (tolerance > 0 or is_lightest(greedy, steps, catalog.capacity)) {
-    return audited(catalog, greedy.counts, bound)
+    return audited(catalog, greedy.counts, ceiling.at_price(catalog, price, rival))
   }
 
   plan = Plan(catalog, Int(greedy.value), bound, tolerance, max_memory)
@@ -71,7 +76,9 @@ fn without_table(catalog: Catalog, tolerance: Tolerance, max_memory: Size) -> Se
   var filled = steps.packing_of(found.counts)
   steps.fill(edit filled)
   better = if greedy.value > filled.value { greedy } else { filled }
-  audited(catalog, better.counts, min(found.value + plan.most_lost, bound))
+  unrounded = found.value + plan.most_lost
+  upper_bound = if unrounded <= bound { unrounded } else { ceiling.at_price(catalog, price, rival) }
+  audited(catalog, better.counts, upper_bound)
 }
 
 fn audited(catalog: Catalog, counts: [Int], upper_bound: Int) -> Selection {
