@@ -62,8 +62,8 @@ fn without_table(
 
   plan = Plan(catalog, Int(greedy.value), bound, tolerance, max_memory)
   if plan.unit == 1 and sums.is_evenly_dense(catalog.entries) {
-    chosen = audited(catalog, sums.heaviest(catalog), bound)
-    return Selection { ..chosen, upper_bound: chosen.value }
+    heaviest = sums.heaviest(catalog, rival)
+    return audited(catalog, heaviest.counts, heaviest.value)
   }
 
   if max(catalog.capacity, bound) >= max_amount { return none }

@@ -1,40 +1,145 @@
 // A row of the table for subset sum needs only a bit for each cell: whether that sum can be made.
 
+part proofs/sum_bits
+
 import bitset { BitSet }
-import ./catalog { Catalog, Span }
+import ./catalog { Catalog, Entry, Span, group_start }
+import ./rival { Rival, copies_in, fits, keeps_limits, taken, totals_join, weight_in }
+
+// The sums up to `last`. None so far is above `reach`, so the words after that are left alone.
+type Row { last: Size, reach: Size = 0, words: List<u64>, before: List<u64> = [] }
+  claim @words.size == @last / 64 + 1
 
 // Returns the sums up to `last` of the weights in a span.
 pub fn sums_of(catalog: Catalog, span: Span, last: Size) -> BitSet {
-  var words = List.filled(last / 64 + 1, u64(0)), before = List<u64>()
-  words[0] = 1
-
-  // No sum so far is above `reach`, so the words after that are left alone.
-  var at = span.start, reach = 0
+  var row = Row(last), at = span.start
   while at < span.end {
     stage = catalog.stage_at(at)
     members = catalog.entries[stage.start..stage.end]
-    if members is [entry] {
-      var left = entry.limit
-      while left > 0 {
-        weight = (left - left / 2) * entry.weight
-        reach = min(reach + weight, last)
-        offer(edit words[..reach / 64 + 1], weight)
-        left /= 2
-      }
-    } else {
-      reach = min(reach + members[members.size - 1].weight, last)
-      before.clear()
-      before.extend(words[..reach / 64 + 1])
-      for entry in members {
-        offer_instead(edit words[..before.size], before, entry.weight)
-      }
-    }
-
+    if members is [entry] { row.offer_copies(entry) } else { row.offer_group(members) }
     at = stage.end
   }
 
-  words[last / 64] &= u64.max_value() >> (63 - last % 64)
-  BitSet.of_words(words)
+  BitSet.of_words(row.into_words())
+}
+
+// Returns the most that a selection can weigh.
+pub fn closest_sum(catalog: Catalog, rival: Rival) -> Size {
+  proved require fits(catalog, rival)
+  claim weight_in(catalog.entries, rival) <= result
+
+  Catalog { entries, loose_count, groups, .. } = catalog
+  var row = Row(catalog.capacity)
+  for at, entry in entries[..loose_count] {
+    invariant row.last == catalog.capacity and row.has(weight_in(entries[..at], rival))
+
+    proof part_is_lighter(entries, at + 1, rival)
+    spec earlier = row
+    row.offer_copies(entry)
+    prove row.builds_on(earlier, taken(entry, rival) * entry.weight)
+    prove weight_in(entries[..at + 1], rival)
+      == weight_in(entries[..at], rival) + taken(entry, rival) * entry.weight
+  }
+
+  for rank, group in groups {
+    invariant row.last == catalog.capacity
+      and row.has(weight_in(entries[..group_start(loose_count, groups, rank)], rival))
+
+    proof part_is_lighter(entries, group.end, rival)
+    proof totals_join(entries, group.start, group.end, rival)
+    proof weighs_as_one(entries[group.start..group.end], rival)
+    row.offer_group(entries[group.start..group.end])
+  }
+
+  words = row.into_words()
+  top = words.find_last_where(word => word != 0) else panic("0 can always be made")
+  proof bit_is_within_width(words[weight_in(entries, rival) / 64], weight_in(entries, rival) % 64)
+  64 * top + words[top].bit_width() - 1
+}
+
+fn Row.new(last: Size) -> Row {
+  claim result.last == last and result.has(0)
+
+  var words = List.filled(last / 64 + 1, u64(0))
+  words[0] = 1
+  Row { last, words }
+}
+
+fn Row.offer_copies(edit self, entry: Entry) {
+  claim @last == old @last
+  claim every count in 0..=entry.limit { @builds_on(old self, count * entry.weight) }
+
+  var left: Int = entry.limit
+  while left > 0 {
+    invariant 0 <= left <= entry.limit and @last == old @last
+    invariant every count in 0..=entry.limit - left { @builds_on(old self, count * entry.weight) }
+
+    // No bundle is larger than all those before it and one more, so no count is skipped.
+    bundle = min(entry.limit - left + 1, left)
+    spec earlier = self
+    @offer_once(bundle * entry.weight)
+    prove every count in 0..=entry.limit - left + bundle {
+      @builds_on(old self, count * entry.weight)
+    } by {
+      if count <= entry.limit - left {
+        offers_add(old self, earlier, self, count * entry.weight, 0)
+      } else {
+        offers_add(old self, earlier, self, (count - bundle) * entry.weight, bundle * entry.weight)
+      }
+    }
+
+    left -= bundle
+  }
+}
+
+inline fn Row.offer_once(edit self, weight: Size) {
+  claim @last == old @last and @builds_on(old self, 0) and @builds_on(old self, weight)
+
+  @reach = min(@reach + weight, @last)
+  offer(edit @words[..@reach / 64 + 1], weight)
+  proof raised_has_sums(
+    @words[..@reach / 64 + 1],
+    (old @words)[..@reach / 64 + 1],
+    (old @words)[..@reach / 64 + 1],
+    weight,
+  )
+}
+
+fn Row.offer_group(edit self, members: [Entry]) {
+  claim @last == old @last and @builds_on(old self, 0)
+  claim every entry in members { @builds_on(old self, entry.weight) }
+
+  var heaviest = 0
+  for at, entry in members {
+    invariant every done in 0..at { members[done].weight <= heaviest }
+
+    heaviest = max(heaviest, entry.weight)
+  }
+
+  @reach = min(@reach + heaviest, @last)
+  @before.clear()
+  @before.extend(@words[..@reach / 64 + 1])
+  for at, entry in members {
+    invariant @words.size == old @words.size and has_sums(@words[..@before.size], @before, 0)
+    invariant every done in 0..at {
+      has_sums(@words[..@before.size], @before, members[done].weight)
+    }
+
+    spec earlier = @words[..@before.size]
+    offer_instead(edit @words[..@before.size], @before, entry.weight)
+    proof raised_has_sums(@words[..@before.size], earlier, @before, entry.weight)
+  }
+}
+
+// Returns the words, with no bit for a sum above `last`.
+fn Row.into_words(take self) -> List<u64> {
+  claim every sum in 0..=@last {
+    if @has(sum) { has_sum(result, sum) }
+  }
+
+  proof mask_keeps_bits(@words[@last / 64], @last % 64)
+  @words[@last / 64] &= u64.max_value() >> (63 - @last % 64)
+  take @words
 }
 
 // Returns `high` moved up by some bits, with the top of `low` moved into it.
@@ -44,6 +149,8 @@ inline fn shifted(high: u64, low: u64, weight: Size) -> u64 {
 
 // Going downward, no word is read after it has changed.
 simd fn offer(edit words: [u64], weight: Size) {
+  claim is_raised(words, old words, old words, weight)
+
   skip = weight / 64
   if skip >= words.size { return }
   for at in reverse skip + 1..words.size {
@@ -56,6 +163,7 @@ simd fn offer(edit words: [u64], weight: Size) {
 // Offers one of several alternatives. `before` is the row as it was before the first of them.
 simd fn offer_instead(edit words: [u64], before: [u64], weight: Size) {
   require before.size == words.size
+  claim is_raised(words, old words, before, weight)
 
   skip = weight / 64
   if skip >= words.size { return }

@@ -2,12 +2,19 @@
 // a search would rule nothing out. But with many entries nearly every sum can be made, so it pays
 // to guess that a sum can be, and to try the guess on ever fewer entries.
 
+part proofs/sums
+
+import ../core/entries { Positive }
 import ./catalog { Catalog, Entry, Span }
 import ./front { GaveUp }
-import ./sum_bits { sums_of }
+import ./rival { Rival, copies_in, fits, taken, value_in, weight_in }
+import ./search { Found }
+import ./sum_bits { closest_sum, sums_of }
 import ./sum_lists { least_part }
 
 pub fn is_evenly_dense(entries: [Entry]) -> Bool {
+  claim if result { entries.size > 0 and are_as_dense(entries, entries[0]) }
+
   first = entries.first() else return false
   first.weight > 0
     and entries.all(entry => i128(entry.value) * first.weight == i128(first.value) * entry.weight)
@@ -17,30 +24,72 @@ pub fn is_evenly_dense(entries: [Entry]) -> Bool {
 // and at the end, `totals` has the most that the stages before it can weigh.
 type Sums { catalog: Catalog, totals: List<Int>, counts: List<Int> }
 
-// Returns how many of each entry the table would take. They must be evenly dense.
-pub fn heaviest(catalog: Catalog) -> List<Int> {
+// Returns how many of each entry the table would take, and the most that a selection can be worth.
+// That comes from the sums that can be made, and not from the counts.
+pub fn heaviest(catalog: Catalog, rival: Rival) -> Found {
+  proved require fits(catalog, rival)
+  proved require catalog.entries.size > 0 and are_as_dense(catalog.entries, catalog.entries[0])
+  claim value_in(catalog.entries, rival) <= result.value
+
+  factor = common_factor(catalog.entries)
+  var sums = Sums(divided(catalog, factor, rival))
+  spec reduced = sums.catalog
+  whole = catalog.whole()
+  var most = sums.catalog.capacity
+  if not sums.make(whole, most) {
+    most = closest_sum(sums.catalog, rival)
+    if not sums.make(whole, most) { panic("the closest sum can be made") }
+  }
+
+  first = catalog.entries[0]
+  prove weight_in(reduced.entries, rival) <= most
+  proof value_follows_weight(catalog.entries, first, rival, most * factor)
+  Found { counts: take sums.counts, value: Int(i128(most * factor) * first.value / first.weight) }
+}
+
+fn common_factor(entries: [Entry]) -> Positive {
+  claim every entry in entries { entry.weight % result == 0 }
+
   var factor = 0
-  for entry in catalog.entries {
+  for at, entry in entries {
+    invariant factor >= 0 and every done in 0..at { divides(factor, entries[done].weight) }
+
+    spec earlier = factor
     if factor == 0 or entry.weight % factor != 0 { factor = factor.gcd(entry.weight) }
+    prove every done in 0..at { divides(factor, entries[done].weight) } by {
+      divides_in_turn(factor, earlier, entries[done].weight)
+    }
+
     if factor == 1 { break }
   }
 
-  var sums = Sums(catalog, factor)
-  (whole, target) = (catalog.whole(), sums.catalog.capacity)
-  if not sums.make(whole, target) {
-    closest = sums_of(sums.catalog, whole, target).last() else panic("0 can always be made")
-    if not sums.make(whole, closest) { panic("the closest sum can be made") }
-  }
-
-  take sums.counts
+  factor
 }
 
-fn Sums.new(take catalog: Catalog, factor: Int) -> Sums {
-  catalog.capacity /= factor
-  for edit entry in catalog.entries {
-    if factor > 1 { entry.weight /= factor }
-    entry.value = entry.weight
+// Divides the weights by a factor that they share, and makes them the values too.
+fn divided(catalog: Catalog, factor: Positive, rival: Rival) -> Catalog {
+  proved require fits(catalog, rival)
+    and every entry in catalog.entries { entry.weight % factor == 0 }
+  claim fits(result, rival)
+    and weight_in(catalog.entries, rival) == factor * weight_in(result.entries, rival)
+
+  entries = catalog.entries.map(entry => {
+    weight = if factor > 1 { entry.weight / factor } else { entry.weight }
+    Entry { ..entry, weight, value: weight }
+  })
+
+  proof division_keeps_counts(catalog.entries, entries, factor, rival, 0, entries.size)
+  prove every group in catalog.groups {
+    copies_in(entries[group.start..group.end], rival) <= 1
+  } by {
+    division_keeps_counts(catalog.entries, entries, factor, rival, group.start, group.end)
   }
+
+  Catalog { ..catalog, entries, capacity: catalog.capacity / factor }
+}
+
+fn Sums.new(take catalog: Catalog) -> Sums {
+  claim result.catalog == catalog
 
   var totals = List.filled(catalog.entries.size + 1, 0)
   for at, entry in catalog.entries[..catalog.loose_count] {
@@ -112,4 +161,10 @@ fn Sums.share_by_bits(self, earlier: Span, later: Span, target: Int) -> Int? {
   }
 
   none
+}
+
+// Whether every entry has as much value for its weight as the first.
+pub spec fn are_as_dense(entries: [Entry], first: Entry) -> Bool {
+  first.weight > 0
+    and every entry in entries { entry.value * first.weight == first.value * entry.weight }
 }
