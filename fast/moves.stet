@@ -22,6 +22,12 @@ pub fn workable(price: Price, bound: Int) -> Price {
 // How far a value falls short of paying for a weight, multiplied by `price.per_weight` to stay
 // whole.
 pub inline fn loss_of(weight: Int, value: Int, price: Price) -> Int {
+  claim result == exact_loss(weight, value, price)
+
+  weight * price.value - value * price.per_weight
+}
+
+pub spec fn exact_loss(weight: Int, value: Int, price: Price) -> Int {
   weight * price.value - value * price.per_weight
 }
 

@@ -23,7 +23,17 @@ pub fn Residues.new(price: Price) -> Residues {
 }
 
 // No moves that have been covered fill `room` with a smaller gap than this.
-pub inline fn Residues.least_gap(self, room: Int) -> Int { @gaps[room.floor_mod(@gaps.size)] }
+pub inline fn Residues.least_gap(self, room: Int) -> Int {
+  claim result == @gap_for(room)
+
+  @gaps[room.floor_mod(@gaps.size)]
+}
+
+pub spec fn Residues.gap_for(self, room: Int) -> Int { gap_in(@gaps, room) }
+
+spec fn gap_in(gaps: [Cell], room: Int) -> Int {
+  if gaps.size == 0 { 0 } else { gaps[room.floor_mod(gaps.size)] }
+}
 
 // Covers ever dearer moves until the rest can't lower the least gap, and returns that.
 pub fn Residues.settled_gap(edit self, base: Base, room: Int, first_loss: Int) -> Int {

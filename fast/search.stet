@@ -1,7 +1,7 @@
 // Finds the selection that the table would, by trying only the moves that lose little.
 
 import ./catalog { Catalog, Span }
-import ./front { Budget, Builder, Change, GaveUp, Sieve, best_pair, unchanged }
+import ./front { Budget, Builder, Change, GaveUp, Sieve, best_pair, is_front, unchanged }
 import ./menu { Menu }
 import ./moves { Base, Move, loss_of, max_amount }
 import ./residues { Residues }
@@ -91,6 +91,8 @@ fn Search.allow(edit self, max_loss: Int, max_gap: Int) -> List<Move> {
 // Shares the choices between two fronts, so that each is about the square root of what one would
 // be.
 fn Search.even_fronts(edit self, menu: Menu) -> (List<Change>, List<Change>) fails GaveUp {
+  claim if succeeds { is_front(result.0) and is_front(result.1) }
+
   var first = unchanged(), second = unchanged()
   for choice in menu.choices {
     edit shorter = if first.size <= second.size { first } else { second }
@@ -102,6 +104,8 @@ fn Search.even_fronts(edit self, menu: Menu) -> (List<Change>, List<Change>) fai
 
 // Returns the front of a menu's changes that `others` might bring to exactly the sieve's room.
 fn Search.front_of(edit self, menu: Menu, others: Menu) -> List<Change> fails GaveUp {
+  claim if succeeds { is_front(result) }
+
   room = @builder.sieve.room
   var lightest = room - menu.most() - others.most(), heaviest = room - menu.least() - others.least()
   var front = unchanged()
