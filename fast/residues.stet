@@ -37,6 +37,8 @@ spec fn gap_in(gaps: [Cell], room: Int) -> Int {
 
 // Covers ever dearer moves until the rest can't lower the least gap, and returns that.
 pub fn Residues.settled_gap(edit self, base: Base, room: Int, first_loss: Int) -> Int {
+  proved require base.is_sound()
+
   var max_loss = first_loss
   while @least_gap(room) > @covered {
     max_loss = min(max_loss, @least_gap(room))

@@ -24,6 +24,8 @@ type Search { catalog: read Catalog, base: Base, builder: Builder }
 // Some selection is known to be worth `known_value`, even after rounding.
 pub fn best(catalog: Catalog, take base: Base, known_value: Int, budget: Budget) -> Found
     fails GaveUp {
+  proved require base.is_sound()
+
   if base.weight > 2 * max_amount or base.value > 2 * max_amount / base.price.per_weight {
     fail GaveUp {}
   }
@@ -43,6 +45,8 @@ pub fn best(catalog: Catalog, take base: Base, known_value: Int, budget: Budget)
 // Returns the best change to the base, and a list with every move in any way of making it. Each
 // round allows more loss, until what has been found shows that no more is needed.
 fn Search.best_change(edit self, known_value: Int) -> (Change, List<Move>) fails GaveUp {
+  proved require @base.is_sound()
+
   (price, room) = (@base.price, @builder.sieve.room)
   one_unit = @base.unit * price.per_weight
   var needed = loss_of(room, known_value - Int(@base.value), price)
@@ -80,6 +84,8 @@ fn Search.wants_residues(self) -> Bool {
 
 // Sets the limits for a round, and returns the moves that are within them.
 fn Search.allow(edit self, max_loss: Int, max_gap: Int) -> List<Move> {
+  proved require @base.is_sound()
+
   edit sieve = @builder.sieve
   (sieve.max_loss, sieve.max_gap) = (max_loss, max_gap)
   var moves = @base.moves_within(max_loss)

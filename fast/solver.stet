@@ -67,7 +67,7 @@ fn without_table(
   }
 
   if max(catalog.capacity, bound) >= max_amount { return none }
-  base = Base(catalog, workable(price, bound), plan.unit)
+  base = Base(catalog, workable(price, bound), plan.unit, rival)
   known_value = Int(greedy.value) - plan.most_lost
   found = search.best(catalog, base, known_value, plan.budget) catch GaveUp(_) { return none }
   if plan.unit == 1 { return audited(catalog, found.counts, found.value) }
