@@ -45,15 +45,17 @@ pub fn best(catalog: Catalog, take base: Base, known_value: Int, budget: Budget)
 // Returns the best change to the base, and a list with every move in any way of making it. Each
 // round allows more loss, until what has been found shows that no more is needed.
 fn Search.best_change(edit self, known_value: Int) -> (Change, List<Move>) fails GaveUp {
-  proved require @base.is_sound()
+  proved require @is_sound()
 
   (price, room) = (@base.price, @builder.sieve.room)
   one_unit = @base.unit * price.per_weight
   var needed = loss_of(room, known_value - Int(@base.value), price)
   var least_gap = 0, margin = min(@base.loss_of_cheapest(first_stages), needed)
   loop {
+    invariant @is_sound()
+
     if @wants_residues() {
-      var residues = Residues(price)
+      var residues = Residues(@base)
       least_gap = residues.settled_gap(@base, room, margin)
       margin = least_gap / 16
       @builder.sieve.residues = residues
@@ -84,7 +86,8 @@ fn Search.wants_residues(self) -> Bool {
 
 // Sets the limits for a round, and returns the moves that are within them.
 fn Search.allow(edit self, max_loss: Int, max_gap: Int) -> List<Move> {
-  proved require @base.is_sound()
+  proved require @is_sound()
+  claim @is_sound()
 
   edit sieve = @builder.sieve
   (sieve.max_loss, sieve.max_gap) = (max_loss, max_gap)
@@ -151,4 +154,8 @@ fn Search.trace(edit self, span: Span, moves: [Move], change: Change) fails Gave
     else panic("the moves can make the change")
   @trace(earlier, first.marked(pair.earlier.marks), pair.earlier)
   @trace(later, second.marked(pair.later.marks), pair.later)
+}
+
+spec fn Search.is_sound(self) -> Bool {
+  @base.is_sound() and if @builder.sieve.residues is some(residues) { residues.is_for(@base) }
 }
