@@ -1,6 +1,5 @@
-// The package's promises. They're proved of the plain solver, and the public functions are tested
-// to give its answers. This file is only here for its claims, and the package's users can't import
-// it.
+// The package's promises, stated of its public functions. This file is only here for its claims,
+// and the package's users can't import it.
 import ./core/problem { Item, is_allowed, is_close, is_sound, nothing_beats, total_value }
 import ./core/solver as plain
 import ./knapsack { Selection, Tolerance }
@@ -8,39 +7,6 @@ import ./knapsack { Selection, Tolerance }
 pub fn choose(items: [Item], capacity: Int, tolerance: Tolerance, max_memory: Size) -> Selection {
   tested claim same as plain_choose
 
-  // It never overloads the caller, breaks a limit or a group, or misreports its totals.
-  claim if succeeds {
-    result.weight <= capacity and is_sound(items, capacity, result)
-  }
-
-  knapsack.choose(
-    items,
-    capacity,
-    item => item.weight,
-    item => item.value,
-    item => item.rule,
-    tolerance,
-    max_memory,
-  )
-}
-
-pub fn subset_sum(items: [Item], target: Int, tolerance: Tolerance, max_memory: Size) -> Selection {
-  tested claim same as plain_subset_sum
-
-  // It promises the same, of items that are worth their weights.
-  spec weighed =
-    items.map(item => Item { weight: item.weight, value: item.weight, rule: item.rule })
-  claim if succeeds { is_sound(weighed, target, result) }
-
-  knapsack.subset_sum(items, target, item => item.weight, item => item.rule, tolerance, max_memory)
-}
-
-pub fn plain_choose(
-  items: [Item],
-  capacity: Int,
-  tolerance: Tolerance,
-  max_memory: Size,
-) -> Selection {
   // It never overloads the caller, breaks a limit or a group, or misreports its totals.
   claim if succeeds {
     result.weight <= capacity and is_sound(items, capacity, result)
@@ -60,15 +26,20 @@ pub fn plain_choose(
 
   claim if succeeds { nothing_beats(items, capacity, result.upper_bound) }
 
-  plain.solve(items, capacity, tolerance, max_memory)
+  knapsack.choose(
+    items,
+    capacity,
+    item => item.weight,
+    item => item.value,
+    item => item.rule,
+    tolerance,
+    max_memory,
+  )
 }
 
-pub fn plain_subset_sum(
-  items: [Item],
-  target: Int,
-  tolerance: Tolerance,
-  max_memory: Size,
-) -> Selection {
+pub fn subset_sum(items: [Item], target: Int, tolerance: Tolerance, max_memory: Size) -> Selection {
+  tested claim same as plain_subset_sum
+
   // It promises the same, of items that are worth their weights.
   spec weighed =
     items.map(item => Item { weight: item.weight, value: item.weight, rule: item.rule })
@@ -76,6 +47,20 @@ pub fn plain_subset_sum(
   claim if succeeds { nothing_beats(weighed, target, result.upper_bound) }
   claim if succeeds { is_close(result.value, result.upper_bound, tolerance) }
 
+  knapsack.subset_sum(items, target, item => item.weight, item => item.rule, tolerance, max_memory)
+}
+
+// The plain solver defines which of the selections that keep those promises is returned.
+fn plain_choose(items: [Item], capacity: Int, tolerance: Tolerance, max_memory: Size) -> Selection {
+  plain.solve(items, capacity, tolerance, max_memory)
+}
+
+fn plain_subset_sum(
+  items: [Item],
+  target: Int,
+  tolerance: Tolerance,
+  max_memory: Size,
+) -> Selection {
   described = items.map(item => Item { weight: item.weight, value: item.weight, rule: item.rule })
   plain.solve(described, target, tolerance, max_memory)
 }

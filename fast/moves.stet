@@ -52,7 +52,7 @@ pub data Move {
 
 // Values here are rounded down to a multiple of `unit`, just as the table rounds them.
 pub type Base {
-  catalog: read Catalog,
+  pub readonly catalog: read Catalog,
   pub readonly price: Price,
   pub readonly unit: Positive,
   pub counts: List<Int>,

@@ -6,6 +6,7 @@ import ../core/problem { Refusal, Shortage, Tolerance, allowed_loss }
 import ../core/table
 import ./catalog { Catalog }
 import ./front { Budget }
+import ./moves { roundings_in }
 import ./residues { bytes_per_residue }
 
 // A search may handle one change for this many of the table's cells, so that one which gives up
@@ -26,6 +27,10 @@ pub fn Plan.new(
   tolerance: Tolerance,
   max_memory: Size,
 ) -> Plan fails Refusal {
+  claim if succeeds {
+    result.most_lost == (result.unit - 1) * roundings_in(catalog)
+  }
+
   (unit, most_lost) = rounding(catalog, greedy_value, tolerance)
   cells = i128(min(catalog.capacity, bound / unit)) + 1
   needed = cells * table.bytes_per_cell
@@ -58,6 +63,8 @@ fn is_by_weight(catalog: Catalog, last_value: Amount, max_memory: Size) -> Bool 
 // Returns the coarsest unit that's within the tolerance, and the most that it loses. A selection
 // has a rounding for each bundle of copies, and one for each group.
 fn rounding(catalog: Catalog, greedy_value: Int, tolerance: Tolerance) -> (Positive, Amount) {
+  claim result.1 == (result.0 - 1) * roundings_in(catalog)
+
   if tolerance == 0 { return (1, 0) }
   var known_value = greedy_value
   for entry in catalog.entries { known_value = max(known_value, entry.value) }

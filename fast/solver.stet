@@ -1,7 +1,9 @@
 // Gives the same answers as the plain solver in core/, but usually without filling its table.
 
 import ../core/entries { Amount }
-import ../core/problem { Refusal, Selection, Tolerance, allowed_loss, is_allowed, is_sound }
+import ../core/problem {
+  Refusal, Selection, Tolerance, allowed_loss, is_allowed, is_close, is_sound, nothing_beats,
+}
 import ../core/solver as plain
 import ./catalog { Catalog, best_fits }
 import ./ceiling
@@ -16,6 +18,11 @@ import ./sums
 pub fn solve(catalog: Catalog, tolerance: Tolerance, max_memory: Size) -> Selection fails Refusal {
   proved require catalog.is_faithful()
   claim if succeeds { is_sound(catalog.given, catalog.capacity, result) }
+  claim if succeeds {
+    nothing_beats(catalog.given, catalog.capacity, result.upper_bound)
+  }
+
+  claim if succeeds { is_close(result.value, result.upper_bound, tolerance) }
 
   proof best_fits(catalog)
   rival: Rival = proof_only(best_counts(catalog.given, catalog.capacity))
@@ -44,7 +51,10 @@ fn without_table(
   rival: Rival,
 ) -> Selection? fails Refusal {
   proved require catalog.is_faithful() and fits(catalog, rival)
-  claim if succeeds and result is some(chosen) { is_sound(catalog.given, catalog.capacity, chosen) }
+  claim if succeeds and result is some(chosen) {
+    is_sound(catalog.given, catalog.capacity, chosen)
+      and value_in(catalog.entries, rival) <= chosen.upper_bound
+  }
 
   steps = Steps(catalog)
   prefix = steps.prefix_within(catalog.capacity)
@@ -69,7 +79,10 @@ fn without_table(
   if max(catalog.capacity, bound) >= max_amount { return none }
   base = Base(catalog, workable(price, bound), plan.unit, rival)
   known_value = Int(greedy.value) - plan.most_lost
-  found = search.best(catalog, base, known_value, plan.budget) catch GaveUp(_) { return none }
+  found = search.best(catalog, base, known_value, plan.budget, rival) catch GaveUp(_) {
+    return none
+  }
+
   if plan.unit == 1 { return audited(catalog, found.counts, found.value) }
 
   // Rounding ignores what's worth less than a unit, though there may be room for it.
