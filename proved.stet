@@ -1,6 +1,8 @@
 // The package's promises, stated of its public functions. This file is only here for its claims,
 // and the package's users can't import it.
-import ./core/problem { Item, is_allowed, is_close, is_sound, nothing_beats, total_value }
+import ./core/problem {
+  Item, is_allowed, is_close, is_fair, is_faulty, is_sound, nothing_beats, total_value,
+}
 import ./core/solver as plain
 import ./knapsack { Selection, Tolerance }
 
@@ -26,6 +28,18 @@ pub fn choose(items: [Item], capacity: Int, tolerance: Tolerance, max_memory: Si
 
   claim if succeeds { nothing_beats(items, capacity, result.upper_bound) }
 
+  // It only refuses for a fault that the problem really has, and never answers a faulty one.
+  claim if fails refusal { is_fair(refusal, items, capacity, max_memory) }
+  spec is_sensible = capacity >= 0 and every item in items { not is_faulty(item) }
+  claim if succeeds { is_sensible }
+
+  // So nobody with a sensible problem and the memory for a table of its capacity is turned away.
+  claim if is_sensible
+      and nothing_beats(items, capacity, (1 << 62) - 1)
+      and 24 * (capacity + 1) <= max_memory {
+    succeeds
+  }
+
   knapsack.choose(
     items,
     capacity,
@@ -46,6 +60,11 @@ pub fn subset_sum(items: [Item], target: Int, tolerance: Tolerance, max_memory: 
   claim if succeeds { is_sound(weighed, target, result) }
   claim if succeeds { nothing_beats(weighed, target, result.upper_bound) }
   claim if succeeds { is_close(result.value, result.upper_bound, tolerance) }
+  claim if succeeds and tolerance == 0 { nothing_beats(weighed, target, result.value) }
+  claim if fails refusal { is_fair(refusal, weighed, target, max_memory) }
+  claim if succeeds {
+    target >= 0 and every item in weighed { not is_faulty(item) }
+  }
 
   knapsack.subset_sum(items, target, item => item.weight, item => item.rule, tolerance, max_memory)
 }

@@ -29,6 +29,9 @@ pub type Refusal =
   | overflow
   | too_much_memory(Shortage)
 
+// No problem is refused for overflow unless some selection is worth this much.
+pub const half_range = 1 << 62
+
 // Both are in bytes.
 pub data Shortage { needed: i128, max_memory: Size }
 
@@ -115,4 +118,33 @@ pub spec fn nothing_beats(items: [Item], capacity: Int, bound: Int) -> Bool {
 // Whether `value` is at least `1 - tolerance` of `best`. A Tolerance counts in billionths.
 pub spec fn is_close(value: Int, best: Int, tolerance: Tolerance) -> Bool {
   value * 1_000_000_000 >= best * (1_000_000_000 - tolerance.units)
+}
+
+// Whether an item has a negative number, or makes every selection worse than another.
+pub spec fn is_faulty(item: Item) -> Bool {
+  item.weight < 0 or item.value < 0 or has_negative_limit(item) or is_endless(item)
+}
+
+pub spec fn has_negative_limit(item: Item) -> Bool { item.rule is :up_to(limit) and limit < 0 }
+
+pub spec fn is_endless(item: Item) -> Bool {
+  item.rule is :unlimited and item.weight == 0 and item.value > 0
+}
+
+// Whether the problem really has the fault that it's refused for. An item that overflows by itself
+// is refused before the later ones are checked.
+pub spec fn is_fair(refusal: Refusal, items: [Item], capacity: Int, max_memory: Int) -> Bool {
+  if capacity < 0 { return refusal is :negative_capacity }
+  first_fault = items.find_where(item => is_faulty(item))
+  match refusal {
+    :negative_capacity => false
+    :negative_weight(at) => first_fault == at and items[at].weight < 0
+    :negative_value(at) => first_fault == at and items[at].value < 0
+    :negative_limit(at) => first_fault == at and has_negative_limit(items[at])
+    :unbounded(at) => first_fault == at and is_endless(items[at])
+    :overflow => first_fault is not none or not nothing_beats(items, capacity, half_range - 1)
+    :too_much_memory(shortage) => first_fault is none
+      and shortage.max_memory == max_memory
+      and max_memory < shortage.needed <= 24 * (capacity + 1)
+  }
 }

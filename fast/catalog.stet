@@ -4,8 +4,8 @@ part proofs/catalog
 
 import ../core/entries { Amount, Positive }
 import ../core/problem {
-  Item, Refusal, Rule, Selection, count_at, is_allowed, is_sound, nothing_beats, keeps_rules, obeys,
-  total_value, total_weight,
+  Item, Refusal, Rule, Selection, count_at, half_range, has_negative_limit, is_allowed, is_endless,
+  is_fair, is_faulty, is_sound, nothing_beats, keeps_rules, obeys, total_value, total_weight,
 }
 import ./rival { Rival, best_counts, best_is_best, copies_in, fits, taken, value_in, weight_in }
 import ./scan { nonzero_positions }
@@ -51,6 +51,9 @@ pub fn catalog_of<T: Any>(items: [T], capacity: Int, describe: fn(T) -> Item) ->
   }
 
   claim if succeeds { result.is_faithful() }
+  claim if fails refusal {
+    refusal is not :too_much_memory(_) and is_fair(refusal, items.map(describe), capacity, 0)
+  }
 
   room = Amount.of(capacity) else {
     for item in items { _ = describe(item) }
@@ -63,6 +66,7 @@ pub fn catalog_of<T: Any>(items: [T], capacity: Int, describe: fn(T) -> Item) ->
     invariant listing.given == items[..at].map(describe) and listing.is_faithful()
 
     listing.add(describe(item), at) catch refusal {
+      proof first_fault_is_fair(refusal, items.map(describe), at, room)
       for later in items[at + 1..] { _ = describe(later) }
       fail refusal
     }
@@ -74,6 +78,7 @@ pub fn catalog_of<T: Any>(items: [T], capacity: Int, describe: fn(T) -> Item) ->
 inline fn Listing.add(edit self, take item: Item, at: Size) fails Refusal {
   proved require @is_faithful() and at == @given.size
   claim if succeeds { @is_faithful() and @given == old @given + [item] }
+  claim if fails refusal { is_fault_of(refusal, item, at, @capacity) }
 
   spec before = self
   @given = proof_only(@given + [item])
@@ -93,9 +98,12 @@ inline fn Listing.add(edit self, take item: Item, at: Size) fails Refusal {
 // Checks an item, and returns the most copies that can be taken of it.
 inline fn limit_of(weight: Int, value: Int, rule: Rule, at: Size, capacity: Amount) -> Amount
     fails Refusal {
+  spec item = Item { weight, value, rule }
   claim if succeeds {
-    weight >= 0 and value >= 0 and is_limit(result, weight, rule, capacity)
+    not is_faulty(item) and is_limit(result, weight, rule, capacity)
   }
+
+  claim if fails refusal { is_fault_of(refusal, item, at, capacity) }
 
   if weight < 0 { fail :negative_weight(at) }
   if value < 0 { fail :negative_value(at) }

@@ -2,7 +2,7 @@
 // the problem is refused, and how long it's worth trying to do without the table.
 
 import ../core/entries { Amount, Positive }
-import ../core/problem { Refusal, Shortage, Tolerance, allowed_loss }
+import ../core/problem { Refusal, Shortage, Tolerance, allowed_loss, is_fair }
 import ../core/table
 import ./catalog { Catalog }
 import ./front { Budget }
@@ -27,8 +27,13 @@ pub fn Plan.new(
   tolerance: Tolerance,
   max_memory: Size,
 ) -> Plan fails Refusal {
+  proved require catalog.is_faithful()
   claim if succeeds {
     result.most_lost == (result.unit - 1) * roundings_in(catalog)
+  }
+
+  claim if fails refusal {
+    refusal is :too_much_memory(_) and is_fair(refusal, catalog.given, catalog.capacity, max_memory)
   }
 
   (unit, most_lost) = rounding(catalog, greedy_value, tolerance)

@@ -2,13 +2,15 @@
 
 import ../core/entries { Amount }
 import ../core/problem {
-  Refusal, Selection, Tolerance, allowed_loss, is_allowed, is_close, is_sound, nothing_beats,
+  Refusal, Selection, Tolerance, allowed_loss, is_allowed, is_close, is_fair, is_sound,
+  nothing_beats,
 }
 import ../core/solver as plain
 import ./catalog { Catalog, best_fits }
 import ./ceiling
 import ./front { GaveUp }
 import ./moves { Base, max_amount, workable }
+import ./overflow
 import ./plan { Plan }
 import ./rival { Rival, best_counts, fits, value_in }
 import ./search
@@ -23,6 +25,9 @@ pub fn solve(catalog: Catalog, tolerance: Tolerance, max_memory: Size) -> Select
   }
 
   claim if succeeds { is_close(result.value, result.upper_bound, tolerance) }
+  claim if fails refusal {
+    is_fair(refusal, catalog.given, catalog.capacity, max_memory)
+  }
 
   proof best_fits(catalog)
   rival: Rival = proof_only(best_counts(catalog.given, catalog.capacity))
@@ -32,14 +37,16 @@ pub fn solve(catalog: Catalog, tolerance: Tolerance, max_memory: Size) -> Select
   chosen
 }
 
-fn with_table(catalog: Catalog, tolerance: Tolerance, max_memory: Size, rival: Rival) -> Selection
-    fails Refusal {
+fn with_table(catalog: Catalog, tolerance: Tolerance, max_memory: Size, rival: Rival) -> Selection {
   proved require catalog.is_faithful() and fits(catalog, rival)
   proved require is_allowed(catalog.given, catalog.capacity, rival)
-  claim if succeeds { is_sound(catalog.given, catalog.capacity, result) }
-  claim if succeeds { value_in(catalog.entries, rival) <= result.upper_bound }
+  claim is_sound(catalog.given, catalog.capacity, result)
+  claim value_in(catalog.entries, rival) <= result.upper_bound
 
-  chosen = plain.solve(catalog.items(rival), catalog.capacity, tolerance, max_memory)
+  chosen = plain.solve(catalog.items(rival), catalog.capacity, tolerance, max_memory) catch _ {
+    panic("the plan has ruled out every refusal")
+  }
+
   audited(catalog, catalog.entries.map(entry => chosen.counts[entry.item]), chosen.upper_bound)
 }
 
@@ -56,11 +63,22 @@ fn without_table(
       and value_in(catalog.entries, rival) <= chosen.upper_bound
   }
 
+  claim if fails refusal {
+    is_fair(refusal, catalog.given, catalog.capacity, max_memory)
+  }
+
   steps = Steps(catalog)
   prefix = steps.prefix_within(catalog.capacity)
 
   // Once this fits in an Int, so does the value of every allowed selection.
-  bound: Amount = Int.of(prefix.bound()) else fail :overflow
+  bound: Amount = Int.of(prefix.bound()) else {
+    if not overflow.finds_half_range(catalog, prefix.packing.counts) {
+      panic("a bound is less than twice the best value")
+    }
+
+    fail :overflow
+  }
+
   price = prefix.price
 
   // In exact mode, the greedy selection is of no use unless it meets the bound.

@@ -76,6 +76,7 @@ test "negative numbers are refused" {
 test "a total value that overflows is refused" {
   expect choose([single(1, Int.max_value()), single(1, 1)], 2) fails :overflow
   expect choose([unlimited(1, 1 << 62)], 2) fails :overflow
+  expect choose(List.filled(9, single(1, 1 << 61)), each(4, 8, 9)) fails :overflow
   expect choose([single(1, Int.max_value() - 1), single(1, 1)], 2).value == Int.max_value()
 }
 

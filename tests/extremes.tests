@@ -102,6 +102,19 @@ test "numbers of every size are answered or refused" (seed: u32) {
   }
 }
 
+test "a subset sum never overflows, under any rules" (things: List<Thing>, target: Int) {
+  _ = knapsack.subset_sum(
+    things,
+    target,
+    thing => thing.weight,
+    thing => thing.rule,
+    max_memory: 20_000,
+  ) catch refusal {
+    expect refusal is not :overflow
+    return
+  }
+}
+
 test "a problem whose best value is just under 2^62 is solved" (seed: u32) {
   var rng = random.new(seed)
   for _ in 0..10 {

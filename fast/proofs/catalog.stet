@@ -28,9 +28,7 @@ spec fn stand_for(entries: [Entry], items: [Item], capacity: Int) -> Bool {
   (every entry in entries { stands_for(entry, items, capacity) })
     and entries.all_distinct(entry => entry.item)
     and every at, item in items {
-      item.weight >= 0
-        and obeys(item.rule, 0)
-        and (is_useless(item, capacity) or is_listed(entries, at))
+      not is_faulty(item) and (is_useless(item, capacity) or is_listed(entries, at))
     }
 }
 
@@ -241,4 +239,46 @@ proof fn allowed_fits(catalog: Catalog, rival: [Int]) {
   } by {
     one_from_group(catalog.entries[group.start..group.end], rival)
   }
+}
+
+spec fn overflows_alone(item: Item, count: Int, capacity: Int) -> Bool {
+  obeys(item.rule, count)
+    and count * item.weight <= capacity
+    and count * item.value > Int.max_value()
+}
+
+spec fn most_copies(item: Item, capacity: Int) -> Int {
+  allowed = if item.rule is :up_to(limit) { limit } else { Int.max_value() }
+  if item.weight <= 0 { allowed } else { min(allowed, capacity / item.weight) }
+}
+
+spec fn is_fault_of(refusal: Refusal, item: Item, at: Int, capacity: Int) -> Bool {
+  match refusal {
+    :negative_weight(place) => place == at and item.weight < 0
+    :negative_value(place) => place == at and item.value < 0
+    :negative_limit(place) => place == at and has_negative_limit(item)
+    :unbounded(place) => place == at and is_endless(item)
+    :overflow => overflows_alone(item, most_copies(item, capacity), capacity)
+    :negative_capacity | :too_much_memory(_) => false
+  }
+}
+
+proof fn first_fault_is_fair(refusal: Refusal, items: [Item], at: Int, capacity: Amount) {
+  require 0 <= at < items.size <= 1 << 48, is_fault_of(refusal, items[at], at, capacity)
+  require every earlier in 0..at { not is_faulty(items[earlier]) }
+  claim is_fair(refusal, items, capacity, 0)
+
+  if refusal is :overflow and every item in items { not is_faulty(item) } {
+    (nothing, count) = (items.map(_ => 0), most_copies(items[at], capacity))
+    nothing_adds_nothing(items, nothing)
+    totals_with(items, nothing, at, count)
+    prove is_allowed(items, capacity, nothing.with_item_at(at, count))
+    is_beaten(items, capacity, nothing.with_item_at(at, count), half_range - 1)
+  }
+}
+
+proof fn is_beaten(items: [Item], capacity: Int, counts: List<Int>, bound: Int) {
+  require counts.size <= 1 << 48, every count in counts { 0 <= count <= Int.max_value() }
+  require is_allowed(items, capacity, counts), total_value(items, counts) > bound
+  claim not nothing_beats(items, capacity, bound)
 }

@@ -1,0 +1,29 @@
+// Checks a refusal for overflow, as `Catalog.audit` checks an answer.
+
+import ../core/problem { half_range, nothing_beats }
+import ./catalog { Catalog }
+
+// Returns true if it finds an allowed selection that's worth half of an Int's range. A bound is
+// less than the densest steps' `counts` plus all of one more entry, so if it overflows, one of
+// those is.
+pub fn finds_half_range(catalog: Catalog, counts: [Int]) -> Bool {
+  proved require catalog.is_faithful()
+  claim if result {
+    not nothing_beats(catalog.given, catalog.capacity, half_range - 1)
+  }
+
+  entries = catalog.entries
+  var kept = List.filled(entries.size, 0), value = 0
+  if entries.find_where(entry => entry.limit * entry.value >= half_range) is some(at) {
+    kept[at] = entries[at].limit
+  } else {
+    // It stops once it has enough, so that the total fits.
+    for at, entry in entries {
+      if value >= half_range { break }
+      kept[at] = counts[at]
+      value += counts[at] * entry.value
+    }
+  }
+
+  catalog.audit(kept, Int.max_value()) is some(chosen) and chosen.value >= half_range
+}
