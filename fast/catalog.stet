@@ -88,8 +88,8 @@ inline fn Listing.add(edit self, take item: Item, at: Size) fails Refusal {
   entry = Entry { weight, value, limit, item: at }
   if take rule is :one_of(name) {
     if @members.is_empty() { @members.reserve_exact(@item_count - at) }
-    note_member(edit @runs, name, @members.size)
     @members.push(entry)
+    note_member(edit @runs, name, @members.size - 1)
   } else {
     @loose.push(entry)
   }
@@ -143,7 +143,7 @@ fn Listing.gathered(take self) -> Catalog {
 fn append_groups(
   edit entries: List<Entry>,
   members: [Entry],
-  take runs: List<Run>,
+  runs: [Run],
   given: ProofOnly<List<Item>>,
 ) -> List<Span> {
   proved require are_loose(entries, given) and are_runs(runs, members, given)
@@ -151,26 +151,30 @@ fn append_groups(
   claim are_stages(entries, (old entries).size, result, given)
 
   spec loose = entries
-  spec unsorted = runs
-  runs.sort_with((a, b) => a.name < b.name)
-  proof runs_tile(unsorted, runs, members, given)
+  order = runs.sorted_indexes((a, b) => a.name < b.name)
+  spec sorted = in_order(runs, order)
+  proof order_is_permutation(runs, order)
+  proof runs_tile(runs, sorted, members, given)
   var groups = List<Span>(), start = entries.size
-  for rank, run in runs {
+  groups.reserve_exact(runs.size)
+  for rank, place in order {
     invariant every entry: Entry {
-      entries.count_of(entry) == loose.count_of(entry) + count_in_runs(runs[..rank], members, entry)
+      entries.count_of(entry)
+        == loose.count_of(entry) + count_in_runs(sorted[..rank], members, entry)
     }
 
     invariant start <= entries.size and are_stages(entries[..start], loose.size, groups, given)
     invariant every at in start..entries.size {
-      rank < runs.size and group_of(entries[at], given) == runs[rank].name
+      rank < runs.size and group_of(entries[at], given) == sorted[rank].name
     }
 
     invariant every at in 0..start {
-      every later in rank..runs.size { group_of(entries[at], given) != runs[later].name }
+      every later in rank..runs.size { group_of(entries[at], given) != sorted[later].name }
     }
 
+    run = runs[place]
     entries.extend(members[run.start..run.end])
-    if runs.get(rank + 1) is some(later) and later.name == run.name { continue }
+    if order.get(rank + 1) is some(later) and runs[later].name == run.name { continue }
     spec before = entries
     entries[start..].sort_with(is_lighter)
     prove entries[..start] == before[..start]

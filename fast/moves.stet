@@ -148,10 +148,10 @@ inline fn hold_copies(
   claim holds_copies(result, entry, at, wanted, price, unit)
 
   spec ways = copy_ways(entry, at, entry.limit, wanted, price, unit)
-  var held = Held { least_loss: Int.max_value() }, left: Amount = entry.limit
+  var held = Held { least_loss: Int.max_value() }, left = entry.limit
   spec var done = List<Way>()
   spec var rest = wanted
-  while left > 0 {
+  loop {
     spec account = held.copies_account(entry, wanted - rest, left)
 
     invariant 0 <= rest <= left and done + copy_ways(entry, at, left, rest, price, unit) == ways
@@ -175,6 +175,7 @@ inline fn hold_copies(
     held.weight += count * piece.weight
     held.value += count * piece.value
     held.least_loss = min(held.least_loss, loss.abs())
+    if piece.rest == 0 { break }
     left = piece.rest
   }
 

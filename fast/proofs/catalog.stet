@@ -93,6 +93,21 @@ proof fn first_runs_tile(runs: [Run], members: [Entry], items: [Item], entry: En
   if end > 0 { first_runs_tile(runs, members, items, entry, end - 1) }
 }
 
+spec fn in_order(runs: [Run], order: [Int]) -> [Run] {
+  order.map(place => runs.get(place) else Run { name: "", start: 0, end: 0 })
+}
+
+proof fn order_is_permutation(runs: [Run], order: [Int]) {
+  require order.all_distinct(place => place), every place in order { 0 <= place < runs.size }
+  require every place in 0..runs.size { order.has(place) }
+  claim is_permutation(in_order(runs, order), runs)
+
+  places = range_list(0, runs.size)
+  prove every place in order + places { order.count_of(place) == 1 and places.count_of(place) == 1 }
+  permutation_map(order, places, place => runs.get(place) else Run { name: "", start: 0, end: 0 })
+  prove in_order(runs, places) == runs
+}
+
 // In any order, the runs have each member once.
 proof fn runs_tile(runs: [Run], sorted: [Run], members: [Entry], items: [Item]) {
   require are_runs(runs, members, items), is_permutation(sorted, runs)
