@@ -30,12 +30,12 @@ pub data Catalog {
   given: ProofOnly<List<Item>>,
 }
 
-// The entries in the items' order, with the groups' members apart from the loose ones.
+// The groups' members so far, in the items' order. The loose entries are in a list of their own,
+// which stays in registers, and is slower as a field here.
 data Listing {
   capacity: Amount,
   item_count: Size,
   given: ProofOnly<List<Item>> = proof_only([]),
-  loose: List<Entry> = [],
   members: List<Entry> = [],
   runs: List<Run> = [],
 }
@@ -60,24 +60,24 @@ pub fn catalog_of<T: Any>(items: [T], capacity: Int, describe: fn(T) -> Item) ->
     fail :negative_capacity
   }
 
-  var listing = Listing { capacity: room, item_count: items.size }
-  listing.loose.reserve_exact(items.size)
+  var listing = Listing { capacity: room, item_count: items.size }, loose = List<Entry>()
+  loose.reserve_exact(items.size)
   for at, item in items {
-    invariant listing.given == items[..at].map(describe) and listing.is_faithful()
+    invariant listing.given == items[..at].map(describe) and listing.is_faithful(loose)
 
-    listing.add(describe(item), at) catch refusal {
+    listing.add(edit loose, describe(item), at) catch refusal {
       proof first_fault_is_fair(refusal, items.map(describe), at, room)
       for later in items[at + 1..] { _ = describe(later) }
       fail refusal
     }
   }
 
-  listing.gathered()
+  listing.gathered(loose)
 }
 
-inline fn Listing.add(edit self, take item: Item, at: Size) fails Refusal {
-  proved require @is_faithful() and at == @given.size
-  claim if succeeds { @is_faithful() and @given == old @given + [item] }
+inline fn Listing.add(edit self, edit loose: List<Entry>, take item: Item, at: Size) fails Refusal {
+  proved require @is_faithful(loose) and at == @given.size
+  claim if succeeds { @is_faithful(loose) and @given == old @given + [item] }
   claim if fails refusal { is_fault_of(refusal, item, at, @capacity) }
 
   spec before = self
@@ -91,7 +91,7 @@ inline fn Listing.add(edit self, take item: Item, at: Size) fails Refusal {
     @members.push(entry)
     note_member(edit @runs, name, @members.size - 1)
   } else {
-    @loose.push(entry)
+    loose.push(entry)
   }
 }
 
@@ -128,11 +128,11 @@ inline fn note_member(edit runs: List<Run>, take name: Text, at: Size) {
 }
 
 // Puts the entries in their stages' order.
-fn Listing.gathered(take self) -> Catalog {
-  proved require @is_faithful() and @item_count == @given.size <= 1 << 48
+fn Listing.gathered(take self, take loose: List<Entry>) -> Catalog {
+  proved require @is_faithful(loose) and @item_count == @given.size <= 1 << 48
   claim result.is_faithful() and result.given == @given and result.capacity == @capacity
 
-  Listing { capacity, item_count, given, loose, members, runs } = take self
+  Listing { capacity, item_count, given, members, runs } = take self
   loose_count = loose.size
   var entries = loose, groups = List<Span>()
   if not runs.is_empty() { groups = append_groups(edit entries, members, runs, given) }

@@ -70,9 +70,9 @@ spec fn are_runs(runs: [Run], members: [Entry], items: [Item]) -> Bool {
   }
 }
 
-spec fn Listing.is_faithful(self) -> Bool {
-  stand_for(@loose + @members, @given, @capacity)
-    and are_loose(@loose, @given)
+spec fn Listing.is_faithful(self, loose: [Entry]) -> Bool {
+  stand_for(loose + @members, @given, @capacity)
+    and are_loose(loose, @given)
     and are_runs(@runs, @members, @given)
 }
 
