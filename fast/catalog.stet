@@ -5,7 +5,7 @@ part proofs/catalog
 import ../core/entries { Amount, Positive }
 import ../core/problem {
   Item, Refusal, Rule, Selection, count_at, half_range, has_negative_limit, is_allowed, is_endless,
-  is_fair, is_faulty, is_sound, nothing_beats, keeps_rules, obeys, total_value, total_weight,
+  is_fair, is_faulty, is_sound, keeps_rules, nothing_beats, obeys, total_value, total_weight,
 }
 import ./rival { Rival, best_counts, best_is_best, copies_in, fits, taken, value_in, weight_in }
 import ./scan { nonzero_positions }
@@ -80,7 +80,6 @@ inline fn Listing.add(edit self, edit loose: List<Entry>, take item: Item, at: S
   claim if succeeds { @is_faithful(loose) and @given == old @given + [item] }
   claim if fails refusal { is_fault_of(refusal, item, at, @capacity) }
 
-  spec before = self
   @given = proof_only(@given + [item])
   Item { weight, value, rule } = take item
   limit = limit_of(weight, value, rule, at, @capacity)
@@ -175,11 +174,8 @@ fn append_groups(
     run = runs[place]
     entries.extend(members[run.start..run.end])
     if order.get(rank + 1) is some(later) and runs[later].name == run.name { continue }
-    spec before = entries
     entries[start..].sort_with(is_lighter)
-    prove entries[..start] == before[..start]
     prove every at in start..entries.size { group_of(entries[at], given) == run.name }
-    proof one_more_group(entries, loose.size, groups, start, run.name, given)
     groups.push(Span { start, end: entries.size })
     start = entries.size
   }
@@ -230,7 +226,6 @@ pub fn Catalog.audit(self, held: [Int], upper_bound: Int) -> Selection? {
   // The groups before this one have been used or passed.
   var group: Size = 0
   positions = nonzero_positions(held[..@entries.size])
-  proof nothing_adds_nothing(@given, counts)
   for done, at in positions {
     invariant keeps_rules(@given, counts) and group <= @groups.size
     invariant weight == total_weight(@given, counts) and value == total_value(@given, counts)
@@ -329,8 +324,6 @@ pub proof fn best_fits(catalog: Catalog) {
   claim nothing_beats(catalog.given, catalog.capacity, value_in(catalog.entries, best))
 
   nothing = catalog.given.map(_ => 0)
-  nothing_adds_nothing(catalog.given, nothing)
   best_is_best(catalog.given, catalog.capacity, nothing)
-  prove every count in best { 0 <= count <= Int.max_value() }
   allowed_fits(catalog, best)
 }

@@ -18,7 +18,6 @@ pub fn at_price(catalog: Catalog, price: Price, rival: Rival) -> Int {
   for at, entry in entries[..loose_count] {
     invariant profit >= 0 and profit >= profit_in(entries[..at], rival, price)
 
-    proof one_more_entry(entries, at, rival, price)
     profit += max(profit_on(entry, price), 0) * entry.limit
   }
 
@@ -70,6 +69,4 @@ proof fn profits_join(entries: [Entry], start: Int, end: Int, rival: [Int], pric
   require 0 <= start <= end <= entries.size
   claim profit_in(entries[..end], rival, price)
     == profit_in(entries[..start], rival, price) + profit_in(entries[start..end], rival, price)
-
-  totals_join(entries, start, end, rival)
 }

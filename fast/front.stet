@@ -72,7 +72,6 @@ fn Builder.build_on(edit self, front: [Change], change: Change) {
   @offered.grow_to(front.size, change)
   var kept: Size = 0
   for at, earlier in front {
-    invariant kept <= at and @offered.size >= front.size and is_front(@offered[..kept])
     invariant covers_with(@offered[..kept], front[..at], change, @sieve)
     invariant every i in 0..kept {
       at > 0
@@ -113,7 +112,6 @@ fn merge(first: [Change], second: [Change], edit merged: [Change]) -> Size {
   var in_first: Size = 0, in_second: Size = 0, kept: Size = 0
   var best = min(first.first()?.value else 0, second.first()?.value else 0) - 1
   while in_first < first.size and in_second < second.size {
-    invariant in_first <= first.size and in_second <= second.size and kept <= merged.size
     invariant is_front(merged[..kept]) and (kept == 0 or merged[kept - 1].value == best)
     invariant can_follow(merged[..kept], best, first[in_first..])
     invariant can_follow(merged[..kept], best, second[in_second..])
@@ -143,7 +141,6 @@ fn merge(first: [Change], second: [Change], edit merged: [Change]) -> Size {
   spec settled = merged[..kept]
   for at, change in rest {
     invariant settled.size <= kept <= merged.size and merged[..settled.size] == settled
-    invariant is_front(merged[..kept]) and covers(merged[..kept], rest[..at])
     invariant every i in settled.size..kept {
       at > 0 and merged[i].weight <= rest[at - 1].weight and merged[i].value <= rest[at - 1].value
     }
@@ -170,23 +167,18 @@ pub fn best_pair(earlier: [Change], later: [Change], room: Int) -> Pair? {
 
   var best: Pair? = none, fitting = later.size
   for at, a in earlier {
-    invariant fitting <= later.size
     invariant every i in at..earlier.size {
       every j in fitting..later.size { earlier[i].weight + later[j].weight > room }
     }
 
+    // No pair with a change that's been passed is better than `best`.
     invariant every i in 0..at {
       every b in later {
         if earlier[i].weight + b.weight <= room { is_worth(best, earlier[i].value + b.value) }
       }
     }
 
-    while fitting > 0 and a.weight + later[fitting - 1].weight > room {
-      invariant fitting <= later.size
-        and every j in fitting..later.size { a.weight + later[j].weight > room }
-
-      fitting -= 1
-    }
+    while fitting > 0 and a.weight + later[fitting - 1].weight > room { fitting -= 1 }
 
     if fitting == 0 { break }
     b = later[fitting - 1]

@@ -81,7 +81,6 @@ pub proof fn total_by_shifts(lots: [Lot], amount: fn(Shift) -> Int) {
   if lots.first() is some(first) {
     others = lots.filter(lot => lot.shift != first.shift)
     splits_off(lots, first.shift, amount)
-    prove others.size < lots.size
     total_by_shifts(others, amount)
   }
 }

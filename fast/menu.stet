@@ -41,7 +41,6 @@ pub fn Menu.new(moves: [Move], loose_count: Size, max_loss: Int) -> Menu {
   menu.bundles.reserve(2 * moves.size)
   spec ways = ways_of(moves)
   for at, Move { stage, copies, loss, made, .. } in moves {
-    invariant menu.moves == moves
     invariant if is_made { are_same(picks_of(menu.choices), made_of(ways[..at])) }
     invariant if is_made and at > 0 and ways[at - 1].stage >= loose_count {
       menu.latest_count() <= made_in(ways[..at], ways[at - 1].stage)
@@ -58,7 +57,6 @@ pub fn Menu.new(moves: [Move], loose_count: Size, max_loss: Int) -> Menu {
     var left = if copies == 1 or loss == 0 { copies } else { min(max_loss / loss, copies) }
     spec var wanted = made
     while left > 0 {
-      invariant menu.moves == moves
       invariant if is_made { 0 <= wanted <= left }
       invariant if is_made {
         are_same(

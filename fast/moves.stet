@@ -105,6 +105,7 @@ inline fn Base.choose_all(edit self, unit: Positive) {
   spec setting = @setting()
   var weight = i128(0), value = i128(0)
   for at, entry in entries[..loose_count] {
+    // The stages so far have their levels, and their moves lead from the base to the rival.
     invariant @levels.size == old @levels.size and setting.has_levels(@levels, at)
     invariant setting.is_explained(at, weight, value)
 
@@ -117,6 +118,8 @@ inline fn Base.choose_all(edit self, unit: Positive) {
 
   for rank, group in groups {
     invariant @levels.size == old @levels.size and setting.has_levels(@levels, loose_count + rank)
+
+    // The same holds through the groups.
     invariant setting.is_explained(loose_count + rank, weight, value)
 
     held = hold_member(entries[group.start..group.end], price, unit)
@@ -250,7 +253,6 @@ pub fn Base.moves_within(self, max_loss: Int) -> List<Move> {
 
     invariant ways_of(moves) == within(setting.ways_before(next), max_loss)
 
-    prove every stage in next..at { not cheap.has(stage) }
     proof dear_stages_add_nothing(setting, @levels, next, at, max_loss)
     proof unfold setting.ways_at(at)
     if at < loose_count {
@@ -261,7 +263,6 @@ pub fn Base.moves_within(self, max_loss: Int) -> List<Move> {
   }
 
   spec next = if cheap.size > 0 { cheap[cheap.size - 1] + 1 } else { 0 }
-  prove every stage in next..@levels.size { not cheap.has(stage) }
   proof dear_stages_add_nothing(setting, @levels, next, @levels.size, max_loss)
   moves
 }

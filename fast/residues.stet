@@ -18,8 +18,9 @@ type Cell = i32 where 0 <= it <= max_cell
 
 pub const bytes_per_residue = 8
 
-// A gap is what a selection's moves lose, plus the price of the room that it leaves. `gaps` has the
-// least for each remainder of the room, using the bundles that lose no more than `covered`.
+// A gap is what a selection's moves lose, plus the price of the room that it leaves. `gaps` has no
+// more than the least for each remainder of the room, using any count of each move that loses no
+// more than `covered`.
 pub type Residues {
   gaps: List<Cell>,
   spare: List<Cell>,
@@ -57,8 +58,6 @@ pub fn Residues.settled_gap(edit self, base: Base, room: Int, first_loss: Int) -
 
   var max_loss = first_loss
   while @least_gap(room) > @covered {
-    invariant @is_for(base)
-
     max_loss = min(max_loss, @least_gap(room))
     @cover(base.moves_within(max_loss), max_loss)
     max_loss = 2 * max_loss + 1
@@ -76,7 +75,7 @@ pub fn Residues.cover(edit self, moves: [Move], max_loss: Int) {
   spec ways = ways_of(moves)
   proof cheap_ways_cover_alike(@gaps, @price, @ways, @covered, max_loss)
   for at, move in moves {
-    invariant @gaps.size > 0 and @spare.size == @gaps.size
+    // The moves before this one are covered up to the new loss, and the rest up to the old.
     invariant covers(@gaps, @price, part_stock(ways, at, @covered, max_loss))
 
     spec others = other_stock(ways, at, @covered, max_loss)
@@ -85,7 +84,6 @@ pub fn Residues.cover(edit self, moves: [Move], max_loss: Int) {
     proof sets_one_apart(@gaps, @price, ways, at, @covered, max_loss)
     while offered < wanted {
       invariant @gaps.size > 0 and @spare.size == @gaps.size and offered >= 0
-      invariant covers(@gaps, @price, others + [Lot { shift: ways[at].shift, count: offered }])
 
       bundle = min(offered + 1, wanted - offered)
       spec before = @gaps
@@ -97,7 +95,6 @@ pub fn Residues.cover(edit self, moves: [Move], max_loss: Int) {
     proof puts_one_back(@gaps, @price, ways, at, offered, @covered, max_loss)
   }
 
-  prove part_stock(ways, ways.size, @covered, max_loss) == stock_of(ways, max_loss)
   proof cheap_ways_cover_alike(@gaps, @price, @ways, max_loss, max_loss)
   @covered = max_loss
 }
@@ -119,8 +116,6 @@ fn offer(edit gaps: List<Cell>, edit spare: List<Cell>, weight: Int, loss: i128)
   turn = weight.floor_mod(gaps.size)
   prove every at in 0..gaps.size {
     (at - weight).floor_mod(gaps.size) == at - turn + if at < turn { gaps.size } else { 0 }
-  } by {
-    remainders_subtract(at, weight, gaps.size)
   }
 
   if turn == 0 or loss > max_cell { return }
@@ -158,9 +153,7 @@ pub proof fn allows_for_rival(residues: Residues, base: Base, lots: [Lot], room_
     <= loss_in(lots, base.price) + room_left * base.price.value
 
   each_loses_less(base.ways(), base.price)
-  prove every way in base.ways() { way.made <= covered_copies(way, residues.covered) } by {
-    made_is_covered(way, base.price, residues.covered)
-  }
+  prove every way in base.ways() { way.made <= covered_copies(way, residues.covered) }
 
   prove every shift: Shift {
     held(made, shift) <= held(stock_of(base.ways(), residues.covered), shift)

@@ -60,7 +60,6 @@ pub proof fn best_is_best(items: [Item], capacity: Int, nothing: List<Int>) {
   claim is_allowed(items, capacity, best)
     and nothing_beats(items, capacity, total_value(items, best))
 
-  unfold best_counts(items, capacity)
   none_is_missed(items, capacity, nothing, 0, Int.max_value())
   prove every counts: List<Int> {
     if is_allowed(items, capacity, counts) {
@@ -105,7 +104,6 @@ proof fn none_is_missed(items: [Item], capacity: Int, counts: [Int], at: Int, mo
       none_is_missed(items, capacity, counts, at, most - 1)
     } else {
       none_is_missed(items, capacity, counts, at + 1, Int.max_value())
-      prove counts[..at] + [most] == counts[..at + 1]
     }
   }
 }

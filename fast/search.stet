@@ -27,7 +27,7 @@ const light_work = 4096
 // search has done about as much work without it.
 const few_residues = 4096
 
-// `value` is the total of the rounded values.
+// `value` is the most that any selection is worth, with its values rounded if they are.
 pub data Found { counts: List<Int>, value: Int }
 
 type Search { catalog: read Catalog, base: Base, builder: Builder }
@@ -58,8 +58,9 @@ pub fn best(
   var search = Search { catalog, base, builder: Builder(sieve, budget) }
   (change, moves) = search.best_change(known_value)
   value = Int(search.base.value) + change.value
+
+  // No selection is worth a whole unit more, so none is worth more.
   if value % search.base.unit != 0 { panic("rounded values add up to whole units") }
-  proof whole_units_compare(search.base.value + value_of(search.made()), value, search.base.unit)
   search.trace(catalog.whole(), moves, change)
   Found { value, counts: take search.base.counts }
 }
@@ -95,7 +96,8 @@ fn Search.best_change(edit self, known_value: Int) -> (Change, List<Move>) fails
 
     (first, second) = @even_fronts(menu)
     if best_pair(first, second, room)?.total is some(change) {
-      // A rival is either worth as much and no heavier, or worth a unit more and within the room.
+      // Another change only matters if it's worth as much and no heavier, or if it's worth a unit
+      // more and within the room.
       needed = max(
         loss_of(change.weight, change.value, price),
         loss_of(room, change.value, price) - one_unit,
@@ -134,6 +136,7 @@ fn Search.allow(edit self, max_loss: Int, max_gap: Int) -> List<Move> {
   moves
 }
 
+// Keeps the moves that the sieve admits.
 fn sift(edit moves: List<Move>, sieve: Sieve) {
   claim moves == (old moves).filter(move => sieve.lets_through(move.weight, move.value))
 

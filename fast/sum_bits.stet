@@ -33,12 +33,9 @@ pub fn closest_sum(catalog: Catalog, rival: Rival) -> Size {
   for at, entry in entries[..loose_count] {
     invariant row.last == catalog.capacity and row.has(weight_in(entries[..at], rival))
 
-    proof part_is_lighter(entries, at + 1, rival)
     spec earlier = row
     row.offer_copies(entry)
     prove row.builds_on(earlier, taken(entry, rival) * entry.weight)
-    prove weight_in(entries[..at + 1], rival)
-      == weight_in(entries[..at], rival) + taken(entry, rival) * entry.weight
   }
 
   for rank, group in groups {
@@ -46,7 +43,6 @@ pub fn closest_sum(catalog: Catalog, rival: Rival) -> Size {
       and row.has(weight_in(entries[..group_start(loose_count, groups, rank)], rival))
 
     proof part_is_lighter(entries, group.end, rival)
-    proof totals_join(entries, group.start, group.end, rival)
     proof weighs_as_one(entries[group.start..group.end], rival)
     row.offer_group(entries[group.start..group.end])
   }
@@ -71,7 +67,6 @@ fn Row.offer_copies(edit self, entry: Entry) {
 
   var left: Int = entry.limit
   while left > 0 {
-    invariant 0 <= left <= entry.limit and @last == old @last
     invariant every count in 0..=entry.limit - left { @builds_on(old self, count * entry.weight) }
 
     // No bundle is larger than all those before it and one more, so no count is skipped.
@@ -81,9 +76,7 @@ fn Row.offer_copies(edit self, entry: Entry) {
     prove every count in 0..=entry.limit - left + bundle {
       @builds_on(old self, count * entry.weight)
     } by {
-      if count <= entry.limit - left {
-        offers_add(old self, earlier, self, count * entry.weight, 0)
-      } else {
+      if count > entry.limit - left {
         offers_add(old self, earlier, self, (count - bundle) * entry.weight, bundle * entry.weight)
       }
     }
@@ -120,7 +113,6 @@ fn Row.offer_group(edit self, members: [Entry]) {
   @before.clear()
   @before.extend(@words[..@reach / 64 + 1])
   for at, entry in members {
-    invariant @words.size == old @words.size and has_sums(@words[..@before.size], @before, 0)
     invariant every done in 0..at {
       has_sums(@words[..@before.size], @before, members[done].weight)
     }
@@ -137,7 +129,6 @@ fn Row.into_words(take self) -> List<u64> {
     if @has(sum) { has_sum(result, sum) }
   }
 
-  proof mask_keeps_bits(@words[@last / 64], @last % 64)
   @words[@last / 64] &= u64.max_value() >> (63 - @last % 64)
   take @words
 }

@@ -33,7 +33,6 @@ pub fn heaviest(catalog: Catalog, rival: Rival) -> Found {
 
   factor = common_factor(catalog.entries)
   var sums = Sums(divided(catalog, factor, rival))
-  spec reduced = sums.catalog
   whole = catalog.whole()
   var most = sums.catalog.capacity
   if not sums.make(whole, most) {
@@ -42,7 +41,6 @@ pub fn heaviest(catalog: Catalog, rival: Rival) -> Found {
   }
 
   first = catalog.entries[0]
-  prove weight_in(reduced.entries, rival) <= most
   proof value_follows_weight(catalog.entries, first, rival, most * factor)
   Found { counts: take sums.counts, value: Int(i128(most * factor) * first.value / first.weight) }
 }
@@ -54,12 +52,7 @@ fn common_factor(entries: [Entry]) -> Positive {
   for at, entry in entries {
     invariant factor >= 0 and every done in 0..at { divides(factor, entries[done].weight) }
 
-    spec earlier = factor
     if factor == 0 or entry.weight % factor != 0 { factor = factor.gcd(entry.weight) }
-    prove every done in 0..at { divides(factor, entries[done].weight) } by {
-      divides_in_turn(factor, earlier, entries[done].weight)
-    }
-
     if factor == 1 { break }
   }
 

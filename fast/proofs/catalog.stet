@@ -105,7 +105,6 @@ proof fn order_is_permutation(runs: [Run], order: [Int]) {
   places = range_list(0, runs.size)
   prove every place in order + places { order.count_of(place) == 1 and places.count_of(place) == 1 }
   permutation_map(order, places, place => runs.get(place) else Run { name: "", start: 0, end: 0 })
-  prove in_order(runs, places) == runs
 }
 
 // In any order, the runs have each member once.
@@ -117,19 +116,6 @@ proof fn runs_tile(runs: [Run], sorted: [Run], members: [Entry], items: [Item]) 
   } by {
     first_runs_tile(runs, members, items, entry, runs.size)
   }
-}
-
-proof fn one_more_group(
-  entries: [Entry],
-  loose_count: Int,
-  groups: [Span],
-  start: Size,
-  name: Text,
-  items: [Item],
-) {
-  require start < entries.size <= 1 << 48, are_stages(entries[..start], loose_count, groups, items)
-  require every at, entry in entries { (group_of(entry, items) == name) == (at >= start) }
-  claim are_stages(entries, loose_count, groups + [Span { start, end: entries.size }], items)
 }
 
 proof fn nothing_adds_nothing(items: [Item], counts: [Int]) {
@@ -287,13 +273,5 @@ proof fn first_fault_is_fair(refusal: Refusal, items: [Item], at: Int, capacity:
     (nothing, count) = (items.map(_ => 0), most_copies(items[at], capacity))
     nothing_adds_nothing(items, nothing)
     totals_with(items, nothing, at, count)
-    prove is_allowed(items, capacity, nothing.with_item_at(at, count))
-    is_beaten(items, capacity, nothing.with_item_at(at, count), half_range - 1)
   }
-}
-
-proof fn is_beaten(items: [Item], capacity: Int, counts: List<Int>, bound: Int) {
-  require counts.size <= 1 << 48, every count in counts { 0 <= count <= Int.max_value() }
-  require is_allowed(items, capacity, counts), total_value(items, counts) > bound
-  claim not nothing_beats(items, capacity, bound)
 }

@@ -40,8 +40,6 @@ proof fn explains_both(first: [Way], a: Account, second: [Way], b: Account, unit
   require explains(first, a, unit), explains(second, b, unit)
   claim explains(first + second, a.plus(b), unit)
 
-  prove made_of(first + second) == made_of(first) + made_of(second)
-
   multiples_add(
     a.base.value + value_of(made_of(first)),
     b.base.value + value_of(made_of(second)),
@@ -361,11 +359,7 @@ proof fn width_grows(low: Int, high: Int) {
 
 proof fn least_loss_is_level(least_loss: Int, ways: [Way]) {
   require least_loss >= 0, every way in ways { least_loss <= way.loss }
-  claim is_level(width_of(least_loss), ways) by {
-    prove every way in ways { width_of(least_loss) <= width_of(way.loss) } by {
-      width_grows(least_loss, way.loss)
-    }
-  }
+  claim is_level(width_of(least_loss), ways)
 }
 
 spec fn Setting.has_levels(self, levels: [u32], end: Int) -> Bool {
@@ -389,12 +383,6 @@ proof fn one_more_stage(
   require every way in more { is_way(way, price) and way.stage == start }
   require start < loose_count or more.sum(way => way.made) <= 1
   claim are_ways_before(ways + more, end, loose_count, price)
-
-  prove every stage: Int {
-    if stage >= loose_count { made_in(ways + more, stage) <= 1 }
-  } by {
-    cases stage == start
-  }
 }
 
 proof fn one_more_entry(setting: Setting, at: Int, weight: Int, value: Int, held: Held) {

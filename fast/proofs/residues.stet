@@ -51,9 +51,6 @@ proof fn covers_no_moves(gaps: [Cell], price: Price) {
     if filling.room_left >= 0 and is_within(filling.lots, []) { allows_for(gaps, price, filling) }
   } by {
     same_totals(filling.lots, [])
-    if gaps.size > 0 {
-      prove filling.room_left.floor_mod(gaps.size) * price.value <= filling.room_left * price.value
-    }
   }
 }
 
@@ -116,8 +113,6 @@ proof fn cheap_ways_cover_alike(
   claim covers(gaps, price, all) == covers(gaps, price, cheap)
 
   dear_ways_add_nothing(ways, covered, max_loss)
-  if covers(gaps, price, all) { covers_less(gaps, price, all, cheap) }
-  if covers(gaps, price, cheap) { covers_less(gaps, price, cheap, all) }
 }
 
 // The stock once the ways before `at` have been covered up to `max_loss`.
@@ -150,7 +145,6 @@ proof fn sets_one_apart(
   claim covers(gaps, price, others + [one]) and held(others, one.shift) >= 0
 
   prove every lot in others { lot.count >= 0 }
-  prove stock_of(ways[at..], covered) == [one] + stock_of(ways[at + 1..], covered)
   covers_less(gaps, price, part_stock(ways, at, covered, max_loss), others + [one])
 }
 
@@ -195,15 +189,5 @@ proof fn puts_one_back(
 
   claim covers(gaps, price, part_stock(ways, at + 1, covered, max_loss))
 
-  one = Lot { shift: ways[at].shift, count: covered_copies(ways[at], max_loss) }
-  prove stock_of(ways[..at + 1], max_loss) == stock_of(ways[..at], max_loss) + [one]
   covers_less(gaps, price, stock, part_stock(ways, at + 1, covered, max_loss))
-}
-
-proof fn made_is_covered(way: Way, price: Price, covered: Int) {
-  require is_way(way, price),
-    0 <= covered <= Int.max_value(),
-    way.made * way.loss <= covered,
-    way.copies <= Int.max_value()
-  claim way.made <= covered_copies(way, covered)
 }

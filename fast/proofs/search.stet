@@ -45,17 +45,6 @@ spec fn Search.is_set_for_rival(self) -> Bool {
     and if sieve.residues is some(residues) { residues.covered >= sieve.max_loss }
 }
 
-proof fn spares_rival(search: Search) {
-  require search.is_set_for_rival()
-  claim spares(search.builder.sieve, search.made())
-
-  prove every stand: Stand {
-    if stand.is_for(search.made()) { search.builder.sieve.lets_through(stand.weight, stand.value) }
-  } by {
-    spares_stand(search, stand)
-  }
-}
-
 // The rest of the rival's moves lose something, and leave some room.
 proof fn spares_stand(search: Search, stand: Stand) {
   require search.is_set_for_rival(), stand.is_for(search.made())
@@ -64,16 +53,12 @@ proof fn spares_stand(search: Search, stand: Stand) {
   (sieve, made, price) = (search.builder.sieve, search.made(), search.base.price)
   rest = without(made, stand.lots)
   takes_away(made, stand.lots)
-  prove is_within(rest, made)
   part_gains_nothing(rest, search.base.ways(), price)
   prove weight_of(stand.lots) <= rise_of(stand.lots)
   room_left = sieve.room - stand.weight - weight_of(rest)
-  loss = exact_loss(stand.weight, stand.value, price)
   prove room_left >= 0 and room_left * price.value >= 0
-  prove loss + loss_in(rest, price) + room_left * price.value <= search.rival_gap()
   prove loss_in(made, price) <= search.rival_gap()
   if sieve.residues is some(residues) { allows_for_rival(residues, search.base, rest, room_left) }
-  unfold sieve.lets_through(stand.weight, stand.value)
 }
 
 proof fn part_gains_nothing(lots: [Lot], ways: [Way], price: Price) {
@@ -119,7 +104,6 @@ proof fn keeps_rival_moves(search: Search, listed: [Move], kept: [Move]) {
   claim spares(sieve, search.made()) and are_same(made_of(ways_of(kept)), search.made())
 
   ways = search.base.ways()
-  spares_rival(search)
   each_loses_less(ways, search.base.price)
   prove loss_in(search.made(), search.base.price) <= search.rival_gap()
   prove every way in ways {
@@ -128,9 +112,6 @@ proof fn keeps_rival_moves(search: Search, listed: [Move], kept: [Move]) {
     one = Lot { shift: way.shift, count: 1 }
     holds_each(ways, way.shift)
     prove every shift: Shift { held(search.made(), shift) >= 0 }
-    prove Stand { lots: [one], weight: way.shift.weight, value: way.shift.value }.is_for(
-      search.made()
-    )
     spares_stand(search, Stand { lots: [one], weight: way.shift.weight, value: way.shift.value })
   }
 
@@ -192,7 +173,6 @@ proof fn follows_pick(
 
   more = lots + [picks[at]]
   prove is_within(more, picks) by {
-    prove picks == picks[..at] + [picks[at]] + picks[at + 1..]
     prove every shift: Shift {
       held(lots, shift) >= 0 and held(others, shift) >= 0 and held(picks[at + 1..], shift) >= 0
     }
@@ -216,9 +196,4 @@ proof fn follows_pick(
 proof fn spares_same(sieve: Sieve, a: [Lot], b: [Lot]) {
   require spares(sieve, a), are_same(a, b)
   claim spares(sieve, b)
-}
-
-proof fn whole_units_compare(a: Int, b: Int, unit: Int) {
-  require unit >= 1, a % unit == 0, b % unit == 0, a < b + unit
-  claim a <= b
 }

@@ -42,40 +42,11 @@ proof fn raised_has_sums(words: [u64], earlier: [u64], before: [u64], weight: Si
   }
 
   claim has_sums(words, before, weight)
-
-  prove every sum in 0..64 * words.size - weight {
-    if has_sum(before, sum) { has_sum(words, sum + weight) }
-  } by {
-    at = (sum + weight) / 64
-    from = at - weight / 64
-    bit_is_shifted(
-      before[from],
-      if from > 0 { before[from - 1] } else { 0 },
-      weight,
-      (sum + weight) % 64,
-    )
-    either_has_bit(earlier[at], moved_word(before, at, weight), (sum + weight) % 64)
-  }
 }
 
 proof fn either_has_bit(a: u64, b: u64, bit: Int) {
   require 0 <= bit < 64
   claim has_bit(a | b, bit) == (has_bit(a, bit) or has_bit(b, bit)) by bits
-}
-
-proof fn bit_is_shifted(high: u64, low: u64, weight: Size, bit: Int) {
-  require 0 <= bit < 64
-
-  spec from = bit - weight % 64
-  claim has_bit(shifted(high, low, weight), bit)
-    == if from >= 0 { has_bit(high, from) } else { has_bit(low, from + 64) } by bits
-}
-
-proof fn mask_keeps_bits(word: u64, last: Int) {
-  require 0 <= last < 64
-  claim every bit in 0..64 {
-    if bit <= last and has_bit(word, bit) { has_bit(word & (u64.max_value() >> (63 - last)), bit) }
-  } by bits
 }
 
 proof fn bit_is_within_width(word: u64, bit: Int) {

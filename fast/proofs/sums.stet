@@ -5,13 +5,6 @@ spec fn divides(factor: Int, weight: Int) -> Bool {
   if factor <= 0 { weight == 0 } else { weight % factor == 0 }
 }
 
-proof fn divides_in_turn(a: Int, b: Int, c: Int) {
-  require a >= 0, b >= 0, c >= 0, divides(a, b), divides(b, c)
-  claim divides(a, c)
-
-  if a > 0 and b > 0 { prove c == a * (b / a * (c / b)) }
-}
-
 proof fn division_keeps_counts(
   entries: [Entry],
   divided: [Entry],
