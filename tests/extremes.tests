@@ -38,6 +38,7 @@ fn expect_answer_or_reason(things: [Thing], capacity: Int, tolerance: Tolerance)
   }
 
   expect model.is_sound(things, capacity, chosen)
+  expect every at, thing in things { thing.value > 0 or chosen.counts[at] == 0 }
 }
 
 // Whether some allowed selection is worth 2^62. It only tries taking each item as often as it fits
