@@ -14,6 +14,6 @@
 6. A problem that would overflow or need too much memory is refused with a reason. It never gets a wrong answer or a crash.
 
 ## Other rules
-- If a problem has several faults, a negative capacity is reported first, and then the first faulty item. An item is checked even if it's too heavy to take.
+- If a problem has several faults, a negative capacity is reported first, and then the first faulty item. An item is checked even if it's too heavy to take, and one whose copies overflow by themselves counts as faulty.
 - Exact mode may refuse even a few items for memory, if their weights and values are both huge. It never falls back on an approximate answer.
 - Approximate mode promises nothing about ties.

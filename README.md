@@ -82,13 +82,22 @@ There's no limit on time. These hard cases are from bench/main.stet, on one core
 | Three items, or eight | 0.6 µs, or 3 to 4 µs |
 
 ## What's proved
-The package has two solvers. Calls go to the fast one, in fast/, which **isn't proved**. The plain one, in core/, has the table, and the fast one falls back on it.
+proved.stet states these of `choose` and `subset_sum` themselves, whichever way a problem is solved. They're proved for items that hold their own weights, values and rules, and for every call that doesn't panic.
+- **The bound.** No allowed combination is worth more than `upper_bound`. This is proved of the algorithms themselves: the greedy bound, the search, the subset sum and the table.
+- **The selection** keeps to the capacity, the limits and the groups, and its weight and value are its real totals. This is checked on every call, and the check is proved against the caller's own items.
+- **The value** is within the tolerance of `upper_bound`, and so in exact mode it's the best. This too is checked on every call, by a proved check.
+- **Faulty input** is never answered. A refusal for a negative number or an unbounded item is true, and names the first such fault.
+- **`:too_much_memory`** only happens if `max_memory` is under 24 bytes for each unit of capacity from 0 up, and it never asks for more than that.
+- **`:overflow`** only happens to valid input if some allowed selection is worth 2^62. Where it takes more than one item to overflow, this is checked on every refusal, by a proved check.
 
-These hold of every selection that the plain solver returns. proved.stet states them, for items that hold their own weights, values and rules.
-- No allowed combination is worth more than `upper_bound`. This is proved of the algorithm itself.
-- The selection keeps to the capacity, the limits and the groups, and its weight and value are its real totals. This is checked on every call, and the check is proved.
-- Its value is within the tolerance of `upper_bound`, and so in exact mode it's the best. This too is checked on every call, by a proved check.
+The proofs stop at finding a selection. One that failed a check would be a bug, and the call would panic. So would the table, if it refused a problem that the fast solver had accepted.
 
-That `choose` and `subset_sum` give the plain solver's very counts, bound and refusals is only tested, on generated problems of many shapes and on the benchmark's jobs. Their selections are also checked on every call against the capacity, the limits, the groups and the tolerance, but only the check of the tolerance is proved, and it trusts `upper_bound`.
+These are only tested:
+- That every call ends and none panics. The tests compare with trying every combination, and use numbers of every size.
+- Ties: that exact mode returns a lightest selection and prefers the earlier of identical items, and that a worthless item is never taken.
+- That the counts, bound and refusals are the very ones of the plain solver in core/, on generated problems of many shapes and on the benchmark's jobs.
+- That a subset sum never overflows, that the memory a refusal asks for is enough, and that a tolerance needs no more cells than is said above.
+- That a call stays within `max_memory`. test/memory.sh measures each kind of table, a search, a search that gives up, and subset sums. It allows 512 bytes an item for the lists.
+- That each function is called once for each item, and that the default rule is one of each.
 
-A selection that failed a check would be a bug, and the call would panic. That no call panics is only tested, by comparing with trying every combination, and on numbers of every size. Tie-breaking and refusals are only tested too. Time and memory were measured by hand.
+Times were measured by hand.
