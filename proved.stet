@@ -7,8 +7,6 @@ import ./core/solver as plain
 import ./knapsack { Selection, Tolerance }
 
 pub fn choose(items: [Item], capacity: Int, tolerance: Tolerance, max_memory: Size) -> Selection {
-  tested claim same as plain_choose
-
   // It never overloads the caller, breaks a limit or a group, or misreports its totals.
   claim if succeeds {
     result.weight <= capacity and is_sound(items, capacity, result)
@@ -52,8 +50,6 @@ pub fn choose(items: [Item], capacity: Int, tolerance: Tolerance, max_memory: Si
 }
 
 pub fn subset_sum(items: [Item], target: Int, tolerance: Tolerance, max_memory: Size) -> Selection {
-  tested claim same as plain_subset_sum
-
   // It promises the same, of items that are worth their weights.
   spec weighed =
     items.map(item => Item { weight: item.weight, value: item.weight, rule: item.rule })
@@ -69,7 +65,39 @@ pub fn subset_sum(items: [Item], target: Int, tolerance: Tolerance, max_memory: 
   knapsack.subset_sum(items, target, item => item.weight, item => item.rule, tolerance, max_memory)
 }
 
-// The plain solver defines which of the selections that keep those promises is returned.
+// The plain solver defines which of the selections that keep those promises is returned. That's
+// tested apart from the claims above, since a test can only sample their combinations, and stops
+// generating calls when it can't find the one that justifies an overflow.
+pub fn fast_choose(
+  items: [Item],
+  capacity: Int,
+  tolerance: Tolerance,
+  max_memory: Size,
+) -> Selection {
+  tested claim same as plain_choose
+
+  knapsack.choose(
+    items,
+    capacity,
+    item => item.weight,
+    item => item.value,
+    item => item.rule,
+    tolerance,
+    max_memory,
+  )
+}
+
+pub fn fast_subset_sum(
+  items: [Item],
+  target: Int,
+  tolerance: Tolerance,
+  max_memory: Size,
+) -> Selection {
+  tested claim same as plain_subset_sum
+
+  knapsack.subset_sum(items, target, item => item.weight, item => item.rule, tolerance, max_memory)
+}
+
 fn plain_choose(items: [Item], capacity: Int, tolerance: Tolerance, max_memory: Size) -> Selection {
   plain.solve(items, capacity, tolerance, max_memory)
 }
