@@ -62,3 +62,10 @@ test "each item is still looked at once if the problem is refused" {
 
   expect weighed == [4, -5, 6]
 }
+
+test "a subset sum is solved even if all of its amounts together don't fit in an Int" {
+  target = 1 << 51
+  amounts = [target - 1] + List.filled(5000, target)
+  found = subset_sum(amounts, target, n => n, max_memory: 1 << 56)
+  expect found.weight == target and found.counts[1] == 1
+}
