@@ -116,6 +116,20 @@ test "a subset sum never overflows, under any rules" (things: List<Thing>, targe
   }
 }
 
+// No machine has this much memory, so the amounts make few sums, and one of those is the target.
+test "thousands of amounts of any size are solved, if memory is no limit" (seed: u32) {
+  var rng = random.new(seed)
+  boulder = (1 << if rng.chance(0.8) { 51 } else { rng.between(30, 50) }) + rng.below(1000)
+  half = rng.between(1000, 5000)
+  crumbs = if half < 2000 { half } else { rng.below(3) }
+
+  // The first boulder is a little lighter than the rest, which misleads the greedy selection.
+  amounts = List.filled(crumbs, 2) + [boulder - 1] + List.filled(2 * half - crumbs - 1, boulder)
+  target = boulder + 2 * max(crumbs - rng.below(2), 0)
+  found = knapsack.subset_sum(amounts, target, n => n, max_memory: 1 << 56)
+  expect found.weight == target and found.upper_bound == target
+}
+
 test "a problem whose best value is just under 2^62 is solved" (seed: u32) {
   var rng = random.new(seed)
   for _ in 0..10 {
