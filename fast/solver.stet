@@ -89,8 +89,9 @@ fn without_table(
   }
 
   plan = Plan(catalog, Int(greedy.value), bound, tolerance, max_memory)
-  if plan.unit == 1 and sums.is_evenly_dense(catalog.entries) {
-    heaviest = sums.heaviest(catalog, rival)
+  if plan.unit == 1
+      and sums.is_evenly_dense(catalog.entries)
+      and sums.heaviest(catalog, rival) is some(heaviest) {
     return audited(catalog, heaviest.counts, heaviest.value)
   }
 

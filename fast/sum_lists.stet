@@ -13,15 +13,15 @@ const cells_per_sum = 8
 // A listed sum takes about as long as this many bits of a bit set.
 const bits_per_sum = 512
 
-type Lister { max_size: Size, work_left: Int }
+type Lister { max_size: Size, work_left: i128 }
 
 // Returns the least sum of `few` that `others` can bring to exactly `target`. All must be loose. It
-// gives up once bit sets would have been as quick, or before it takes more memory than a table of
-// so many `cells`.
+// gives up once bit sets of so many `cells` would have been as quick, or before it takes more
+// memory than a table of them.
 pub fn least_part(few: [Entry], others: [Entry], target: Int, cells: Int) -> Int? fails GaveUp {
   var lister = Lister {
-    max_size: min(min(target, cells) / cells_per_sum, max_sums),
-    work_left: target / bits_per_sum * (few.size + others.size),
+    max_size: min(cells / cells_per_sum, max_sums),
+    work_left: i128(cells / bits_per_sum) * (few.size + others.size),
   }
 
   // Each round tries the sums up to that of one more of the lightest bundles, which are about three

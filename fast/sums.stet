@@ -25,14 +25,15 @@ pub fn is_evenly_dense(entries: [Entry]) -> Bool {
 type Sums { catalog: Catalog, totals: List<Int>, counts: List<Int> }
 
 // Returns how many of each entry the table would take, and the most that a selection can be worth.
-// That comes from the sums that can be made, and not from the counts.
-pub fn heaviest(catalog: Catalog, rival: Rival) -> Found {
+// That comes from the sums that can be made, and not from the counts. Returns none if the weights
+// are too large to add up.
+pub fn heaviest(catalog: Catalog, rival: Rival) -> Found? {
   proved require fits(catalog, rival)
   proved require catalog.entries.size > 0 and are_as_dense(catalog.entries, catalog.entries[0])
-  claim value_in(catalog.entries, rival) <= result.value
+  claim if result is some(found) { value_in(catalog.entries, rival) <= found.value }
 
   factor = common_factor(catalog.entries)
-  var sums = Sums(divided(catalog, factor, rival))
+  var sums = try Sums.of(divided(catalog, factor, rival))
   whole = catalog.whole()
   var most = sums.catalog.capacity
   if not sums.make(whole, most) {
@@ -81,16 +82,17 @@ fn divided(catalog: Catalog, factor: Positive, rival: Rival) -> Catalog {
   Catalog { ..catalog, entries, capacity: catalog.capacity / factor }
 }
 
-fn Sums.new(take catalog: Catalog) -> Sums {
-  claim result.catalog == catalog
+// Once the last total fits in an Int, so does every sum of the weights.
+fn Sums.of(take catalog: Catalog) -> Sums? {
+  claim if result is some(sums) { sums.catalog == catalog }
 
   var totals = List.filled(catalog.entries.size + 1, 0)
   for at, entry in catalog.entries[..catalog.loose_count] {
-    totals[at + 1] = totals[at] + entry.limit * entry.weight
+    totals[at + 1] = try totals[at].checked_add(entry.limit * entry.weight)
   }
 
   for Span { start, end } in catalog.groups {
-    totals[end] = totals[start] + catalog.entries[end - 1].weight
+    totals[end] = try totals[start].checked_add(catalog.entries[end - 1].weight)
   }
 
   Sums { counts: List.filled(catalog.entries.size, 0), catalog, totals }
@@ -141,7 +143,9 @@ fn Sums.largest_share(self, earlier: Span, later: Span, target: Int) -> Int? {
 fn Sums.share_by_lists(self, earlier: Span, later: Span, target: Int) -> Int? fails GaveUp {
   first = @catalog.entries[earlier.start..earlier.end]
   second = @catalog.entries[later.start..later.end]
-  cells = @catalog.capacity
+
+  // Whichever sum is looked for, the bit sets would reach up to the target.
+  cells = target
   if target <= @total(earlier) { return target - try least_part(second, first, target, cells) }
   @total(earlier) - try least_part(first, second, @total(earlier) + @total(later) - target, cells)
 }
