@@ -17,6 +17,7 @@ type Case =
   | rounded_table
   | search
   | search_then_table
+  | copies_then_table
   | sum_by_bits
   | sum_by_lists
 
@@ -67,6 +68,15 @@ fn problem_for(case: Case, capacity: Int) -> Problem {
       things: drawn(600, (edit rng, at) => {
         pairs = rng.between(capacity / 50, capacity / 10)
         Thing { weight: 2 * pairs, value: 1000 * pairs + at % 2, rule: :up_to(1) }
+      }),
+      capacity: capacity + 1,
+    }
+
+    // No move loses anything, so the search would list a dozen bundles of each item's copies.
+    :copies_then_table => Problem {
+      things: drawn(1000, (edit rng, at) => {
+        pairs = rng.between(1, 4)
+        Thing { weight: 2 * pairs, value: if at == 0 { 1 } else { 1000 * pairs }, rule: :unlimited }
       }),
       capacity: capacity + 1,
     }

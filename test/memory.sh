@@ -24,6 +24,7 @@ heap table_by_value 50000 table
 heap rounded_table 50000 table
 heap search 50000 no_table
 heap search_then_table 20000 table
+heap copies_then_table 10000 table
 heap sum_by_bits 50000 no_table
 heap sum_by_lists 2000 no_table
 heap sum_by_lists 50000 no_table
