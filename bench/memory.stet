@@ -100,6 +100,29 @@ fn problem_for(case: Case, capacity: Int) -> Problem {
   }
 }
 
+// Most items are as dense as each other, so a search can rule few of their moves out, and the table
+// is small beside them. The seed picks their rules and sizes, and whether values are rounded.
+pub fn any_problem(seed: Int) -> Problem {
+  var rng = random.new(seed)
+  is_rounded = seed % 2 == 1
+  capacity = if is_rounded { 1 << rng.between(20, 50) } else { 2 * rng.between(100, 500) }
+  count = if is_rounded { rng.between(10, 30) } else { rng.between(100, 300) }
+  var things = List.filled_by(count, at => {
+    weight = 2 * rng.between(1, 4)
+    amount(weight, match seed / 2 % 4 {
+      0 => :up_to(1)
+      1 => :one_of("{at / 3}")
+      2 => :up_to(rng.between(1, 40))
+      else => :up_to(capacity / weight / if is_rounded { 10 * count } else { 1 })
+    })
+  })
+
+  // Only one boulder fits, which defeats the greedy selection.
+  boulder = Thing { weight: 2 * (capacity / 3), value: capacity, rule: :up_to(1) }
+  things.extend([boulder, boulder])
+  Problem { things, capacity: capacity + 1, tolerance: if is_rounded { 0.2 } else { 0 } }
+}
+
 fn solve(problem: Problem, max_memory: Size) {
   _ = knapsack.choose(
     problem.things,

@@ -29,6 +29,18 @@ heap sum_by_bits 50000 no_table
 heap sum_by_lists 2000 no_table
 heap sum_by_lists 50000 no_table
 
+# Drawn problems may go either way. Each has a line for what's allowed, and one for what it took.
+seq 0 23 | sed 's/.*/solve_in_least_memory(any_problem(&))/' |
+  stet eval bench/memory.stet --cost --for 2m | awk '
+    / => [0-9]+$/ { allowed = $NF }
+    / bytes of heap at most$/ {
+      taken = $(NF - 5)
+      print "problem " seen++ " took " taken " bytes of " allowed
+      if (taken <= allowed) within++
+      allowed = 0
+    }
+    END { exit within != 24 }'
+
 # `resident CASE CAPACITY WAY` asks the system, which also sees what's been freed but not given
 # back. Its count is only good to about a megabyte.
 resident() {
