@@ -8,12 +8,13 @@ import ./residues { Residues }
 // Either number may be negative. `marks` has a bit for each move in any way of making the change.
 pub data Change { weight: Int, value: Int, marks: u64 = 0 }
 
-// What a search may use before it leaves the problem to the table. `work` counts changes.
-pub data Budget { work: i128, bytes: Size, residues: Size }
+// What a search may use before it leaves the problem to the table. `work` counts changes, and
+// `bundles` limits each list of moves, or of bundles of their copies.
+pub data Budget { work: i128, bytes: Size, residues: Size, bundles: Int }
 pub data GaveUp {}
 
 // Five lists of 24-byte changes are alive at once, each may have room for twice what it holds, and
-// half of the budget is kept for the residues.
+// half of the budget is kept for the residues and the bundles.
 const bytes_per_change = 5 * 24 * 2 * 2
 
 // Decides which changes could be part of one that fits in `room`, loses no more than `max_loss` and

@@ -2,9 +2,13 @@
 
 import ../core/entries { Positive }
 import ./catalog { Span }
-import ./front { Change }
+import ./front { Change, GaveUp }
 import ./lots { Lot, Shift, Way, are_same, held, made_in, made_of }
 import ./moves { Move, ways_of }
+
+// A bundle has a move, a choice, a change and perhaps a marked move, in lists that may have room
+// for twice what they hold.
+pub const bytes_per_bundle = 512
 
 // Changes of which at most one can be made, and the least that any of them loses. `least` and
 // `most` are the weights that the choice can add.
@@ -31,9 +35,10 @@ pub type Menu {
   claim every choice in @choices { has_pick(choice, @changes) }
 
 // A group's moves are one choice, and each bundle of a loose entry's copies is one.
-pub fn Menu.new(moves: [Move], loose_count: Size, max_loss: Int) -> Menu {
+pub fn Menu.new(moves: [Move], loose_count: Size, max_loss: Int, max_bundles: Int) -> Menu
+    fails GaveUp {
   spec is_made = can_make(ways_of(moves), loose_count, max_loss)
-  claim if is_made { are_same(picks_of(result.choices), made_of(ways_of(moves))) }
+  claim if succeeds and is_made { are_same(picks_of(result.choices), made_of(ways_of(moves))) }
 
   var menu = Menu { moves }
   menu.choices.reserve(2 * moves.size)
@@ -46,6 +51,7 @@ pub fn Menu.new(moves: [Move], loose_count: Size, max_loss: Int) -> Menu {
       menu.latest_count() <= made_in(ways[..at], ways[at - 1].stage)
     }
 
+    if menu.bundles.size > max_bundles { fail GaveUp {} }
     if stage.start >= loose_count {
       if at == 0 or stage != moves[at - 1].stage { menu.start_choice() }
       proof if is_made { made_so_far(ways, at + 1, stage.start) }

@@ -7,6 +7,7 @@ part proofs/moves
 import ../core/ceiling { Price }
 import ../core/entries { Amount, Positive }
 import ./catalog { Catalog, Entry, Span, group_start }
+import ./front { GaveUp }
 import ./lots {
   Shift, Way, are_ways, is_way, made_in, made_of, rise_of, value_of, weight_of, within,
 }
@@ -239,9 +240,9 @@ pub fn Base.loss_of_cheapest(self, count: Size) -> Int {
 }
 
 // Returns the moves that lose no more than `max_loss`, in the stages' order.
-pub fn Base.moves_within(self, max_loss: Int) -> List<Move> {
+pub fn Base.moves_within(self, max_loss: Int, max_moves: Int) -> List<Move> fails GaveUp {
   proved require @is_sound()
-  claim ways_of(result) == within(@ways(), max_loss)
+  claim if succeeds { ways_of(result) == within(@ways(), max_loss) }
 
   Catalog { loose_count, groups, .. } = @catalog
   spec setting = @setting()
@@ -260,6 +261,8 @@ pub fn Base.moves_within(self, max_loss: Int) -> List<Move> {
     } else {
       @list_swaps(groups[at - loose_count], max_loss, edit moves)
     }
+
+    if moves.size > max_moves { fail GaveUp {} }
   }
 
   spec next = if cheap.size > 0 { cheap[cheap.size - 1] + 1 } else { 0 }

@@ -6,6 +6,7 @@ import ../core/problem { Refusal, Shortage, Tolerance, allowed_loss, is_fair }
 import ../core/table
 import ./catalog { Catalog }
 import ./front { Budget }
+import ./menu { bytes_per_bundle }
 import ./moves { roundings_in }
 import ./residues { bytes_per_residue }
 
@@ -44,8 +45,15 @@ pub fn Plan.new(
   work = cells * catalog.entries.size / cells_per_change + min_work
   bytes = min(max(Int(needed), min_bytes), max_memory)
 
-  // More residues than the table has cells could take longer than the table.
-  budget = Budget { work, bytes, residues: min(Int(cells), bytes / 2 / bytes_per_residue) }
+  // The fronts get half of the bytes, the residues a third and the bundles a sixth.
+  budget = Budget {
+    work,
+    bytes,
+    // More residues than the table has cells could take longer than the table.
+    residues: min(Int(cells), bytes / 3 / bytes_per_residue),
+    // One bundle for each entry counts among the lists of the items.
+    bundles: catalog.entries.size + bytes / 6 / bytes_per_bundle,
+  }
 
   // Without rounding, the two axes give the same answer.
   if unit == 1 or is_by_weight(catalog, bound / unit, max_memory) {

@@ -6,6 +6,7 @@
 part proofs/residues
 
 import ../core/ceiling { Price }
+import ./front { GaveUp }
 import ./lots {
   Lot, Shift, Way, each_loses_less, held, is_way, is_within, loss_in, made_of, same_totals,
   takes_away, weight_of, within, without,
@@ -52,14 +53,20 @@ pub inline fn Residues.least_gap(self, room: Int) -> Int {
 }
 
 // Covers ever dearer moves until the rest can't lower the least gap, and returns that.
-pub fn Residues.settled_gap(edit self, base: Base, room: Int, first_loss: Int) -> Int {
+pub fn Residues.settled_gap(
+  edit self,
+  base: Base,
+  room: Int,
+  first_loss: Int,
+  max_moves: Int,
+) -> Int fails GaveUp {
   proved require base.is_sound() and @is_for(base)
   claim @is_for(base)
 
   var max_loss = first_loss
   while @least_gap(room) > @covered {
     max_loss = min(max_loss, @least_gap(room))
-    @cover(base.moves_within(max_loss), max_loss)
+    @cover(base.moves_within(max_loss, max_moves), max_loss)
     max_loss = 2 * max_loss + 1
   }
 

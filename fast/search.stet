@@ -80,14 +80,14 @@ fn Search.best_change(edit self, known_value: Int) -> (Change, List<Move>) fails
 
     if @wants_residues() {
       var residues = Residues(@base)
-      least_gap = residues.settled_gap(@base, room, margin)
+      least_gap = residues.settled_gap(@base, room, margin, @builder.budget.bundles)
       margin = least_gap / 16
       @builder.sieve.residues = residues
     }
 
     allowed = min(least_gap + margin, needed)
     moves = @allow(allowed, max_gap: allowed + one_unit)
-    menu = Menu(moves, @catalog.loose_count, allowed)
+    menu = Menu(moves, @catalog.loose_count, allowed, @builder.budget.bundles)
     spec is_close = @rival_gap() <= allowed
     proof if is_close {
       spares_same(@builder.sieve, @made(), picks_of(menu.choices))
@@ -117,10 +117,10 @@ fn Search.wants_residues(self) -> Bool {
 }
 
 // Sets the limits for a round, and returns the moves that are within them.
-fn Search.allow(edit self, max_loss: Int, max_gap: Int) -> List<Move> {
+fn Search.allow(edit self, max_loss: Int, max_gap: Int) -> List<Move> fails GaveUp {
   proved require @is_sound()
   claim @is_sound()
-  claim if @rival_gap() <= max_loss <= max_gap {
+  claim if succeeds and @rival_gap() <= max_loss <= max_gap {
     spares(@builder.sieve, @made())
       and can_make(ways_of(result), @catalog.loose_count, max_loss)
       and are_same(made_of(ways_of(result)), @made())
@@ -128,7 +128,7 @@ fn Search.allow(edit self, max_loss: Int, max_gap: Int) -> List<Move> {
 
   edit sieve = @builder.sieve
   (sieve.max_loss, sieve.max_gap) = (max_loss, max_gap)
-  var moves = @base.moves_within(max_loss)
+  var moves = @base.moves_within(max_loss, @builder.budget.bundles)
   if edit sieve.residues is some(residues) { residues.cover(moves, max_loss) }
   spec listed = moves
   sift(edit moves, sieve)
@@ -231,8 +231,8 @@ fn Search.trace(edit self, span: Span, moves: [Move], change: Change) fails Gave
   loss = loss_of(change.weight, change.value, @base.price)
   edit sieve = @builder.sieve
   (sieve.room, sieve.max_loss, sieve.max_gap) = (change.weight, loss, loss)
-  first = Menu(moves[..cut], @catalog.loose_count, loss)
-  second = Menu(moves[cut..], @catalog.loose_count, loss)
+  first = Menu(moves[..cut], @catalog.loose_count, loss, @builder.budget.bundles)
+  second = Menu(moves[cut..], @catalog.loose_count, loss, @builder.budget.bundles)
   pair = best_pair(@front_of(first, second), @front_of(second, first), change.weight)
     else panic("the moves can make the change")
   @trace(earlier, first.marked(pair.earlier.marks), pair.earlier)
