@@ -80,3 +80,10 @@ test "the answer is exact if that's quicker than rounding" {
   things = [grouped(3, 5, ""), unlimited(16, 500_000_000)]
   expect choose(things, 18, 0.000000004, max_memory: 960).upper_bound == 500_000_000
 }
+
+test "a subset sum is exact if a bit for each sum is quicker than rounding" {
+  var rng = random.new(1)
+  amounts = List.filled_by(30, _ => rng.between(10_000, 50_000))
+  expect knapsack.subset_sum(amounts, 300_007, n => n).weight == 300_007
+  expect knapsack.subset_sum(amounts, 300_007, n => n, tolerance: 0.001).weight == 300_007
+}
