@@ -73,7 +73,16 @@ fn quickest(entries: [Entry], a: Plan, b: Plan, max_memory: Size) -> Plan fails 
 }
 
 fn Plan.bytes(self) -> i128 { (i128(@last) + 1) * table.bytes_per_cell }
-fn Plan.work(self, entries: [Entry]) -> i128 { (i128(@last) + 1) * table.passes(entries, @axis) }
+
+fn Plan.work(self, entries: [Entry]) -> i128 {
+  work = (i128(@last) + 1) * table.passes(entries, @axis)
+  if @axis is :by_weight and is_evenly_dense(entries) { work / table.bits_per_word } else { work }
+}
+
+fn is_evenly_dense(entries: [Entry]) -> Bool {
+  first = entries[0]
+  entries.all(entry => i128(entry.value) * first.weight == i128(first.value) * entry.weight)
+}
 
 // Returns what the entries would be worth if they could be cut, which is at most twice the best.
 fn bound_within(entries: [Entry], steps: [Step], capacity: Amount) -> Amount fails Refusal {

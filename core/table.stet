@@ -16,6 +16,10 @@ pub const bytes_per_cell = 24
 // Up to this limit, offering the copies one at a time is quicker than `rows.offer_many`.
 pub const few_copies = 4
 
+// If the entries are all equally dense, as in a subset sum, a table by weight needs only a bit for
+// each cell. The fast solver then fills this many cells at once.
+pub const bits_per_word = 64
+
 // What a table's cells stand for.
 pub type Axis =
   // Cell n has the most value that weighs no more than n.

@@ -9,6 +9,7 @@ import ./front { Budget }
 import ./menu { bytes_per_bundle }
 import ./moves { roundings_in }
 import ./residues { bytes_per_residue }
+import ./sums { is_evenly_dense }
 
 // A search may handle one change for this many of the table's cells, so that one which gives up
 // has added little to the table's time.
@@ -68,7 +69,8 @@ pub fn Plan.new(
 fn is_by_weight(catalog: Catalog, last_value: Amount, max_memory: Size) -> Bool {
   (by_weight, by_value) = (i128(catalog.capacity) + 1, i128(last_value) + 1)
   if max(by_weight, by_value) * table.bytes_per_cell > max_memory { return by_weight <= by_value }
-  weight_work = by_weight * catalog.entries.sum(entry => min(entry.limit, table.few_copies))
+  var weight_work = by_weight * catalog.entries.sum(entry => min(entry.limit, table.few_copies))
+  if is_evenly_dense(catalog.entries) { weight_work /= table.bits_per_word }
   value_work = by_value * catalog.entries.sum(entry => entry.limit.bit_width())
   (weight_work, by_weight) <= (value_work, by_value)
 }
