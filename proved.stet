@@ -26,6 +26,9 @@ pub fn choose(items: [Item], capacity: Int, tolerance: Tolerance, max_memory: Si
 
   claim if succeeds { nothing_beats(items, capacity, result.upper_bound) }
 
+  // The bound is tight enough to show that, so in exact mode it's the value.
+  claim if succeeds { is_close(result.value, result.upper_bound, tolerance) }
+
   // It only refuses for a fault that the problem really has, and never answers a faulty one.
   claim if fails refusal { is_fair(refusal, items, capacity, max_memory) }
   spec is_sensible = capacity >= 0 and every item in items { not is_faulty(item) }

@@ -142,7 +142,7 @@ pub spec fn is_fair(refusal: Refusal, items: [Item], capacity: Int, max_memory: 
     :negative_value(at) => first_fault == at and items[at].value < 0
     :negative_limit(at) => first_fault == at and has_negative_limit(items[at])
     :unbounded(at) => first_fault == at and is_endless(items[at])
-    :overflow => first_fault is not none or not nothing_beats(items, capacity, half_range - 1)
+    :overflow => not nothing_beats(items[..(first_fault else items.size)], capacity, half_range - 1)
     :too_much_memory(shortage) => first_fault is none
       and shortage.max_memory == max_memory
       and max_memory < shortage.needed <= 24 * (capacity + 1)

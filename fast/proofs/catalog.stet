@@ -259,7 +259,8 @@ spec fn is_fault_of(refusal: Refusal, item: Item, at: Int, capacity: Int) -> Boo
     :negative_value(place) => place == at and item.value < 0
     :negative_limit(place) => place == at and has_negative_limit(item)
     :unbounded(place) => place == at and is_endless(item)
-    :overflow => overflows_alone(item, most_copies(item, capacity), capacity)
+    :overflow =>
+      not is_faulty(item) and overflows_alone(item, most_copies(item, capacity), capacity)
     :negative_capacity | :too_much_memory(_) => false
   }
 }
@@ -269,9 +270,10 @@ proof fn first_fault_is_fair(refusal: Refusal, items: [Item], at: Int, capacity:
   require every earlier in 0..at { not is_faulty(items[earlier]) }
   claim is_fair(refusal, items, capacity, 0)
 
-  if refusal is :overflow and every item in items { not is_faulty(item) } {
-    (nothing, count) = (items.map(_ => 0), most_copies(items[at], capacity))
-    nothing_adds_nothing(items, nothing)
-    totals_with(items, nothing, at, count)
+  if refusal is :overflow {
+    sound = items[..(items.find_where(item => is_faulty(item)) else items.size)]
+    (nothing, count) = (sound.map(_ => 0), most_copies(items[at], capacity))
+    nothing_adds_nothing(sound, nothing)
+    totals_with(sound, nothing, at, count)
   }
 }
