@@ -54,7 +54,7 @@ pub fn solve(items: [Item], capacity: Int, tolerance: Tolerance, max_memory: Siz
 // loses less than a unit. The greedy selection or the dearest item is worth at least half of the
 // bound, so a table needs at most `2 * roundings / tolerance` cells.
 fn value_unit(entries: [Entry], greedy_value: Int, tolerance: Tolerance) -> Positive {
-  dearest = entries.max_by(entry => entry.value) else return 1
+  dearest = entries.max_by(entry => entry.value) else panic("only entries need a table")
   loss = allowed_loss(max(greedy_value, dearest.value), tolerance)
   loss / table.roundings(entries) + 1
 }
