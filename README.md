@@ -40,7 +40,7 @@ demo/main.stet also chooses video encodings to fit a bandwidth, with groups and 
 |-|-|-|
 | `rule` | one of each | A function that gives an item's rule: `:up_to(n)`, `:unlimited`, or `:one_of("name")` for a group from which at most one item is taken. A group may get nothing. |
 | `tolerance` | 0, which is exact | The share of the best value that may be given up, as a decimal from 0 to 1 with up to nine places. 0.01 keeps at least 99%. Above 0, an exact subset sum may be missed. |
-| `max_memory` | 1 GiB | The most bytes that the solver's table, or its search, may take. Its lists of the items are on top of that. |
+| `max_memory` | 1 GiB | The most bytes that the solver's table, or its search, may take. Its lists of the items are on top of that. If it's more than the machine has, a call may run out of memory instead of being refused. |
 
 The `Selection` has `counts`, which says how many to take of each item, their total `weight` and `value`, and an `upper_bound` that no allowed selection is worth more than.
 
@@ -67,7 +67,7 @@ A greedy selection is tried first, and returned if a bound shows that it's good 
 
 If the search goes on too long, it gives up, having added about a tenth to the time. The solver then fills a table, which takes 24 bytes a cell however many items there are, and gives the same answer. So the table sets the worst case:
 - **Exact mode** has a cell for each unit of capacity, so its time grows with the items times the capacity, however high their limits are. It uses a cell for each unit of value instead if that's quicker, or if only that fits.
-- **Approximate mode** rounds values down, and has at most 2n / tolerance cells, so its time grows with n² / tolerance. Here a group counts as one item for the cells, and an item with k copies as about log₂ k. If an exact table is quicker, it uses that.
+- **Approximate mode** rounds values down, and has at most 2n / tolerance cells, so its time grows with n² / tolerance. Here a group counts as one item for the cells, and an item with k copies as about log₂ k. If an exact table is quicker and fits in `max_memory`, it uses that. A subset sum's exact table is about 64 times as quick as others, so if one is refused, try raising `max_memory` before the tolerance.
 
 There's no limit on time. These hard cases are from bench/main.stet, on one core:
 
@@ -75,6 +75,7 @@ There's no limit on time. These hard cases are from bench/main.stet, on one core
 |-|-|
 | 1,000 items whose values follow their weights, capacity 1,000,000, exact | 0.1 s, or under 1 ms with high limits, or 2.3 s in groups, which needs the table |
 | 100 items, capacity 44,000,000, exact, which is at the default memory limit | 0.02 s |
+| 200 items whose values follow their weights, capacity 17,000,000, exact, which needs the table | 11 s |
 | 1,000 items with weights up to 10^12, within 0.1% | 2 ms |
 | 10,000 small items and two huge ones that defeat the greedy selection, within 1%, which needs the table | 20 s |
 | 1,000,000 items within 0.1%, where the greedy selection is enough | 0.03 s |
@@ -88,7 +89,7 @@ proved.stet states these of `choose` and `subset_sum` themselves, whichever way 
 - **The value** is within the tolerance of `upper_bound`, and so in exact mode it's the best. This too is checked on every call, by a proved check.
 - **Faulty input** is never answered. A refusal for a negative number or an unbounded item is true, and names the first such fault.
 - **`:too_much_memory`** only happens if `max_memory` is under 24 bytes for each unit of capacity from 0 up, and it never asks for more than that.
-- **`:overflow`** only happens to valid input if some allowed selection is worth 2^62. Where it takes more than one item to overflow, this is checked on every refusal, by a proved check.
+- **`:overflow`** only happens if some allowed selection is worth 2^62. If an item is faulty, that's a selection of the items before it. Where it takes more than one item to overflow, this is checked on every refusal, by a proved check.
 
 The proofs stop at finding a selection. One that failed a check would be a bug, and the call would panic. So would the table, if it refused a problem that the fast solver had accepted.
 
@@ -97,7 +98,8 @@ These are only tested:
 - Ties: that exact mode returns a lightest selection and prefers the earlier of identical items, and that a worthless item is never taken.
 - That the counts, bound and refusals are the very ones of the plain solver in core/, on generated problems of many shapes and on the benchmark's jobs.
 - That a subset sum never overflows, that the memory a refusal asks for is enough, and that a tolerance needs no more cells than is said above.
-- That a call stays within `max_memory`. test/memory.sh measures each kind of table, a search, a search that gives up, and subset sums. It allows 512 bytes an item for the lists.
+- That a call stays within `max_memory`. test/memory.sh measures each kind of table, a search, a search that gives up, subset sums, and drawn problems under each kind of rule. It allows 512 bytes an item for the lists.
+- That a tolerance doesn't make a hard subset sum much slower than its exact answer, where that fits in memory. test/work.sh counts the work.
 - That each function is called once for each item, and that the default rule is one of each.
 
 Times were measured by hand.
