@@ -73,6 +73,7 @@ fn Builder.build_on(edit self, front: [Change], change: Change) {
   @offered.grow_to(front.size, change)
   var kept: Size = 0
   for at, earlier in front {
+    // Each change so far has been built on, unless the sieve stopped it.
     invariant covers_with(@offered[..kept], front[..at], change, @sieve)
     invariant every i in 0..kept {
       at > 0

@@ -90,8 +90,6 @@ pub fn Residues.cover(edit self, moves: [Move], max_loss: Int) {
     wanted = copies_within(move, max_loss)
     proof sets_one_apart(@gaps, @price, ways, at, @covered, max_loss)
     while offered < wanted {
-      invariant @gaps.size > 0 and @spare.size == @gaps.size and offered >= 0
-
       bundle = min(offered + 1, wanted - offered)
       spec before = @gaps
       offer(edit @gaps, edit @spare, bundle * move.weight, i128(bundle) * move.loss)

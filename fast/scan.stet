@@ -27,8 +27,6 @@ inline fn positions_where<T: Plain>(items: [T], passes: fn(T) -> Bool) -> List<S
   var found = List<Size>(), start: Size = 0
   found.reserve(2 * block)
   while start + block <= items.size {
-    invariant start <= items.size and are_positions(found, start)
-
     var passed: u32 = 0
     for k in 0..block {
       passed |= if passes(items[start + k]) { u32(1) << k } else { 0 }

@@ -113,6 +113,7 @@ fn Row.offer_group(edit self, members: [Entry]) {
   @before.clear()
   @before.extend(@words[..@reach / 64 + 1])
   for at, entry in members {
+    // The row has each earlier sum plus each member so far.
     invariant every done in 0..at {
       has_sums(@words[..@before.size], @before, members[done].weight)
     }

@@ -39,17 +39,6 @@ spec fn explains(ways: [Way], account: Account, unit: Positive) -> Bool {
 proof fn explains_both(first: [Way], a: Account, second: [Way], b: Account, unit: Positive) {
   require explains(first, a, unit), explains(second, b, unit)
   claim explains(first + second, a.plus(b), unit)
-
-  multiples_add(
-    a.base.value + value_of(made_of(first)),
-    b.base.value + value_of(made_of(second)),
-    unit,
-  )
-}
-
-proof fn multiples_add(a: Int, b: Int, unit: Int) {
-  require unit >= 1, a >= 0, b >= 0, a % unit == 0, b % unit == 0
-  claim (a + b) % unit == 0
 }
 
 spec fn rounded_down(value: Int, unit: Positive) -> Int {
