@@ -1,9 +1,11 @@
-// Solves a problem with the least `max_memory` that it's accepted with, so that test/memory.sh can
-// see what the call really takes. `memory CASE CAPACITY` prints what it may take, and then how much
-// it raised the process's peak. A process has only one peak, so each case needs its own run.
+// Solves a problem with just the `max_memory` that its table needs, so that test/memory.sh can see
+// what the call really takes. `memory CASE CAPACITY` prints what it may take, and then how much it
+// raised the process's peak. A process has only one peak, so each case needs its own run.
 import knapsack { Rule, Shortage, Tolerance }
 import random { Rng }
 import unix { Process }
+import ../core/problem { Item }
+import ../core/solver as plain
 
 // The lists of the items are on top of `max_memory`.
 const bytes_per_item = 512
@@ -135,14 +137,23 @@ fn solve(problem: Problem, max_memory: Size) {
   )
 }
 
-// Returns the most bytes that the call should have taken.
-fn solve_in_least_memory(problem: Problem) -> Int {
-  solve(problem, 0) catch :too_much_memory(Shortage { needed, .. }) {
-    solve(problem, Size(needed))
-    return Int(needed) + bytes_per_item * problem.things.size
+fn table_bytes(problem: Problem) -> Size {
+  items = problem.things.map(Thing { weight, value, rule } => Item { weight, value, rule })
+  _ = plain.solve(items, problem.capacity, problem.tolerance, 0) catch :too_much_memory(Shortage {
+    needed,
+    ..,
+  }) {
+    return Size(needed)
   }
 
   panic("the greedy selection isn't enough for any of the cases")
+}
+
+// Returns the most bytes that the call should have taken.
+fn solve_in_table_memory(problem: Problem) -> Int {
+  max_memory = table_bytes(problem)
+  solve(problem, max_memory)
+  max_memory + bytes_per_item * problem.things.size
 }
 
 fn peak_bytes() -> Int {
@@ -155,7 +166,7 @@ fn main() -> u8 {
   case = Case.all.first_where(case => name == case.name) else return usage()
   problem = problem_for(case, size.to_int() else return usage())
   before = peak_bytes()
-  allowed = solve_in_least_memory(problem)
+  allowed = solve_in_table_memory(problem)
   Console.print("{allowed} {peak_bytes() - before}")
   0
 }

@@ -1,6 +1,6 @@
 #!/bin/sh
 # Sets the memory that a call really takes beside `max_memory`, for each way of solving a problem.
-# bench/memory.stet has the problems, and passes the least limit that each is accepted with.
+# bench/memory.stet has the problems, and passes just the limit that each one's table needs.
 set -eu
 
 # `check CASE WAY ALLOWED TAKEN`. Only a table takes over half of what's allowed, which shows that a
@@ -13,7 +13,7 @@ check() {
 
 # `heap CASE CAPACITY WAY` counts every byte that's allocated at once.
 heap() {
-  report=$(stet eval bench/memory.stet --cost "solve_in_least_memory(problem_for(:$1, $2))")
+  report=$(stet eval bench/memory.stet --cost "solve_in_table_memory(problem_for(:$1, $2))")
   allowed=$(echo "$report" | sed -n 's/.* => \([0-9]*\)$/\1/p')
   taken=$(echo "$report" | sed -n 's/.* \([0-9]*\) bytes of heap at most$/\1/p')
   check "$1" "$3" "$allowed" "$taken"
@@ -30,7 +30,7 @@ heap sum_by_lists 2000 no_table
 heap sum_by_lists 50000 no_table
 
 # Drawn problems may go either way. Each has a line for what's allowed, and one for what it took.
-seq 0 23 | sed 's/.*/solve_in_least_memory(any_problem(&))/' |
+seq 0 23 | sed 's/.*/solve_in_table_memory(any_problem(&))/' |
   stet eval bench/memory.stet --cost --for 2m | awk '
     / => [0-9]+$/ { allowed = $NF }
     / bytes of heap at most$/ {

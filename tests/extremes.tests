@@ -3,7 +3,7 @@
 import knapsack { Rule, Tolerance }
 import random
 import ./model { Thing }
-import ./problems { choose, crowded, expect_as_plain }
+import ./problems { choose, crowded, expect_as_plain, table_bytes }
 
 fn choose_in_little_memory(
   things: [Thing],
@@ -148,21 +148,12 @@ test "a refusal for memory asks for what's enough, and no more than README.md sa
   capacity = rng.below(1 << rng.between(3, 11))
   tolerances: List<Tolerance> = [0, 0.02, 0.3]
   for tolerance in tolerances {
-    needed = bytes_needed(things, capacity, tolerance) else continue
+    needed = table_bytes(things, capacity, tolerance) else continue
     expect needed <= 24 * (capacity + 1)
     expect (needed / 24 - 1) * tolerance.units <= 2_000_000_000 * rounded_count(things, capacity)
     expect choose(things, capacity, tolerance, max_memory: needed) succeeds
     expect choose(things, capacity, tolerance, max_memory: needed - 1) fails :too_much_memory(_)
   }
-}
-
-// Returns none for a problem that needs no table.
-fn bytes_needed(things: [Thing], capacity: Int, tolerance: Tolerance) -> Int? {
-  _ = choose(things, capacity, tolerance, max_memory: 0) catch :too_much_memory(shortage) {
-    return Int(shortage.needed)
-  }
-
-  none
 }
 
 // A group counts as one item, and an item with k copies as about log₂ k.

@@ -40,6 +40,15 @@ fn outcome_of(solve: fn() -> knapsack.Selection fails knapsack.Refusal) -> Outco
   :chosen(chosen)
 }
 
+// Returns the size of the smaller table, or none for a problem that needs no table.
+pub fn table_bytes(things: [Thing], capacity: Int, tolerance: knapsack.Tolerance) -> Int? {
+  _ = plain.solve(items_of(things), capacity, tolerance, 0) catch :too_much_memory(shortage) {
+    return Int(shortage.needed)
+  }
+
+  none
+}
+
 pub fn items_of(things: [Thing]) -> List<Item> {
   things.map(Thing { weight, value, rule } => Item { weight, value, rule })
 }
