@@ -42,9 +42,9 @@ test "each function is called once for each item" {
 
 test "max_memory is enough when it's what the refusal asked for" {
   weights = [600, 500, 500]
-  shortage = Shortage { needed: 24_024, max_memory: 24_023 }
-  expect subset_sum(weights, 1000, n => n, max_memory: 24_023) fails :too_much_memory(shortage)
-  expect subset_sum(weights, 1000, n => n, max_memory: 24_024).counts == [0, 1, 1]
+  shortage = Shortage { needed: 24_048, max_memory: 9 }
+  expect subset_sum(weights, 1001, n => n, max_memory: 9) fails :too_much_memory(shortage)
+  expect subset_sum(weights, 1001, n => n, max_memory: 24_048).counts == [0, 1, 1]
 }
 
 test "a refusal says what's wrong" {

@@ -1,9 +1,9 @@
 // The package's promises, stated of its public functions. This file is only here for its claims,
 // and the package's users can't import it.
+import ./core/compare { Outcome, is_as_plain, outcome_of }
 import ./core/problem {
   Item, is_allowed, is_close, is_fair, is_faulty, is_sound, nothing_beats, total_value,
 }
-import ./core/solver as plain
 import ./knapsack { Selection, Tolerance }
 
 pub fn choose(items: [Item], capacity: Int, tolerance: Tolerance, max_memory: Size) -> Selection {
@@ -76,17 +76,19 @@ pub fn fast_choose(
   capacity: Int,
   tolerance: Tolerance,
   max_memory: Size,
-) -> Selection {
-  tested claim same as plain_choose
+) -> Outcome {
+  tested claim is_as_plain(result, items, capacity, tolerance, max_memory)
 
-  knapsack.choose(
-    items,
-    capacity,
-    item => item.weight,
-    item => item.value,
-    item => item.rule,
-    tolerance,
-    max_memory,
+  outcome_of(
+    () => knapsack.choose(
+      items,
+      capacity,
+      item => item.weight,
+      item => item.value,
+      item => item.rule,
+      tolerance,
+      max_memory,
+    )
   )
 }
 
@@ -95,22 +97,21 @@ pub fn fast_subset_sum(
   target: Int,
   tolerance: Tolerance,
   max_memory: Size,
-) -> Selection {
-  tested claim same as plain_subset_sum
+) -> Outcome {
+  tested claim is_as_plain(result, worth_their_weights(items), target, tolerance, max_memory)
 
-  knapsack.subset_sum(items, target, item => item.weight, item => item.rule, tolerance, max_memory)
+  outcome_of(() => {
+    knapsack.subset_sum(
+      items,
+      target,
+      item => item.weight,
+      item => item.rule,
+      tolerance,
+      max_memory,
+    )
+  })
 }
 
-fn plain_choose(items: [Item], capacity: Int, tolerance: Tolerance, max_memory: Size) -> Selection {
-  plain.solve(items, capacity, tolerance, max_memory)
-}
-
-fn plain_subset_sum(
-  items: [Item],
-  target: Int,
-  tolerance: Tolerance,
-  max_memory: Size,
-) -> Selection {
-  described = items.map(item => Item { weight: item.weight, value: item.weight, rule: item.rule })
-  plain.solve(described, target, tolerance, max_memory)
+fn worth_their_weights(items: [Item]) -> List<Item> {
+  items.map(item => Item { weight: item.weight, value: item.weight, rule: item.rule })
 }

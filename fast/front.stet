@@ -8,8 +8,8 @@ import ./residues { Residues }
 // Either number may be negative. `marks` has a bit for each move in any way of making the change.
 pub data Change { weight: Int, value: Int, marks: u64 = 0 }
 
-// What a search may use before it leaves the problem to the table. `work` counts changes, and
-// `bundles` limits each list of moves, or of bundles of their copies.
+// What a search may use before it gives up. `work` counts changes, and `bundles` limits each list
+// of moves, or of bundles of their copies.
 pub data Budget { work: i128, bytes: Size, residues: Size, bundles: Int }
 pub data GaveUp {}
 

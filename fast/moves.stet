@@ -18,12 +18,14 @@ import ./scan { positions_between }
 pub const max_amount = 1 << 59
 
 // Returns a price that's close to the marginal one, with numbers small enough that losses fit in an
-// Int. Any price leads to the same answer, and a closer one leads there sooner.
+// Int. Any price leads to the same answer, and a closer one leads there sooner. It's rounded up,
+// since at a lower price the base could hold many times what fits, and the search would give up.
 pub fn workable(price: Price, bound: Int) -> Price {
   require 0 <= bound < max_amount
 
   per_weight = min(price.per_weight, max_amount / (bound + 1))
-  Price { value: Int(i128(price.value) * per_weight / price.per_weight), per_weight }
+  value = (i128(price.value) * per_weight + price.per_weight - 1) / price.per_weight
+  Price { value: Int(value), per_weight }
 }
 
 // How far a value falls short of paying for a weight, multiplied by `price.per_weight` to stay

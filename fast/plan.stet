@@ -1,26 +1,37 @@
-// Sizes the table that the plain solver would fill. That decides how values are rounded, whether
-// the problem is refused, and how long it's worth trying to do without the table.
+// Sizes the table that the plain solver would fill. That decides how values are rounded, how long
+// it's worth trying to do without the table, and what happens if that fails.
 
 import ../core/entries { Amount, Positive }
-import ../core/problem { Refusal, Shortage, Tolerance, allowed_loss, is_fair }
+import ../core/problem { Shortage, Tolerance, allowed_loss, is_fair }
 import ../core/table
 import ./catalog { Catalog }
 import ./front { Budget }
 import ./menu { bytes_per_bundle }
 import ./moves { roundings_in }
 import ./residues { bytes_per_residue }
+import ./search { few_residues }
 import ./sums { is_evenly_dense }
 
 // A search may handle one change for this many of the table's cells, so that one which gives up
 // has added little to the table's time.
 const cells_per_change = 64
 
+// A change takes about as long as this many residues.
+const residues_per_change = 8
+
 // A search may always do this much, and take this much if `max_memory` allows.
 const min_work = 1000
 const min_bytes = 1 << 27
 
+// If the table doesn't fit, a search may do this much, which takes a second or two. It's counted
+// and not timed, so that every machine refuses the same problems.
+const max_work = 1 << 28
+
+// What's left if the budget runs out.
+pub type Fallback = table | refusal(Shortage)
+
 // Values are rounded down to a multiple of `unit`, which costs no selection more than `most_lost`.
-pub data Plan { unit: Positive, most_lost: Amount, budget: Budget }
+pub data Plan { unit: Positive, most_lost: Amount, budget: Budget, fallback: Fallback }
 
 pub fn Plan.new(
   catalog: Catalog,
@@ -28,40 +39,49 @@ pub fn Plan.new(
   bound: Amount,
   tolerance: Tolerance,
   max_memory: Size,
-) -> Plan fails Refusal {
+) -> Plan {
   proved require catalog.is_faithful()
-  claim if succeeds {
-    result.most_lost == (result.unit - 1) * roundings_in(catalog)
-  }
-
-  claim if fails refusal {
-    refusal is :too_much_memory(_) and is_fair(refusal, catalog.given, catalog.capacity, max_memory)
+  claim result.most_lost == (result.unit - 1) * roundings_in(catalog)
+  claim if result.fallback is :refusal(shortage) {
+    is_fair(:too_much_memory(shortage), catalog.given, catalog.capacity, max_memory)
   }
 
   (unit, most_lost) = rounding(catalog, greedy_value, tolerance)
   cells = i128(min(catalog.capacity, bound / unit)) + 1
   needed = cells * table.bytes_per_cell
-  if needed > max_memory { fail :too_much_memory(Shortage { needed, max_memory }) }
-
   work = cells * catalog.entries.size / cells_per_change + min_work
-  bytes = min(max(Int(needed), min_bytes), max_memory)
+  bytes = Int(min(max(needed, min_bytes), i128(max_memory)))
 
   // The fronts get half of the bytes, the residues a third and the bundles a sixth.
-  budget = Budget {
+  var budget = Budget {
     work,
     bytes,
     // More residues than the table has cells could take longer than the table.
-    residues: min(Int(cells), bytes / 3 / bytes_per_residue),
+    residues: Int(min(cells, i128(bytes / 3 / bytes_per_residue))),
     // One bundle for each entry counts among the lists of the items.
     bundles: catalog.entries.size + bytes / 6 / bytes_per_bundle,
   }
 
-  // Without rounding, the two axes give the same answer.
-  if unit == 1 or is_by_weight(catalog, bound / unit, max_memory) {
-    return Plan { unit: 1, most_lost: 0, budget }
+  var fallback = Fallback.table
+  if needed > max_memory {
+    fallback = :refusal(Shortage { needed, max_memory })
+    budget = with_work(budget, max_work, catalog)
   }
 
-  Plan { unit, most_lost, budget }
+  // Without rounding, the two axes give the same answer.
+  if unit == 1 or is_by_weight(catalog, bound / unit, max_memory) {
+    return Plan { unit: 1, most_lost: 0, budget, fallback }
+  }
+
+  Plan { unit, most_lost, budget, fallback }
+}
+
+// Returns a budget that takes about as long as so much `work`. A search goes over its residues for
+// each bundle without counting that, so they're cut too.
+fn with_work(budget: Budget, work: Int, catalog: Catalog) -> Budget {
+  bundles = catalog.entries.sum(entry => entry.limit.bit_width())
+  residues = min(budget.residues, few_residues + work * residues_per_change / bundles)
+  Budget { ..budget, work, residues }
 }
 
 // Whether the exact table by weight is quicker than the rounded one, or is the only one that fits.

@@ -25,7 +25,7 @@ const light_work = 4096
 
 // A table of this many residues is quick enough to make at once. A larger one waits until the
 // search has done about as much work without it.
-const few_residues = 4096
+pub const few_residues = 4096
 
 // `value` is the most that any selection is worth, with its values rounded if they are.
 pub data Found { counts: List<Int>, value: Int }

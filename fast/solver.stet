@@ -1,6 +1,8 @@
-// Gives the same answers as the plain solver in core/, but usually without filling its table.
+// Gives the same answers as the plain solver in core/, but usually without filling its table. So it
+// can also answer many problems whose table doesn't fit in memory.
 
-import ../core/entries { Amount }
+import ../core/ceiling as plain_ceiling { Price }
+import ../core/entries { Amount, Positive }
 import ../core/problem {
   Refusal, Selection, Tolerance, allowed_loss, is_allowed, is_close, is_fair, is_sound,
   nothing_beats,
@@ -8,14 +10,23 @@ import ../core/problem {
 import ../core/solver as plain
 import ./catalog { Catalog, best_fits }
 import ./ceiling
-import ./front { GaveUp }
-import ./moves { Base, max_amount, workable }
+import ./front { Budget, GaveUp }
+import ./moves { Base, max_amount, roundings_in, workable }
 import ./overflow
 import ./plan { Plan }
 import ./rival { Rival, best_counts, fits, value_in }
-import ./search
+import ./search { Found }
 import ./steps { Packing, Steps }
 import ./sums
+
+// A problem that the greedy selection didn't settle. `price` is the marginal one, and gave `bound`.
+data Unsettled {
+  catalog: read Catalog,
+  steps: read Steps,
+  greedy: Packing,
+  price: Price,
+  bound: Amount,
+}
 
 pub fn solve(catalog: Catalog, tolerance: Tolerance, max_memory: Size) -> Selection fails Refusal {
   proved require catalog.is_faithful()
@@ -58,11 +69,7 @@ fn without_table(
   rival: Rival,
 ) -> Selection? fails Refusal {
   proved require catalog.is_faithful() and fits(catalog, rival)
-  claim if succeeds and result is some(chosen) {
-    is_sound(catalog.given, catalog.capacity, chosen)
-      and value_in(catalog.entries, rival) <= chosen.upper_bound
-  }
-
+  claim if succeeds and result is some(chosen) { answers(chosen, catalog, rival) }
   claim if fails refusal {
     is_fair(refusal, catalog.given, catalog.capacity, max_memory)
   }
@@ -89,28 +96,74 @@ fn without_table(
   }
 
   plan = Plan(catalog, Int(greedy.value), bound, tolerance, max_memory)
-  if plan.unit == 1
-      and sums.is_evenly_dense(catalog.entries)
-      and sums.heaviest(catalog, rival) is some(heaviest) {
-    return audited(catalog, heaviest.counts, heaviest.value)
+  unsettled = Unsettled { catalog, steps, greedy, price, bound }
+  if plan.unit == 1 and plan.fallback is :table and by_sums(catalog, rival) is some(chosen) {
+    return chosen
   }
 
-  if max(catalog.capacity, bound) >= max_amount { return none }
-  base = Base(catalog, workable(price, bound), plan.unit, rival)
-  known_value = Int(greedy.value) - plan.most_lost
-  found = search.best(catalog, base, known_value, plan.budget, rival) catch GaveUp(_) {
-    return none
+  chosen = if plan.unit == 1 {
+    unsettled.exactly(plan.budget, rival)
+  } else {
+    unsettled.rounded(plan, plan.budget, rival)
   }
 
-  if plan.unit == 1 { return audited(catalog, found.counts, found.value) }
+  if chosen is none and plan.fallback is :refusal(shortage) { fail :too_much_memory(shortage) }
+  chosen
+}
+
+fn Unsettled.exactly(self, budget: Budget, rival: Rival) -> Selection? {
+  proved require @catalog.is_faithful() and fits(@catalog, rival)
+  claim if result is some(chosen) { answers(chosen, @catalog, rival) }
+
+  found = try @search(1, @greedy.value, budget, rival)
+  audited(@catalog, found.counts, found.value)
+}
+
+fn Unsettled.rounded(self, plan: Plan, budget: Budget, rival: Rival) -> Selection? {
+  proved require @catalog.is_faithful() and fits(@catalog, rival)
+  proved require plan.most_lost == (plan.unit - 1) * roundings_in(@catalog)
+  claim if result is some(chosen) { answers(chosen, @catalog, rival) }
+
+  found = try @search(plan.unit, @greedy.value - plan.most_lost, budget, rival)
 
   // Rounding ignores what's worth less than a unit, though there may be room for it.
-  var filled = steps.packing_of(found.counts)
-  steps.fill(edit filled)
-  better = if greedy.value > filled.value { greedy } else { filled }
+  var filled = @steps.packing_of(found.counts)
+  @steps.fill(edit filled)
+  better = if @greedy.value > filled.value { @greedy } else { filled }
   unrounded = found.value + plan.most_lost
-  upper_bound = if unrounded <= bound { unrounded } else { ceiling.at_price(catalog, price, rival) }
-  audited(catalog, better.counts, upper_bound)
+  upper_bound = if unrounded <= @bound {
+    unrounded
+  } else {
+    ceiling.at_price(@catalog, @price, rival)
+  }
+
+  audited(@catalog, better.counts, upper_bound)
+}
+
+fn Unsettled.search(
+  self,
+  unit: Positive,
+  known_value: i128,
+  budget: Budget,
+  rival: Rival,
+) -> Found? {
+  proved require fits(@catalog, rival)
+  claim if result is some(found) {
+    value_in(@catalog.entries, rival) <= found.value + (unit - 1) * roundings_in(@catalog)
+  }
+
+  if max(@catalog.capacity, @bound) >= max_amount { return none }
+  base = Base(@catalog, workable(@price, @bound), unit, rival)
+  search.best(@catalog, base, Int(known_value), budget, rival) catch GaveUp(_) { return none }
+}
+
+fn by_sums(catalog: Catalog, rival: Rival) -> Selection? {
+  proved require catalog.is_faithful() and fits(catalog, rival)
+  claim if result is some(chosen) { answers(chosen, catalog, rival) }
+
+  if not sums.is_evenly_dense(catalog.entries) { return none }
+  heaviest = try sums.heaviest(catalog, rival)
+  audited(catalog, heaviest.counts, heaviest.value)
 }
 
 fn audited(catalog: Catalog, counts: [Int], upper_bound: Int) -> Selection {
@@ -124,4 +177,10 @@ fn audited(catalog: Catalog, counts: [Int], upper_bound: Int) -> Selection {
 fn is_lightest(packing: Packing, steps: Steps, capacity: Amount) -> Bool {
   weight = capacity - packing.room
   weight == 0 or steps.prefix_within(weight - 1).bound() < packing.value
+}
+
+// Whether a selection is sound, and its bound holds for the rival.
+spec fn answers(chosen: Selection, catalog: Catalog, rival: [Int]) -> Bool {
+  is_sound(catalog.given, catalog.capacity, chosen)
+    and value_in(catalog.entries, rival) <= chosen.upper_bound
 }

@@ -45,11 +45,19 @@ test "it's within the tolerance of exact mode, with many items and copies" (seed
   for tolerance in tolerances[1..] { expect_within(heavy, capacity << 40, best, tolerance) }
 }
 
-test "a tolerance solves what exact mode has no memory for" {
+test "a tolerance solves what exact mode has no table for" {
   unit = 1_000_000_000_000
   things = [single(3 * unit, 4 * unit), single(2 * unit, 2 * unit), single(2 * unit, 2 * unit + 1)]
-  expect choose(things, 4 * unit) fails :too_much_memory(_)
+  expect problems.table_bytes(things, 4 * unit, 0) == 24 * (4 * unit + 1)
   expect_within(things, 4 * unit, 4 * unit + 1, 0.001)
+}
+
+test "a tolerance solves what exact mode has no memory for" {
+  var rng = random.new(1)
+  amounts = List.filled_by(40, _ => rng.between(1 << 40, 1 << 41))
+  (things, target) = (amounts.map(amount => single(amount, amount)), amounts[20..].sum())
+  expect choose(things, target, max_memory: 1_000_000) fails :too_much_memory(_)
+  expect choose(things, target, 0.002, max_memory: 1_000_000).value >= target - target / 500
 }
 
 test "billions of copies that are each worth less than the rounding still add up" {

@@ -80,10 +80,11 @@ test "a total value that overflows is refused" {
   expect choose([single(1, Int.max_value() - 1), single(1, 1)], 2).value == Int.max_value()
 }
 
-test "a table that's too large is refused" {
+test "a table that's too large is refused, if there's no memory to do without it" {
   unit = 1_000_000_000_000
   things = [single(3 * unit, 4 * unit), single(2 * unit, 2 * unit), single(2 * unit, 2 * unit + 1)]
-  expect choose(things, 4 * unit) fails :too_much_memory(_)
+  expect choose(things, 4 * unit, max_memory: 0) fails :too_much_memory(_)
+  expect choose(things, 4 * unit).counts == [0, 1, 1]
 }
 
 test "values that overflow together are accepted if they can't be taken together" {

@@ -2,6 +2,7 @@
 // or refused for a true reason.
 import knapsack { Rule, Tolerance }
 import random
+import ../core/solver as plain
 import ./model { Thing }
 import ./problems { choose, crowded, expect_as_plain, table_bytes }
 
@@ -152,7 +153,15 @@ test "a refusal for memory asks for what's enough, and no more than README.md sa
     expect needed <= 24 * (capacity + 1)
     expect (needed / 24 - 1) * tolerance.units <= 2_000_000_000 * rounded_count(things, capacity)
     expect choose(things, capacity, tolerance, max_memory: needed) succeeds
-    expect choose(things, capacity, tolerance, max_memory: needed - 1) fails :too_much_memory(_)
+
+    // The table needs every byte, and if the package refuses, it asks for just as many.
+    expect plain.solve(
+      problems.items_of(things),
+      capacity,
+      tolerance,
+      needed - 1,
+    ) fails :too_much_memory(_)
+    for max_memory in [0, needed - 1] { expect_as_plain(things, capacity, tolerance, max_memory) }
   }
 }
 

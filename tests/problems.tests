@@ -1,6 +1,7 @@
 // Ways to write and to generate problems.
 import knapsack
 import random
+import ../core/compare { is_as_plain, outcome_of }
 import ../core/problem { Item }
 import ../core/solver as plain
 import ./model { Thing }
@@ -22,22 +23,14 @@ pub fn choose(
   )
 }
 
-type Outcome = chosen(knapsack.Selection) | refused(knapsack.Refusal)
-
-// The package has to give the plain solver's very counts, bound or refusal.
 pub fn expect_as_plain(
   things: [Thing],
   capacity: Int,
   tolerance: knapsack.Tolerance = 0,
   max_memory: Size = knapsack.default_max_memory,
 ) {
-  expect outcome_of(() => choose(things, capacity, tolerance, max_memory))
-    == outcome_of(() => plain.solve(items_of(things), capacity, tolerance, max_memory))
-}
-
-fn outcome_of(solve: fn() -> knapsack.Selection fails knapsack.Refusal) -> Outcome {
-  chosen = solve() catch refusal { return :refused(refusal) }
-  :chosen(chosen)
+  outcome = outcome_of(() => choose(things, capacity, tolerance, max_memory))
+  expect is_as_plain(outcome, items_of(things), capacity, tolerance, max_memory)
 }
 
 // Returns the size of the smaller table, or none for a problem that needs no table.

@@ -60,3 +60,15 @@ test "the earlier twin is preferred when the search leaves it to the table" (see
     expect_earlier_first(things, choose(things, capacity, max_memory: 24 * (capacity + 1)).counts)
   }
 }
+
+test "the earlier twin is preferred when the table doesn't fit" (seed: u32) {
+  var rng = random.new(seed)
+  unit = 1 << 40
+  kinds = crowded(edit rng, rng.between(1, 6), 4 * unit, unit).map(thing => {
+    weight = thing.weight + unit
+    Thing { ..thing, weight, value: if seed % 2 == 0 { weight } else { weight + thing.value } }
+  })
+
+  things = repeated(edit rng, kinds, rng.below(30))
+  expect_earlier_first(things, choose(things, rng.below(20 * unit)).counts)
+}

@@ -1,0 +1,32 @@
+// Says whether the package agrees with the plain solver. Only tests and tested claims use this.
+import ./problem { Item, Refusal, Selection, Shortage, Tolerance }
+import ./solver as plain
+
+// A test has no time for a larger table than this, in bytes.
+const largest_table = 1 << 18
+
+pub type Outcome = chosen(Selection) | refused(Refusal)
+
+pub fn outcome_of(solve: fn() -> Selection fails Refusal) -> Outcome {
+  chosen = solve() catch refusal { return :refused(refusal) }
+  :chosen(chosen)
+}
+
+// The package has to give the plain solver's very counts, bound or refusal. But in place of a
+// refusal for memory, it may give the answer that enough memory would.
+pub fn is_as_plain(
+  outcome: Outcome,
+  items: [Item],
+  capacity: Int,
+  tolerance: Tolerance,
+  max_memory: Size,
+) -> Bool {
+  expected = outcome_of(() => plain.solve(items, capacity, tolerance, max_memory))
+  if outcome == expected { return true }
+  if outcome is :refused(_) { return false }
+  :refused(:too_much_memory(Shortage { needed, .. })) = expected else return false
+
+  // tests/no_table.tests checks the answers whose table is too large to compare with.
+  needed > largest_table
+    or outcome == outcome_of(() => plain.solve(items, capacity, tolerance, Size(needed)))
+}
