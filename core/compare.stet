@@ -1,4 +1,5 @@
 // Says whether the package agrees with the plain solver. Only tests and tested claims use this.
+import ./entries { entries_of }
 import ./problem { Item, Refusal, Selection, Shortage, Tolerance }
 import ./solver as plain
 
@@ -13,7 +14,8 @@ pub fn outcome_of(solve: fn() -> Selection fails Refusal) -> Outcome {
 }
 
 // The package has to give the plain solver's very counts, bound or refusal. But in place of a
-// refusal for memory, it may give the answer that enough memory would.
+// refusal for memory, it may give the answer that enough memory would. And with a tolerance, it may
+// give the exact answer of an evenly dense problem, whose bit sets fit where that table doesn't.
 pub fn is_as_plain(
   outcome: Outcome,
   items: [Item],
@@ -24,9 +26,23 @@ pub fn is_as_plain(
   expected = outcome_of(() => plain.solve(items, capacity, tolerance, max_memory))
   if outcome == expected { return true }
   if outcome is :refused(_) { return false }
+  if tolerance > 0 and is_evenly_dense(items, capacity) and is_exact(outcome, items, capacity) {
+    return true
+  }
+
   :refused(:too_much_memory(Shortage { needed, .. })) = expected else return false
 
   // tests/no_table.tests checks the answers whose table is too large to compare with.
   needed > largest_table
     or outcome == outcome_of(() => plain.solve(items, capacity, tolerance, Size(needed)))
+}
+
+fn is_exact(outcome: Outcome, items: [Item], capacity: Int) -> Bool {
+  outcome is :chosen(chosen)
+    and chosen.value == chosen.upper_bound
+    and is_as_plain(outcome, items, capacity, tolerance: 0, max_memory: 0)
+}
+
+fn is_evenly_dense(items: [Item], capacity: Int) -> Bool {
+  plain.is_evenly_dense(entries_of(items, capacity) catch _ { return false })
 }

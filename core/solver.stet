@@ -79,7 +79,7 @@ fn Plan.work(self, entries: [Entry]) -> i128 {
   if @axis is :by_weight and is_evenly_dense(entries) { work / table.bits_per_word } else { work }
 }
 
-fn is_evenly_dense(entries: [Entry]) -> Bool {
+pub fn is_evenly_dense(entries: [Entry]) -> Bool {
   first = entries[0]
   entries.all(entry => i128(entry.value) * first.weight == i128(first.value) * entry.weight)
 }

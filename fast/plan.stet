@@ -10,7 +10,7 @@ import ./menu { bytes_per_bundle }
 import ./moves { roundings_in }
 import ./residues { bytes_per_residue }
 import ./search { few_residues }
-import ./sums { is_evenly_dense }
+import ./sums { is_evenly_dense, sure_cost }
 
 // A search may handle one change for this many of the table's cells, so that one which gives up
 // has added little to the table's time.
@@ -27,8 +27,8 @@ const min_bytes = 1 << 27
 // and not timed, so that every machine refuses the same problems.
 const max_work = 1 << 28
 
-// What's left if the budget runs out.
-pub type Fallback = table | refusal(Shortage)
+// What's left if the budget runs out. Bit sets are exact, and only suit evenly dense entries.
+pub type Fallback = table | bit_sets | refusal(Shortage)
 
 // Values are rounded down to a multiple of `unit`, which costs no selection more than `most_lost`.
 pub data Plan { unit: Positive, most_lost: Amount, budget: Budget, fallback: Fallback }
@@ -49,11 +49,11 @@ pub fn Plan.new(
   (unit, most_lost) = rounding(catalog, greedy_value, tolerance)
   cells = i128(min(catalog.capacity, bound / unit)) + 1
   needed = cells * table.bytes_per_cell
-  work = cells * catalog.entries.size / cells_per_change + min_work
+  work = work_before(cells * catalog.entries.size)
   bytes = Int(min(max(needed, min_bytes), i128(max_memory)))
 
   // The fronts get half of the bytes, the residues a third and the bundles a sixth.
-  var budget = Budget {
+  budget = Budget {
     work,
     bytes,
     // More residues than the table has cells could take longer than the table.
@@ -62,19 +62,29 @@ pub fn Plan.new(
     bundles: catalog.entries.size + bytes / 6 / bytes_per_bundle,
   }
 
-  var fallback = Fallback.table
-  if needed > max_memory {
-    fallback = :refusal(Shortage { needed, max_memory })
-    budget = with_work(budget, max_work, catalog)
-  }
+  var plan = Plan { unit, most_lost, budget, fallback: :table }
 
   // Without rounding, the two axes give the same answer.
-  if unit == 1 or is_by_weight(catalog, bound / unit, max_memory) {
-    return Plan { unit: 1, most_lost: 0, budget, fallback }
+  if unit > 1 and is_by_weight(catalog, bound / unit, max_memory) {
+    (plan.unit, plan.most_lost) = (1, 0)
   }
 
-  Plan { unit, most_lost, budget, fallback }
+  has_table = needed <= max_memory
+  if has_table and plan.unit == 1 { return plan }
+  if sure_cost(catalog, max_memory) is some(words)
+      and (not has_table or work_before(words) < work) {
+    plan.budget = with_work(budget, Int(min(work_before(words), max_work)), catalog)
+    plan.fallback = :bit_sets
+  } else if not has_table {
+    plan.budget = with_work(budget, max_work, catalog)
+    plan.fallback = :refusal(Shortage { needed, max_memory })
+  }
+
+  plan
 }
+
+// How much work it's worth doing to avoid writing so many cells.
+fn work_before(cells: i128) -> i128 { cells / cells_per_change + min_work }
 
 // Returns a budget that takes about as long as so much `work`. A search goes over its residues for
 // each bundle without counting that, so they're cut too.

@@ -19,6 +19,8 @@ import ./search { Found }
 import ./steps { Packing, Steps }
 import ./sums
 
+const any_work = i128.max_value()
+
 // A problem that the greedy selection didn't settle. `price` is the marginal one, and gave `bound`.
 data Unsettled {
   catalog: read Catalog,
@@ -97,24 +99,33 @@ fn without_table(
 
   plan = Plan(catalog, Int(greedy.value), bound, tolerance, max_memory)
   unsettled = Unsettled { catalog, steps, greedy, price, bound }
-  if plan.unit == 1 and plan.fallback is :table and by_sums(catalog, rival) is some(chosen) {
+
+  // Sums never take longer than an exact table, so they needn't give up.
+  if plan.unit == 1
+      and plan.fallback is :table
+      and by_sums(catalog, max_memory, any_work, rival) is some(chosen) {
     return chosen
   }
 
-  chosen = if plan.unit == 1 {
+  tried = if plan.unit == 1 {
     unsettled.exactly(plan.budget, rival)
   } else {
     unsettled.rounded(plan, plan.budget, rival)
   }
 
-  if chosen is none and plan.fallback is :refusal(shortage) { fail :too_much_memory(shortage) }
-  chosen
+  if tried is not none { return tried }
+  match plan.fallback {
+    :table => none
+    :bit_sets => by_sums(catalog, max_memory, any_work, rival) else panic("the bit sets fit")
+    :refusal(shortage) => fail :too_much_memory(shortage)
+  }
 }
 
 fn Unsettled.exactly(self, budget: Budget, rival: Rival) -> Selection? {
   proved require @catalog.is_faithful() and fits(@catalog, rival)
   claim if result is some(chosen) { answers(chosen, @catalog, rival) }
 
+  if by_sums(@catalog, budget.bytes, budget.work, rival) is some(chosen) { return chosen }
   found = try @search(1, @greedy.value, budget, rival)
   audited(@catalog, found.counts, found.value)
 }
@@ -157,12 +168,12 @@ fn Unsettled.search(
   search.best(@catalog, base, Int(known_value), budget, rival) catch GaveUp(_) { return none }
 }
 
-fn by_sums(catalog: Catalog, rival: Rival) -> Selection? {
+fn by_sums(catalog: Catalog, bytes: Size, work: i128, rival: Rival) -> Selection? {
   proved require catalog.is_faithful() and fits(catalog, rival)
   claim if result is some(chosen) { answers(chosen, catalog, rival) }
 
   if not sums.is_evenly_dense(catalog.entries) { return none }
-  heaviest = try sums.heaviest(catalog, rival)
+  heaviest = sums.heaviest(catalog, bytes, work, rival) catch GaveUp(_) { return none }
   audited(catalog, heaviest.counts, heaviest.value)
 }
 

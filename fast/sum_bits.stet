@@ -6,9 +6,24 @@ import bitset { BitSet }
 import ./catalog { Catalog, Entry, Span, group_start }
 import ./rival { Rival, copies_in, fits, keeps_limits, taken, totals_join, weight_in }
 
+// Making a row and reading it take about as long as this many passes over it.
+const passes_per_row = 8
+
 // The sums up to `last`. None so far is above `reach`, so the words after that are left alone.
 type Row { last: Size, reach: Size = 0, words: List<u64>, before: List<u64> = [] }
   claim @words.size == @last / 64 + 1
+
+pub fn row_words(last: Int) -> Int { last / 64 + 1 }
+
+// Two rows are alive at once, and a group needs a copy of one.
+pub fn rows_bytes(catalog: Catalog, last: Int) -> Int {
+  8 * row_words(last) * if catalog.groups.is_empty() { 2 } else { 3 }
+}
+
+// About how many words are written in finding the entries' sums up to `last`.
+pub fn words_written(entries: [Entry], last: Int) -> i128 {
+  i128(row_words(last)) * (passes_per_row + entries.sum(entry => entry.limit.bit_width()))
+}
 
 // Returns the sums up to `last` of the weights in a span.
 pub fn sums_of(catalog: Catalog, span: Span, last: Size) -> BitSet {
@@ -111,6 +126,7 @@ fn Row.offer_group(edit self, members: [Entry]) {
 
   @reach = min(@reach + heaviest, @last)
   @before.clear()
+  @before.reserve_exact(@words.size)
   @before.extend(@words[..@reach / 64 + 1])
   for at, entry in members {
     // The row has each earlier sum plus each member so far.

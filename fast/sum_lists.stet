@@ -11,19 +11,19 @@ const max_sums = 1 << 15
 const cells_per_sum = 8
 
 // A listed sum takes about as long as this many bits of a bit set.
-const bits_per_sum = 512
+pub const bits_per_sum = 512
 
-type Lister { max_size: Size, work_left: i128 }
+// `work_left` counts listed sums.
+pub type Lister { max_size: Size, pub readonly work_left: i128 }
 
-// Returns the least sum of `few` that `others` can bring to exactly `target`. All must be loose. It
-// gives up once bit sets of so many `cells` would have been as quick, or before it takes more
-// memory than a table of them.
-pub fn least_part(few: [Entry], others: [Entry], target: Int, cells: Int) -> Int? fails GaveUp {
-  var lister = Lister {
-    max_size: min(cells / cells_per_sum, max_sums),
-    work_left: i128(cells / bits_per_sum) * (few.size + others.size),
-  }
+// It gives up before it takes more memory than a table of so many `cells`.
+pub fn Lister.new(cells: Int, work: i128) -> Lister {
+  Lister { max_size: min(cells / cells_per_sum, max_sums), work_left: work }
+}
 
+// Returns the least sum of `few` that `others` can bring to exactly `target`. All must be loose.
+pub fn Lister.least_part(edit self, few: [Entry], others: [Entry], target: Int) -> Int?
+    fails GaveUp {
   // Each round tries the sums up to that of one more of the lightest bundles, which are about three
   // times as many.
   (parts, rests) = (bundles_of(few), bundles_of(others))
@@ -31,13 +31,13 @@ pub fn least_part(few: [Entry], others: [Entry], target: Int, cells: Int) -> Int
   for weight in reverse parts {
     reach = min(reach + weight, target)
     var candidates = unsummed()
-    for part in parts { lister.offer(edit candidates, part, reach) }
+    for part in parts { @offer(edit candidates, part, reach) }
     candidates.retain(sum => sum > tried)
 
     // Listing the others' sums costs too much to do for only a few more candidates.
     is_last = reach == min(target, parts.sum())
     if not is_last and candidates.size < fewest_worth_trying(rests) { continue }
-    if lister.least_completed(candidates, reach, rests, target) is some(least) { return least }
+    if @least_completed(candidates, reach, rests, target) is some(least) { return least }
     if is_last { break }
     tried = reach
   }

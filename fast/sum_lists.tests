@@ -16,7 +16,7 @@ fn every_sum(entries: [Entry]) -> Set<Int> {
   sums
 }
 
-// The scale makes bit sets so slow that it never gives up.
+// The scale allows it so much memory that it never gives up.
 test "the least part matches listing every sum" (seed: u32) {
   var rng = random.new(seed)
   scale = 1_000_000
@@ -24,7 +24,8 @@ test "the least part matches listing every sum" (seed: u32) {
   (parts, rests) = (every_sum(few).keys(), every_sum(others))
   for _ in 0..10 {
     target = scale * rng.between(1, 2000)
-    expect least_part(few, others, target, cells: target)
+    var lister = Lister(cells: target, work: i128.max_value())
+    expect lister.least_part(few, others, target)
       == parts.filter(part => rests.has(target - part)).min()
   }
 }

@@ -5,12 +5,17 @@
 part proofs/sums
 
 import ../core/entries { Positive }
+import ../core/table { bits_per_word, bytes_per_cell }
 import ./catalog { Catalog, Entry, Span }
 import ./front { GaveUp }
 import ./rival { Rival, copies_in, fits, taken, value_in, weight_in }
 import ./search { Found }
-import ./sum_bits { closest_sum, sums_of }
-import ./sum_lists { least_part }
+import ./sum_bits { closest_sum, rows_bytes, sums_of, words_written }
+import ./sum_lists { Lister, bits_per_sum }
+
+// Sorting a bundle and offering it to each round's lists take about as long as listing this many
+// sums.
+const sums_per_bundle = 16
 
 pub fn is_evenly_dense(entries: [Entry]) -> Bool {
   claim if result { entries.size > 0 and are_as_dense(entries, entries[0]) }
@@ -20,23 +25,34 @@ pub fn is_evenly_dense(entries: [Entry]) -> Bool {
     and entries.all(entry => i128(entry.value) * first.weight == i128(first.value) * entry.weight)
 }
 
+// If `heaviest` can't fail for lack of `bytes`, returns about how many words its bit sets write.
+pub fn sure_cost(catalog: Catalog, bytes: Size) -> i128? {
+  Catalog { entries, capacity, .. } = catalog
+  if not is_evenly_dense(entries) or capacity.checked_mul(entries.size) is none { return none }
+  last = capacity / common_factor(entries)
+  if rows_bytes(catalog, last) > bytes { return none }
+  words_written(entries, last)
+}
+
 // The catalog's weights have no common factor, and are also its values. At the start of each stage,
 // and at the end, `totals` has the most that the stages before it can weigh.
-type Sums { catalog: Catalog, totals: List<Int>, counts: List<Int> }
+type Sums { catalog: Catalog, totals: List<Int>, counts: List<Int>, bytes: Size, work_left: i128 }
 
 // Returns how many of each entry the table would take, and the most that a selection can be worth.
-// That comes from the sums that can be made, and not from the counts. Returns none if the weights
-// are too large to add up.
-pub fn heaviest(catalog: Catalog, rival: Rival) -> Found? {
+// That comes from the sums that can be made, and not from the counts. It gives up if the weights
+// are too large to add up, or before it takes more than `bytes`, or longer than listing `work`
+// sums.
+pub fn heaviest(catalog: Catalog, bytes: Size, work: i128, rival: Rival) -> Found fails GaveUp {
   proved require fits(catalog, rival)
   proved require catalog.entries.size > 0 and are_as_dense(catalog.entries, catalog.entries[0])
-  claim if result is some(found) { value_in(catalog.entries, rival) <= found.value }
+  claim if succeeds { value_in(catalog.entries, rival) <= result.value }
 
   factor = common_factor(catalog.entries)
-  var sums = try Sums.of(divided(catalog, factor, rival))
+  var sums = Sums.of(divided(catalog, factor, rival), bytes, work) else fail GaveUp {}
   whole = catalog.whole()
   var most = sums.catalog.capacity
   if not sums.make(whole, most) {
+    sums.pay_for_row(whole, most)
     most = closest_sum(sums.catalog, rival)
     if not sums.make(whole, most) { panic("the closest sum can be made") }
   }
@@ -83,7 +99,7 @@ fn divided(catalog: Catalog, factor: Positive, rival: Rival) -> Catalog {
 }
 
 // Once the last total fits in an Int, so does every sum of the weights.
-fn Sums.of(take catalog: Catalog) -> Sums? {
+fn Sums.of(take catalog: Catalog, bytes: Size, work: i128) -> Sums? {
   claim if result is some(sums) { sums.catalog == catalog }
 
   var totals = List.filled(catalog.entries.size + 1, 0)
@@ -95,7 +111,7 @@ fn Sums.of(take catalog: Catalog) -> Sums? {
     totals[end] = try totals[start].checked_add(catalog.entries[end - 1].weight)
   }
 
-  Sums { counts: List.filled(catalog.entries.size, 0), catalog, totals }
+  Sums { counts: List.filled(catalog.entries.size, 0), catalog, totals, bytes, work_left: work }
 }
 
 fn Sums.total(self, span: Span) -> Int { @totals[span.end] - @totals[span.start] }
@@ -103,7 +119,7 @@ fn Sums.total(self, span: Span) -> Int { @totals[span.end] - @totals[span.start]
 // Sets a span's counts so that they weigh exactly `target`, or returns false if none do. Like
 // `table.trace_back`, it gives the earlier half as much as it can.
 // allow(may-not-terminate): two cuts either halve the span or leave just one stage.
-fn Sums.make(edit self, span: Span, target: Int) -> Bool {
+fn Sums.make(edit self, span: Span, target: Int) -> Bool fails GaveUp {
   if target > @total(span) { return false }
   if target == 0 {
     @counts[span.start..span.end].fill(0)
@@ -134,30 +150,51 @@ fn Sums.make_in_stage(edit self, stage: Span, target: Int) -> Bool {
 }
 
 // Returns the most that the earlier span can weigh while the two weigh exactly `target`.
-fn Sums.largest_share(self, earlier: Span, later: Span, target: Int) -> Int? {
+fn Sums.largest_share(edit self, earlier: Span, later: Span, target: Int) -> Int? fails GaveUp {
   if later.end > @catalog.loose_count { return @share_by_bits(earlier, later, target) }
-  @share_by_lists(earlier, later, target) catch GaveUp(_) { @share_by_bits(earlier, later, target) }
+  bundles = @catalog.entries[earlier.start..later.end].sum(entry => entry.limit.bit_width())
+  @spend(bundles * sums_per_bundle)
+
+  // The lists give up once bit sets up to the target would have been as quick.
+  work = min(i128(target / bits_per_sum) * (later.end - earlier.start), @work_left)
+  var lister = Lister(cells: min(target, @bytes / bytes_per_cell), work)
+  share = @share_by_lists(edit lister, earlier, later, target) catch GaveUp(_) {
+    @share_by_bits(earlier, later, target)
+  }
+
+  @spend(work - lister.work_left)
+  share
 }
 
 // The later span takes as little as it can, or equally, the earlier leaves out as little as it can.
-fn Sums.share_by_lists(self, earlier: Span, later: Span, target: Int) -> Int? fails GaveUp {
+fn Sums.share_by_lists(self, edit lister: Lister, earlier: Span, later: Span, target: Int) -> Int?
+    fails GaveUp {
   first = @catalog.entries[earlier.start..earlier.end]
   second = @catalog.entries[later.start..later.end]
-
-  // Whichever sum is looked for, the bit sets would reach up to the target.
-  cells = target
-  if target <= @total(earlier) { return target - try least_part(second, first, target, cells) }
-  @total(earlier) - try least_part(first, second, @total(earlier) + @total(later) - target, cells)
+  if target <= @total(earlier) { return target - try lister.least_part(second, first, target) }
+  @total(earlier) - try lister.least_part(first, second, @total(earlier) + @total(later) - target)
 }
 
-fn Sums.share_by_bits(self, earlier: Span, later: Span, target: Int) -> Int? {
+fn Sums.share_by_bits(edit self, earlier: Span, later: Span, target: Int) -> Int? fails GaveUp {
+  for span in [earlier, later] { @pay_for_row(span, min(target, @total(span))) }
   shares = sums_of(@catalog, earlier, min(target, @total(earlier)))
   rests = sums_of(@catalog, later, min(target, @total(later)))
   for rest in rests.iter_from(target - @total(earlier)) {
     if shares.has(target - rest) { return target - rest }
+    @spend(1)
   }
 
   none
+}
+
+fn Sums.pay_for_row(edit self, span: Span, last: Int) fails GaveUp {
+  if rows_bytes(@catalog, last) > @bytes { fail GaveUp {} }
+  @spend(words_written(@catalog.entries[span.start..span.end], last) * bits_per_word / bits_per_sum)
+}
+
+fn Sums.spend(edit self, work: i128) fails GaveUp {
+  @work_left -= work
+  if @work_left < 0 { fail GaveUp {} }
 }
 
 // Whether every entry has as much value for its weight as the first.
