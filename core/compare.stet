@@ -6,6 +6,9 @@ import ./solver as plain
 // A test has no time for a larger table than this, in bytes.
 const largest_table = 1 << 18
 
+// A table is slow if its bytes times the items come to this.
+const slow_table = 1 << 28
+
 pub type Outcome = chosen(Selection) | refused(Refusal)
 
 pub fn outcome_of(solve: fn() -> Selection fails Refusal) -> Outcome {
@@ -15,7 +18,7 @@ pub fn outcome_of(solve: fn() -> Selection fails Refusal) -> Outcome {
 
 // The package has to give the plain solver's very counts, bound or refusal. But in place of a
 // refusal for memory, it may give the answer that enough memory would. And with a tolerance, it may
-// give the exact answer of an evenly dense problem, whose bit sets fit where that table doesn't.
+// give the exact answer if the problem is evenly dense or its table is slow.
 pub fn is_as_plain(
   outcome: Outcome,
   items: [Item],
@@ -26,7 +29,9 @@ pub fn is_as_plain(
   expected = outcome_of(() => plain.solve(items, capacity, tolerance, max_memory))
   if outcome == expected { return true }
   if outcome is :refused(_) { return false }
-  if tolerance > 0 and is_evenly_dense(items, capacity) and is_exact(outcome, items, capacity) {
+  if tolerance > 0
+      and is_exact(outcome, items, capacity)
+      and (is_evenly_dense(items, capacity) or has_slow_table(items, capacity, tolerance)) {
     return true
   }
 
@@ -45,4 +50,9 @@ fn is_exact(outcome: Outcome, items: [Item], capacity: Int) -> Bool {
 
 fn is_evenly_dense(items: [Item], capacity: Int) -> Bool {
   plain.is_evenly_dense(entries_of(items, capacity) catch _ { return false })
+}
+
+fn has_slow_table(items: [Item], capacity: Int, tolerance: Tolerance) -> Bool {
+  outcome = outcome_of(() => plain.solve(items, capacity, tolerance, max_memory: 0))
+  outcome is :refused(:too_much_memory(shortage)) and shortage.needed * items.size >= slow_table
 }

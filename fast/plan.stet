@@ -25,7 +25,7 @@ const min_bytes = 1 << 27
 
 // If the table doesn't fit, a search may do this much, which takes a second or two. It's counted
 // and not timed, so that every machine refuses the same problems.
-const max_work = 1 << 28
+const max_work = 1 << 27
 
 // What's left if the budget runs out. Bit sets are exact, and only suit evenly dense entries.
 pub type Fallback = table | bit_sets | refusal(Shortage)
@@ -52,16 +52,8 @@ pub fn Plan.new(
   work = work_before(cells * catalog.entries.size)
   bytes = Int(min(max(needed, min_bytes), i128(max_memory)))
 
-  // The fronts get half of the bytes, the residues a third and the bundles a sixth.
-  budget = Budget {
-    work,
-    bytes,
-    // More residues than the table has cells could take longer than the table.
-    residues: Int(min(cells, i128(bytes / 3 / bytes_per_residue))),
-    // One bundle for each entry counts among the lists of the items.
-    bundles: catalog.entries.size + bytes / 6 / bytes_per_bundle,
-  }
-
+  // More residues than the table has cells could take longer than the table.
+  budget = budget_of(catalog, work, bytes, max_residues: cells)
   var plan = Plan { unit, most_lost, budget, fallback: :table }
 
   // Without rounding, the two axes give the same answer.
@@ -73,10 +65,10 @@ pub fn Plan.new(
   if has_table and plan.unit == 1 { return plan }
   if sure_cost(catalog, max_memory) is some(words)
       and (not has_table or work_before(words) < work) {
-    plan.budget = with_work(budget, Int(min(work_before(words), max_work)), catalog)
+    plan.budget = short_budget(catalog, work_before(words), max_memory)
     plan.fallback = :bit_sets
   } else if not has_table {
-    plan.budget = with_work(budget, max_work, catalog)
+    plan.budget = short_budget(catalog, max_work, max_memory)
     plan.fallback = :refusal(Shortage { needed, max_memory })
   }
 
@@ -86,12 +78,23 @@ pub fn Plan.new(
 // How much work it's worth doing to avoid writing so many cells.
 fn work_before(cells: i128) -> i128 { cells / cells_per_change + min_work }
 
-// Returns a budget that takes about as long as so much `work`. A search goes over its residues for
-// each bundle without counting that, so they're cut too.
-fn with_work(budget: Budget, work: Int, catalog: Catalog) -> Budget {
+// Returns a budget that takes about as long as `wanted` work, up to `max_work`. A search goes over
+// its residues for each bundle without counting that, so they're limited too.
+pub fn short_budget(catalog: Catalog, wanted: i128, bytes: Size) -> Budget {
+  work = min(wanted, max_work)
   bundles = catalog.entries.sum(entry => entry.limit.bit_width())
-  residues = min(budget.residues, few_residues + work * residues_per_change / bundles)
-  Budget { ..budget, work, residues }
+  budget_of(catalog, work, bytes, max_residues: few_residues + work * residues_per_change / bundles)
+}
+
+// The fronts get half of the bytes, the residues a third and the bundles a sixth.
+fn budget_of(catalog: Catalog, work: i128, bytes: Size, max_residues: i128) -> Budget {
+  Budget {
+    work,
+    bytes,
+    residues: Int(min(max_residues, i128(bytes / 3 / bytes_per_residue))),
+    // One bundle for each entry counts among the lists of the items.
+    bundles: catalog.entries.size + bytes / 6 / bytes_per_bundle,
+  }
 }
 
 // Whether the exact table by weight is quicker than the rounded one, or is the only one that fits.

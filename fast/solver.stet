@@ -13,13 +13,17 @@ import ./ceiling
 import ./front { Budget, GaveUp }
 import ./moves { Base, max_amount, roundings_in, workable }
 import ./overflow
-import ./plan { Plan }
+import ./plan { Plan, short_budget }
 import ./rival { Rival, best_counts, fits, value_in }
 import ./search { Found }
 import ./steps { Packing, Steps }
 import ./sums
 
 const any_work = i128.max_value()
+
+// The work of the rounded search's turns, before the one that gets its whole budget. The first is
+// enough for everyday jobs.
+const turns = [1 << 18, 1 << 20, 1 << 22, 1 << 24]
 
 // A problem that the greedy selection didn't settle. `price` is the marginal one, and gave `bound`.
 data Unsettled {
@@ -110,7 +114,7 @@ fn without_table(
   tried = if plan.unit == 1 {
     unsettled.exactly(plan.budget, rival)
   } else {
-    unsettled.rounded(plan, plan.budget, rival)
+    unsettled.by_turns(plan, max_memory, rival)
   }
 
   if tried is not none { return tried }
@@ -118,6 +122,30 @@ fn without_table(
     :table => none
     :bit_sets => by_sums(catalog, max_memory, any_work, rival) else panic("the bit sets fit")
     :refusal(shortage) => fail :too_much_memory(shortage)
+  }
+}
+
+// Rounding can make an easy problem hard, as well as a hard one easy, and only trying tells which.
+// So the two ways take turns, which get longer.
+fn Unsettled.by_turns(self, plan: Plan, max_memory: Size, rival: Rival) -> Selection? {
+  proved require @catalog.is_faithful() and fits(@catalog, rival)
+  proved require plan.most_lost == (plan.unit - 1) * roundings_in(@catalog)
+  claim if result is some(chosen) { answers(chosen, @catalog, rival) }
+
+  budget = plan.budget
+  for work in turns {
+    if 4 * work > budget.work { break }
+    tried = @rounded(plan, short_budget(@catalog, work, max_memory), rival)
+      else @exactly(short_budget(@catalog, 4 * work, max_memory), rival)
+    if tried is not none { return tried }
+  }
+
+  if @rounded(plan, budget, rival) is some(chosen) { return chosen }
+  is_table_quick = plan.fallback is :table and budget.work < turns[0]
+  if is_table_quick {
+    none
+  } else {
+    @exactly(short_budget(@catalog, 2 * budget.work, max_memory), rival)
   }
 }
 

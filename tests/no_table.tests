@@ -55,6 +55,7 @@ test "20 invoices that can't meet a payment" {
 test "200 invoices that meet a payment of 50 million" {
   invoices = numbered(200, i => 1000 + i.pow(3) * 7919 % 1_500_000)
   expect subset_sum(invoices, 50_000_001, n => n).weight == 50_000_001
+  expect subset_sum(invoices, 50_000_001, n => n, tolerance: 0.00002).weight >= 49_999_001
 }
 
 test "a common factor lets bit sets fit where nothing else does" {
@@ -136,4 +137,16 @@ test "a subset sum is never refused if three bits for each sum fit" (seed: u32) 
     expect choose(things, target, tolerance, max_memory) succeeds
     expect_as_plain(things, target, tolerance, max_memory)
   }
+}
+
+// The weights make few sums, but rounding gives each sum many values.
+test "a tolerance gets the exact answer where only rounding makes a problem hard" {
+  things = numbered(100, i => {
+    weight = 1_000_003 * (10 + i * i % 89)
+    single(weight, weight + Int(i == 1))
+  })
+
+  // The rounded table only fits in the second, and would take seconds.
+  max_memory: Size = each(4_000_000, knapsack.default_max_memory)
+  expect choose(things, 2_000_500_000, 0.00001, max_memory) == choose(things, 2_000_500_000)
 }
