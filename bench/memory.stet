@@ -10,8 +10,14 @@ import ../core/solver as plain
 // The lists of the items are on top of `max_memory`.
 const bytes_per_item = 512
 
-data Thing { weight: Int, value: Int, rule: Rule }
-data Problem { things: List<Thing>, capacity: Int, tolerance: Tolerance = 0 }
+pub data Thing { weight: Int, value: Int, rule: Rule }
+
+pub data Problem {
+  things: List<Thing>,
+  capacity: Int,
+  tolerance: Tolerance = 0,
+  max_memory: Size = knapsack.default_max_memory,
+}
 
 type Case =
   | table_by_weight
@@ -38,7 +44,7 @@ fn with_fee(capacity: Int, heavier: Int = 1, dearer: Int = 1) -> List<Thing> {
   })
 }
 
-fn amount(weight: Int, rule: Rule) -> Thing { Thing { weight, value: weight, rule } }
+pub fn amount(weight: Int, rule: Rule) -> Thing { Thing { weight, value: weight, rule } }
 
 // The capacity should be a multiple of 1,000.
 fn problem_for(case: Case, capacity: Int) -> Problem {
@@ -125,17 +131,19 @@ pub fn any_problem(seed: Int) -> Problem {
   Problem { things, capacity: capacity + 1, tolerance: if is_rounded { 0.2 } else { 0 } }
 }
 
-fn solve(problem: Problem, max_memory: Size) {
-  _ = knapsack.choose(
-    problem.things,
-    problem.capacity,
+pub fn Problem.solve(self) -> knapsack.Selection {
+  knapsack.choose(
+    @things,
+    @capacity,
     thing => thing.weight,
     thing => thing.value,
     thing => thing.rule,
-    problem.tolerance,
-    max_memory,
+    @tolerance,
+    @max_memory,
   )
 }
+
+pub fn Problem.allowed_bytes(self) -> Int { @max_memory + bytes_per_item * @things.size }
 
 fn table_bytes(problem: Problem) -> Size {
   items = problem.things.map(Thing { weight, value, rule } => Item { weight, value, rule })
@@ -150,13 +158,20 @@ fn table_bytes(problem: Problem) -> Size {
 }
 
 // Returns the most bytes that the call should have taken.
-fn solve_in_table_memory(problem: Problem) -> Int {
-  max_memory = table_bytes(problem)
-  solve(problem, max_memory)
-  max_memory + bytes_per_item * problem.things.size
+fn solve_in_table_memory(take problem: Problem) -> Int {
+  problem.max_memory = table_bytes(problem)
+  _ = problem.solve()
+  problem.allowed_bytes()
 }
 
-fn peak_bytes() -> Int {
+// The same with only a part of the table's memory, so the problem may be refused.
+pub fn try_in_less_memory(take problem: Problem, divisor: Int) -> Int {
+  problem.max_memory = (table_bytes(problem) - 1) / divisor
+  _ = problem.solve() catch :too_much_memory(_) {}
+  problem.allowed_bytes()
+}
+
+pub fn peak_bytes() -> Int {
   :ok(_, _, peak) = Process.resource_usage() else panic("a process can read its own usage")
   peak
 }

@@ -35,9 +35,19 @@ pub fn is_as_plain(
     return true
   }
 
-  :refused(:too_much_memory(Shortage { needed, .. })) = expected else return false
+  expected is :refused(:too_much_memory(_))
+    and matches_least_table(outcome, items, capacity, tolerance)
+}
 
-  // tests/no_table.tests checks the answers whose table is too large to compare with.
+// Whether it's the plain solver's answer in the least memory that it accepts. If that's too much to
+// compare with, this returns true, and tests/no_table.tests checks such answers.
+fn matches_least_table(
+  outcome: Outcome,
+  items: [Item],
+  capacity: Int,
+  tolerance: Tolerance,
+) -> Bool {
+  needed = table_bytes(items, capacity, tolerance)
   needed > largest_table
     or outcome == outcome_of(() => plain.solve(items, capacity, tolerance, Size(needed)))
 }
@@ -45,7 +55,7 @@ pub fn is_as_plain(
 fn is_exact(outcome: Outcome, items: [Item], capacity: Int) -> Bool {
   outcome is :chosen(chosen)
     and chosen.value == chosen.upper_bound
-    and is_as_plain(outcome, items, capacity, tolerance: 0, max_memory: 0)
+    and matches_least_table(outcome, items, capacity, tolerance: 0)
 }
 
 fn is_evenly_dense(items: [Item], capacity: Int) -> Bool {
@@ -53,6 +63,11 @@ fn is_evenly_dense(items: [Item], capacity: Int) -> Bool {
 }
 
 fn has_slow_table(items: [Item], capacity: Int, tolerance: Tolerance) -> Bool {
+  table_bytes(items, capacity, tolerance) * items.size >= slow_table
+}
+
+// Returns 0 for a problem that needs no table.
+fn table_bytes(items: [Item], capacity: Int, tolerance: Tolerance) -> i128 {
   outcome = outcome_of(() => plain.solve(items, capacity, tolerance, max_memory: 0))
-  outcome is :refused(:too_much_memory(shortage)) and shortage.needed * items.size >= slow_table
+  if outcome is :refused(:too_much_memory(shortage)) { shortage.needed } else { 0 }
 }

@@ -13,12 +13,11 @@ const passes_per_row = 8
 type Row { last: Size, reach: Size = 0, words: List<u64>, before: List<u64> = [] }
   claim @words.size == @last / 64 + 1
 
-pub fn row_words(last: Int) -> Int { last / 64 + 1 }
+fn row_words(last: Int) -> Int { last / 64 + 1 }
 
-// Two rows are alive at once, and a group needs a copy of one.
-pub fn rows_bytes(catalog: Catalog, last: Int) -> Int {
-  8 * row_words(last) * if catalog.groups.is_empty() { 2 } else { 3 }
-}
+// Two rows are alive at once, and a group needs a copy of one. A fourth allows for what earlier
+// tries have freed, which the system doesn't get back at once.
+pub fn rows_bytes(last: Int) -> Int { 4 * 8 * row_words(last) }
 
 // About how many words are written in finding the entries' sums up to `last`.
 pub fn words_written(entries: [Entry], last: Int) -> i128 {

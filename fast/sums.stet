@@ -30,7 +30,7 @@ pub fn sure_cost(catalog: Catalog, bytes: Size) -> i128? {
   Catalog { entries, capacity, .. } = catalog
   if not is_evenly_dense(entries) or capacity.checked_mul(entries.size) is none { return none }
   last = capacity / common_factor(entries)
-  if rows_bytes(catalog, last) > bytes { return none }
+  if rows_bytes(last) > bytes { return none }
   words_written(entries, last)
 }
 
@@ -188,7 +188,7 @@ fn Sums.share_by_bits(edit self, earlier: Span, later: Span, target: Int) -> Int
 }
 
 fn Sums.pay_for_row(edit self, span: Span, last: Int) fails GaveUp {
-  if rows_bytes(@catalog, last) > @bytes { fail GaveUp {} }
+  if rows_bytes(last) > @bytes { fail GaveUp {} }
   @spend(words_written(@catalog.entries[span.start..span.end], last) * bits_per_word / bits_per_sum)
 }
 

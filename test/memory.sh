@@ -29,9 +29,10 @@ heap sum_by_bits 50000 no_table
 heap sum_by_lists 2000 no_table
 heap sum_by_lists 50000 no_table
 
-# Drawn problems may go either way. Each has a line for what's allowed, and one for what it took.
-seq 0 23 | sed 's/.*/solve_in_table_memory(any_problem(&))/' |
-  stet eval bench/memory.stet --cost --for 2m | awk '
+# `all_within COUNT` measures so many calls from its input, which may go either way. Each has a line
+# for what's allowed, and one for what it took.
+all_within() {
+  stet eval bench/memory.stet --cost --for 2m | awk -v count="$1" '
     / => [0-9]+$/ { allowed = $NF }
     / bytes of heap at most$/ {
       taken = $(NF - 5)
@@ -39,7 +40,18 @@ seq 0 23 | sed 's/.*/solve_in_table_memory(any_problem(&))/' |
       if (taken <= allowed) within++
       allowed = 0
     }
-    END { exit within != 24 }'
+    END { exit within != count }'
+}
+
+seq 0 23 | sed 's/.*/solve_in_table_memory(any_problem(&))/' | all_within 24
+
+# Bit sets just fit in a 47th of the table's memory.
+for divisor in 1 4 16 47 95 200 5000; do
+  for case in search search_then_table copies_then_table sum_by_bits sum_by_lists; do
+    echo "try_in_less_memory(problem_for(:$case, 200000), $divisor)"
+  done
+  seq 0 7 | sed "s/.*/try_in_less_memory(any_problem(&), $divisor)/"
+done | all_within 91
 
 # `resident CASE CAPACITY WAY` asks the system, which also sees what's been freed but not given
 # back. Its count is only good to about a megabyte.

@@ -60,7 +60,7 @@ test "200 invoices that meet a payment of 50 million" {
 
 test "a common factor lets bit sets fit where nothing else does" {
   amounts = numbered(60, i => 10 * (1000 + i.pow(3) * 7919 % 3000)) + [1]
-  found = subset_sum(amounts, 600_005 << 30, n => n << 30, max_memory: 200_000)
+  found = subset_sum(amounts, 600_005 << 30, n => n << 30, max_memory: 400_000)
   expect found.counts == subset_sum(amounts, 600_005, n => n).counts
   expect found.weight == 600_001 << 30 and found.upper_bound == found.weight
 }
@@ -126,14 +126,14 @@ test "20 items with numbers up to 10^15 are never refused" (seed: u32) {
   expect best.value - best.value / 1_000_000_000 <= close.value <= best.value <= close.upper_bound
 }
 
-test "a subset sum is never refused if three bits for each sum fit" (seed: u32) {
+test "a subset sum is never refused if four bits for each sum fit" (seed: u32) {
   var rng = random.new(seed)
   tolerances: List<Tolerance> = [0, 0.000000001, 0.001, 0.02]
   for tolerance in tolerances {
     things = crowded(edit rng, rng.below(30), 1 << rng.between(5, 12), 1)
       .map(thing => Thing { ..thing, value: thing.weight })
     target = rng.below(5000)
-    max_memory = 24 * (target / 64 + 1)
+    max_memory = 32 * (target / 64 + 1)
     expect choose(things, target, tolerance, max_memory) succeeds
     expect_as_plain(things, target, tolerance, max_memory)
   }

@@ -1,0 +1,110 @@
+// Large problems whose exact table doesn't fit, for test/no_table.sh. `no_table CASE` prints the
+// answer or the refusal, and exits with 1 if the call took more memory than it may.
+import knapsack { Rule, Tolerance }
+import random
+import ./memory { Problem, Thing, amount, peak_bytes }
+
+type Case =
+  | close_payment
+  | close_billion
+  | unmet_payment
+  | grouped_billion
+  | full_bit_sets
+  | huge_amounts
+  | many_amounts
+  | many_items
+  | many_items_rounded
+
+const quadrillion = 1_000_000_000_000_000
+
+// Lists a formula's amounts for 1 to `count`.
+fn amounts(
+  count: Size,
+  formula: fn(Int) -> Int,
+  rule: fn(Int) -> Rule = knapsack.at_most_one,
+) -> List<Thing> {
+  List.filled_by(count, at => amount(formula(at + 1), rule(at)))
+}
+
+// An amount of 1 hides the common factor of the rest, so only bit sets show that a target is unmet.
+fn hundreds(count: Size, spread: Int, rule: fn(Int) -> Rule) -> List<Thing> {
+  amounts(count, i => 100 * (1000 + i.pow(3) * 7919 % spread), rule) + [amount(1, :up_to(1))]
+}
+
+fn in_pairs(at: Int) -> Rule { :one_of("{at / 2}") }
+
+// Values follow weights so closely that a search runs out of work before it runs out of memory.
+fn many_things(noise: Int) -> List<Thing> {
+  var rng = random.new(1)
+  List.filled_by(10_000, _ => {
+    weight = rng.between(1, 1 << 39)
+    Thing { weight, value: weight + rng.between(0, noise), rule: :up_to(1) }
+  })
+}
+
+fn problem_for(case: Case) -> Problem {
+  match case {
+    :close_payment => Problem {
+      things: amounts(200, i => 1000 + i.pow(3) * 7919 % 1_500_000),
+      capacity: 50_000_001,
+      tolerance: 0.00002,
+    }
+
+    // Here the rounded table is quicker than bit sets, but neither is needed.
+    :close_billion => Problem {
+      things: amounts(400, i => 5_000_000 + i.pow(3) * 7919 % 1_500_000),
+      capacity: 1_000_000_000,
+      tolerance: 0.00005,
+    }
+    :unmet_payment => Problem {
+      things: hundreds(200, 100_000, _ => :up_to(1)),
+      capacity: 500_000_050,
+    }
+    :grouped_billion => Problem { things: hundreds(100, 500_009, in_pairs), capacity: 999_999_950 }
+    :full_bit_sets => Problem {
+      things: hundreds(400, 50_021, in_pairs),
+      capacity: 100_000_050,
+      max_memory: 50_000_032,
+    }
+    :huge_amounts => Problem {
+      things: amounts(60, i => {
+        var power = 1
+        for _ in 0..40 + i { power = 3 * power % quadrillion }
+        quadrillion + power
+      }),
+      capacity: 45 * quadrillion,
+      max_memory: 1_000_000,
+    }
+    :many_amounts => Problem { things: many_things(0), capacity: 1 << 48 }
+    :many_items => Problem { things: many_things(1 << 20), capacity: 1 << 48 }
+    :many_items_rounded => Problem {
+      things: many_things(1 << 20),
+      capacity: 1 << 48,
+      tolerance: 0.000000001,
+    }
+  }
+}
+
+fn main() -> u8 {
+  args = Env.args()
+  case = Case.all.first_where(case => args is [name] and name == case.name) else {
+    Log.line("usage: no_table CASE")
+    return 2
+  }
+
+  problem = problem_for(case)
+  (before, start) = (peak_bytes(), Clock.monotonic())
+  outcome = {
+    chosen = problem.solve()
+    "{chosen.value} of at most {chosen.upper_bound}"
+  } catch :too_much_memory(_) {
+    Text("too much memory")
+  }
+
+  taken = peak_bytes() - before
+  Log.line("{case}: {(Clock.monotonic() - start).ms()} ms, {taken} bytes")
+  Console.print(outcome)
+
+  // The system's count is only good to about a megabyte.
+  if taken <= problem.allowed_bytes() + 1_000_000 { 0 } else { 1 }
+}
