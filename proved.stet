@@ -65,6 +65,17 @@ pub fn subset_sum(items: [Item], target: Int, tolerance: Tolerance, max_memory: 
     target >= 0 and every item in weighed { not is_faulty(item) }
   }
 
+  // Nobody is turned away who has four bits for each sum, as the default has for a billion of them.
+  claim if target * items.size <= Int.max_value() and 32 * (target / 64 + 1) <= max_memory {
+    never fails :too_much_memory(_)
+  }
+
+  claim if target <= 1_000_000_000
+      and items.size <= 9_000_000_000
+      and max_memory == knapsack.default_max_memory {
+    never fails :too_much_memory(_)
+  }
+
   knapsack.subset_sum(items, target, item => item.weight, item => item.rule, tolerance, max_memory)
 }
 

@@ -327,3 +327,10 @@ pub proof fn best_fits(catalog: Catalog) {
   best_is_best(catalog.given, catalog.capacity, nothing)
   allowed_fits(catalog, best)
 }
+
+pub proof fn has_no_more_entries_than_items(catalog: Catalog) {
+  require catalog.is_faithful()
+  claim catalog.entries.size <= catalog.given.size
+
+  pigeonhole_in_range(catalog.entries, entry => entry.item, 0, catalog.given.size)
+}

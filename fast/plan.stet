@@ -10,7 +10,7 @@ import ./menu { bytes_per_bundle }
 import ./moves { roundings_in }
 import ./residues { bytes_per_residue }
 import ./search { few_residues }
-import ./sums { is_evenly_dense, sure_cost }
+import ./sums { is_evenly_dense, is_sure, sure_cost }
 
 // A search may handle one change for this many of the table's cells, so that one which gives up
 // has added little to the table's time.
@@ -40,10 +40,12 @@ pub fn Plan.new(
   tolerance: Tolerance,
   max_memory: Size,
 ) -> Plan {
+  require catalog.entries.size > 0
   proved require catalog.is_faithful()
   claim result.most_lost == (result.unit - 1) * roundings_in(catalog)
   claim if result.fallback is :refusal(shortage) {
     is_fair(:too_much_memory(shortage), catalog.given, catalog.capacity, max_memory)
+      and not is_sure(catalog, max_memory)
   }
 
   (unit, most_lost) = rounding(catalog, greedy_value, tolerance)

@@ -46,6 +46,8 @@ pub fn solve(catalog: Catalog, tolerance: Tolerance, max_memory: Size) -> Select
     is_fair(refusal, catalog.given, catalog.capacity, max_memory)
   }
 
+  claim if fails :too_much_memory(_) { not sums.is_sure(catalog, max_memory) }
+
   proof best_fits(catalog)
   rival: Rival = proof_only(best_counts(catalog.given, catalog.capacity))
   chosen = without_table(catalog, tolerance, max_memory, rival)
@@ -79,6 +81,8 @@ fn without_table(
   claim if fails refusal {
     is_fair(refusal, catalog.given, catalog.capacity, max_memory)
   }
+
+  claim if fails :too_much_memory(_) { not sums.is_sure(catalog, max_memory) }
 
   steps = Steps(catalog)
   prefix = steps.prefix_within(catalog.capacity)

@@ -6,7 +6,7 @@ part proofs/sums
 
 import ../core/entries { Positive }
 import ../core/table { bits_per_word, bytes_per_cell }
-import ./catalog { Catalog, Entry, Span }
+import ./catalog { Catalog, Entry, Span, has_no_more_entries_than_items }
 import ./front { GaveUp }
 import ./rival { Rival, copies_in, fits, taken, value_in, weight_in }
 import ./search { Found }
@@ -27,6 +27,10 @@ pub fn is_evenly_dense(entries: [Entry]) -> Bool {
 
 // If `heaviest` can't fail for lack of `bytes`, returns about how many words its bit sets write.
 pub fn sure_cost(catalog: Catalog, bytes: Size) -> i128? {
+  proved require catalog.is_faithful()
+  claim if is_sure(catalog, bytes) and catalog.entries.size > 0 { result is not none }
+
+  proof has_no_more_entries_than_items(catalog)
   Catalog { entries, capacity, .. } = catalog
   if not is_evenly_dense(entries) or capacity.checked_mul(entries.size) is none { return none }
   last = capacity / common_factor(entries)
@@ -201,4 +205,11 @@ fn Sums.spend(edit self, work: i128) fails GaveUp {
 pub spec fn are_as_dense(entries: [Entry], first: Entry) -> Bool {
   first.weight > 0
     and every entry in entries { entry.value * first.weight == first.value * entry.weight }
+}
+
+// Whether it's a subset sum whose totals fit in an Int, and whose bit sets fit in `bytes`.
+pub spec fn is_sure(catalog: Catalog, bytes: Int) -> Bool {
+  (every item in catalog.given { item.value == item.weight })
+    and catalog.capacity * catalog.given.size <= Int.max_value()
+    and 32 * (catalog.capacity / 64 + 1) <= bytes
 }
