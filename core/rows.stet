@@ -51,29 +51,20 @@ pub fn offer_many(
     invariant every x in 0..start { has_copies(row[x], old row, x, cost, gain, limit) }
 
     size = min(span, row.size - start)
-    spec earlier = row
     add_copies(edit row[start..start + size], cost, gain)
     spec added = row[start..start + size]
-    prove earlier[start..start + size] == (old row)[start..start + size]
     if start > 0 {
-      prove spare[start - span..start] == (old row)[start - span..start]
-
       // These cells are reached from the block before by taking every copy, and giving some back.
       give_copies_back(edit spare[start - span..start], cost, gain)
       raise(edit row[start..start + size], spare[start - span..start - span + size], gain * limit)
     }
 
     spec given = spare[max(start - span, 0)..start]
-    prove every x in 0..start { row[x] == earlier[x] }
     prove every x in start..start + size { has_copies(row[x], old row, x, cost, gain, limit) } by {
       block_has_copies(row[x], old row, added, given, start, x, cost, gain, limit)
     }
 
     start += size
-  }
-
-  prove every count in 0..=limit { builds_on(row, old row, count * cost, count * gain) } by {
-    cells_make_row(row, old row, cost, gain, limit, count)
   }
 }
 

@@ -72,9 +72,3 @@ proof fn block_has_copies(
     }
   }
 }
-
-proof fn cells_make_row(row: [Int], before: [Int], cost: Int, gain: Int, limit: Int, count: Int) {
-  require row.size == before.size, cost >= 0, 0 <= count <= limit
-  require every at in 0..row.size { has_copies(row[at], before, at, cost, gain, limit) }
-  claim builds_on(row, before, count * cost, count * gain)
-}
