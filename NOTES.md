@@ -18,9 +18,6 @@ None.
 - The tolerance is the share of the best value that may be lost: 0.01 asks for at least 99%.
 - A worst case of n² / tolerance is acceptable, so long as README.md gives it.
 - If a problem has several faults, a negative capacity is reported first, and then the first faulty item. An item is checked even if it's too heavy to take, and one whose copies overflow by themselves counts as faulty.
-- A problem whose table doesn't fit is tried without one, and is only refused if that fails. Such an answer keeps every promise that others do. Exact mode never falls back on an approximate answer.
-- With the default `max_memory`, these are never refused for memory: up to 20 items, one of each, with weights and values up to 10^15, and a subset sum with a target up to 1,000,000,000.
-- A refusal comes within about ten seconds, for up to 10,000 items and the default `max_memory`. The same input gets the same answer or refusal on any machine.
-- A refusal's `needed` is the size of the smaller table. It's above `max_memory` and is enough, though less may do.
+- An answer that's found without the memory for a table keeps every promise that others do.
 - A tolerance shouldn't cost seconds where the exact answer comes at once.
 - Approximate mode promises nothing about ties.

@@ -40,7 +40,7 @@ demo/main.stet also chooses video encodings to fit a bandwidth, with groups and 
 |-|-|-|
 | `rule` | one of each | A function that gives an item's rule: `:up_to(n)`, `:unlimited`, or `:one_of("name")` for a group from which at most one item is taken. A group may get nothing. |
 | `tolerance` | 0, which is exact | The share of the best value that may be given up, as a decimal from 0 to 1 with up to nine places. 0.01 keeps at least 99%. Above 0, an exact subset sum may be missed. |
-| `max_memory` | 1 GiB | The most bytes that the solver's table, or its search, may take. Its lists of the items are on top of that. If it's more than the machine has, a call may run out of memory instead of being refused. |
+| `max_memory` | 1 GiB | The most bytes that a call may take, whether it answers or refuses. Its lists of the items are on top of that. If it's more than the machine has, a call may run out of memory instead of being refused. |
 
 The `Selection` has `counts`, which says how many to take of each item, their total `weight` and `value`, and an `upper_bound` that no allowed selection is worth more than.
 
@@ -53,7 +53,13 @@ The `Selection` has `counts`, which says how many to take of each item, their to
 | `:negative_capacity`, `:negative_weight(at)`, `:negative_value(at)`, `:negative_limit(at)` | That number is below 0. |
 | `:unbounded(at)` | An unlimited item has a value and no weight. |
 | `:overflow` | The best value might not fit in an Int. That never happens while it's under 2^62, or in a subset sum. |
-| `:too_much_memory(shortage)` | The table would take `shortage.needed` bytes, even if a search might have done without it. Raise `max_memory` or the tolerance, or use coarser units. |
+| `:too_much_memory(shortage)` | The table doesn't fit, and trying without it ran out of memory or work. The table takes `shortage.needed` bytes, so that's enough, though less may do. Raise `max_memory` or the tolerance, or use coarser units. |
+
+With the default `max_memory`, these are never refused for memory, whatever the tolerance:
+- Up to 20 items, of which one each may be taken, with weights and values up to 10^15.
+- A subset sum with a target up to 1,000,000,000, under any rules.
+
+A refusal comes within about ten seconds, for up to 10,000 items and the default `max_memory`. Work is counted and not timed, so every machine refuses the same problems. Exact mode never falls back on an approximate answer.
 
 ## What it costs
 A greedy selection is tried first, and returned if a bound shows that it's good enough. Otherwise the solver searches among the few choices that the bound can't rule out, or for a subset sum, among the sums that can be made. Usually that takes about as long as reading the items. These everyday jobs are from bench/mix.stet, on one core, and 5,000 of each peak at 2.3 MB for the whole program:
@@ -67,9 +73,12 @@ A greedy selection is tried first, and returned if a bound shows that it's good 
 
 If the search goes on too long, it gives up, having added about a tenth to the time. The solver then fills a table, which takes 24 bytes a cell however many items there are, and gives the same answer. So the table sets the worst case:
 - **Exact mode** has a cell for each unit of capacity, so its time grows with the items times the capacity, however high their limits are. It uses a cell for each unit of value instead if that's quicker, or if only that fits.
-- **Approximate mode** rounds values down, and has at most 2n / tolerance cells, so its time grows with n² / tolerance. Here a group counts as one item for the cells, and an item with k copies as about log₂ k. If an exact table is quicker and fits in `max_memory`, it uses that. A subset sum's exact table is about 64 times as quick as others, so if one is refused, try raising `max_memory` before the tolerance.
+- **Approximate mode** rounds values down, and has at most 2n / tolerance cells, so its time grows with n² / tolerance. Here a group counts as one item for the cells, and an item with k copies as about log₂ k. If an exact table is quicker and fits in `max_memory`, it uses that. Before a slow table, it also tries for the exact answer, in turns with its own search, which adds a few seconds at most.
+- **A subset sum** has bit sets in place of an exact table. They're about 64 times as quick, and need half a byte for each unit of the target.
 
-There's no limit on time. These hard cases are from bench/main.stet, on one core:
+If none of those fits, the search gets a fixed amount of work, and the problem is refused if it gives up. The search rules out less as the capacity or the best value nears 2^59, and from there up it can't be used.
+
+There's no limit on an answer's time. These hard cases are from bench/main.stet and bench/no_table.stet, on one core:
 
 | Problem | Time |
 |-|-|
@@ -77,9 +86,12 @@ There's no limit on time. These hard cases are from bench/main.stet, on one core
 | 100 items, capacity 44,000,000, exact, which is at the default memory limit | 0.02 s |
 | 200 items whose values follow their weights, capacity 17,000,000, exact, which needs the table | 11 s |
 | 1,000 items with weights up to 10^12, within 0.1% | 2 ms |
-| 10,000 small items and two huge ones that defeat the greedy selection, within 1%, which needs the table | 20 s |
+| 10,000 small items and two huge ones that defeat the greedy selection, within 1%, which needs the table | 25 s |
 | 1,000,000 items within 0.1%, where the greedy selection is enough | 0.03 s |
 | A subset sum of 201 amounts with no common factor, to 16,000,050, which can't be met | 0.06 s |
+| The same with larger amounts, to 500,000,050 | 2 s, or a minute for 1,001 amounts to 999,999,950 |
+| A subset sum of 200 invoices to 50,000,001, within 0.002% | 5 ms |
+| Refusing 10,000 items whose values follow their weights, which are up to 2^39 | 2 s, or 6 s with a tolerance |
 | Three items, or eight | 0.6 µs, or 3 to 4 µs |
 
 ## What's proved
@@ -88,18 +100,21 @@ proved.stet states these of `choose` and `subset_sum` themselves, whichever way 
 - **The selection** keeps to the capacity, the limits and the groups, and its weight and value are its real totals. This is checked on every call, and the check is proved against the caller's own items.
 - **The value** is within the tolerance of `upper_bound`, and so in exact mode it's the best. This too is checked on every call, by a proved check.
 - **Faulty input** is never answered. A refusal for a negative number or an unbounded item is true, and names the first such fault.
-- **`:too_much_memory`** only happens if `max_memory` is under 24 bytes for each unit of capacity from 0 up, and it never asks for more than that.
+- **`:too_much_memory`** only happens if `max_memory` is under 24 bytes for each unit of capacity from 0 up, and it never asks for more than that. It always asks for more than `max_memory`.
+- **A subset sum** is never refused for memory if there are 32 bytes for each 64 sums from 0 to the target, and the target times the number of items fits in an Int. By default, that covers any target up to 1,000,000,000, with up to nine billion items.
 - **`:overflow`** only happens if some allowed selection is worth 2^62. If an item is faulty, that's a selection of the items before it. Where it takes more than one item to overflow, this is checked on every refusal, by a proved check.
 
-The proofs stop at finding a selection. One that failed a check would be a bug, and the call would panic. So would the table, if it refused a problem that the fast solver had accepted.
+The proofs stop at finding a selection. One that failed a check would be a bug, and the call would panic. So would the table or the bit sets, if they refused a problem that was planned for them.
 
 These are only tested:
 - That every call ends and none panics. The tests compare with trying every combination, and use numbers of every size.
 - Ties: that exact mode returns a lightest selection and prefers the earlier of identical items, and that a worthless item is never taken.
-- That the counts, bound and refusals are the very ones of the plain solver in core/, on generated problems of many shapes and on the benchmark's jobs.
+- That the counts, bound and refusals are the very ones of the plain solver in core/, on generated problems of many shapes and on the benchmark's jobs. Where it has no memory for its table, an answer is the one that it would give with enough, and huge problems are compared with trying every combination. With a tolerance, a problem may get its exact answer instead, if its table is slow or its items are all equally dense.
+- That 20 items with numbers up to 10^15 are never refused.
 - That a subset sum never overflows, that the memory a refusal asks for is enough, and that a tolerance needs no more cells than is said above.
-- That a call stays within `max_memory`. test/memory.sh measures each kind of table, a search, a search that gives up, subset sums, and drawn problems under each kind of rule. It allows 512 bytes an item for the lists.
-- That a tolerance doesn't make a hard subset sum much slower than its exact answer, where that fits in memory. test/work.sh counts the work.
+- That a call stays within `max_memory`. test/memory.sh measures each kind of table, a search, a search that gives up, subset sums, and drawn problems under each kind of rule, with the table's memory and with less. test/no_table.sh measures large answers and refusals. They allow 512 bytes an item for the lists.
+- That a tolerance doesn't make a hard subset sum much slower than its exact answer, where that fits in memory. test/work.sh counts the work, and test/no_table.sh times two large ones.
+- That a refusal comes soon. test/no_table.sh allows 30 s, in case the machine is slow.
 - That each function is called once for each item, and that the default rule is one of each.
 
 Times were measured by hand.

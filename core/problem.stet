@@ -32,7 +32,7 @@ pub type Refusal =
 // No problem is refused for overflow unless some selection is worth this much.
 pub const half_range = 1 << 62
 
-// Both are in bytes.
+// Both are in bytes. `needed` is enough, though less may do.
 pub data Shortage { needed: i128, max_memory: Size }
 
 Refusal is Shown {
