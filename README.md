@@ -109,7 +109,7 @@ The proofs stop at finding a selection. One that failed a check would be a bug, 
 These are only tested:
 - That every call ends and none panics. The tests compare with trying every combination, and use numbers of every size.
 - Ties: that exact mode returns a lightest selection and prefers the earlier of identical items, and that a worthless item is never taken.
-- That the counts, bound and refusals are the very ones of the plain solver in core/, on generated problems of many shapes and on the benchmark's jobs. Where it has no memory for its table, an answer is the one that it would give with enough, and huge problems are compared with trying every combination. With a tolerance, a problem may get its exact answer instead, if its table is slow or its items are all equally dense.
+- That the counts, bound and refusals are the very ones of the plain solver in core/, on generated problems of many shapes and on the benchmark's jobs. Where it has no memory for its table, an answer is the one that it would give with enough, and huge problems are compared with trying every combination. With a tolerance, a problem may get its exact answer instead, if its table is slow or doesn't fit, or its items are all equally dense.
 - That 20 items with numbers up to 10^15 are never refused.
 - That a subset sum never overflows, that the memory a refusal asks for is enough, and that a tolerance needs no more cells than is said above.
 - That a call stays within `max_memory`. test/memory.sh measures each kind of table, a search, a search that gives up, subset sums, and drawn problems under each kind of rule, with the table's memory and with less. test/no_table.sh measures large answers and refusals. They allow 512 bytes an item for the lists.

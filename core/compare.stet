@@ -18,7 +18,7 @@ pub fn outcome_of(solve: fn() -> Selection fails Refusal) -> Outcome {
 
 // The package has to give the plain solver's very counts, bound or refusal. But in place of a
 // refusal for memory, it may give the answer that enough memory would. And with a tolerance, it may
-// give the exact answer if the problem is evenly dense or its table is slow.
+// give the exact answer if the problem is evenly dense or its table is slow or doesn't fit.
 pub fn is_as_plain(
   outcome: Outcome,
   items: [Item],
@@ -29,14 +29,14 @@ pub fn is_as_plain(
   expected = outcome_of(() => plain.solve(items, capacity, tolerance, max_memory))
   if outcome == expected { return true }
   if outcome is :refused(_) { return false }
-  if tolerance > 0
-      and is_exact(outcome, items, capacity)
-      and (is_evenly_dense(items, capacity) or has_slow_table(items, capacity, tolerance)) {
-    return true
-  }
+  has_no_table = expected is :refused(:too_much_memory(_))
+  if has_no_table and matches_least_table(outcome, items, capacity, tolerance) { return true }
 
-  expected is :refused(:too_much_memory(_))
-    and matches_least_table(outcome, items, capacity, tolerance)
+  tolerance > 0
+    and is_exact(outcome, items, capacity)
+    and (has_no_table
+      or is_evenly_dense(items, capacity)
+      or has_slow_table(items, capacity, tolerance))
 }
 
 // Whether it's the plain solver's answer in the least memory that it accepts. If that's too much to
