@@ -3,6 +3,7 @@
 part proofs/sum_bits
 
 import bitset { BitSet }
+import ../core/entries { Amount }
 import ./catalog { Catalog, Entry, Span, group_start }
 import ./rival { Rival, copies_in, fits, keeps_limits, taken, totals_join, weight_in }
 
@@ -99,7 +100,7 @@ fn Row.offer_copies(edit self, entry: Entry) {
   }
 }
 
-inline fn Row.offer_once(edit self, weight: Size) {
+inline fn Row.offer_once(edit self, weight: Amount) {
   claim @last == old @last and @builds_on(old self, 0) and @builds_on(old self, weight)
 
   @reach = min(@reach + weight, @last)
@@ -150,12 +151,12 @@ fn Row.into_words(take self) -> List<u64> {
 }
 
 // Returns `high` moved up by some bits, with the top of `low` moved into it.
-inline fn shifted(high: u64, low: u64, weight: Size) -> u64 {
+inline fn shifted(high: u64, low: u64, weight: Amount) -> u64 {
   (high <<% (weight % 64)) | ((low >> 1) >> (63 - weight % 64))
 }
 
 // Going downward, no word is read after it has changed.
-simd fn offer(edit words: [u64], weight: Size) {
+simd fn offer(edit words: [u64], weight: Amount) {
   claim is_raised(words, old words, old words, weight)
 
   skip = weight / 64
@@ -168,7 +169,7 @@ simd fn offer(edit words: [u64], weight: Size) {
 }
 
 // Offers one of several alternatives. `before` is the row as it was before the first of them.
-simd fn offer_instead(edit words: [u64], before: [u64], weight: Size) {
+simd fn offer_instead(edit words: [u64], before: [u64], weight: Amount) {
   require before.size == words.size
   claim is_raised(words, old words, before, weight)
 

@@ -100,7 +100,10 @@ test "numbers of every size are answered or refused" (seed: u32) {
       Thing { weight: any_size(edit rng), value: any_size(edit rng), rule }
     })
 
-    expect_answer_or_reason(things, any_size(edit rng), tolerances[round % tolerances.size])
+    (capacity, tolerance) = (any_size(edit rng), tolerances[round % tolerances.size])
+    expect_answer_or_reason(things, capacity, tolerance)
+    amounts = things.map(thing => Thing { ..thing, value: thing.weight })
+    expect_answer_or_reason(amounts, capacity, tolerance)
   }
 }
 

@@ -150,3 +150,14 @@ test "a tolerance gets the exact answer where only rounding makes a problem hard
   max_memory: Size = each(4_000_000, knapsack.default_max_memory)
   expect choose(things, 2_000_500_000, 0.00001, max_memory) == choose(things, 2_000_500_000)
 }
+
+test "a short row of bits can be offered a huge weight" {
+  target = 262_434_999_545_285_003
+  found =
+    subset_sum([1, 11, 2, 2], target, n => n, n => if n == 1 { :up_to(1) } else { :unlimited })
+  expect found.weight == target
+
+  // The first two leave a small sum for the groups to make.
+  amounts = [target - 30, 20, 7, 3, 9, target - 1]
+  expect subset_sum(amounts, target, n => n, n => :one_of("{n}")).weight == target
+}

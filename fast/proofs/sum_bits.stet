@@ -21,19 +21,19 @@ spec fn has_sums(words: [u64], before: [u64], weight: Int) -> Bool {
 }
 
 // A word of the row that's `before` with `weight` added to each sum.
-spec fn moved_word(before: [u64], at: Int, weight: Size) -> u64 {
+spec fn moved_word(before: [u64], at: Int, weight: Amount) -> u64 {
   from = at - weight / 64
   if from < 0 or from >= before.size { return 0 }
   shifted(before[from], if from > 0 { before[from - 1] } else { 0 }, weight)
 }
 
-spec fn is_raised(words: [u64], earlier: [u64], before: [u64], weight: Size) -> Bool {
+spec fn is_raised(words: [u64], earlier: [u64], before: [u64], weight: Amount) -> Bool {
   words.size == earlier.size
     and words.size == before.size
     and every at in 0..words.size { words[at] == earlier[at] | moved_word(before, at, weight) }
 }
 
-proof fn raised_has_sums(words: [u64], earlier: [u64], before: [u64], weight: Size) {
+proof fn raised_has_sums(words: [u64], earlier: [u64], before: [u64], weight: Amount) {
   require is_raised(words, earlier, before, weight)
   claim every sum in 0..64 * words.size {
     if has_sum(earlier, sum) { has_sum(words, sum) }
