@@ -11,13 +11,17 @@ None.
 5. The weight and value that I'm told are the real totals of what was chosen.
 6. A problem that would overflow, or that isn't solved within `max_memory`, is refused with a reason. It never gets a wrong answer or a crash. It's up to me not to allow more memory than the machine has.
 7. A call stays within the `max_memory` that I gave, apart from its lists of the items, whether it answers or refuses.
+8. An answer meets every minimum, and takes one item from every exactly-one group, at any tolerance. Rules 3 and 4 compare it with the selections that do too.
+9. With faultless input, I'm told that the requirements can't fit when, and only when, no selection meets them within my capacity. The capacity that I'm then told is the least that holds them.
 
 ## Other rules
 - Without a rule, at most one of an item is taken.
-- An item has a limit or a group, and not both, so a group never gives two of the same item.
-- The tolerance is the share of the best value that may be lost: 0.01 asks for at least 99%.
+- An item has a range of quantities or a group, and not both, so a group never gives two of the same item.
+- The tolerance is the share of the best value that may be lost, counting what's required: 0.01 asks for at least 99%.
 - A worst case of n² / tolerance is acceptable, so long as README.md gives it.
-- If a problem has several faults, a negative capacity is reported first, and then the first faulty item. An item is checked even if it's too heavy to take, and one whose copies overflow by themselves counts as faulty.
+- If a problem has several faults, a negative capacity is reported first, and then the first faulty item. An item is checked even if it's too heavy to take, or worth nothing. If nothing is required, an item whose copies overflow by themselves counts as faulty.
+- Something is required if any item, even a faulty one, has a minimum above 0 or is in an exactly-one group. Every fault of an item then comes ahead of overflow.
+- Of one item's faults, a negative weight is reported first, then a negative value, and then what's wrong with its rule.
 - An answer that's found without the memory for a table keeps every promise that others do.
 - A tolerance shouldn't cost seconds where the exact answer comes at once.
 - Approximate mode promises nothing about ties.
