@@ -3,7 +3,7 @@
 pub module
 
 import ./core/problem
-import ./fast/catalog { catalog_of }
+import ./fast/catalog { intake_of }
 import ./fast/solver
 
 pub type Rule = problem.Rule
@@ -30,11 +30,11 @@ pub fn choose<T: Any>(
   tolerance: Tolerance = 0,
   max_memory: Size = default_max_memory,
 ) -> Selection fails Refusal {
-  catalog = catalog_of(items, capacity, item => {
+  intake = intake_of(items, capacity, item => {
     problem.Item { weight: weight(item), value: value(item), rule: rule(item) }
   })
 
-  solver.solve(catalog, tolerance, max_memory)
+  solver.solve(intake, tolerance, max_memory)
 }
 
 // Returns the selection whose weight comes closest to `target` without going over. It's `choose`
@@ -49,12 +49,12 @@ pub fn subset_sum<T: Any>(
   tolerance: Tolerance = 0,
   max_memory: Size = default_max_memory,
 ) -> Selection fails Refusal {
-  catalog = catalog_of(items, target, item => {
+  intake = intake_of(items, target, item => {
     amount = weight(item)
     problem.Item { weight: amount, value: amount, rule: rule(item) }
   })
 
-  solver.solve(catalog, tolerance, max_memory)
+  solver.solve(intake, tolerance, max_memory)
 }
 
 // The rule for every item, unless a call passes its own.

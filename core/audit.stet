@@ -1,7 +1,7 @@
 // Checks the solver's counts against the caller's own items, so that a bug in finding a selection
 // can't return one that breaks a rule.
 
-import ./problem { Item, Selection, is_sound, obeys, total_value, total_weight }
+import ./problem { Item, Selection, is_sound, minimum_of, obeys, total_value, total_weight }
 
 // Adds up so many of each item. Returns none if that breaks the capacity, a limit or a group.
 pub fn audit(items: [Item], capacity: Int, take counts: List<Int>, upper_bound: Int) -> Selection? {
@@ -28,8 +28,8 @@ pub fn audit(items: [Item], capacity: Int, take counts: List<Int>, upper_bound: 
     }
 
     count = counts[at]
-    if count < 0 { return none }
-    if item.rule is :up_to(limit) and count > limit { return none }
+    if count < 0 or count < minimum_of(item.rule) { return none }
+    if item.rule is :up_to(limit) | :between(_, limit) and count > limit { return none }
     if item.rule is :one_of(group) and count > 0 {
       if count > 1 or used_groups.has(group) { return none }
       used_groups.add(group)

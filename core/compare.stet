@@ -1,6 +1,7 @@
 // Says whether the package agrees with the plain solver. Only tests and tested claims use this.
 import ./entries { entries_of }
 import ./problem { Item, Refusal, Selection, Shortage, Tolerance }
+import ./required { Split }
 import ./solver as plain
 
 // A test has no time for a larger table than this, in bytes.
@@ -59,7 +60,8 @@ fn is_exact(outcome: Outcome, items: [Item], capacity: Int) -> Bool {
 }
 
 fn is_evenly_dense(items: [Item], capacity: Int) -> Bool {
-  plain.is_evenly_dense(entries_of(items, capacity) catch _ { return false })
+  split = Split(items, capacity) catch _ { return false }
+  plain.is_evenly_dense(entries_of(split.extras, split.spare_room) catch _ { return false })
 }
 
 fn has_slow_table(items: [Item], capacity: Int, tolerance: Tolerance) -> Bool {

@@ -33,7 +33,8 @@ pub fn starts_stage(entries: [Entry], at: Size) -> Bool {
   at == 0 or entries[at].group is none or entries[at].group != entries[at - 1].group
 }
 
-// Each group's entries are side by side in the result. Otherwise they keep the items' order.
+// Each group's entries are side by side in the result. Otherwise they keep the items' order. An
+// entry is always optional, so requirements have to be split off first.
 pub fn entries_of(items: [Item], capacity: Amount) -> List<Entry> fails Refusal {
   // No allowed selection is lost.
   claim if succeeds {
@@ -82,9 +83,10 @@ fn entry_of(item: Item, at: Size, capacity: Amount) -> Entry? fails Refusal {
   weight = Amount.of(item.weight) else fail :negative_weight(at)
   value = Amount.of(item.value) else fail :negative_value(at)
   allowed = match item.rule {
-    :up_to(limit) => Amount.of(limit) else fail :negative_limit(at)
-    :unlimited if weight == 0 and value > 0 => fail :unbounded(at)
-    :unlimited => Int.max_value()
+    :at_least(least) | :between(least, _) if least < 0 => fail :negative_limit(at)
+    :up_to(limit) | :between(_, limit) => Amount.of(limit) else fail :negative_limit(at)
+    :unlimited | :at_least(_) if weight == 0 and value > 0 => fail :unbounded(at)
+    :unlimited | :at_least(_) => Int.max_value()
     :one_of(_) => 1
   }
 

@@ -1,11 +1,25 @@
 // What a problem and its answer are, apart from any way of solving it.
 
-// How many of an item may be taken. Of all the items that are `:one_of` the same name, just one may
-// be taken, once.
-pub type Rule = up_to(Int) | unlimited | one_of(Text)
+// How many of an item may be taken. `:between` allows both of its ends. Of all the items that are
+// `:one_of` the same name, just one may be taken, once.
+pub type Rule = up_to(Int) | unlimited | one_of(Text) | at_least(Int) | between(Int, Int)
+
+// The fewest copies that a rule allows.
+pub fn minimum_of(rule: Rule) -> Int {
+  match rule {
+    :at_least(least) | :between(least, _) => least
+    :up_to(_) | :unlimited | :one_of(_) => 0
+  }
+}
+
+// Whether taking nothing would break a rule.
+pub fn is_requirement(rule: Rule) -> Bool { minimum_of(rule) > 0 }
 
 // What the caller's functions said about one of its items. Nothing has checked it yet.
 pub data Item { weight: Int, value: Int, rule: Rule }
+
+// Holds the place of an item that's never worth taking.
+pub const blank_item = Item { weight: 0, value: 0, rule: :up_to(0) }
 
 // The share of the best value that may be given up. 0 is exact, and 0.01 keeps at least 99%.
 pub type Tolerance = Decimal(9) where 0 <= it <= 1
@@ -19,13 +33,16 @@ pub data Selection {
   upper_bound: Int,
 }
 
-// Why a problem wasn't solved. A case that holds one number has the position of the item at fault.
+// Why a problem wasn't solved. A case that holds an Int has the position of the item at fault.
 pub type Refusal =
   | negative_capacity
   | negative_weight(Int)
   | negative_value(Int)
   | negative_limit(Int)
+  | empty_range(Int)
   | unbounded(Int)
+  // This has the least capacity that would hold what's required, or none if no Int is enough.
+  | cannot_fit(Int?)
   | overflow
   | too_much_memory(Shortage)
 
@@ -42,7 +59,10 @@ Refusal is Shown {
       :negative_weight(at) => "item {at} has a negative weight"
       :negative_value(at) => "item {at} has a negative value"
       :negative_limit(at) => "item {at} has a negative limit"
+      :empty_range(at) => "item {at} has a minimum above its maximum"
       :unbounded(at) => "item {at} has a value but no weight or limit, so no selection is the best"
+      :cannot_fit(some(least)) => "the requirements can't fit: they need a capacity of {least}"
+      :cannot_fit(none) => "the requirements can't fit in any capacity, even the largest Int"
       :overflow => "the best total value may not fit in an Int"
       :too_much_memory(Shortage { needed, max_memory }) =>
         "this needs {needed} bytes, and max_memory is {max_memory}: raise that or the tolerance"
@@ -55,11 +75,14 @@ pub fn allowed_loss(value: Int, tolerance: Tolerance) -> Int {
   Int(i128(value) * tolerance.units / 1_000_000_000)
 }
 
-// Whether the upper bound shows that this selection is within the tolerance of the best.
-pub fn Selection.is_within(self, tolerance: Tolerance) -> Bool {
-  claim if result and @upper_bound >= 0 { is_close(@value, @upper_bound, tolerance) }
+// Whether the upper bound shows that this selection is within the tolerance of the best, once
+// `required_value` is added to both.
+pub fn Selection.is_within(self, tolerance: Tolerance, required_value: Int = 0) -> Bool {
+  claim if result and @upper_bound + required_value >= 0 {
+    is_close(@value + required_value, @upper_bound + required_value, tolerance)
+  }
 
-  @upper_bound - @value <= allowed_loss(@upper_bound, tolerance)
+  @upper_bound - @value <= allowed_loss(@upper_bound + required_value, tolerance)
 }
 
 // The claims are written in terms of these definitions, which are never compiled.
@@ -86,6 +109,8 @@ pub spec fn obeys(rule: Rule, count: Int) -> Bool {
     :up_to(limit) => 0 <= count <= limit
     :unlimited => 0 <= count
     :one_of(_) => 0 <= count <= 1
+    :at_least(least) => 0 <= count and least <= count
+    :between(least, most) => 0 <= count and least <= count <= most
   }
 }
 
@@ -120,15 +145,35 @@ pub spec fn is_close(value: Int, best: Int, tolerance: Tolerance) -> Bool {
   value * 1_000_000_000 >= best * (1_000_000_000 - tolerance.units)
 }
 
-// Whether an item has a negative number, or makes every selection worse than another.
+// Whether an item has a negative number, allows no count, or makes every selection worse than
+// another.
 pub spec fn is_faulty(item: Item) -> Bool {
-  item.weight < 0 or item.value < 0 or has_negative_limit(item) or is_endless(item)
+  item.weight < 0
+    or item.value < 0
+    or has_negative_limit(item)
+    or has_empty_range(item)
+    or is_endless(item)
 }
 
-pub spec fn has_negative_limit(item: Item) -> Bool { item.rule is :up_to(limit) and limit < 0 }
+pub spec fn has_negative_limit(item: Item) -> Bool {
+  match item.rule {
+    :up_to(limit) | :at_least(limit) => limit < 0
+    :between(least, most) => least < 0 or most < 0
+    :unlimited | :one_of(_) => false
+  }
+}
+
+pub spec fn has_empty_range(item: Item) -> Bool {
+  item.rule is :between(least, most) and 0 <= most < least
+}
 
 pub spec fn is_endless(item: Item) -> Bool {
-  item.rule is :unlimited and item.weight == 0 and item.value > 0
+  item.rule is :unlimited | :at_least(_) and item.weight == 0 and item.value > 0
+}
+
+// Whether any selection meets every rule within the capacity.
+pub spec fn can_fit(items: [Item], capacity: Int) -> Bool {
+  any counts: List<Int> { is_allowed(items, capacity, counts) }
 }
 
 // Whether the problem really has the fault that it's refused for. An item that overflows by itself
@@ -141,7 +186,13 @@ pub spec fn is_fair(refusal: Refusal, items: [Item], capacity: Int, max_memory: 
     :negative_weight(at) => first_fault == at and items[at].weight < 0
     :negative_value(at) => first_fault == at and items[at].value < 0
     :negative_limit(at) => first_fault == at and has_negative_limit(items[at])
+    :empty_range(at) => first_fault == at and has_empty_range(items[at])
     :unbounded(at) => first_fault == at and is_endless(items[at])
+    :cannot_fit(some(least)) => first_fault is none
+      and least > capacity
+      and can_fit(items, least)
+      and not can_fit(items, least - 1)
+    :cannot_fit(none) => first_fault is none and not can_fit(items, Int.max_value())
     :overflow => not nothing_beats(items[..(first_fault else items.size)], capacity, half_range - 1)
     :too_much_memory(shortage) => first_fault is none
       and shortage.max_memory == max_memory

@@ -5,8 +5,10 @@ import ./ceiling
 import ./entries { Amount, Entry, Positive, entries_of, is_upper_bound }
 import ./greedy { Step }
 import ./problem {
-  Item, Refusal, Selection, Shortage, Tolerance, allowed_loss, is_close, is_sound, nothing_beats,
+  Item, Refusal, Selection, Shortage, Tolerance, allowed_loss, is_close, is_requirement, is_sound,
+  nothing_beats,
 }
+import ./required { Split }
 import ./table { Axis, Scale }
 
 // A table that would solve the problem, with cells from 0 to `last`.
@@ -19,19 +21,44 @@ pub fn solve(items: [Item], capacity: Int, tolerance: Tolerance, max_memory: Siz
   claim if succeeds { is_close(result.value, result.upper_bound, tolerance) }
 
   room = Amount.of(capacity) else fail :negative_capacity
+  if not items.any(item => is_requirement(item.rule)) {
+    return solve_optional(items, room, 0, tolerance, max_memory)
+  }
+
+  split = Split(items, room)
+  split.joined(solve_optional(split.extras, split.spare_room, split.value, tolerance, max_memory))
+}
+
+// Solves a problem that has no requirements. Any that were split off are worth `required_value`,
+// which counts toward the tolerance and overflow, but isn't in the result.
+pub fn solve_optional(
+  items: [Item],
+  room: Amount,
+  required_value: Amount,
+  tolerance: Tolerance,
+  max_memory: Size,
+) -> Selection fails Refusal {
+  claim if succeeds { is_sound(items, room, result) }
+  claim if succeeds { nothing_beats(items, room, result.upper_bound) }
+  claim if succeeds {
+    is_close(result.value + required_value, result.upper_bound + required_value, tolerance)
+  }
+
   entries = entries_of(items, room)
   steps = greedy.steps_of(entries)
 
   // Once this fits in an Int, so does the value of every selection that's tried below.
   bound = bound_within(entries, steps, room)
+  if bound.checked_add(required_value) is none { fail :overflow }
   var greedy_counts = List.filled(items.size, 0)
   greedy.fill(entries, steps, room, edit greedy_counts)
   quick = audit(items, room, greedy_counts, bound) else panic("the greedy selection is allowed")
-  if quick.is_within(tolerance) and (tolerance > 0 or is_lightest(quick, entries, steps)) {
+  if quick.is_within(tolerance, required_value)
+      and (tolerance > 0 or is_lightest(quick, entries, steps)) {
     return quick
   }
 
-  unit = value_unit(entries, quick.value, tolerance)
+  unit = value_unit(entries, quick.value, required_value, tolerance)
   by_weight = Plan { axis: :by_weight, last: room }
   by_value = Plan { axis: :by_value(Scale { unit, capacity: room }), last: bound / unit }
   Plan { axis, last } = quickest(entries, by_weight, by_value, max_memory)
@@ -46,16 +73,24 @@ pub fn solve(items: [Item], capacity: Int, tolerance: Tolerance, max_memory: Siz
   upper_bound = Int(min(peak.upper_bound, i128(bound)))
   traced = audit(items, room, counts, upper_bound) else panic("the table's selection is allowed")
   chosen = if quick.value > traced.value { Selection { ..quick, upper_bound } } else { traced }
-  if not chosen.is_within(tolerance) { panic("the table's selection is as good as its peak") }
+  if not chosen.is_within(tolerance, required_value) {
+    panic("the table's selection is as good as its peak")
+  }
+
   chosen
 }
 
 // Returns the coarsest unit that values can be rounded down to within the tolerance. Each rounding
 // loses less than a unit. The greedy selection or the dearest item is worth at least half of the
 // bound, so a table needs at most `2 * roundings / tolerance` cells.
-fn value_unit(entries: [Entry], greedy_value: Int, tolerance: Tolerance) -> Positive {
+fn value_unit(
+  entries: [Entry],
+  greedy_value: Int,
+  required_value: Amount,
+  tolerance: Tolerance,
+) -> Positive {
   dearest = entries.max_by(entry => entry.value) else panic("only entries need a table")
-  loss = allowed_loss(max(greedy_value, dearest.value), tolerance)
+  loss = allowed_loss(max(greedy_value, dearest.value) + required_value, tolerance)
   loss / table.roundings(entries) + 1
 }
 

@@ -4,8 +4,9 @@ part proofs/catalog
 
 import ../core/entries { Amount, Positive }
 import ../core/problem {
-  Item, Refusal, Rule, Selection, count_at, half_range, has_negative_limit, is_allowed, is_endless,
-  is_fair, is_faulty, is_sound, keeps_rules, nothing_beats, obeys, total_value, total_weight,
+  Item, Refusal, Rule, Selection, blank_item, count_at, half_range, has_negative_limit, is_allowed,
+  is_endless, is_fair, is_faulty, is_requirement, is_sound, keeps_rules, nothing_beats, obeys,
+  total_value, total_weight,
 }
 import ./rival { Rival, best_counts, best_is_best, copies_in, fits, taken, value_in, weight_in }
 import ./scan { nonzero_positions }
@@ -28,7 +29,15 @@ pub data Catalog {
   item_count: Size,
   // What the caller's functions said about its items.
   given: ProofOnly<List<Item>>,
+  // The value of any requirements that were split off. It counts toward the tolerance and overflow.
+  required_value: Amount = 0,
 }
+
+// A catalog only has optional items, so a problem with requirements is left as a list.
+pub type Intake = optional(Catalog) | required(Problem)
+
+// The items have the same answers and faults as those that were `given`.
+pub data Problem { items: List<Item>, capacity: Amount, given: ProofOnly<List<Item>> }
 
 // The groups' members so far, in the items' order. The loose entries are in a list of their own,
 // which stays in registers, and is slower as a field here.
@@ -43,14 +52,14 @@ data Listing {
 // Members of one group that came one after another. A name is kept once for each run.
 data Run { name: Text, start: Size, end: Size }
 
-// Calls `describe` once for each item, even if the problem is then refused.
-pub fn catalog_of<T: Any>(items: [T], capacity: Int, describe: fn(T) -> Item) -> Catalog
+// Calls `describe` once for each item, even if the problem is then refused. It only makes a list of
+// the items once it meets a requirement, since that would slow an everyday job by up to 40%.
+pub fn intake_of<T: Any>(items: [T], capacity: Int, describe: fn(T) -> Item) -> Intake
     fails Refusal {
-  claim if succeeds {
-    result.given == items.map(describe) and result.capacity == capacity
+  claim if succeeds and result is :optional(catalog) {
+    catalog.given == items.map(describe) and catalog.capacity == capacity and catalog.is_faithful()
   }
 
-  claim if succeeds { result.is_faithful() }
   claim if fails refusal {
     refusal is not :too_much_memory(_) and is_fair(refusal, items.map(describe), capacity, 0)
   }
@@ -62,27 +71,41 @@ pub fn catalog_of<T: Any>(items: [T], capacity: Int, describe: fn(T) -> Item) ->
 
   var listing = Listing { capacity: room, item_count: items.size }, loose = List<Entry>()
   loose.reserve_exact(items.size)
-  for at, item in items {
+  for at, each in items {
     invariant listing.given == items[..at].map(describe) and listing.is_faithful(loose)
 
-    listing.add(edit loose, describe(item), at) catch refusal {
-      proof first_fault_is_fair(refusal, items.map(describe), at, room)
-      for later in items[at + 1..] { _ = describe(later) }
-      fail refusal
+    item = describe(each)
+    if is_requirement(item.rule) {
+      return :required(listing.followed_by(loose, [item] + items[at + 1..].map(describe)))
     }
+
+    limit = limit_of(item.weight, item.value, item.rule, at, room) catch refusal {
+      proof first_fault_is_fair(refusal, items.map(describe), at, room)
+      rest = [item] + items[at + 1..].map(describe)
+      if not rest.any(later => is_requirement(later.rule)) { fail refusal }
+
+      // What's required may leave too little room for this item to overflow.
+      return :required(listing.followed_by(loose, rest))
+    }
+
+    listing.add(edit loose, item, at, limit)
   }
 
-  listing.gathered(loose)
+  :optional(listing.gathered(loose))
 }
 
-inline fn Listing.add(edit self, edit loose: List<Entry>, take item: Item, at: Size) fails Refusal {
+inline fn Listing.add(
+  edit self,
+  edit loose: List<Entry>,
+  take item: Item,
+  at: Size,
+  limit: Amount,
+) {
   proved require @is_faithful(loose) and at == @given.size
-  claim if succeeds { @is_faithful(loose) and @given == old @given + [item] }
-  claim if fails refusal { is_fault_of(refusal, item, at, @capacity) }
+  claim @is_faithful(loose) and @given == old @given + [item]
 
   @given = proof_only(@given + [item])
   Item { weight, value, rule } = take item
-  limit = limit_of(weight, value, rule, at, @capacity)
   if limit == 0 or value == 0 { return }
   entry = Entry { weight, value, limit, item: at }
   if take rule is :one_of(name) {
@@ -94,7 +117,7 @@ inline fn Listing.add(edit self, edit loose: List<Entry>, take item: Item, at: S
   }
 }
 
-// Checks an item, and returns the most copies that can be taken of it.
+// Checks an optional item, and returns the most copies that can be taken of it.
 inline fn limit_of(weight: Int, value: Int, rule: Rule, at: Size, capacity: Amount) -> Amount
     fails Refusal {
   spec item = Item { weight, value, rule }
@@ -107,9 +130,10 @@ inline fn limit_of(weight: Int, value: Int, rule: Rule, at: Size, capacity: Amou
   if weight < 0 { fail :negative_weight(at) }
   if value < 0 { fail :negative_value(at) }
   allowed = match rule {
-    :up_to(limit) => Amount.of(limit) else fail :negative_limit(at)
-    :unlimited if weight == 0 and value > 0 => fail :unbounded(at)
-    :unlimited => Int.max_value()
+    :at_least(least) | :between(least, _) if least < 0 => fail :negative_limit(at)
+    :up_to(limit) | :between(_, limit) => Amount.of(limit) else fail :negative_limit(at)
+    :unlimited | :at_least(_) if weight == 0 and value > 0 => fail :unbounded(at)
+    :unlimited | :at_least(_) => Int.max_value()
     :one_of(_) => return Int(weight <= capacity)
   }
 
@@ -124,6 +148,22 @@ inline fn note_member(edit runs: List<Run>, take name: Text, at: Size) {
   } else {
     runs.push(Run { name, start: at, end: at + 1 })
   }
+}
+
+// Turns the entries so far back into items, and adds the rest of the caller's.
+fn Listing.followed_by(take self, take loose: List<Entry>, take rest: List<Item>) -> Problem {
+  var items = List.filled(@item_count - rest.size, blank_item)
+  for Entry { weight, value, limit, item } in loose {
+    items[item] = Item { weight, value, rule: :up_to(limit) }
+  }
+
+  for run in @runs {
+    for Entry { weight, value, item, .. } in @members[run.start..run.end] {
+      items[item] = Item { weight, value, rule: :one_of(run.name) }
+    }
+  }
+
+  Problem { given: proof_only(@given + rest), items: items + rest, capacity: @capacity }
 }
 
 // Puts the entries in their stages' order.

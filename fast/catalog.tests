@@ -6,7 +6,10 @@ const items: List<Item> = [
   Item { weight: 4, value: 4, rule: :one_of("a") },
 ]
 
-fn sample() -> Catalog { catalog_of(items, 10, item => item) }
+fn sample() -> Catalog {
+  :optional(catalog) = intake_of(items, 10, item => item) else panic("nothing is required")
+  catalog
+}
 
 test "loose entries come first, and then each group, by name and lightest first" {
   expect sample().entries.map(entry => entry.item) == [1, 4, 3, 0]

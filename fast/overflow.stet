@@ -3,13 +3,13 @@
 import ../core/problem { half_range, nothing_beats }
 import ./catalog { Catalog }
 
-// Returns true if it finds an allowed selection that's worth half of an Int's range. A bound is
-// less than the densest steps' `counts` plus all of one more entry, so if it overflows, one of
-// those is.
+// Returns true if it finds an allowed selection that's worth half of an Int's range, along with
+// what's required. A bound is less than the densest steps' `counts` plus all of one more entry, so
+// if it overflows, one of those is.
 pub fn finds_half_range(catalog: Catalog, counts: [Int]) -> Bool {
   proved require catalog.is_faithful()
   claim if result {
-    not nothing_beats(catalog.given, catalog.capacity, half_range - 1)
+    not nothing_beats(catalog.given, catalog.capacity, half_range - 1 - catalog.required_value)
   }
 
   entries = catalog.entries
@@ -25,5 +25,6 @@ pub fn finds_half_range(catalog: Catalog, counts: [Int]) -> Bool {
     }
   }
 
-  catalog.audit(kept, Int.max_value()) is some(chosen) and chosen.value >= half_range
+  catalog.audit(kept, Int.max_value()) is some(chosen)
+    and chosen.value >= half_range - catalog.required_value
 }

@@ -120,6 +120,6 @@ fn rounding(catalog: Catalog, greedy_value: Int, tolerance: Tolerance) -> (Posit
   for entry in catalog.entries { known_value = max(known_value, entry.value) }
   bundles = catalog.entries[..catalog.loose_count].sum(entry => entry.limit.bit_width())
   roundings = bundles + catalog.groups.size
-  slack = allowed_loss(known_value, tolerance) / roundings
+  slack = allowed_loss(known_value + catalog.required_value, tolerance) / roundings
   (slack + 1, slack * roundings)
 }

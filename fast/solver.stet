@@ -4,11 +4,12 @@
 import ../core/ceiling as plain_ceiling { Price }
 import ../core/entries { Amount, Positive }
 import ../core/problem {
-  Refusal, Selection, Tolerance, allowed_loss, is_allowed, is_close, is_fair, is_sound,
+  Item, Refusal, Selection, Tolerance, allowed_loss, is_allowed, is_close, is_fair, is_sound,
   nothing_beats,
 }
+import ../core/required { Split }
 import ../core/solver as plain
-import ./catalog { Catalog, best_fits }
+import ./catalog { Catalog, Intake, Problem, best_fits, intake_of }
 import ./ceiling
 import ./front { Budget, GaveUp }
 import ./moves { Base, max_amount, roundings_in, workable }
@@ -34,14 +35,39 @@ data Unsettled {
   bound: Amount,
 }
 
-pub fn solve(catalog: Catalog, tolerance: Tolerance, max_memory: Size) -> Selection fails Refusal {
+pub fn solve(intake: Intake, tolerance: Tolerance, max_memory: Size) -> Selection fails Refusal {
+  match intake {
+    :optional(catalog) => solve_optional(catalog, tolerance, max_memory)
+    :required(problem) => solve_required(problem.items, problem.capacity, tolerance, max_memory)
+  }
+}
+
+fn solve_required(
+  items: [Item],
+  capacity: Amount,
+  tolerance: Tolerance,
+  max_memory: Size,
+) -> Selection fails Refusal {
+  split = Split(items, capacity)
+  :optional(extras) =
+    intake_of(split.extras, split.spare_room, item => item) else panic("no extra is required")
+  catalog = Catalog { ..extras, required_value: split.value }
+  split.joined(solve_optional(catalog, tolerance, max_memory))
+}
+
+fn solve_optional(catalog: Catalog, tolerance: Tolerance, max_memory: Size) -> Selection
+    fails Refusal {
   proved require catalog.is_faithful()
   claim if succeeds { is_sound(catalog.given, catalog.capacity, result) }
   claim if succeeds {
     nothing_beats(catalog.given, catalog.capacity, result.upper_bound)
   }
 
-  claim if succeeds { is_close(result.value, result.upper_bound, tolerance) }
+  spec required = catalog.required_value
+  claim if succeeds {
+    is_close(result.value + required, result.upper_bound + required, tolerance)
+  }
+
   claim if fails refusal {
     is_fair(refusal, catalog.given, catalog.capacity, max_memory)
   }
@@ -52,7 +78,10 @@ pub fn solve(catalog: Catalog, tolerance: Tolerance, max_memory: Size) -> Select
   rival: Rival = proof_only(best_counts(catalog.given, catalog.capacity))
   chosen = without_table(catalog, tolerance, max_memory, rival)
     else with_table(catalog, tolerance, max_memory, rival)
-  if not chosen.is_within(tolerance) { panic("the selection is as good as its bound says") }
+  if not chosen.is_within(tolerance, catalog.required_value) {
+    panic("the selection is as good as its bound says")
+  }
+
   chosen
 }
 
@@ -62,7 +91,9 @@ fn with_table(catalog: Catalog, tolerance: Tolerance, max_memory: Size, rival: R
   claim is_sound(catalog.given, catalog.capacity, result)
   claim value_in(catalog.entries, rival) <= result.upper_bound
 
-  chosen = plain.solve(catalog.items(rival), catalog.capacity, tolerance, max_memory) catch _ {
+  Catalog { capacity, required_value, .. } = catalog
+  items = catalog.items(rival)
+  chosen = plain.solve_optional(items, capacity, required_value, tolerance, max_memory) catch _ {
     panic("the plan has ruled out every refusal")
   }
 
@@ -88,7 +119,7 @@ fn without_table(
   prefix = steps.prefix_within(catalog.capacity)
 
   // Once this fits in an Int, so does the value of every allowed selection.
-  bound: Amount = Int.of(prefix.bound()) else {
+  whole_bound = Int.of(prefix.bound() + catalog.required_value) else {
     if not overflow.finds_half_range(catalog, prefix.packing.counts) {
       panic("a bound is less than twice the best value")
     }
@@ -96,11 +127,12 @@ fn without_table(
     fail :overflow
   }
 
+  bound: Amount = whole_bound - catalog.required_value
   price = prefix.price
 
   // In exact mode, the greedy selection is of no use unless it meets the bound.
   greedy = if tolerance == 0 { steps.hasty(prefix) } else { steps.greedy(prefix) }
-  if bound - greedy.value <= allowed_loss(bound, tolerance)
+  if bound - greedy.value <= allowed_loss(whole_bound, tolerance)
       and (tolerance > 0 or is_lightest(greedy, steps, catalog.capacity)) {
     return audited(catalog, greedy.counts, ceiling.at_price(catalog, price, rival))
   }

@@ -3,7 +3,7 @@
 import knapsack { Rule, Tolerance }
 import random
 import ../core/solver as plain
-import ./model { Thing }
+import ./model { Thing, Totals }
 import ./problems { choose, crowded, expect_as_plain, table_bytes }
 
 fn choose_in_little_memory(
@@ -25,40 +25,62 @@ fn choose_in_little_memory(
 fn expect_answer_or_reason(things: [Thing], capacity: Int, tolerance: Tolerance) {
   expect_as_plain(things, capacity, tolerance, max_memory: 20_000)
   chosen = choose_in_little_memory(things, capacity, tolerance) catch refusal {
+    required = lightest_totals(things)
     expect match refusal {
       :negative_capacity => capacity < 0
       :negative_weight(at) => things[at].weight < 0
       :negative_value(at) => things[at].value < 0
-      :negative_limit(at) => things[at].rule is :up_to(limit) and limit < 0
-      :unbounded(at) => things[at].weight == 0 and things[at].rule is :unlimited
-      :overflow => reaches_half_range(things, capacity)
-      :too_much_memory(shortage) => shortage.needed > 20_000 and capacity > 800
+      :negative_limit(at) => model.minimum(things[at]) < 0 or maximum(things[at]) < 0
+      :empty_range(at) => 0 <= maximum(things[at]) < model.minimum(things[at])
+      :unbounded(at) => things[at].weight == 0 and things[at].rule is :unlimited | :at_least(_)
+      :cannot_fit(least) => least == Int.of(required.weight) and required.weight > capacity
+      :overflow => required.weight <= capacity and reaches_half_range(things, capacity)
+      :too_much_memory(shortage) => shortage.needed > 20_000 and capacity - required.weight > 800
     }
 
     return
   }
 
   expect model.is_sound(things, capacity, chosen)
-  expect every at, thing in things { thing.value > 0 or chosen.counts[at] == 0 }
+  expect every at, thing in things { thing.value > 0 or chosen.counts[at] == model.minimum(thing) }
+}
+
+// Adds up the lightest way to meet the requirements. A total stops at 2^63, which no Int reaches.
+fn lightest_totals(things: [Thing]) -> Totals {
+  var sum = Totals { weight: 0, value: 0 }
+  for thing in things {
+    count = i128(model.minimum(thing))
+    if count < 0 or thing.weight < 0 or thing.value < 0 { continue }
+    sum.weight = min(sum.weight + count * thing.weight, i128(1) << 63)
+    sum.value = min(sum.value + count * thing.value, i128(1) << 63)
+  }
+
+  sum
+}
+
+fn maximum(thing: Thing) -> Int {
+  match thing.rule {
+    :up_to(most) | :between(_, most) => most
+    :unlimited | :at_least(_) => Int.max_value()
+    :one_of(_) => 1
+  }
 }
 
 // Whether some allowed selection is worth 2^62. It only tries taking each item as often as it fits
-// or not at all, which is enough whenever the best value may overflow.
+// or as seldom as it may, which is enough whenever the best value may overflow.
 fn reaches_half_range(things: [Thing], capacity: Int) -> Bool {
-  lots = things.filter_map(thing => lot_of(thing, capacity)).sorted_by(lot => -lot.value)
-  reaches(lots, capacity, 1 << 62)
+  required = lightest_totals(things)
+  (room, wanted) = (Int(capacity - required.weight), (1 << 62) - required.value)
+  lots = things.filter_map(thing => lot_of(thing, room)).sorted_by(lot => -lot.value)
+  reaches(lots, room, wanted)
 }
 
 data Lot { weight: Int, value: i128, rule: Rule }
 
 fn lot_of(thing: Thing, capacity: Int) -> Lot? {
-  if thing.weight < 0 or thing.value < 0 { return none }
-  allowed = match thing.rule {
-    :up_to(limit) => max(limit, 0)
-    :unlimited => Int.max_value()
-    :one_of(_) => 1
-  }
-
+  (least, most) = (model.minimum(thing), maximum(thing))
+  if thing.weight < 0 or thing.value < 0 or not 0 <= least <= most { return none }
+  allowed = most - least
   copies = if thing.weight == 0 { allowed } else { min(allowed, capacity / thing.weight) }
   Lot { weight: copies * thing.weight, value: i128(copies) * thing.value, rule: thing.rule }
 }
@@ -173,7 +195,8 @@ fn rounded_count(things: [Thing], capacity: Int) -> Int {
   groups = Set.of(things.map(thing => thing.rule).filter(rule => rule is :one_of(_)))
   groups.size + things.sum(thing => match thing.rule {
     :up_to(limit) => limit.bit_width()
-    :unlimited => (capacity / thing.weight).bit_width()
+    :between(least, most) => (most - least).bit_width()
+    :unlimited | :at_least(_) => (capacity / thing.weight).bit_width()
     :one_of(_) => 0
   })
 }

@@ -15,13 +15,30 @@ pub fn totals(things: [Thing], counts: [Int]) -> Totals {
 }
 
 pub fn is_allowed(things: [Thing], capacity: Int, counts: [Int]) -> Bool {
+  keeps_limits(things, capacity, counts) and meets_requirements(things, counts)
+}
+
+fn keeps_limits(things: [Thing], capacity: Int, counts: [Int]) -> Bool {
   if counts.size != things.size or counts.any(count => count < 0) { return false }
   for at, thing in things {
     if thing.rule is :up_to(limit) and counts[at] > limit { return false }
+    if thing.rule is :between(_, most) and counts[at] > most { return false }
     if thing.rule is :one_of(_) and taken_under(thing.rule, things, counts) > 1 { return false }
   }
 
   totals(things, counts).weight <= capacity
+}
+
+fn meets_requirements(things: [Thing], counts: [Int]) -> Bool {
+  for at, thing in things {
+    if counts[at] < minimum(thing) { return false }
+  }
+
+  true
+}
+
+pub fn minimum(thing: Thing) -> Int {
+  if thing.rule is :at_least(least) | :between(least, _) { least } else { 0 }
 }
 
 fn taken_under(rule: knapsack.Rule, things: [Thing], counts: [Int]) -> Int {
@@ -33,22 +50,27 @@ fn taken_under(rule: knapsack.Rule, things: [Thing], counts: [Int]) -> Int {
   taken
 }
 
-// Tries every combination, and returns the totals of the lightest of the most valuable.
 pub fn best(things: [Thing], capacity: Int) -> Totals {
-  var counts = List.filled(things.size, 0), found = Totals { weight: 0, value: 0 }
-  while advance(things, capacity, edit counts) {
-    sum = totals(things, counts)
-    if (sum.value, -sum.weight) > (found.value, -found.weight) { found = sum }
-  }
-
-  found
+  best_if_any(things, capacity) else panic("the requirements fit")
 }
 
-// Moves to the next allowed combination, as an odometer does. Returns false after the last.
+// Tries every combination, and returns the totals of the lightest of the most valuable.
+pub fn best_if_any(things: [Thing], capacity: Int) -> Totals? {
+  var counts = List.filled(things.size, 0), found: Totals? = none
+  loop {
+    sum = totals(things, counts)
+    is_better = found is not some(other) or (sum.value, -sum.weight) > (other.value, -other.weight)
+    if is_better and is_allowed(things, capacity, counts) { found = sum }
+    if not advance(things, capacity, edit counts) { return found }
+  }
+}
+
+// Moves to the next combination within the limits, as an odometer does. Returns false after the
+// last.
 fn advance(things: [Thing], capacity: Int, edit counts: [Int]) -> Bool {
   for at in 0..counts.size {
     counts[at] += 1
-    if is_allowed(things, capacity, counts) { return true }
+    if keeps_limits(things, capacity, counts) { return true }
     counts[at] = 0
   }
 

@@ -54,6 +54,14 @@ pub fn limited(weight: Int, value: Int, limit: Int) -> Thing {
 
 pub fn unlimited(weight: Int, value: Int) -> Thing { Thing { weight, value, rule: :unlimited } }
 
+pub fn at_least(weight: Int, value: Int, least: Int) -> Thing {
+  Thing { weight, value, rule: :at_least(least) }
+}
+
+pub fn between(weight: Int, value: Int, least: Int, most: Int) -> Thing {
+  Thing { weight, value, rule: :between(least, most) }
+}
+
 pub fn grouped(weight: Int, value: Int, group: Str) -> Thing {
   Thing { weight, value, rule: :one_of(group) }
 }
