@@ -1,10 +1,11 @@
 // Checks the solver's counts against the caller's own items, so that a bug in finding a selection
 // can't return one that breaks a rule.
 
-import ./problem { Item, Selection, is_sound, minimum_of, obeys, total_value, total_weight }
+import ./problem { Item, Selection, are_optional, is_sound, obeys, total_value, total_weight }
 
 // Adds up so many of each item. Returns none if that breaks the capacity, a limit or a group.
 pub fn audit(items: [Item], capacity: Int, take counts: List<Int>, upper_bound: Int) -> Selection? {
+  proved require are_optional(items)
   claim if result is some(chosen) {
     is_sound(items, capacity, chosen) and chosen.upper_bound == upper_bound
   }
@@ -28,7 +29,7 @@ pub fn audit(items: [Item], capacity: Int, take counts: List<Int>, upper_bound: 
     }
 
     count = counts[at]
-    if count < 0 or count < minimum_of(item.rule) { return none }
+    if count < 0 { return none }
     if item.rule is :up_to(limit) | :between(_, limit) and count > limit { return none }
     if item.rule is :one_of(group) and count > 0 {
       if count > 1 or used_groups.has(group) { return none }

@@ -87,7 +87,7 @@ fn entry_of(item: Item, at: Size, capacity: Amount) -> Entry? fails Refusal {
     :up_to(limit) | :between(_, limit) => Amount.of(limit) else fail :negative_limit(at)
     :unlimited | :at_least(_) if weight == 0 and value > 0 => fail :unbounded(at)
     :unlimited | :at_least(_) => Int.max_value()
-    :one_of(_) => 1
+    :one_of(_) | :exactly_one_of(_) => 1
   }
 
   limit = if weight == 0 { allowed } else { min(allowed, capacity / weight) }

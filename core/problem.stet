@@ -1,19 +1,25 @@
 // What a problem and its answer are, apart from any way of solving it.
 
 // How many of an item may be taken. `:between` allows both of its ends. Of all the items that are
-// `:one_of` the same name, just one may be taken, once.
-pub type Rule = up_to(Int) | unlimited | one_of(Text) | at_least(Int) | between(Int, Int)
+// `:one_of` the same name, just one may be taken, once. With `:exactly_one_of`, one has to be.
+pub type Rule =
+  | up_to(Int)
+  | unlimited
+  | one_of(Text)
+  | at_least(Int)
+  | between(Int, Int)
+  | exactly_one_of(Text)
 
 // The fewest copies that a rule allows.
 pub fn minimum_of(rule: Rule) -> Int {
   match rule {
     :at_least(least) | :between(least, _) => least
-    :up_to(_) | :unlimited | :one_of(_) => 0
+    :up_to(_) | :unlimited | :one_of(_) | :exactly_one_of(_) => 0
   }
 }
 
 // Whether taking nothing would break a rule.
-pub fn is_requirement(rule: Rule) -> Bool { minimum_of(rule) > 0 }
+pub fn is_requirement(rule: Rule) -> Bool { minimum_of(rule) > 0 or rule is :exactly_one_of(_) }
 
 // What the caller's functions said about one of its items. Nothing has checked it yet.
 pub data Item { weight: Int, value: Int, rule: Rule }
@@ -41,6 +47,7 @@ pub type Refusal =
   | negative_limit(Int)
   | empty_range(Int)
   | unbounded(Int)
+  | mixed_group(Int)
   // This has the least capacity that would hold what's required, or none if no Int is enough.
   | cannot_fit(Int?)
   | overflow
@@ -61,6 +68,7 @@ Refusal is Shown {
       :negative_limit(at) => "item {at} has a negative limit"
       :empty_range(at) => "item {at} has a minimum above its maximum"
       :unbounded(at) => "item {at} has a value but no weight or limit, so no selection is the best"
+      :mixed_group(at) => "item {at} and an earlier one use the same name for two kinds of group"
       :cannot_fit(some(least)) => "the requirements can't fit: they need a capacity of {least}"
       :cannot_fit(none) => "the requirements can't fit in any capacity, even the largest Int"
       :overflow => "the best total value may not fit in an Int"
@@ -97,18 +105,23 @@ pub spec fn keeps_rules(items: [Item], counts: [Int]) -> Bool {
     and (every at, item in items { obeys(item.rule, counts[at]) })
     and (every b in 0..items.size {
       every a in 0..b {
-        if items[a].rule is :one_of(_) and items[a].rule == items[b].rule {
+        if items[a].rule is :one_of(_) | :exactly_one_of(_) and items[a].rule == items[b].rule {
           counts[a] == 0 or counts[b] == 0
         }
       }
     })
+    and every item in items {
+      if item.rule is :exactly_one_of(_) {
+        any at, member in items { member.rule == item.rule and counts[at] == 1 }
+      }
+    }
 }
 
 pub spec fn obeys(rule: Rule, count: Int) -> Bool {
   match rule {
     :up_to(limit) => 0 <= count <= limit
     :unlimited => 0 <= count
-    :one_of(_) => 0 <= count <= 1
+    :one_of(_) | :exactly_one_of(_) => 0 <= count <= 1
     :at_least(least) => 0 <= count and least <= count
     :between(least, most) => 0 <= count and least <= count <= most
   }
@@ -159,7 +172,7 @@ pub spec fn has_negative_limit(item: Item) -> Bool {
   match item.rule {
     :up_to(limit) | :at_least(limit) => limit < 0
     :between(least, most) => least < 0 or most < 0
-    :unlimited | :one_of(_) => false
+    :unlimited | :one_of(_) | :exactly_one_of(_) => false
   }
 }
 
@@ -171,31 +184,60 @@ pub spec fn is_endless(item: Item) -> Bool {
   item.rule is :unlimited | :at_least(_) and item.weight == 0 and item.value > 0
 }
 
+// Whether an earlier item has this one's name, for the other kind of group.
+pub spec fn is_mixed(items: [Item], at: Int) -> Bool {
+  item = items.get(at) else return false
+  any earlier in 0..at {
+    match (items[earlier].rule, item.rule) {
+      (:one_of(a), :exactly_one_of(b)) | (:exactly_one_of(a), :one_of(b)) => a == b
+      else => false
+    }
+  }
+}
+
+// Whether none of the first `end` items has a fault.
+pub spec fn are_faultless(items: [Item], end: Int) -> Bool {
+  0 <= end <= items.size
+    and every at in 0..end { not is_faulty(items[at]) and not is_mixed(items, at) }
+}
+
+pub spec fn are_optional(items: [Item]) -> Bool {
+  every item in items { not is_requirement(item.rule) }
+}
+
 // Whether any selection meets every rule within the capacity.
 pub spec fn can_fit(items: [Item], capacity: Int) -> Bool {
   any counts: List<Int> { is_allowed(items, capacity, counts) }
 }
 
-// Whether the problem really has the fault that it's refused for. An item that overflows by itself
-// is refused before the later ones are checked.
+// Whether the problem really has the fault that it's refused for. If nothing is required, an item
+// that overflows by itself is refused before the later ones are checked.
 pub spec fn is_fair(refusal: Refusal, items: [Item], capacity: Int, max_memory: Int) -> Bool {
   if capacity < 0 { return refusal is :negative_capacity }
-  first_fault = items.find_where(item => is_faulty(item))
+  is_faultless = are_faultless(items, items.size)
   match refusal {
     :negative_capacity => false
-    :negative_weight(at) => first_fault == at and items[at].weight < 0
-    :negative_value(at) => first_fault == at and items[at].value < 0
-    :negative_limit(at) => first_fault == at and has_negative_limit(items[at])
-    :empty_range(at) => first_fault == at and has_empty_range(items[at])
-    :unbounded(at) => first_fault == at and is_endless(items[at])
-    :cannot_fit(some(least)) => first_fault is none
-      and least > capacity
-      and can_fit(items, least)
-      and not can_fit(items, least - 1)
-    :cannot_fit(none) => first_fault is none and not can_fit(items, Int.max_value())
-    :overflow => not nothing_beats(items[..(first_fault else items.size)], capacity, half_range - 1)
-    :too_much_memory(shortage) => first_fault is none
+    :negative_weight(at) => is_reached(items, at) and items[at].weight < 0
+    :negative_value(at) => is_reached(items, at) and items[at].value < 0
+    :negative_limit(at) => is_reached(items, at) and has_negative_limit(items[at])
+    :empty_range(at) => is_reached(items, at) and has_empty_range(items[at])
+    :unbounded(at) => is_reached(items, at) and is_endless(items[at])
+    :mixed_group(at) => is_reached(items, at) and is_mixed(items, at)
+    :cannot_fit(some(least)) =>
+      is_faultless and least > capacity and can_fit(items, least) and not can_fit(items, least - 1)
+    :cannot_fit(none) => is_faultless and not can_fit(items, Int.max_value())
+    :overflow => {
+      end = items.find_where(item => is_faulty(item)) else items.size
+      (is_faultless or are_optional(items))
+        and not nothing_beats(items[..end], capacity, half_range - 1)
+    }
+    :too_much_memory(shortage) => is_faultless
       and shortage.max_memory == max_memory
       and max_memory < shortage.needed <= 24 * (capacity + 1)
   }
+}
+
+// Whether there's an item at this position, and no fault before it.
+pub spec fn is_reached(items: [Item], at: Int) -> Bool {
+  at < items.size and are_faultless(items, at)
 }

@@ -47,7 +47,11 @@ data Listing {
   given: ProofOnly<List<Item>> = proof_only([]),
   members: List<Entry> = [],
   runs: List<Run> = [],
+  idlers: List<Idler> = [],
 }
+
+// A group's member that can add nothing. Its name could still turn out to be a mixed group's.
+data Idler { item: Size, weight: Int, value: Int, name: Text }
 
 // Members of one group that came one after another. A name is kept once for each run.
 data Run { name: Text, start: Size, end: Size }
@@ -106,7 +110,11 @@ inline fn Listing.add(
 
   @given = proof_only(@given + [item])
   Item { weight, value, rule } = take item
-  if limit == 0 or value == 0 { return }
+  if limit == 0 or value == 0 {
+    if take rule is :one_of(name) { @idlers.push(Idler { item: at, weight, value, name }) }
+    return
+  }
+
   entry = Entry { weight, value, limit, item: at }
   if take rule is :one_of(name) {
     if @members.is_empty() { @members.reserve_exact(@item_count - at) }
@@ -134,7 +142,7 @@ inline fn limit_of(weight: Int, value: Int, rule: Rule, at: Size, capacity: Amou
     :up_to(limit) | :between(_, limit) => Amount.of(limit) else fail :negative_limit(at)
     :unlimited | :at_least(_) if weight == 0 and value > 0 => fail :unbounded(at)
     :unlimited | :at_least(_) => Int.max_value()
-    :one_of(_) => return Int(weight <= capacity)
+    :one_of(_) | :exactly_one_of(_) => return Int(weight <= capacity)
   }
 
   limit = if weight == 0 { allowed } else { min(allowed, capacity / weight) }
@@ -163,6 +171,10 @@ fn Listing.followed_by(take self, take loose: List<Entry>, take rest: List<Item>
     }
   }
 
+  for Idler { item, weight, value, name } in @idlers {
+    items[item] = Item { weight, value, rule: :one_of(name) }
+  }
+
   Problem { given: proof_only(@given + rest), items: items + rest, capacity: @capacity }
 }
 
@@ -171,7 +183,7 @@ fn Listing.gathered(take self, take loose: List<Entry>) -> Catalog {
   proved require @is_faithful(loose) and @item_count == @given.size <= 1 << 48
   claim result.is_faithful() and result.given == @given and result.capacity == @capacity
 
-  Listing { capacity, item_count, given, members, runs } = take self
+  Listing { capacity, item_count, given, members, runs, .. } = take self
   loose_count = loose.size
   var entries = loose, groups = List<Span>()
   if not runs.is_empty() { groups = append_groups(edit entries, members, runs, given) }

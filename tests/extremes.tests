@@ -33,6 +33,7 @@ fn expect_answer_or_reason(things: [Thing], capacity: Int, tolerance: Tolerance)
       :negative_limit(at) => model.minimum(things[at]) < 0 or maximum(things[at]) < 0
       :empty_range(at) => 0 <= maximum(things[at]) < model.minimum(things[at])
       :unbounded(at) => things[at].weight == 0 and things[at].rule is :unlimited | :at_least(_)
+      :mixed_group(at) => things[..at].any(earlier => disagree(earlier.rule, things[at].rule))
       :cannot_fit(least) => least == Int.of(required.weight) and required.weight > capacity
       :overflow => required.weight <= capacity and reaches_half_range(things, capacity)
       :too_much_memory(shortage) => shortage.needed > 20_000 and capacity - required.weight > 800
@@ -42,14 +43,28 @@ fn expect_answer_or_reason(things: [Thing], capacity: Int, tolerance: Tolerance)
   }
 
   expect model.is_sound(things, capacity, chosen)
-  expect every at, thing in things { thing.value > 0 or chosen.counts[at] == model.minimum(thing) }
+  for at, thing in things {
+    if thing.value > 0 or thing.rule is :exactly_one_of(_) { continue }
+    expect chosen.counts[at] == model.minimum(thing)
+  }
+}
+
+fn disagree(a: Rule, b: Rule) -> Bool {
+  (a, b) is (:one_of(x), :exactly_one_of(y)) | (:exactly_one_of(x), :one_of(y)) and x == y
+}
+
+// Returns the position of the lightest item that has a rule, and of those the most valuable.
+fn lightest_under(rule: Rule, things: [Thing]) -> Size {
+  things.find_min_by(thing => (thing.rule != rule, thing.weight, -i128(thing.value)))
+    else panic("an item has the rule")
 }
 
 // Adds up the lightest way to meet the requirements. A total stops at 2^63, which no Int reaches.
 fn lightest_totals(things: [Thing]) -> Totals {
   var sum = Totals { weight: 0, value: 0 }
-  for thing in things {
-    count = i128(model.minimum(thing))
+  for at, thing in things {
+    var count = i128(model.minimum(thing))
+    if thing.rule is :exactly_one_of(_) and lightest_under(thing.rule, things) == at { count = 1 }
     if count < 0 or thing.weight < 0 or thing.value < 0 { continue }
     sum.weight = min(sum.weight + count * thing.weight, i128(1) << 63)
     sum.value = min(sum.value + count * thing.value, i128(1) << 63)
@@ -62,7 +77,7 @@ fn maximum(thing: Thing) -> Int {
   match thing.rule {
     :up_to(most) | :between(_, most) => most
     :unlimited | :at_least(_) => Int.max_value()
-    :one_of(_) => 1
+    :one_of(_) | :exactly_one_of(_) => 1
   }
 }
 
@@ -71,13 +86,19 @@ fn maximum(thing: Thing) -> Int {
 fn reaches_half_range(things: [Thing], capacity: Int) -> Bool {
   required = lightest_totals(things)
   (room, wanted) = (Int(capacity - required.weight), (1 << 62) - required.value)
-  lots = things.filter_map(thing => lot_of(thing, room)).sorted_by(lot => -lot.value)
+  lots = things.filter_map(thing => lot_of(thing, things, room)).sorted_by(lot => -lot.value)
   reaches(lots, room, wanted)
 }
 
 data Lot { weight: Int, value: i128, rule: Rule }
 
-fn lot_of(thing: Thing, capacity: Int) -> Lot? {
+fn lot_of(thing: Thing, things: [Thing], capacity: Int) -> Lot? {
+  if thing.rule is :exactly_one_of(name) {
+    lightest = things[lightest_under(thing.rule, things)]
+    value = i128(thing.value) - lightest.value
+    return Lot { weight: thing.weight - lightest.weight, value, rule: :one_of(name) }
+  }
+
   (least, most) = (model.minimum(thing), maximum(thing))
   if thing.weight < 0 or thing.value < 0 or not 0 <= least <= most { return none }
   allowed = most - least
@@ -192,11 +213,11 @@ test "a refusal for memory asks for what's enough, and no more than README.md sa
 
 // A group counts as one item, and an item with k copies as about log₂ k.
 fn rounded_count(things: [Thing], capacity: Int) -> Int {
-  groups = Set.of(things.map(thing => thing.rule).filter(rule => rule is :one_of(_)))
+  groups = Set.of(things.filter(model.is_grouped).map(thing => thing.rule))
   groups.size + things.sum(thing => match thing.rule {
     :up_to(limit) => limit.bit_width()
     :between(least, most) => (most - least).bit_width()
     :unlimited | :at_least(_) => (capacity / thing.weight).bit_width()
-    :one_of(_) => 0
+    :one_of(_) | :exactly_one_of(_) => 0
   })
 }

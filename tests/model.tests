@@ -23,7 +23,7 @@ fn keeps_limits(things: [Thing], capacity: Int, counts: [Int]) -> Bool {
   for at, thing in things {
     if thing.rule is :up_to(limit) and counts[at] > limit { return false }
     if thing.rule is :between(_, most) and counts[at] > most { return false }
-    if thing.rule is :one_of(_) and taken_under(thing.rule, things, counts) > 1 { return false }
+    if is_grouped(thing) and taken_under(thing.rule, things, counts) > 1 { return false }
   }
 
   totals(things, counts).weight <= capacity
@@ -32,10 +32,15 @@ fn keeps_limits(things: [Thing], capacity: Int, counts: [Int]) -> Bool {
 fn meets_requirements(things: [Thing], counts: [Int]) -> Bool {
   for at, thing in things {
     if counts[at] < minimum(thing) { return false }
+    if thing.rule is :exactly_one_of(_) and taken_under(thing.rule, things, counts) != 1 {
+      return false
+    }
   }
 
   true
 }
+
+pub fn is_grouped(thing: Thing) -> Bool { thing.rule is :one_of(_) | :exactly_one_of(_) }
 
 pub fn minimum(thing: Thing) -> Int {
   if thing.rule is :at_least(least) | :between(least, _) { least } else { 0 }

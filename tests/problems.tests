@@ -66,6 +66,10 @@ pub fn grouped(weight: Int, value: Int, group: Str) -> Thing {
   Thing { weight, value, rule: :one_of(group) }
 }
 
+pub fn exactly_one(weight: Int, value: Int, group: Str) -> Thing {
+  Thing { weight, value, rule: :exactly_one_of(group) }
+}
+
 // These are small enough that every combination can be tried.
 pub type Small = Int where 0 <= it <= 12
 pub type Limit = Int where 0 <= it <= 6

@@ -1,9 +1,9 @@
 // Problems in which something has to be taken.
-import knapsack { Refusal, Tolerance }
+import knapsack { Refusal, Rule, Tolerance }
 import ../core/compare { outcome_of }
 import ./model { Thing }
 import ./problems {
-  at_least, between, choose, expect_as_plain, grouped, limited, single, unlimited,
+  at_least, between, choose, exactly_one, expect_as_plain, grouped, limited, single, unlimited,
 }
 
 test "promised freight is carried, even if it pays nothing" {
@@ -95,4 +95,108 @@ test "a minimum of 0 changes no answer or refusal" (
 
   expect outcome_of(() => choose(ranged, capacity, tolerance, 20_000))
     == outcome_of(() => choose(things, capacity, tolerance, 20_000))
+}
+
+fn two_streams() -> List<Thing> {
+  [
+    exactly_one(400, 40, "match"),
+    exactly_one(1500, 72, "match"),
+    exactly_one(3000, 84, "match"),
+    exactly_one(400, 4, "news"),
+    exactly_one(1500, 7, "news"),
+  ]
+}
+
+test "every stream is sent something, though one alone would be worth more" {
+  plan = choose(two_streams(), 3000)
+  expect plan.counts == [0, 1, 0, 0, 1] and plan.value == 79 and plan.upper_bound == 79
+  expect choose(two_streams(), 800, each(0, 1)).counts == [1, 0, 0, 1, 0]
+  expect choose(two_streams(), 799) fails :cannot_fit(800)
+
+  optional = two_streams().map(thing => match thing.rule {
+    :exactly_one_of(name) => Thing { ..thing, rule: :one_of(name) }
+    else => thing
+  })
+
+  expect choose(optional, 3000).counts == [0, 0, 1, 0, 0]
+}
+
+test "a group's one item may be worthless, and is then the first of its lightest" {
+  members =
+    [(5, 0), (2, 0), (2, 0), (9, 3)].map(((weight, value)) => exactly_one(weight, value, "a"))
+  things = members + [single(8, 10)]
+  expect choose(things, 7).counts == [0, 1, 0, 0, 0]
+  expect choose(things, 10).counts == [0, 1, 0, 0, 1]
+  expect choose(things, 17).counts == [0, 0, 0, 1, 1]
+}
+
+test "a subset sum can mix the rules" {
+  amounts: List<(Int, Rule)> = [
+    (60, :exactly_one_of("a")),
+    (45, :exactly_one_of("a")),
+    (50, :one_of("b")),
+    (40, :one_of("b")),
+    (7, :between(1, 3)),
+  ]
+
+  found = knapsack.subset_sum(amounts, 100, amount => amount.0, amount => amount.1)
+  expect found.counts == [0, 1, 0, 1, 2] and found.weight == 99 and found.upper_bound == 99
+}
+
+test "a name can't be used for both kinds of group" {
+  expect choose([exactly_one(9, 1, "a"), grouped(1, 1, "a")], 5) fails :mixed_group(1)
+  expect "{Refusal.mixed_group(1)}"
+    == "item 1 and an earlier one use the same name for two kinds of group"
+}
+
+test "a mixed group is found even if its earlier member is too heavy or worthless" {
+  earlier = each(grouped(1, 1, "a"), grouped(9, 1, "a"), grouped(1, 0, "a"))
+  later = exactly_one(1, 1, "a")
+  expect choose([earlier, exactly_one(1, 1, "b"), later, later], 5) fails :mixed_group(2)
+}
+
+test "a mixed group takes its place among the other faults" {
+  (first, second) = (grouped(1, 1, "a"), exactly_one(1, 1, "a"))
+  expect choose([first, second, single(-1, 1)], 5) fails :mixed_group(1)
+  expect choose([first, single(-1, 1), second], 5) fails :negative_weight(1)
+  expect choose([first, exactly_one(1, -1, "a")], 5) fails :negative_value(1)
+  expect choose([first, unlimited(1, 1 << 62), second], 5) fails :mixed_group(2)
+}
+
+test "only a group's lightest member counts toward the least capacity" {
+  most = Int.max_value()
+  things = [exactly_one(most, 1, "a"), exactly_one(most - 1, 1, "b"), exactly_one(1, 0, "a")]
+  expect choose(things, 0) fails :cannot_fit(most)
+  expect choose(things, most).counts == [0, 1, 1]
+  expect choose(things[..2], most) fails :cannot_fit(none)
+}
+
+fn five_hundred_streams() -> List<Thing> {
+  var things = List<Thing>()
+  for s in 1..=500 {
+    for (rate, quality) in [
+      (400, 400),
+      (800, 570),
+      (1500, 720),
+      (3000, 840),
+      (5000, 910),
+      (8000, 950),
+    ] {
+      things.push(exactly_one(rate * (60 + 37 * s % 91) / 100, quality * (1 + s * s % 53), "{s}"))
+    }
+  }
+
+  things
+}
+
+test "none of 500 streams is left dark" {
+  things = five_hundred_streams()
+  (best, close) = (choose(things, 600_000), choose(things, 600_000, 0.001))
+  expect best.value == 9_372_900 and best.weight == 599_995
+  expect close.value >= 9_363_528 and close.weight <= 600_000
+  for plan in [best, close] {
+    expect plan.counts.chunks(6).all(stream => stream.sum() == 1)
+  }
+
+  expect choose(things, 200_000) fails :cannot_fit(209_844)
 }

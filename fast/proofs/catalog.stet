@@ -261,7 +261,8 @@ spec fn is_fault_of(refusal: Refusal, item: Item, at: Int, capacity: Int) -> Boo
     :unbounded(place) => place == at and is_endless(item)
     :overflow =>
       not is_faulty(item) and overflows_alone(item, most_copies(item, capacity), capacity)
-    :negative_capacity | :empty_range(_) | :cannot_fit(_) | :too_much_memory(_) => false
+    :negative_capacity | :empty_range(_) | :mixed_group(_) | :cannot_fit(_) | :too_much_memory(_) =>
+      false
   }
 }
 
