@@ -2,6 +2,7 @@
 // or refused for a true reason.
 import knapsack { Rule, Tolerance }
 import random
+import ../core/compare { outcome_of }
 import ../core/solver as plain
 import ./model { Thing, Totals }
 import ./problems { choose, crowded, expect_as_plain, table_bytes }
@@ -147,6 +148,35 @@ test "numbers of every size are answered or refused" (seed: u32) {
     expect_answer_or_reason(things, capacity, tolerance)
     amounts = things.map(thing => Thing { ..thing, value: thing.weight })
     expect_answer_or_reason(amounts, capacity, tolerance)
+  }
+}
+
+test "requirements of every size are answered or refused" (seed: u32) {
+  var rng = random.new(seed)
+  tolerances: List<Tolerance> = [0, 0.000000001, 0.02, 0.1, 0.3]
+  for round in 0..100 {
+    things = List.filled_by(rng.below(6), _ => {
+      least = if rng.chance(0.2) { any_size(edit rng) } else { rng.below(3) }
+      rule: Rule = match rng.below(8) {
+        0 => :up_to(any_size(edit rng))
+        1 => :at_least(least)
+        2 => :between(least, max(least, any_size(edit rng)))
+        3 => :one_of("{rng.below(2)}")
+        else => :exactly_one_of("{2 + rng.below(2)}")
+      }
+
+      Thing { weight: any_size(edit rng), value: any_size(edit rng), rule }
+    })
+
+    // Most capacities hold what's required, with any amount to spare.
+    wanted = lightest_totals(things).weight + any_size(edit rng)
+    (capacity, tolerance) =
+      (Int.of(wanted) else Int.max_value(), tolerances[round % tolerances.size])
+    expect_answer_or_reason(things, capacity, tolerance)
+    amounts = things.map(thing => Thing { ..thing, value: thing.weight })
+    expect_answer_or_reason(amounts, capacity, tolerance)
+    expect outcome_of(() => choose_in_little_memory(amounts, capacity, tolerance))
+      != :refused(:overflow)
   }
 }
 

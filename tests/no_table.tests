@@ -126,6 +126,27 @@ test "20 items with numbers up to 10^15 are never refused" (seed: u32) {
   expect best.value - best.value / 1_000_000_000 <= close.value <= best.value <= close.upper_bound
 }
 
+test "nor are they if some of them are required" (seed: u32) {
+  var rng = random.new(seed)
+  (groups, loose) = (rng.between(1, 10), rng.below(20))
+  var things = twenty_items(edit rng)
+  for at, edit thing in things {
+    if at >= loose {
+      thing.rule = :exactly_one_of("{at % groups}")
+    } else if rng.chance(0.1) {
+      thing.rule = :between(1, 1)
+    }
+  }
+
+  least = problems.least_capacity(things)
+  capacity =
+    rng.between(least, least + ((things.sum(thing => thing.weight) - least) >> rng.below(5)))
+  best = choose(things, capacity)
+  expect model.is_sound(things, capacity, best) and best.upper_bound == best.value
+  close = choose(things, capacity, 0.000000001)
+  expect best.value - best.value / 1_000_000_000 <= close.value <= best.value <= close.upper_bound
+}
+
 test "a subset sum is never refused if four bits for each sum fit" (seed: u32) {
   var rng = random.new(seed)
   tolerances: List<Tolerance> = [0, 0.000000001, 0.001, 0.02]

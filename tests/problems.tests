@@ -103,3 +103,33 @@ pub fn crowded(edit rng: random.Rng, count: Size, max_weight: Int, max_value: In
     Thing { weight: 1 + rng.below(max_weight), value: 1 + rng.below(max_value), rule }
   })
 }
+
+// Gives about half of the items a minimum of up to `highest`, and makes about half of the groups
+// required. An item keeps as many copies above its minimum as it had in all.
+pub fn with_requirements(edit rng: random.Rng, things: [Thing], highest: Int) -> List<Thing> {
+  var is_required = Map<Text, Bool>()
+  things.map(thing => {
+    least = rng.below(2) * rng.between(0, highest)
+    Thing {
+      ..thing,
+      rule: match thing.rule {
+        :up_to(limit) if least > 0 => :between(least, least + limit)
+        :unlimited if least > 0 => :at_least(least)
+        :one_of(name) if is_required.get_or_insert(name, rng.chance(0.5)) => :exactly_one_of(name)
+        else => thing.rule
+      },
+    }
+  })
+}
+
+// The weight of the lightest way to meet the requirements.
+pub fn least_capacity(things: [Thing]) -> Int {
+  var lightest = Map<Text, Int>()
+  for thing in things {
+    if thing.rule is :exactly_one_of(name) {
+      lightest[name] = min(thing.weight, lightest.get(name) else thing.weight)
+    }
+  }
+
+  lightest.values().sum() + things.sum(thing => model.minimum(thing) * thing.weight)
+}

@@ -3,7 +3,7 @@
 import knapsack { Rule, Tolerance }
 import random { Rng }
 import ./model { Thing }
-import ./problems { expect_as_plain }
+import ./problems { expect_as_plain, least_capacity, with_requirements }
 
 // How a value follows from a weight.
 type Shape = unrelated | equal | with_fee | with_discount | noisy | flattening
@@ -55,5 +55,24 @@ test "every shape of problem" (seed: u32) {
     (count, weight_bits) = (rng.between(1, 1 << rng.between(1, 5)), any_bits(edit rng))
     things = any_things(edit rng, count, weight_bits)
     expect_as_plain(things, rng.below(count << weight_bits), tolerance, 1 << rng.between(10, 16))
+  }
+}
+
+test "every shape of problem, with requirements" (seed: u32) {
+  var rng = random.new(seed)
+  for tolerance in tolerances {
+    (count, weight_bits) = (rng.between(1, 1 << rng.between(1, 5)), any_bits(edit rng))
+    optional = any_things(edit rng, count, weight_bits)
+
+    // The requirements may start anywhere in the list.
+    start = if rng.chance(0.5) { 0 } else { rng.below(count) }
+    things = optional[..start] + with_requirements(edit rng, optional[start..], highest: 1)
+    capacity = i128(least_capacity(things)) + rng.below(count << weight_bits)
+    expect_as_plain(
+      things,
+      Int.of(capacity) else Int.max_value(),
+      tolerance,
+      1 << rng.between(10, 16),
+    )
   }
 }

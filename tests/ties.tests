@@ -3,15 +3,15 @@
 import knapsack
 import random { Rng }
 import ./model { Thing }
-import ./problems { Capacity, Few, choose, crowded }
+import ./problems { Capacity, Few, choose, crowded, least_capacity, with_requirements }
 
 // A later twin is only taken once the earlier one has none left to give.
 fn expect_earlier_first(things: [Thing], counts: [Int]) {
   for later, twin in things {
-    if counts[later] == 0 { continue }
+    if counts[later] == model.minimum(twin) { continue }
     for earlier, thing in things[..later] {
       if thing == twin {
-        expect thing.rule is :up_to(limit) and counts[earlier] == limit
+        expect thing.rule is :up_to(limit) | :between(_, limit) and counts[earlier] == limit
       }
     }
   }
@@ -71,4 +71,17 @@ test "the earlier twin is preferred when the table doesn't fit" (seed: u32) {
 
   things = repeated(edit rng, kinds, rng.below(30))
   expect_earlier_first(things, choose(things, rng.below(20 * unit)).counts)
+}
+
+test "the earlier twin is preferred for what's required, and for what's beyond it" (seed: u32) {
+  var rng = random.new(seed)
+  for round in 0..10 {
+    var kinds = crowded(edit rng, rng.between(1, 9), 20, 1 << rng.between(2, 12))
+    if round % 2 == 0 {
+      kinds = kinds.map(thing => Thing { ..thing, value: thing.weight })
+    }
+
+    things = repeated(edit rng, with_requirements(edit rng, kinds, highest: 3), rng.below(60))
+    expect_earlier_first(things, choose(things, least_capacity(things) + rng.below(200)).counts)
+  }
 }
