@@ -50,7 +50,8 @@ data Listing {
   idlers: List<Idler> = [],
 }
 
-// A group's member that can add nothing. Its name could still turn out to be a mixed group's.
+// A group's member that can add nothing. It's only kept if its name may be new, since that could
+// turn out to be a mixed group's.
 data Idler { item: Size, weight: Int, value: Int, name: Text }
 
 // Members of one group that came one after another. A name is kept once for each run.
@@ -78,14 +79,15 @@ pub fn intake_of<T: Any>(items: [T], capacity: Int, describe: fn(T) -> Item) -> 
   for at, each in items {
     invariant listing.given == items[..at].map(describe) and listing.is_faithful(loose)
 
+    // If `item` were moved below, every item's name would be copied, and not just one for each run.
     item = describe(each)
     if is_requirement(item.rule) {
-      return :required(listing.followed_by(loose, [item] + items[at + 1..].map(describe)))
+      return :required(listing.followed_by(loose, [copy item] + items[at + 1..].map(describe)))
     }
 
     limit = limit_of(item.weight, item.value, item.rule, at, room) catch refusal {
       proof first_fault_is_fair(refusal, items.map(describe), at, room)
-      rest = [item] + items[at + 1..].map(describe)
+      rest = [copy item] + items[at + 1..].map(describe)
       if not rest.any(later => is_requirement(later.rule)) { fail refusal }
 
       // What's required may leave too little room for this item to overflow.
@@ -111,7 +113,10 @@ inline fn Listing.add(
   @given = proof_only(@given + [item])
   Item { weight, value, rule } = take item
   if limit == 0 or value == 0 {
-    if take rule is :one_of(name) { @idlers.push(Idler { item: at, weight, value, name }) }
+    if take rule is :one_of(name) and not @is_latest(name) {
+      @idlers.push(Idler { item: at, weight, value, name })
+    }
+
     return
   }
 
@@ -123,6 +128,11 @@ inline fn Listing.add(
   } else {
     loose.push(entry)
   }
+}
+
+inline fn Listing.is_latest(self, name: Str) -> Bool {
+  (@runs.last() is some(run) and run.name == name)
+    or (@idlers.last() is some(idler) and idler.name == name)
 }
 
 // Checks an optional item, and returns the most copies that can be taken of it.

@@ -153,6 +153,8 @@ test "a mixed group is found even if its earlier member is too heavy or worthles
   earlier = each(grouped(1, 1, "a"), grouped(9, 1, "a"), grouped(1, 0, "a"))
   later = exactly_one(1, 1, "a")
   expect choose([earlier, exactly_one(1, 1, "b"), later, later], 5) fails :mixed_group(2)
+  other = each(grouped(1, 1, "b"), grouped(9, 1, "b"))
+  expect choose([other, earlier, earlier, other, later], 5) fails :mixed_group(4)
 }
 
 test "a mixed group takes its place among the other faults" {
