@@ -22,6 +22,17 @@ pub fn load_cargo(cargo: [Cargo], capacity: Int) -> Selection {
   )
 }
 
+// One is promised of every kind that has all 40 in stock.
+pub fn load_promised_cargo(cargo: [Cargo], capacity: Int) -> Selection {
+  knapsack.choose(
+    cargo,
+    capacity,
+    item => item.kilograms,
+    item => item.profit,
+    item => :between(Int(item.in_stock == 40), item.in_stock),
+  )
+}
+
 pub data Encoding { stream: Text, rate: Int, worth: Int }
 
 // The kilobits a second and the quality of a typical stream's encodings.
@@ -49,6 +60,21 @@ pub fn share_bandwidth(encodings: [Encoding], bandwidth: Int, tolerance: Toleran
     encoding => encoding.rate,
     encoding => encoding.worth,
     encoding => :one_of(encoding.stream),
+    tolerance,
+  )
+}
+
+pub fn serve_every_stream(
+  encodings: [Encoding],
+  bandwidth: Int,
+  tolerance: Tolerance,
+) -> Selection {
+  knapsack.choose(
+    encodings,
+    bandwidth,
+    encoding => encoding.rate,
+    encoding => encoding.worth,
+    encoding => :exactly_one_of(encoding.stream),
     tolerance,
   )
 }

@@ -131,6 +131,24 @@ pub fn any_problem(seed: Int) -> Problem {
   Problem { things, capacity: capacity + 1, tolerance: if is_rounded { 0.2 } else { 0 } }
 }
 
+// Requires every group, and one more copy of each light item. The old capacity is the spare room.
+pub fn with_requirements(take problem: Problem) -> Problem {
+  for edit thing in problem.things {
+    thing.rule = match thing.rule {
+      :one_of(name) => :exactly_one_of(name)
+      :up_to(limit) if thing.weight < problem.capacity / 2 => :between(1, limit + 1)
+      :unlimited => :at_least(1)
+      else => continue
+    }
+  }
+
+  _ = Problem { ..problem, capacity: 0 }.solve() catch :cannot_fit(some(least)) {
+    return Problem { ..problem, capacity: problem.capacity + least }
+  }
+
+  panic("something that has a weight is required")
+}
+
 pub fn Problem.solve(self) -> knapsack.Selection {
   knapsack.choose(
     @things,

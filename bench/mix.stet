@@ -13,6 +13,10 @@ type Job =
   | payment_met
   | payment_unmet
   | projects
+  | promised_truck
+  | promised_barge
+  | every_stream_exact
+  | every_stream_loose
 
 data Tally { digest: u64 = 0, took: Duration = 0s }
 
@@ -49,6 +53,23 @@ fn Tally.run(edit self, job: Job, edit rng: Rng) {
       count = rng.between(100, 300)
       projects = jobs.draw_projects(edit rng, count)
       @time(() => jobs.fund_projects(projects, 0.0001))
+    }
+    :promised_truck | :promised_barge => {
+      cargo = jobs.draw_cargo(edit rng, 2000)
+      @time(
+        () => jobs.load_promised_cargo(
+          cargo,
+          if job is :promised_truck { 70_000 } else { 1_000_000 },
+        )
+      )
+    }
+    :every_stream_exact => {
+      encodings = jobs.draw_encodings(edit rng, 500, bits_per_unit: 1000)
+      @time(() => jobs.serve_every_stream(encodings, 1_000_000, 0))
+    }
+    :every_stream_loose => {
+      encodings = jobs.draw_encodings(edit rng, 500, bits_per_unit: 1)
+      @time(() => jobs.serve_every_stream(encodings, 1_000_000_000, 0.001))
     }
   }
 }

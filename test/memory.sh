@@ -53,6 +53,18 @@ for divisor in 1 4 16 47 95 200 5000; do
   seq 0 7 | sed "s/.*/try_in_less_memory(any_problem(&), $divisor)/"
 done | all_within 91
 
+# Requirements make more lists of the items.
+{
+  for seed in $(seq 0 15); do
+    echo "solve_in_table_memory(with_requirements(any_problem($seed)))"
+    echo "try_in_less_memory(with_requirements(any_problem($seed)), 16)"
+  done
+  for case in search search_then_table copies_then_table sum_by_bits sum_by_lists; do
+    echo "solve_in_table_memory(with_requirements(problem_for(:$case, 20000)))"
+    echo "try_in_less_memory(with_requirements(problem_for(:$case, 200000)), 47)"
+  done
+} | all_within 42
+
 # `resident CASE CAPACITY WAY` asks the system, which also sees what's been freed but not given
 # back. Its count is only good to about a megabyte.
 resident() {
