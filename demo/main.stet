@@ -32,15 +32,17 @@ fn share_bandwidth() {
     Encoding { stream: "match", label: "1080p", bits_per_second: 5_800_000, quality: 930 },
     Encoding { stream: "news", label: "480p", bits_per_second: 900_000, quality: 610 },
     Encoding { stream: "news", label: "1080p", bits_per_second: 3_900_000, quality: 800 },
+    Encoding { stream: "weather", label: "480p", bits_per_second: 1_500_000, quality: 150 },
+    Encoding { stream: "weather", label: "1080p", bits_per_second: 4_200_000, quality: 240 },
   ]
 
-  // Each stream gets one encoding at most, and within 1% of the best is good enough.
+  // Each stream gets exactly one encoding, and within 1% of the best is good enough.
   plan = knapsack.choose(
     encodings,
     capacity: 8_000_000,
     weight: encoding => encoding.bits_per_second,
     value: encoding => encoding.quality,
-    rule: encoding => :one_of(encoding.stream),
+    rule: encoding => :exactly_one_of(encoding.stream),
     tolerance: 0.01,
   )
 
