@@ -2,7 +2,8 @@
 // and the package's users can't import it.
 import ./core/compare { Outcome, is_as_plain, outcome_of }
 import ./core/problem {
-  Item, is_allowed, is_close, is_fair, is_faulty, is_sound, nothing_beats, total_value,
+  Item, are_faultless, can_fit, is_allowed, is_close, is_fair, is_sound, nothing_beats, total_value,
+  total_weight,
 }
 import ./knapsack { Selection, Tolerance }
 
@@ -11,6 +12,9 @@ pub fn choose(items: [Item], capacity: Int, tolerance: Tolerance, max_memory: Si
   claim if succeeds {
     result.weight <= capacity and is_sound(items, capacity, result)
   }
+
+  // Nor does it leave out what was promised, at any tolerance.
+  claim if succeeds { meets_requirements(items, result.counts) }
 
   // In exact mode, no combination is worth more.
   claim if succeeds and tolerance == 0 { nothing_beats(items, capacity, result.value) }
@@ -31,13 +35,29 @@ pub fn choose(items: [Item], capacity: Int, tolerance: Tolerance, max_memory: Si
 
   // It only refuses for a fault that the problem really has, and never answers a faulty one.
   claim if fails refusal { is_fair(refusal, items, capacity, max_memory) }
-  spec is_sensible = capacity >= 0 and every item in items { not is_faulty(item) }
+  spec is_sensible = capacity >= 0 and are_faultless(items, items.size)
   claim if succeeds { is_sensible }
 
-  // So nobody with a sensible problem and the memory for a table of its capacity is turned away.
+  // It says that the requirements can't fit just when they can't, and a capacity that it then gives
+  // is the least that holds them.
+  claim if is_sensible { (fails :cannot_fit(_)) == not can_fit(items, capacity) }
+  claim if fails :cannot_fit(least) {
+    every larger: Int {
+      can_fit(items, larger) == (least is some(enough) and larger >= enough)
+    }
+  }
+
+  // So nobody with a sensible problem and the memory for a table of its spare room is turned away.
+  spec has_memory = every counts: List<Int> {
+    if is_allowed(items, capacity, counts) {
+      24 * (capacity - total_weight(items, counts) + 1) <= max_memory
+    }
+  }
+
   claim if is_sensible
+      and can_fit(items, capacity)
       and nothing_beats(items, capacity, (1 << 62) - 1)
-      and 24 * (capacity + 1) <= max_memory {
+      and has_memory {
     succeeds
   }
 
@@ -61,9 +81,10 @@ pub fn subset_sum(items: [Item], target: Int, tolerance: Tolerance, max_memory: 
   claim if succeeds { is_close(result.value, result.upper_bound, tolerance) }
   claim if succeeds and tolerance == 0 { nothing_beats(weighed, target, result.value) }
   claim if fails refusal { is_fair(refusal, weighed, target, max_memory) }
-  claim if succeeds {
-    target >= 0 and every item in weighed { not is_faulty(item) }
-  }
+  spec is_sensible = target >= 0 and are_faultless(weighed, weighed.size)
+  claim if succeeds { is_sensible }
+  claim if succeeds { meets_requirements(items, result.counts) }
+  claim if is_sensible { (fails :cannot_fit(_)) == not can_fit(weighed, target) }
 
   // Nobody is turned away who has four bits for each sum, as the default has for a billion of them.
   claim if target * items.size <= Int.max_value() and 32 * (target / 64 + 1) <= max_memory {
@@ -77,6 +98,21 @@ pub fn subset_sum(items: [Item], target: Int, tolerance: Tolerance, max_memory: 
   }
 
   knapsack.subset_sum(items, target, item => item.weight, item => item.rule, tolerance, max_memory)
+}
+
+// This is worded apart from `is_allowed`, so that a slip there can't hide a broken promise.
+spec fn meets_requirements(items: [Item], counts: [Int]) -> Bool {
+  counts.size == items.size and every at, item in items {
+    match item.rule {
+      :at_least(least) | :between(least, _) => counts[at] >= least
+      :exactly_one_of(_) => any chosen in 0..items.size {
+        items[chosen].rule == item.rule and every other, member in items {
+          if member.rule == item.rule { counts[other] == Int(other == chosen) }
+        }
+      }
+      else => true
+    }
+  }
 }
 
 // The plain solver defines which of the selections that keep those promises is returned. That's

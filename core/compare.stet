@@ -1,7 +1,7 @@
 // Says whether the package agrees with the plain solver. Only tests and tested claims use this.
 import ./entries { entries_of }
 import ./problem { Item, Refusal, Selection, Shortage, Tolerance }
-import ./required { Split }
+import ./required { Problem, Split }
 import ./solver as plain
 
 // A test has no time for a larger table than this, in bytes.
@@ -60,7 +60,7 @@ fn is_exact(outcome: Outcome, items: [Item], capacity: Int) -> Bool {
 }
 
 fn is_evenly_dense(items: [Item], capacity: Int) -> Bool {
-  split = Split(items, capacity) catch _ { return false }
+  split = Split(Problem(items, capacity)) catch _ { return false }
   plain.is_evenly_dense(entries_of(split.extras, split.spare_room) catch _ { return false })
 }
 

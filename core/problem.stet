@@ -1,5 +1,7 @@
 // What a problem and its answer are, apart from any way of solving it.
 
+part proofs/problem
+
 // How many of an item may be taken. `:between` allows both of its ends. Of all the items that are
 // `:one_of` the same name, just one may be taken, once. With `:exactly_one_of`, one has to be.
 pub type Rule =
@@ -231,10 +233,16 @@ pub spec fn is_fair(refusal: Refusal, items: [Item], capacity: Int, max_memory: 
       (is_faultless or are_optional(items))
         and not nothing_beats(items[..end], capacity, half_range - 1)
     }
-    :too_much_memory(shortage) => is_faultless
-      and shortage.max_memory == max_memory
-      and max_memory < shortage.needed <= 24 * (capacity + 1)
+    :too_much_memory(shortage) => is_faultless and any counts: List<Int> {
+      is_allowed(items, capacity, counts)
+        and is_short(shortage, capacity - total_weight(items, counts), max_memory)
+    }
   }
+}
+
+// Whether a shortage asks for more than `max_memory`, but no more than a table of the spare room.
+pub spec fn is_short(shortage: Shortage, spare_room: Int, max_memory: Int) -> Bool {
+  shortage.max_memory == max_memory and max_memory < shortage.needed <= 24 * (spare_room + 1)
 }
 
 // Whether there's an item at this position, and no fault before it.

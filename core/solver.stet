@@ -5,10 +5,10 @@ import ./ceiling
 import ./entries { Amount, Entry, Positive, entries_of, is_upper_bound }
 import ./greedy { Step }
 import ./problem {
-  Item, Refusal, Selection, Shortage, Tolerance, allowed_loss, is_close, is_requirement, is_sound,
-  nothing_beats,
+  Item, Refusal, Selection, Shortage, Tolerance, allowed_loss, are_optional, is_close,
+  is_requirement, is_sound, nothing_beats,
 }
-import ./required { Split }
+import ./required { Problem, Split, extras_are_plain }
 import ./table { Axis, Scale }
 
 // A table that would solve the problem, with cells from 0 to `last`.
@@ -25,7 +25,8 @@ pub fn solve(items: [Item], capacity: Int, tolerance: Tolerance, max_memory: Siz
     return solve_optional(items, room, 0, tolerance, max_memory)
   }
 
-  split = Split(items, room)
+  split = Split(Problem(items, room))
+  proof extras_are_plain(split)
   split.joined(solve_optional(split.extras, split.spare_room, split.value, tolerance, max_memory))
 }
 
@@ -38,6 +39,7 @@ pub fn solve_optional(
   tolerance: Tolerance,
   max_memory: Size,
 ) -> Selection fails Refusal {
+  proved require are_optional(items)
   claim if succeeds { is_sound(items, room, result) }
   claim if succeeds { nothing_beats(items, room, result.upper_bound) }
   claim if succeeds {

@@ -4,10 +4,12 @@ part proofs/catalog
 
 import ../core/entries { Amount, Positive }
 import ../core/problem {
-  Item, Refusal, Rule, Selection, blank_item, count_at, half_range, has_negative_limit, is_allowed,
-  is_endless, is_fair, is_faulty, is_requirement, is_sound, keeps_rules, nothing_beats, obeys,
-  total_value, total_weight,
+  Item, Refusal, Rule, Selection, are_faultless, are_optional, nothing_adds_nothing, total_has_each,
+  totals_with, blank_item, count_at, half_range, has_negative_limit, is_allowed, is_endless,
+  is_fair, is_faulty, is_requirement, is_sound, keeps_rules, nothing_beats, obeys, total_value,
+  total_weight,
 }
+import ../core/required { Problem, stands_in }
 import ./rival { Rival, best_counts, best_is_best, copies_in, fits, taken, value_in, weight_in }
 import ./scan { nonzero_positions }
 
@@ -36,9 +38,6 @@ pub data Catalog {
 // A catalog only has optional items, so a problem with requirements is left as a list.
 pub type Intake = optional(Catalog) | required(Problem)
 
-// The items have the same answers and faults as those that were `given`.
-pub data Problem { items: List<Item>, capacity: Amount, given: ProofOnly<List<Item>> }
-
 // The groups' members so far, in the items' order. The loose entries are in a list of their own,
 // which stays in registers, and is slower as a field here.
 data Listing {
@@ -61,8 +60,8 @@ data Run { name: Text, start: Size, end: Size }
 // the items once it meets a requirement, since that would slow an everyday job by up to 40%.
 pub fn intake_of<T: Any>(items: [T], capacity: Int, describe: fn(T) -> Item) -> Intake
     fails Refusal {
-  claim if succeeds and result is :optional(catalog) {
-    catalog.given == items.map(describe) and catalog.capacity == capacity and catalog.is_faithful()
+  claim if succeeds {
+    result.is_faithful() and result.given() == items.map(describe) and result.capacity() == capacity
   }
 
   claim if fails refusal {
@@ -78,6 +77,7 @@ pub fn intake_of<T: Any>(items: [T], capacity: Int, describe: fn(T) -> Item) -> 
   loose.reserve_exact(items.size)
   for at, each in items {
     invariant listing.given == items[..at].map(describe) and listing.is_faithful(loose)
+    invariant listing.keeps_names()
 
     // If `item` were moved below, every item's name would be copied, and not just one for each run.
     item = describe(each)
@@ -86,9 +86,12 @@ pub fn intake_of<T: Any>(items: [T], capacity: Int, describe: fn(T) -> Item) -> 
     }
 
     limit = limit_of(item.weight, item.value, item.rule, at, room) catch refusal {
-      proof first_fault_is_fair(refusal, items.map(describe), at, room)
       rest = [copy item] + items[at + 1..].map(describe)
-      if not rest.any(later => is_requirement(later.rule)) { fail refusal }
+      if not rest.any(later => is_requirement(later.rule)) {
+        prove items.map(describe) == listing.given + rest
+        proof first_fault_is_fair(refusal, items.map(describe), at, room)
+        fail refusal
+      }
 
       // What's required may leave too little room for this item to overflow.
       return :required(listing.followed_by(loose, rest))
@@ -107,8 +110,10 @@ inline fn Listing.add(
   at: Size,
   limit: Amount,
 ) {
-  proved require @is_faithful(loose) and at == @given.size
-  claim @is_faithful(loose) and @given == old @given + [item]
+  proved require @is_faithful(loose) and @keeps_names() and at == @given.size
+  proved require not is_faulty(item) and not is_requirement(item.rule)
+  proved require is_limit(limit, item.weight, item.rule, @capacity)
+  claim @is_faithful(loose) and @keeps_names() and @given == old @given + [item]
 
   @given = proof_only(@given + [item])
   Item { weight, value, rule } = take item
@@ -138,6 +143,8 @@ inline fn Listing.is_latest(self, name: Str) -> Bool {
 // Checks an optional item, and returns the most copies that can be taken of it.
 inline fn limit_of(weight: Int, value: Int, rule: Rule, at: Size, capacity: Amount) -> Amount
     fails Refusal {
+  proved require not is_requirement(rule)
+
   spec item = Item { weight, value, rule }
   claim if succeeds {
     not is_faulty(item) and is_limit(result, weight, rule, capacity)
@@ -170,21 +177,41 @@ inline fn note_member(edit runs: List<Run>, take name: Text, at: Size) {
 
 // Turns the entries so far back into items, and adds the rest of the caller's.
 fn Listing.followed_by(take self, take loose: List<Entry>, take rest: List<Item>) -> Problem {
+  proved require @is_faithful(loose) and @keeps_names() and @item_count == @given.size + rest.size
+  claim result.is_faithful() and result.given == @given + rest and result.capacity == @capacity
+
   var items = List.filled(@item_count - rest.size, blank_item)
-  for Entry { weight, value, limit, item } in loose {
+  for done, Entry { weight, value, limit, item } in loose {
+    invariant are_restored(items, @given, @capacity)
+    invariant every entry in loose[..done] { items[entry.item] != blank_item }
+
     items[item] = Item { weight, value, rule: :up_to(limit) }
   }
 
-  for run in @runs {
-    for Entry { weight, value, item, .. } in @members[run.start..run.end] {
+  for rank, run in @runs {
+    invariant are_restored(items, @given, @capacity)
+    invariant every entry in loose + @members[..run_start(@runs, rank)] {
+      items[entry.item] != blank_item
+    }
+
+    for at in run.start..run.end {
+      invariant are_restored(items, @given, @capacity)
+      invariant every entry in loose + @members[..at] { items[entry.item] != blank_item }
+
+      Entry { weight, value, item, .. } = @members[at]
       items[item] = Item { weight, value, rule: :one_of(run.name) }
     }
   }
 
-  for Idler { item, weight, value, name } in @idlers {
+  for done, Idler { item, weight, value, name } in @idlers {
+    invariant are_restored(items, @given, @capacity)
+    invariant every entry in loose + @members { items[entry.item] != blank_item }
+    invariant every idler in @idlers[..done] { items[idler.item] != blank_item }
+
     items[item] = Item { weight, value, rule: :one_of(name) }
   }
 
+  proof restored_stand_in(self, loose, items)
   Problem { given: proof_only(@given + rest), items: items + rest, capacity: @capacity }
 }
 
@@ -192,6 +219,7 @@ fn Listing.followed_by(take self, take loose: List<Entry>, take rest: List<Item>
 fn Listing.gathered(take self, take loose: List<Entry>) -> Catalog {
   proved require @is_faithful(loose) and @item_count == @given.size <= 1 << 48
   claim result.is_faithful() and result.given == @given and result.capacity == @capacity
+  claim result.required_value == 0
 
   Listing { capacity, item_count, given, members, runs, .. } = take self
   loose_count = loose.size
@@ -323,23 +351,26 @@ pub fn Catalog.items(self, rival: Rival) -> List<Item> {
   proved require @is_faithful() and is_allowed(@given, @capacity, rival) and fits(self, rival)
   claim is_allowed(result, @capacity, rival)
     and total_value(result, rival) == value_in(@entries, rival)
+  claim are_optional(result)
 
   var items = List.filled(@item_count, Item { weight: 0, value: 0, rule: :unlimited })
   for done, Entry { weight, value, limit, item } in @entries {
     invariant has_numbers_of(items, @entries[..done]) and items.size == @item_count
     invariant every at, each in items {
-      each.rule is not :one_of(_) and obeys(each.rule, rival[at])
+      each.rule is :up_to(_) | :unlimited and obeys(each.rule, rival[at])
     }
 
     items[item] = Item { weight, value, rule: :up_to(limit) }
   }
 
   for rank, group in @groups {
-    invariant has_numbers_of(items, @entries) and keeps_rules(items, rival)
+    invariant has_numbers_of(items, @entries) and keeps_rules(items, rival) and are_optional(items)
     invariant every later in rank..@groups.size { not takes_from(items, rival, later) }
 
     for at in group.start..group.end {
-      invariant has_numbers_of(items, @entries) and keeps_rules(items, rival)
+      invariant has_numbers_of(items, @entries)
+        and keeps_rules(items, rival)
+        and are_optional(items)
       invariant every later in rank + 1..@groups.size { not takes_from(items, rival, later) }
       invariant if takes_from(items, rival, rank) {
         copies_in(@entries[group.start..at], rival) >= 1
@@ -359,6 +390,27 @@ pub spec fn Catalog.is_faithful(self) -> Bool {
   @item_count == @given.size <= 1 << 48
     and stand_for(@entries, @given, @capacity)
     and are_stages(@entries, @loose_count, @groups, @given)
+}
+
+pub spec fn Intake.given(self) -> [Item] {
+  match self {
+    :optional(catalog) => catalog.given
+    :required(problem) => problem.given
+  }
+}
+
+pub spec fn Intake.capacity(self) -> Int {
+  match self {
+    :optional(catalog) => catalog.capacity
+    :required(problem) => problem.capacity
+  }
+}
+
+pub spec fn Intake.is_faithful(self) -> Bool {
+  match self {
+    :optional(catalog) => catalog.is_faithful() and catalog.required_value == 0
+    :required(problem) => problem.is_faithful()
+  }
 }
 
 // Whether the groups follow the loose entries, with no gaps, up to the last entry.
@@ -386,8 +438,24 @@ pub proof fn best_fits(catalog: Catalog) {
   claim nothing_beats(catalog.given, catalog.capacity, value_in(catalog.entries, best))
 
   nothing = catalog.given.map(_ => 0)
+  nothing_adds_nothing(catalog.given, nothing)
   best_is_best(catalog.given, catalog.capacity, nothing)
   allowed_fits(catalog, best)
+}
+
+// Nothing is required, so all of a catalog's capacity is spare room.
+pub proof fn nothing_is_allowed(catalog: Catalog) {
+  require catalog.is_faithful()
+
+  spec items = catalog.given
+  claim are_faultless(items, items.size)
+  claim any counts: List<Int> {
+    is_allowed(items, catalog.capacity, counts) and total_weight(items, counts) == 0
+  }
+
+  nothing = items.map(_ => 0)
+  nothing_adds_nothing(items, nothing)
+  prove is_allowed(items, catalog.capacity, nothing)
 }
 
 pub proof fn has_no_more_entries_than_items(catalog: Catalog) {

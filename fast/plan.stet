@@ -2,7 +2,7 @@
 // it's worth trying to do without the table, and what happens if that fails.
 
 import ../core/entries { Amount, Positive }
-import ../core/problem { Shortage, Tolerance, allowed_loss, is_fair }
+import ../core/problem { Shortage, Tolerance, allowed_loss, is_short }
 import ../core/table
 import ./catalog { Catalog }
 import ./front { Budget }
@@ -44,8 +44,8 @@ pub fn Plan.new(
   proved require catalog.is_faithful()
   claim result.most_lost == (result.unit - 1) * roundings_in(catalog)
   claim if result.fallback is :refusal(shortage) {
-    is_fair(:too_much_memory(shortage), catalog.given, catalog.capacity, max_memory)
-      and not is_sure(catalog, max_memory)
+    is_short(shortage, catalog.capacity, max_memory)
+      and not is_sure(catalog.given, catalog.capacity, max_memory)
   }
 
   (unit, most_lost) = rounding(catalog, greedy_value, tolerance)

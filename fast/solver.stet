@@ -4,12 +4,12 @@
 import ../core/ceiling as plain_ceiling { Price }
 import ../core/entries { Amount, Positive }
 import ../core/problem {
-  Item, Refusal, Selection, Tolerance, allowed_loss, is_allowed, is_close, is_fair, is_sound,
-  nothing_beats,
+  Refusal, Selection, Tolerance, allowed_loss, are_faultless, half_range, is_short, is_allowed,
+  is_close, is_fair, is_sound, nothing_beats,
 }
-import ../core/required { Split }
+import ../core/required { Split, extras_are_plain, value_carries_over }
 import ../core/solver as plain
-import ./catalog { Catalog, Intake, Problem, best_fits, intake_of }
+import ./catalog { Catalog, Intake, best_fits, intake_of, nothing_is_allowed }
 import ./ceiling
 import ./front { Budget, GaveUp }
 import ./moves { Base, max_amount, roundings_in, workable }
@@ -35,20 +35,48 @@ data Unsettled {
   bound: Amount,
 }
 
-pub fn solve(intake: Intake, tolerance: Tolerance, max_memory: Size) -> Selection fails Refusal {
-  match intake {
-    :optional(catalog) => solve_optional(catalog, tolerance, max_memory)
-    :required(problem) => solve_required(problem.items, problem.capacity, tolerance, max_memory)
+pub fn solve(take intake: Intake, tolerance: Tolerance, max_memory: Size) -> Selection
+    fails Refusal {
+  proved require intake.is_faithful()
+
+  spec items = (old intake).given()
+  spec capacity = (old intake).capacity()
+  claim if succeeds {
+    is_sound(items, capacity, result) and are_faultless(items, items.size)
+  }
+
+  claim if succeeds { nothing_beats(items, capacity, result.upper_bound) }
+  claim if succeeds { is_close(result.value, result.upper_bound, tolerance) }
+  claim if fails refusal { is_fair(refusal, items, capacity, max_memory) }
+  claim if fails :too_much_memory(_) { not sums.is_sure(items, capacity, max_memory) }
+
+  match take intake {
+    :optional(catalog) => {
+      proof nothing_is_allowed(catalog)
+      solve_optional(catalog, tolerance, max_memory)
+    }
+    :required(problem) => solve_split(Split(problem), tolerance, max_memory)
   }
 }
 
-fn solve_required(
-  items: [Item],
-  capacity: Amount,
-  tolerance: Tolerance,
-  max_memory: Size,
-) -> Selection fails Refusal {
-  split = Split(items, capacity)
+fn solve_split(split: Split, tolerance: Tolerance, max_memory: Size) -> Selection fails Refusal {
+  proved require split.is_faithful()
+
+  spec items = split.given
+  spec capacity = split.capacity()
+  claim if succeeds {
+    is_sound(items, capacity, result) and are_faultless(items, items.size)
+  }
+
+  claim if succeeds { nothing_beats(items, capacity, result.upper_bound) }
+  claim if succeeds { is_close(result.value, result.upper_bound, tolerance) }
+  claim if fails refusal { is_fair(refusal, items, capacity, max_memory) }
+  claim if fails :too_much_memory(_) { not sums.is_sure(items, capacity, max_memory) }
+
+  proof extras_are_plain(split)
+  proof value_carries_over(split, half_range - 1)
+  proof value_carries_over(split, half_range - 1 - split.value)
+  prove split.extras.map(item => item) == split.extras
   :optional(extras) =
     intake_of(split.extras, split.spare_room, item => item) else panic("no extra is required")
   catalog = Catalog { ..extras, required_value: split.value }
@@ -68,11 +96,7 @@ fn solve_optional(catalog: Catalog, tolerance: Tolerance, max_memory: Size) -> S
     is_close(result.value + required, result.upper_bound + required, tolerance)
   }
 
-  claim if fails refusal {
-    is_fair(refusal, catalog.given, catalog.capacity, max_memory)
-  }
-
-  claim if fails :too_much_memory(_) { not sums.is_sure(catalog, max_memory) }
+  claim if fails refusal { is_too_large(refusal, catalog, max_memory) }
 
   proof best_fits(catalog)
   rival: Rival = proof_only(best_counts(catalog.given, catalog.capacity))
@@ -109,11 +133,7 @@ fn without_table(
 ) -> Selection? fails Refusal {
   proved require catalog.is_faithful() and fits(catalog, rival)
   claim if succeeds and result is some(chosen) { answers(chosen, catalog, rival) }
-  claim if fails refusal {
-    is_fair(refusal, catalog.given, catalog.capacity, max_memory)
-  }
-
-  claim if fails :too_much_memory(_) { not sums.is_sure(catalog, max_memory) }
+  claim if fails refusal { is_too_large(refusal, catalog, max_memory) }
 
   steps = Steps(catalog)
   prefix = steps.prefix_within(catalog.capacity)
@@ -258,4 +278,15 @@ fn is_lightest(packing: Packing, steps: Steps, capacity: Amount) -> Bool {
 spec fn answers(chosen: Selection, catalog: Catalog, rival: [Int]) -> Bool {
   is_sound(catalog.given, catalog.capacity, chosen)
     and value_in(catalog.entries, rival) <= chosen.upper_bound
+}
+
+// Whether a catalog, which has no faults, really is as large as a refusal says.
+spec fn is_too_large(refusal: Refusal, catalog: Catalog, max_memory: Int) -> Bool {
+  Catalog { given, capacity, required_value, .. } = catalog
+  match refusal {
+    :overflow => not nothing_beats(given, capacity, half_range - 1 - required_value)
+    :too_much_memory(shortage) =>
+      is_short(shortage, capacity, max_memory) and not sums.is_sure(given, capacity, max_memory)
+    else => false
+  }
 }

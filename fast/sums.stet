@@ -5,6 +5,7 @@
 part proofs/sums
 
 import ../core/entries { Positive }
+import ../core/problem { Item }
 import ../core/table { bits_per_word, bytes_per_cell }
 import ./catalog { Catalog, Entry, Span, has_no_more_entries_than_items }
 import ./front { GaveUp }
@@ -28,7 +29,9 @@ pub fn is_evenly_dense(entries: [Entry]) -> Bool {
 // If `heaviest` can't fail for lack of `bytes`, returns about how many words its bit sets write.
 pub fn sure_cost(catalog: Catalog, bytes: Size) -> i128? {
   proved require catalog.is_faithful()
-  claim if is_sure(catalog, bytes) and catalog.entries.size > 0 { result is not none }
+  claim if is_sure(catalog.given, catalog.capacity, bytes) and catalog.entries.size > 0 {
+    result is not none
+  }
 
   proof has_no_more_entries_than_items(catalog)
   Catalog { entries, capacity, .. } = catalog
@@ -208,8 +211,8 @@ pub spec fn are_as_dense(entries: [Entry], first: Entry) -> Bool {
 }
 
 // Whether it's a subset sum whose totals fit in an Int, and whose bit sets fit in `bytes`.
-pub spec fn is_sure(catalog: Catalog, bytes: Int) -> Bool {
-  (every item in catalog.given { item.value == item.weight })
-    and catalog.capacity * catalog.given.size <= Int.max_value()
-    and 32 * (catalog.capacity / 64 + 1) <= bytes
+pub spec fn is_sure(items: [Item], capacity: Int, bytes: Int) -> Bool {
+  (every item in items { item.value == item.weight })
+    and capacity * items.size <= Int.max_value()
+    and 32 * (capacity / 64 + 1) <= bytes
 }

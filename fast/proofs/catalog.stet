@@ -28,7 +28,9 @@ spec fn stand_for(entries: [Entry], items: [Item], capacity: Int) -> Bool {
   (every entry in entries { stands_for(entry, items, capacity) })
     and entries.all_distinct(entry => entry.item)
     and every at, item in items {
-      not is_faulty(item) and (is_useless(item, capacity) or is_listed(entries, at))
+      not is_faulty(item)
+        and not is_requirement(item.rule)
+        and (is_useless(item, capacity) or is_listed(entries, at))
     }
 }
 
@@ -76,6 +78,44 @@ spec fn Listing.is_faithful(self, loose: [Entry]) -> Bool {
     and are_runs(@runs, @members, @given)
 }
 
+// Whether each group's name is still known, from an item that's no later than any of its members.
+spec fn Listing.keeps_names(self) -> Bool {
+  (every idler in @idlers {
+    @given.get(idler.item) is some(item)
+      and item.weight == idler.weight
+      and item.value == idler.value
+      and item.rule is :one_of(name)
+      and name == idler.name
+  })
+    and every at, item in @given {
+      if item.rule is :one_of(name) {
+        (any entry in @members { entry.item <= at and group_of(entry, @given) == name })
+          or any idler in @idlers { idler.item <= at and idler.name == name }
+      }
+    }
+}
+
+// Whether each item is either blank so far, or stands in for the one that was given.
+spec fn are_restored(items: [Item], given: [Item], capacity: Int) -> Bool {
+  items.size == given.size
+    and every at, item in items { item == blank_item or stands_in(item, given[at], capacity) }
+}
+
+proof fn restored_stand_in(listing: Listing, loose: [Entry], items: [Item]) {
+  require listing.is_faithful(loose), listing.keeps_names()
+  require are_restored(items, listing.given, listing.capacity)
+  require every entry in loose + listing.members { items[entry.item] != blank_item }
+  require every idler in listing.idlers { items[idler.item] != blank_item }
+  claim every at, item in listing.given { stands_in(items[at], item, listing.capacity) }
+  claim every at, item in listing.given {
+    if item.rule is :one_of(_) {
+      any kept in 0..at + 1 { items[kept].rule == item.rule }
+    }
+  }
+
+  prove every idler in listing.idlers { items[idler.item] == listing.given[idler.item] }
+}
+
 spec fn count_in_runs(runs: [Run], members: [Entry], entry: Entry) -> Int {
   runs.sum(run => if run.start <= run.end <= members.size {
     members[run.start..run.end].count_of(entry)
@@ -116,25 +156,6 @@ proof fn runs_tile(runs: [Run], sorted: [Run], members: [Entry], items: [Item]) 
   } by {
     first_runs_tile(runs, members, items, entry, runs.size)
   }
-}
-
-proof fn nothing_adds_nothing(items: [Item], counts: [Int]) {
-  require every count in counts { count == 0 }
-  claim total_weight(items, counts) == 0 and total_value(items, counts) == 0
-}
-
-// What the totals become when an item that wasn't taken is.
-proof fn totals_with(items: [Item], counts: [Int], at: Int, count: Int) {
-  require 0 <= at < counts.size, counts[at] == 0
-  decreases items.size
-
-  spec raised = counts.with_item_at(at, count)
-  claim total_weight(items, raised)
-    == total_weight(items, counts) + if at < items.size { count * items[at].weight } else { 0 }
-  claim total_value(items, raised)
-    == total_value(items, counts) + if at < items.size { count * items[at].value } else { 0 }
-
-  if items.size > 0 { totals_with(items[..items.size - 1], counts, at, count) }
 }
 
 // Whether the entries' items have their weights and values, and the other items have none.
@@ -198,18 +219,6 @@ proof fn one_more_item(entries: [Entry], at: Int, amount: fn(Entry) -> Int) {
   if entries.size > 0 { one_more_item(entries[..entries.size - 1], at, amount) }
 }
 
-// No one item weighs more than the whole selection.
-proof fn total_has_each(items: [Item], rival: [Int]) {
-  require every at, item in items { item.weight >= 0 and count_at(rival, at) >= 0 }
-  decreases items.size
-  claim total_weight(items, rival) >= 0
-  claim every at, item in items {
-    count_at(rival, at) * item.weight <= total_weight(items, rival)
-  }
-
-  if items.size > 0 { total_has_each(items[..items.size - 1], rival) }
-}
-
 proof fn one_from_group(members: [Entry], rival: [Int]) {
   require every entry in members { 0 <= taken(entry, rival) <= 1 }
   require every b in 0..members.size {
@@ -249,7 +258,7 @@ spec fn overflows_alone(item: Item, count: Int, capacity: Int) -> Bool {
 }
 
 spec fn most_copies(item: Item, capacity: Int) -> Int {
-  allowed = if item.rule is :up_to(limit) { limit } else { Int.max_value() }
+  allowed = if item.rule is :up_to(limit) | :between(_, limit) { limit } else { Int.max_value() }
   if item.weight <= 0 { allowed } else { min(allowed, capacity / item.weight) }
 }
 
@@ -268,7 +277,7 @@ spec fn is_fault_of(refusal: Refusal, item: Item, at: Int, capacity: Int) -> Boo
 
 proof fn first_fault_is_fair(refusal: Refusal, items: [Item], at: Int, capacity: Amount) {
   require 0 <= at < items.size <= 1 << 48, is_fault_of(refusal, items[at], at, capacity)
-  require every earlier in 0..at { not is_faulty(items[earlier]) }
+  require are_optional(items), every earlier in 0..at { not is_faulty(items[earlier]) }
   claim is_fair(refusal, items, capacity, 0)
 
   if refusal is :overflow {
