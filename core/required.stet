@@ -47,17 +47,12 @@ pub fn Split.new(take problem: Problem) -> Split fails Refusal {
   proof has_same_faults(problem)
   leaders = leaders_of(items)
   counts = List.filled_by(items.size, at => least_count(items[at], leaders[at] == at))
-  prove is_least(counts, leaders, given)
   proof least_is_lightest(counts, leaders, given)
   proof has_same_totals(items, given, counts)
   weight = checked_total(items, counts, item => item.weight) else fail :cannot_fit(none)
   if weight > capacity { fail :cannot_fit(weight) }
-  prove is_allowed(given, capacity, counts)
   value = checked_total(items, counts, item => item.value) else fail :overflow
   extras = List.filled_by(items.size, at => extra_of(items[at], items[leaders[at]]))
-  prove every at, extra in extras { is_extra(extra, given[at], given[leaders[at]], capacity) } by {
-    extra_stands_in(extra, items[at], items[leaders[at]], given[at], given[leaders[at]], capacity)
-  }
 
   Split { counts, weight, value, leaders, extras, spare_room: capacity - weight, given }
 }
@@ -73,6 +68,7 @@ pub fn Split.joined(self, extra: Selection) -> Selection {
   var counts = @counts
   proof extras_are_followers(self, extra.counts)
   for at, count in extra.counts {
+    // The extras so far have been added, and any leaders that they replace are gone.
     invariant is_joined(counts, @counts, @leaders, extra.counts, at)
 
     if count == 0 { continue }
@@ -153,7 +149,6 @@ fn checked_total(items: [Item], counts: [Int], amount: fn(Item) -> Int) -> Amoun
   for at, item in items {
     invariant total == total_of(items[..at], counts, amount)
 
-    proof total_grows(items, counts, amount, at + 1)
     total = try Int.of(total + i128(counts[at]) * amount(item))
   }
 
@@ -228,8 +223,6 @@ pub proof fn extras_are_plain(split: Split) {
   claim if (every item in split.given { item.value == item.weight }) {
     every extra in split.extras { extra.value == extra.weight }
   }
-
-  least_is_lightest(split.counts, split.leaders, split.given)
 }
 
 // Whatever the extras can be worth, the whole can be worth on top of what's required.

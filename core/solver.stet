@@ -26,7 +26,6 @@ pub fn solve(items: [Item], capacity: Int, tolerance: Tolerance, max_memory: Siz
   }
 
   split = Split(Problem(items, room))
-  proof extras_are_plain(split)
   split.joined(solve_optional(split.extras, split.spare_room, split.value, tolerance, max_memory))
 }
 

@@ -77,6 +77,8 @@ pub fn intake_of<T: Any>(items: [T], capacity: Int, describe: fn(T) -> Item) -> 
   loose.reserve_exact(items.size)
   for at, each in items {
     invariant listing.given == items[..at].map(describe) and listing.is_faithful(loose)
+
+    // A later requirement may use a name for the other kind of group, so none is forgotten.
     invariant listing.keeps_names()
 
     // If `item` were moved below, every item's name would be copied, and not just one for each run.
@@ -88,7 +90,6 @@ pub fn intake_of<T: Any>(items: [T], capacity: Int, describe: fn(T) -> Item) -> 
     limit = limit_of(item.weight, item.value, item.rule, at, room) catch refusal {
       rest = [copy item] + items[at + 1..].map(describe)
       if not rest.any(later => is_requirement(later.rule)) {
-        prove items.map(describe) == listing.given + rest
         proof first_fault_is_fair(refusal, items.map(describe), at, room)
         fail refusal
       }
@@ -203,10 +204,8 @@ fn Listing.followed_by(take self, take loose: List<Entry>, take rest: List<Item>
     }
   }
 
-  for done, Idler { item, weight, value, name } in @idlers {
+  for Idler { item, weight, value, name } in @idlers {
     invariant are_restored(items, @given, @capacity)
-    invariant every entry in loose + @members { items[entry.item] != blank_item }
-    invariant every idler in @idlers[..done] { items[idler.item] != blank_item }
 
     items[item] = Item { weight, value, rule: :one_of(name) }
   }
@@ -438,7 +437,6 @@ pub proof fn best_fits(catalog: Catalog) {
   claim nothing_beats(catalog.given, catalog.capacity, value_in(catalog.entries, best))
 
   nothing = catalog.given.map(_ => 0)
-  nothing_adds_nothing(catalog.given, nothing)
   best_is_best(catalog.given, catalog.capacity, nothing)
   allowed_fits(catalog, best)
 }

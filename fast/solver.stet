@@ -74,7 +74,6 @@ fn solve_split(split: Split, tolerance: Tolerance, max_memory: Size) -> Selectio
   claim if fails :too_much_memory(_) { not sums.is_sure(items, capacity, max_memory) }
 
   proof extras_are_plain(split)
-  proof value_carries_over(split, half_range - 1)
   proof value_carries_over(split, half_range - 1 - split.value)
   prove split.extras.map(item => item) == split.extras
   :optional(extras) =

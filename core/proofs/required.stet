@@ -58,19 +58,6 @@ spec fn is_extra(extra: Item, item: Item, leader: Item, capacity: Int) -> Bool {
     and is_enough(least + limit, item, capacity)
 }
 
-proof fn extra_stands_in(
-  extra: Item,
-  kept: Item,
-  kept_leader: Item,
-  item: Item,
-  leader: Item,
-  capacity: Int,
-) {
-  require stands_in(kept, item, capacity), not is_faulty(item), extra == extra_of(kept, kept_leader)
-  require item.rule is not :exactly_one_of(_) or kept_leader == leader
-  claim is_extra(extra, item, leader, capacity)
-}
-
 spec fn is_item_fault(refusal: Refusal) -> Bool {
   refusal is not :negative_capacity | :cannot_fit(_) | :overflow | :too_much_memory(_)
 }
@@ -97,15 +84,6 @@ spec fn total_of(items: [Item], counts: [Int], amount: fn(Item) -> Int) -> Int {
   last = items.last() else return 0
   total_of(items[..items.size - 1], counts, amount)
     + count_at(counts, items.size - 1) * amount(last)
-}
-
-proof fn total_grows(items: [Item], counts: [Int], amount: fn(Item) -> Int, end: Int) {
-  require 0 <= end <= items.size
-  require every at, item in items { count_at(counts, at) >= 0 and amount(item) >= 0 }
-  decreases items.size - end
-  claim total_of(items[..end], counts, amount) <= total_of(items, counts, amount)
-
-  if end < items.size { total_grows(items, counts, amount, end + 1) }
 }
 
 proof fn has_same_totals(items: [Item], given: [Item], counts: [Int]) {
@@ -168,11 +146,9 @@ proof fn floors_agree(
   } else if items[end - 1].rule is :exactly_one_of(_) and counts[end - 1] == 1 {
     leader = leaders[end - 1]
     before = served.with_item_at(leader, 0)
-    prove served[leader] == 1 and not is_served(leader, leaders, counts, end - 1)
     floors_agree(floors, leaders, items, counts, before, end - 1)
     totals_with(floors, before, leader, 1)
     prove before.with_item_at(leader, 1) == served
-    prove floors[leader] == floors[end - 1]
   } else {
     floors_agree(floors, leaders, items, counts, served, end - 1)
   }
@@ -237,12 +213,6 @@ proof fn least_is_lightest(least: [Int], leaders: [Size], items: [Item]) {
     floors = leaders.map(leader => floor_of(items, leader))
     floors_cancel(floors, least, leaders, items, counts)
     nothing_is_lighter(floors, least, leaders, items, counts, items.size)
-  }
-
-  prove every at, item in items {
-    if item.rule is :exactly_one_of(_) {
-      items[leaders[at]].rule == item.rule and least[leaders[at]] == 1
-    }
   }
 }
 
@@ -366,22 +336,17 @@ proof fn join_keeps_rules(split: Split, extra: [Int], counts: [Int]) {
   }
 
   extras_are_followers(split, extra)
-  prove every at, item in items {
-    if item.rule is not :exactly_one_of(_) { counts[at] == minimum_of(item.rule) + extra[at] }
-  }
 
   prove every at, item in items {
     if item.rule is :exactly_one_of(_) and split.leaders[at] != at { counts[at] == extra[at] }
   }
 
-  prove every at, item in items { obeys(item.rule, counts[at]) }
   prove every at, item in items {
     if item.rule is :exactly_one_of(_) {
       any other, member in items { member.rule == item.rule and counts[other] == 1 }
     }
   } by {
     prove items[split.leaders[at]].rule == item.rule
-    cases counts[split.leaders[at]] == 1
   }
 }
 
@@ -412,16 +377,6 @@ proof fn extras_keep_rules(split: Split, counts: [Int], extra: [Int]) {
   }
 
   claim keeps_rules(split.extras, extra)
-
-  prove every at, item in split.extras {
-    obeys(item.rule, extra[at]) and item.rule is not :exactly_one_of(_)
-  }
-
-  prove every at, item in split.extras {
-    if item.rule is :one_of(name) {
-      group_of(split.given[at]) == name and extra[at] == counts[at]
-    }
-  }
 }
 
 // Every allowed selection has one of the extras that's worth as much above what's required.
@@ -442,6 +397,5 @@ proof fn bound_carries_over(split: Split, bound: Int) {
     extras_keep_rules(split, counts, extra)
     floors_cancel(floors, split.counts, split.leaders, items, counts)
     extras_add_up(split, floors, counts, extra, items.size)
-    beats(split.extras, split.spare_room, extra, bound)
   }
 }

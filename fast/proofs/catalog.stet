@@ -112,8 +112,6 @@ proof fn restored_stand_in(listing: Listing, loose: [Entry], items: [Item]) {
       any kept in 0..at + 1 { items[kept].rule == item.rule }
     }
   }
-
-  prove every idler in listing.idlers { items[idler.item] == listing.given[idler.item] }
 }
 
 spec fn count_in_runs(runs: [Run], members: [Entry], entry: Entry) -> Int {
