@@ -2,7 +2,7 @@
 // answer or the refusal, and exits with 1 if the call took more memory than it may.
 import knapsack { Rule, Tolerance }
 import random
-import ./memory { Problem, Thing, amount, peak_bytes }
+import ./memory { Problem, Thing, amount, peak_bytes, with_requirements }
 
 type Case =
   | close_payment
@@ -14,6 +14,8 @@ type Case =
   | many_amounts
   | many_items
   | many_items_rounded
+  | required_payment
+  | many_required
 
 const quadrillion = 1_000_000_000_000_000
 
@@ -82,6 +84,8 @@ fn problem_for(case: Case) -> Problem {
       capacity: 1 << 48,
       tolerance: 0.000000001,
     }
+    :required_payment => with_requirements(problem_for(:unmet_payment))
+    :many_required => with_requirements(problem_for(:many_items))
   }
 }
 

@@ -24,3 +24,7 @@ check huge_amounts 10 "too much memory"
 check many_amounts 10 "too much memory"
 check many_items 30 "too much memory"
 check many_items_rounded 30 "too much memory"
+
+# These have the spare room of unmet_payment and many_items, and one more of every item is required.
+check required_payment 60 "1469000002 of at most 1469000002"
+check many_required 30 "too much memory"
