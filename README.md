@@ -1,6 +1,6 @@
 # knapsack
 
-A Stet package that chooses the most valuable items that fit a capacity, with quantity limits and pick-one groups, either exactly or within a fraction of the best value.
+A Stet package that chooses the most valuable items that fit a capacity, with minimum and maximum quantities and pick-one groups, either exactly or within a fraction of the best value.
 
 Add it with `stet add PATH_TO_THIS_FOLDER local/knapsack`, and then:
 
@@ -31,43 +31,61 @@ fn main() {
 }
 ```
 
-demo/main.stet also chooses video encodings to fit a bandwidth, with groups and a tolerance.
+demo/main.stet also gives every video stream an encoding within a bandwidth, with groups and a tolerance.
 
 ## The calls
 `choose(items, capacity, weight, value)` takes items of any type, and functions that give each one's weight and value as whole numbers from 0. `subset_sum(items, target, weight)` is the same with each item worth its weight. Both have these options:
 
 | Option | Default | Meaning |
 |-|-|-|
-| `rule` | one of each | A function that gives an item's rule: `:up_to(n)`, `:unlimited`, or `:one_of("name")` for a group from which at most one item is taken. A group may get nothing. |
+| `rule` | one of each | A function that gives an item's one rule, from the next table. |
 | `tolerance` | 0, which is exact | The share of the best value that may be given up, as a decimal from 0 to 1 with up to nine places. 0.01 keeps at least 99%. Above 0, an exact subset sum may be missed. |
 | `max_memory` | 1 GiB | The most bytes that a call may take, whether it answers or refuses. Its lists of the items are on top of that. If it's more than the machine has, a call may run out of memory instead of being refused. |
 
-The `Selection` has `counts`, which says how many to take of each item, their total `weight` and `value`, and an `upper_bound` that no allowed selection is worth more than.
+| Rule | How many are taken |
+|-|-|
+| `:up_to(n)` | From 0 to n. |
+| `:unlimited` | Any number. |
+| `:at_least(n)` | n or more. |
+| `:between(least, most)` | From `least` to `most`, including both. Equal ends fix the quantity. |
+| `:one_of("name")` | At most one of the items with that name, once. The group may get nothing. |
+| `:exactly_one_of("name")` | Exactly one of the items with that name, once. |
 
-**Ties.** Exact mode returns a lightest of the most valuable selections, and prefers the earlier of identical items. An item that's worth nothing is never taken. The same input always gets the same answer.
+Rules can be mixed freely, and a group's items may be anywhere in the list. A minimum above 0 and an exactly-one group are *requirements*. Only a selection that meets them all is allowed, at any tolerance, so the best value is the best of those. The *spare room* is the capacity less the lightest way to meet them.
+
+The `Selection` has `counts`, which says how many to take of each item, their total `weight` and `value`, and an `upper_bound` that no allowed selection is worth more than. All of these include what was required.
+
+**Ties.** Exact mode returns a lightest of the most valuable selections, and prefers the earlier of identical items. An item that's worth nothing is only taken as far as a rule requires: its minimum, or as its group's one item. The same input always gets the same answer.
 
 **Refusals.** A call fails with a `Refusal` before it builds any table. `at` is the item's position.
 
 | Case | When |
 |-|-|
-| `:negative_capacity`, `:negative_weight(at)`, `:negative_value(at)`, `:negative_limit(at)` | That number is below 0. |
-| `:unbounded(at)` | An unlimited item has a value and no weight. |
-| `:overflow` | The best value might not fit in an Int. That never happens while it's under 2^62, or in a subset sum. |
+| `:negative_capacity`, `:negative_weight(at)`, `:negative_value(at)`, `:negative_limit(at)` | That number is below 0. A limit is a minimum or a maximum. |
+| `:empty_range(at)` | A minimum is above its maximum. |
+| `:unbounded(at)` | An unlimited or at-least item has a value and no weight. |
+| `:mixed_group(at)` | An earlier item uses this one's name for the other kind of group. |
+| `:cannot_fit(least)` | No item is at fault, but the requirements are too heavy. `least` is the least capacity that would hold them, or none if that's above the largest Int. This comes ahead of the next two. |
+| `:overflow` | The best value, with what's required, might not fit in an Int. That never happens while it's under 2^62, or in a subset sum. |
 | `:too_much_memory(shortage)` | The table doesn't fit, and trying without it ran out of memory or work. The table takes `shortage.needed` bytes, so that's enough, though less may do. Raise `max_memory` or the tolerance, or use coarser units. |
 
-With the default `max_memory`, these are never refused for memory, whatever the tolerance:
-- Up to 20 items, of which one each may be taken, with weights and values up to 10^15.
+No problem is refused for memory if it's allowed 24 bytes for each unit of spare room from 0 up. Nor are these, with the default `max_memory` and any tolerance:
+- Up to 20 items, of which one each may be taken or has to be, with weights and values up to 10^15.
 - A subset sum with a target up to 1,000,000,000, under any rules.
 
 A refusal comes within about ten seconds, for up to 10,000 items and the default `max_memory`. Work is counted and not timed, so every machine refuses the same problems. Exact mode never falls back on an approximate answer.
 
 ## What it costs
-A greedy selection is tried first, and returned if a bound shows that it's good enough. Otherwise the solver searches among the few choices that the bound can't rule out, or for a subset sum, among the sums that can be made. Usually that takes about as long as reading the items. These everyday jobs are from bench/mix.stet, on one core, and 5,000 of each peak at 2.3 MB for the whole program:
+What's required is set aside first, in a time that doesn't depend on how large the minimums are. The rest of the work is to fill the spare room, so below, that's the capacity that counts.
+
+A greedy selection is tried first, and returned if a bound shows that it's good enough. Otherwise the solver searches among the few choices that the bound can't rule out, or for a subset sum, among the sums that can be made. Usually that takes about as long as reading the items. These everyday jobs are from bench/mix.stet, on one core, and 5,000 of each peak at 4.4 MB for the whole program:
 
 | Job | Mean time |
 |-|-|
 | 2,000 kinds of cargo with up to 40 of each, exact | 35 µs for 24,000 kg, or 60 µs for 1,000,000 kg |
+| The same with about 50 kinds promised | 90 µs for 70,000 kg, or 120 µs for 1,000,000 kg |
 | 500 video streams with six encodings each | 120 µs exactly or within 0.001%, or 95 µs within 0.1% |
+| The same where every stream has to get one | 290 µs exactly, or 270 µs within 0.1% |
 | A subset sum of 200 invoices, to about 17,000,000 | 40 µs, or 30 µs if they're even and the payment is odd |
 | 100 to 300 projects that cost up to 100,000,000, within 0.01% | 22 µs |
 
@@ -97,22 +115,24 @@ There's no limit on an answer's time. These hard cases are from bench/main.stet 
 ## What's proved
 proved.stet states these of `choose` and `subset_sum` themselves, whichever way a problem is solved. They're proved for items that hold their own weights, values and rules, and for every call that doesn't panic.
 - **The bound.** No allowed combination is worth more than `upper_bound`. This is proved of the algorithms themselves: the greedy bound, the search, the subset sum and the table.
-- **The selection** keeps to the capacity, the limits and the groups, and its weight and value are its real totals. This is checked on every call, and the check is proved against the caller's own items.
+- **The selection** keeps to the capacity, the limits and the groups, meets every minimum, and takes one item from every exactly-one group. Its weight and value are its real totals. What fills the spare room is checked on every call, by a proved check. Setting aside what's required, and adding it back, are proved against the caller's own items.
 - **The value** is within the tolerance of `upper_bound`, and so in exact mode it's the best. This too is checked on every call, by a proved check.
-- **Faulty input** is never answered. A refusal for a negative number or an unbounded item is true, and names the first such fault.
-- **`:too_much_memory`** only happens if `max_memory` is under 24 bytes for each unit of capacity from 0 up, and it never asks for more than that. It always asks for more than `max_memory`.
+- **Faulty input** is never answered. A refusal for a negative number, an empty range, an unbounded item or a mixed group is true, and names the first faulty item.
+- **`:cannot_fit`** happens to faultless input when, and only when, no selection meets the requirements within the capacity. The capacity that it gives is the least that holds them, and it gives none only if no Int does.
+- **`:too_much_memory`** only happens if `max_memory` is under 24 bytes for each unit of spare room from 0 up, and it never asks for more than that. It always asks for more than `max_memory`.
 - **A subset sum** is never refused for memory if there are 32 bytes for each 64 sums from 0 to the target, and the target times the number of items fits in an Int. By default, that covers any target up to 1,000,000,000, with up to nine billion items.
-- **`:overflow`** only happens if some allowed selection is worth 2^62. If an item is faulty, that's a selection of the items before it. Where it takes more than one item to overflow, this is checked on every refusal, by a proved check.
+- **`:overflow`** only happens if some allowed selection is worth 2^62. If an item is faulty, then nothing is required, and that's a selection of the items before it. Where it takes more than one item to overflow, this is checked on every refusal, by a proved check.
 
 The proofs stop at finding a selection. One that failed a check would be a bug, and the call would panic. So would the table or the bit sets, if they refused a problem that was planned for them.
 
 These are only tested:
 - That every call ends and none panics. The tests compare with trying every combination, and use numbers of every size.
-- Ties: that exact mode returns a lightest selection and prefers the earlier of identical items, and that a worthless item is never taken.
+- Ties: that exact mode returns a lightest selection and prefers the earlier of identical items, and that a worthless item is only taken as far as it's required.
+- Which fault is reported if one item has several, and the words of a refusal.
 - That the counts, bound and refusals are the very ones of the plain solver in core/, on generated problems of many shapes and on the benchmark's jobs. Where it has no memory for its table, an answer is the one that it would give with enough, and huge problems are compared with trying every combination. With a tolerance, a problem may get its exact answer instead, if its table is slow or doesn't fit, or its items are all equally dense.
 - That 20 items with numbers up to 10^15 are never refused.
 - That a subset sum never overflows, that the memory a refusal asks for is enough, and that a tolerance needs no more cells than is said above.
-- That a call stays within `max_memory`. test/memory.sh measures each kind of table, a search, a search that gives up, subset sums, and drawn problems under each kind of rule, with the table's memory and with less. test/no_table.sh measures large answers and refusals. They allow 512 bytes an item for the lists.
+- That a call stays within `max_memory`. test/memory.sh measures each kind of table, a search, a search that gives up, subset sums, and drawn problems under each kind of rule, with or without requirements, with the table's memory and with less. test/no_table.sh measures large answers and refusals. They allow 512 bytes an item for the lists.
 - That a tolerance doesn't make a hard subset sum much slower than its exact answer, where that fits in memory. test/work.sh counts the work, and test/no_table.sh times two large ones.
 - That a refusal comes soon. test/no_table.sh allows 30 s, in case the machine is slow.
 - That each function is called once for each item, and that the default rule is one of each.

@@ -16,7 +16,8 @@ pub type Shortage = problem.Shortage
 pub const default_max_memory: Size = 1 << 30
 
 // Returns the most valuable selection of the items that weighs no more than `capacity`. Of several
-// that are equally valuable, it returns a lightest one.
+// that are equally valuable, it returns a lightest one. It only considers those that meet every
+// item's rule, and fails with `:cannot_fit` if there are none.
 //
 // With a `tolerance` above 0, it may give up that share of the best value to save time and memory.
 //
