@@ -63,6 +63,25 @@ test "each item is still looked at once if the problem is refused" {
   expect weighed == [4, -5, 6]
 }
 
+test "each item is looked at once if one is required, wherever it is" {
+  (amounts, required) = ([4, each(-5, 5), 6], each(4, 6))
+  var weighed = List<Int>(), ruled = List<Int>()
+  _ = subset_sum(
+    amounts,
+    each(3, 9),
+    n => {
+      weighed.push(n)
+      n
+    },
+    n => {
+      ruled.push(n)
+      :at_least(Int(n == required))
+    },
+  ) catch _ {}
+
+  expect weighed == amounts and ruled == amounts
+}
+
 test "a subset sum is solved even if all of its amounts together don't fit in an Int" {
   target = 1 << 51
   amounts = [target - 1] + List.filled(5000, target)

@@ -222,12 +222,18 @@ test "a problem whose best value is just under 2^62 is solved" (seed: u32) {
 test "a refusal for memory asks for what's enough, and no more than README.md says" (seed: u32) {
   var rng = random.new(seed)
   things = crowded(edit rng, 12, 1 << rng.between(3, 10), 1 << rng.between(3, 30))
-  capacity = rng.below(1 << rng.between(3, 11))
+  spare_room = rng.below(1 << rng.between(3, 11))
+  expect_fair_shortage(things, spare_room)
+  expect_fair_shortage(problems.with_requirements(edit rng, things, highest: 3), spare_room)
+}
+
+fn expect_fair_shortage(things: [Thing], spare_room: Int) {
+  capacity = problems.least_capacity(things) + spare_room
   tolerances: List<Tolerance> = [0, 0.02, 0.3]
   for tolerance in tolerances {
     needed = table_bytes(things, capacity, tolerance) else continue
-    expect needed <= 24 * (capacity + 1)
-    expect (needed / 24 - 1) * tolerance.units <= 2_000_000_000 * rounded_count(things, capacity)
+    expect needed <= 24 * (spare_room + 1)
+    expect (needed / 24 - 1) * tolerance.units <= 2_000_000_000 * rounded_count(things, spare_room)
     expect choose(things, capacity, tolerance, max_memory: needed) succeeds
 
     // The table needs every byte, and if the package refuses, it asks for just as many.
