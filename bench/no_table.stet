@@ -84,8 +84,11 @@ fn problem_for(case: Case) -> Problem {
       capacity: 1 << 48,
       tolerance: 0.000000001,
     }
-    :required_payment => with_requirements(problem_for(:unmet_payment))
-    :many_required => with_requirements(problem_for(:many_items))
+    :required_payment => with_requirements(Problem {
+      things: hundreds(200, 100_000, _ => :up_to(1)),
+      capacity: 500_000_050,
+    })
+    :many_required => with_requirements(Problem { things: many_things(1 << 20), capacity: 1 << 48 })
   }
 }
 
