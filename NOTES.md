@@ -1,7 +1,7 @@
 # Notes
 
 ## Open questions about the spec
-None.
+- The ticket "Keep my current plan" calls a plan good enough by its worth alone. But a plan may no longer fit the capacity, or may break a limit, a group or a requirement, and answering with it would break rules 1, 2 and 8. So such a plan is ignored, whatever it's worth. Is that what's wanted?
 
 ## Rules that must always hold
 1. What I'm told to take never weighs more than my capacity.
@@ -13,6 +13,8 @@ None.
 7. A call stays within the `max_memory` that I gave, apart from its lists of the items, whether it answers or refuses.
 8. An answer meets every minimum, and takes one item from every exactly-one group, at any tolerance. Rules 3 and 4 compare it with the selections that do too.
 9. With faultless input, I'm told that the requirements can't fit when, and only when, no selection meets them within my capacity. The capacity that I'm then told is the least that holds them.
+10. If I pass my current plan, the answer is either that plan, unchanged, or just what I'd have got without one, and a refusal is the same. The rules above hold either way.
+11. If I pass an answer's counts back as my plan, with all else the same, I get that answer again.
 
 ## Other rules
 - Without a rule, at most one of an item is taken.
@@ -25,3 +27,4 @@ None.
 - An answer that's found without the memory for a table keeps every promise that others do.
 - A tolerance shouldn't cost seconds where the exact answer comes at once.
 - Approximate mode promises nothing about ties.
+- A plan with a negative count, or with totals that don't fit in an Int, is ignored like any other that isn't allowed. A plan never causes a refusal.
