@@ -21,6 +21,10 @@ pub const default_max_memory: Size = 1 << 30
 //
 // With a `tolerance` above 0, it may give up that share of the best value to save time and memory.
 //
+// `current_plan` is how many of each item are being taken now. It's returned unchanged, ahead of
+// any tie, if it fits, meets every rule, and is within the tolerance of the answer's upper bound.
+// Otherwise it makes no difference.
+//
 // Without a `rule`, at most one of each item is taken. Each function is called once for each item.
 pub fn choose<T: Any>(
   items: [T],
@@ -30,12 +34,13 @@ pub fn choose<T: Any>(
   rule: fn(T) -> Rule = at_most_one,
   tolerance: Tolerance = 0,
   max_memory: Size = default_max_memory,
+  current_plan: [Int] = [],
 ) -> Selection fails Refusal {
-  intake = intake_of(items, capacity, item => {
+  (intake, tally) = intake_of(items, capacity, current_plan, item => {
     problem.Item { weight: weight(item), value: value(item), rule: rule(item) }
   })
 
-  solver.solve(intake, tolerance, max_memory)
+  tally.kept_or(solver.solve(intake, tolerance, max_memory), capacity, tolerance)
 }
 
 // Returns the selection whose weight comes closest to `target` without going over. It's `choose`
@@ -49,13 +54,14 @@ pub fn subset_sum<T: Any>(
   rule: fn(T) -> Rule = at_most_one,
   tolerance: Tolerance = 0,
   max_memory: Size = default_max_memory,
+  current_plan: [Int] = [],
 ) -> Selection fails Refusal {
-  intake = intake_of(items, target, item => {
+  (intake, tally) = intake_of(items, target, current_plan, item => {
     amount = weight(item)
     problem.Item { weight: amount, value: amount, rule: rule(item) }
   })
 
-  solver.solve(intake, tolerance, max_memory)
+  tally.kept_or(solver.solve(intake, tolerance, max_memory), target, tolerance)
 }
 
 // The rule for every item, unless a call passes its own.

@@ -88,3 +88,23 @@ test "a subset sum is solved even if all of its amounts together don't fit in an
   found = subset_sum(amounts, target, n => n, max_memory: 1 << 56)
   expect found.weight == target and found.counts[1] == 1
 }
+
+test "each item is looked at once with a plan, whether or not that's kept" {
+  (amounts, required) = ([4, each(-5, 5), 6], each(0, 4, 6))
+  var weighed = List<Int>(), ruled = List<Int>()
+  _ = subset_sum(
+    amounts,
+    10,
+    n => {
+      weighed.push(n)
+      n
+    },
+    n => {
+      ruled.push(n)
+      :at_least(Int(n == required))
+    },
+    current_plan: [1, 0, each(0, 1, 2)],
+  ) catch _ {}
+
+  expect weighed == amounts and ruled == amounts
+}

@@ -2,6 +2,7 @@
 
 part proofs/catalog
 
+import ../core/current { Tally }
 import ../core/entries { Amount, Positive }
 import ../core/problem {
   Item, Refusal, Rule, Selection, are_faultless, are_optional, nothing_adds_nothing, total_has_each,
@@ -57,11 +58,18 @@ data Idler { item: Size, weight: Int, value: Int, name: Text }
 data Run { name: Text, start: Size, end: Size }
 
 // Calls `describe` once for each item, even if the problem is then refused. It only makes a list of
-// the items once it meets a requirement, since that would slow an everyday job by up to 40%.
-pub fn intake_of<T: Any>(items: [T], capacity: Int, describe: fn(T) -> Item) -> Intake
-    fails Refusal {
+// the items once it meets a requirement, since that would slow an everyday job by up to 40%. So the
+// caller's current plan is added up here too. It has no effect on the Intake or on a refusal.
+pub inline fn intake_of<T: Any>(
+  items: [T],
+  capacity: Int,
+  plan: [Int],
+  describe: fn(T) -> Item,
+) -> (Intake, Tally) fails Refusal {
   claim if succeeds {
-    result.is_faithful() and result.given() == items.map(describe) and result.capacity() == capacity
+    result.0.is_faithful()
+      and result.0.given() == items.map(describe)
+      and result.0.capacity() == capacity
   }
 
   claim if fails refusal {
@@ -74,6 +82,7 @@ pub fn intake_of<T: Any>(items: [T], capacity: Int, describe: fn(T) -> Item) -> 
   }
 
   var listing = Listing { capacity: room, item_count: items.size }, loose = List<Entry>()
+  var tally = Tally(plan, items.size)
   loose.reserve_exact(items.size)
   for at, each in items {
     invariant listing.given == items[..at].map(describe) and listing.is_faithful(loose)
@@ -84,7 +93,9 @@ pub fn intake_of<T: Any>(items: [T], capacity: Int, describe: fn(T) -> Item) -> 
     // If `item` were moved below, every item's name would be copied, and not just one for each run.
     item = describe(each)
     if is_requirement(item.rule) {
-      return :required(listing.followed_by(loose, [copy item] + items[at + 1..].map(describe)))
+      rest = [copy item] + items[at + 1..].map(describe)
+      tally.add_all(rest, at)
+      return (:required(listing.followed_by(loose, rest)), tally)
     }
 
     limit = limit_of(item.weight, item.value, item.rule, at, room) catch refusal {
@@ -95,13 +106,16 @@ pub fn intake_of<T: Any>(items: [T], capacity: Int, describe: fn(T) -> Item) -> 
       }
 
       // What's required may leave too little room for this item to overflow.
-      return :required(listing.followed_by(loose, rest))
+      tally.add_all(rest, at)
+      return (:required(listing.followed_by(loose, rest)), tally)
     }
 
+    // This test costs a call without a plan nothing, so long as the function is inline.
+    if not plan.is_empty() { tally.add(item, at) }
     listing.add(edit loose, item, at, limit)
   }
 
-  :optional(listing.gathered(loose))
+  (:optional(listing.gathered(loose)), tally)
 }
 
 inline fn Listing.add(

@@ -7,7 +7,7 @@ const items: List<Item> = [
 ]
 
 fn sample() -> Catalog {
-  :optional(catalog) = intake_of(items, 10, item => item) else panic("nothing is required")
+  :optional(catalog) = intake_of(items, 10, [], item => item).0 else panic("nothing is required")
   catalog
 }
 

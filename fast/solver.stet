@@ -77,7 +77,7 @@ fn solve_split(split: Split, tolerance: Tolerance, max_memory: Size) -> Selectio
   proof value_carries_over(split, half_range - 1 - split.value)
   prove split.extras.map(item => item) == split.extras
   :optional(extras) =
-    intake_of(split.extras, split.spare_room, item => item) else panic("no extra is required")
+    intake_of(split.extras, split.spare_room, [], item => item).0 else panic("no extra is required")
   catalog = Catalog { ..extras, required_value: split.value }
   split.joined(solve_optional(catalog, tolerance, max_memory))
 }

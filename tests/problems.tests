@@ -11,6 +11,7 @@ pub fn choose(
   capacity: Int,
   tolerance: knapsack.Tolerance = 0,
   max_memory: Size = knapsack.default_max_memory,
+  current_plan: [Int] = [],
 ) -> knapsack.Selection {
   knapsack.choose(
     things,
@@ -20,6 +21,7 @@ pub fn choose(
     thing => thing.rule,
     tolerance,
     max_memory,
+    current_plan,
   )
 }
 
@@ -68,6 +70,25 @@ pub fn grouped(weight: Int, value: Int, group: Str) -> Thing {
 
 pub fn exactly_one(weight: Int, value: Int, group: Str) -> Thing {
   Thing { weight, value, rule: :exactly_one_of(group) }
+}
+
+// Each has to get one of its six encodings.
+pub fn five_hundred_streams() -> List<Thing> {
+  var things = List<Thing>()
+  for s in 1..=500 {
+    for (rate, quality) in [
+      (400, 400),
+      (800, 570),
+      (1500, 720),
+      (3000, 840),
+      (5000, 910),
+      (8000, 950),
+    ] {
+      things.push(exactly_one(rate * (60 + 37 * s % 91) / 100, quality * (1 + s * s % 53), "{s}"))
+    }
+  }
+
+  things
 }
 
 // These are small enough that every combination can be tried.

@@ -3,7 +3,8 @@ import knapsack { Refusal, Rule, Tolerance }
 import ../core/compare { outcome_of }
 import ./model { Thing }
 import ./problems {
-  at_least, between, choose, exactly_one, expect_as_plain, grouped, limited, single, unlimited,
+  at_least, between, choose, exactly_one, expect_as_plain, five_hundred_streams, grouped, limited,
+  single, unlimited,
 }
 
 test "promised freight is carried, even if it pays nothing" {
@@ -171,24 +172,6 @@ test "only a group's lightest member counts toward the least capacity" {
   expect choose(things, 0) fails :cannot_fit(most)
   expect choose(things, most).counts == [0, 1, 1]
   expect choose(things[..2], most) fails :cannot_fit(none)
-}
-
-fn five_hundred_streams() -> List<Thing> {
-  var things = List<Thing>()
-  for s in 1..=500 {
-    for (rate, quality) in [
-      (400, 400),
-      (800, 570),
-      (1500, 720),
-      (3000, 840),
-      (5000, 910),
-      (8000, 950),
-    ] {
-      things.push(exactly_one(rate * (60 + 37 * s % 91) / 100, quality * (1 + s * s % 53), "{s}"))
-    }
-  }
-
-  things
 }
 
 test "none of 500 streams is left dark" {
