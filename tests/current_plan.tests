@@ -132,6 +132,7 @@ test "a plan's counts may be of any size" {
   most = Int.max_value()
   expect is_kept([unlimited(0, 0), unlimited(1, 0)], most, [most, most])
   expect not is_kept([unlimited(1, 0), unlimited(1, 0)], most, [most, 1])
+  expect not is_kept(List.filled(3, unlimited(most, 0)), 0, [most, most, most])
   expect not is_kept([unlimited(4, 1)], 9, [each(1 << 62, most, Int.min_value())])
   expect not is_kept([unlimited(1, 1 << 40)], 9, [1 << 40])
 }

@@ -20,13 +20,18 @@ pub fn is_allowed(things: [Thing], capacity: Int, counts: [Int]) -> Bool {
 
 fn keeps_limits(things: [Thing], capacity: Int, counts: [Int]) -> Bool {
   if counts.size != things.size or counts.any(count => count < 0) { return false }
+  var room = i128(capacity)
   for at, thing in things {
     if thing.rule is :up_to(limit) and counts[at] > limit { return false }
     if thing.rule is :between(_, most) and counts[at] > most { return false }
     if is_grouped(thing) and taken_under(thing.rule, things, counts) > 1 { return false }
+
+    // Stopping here keeps a plan's huge counts from overflowing even an i128.
+    room -= i128(counts[at]) * thing.weight
+    if room < 0 { return false }
   }
 
-  totals(things, counts).weight <= capacity
+  room >= 0
 }
 
 fn meets_requirements(things: [Thing], counts: [Int]) -> Bool {
@@ -46,8 +51,8 @@ pub fn minimum(thing: Thing) -> Int {
   if thing.rule is :at_least(least) | :between(least, _) { least } else { 0 }
 }
 
-fn taken_under(rule: knapsack.Rule, things: [Thing], counts: [Int]) -> Int {
-  var taken = 0
+fn taken_under(rule: knapsack.Rule, things: [Thing], counts: [Int]) -> i128 {
+  var taken = i128(0)
   for at, thing in things {
     if thing.rule == rule { taken += counts[at] }
   }
@@ -86,4 +91,21 @@ fn advance(things: [Thing], capacity: Int, edit counts: [Int]) -> Bool {
 pub fn is_sound(things: [Thing], capacity: Int, chosen: knapsack.Selection) -> Bool {
   is_allowed(things, capacity, chosen.counts)
     and totals(things, chosen.counts) == Totals { weight: chosen.weight, value: chosen.value }
+}
+
+// The answer to a call with a plan, given the answer without one.
+pub fn with_plan(
+  things: [Thing],
+  capacity: Int,
+  tolerance: knapsack.Tolerance,
+  plan: [Int],
+  without: knapsack.Selection,
+) -> knapsack.Selection {
+  if not is_allowed(things, capacity, plan) { return without }
+  Totals { weight, value } = totals(things, plan)
+  if value * 1_000_000_000 < i128(without.upper_bound) * (1_000_000_000 - tolerance.units) {
+    return without
+  }
+
+  knapsack.Selection { ..without, counts: plan, weight: Int(weight), value: Int(value) }
 }
