@@ -40,7 +40,7 @@ pub fn choose<T: Any>(
     problem.Item { weight: weight(item), value: value(item), rule: rule(item) }
   })
 
-  tally.kept_or(solver.solve(intake, tolerance, max_memory), capacity, tolerance)
+  tally.kept_or(current_plan, solver.solve(intake, tolerance, max_memory), capacity, tolerance)
 }
 
 // Returns the selection whose weight comes closest to `target` without going over. It's `choose`
@@ -61,7 +61,7 @@ pub fn subset_sum<T: Any>(
     problem.Item { weight: amount, value: amount, rule: rule(item) }
   })
 
-  tally.kept_or(solver.solve(intake, tolerance, max_memory), target, tolerance)
+  tally.kept_or(current_plan, solver.solve(intake, tolerance, max_memory), target, tolerance)
 }
 
 // The rule for every item, unless a call passes its own.

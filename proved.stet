@@ -1,13 +1,20 @@
 // The package's promises, stated of its public functions. This file is only here for its claims,
 // and the package's users can't import it.
 import ./core/compare { Outcome, is_as_plain, outcome_of }
+import ./core/current { is_good_enough }
 import ./core/problem {
   Item, are_faultless, can_fit, is_allowed, is_close, is_fair, is_sound, nothing_beats, total_value,
   total_weight,
 }
 import ./knapsack { Selection, Tolerance }
 
-pub fn choose(items: [Item], capacity: Int, tolerance: Tolerance, max_memory: Size) -> Selection {
+pub fn choose(
+  items: [Item],
+  capacity: Int,
+  tolerance: Tolerance,
+  max_memory: Size,
+  plan: [Int],
+) -> Selection {
   // It never overloads the caller, breaks a limit or a group, or misreports its totals.
   claim if succeeds {
     result.weight <= capacity and is_sound(items, capacity, result)
@@ -61,6 +68,11 @@ pub fn choose(items: [Item], capacity: Int, tolerance: Tolerance, max_memory: Si
     succeeds
   }
 
+  // Nobody has to change a plan that's still allowed, and within the tolerance of the bound.
+  claim if succeeds and is_good_enough(plan, items, capacity, tolerance, result.upper_bound) {
+    result.counts == plan
+  }
+
   knapsack.choose(
     items,
     capacity,
@@ -69,10 +81,17 @@ pub fn choose(items: [Item], capacity: Int, tolerance: Tolerance, max_memory: Si
     item => item.rule,
     tolerance,
     max_memory,
+    plan,
   )
 }
 
-pub fn subset_sum(items: [Item], target: Int, tolerance: Tolerance, max_memory: Size) -> Selection {
+pub fn subset_sum(
+  items: [Item],
+  target: Int,
+  tolerance: Tolerance,
+  max_memory: Size,
+  plan: [Int],
+) -> Selection {
   // It promises the same, of items that are worth their weights.
   spec weighed =
     items.map(item => Item { weight: item.weight, value: item.weight, rule: item.rule })
@@ -85,6 +104,9 @@ pub fn subset_sum(items: [Item], target: Int, tolerance: Tolerance, max_memory: 
   claim if succeeds { is_sensible }
   claim if succeeds { meets_requirements(items, result.counts) }
   claim if is_sensible { (fails :cannot_fit(_)) == not can_fit(weighed, target) }
+  claim if succeeds and is_good_enough(plan, weighed, target, tolerance, result.upper_bound) {
+    result.counts == plan
+  }
 
   // Nobody is turned away who has four bits for each sum, as the default has for a billion of them.
   claim if target * items.size <= Int.max_value() and 32 * (target / 64 + 1) <= max_memory {
@@ -97,7 +119,15 @@ pub fn subset_sum(items: [Item], target: Int, tolerance: Tolerance, max_memory: 
     never fails :too_much_memory(_)
   }
 
-  knapsack.subset_sum(items, target, item => item.weight, item => item.rule, tolerance, max_memory)
+  knapsack.subset_sum(
+    items,
+    target,
+    item => item.weight,
+    item => item.rule,
+    tolerance,
+    max_memory,
+    plan,
+  )
 }
 
 // This is worded apart from `is_allowed`, so that a slip there can't hide a broken promise.

@@ -59,7 +59,8 @@ data Run { name: Text, start: Size, end: Size }
 
 // Calls `describe` once for each item, even if the problem is then refused. It only makes a list of
 // the items once it meets a requirement, since that would slow an everyday job by up to 40%. So the
-// caller's current plan is added up here too. It has no effect on the Intake or on a refusal.
+// caller's current plan is added up here too. It has no effect on the Intake or on a refusal,
+// and being inline lets the compiler drop that work from a call without a plan.
 pub inline fn intake_of<T: Any>(
   items: [T],
   capacity: Int,
@@ -72,6 +73,10 @@ pub inline fn intake_of<T: Any>(
       and result.0.capacity() == capacity
   }
 
+  claim if succeeds {
+    result.1.is_faithful(plan) and result.1.given == items.map(describe)
+  }
+
   claim if fails refusal {
     refusal is not :too_much_memory(_) and is_fair(refusal, items.map(describe), capacity, 0)
   }
@@ -82,10 +87,11 @@ pub inline fn intake_of<T: Any>(
   }
 
   var listing = Listing { capacity: room, item_count: items.size }, loose = List<Entry>()
-  var tally = Tally(plan, items.size)
+  var tally = Tally {}
   loose.reserve_exact(items.size)
   for at, each in items {
     invariant listing.given == items[..at].map(describe) and listing.is_faithful(loose)
+    invariant tally.given == listing.given and tally.is_faithful(plan)
 
     // A later requirement may use a name for the other kind of group, so none is forgotten.
     invariant listing.keeps_names()
@@ -94,7 +100,7 @@ pub inline fn intake_of<T: Any>(
     item = describe(each)
     if is_requirement(item.rule) {
       rest = [copy item] + items[at + 1..].map(describe)
-      tally.add_all(rest, at)
+      tally.add_all(plan, rest, at)
       return (:required(listing.followed_by(loose, rest)), tally)
     }
 
@@ -106,12 +112,11 @@ pub inline fn intake_of<T: Any>(
       }
 
       // What's required may leave too little room for this item to overflow.
-      tally.add_all(rest, at)
+      tally.add_all(plan, rest, at)
       return (:required(listing.followed_by(loose, rest)), tally)
     }
 
-    // This test costs a call without a plan nothing, so long as the function is inline.
-    if not plan.is_empty() { tally.add(item, at) }
+    tally.add(plan, item, at)
     listing.add(edit loose, item, at, limit)
   }
 
