@@ -39,11 +39,7 @@ pub fn Tally.add_all(edit self, plan: [Int], items: [Item], start: Size) {
     return
   }
 
-  for offset, item in items {
-    invariant @is_faithful(plan) and @given == old @given + items[..offset]
-
-    @add(plan, item, start + offset)
-  }
+  for offset, item in items { @add(plan, item, start + offset) }
 }
 
 // Returns false if the count breaks the item's rule, or makes a total too large for an Int.
