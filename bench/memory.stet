@@ -17,6 +17,7 @@ pub data Problem {
   capacity: Int,
   tolerance: Tolerance = 0,
   max_memory: Size = knapsack.default_max_memory,
+  current_plan: List<Int> = [],
 }
 
 type Case =
@@ -149,6 +150,12 @@ pub fn with_requirements(take problem: Problem) -> Problem {
   panic("something that has a weight is required")
 }
 
+// The plan is the greedy selection, which is allowed and takes no memory to find.
+pub fn with_plan(take problem: Problem) -> Problem {
+  problem.current_plan = Problem { ..problem, tolerance: 1 }.solve().counts
+  problem
+}
+
 pub fn Problem.solve(self) -> knapsack.Selection {
   knapsack.choose(
     @things,
@@ -158,6 +165,7 @@ pub fn Problem.solve(self) -> knapsack.Selection {
     thing => thing.rule,
     @tolerance,
     @max_memory,
+    @current_plan,
   )
 }
 

@@ -65,6 +65,12 @@ done | all_within 91
   done
 } | all_within 42
 
+# A plan adds a map of its groups.
+for seed in $(seq 0 7); do
+  echo "solve_in_table_memory(with_plan(any_problem($seed)))"
+  echo "try_in_less_memory(with_plan(with_requirements(any_problem($seed))), 16)"
+done | all_within 16
+
 # `resident CASE CAPACITY WAY` asks the system, which also sees what's been freed but not given
 # back. Its count is only good to about a megabyte.
 resident() {
