@@ -41,6 +41,7 @@ demo/main.stet also gives every video stream an encoding within a bandwidth, wit
 | `rule` | one of each | A function that gives an item's one rule, from the next table. |
 | `tolerance` | 0, which is exact | The share of the best value that may be given up, as a decimal from 0 to 1 with up to nine places. 0.01 keeps at least 99%. Above 0, an exact subset sum may be missed. |
 | `max_memory` | 1 GiB | The most bytes that a call may take, whether it answers or refuses. Its lists of the items are on top of that. If it's more than the machine has, a call may run out of memory instead of being refused. |
+| `current_plan` | none | How many of each item you're taking now, like an answer's `counts`. It's the answer if it's still good enough, as the next section explains. |
 
 | Rule | How many are taken |
 |-|-|
@@ -55,7 +56,7 @@ Rules can be mixed freely, and a group's items may be anywhere in the list. A mi
 
 The `Selection` has `counts`, which says how many to take of each item, their total `weight` and `value`, and an `upper_bound` that no allowed selection is worth more than. All of these include what was required.
 
-**Ties.** Exact mode returns a lightest of the most valuable selections, and prefers the earlier of identical items. An item that's worth nothing is only taken as far as a rule requires: its minimum, or as its group's one item. The same input always gets the same answer.
+**Ties.** Exact mode returns a lightest of the most valuable selections, and prefers the earlier of identical items. An item that's worth nothing is only taken as far as a rule requires: its minimum, or as its group's one item. A current plan that's kept comes ahead of all this. The same input always gets the same answer.
 
 **Refusals.** A call fails with a `Refusal` before it builds any table. `at` is the item's position.
 
@@ -75,6 +76,31 @@ No problem is refused for memory if it's allowed 24 bytes for each unit of spare
 
 A refusal comes within about ten seconds, for up to 10,000 items and the default `max_memory`. Work is counted and not timed, so every machine refuses the same problems. Exact mode never falls back on an approximate answer.
 
+## Keeping your current plan
+If you plan again and again, pass what you're taking now, so that you aren't told to change it for a tiny gain:
+
+```stet
+next = knapsack.choose(
+  cargo,
+  capacity: 7600,
+  weight: item => item.kilograms,
+  value: item => item.profit,
+  rule: item => :up_to(item.in_stock),
+  tolerance: 0.05,
+  current_plan: load.counts,
+)
+
+if next.counts != load.counts { Console.print("Restack the truck.") }
+```
+
+The plan is kept if both of these hold, going by the weights, values and rules in this call:
+- **It's still allowed.** It has one count for each item, fits the capacity, and keeps every item's rule.
+- **It's good enough.** It's worth at least 1 − `tolerance` times the `upper_bound` that you'd be told without it. In exact mode, that's as much as the best.
+
+The answer then has the plan's counts, its own weight and value, and that same `upper_bound`, even if another selection is lighter or the plan holds a worthless item. Any other plan is ignored, and you get just the answer that you'd get without one. So if you pass an answer's counts back with all else the same, you get that answer again.
+
+A plan saves no work, since the problem is still solved to find the bound, and it never causes or prevents a refusal.
+
 ## What it costs
 What's required is set aside first, in a time that doesn't depend on how large the minimums are. The rest of the work is to fill the spare room, so below, that's the capacity that counts.
 
@@ -88,6 +114,8 @@ A greedy selection is tried first, and returned if a bound shows that it's good 
 | The same where every stream has to get one | 290 µs exactly, or 270 µs within 0.1% |
 | A subset sum of 200 invoices, to about 17,000,000 | 40 µs, or 30 µs if they're even and the payment is odd |
 | 100 to 300 projects that cost up to 100,000,000, within 0.01% | 22 µs |
+
+A current plan is checked as the items are read, and on these jobs adds less than the reading takes: about 5 µs for the freight, and 20 to 35 µs for the video (bench/current_plan.stet). Most of that is one hash lookup for each group, so with groups of only one or two items it can take a few times as long as the reading.
 
 If the search goes on too long, it gives up, having added about a tenth to the time. The solver then fills a table, which takes 24 bytes a cell however many items there are, and gives the same answer. So the table sets the worst case:
 - **Exact mode** has a cell for each unit of capacity, so its time grows with the items times the capacity, however high their limits are. It uses a cell for each unit of value instead if that's quicker, or if only that fits.
@@ -113,10 +141,11 @@ There's no limit on an answer's time. These hard cases are from bench/main.stet 
 | Three items, or eight | 0.6 µs, or 3 to 4 µs |
 
 ## What's proved
-proved.stet states these of `choose` and `subset_sum` themselves, whichever way a problem is solved. They're proved for items that hold their own weights, values and rules, and for every call that doesn't panic.
+proved.stet states these of `choose` and `subset_sum` themselves, whichever way a problem is solved, and with any current plan or none. They're proved for items that hold their own weights, values and rules, and for every call that doesn't panic.
 - **The bound.** No allowed combination is worth more than `upper_bound`. This is proved of the algorithms themselves: the greedy bound, the search, the subset sum and the table.
 - **The selection** keeps to the capacity, the limits and the groups, meets every minimum, and takes one item from every exactly-one group. Its weight and value are its real totals. What fills the spare room is checked on every call, by a proved check. Setting aside what's required, and adding it back, are proved against the caller's own items.
 - **The value** is within the tolerance of `upper_bound`, and so in exact mode it's the best. This too is checked on every call, by a proved check.
+- **A current plan** is kept if it's allowed, and within the tolerance of the `upper_bound` that's returned. Since the promises above hold of every answer, no other plan is kept.
 - **Faulty input** is never answered. A refusal for a negative number, an empty range, an unbounded item or a mixed group is true, and names the first faulty item.
 - **`:cannot_fit`** happens to faultless input when, and only when, no selection meets the requirements within the capacity. The capacity that it gives is the least that holds them, and it gives none only if no Int does.
 - **`:too_much_memory`** only happens if `max_memory` is under 24 bytes for each unit of spare room from 0 up, and it never asks for more than that. It always asks for more than `max_memory`.
@@ -127,12 +156,13 @@ The proofs stop at finding a selection. One that failed a check would be a bug, 
 
 These are only tested:
 - That every call ends and none panics. The tests compare with trying every combination, and use numbers of every size.
-- Ties: that exact mode returns a lightest selection and prefers the earlier of identical items, and that a worthless item is only taken as far as it's required.
+- Ties, unless a plan is kept: that exact mode returns a lightest selection and prefers the earlier of identical items, and that a worthless item is only taken as far as it's required.
+- That a plan changes nothing else: the bound, a refusal, and the answer if it isn't kept are those of the same call without it. So is getting an answer again by passing its counts back. The tests compare the two calls, and the solvers are never given the plan.
 - Which fault is reported if one item has several, and the words of a refusal.
-- That the counts, bound and refusals are the very ones of the plain solver in core/, on generated problems of many shapes and on the benchmark's jobs. Where it has no memory for its table, an answer is the one that it would give with enough, and huge problems are compared with trying every combination. With a tolerance, a problem may get its exact answer instead, if its table is slow or doesn't fit, or its items are all equally dense.
+- That the counts, bound and refusals are the very ones of the plain solver in core/, without a plan, on generated problems of many shapes and on the benchmark's jobs. Where it has no memory for its table, an answer is the one that it would give with enough, and huge problems are compared with trying every combination. With a tolerance, a problem may get its exact answer instead, if its table is slow or doesn't fit, or its items are all equally dense.
 - That 20 items with numbers up to 10^15 are never refused.
 - That a subset sum never overflows, that the memory a refusal asks for is enough, and that a tolerance needs no more cells than is said above.
-- That a call stays within `max_memory`. test/memory.sh measures each kind of table, a search, a search that gives up, subset sums, and drawn problems under each kind of rule, with or without requirements, with the table's memory and with less. test/no_table.sh measures large answers and refusals. They allow 512 bytes an item for the lists.
+- That a call stays within `max_memory`. test/memory.sh measures each kind of table, a search, a search that gives up, subset sums, and drawn problems under each kind of rule, with or without requirements or a plan, with the table's memory and with less. test/no_table.sh measures large answers and refusals. They allow 512 bytes an item for the lists.
 - That a tolerance doesn't make a hard subset sum much slower than its exact answer, where that fits in memory. test/work.sh counts the work, and test/no_table.sh times two large ones.
 - That a refusal comes soon. test/no_table.sh allows 30 s, in case the machine is slow.
 - That each function is called once for each item, and that the default rule is one of each.
