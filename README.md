@@ -141,29 +141,30 @@ There's no limit on an answer's time. These hard cases are from bench/main.stet 
 | Three items, or eight | 0.6 µs, or 3 to 4 µs |
 
 ## What's proved
-proved.stet states these of `choose` and `subset_sum` themselves, whichever way a problem is solved, and with any current plan or none. They're proved for items that hold their own weights, values and rules, and for every call that doesn't panic.
+proved.stet states these of `choose` and `subset_sum` themselves, whichever way a problem is solved, and with any current plan or none. They hold of every call that ends without a panic. The claims use one type of item, whose weight, value and rule are its fields, and your own type goes through the same code.
 - **The bound.** No allowed combination is worth more than `upper_bound`. This is proved of the algorithms themselves: the greedy bound, the search, the subset sum and the table.
 - **The selection** keeps to the capacity, the limits and the groups, meets every minimum, and takes one item from every exactly-one group. Its weight and value are its real totals. What fills the spare room is checked on every call, by a proved check. Setting aside what's required, and adding it back, are proved against the caller's own items.
 - **The value** is within the tolerance of `upper_bound`, and so in exact mode it's the best. This too is checked on every call, by a proved check.
-- **A current plan** is kept if it's allowed, and within the tolerance of the `upper_bound` that's returned. Since the promises above hold of every answer, no other plan is kept.
+- **A current plan** is kept when, and only when, it's allowed and within the tolerance of the answer's `upper_bound`. That this is the bound you'd be told without a plan is only tested.
 - **Faulty input** is never answered. A refusal for a negative number, an empty range, an unbounded item or a mixed group is true, and names the first faulty item.
 - **`:cannot_fit`** happens to faultless input when, and only when, no selection meets the requirements within the capacity. The capacity that it gives is the least that holds them, and it gives none only if no Int does.
-- **`:too_much_memory`** only happens if `max_memory` is under 24 bytes for each unit of spare room from 0 up, and it never asks for more than that. It always asks for more than `max_memory`.
-- **A subset sum** is never refused for memory if there are 32 bytes for each 64 sums from 0 to the target, and the target times the number of items fits in an Int. By default, that covers any target up to 1,000,000,000, with up to nine billion items.
-- **`:overflow`** only happens if some allowed selection is worth 2^62. If an item is faulty, then nothing is required, and that's a selection of the items before it. Where it takes more than one item to overflow, this is checked on every refusal, by a proved check.
+- **`:too_much_memory`** only happens if `max_memory` is under 24 bytes for each unit of spare room from 0 up. Its `needed` is never more than that, and is always more than `max_memory`.
+- **A subset sum** is never refused for memory if `max_memory` has 32 bytes for each 64 sums from 0 to the target, and the target times the number of items fits in an Int. By default, that covers any target up to 1,000,000,000, with up to nine billion items.
+- **`:overflow`** only happens if some allowed selection is worth 2^62 or more. Where it takes more than one item to overflow, this is checked on every refusal, by a proved check. If nothing is required, the items before a faulty one may be refused for overflow before its fault is reported.
 
 The proofs stop at finding a selection. One that failed a check would be a bug, and the call would panic. So would the table or the bit sets, if they refused a problem that was planned for them.
 
 These are only tested:
 - That every call ends and none panics. The tests compare with trying every combination, and use numbers of every size.
 - Ties, unless a plan is kept: that exact mode returns a lightest selection and prefers the earlier of identical items, and that a worthless item is only taken as far as it's required.
-- That a plan changes nothing else: the bound, a refusal, and the answer if it isn't kept are those of the same call without it. So is getting an answer again by passing its counts back. The tests compare the two calls, and the solvers are never given the plan.
+- That a plan changes nothing else. You get the same bound or refusal as without it, and the same answer if it isn't kept.
+- That passing an answer's counts back as your plan gets that answer again.
 - Which fault is reported if one item has several, and the words of a refusal.
 - That the counts, bound and refusals are the very ones of the plain solver in core/, without a plan, on generated problems of many shapes and on the benchmark's jobs. Where it has no memory for its table, an answer is the one that it would give with enough, and huge problems are compared with trying every combination. With a tolerance, a problem may get its exact answer instead, if its table is slow or doesn't fit, or its items are all equally dense.
 - That 20 items with numbers up to 10^15 are never refused.
 - That a subset sum never overflows, that the memory a refusal asks for is enough, and that a tolerance needs no more cells than is said above.
 - That a call stays within `max_memory`. test/memory.sh measures each kind of table, a search, a search that gives up, subset sums, and drawn problems under each kind of rule, with or without requirements or a plan, with the table's memory and with less. test/no_table.sh measures large answers and refusals. They allow 512 bytes an item for the lists.
-- That a tolerance doesn't make a hard subset sum much slower than its exact answer, where that fits in memory. test/work.sh counts the work, and test/no_table.sh times two large ones.
+- That a tolerance doesn't make a hard subset sum much slower than its exact answer, on the six problems in test/work.sh and test/no_table.sh. It isn't true of every problem: REVIEWS.md has one that takes minutes with a tolerance, and under a second without.
 - That a refusal comes soon. test/no_table.sh allows 30 s, in case the machine is slow.
 - That each function is called once for each item, and that the default rule is one of each.
 
