@@ -34,3 +34,33 @@ README.md allows or admits these, so I don't count them as bugs.
 - The peak memory of 4,300 calls, and the times of 2,500 large problems at five tolerances.
 
 I didn't try a `max_memory` above what the machine has, which the owner has left to the caller.
+
+## 2027-01-07, of 53f3c37
+This second review looked at the items' order, at long lists, and at the package as another project imports it. I found one more bug, also in the time taken. I saw no wrong answer and no panic. The code hasn't changed since the review above, so its bug is still open.
+
+### Bug: the same items take a millisecond in one order, and minutes in another
+Freight that's paid at one of three rates for its weight shows it. Parcel i, from 1 to n, weighs w = 1 + (i³ × 7,919 mod 9,999). It's worth 2w, 3w or 5w, as i mod 3 is 0, 1 or 2. These calls are to `choose`, in exact mode, with one of each, the default `max_memory` and no plan. The times are from `stet build`, with up to four calls running at once.
+
+| Input | Heaviest first | In the order of i | Lightest first |
+|-|-|-|-|
+| 20,000 parcels, capacity 10,000,000 | 0.7 ms | **464 s** | **439 s** |
+| 10,000 parcels, capacity 5,000,000 | 0.6 ms | 0.5 ms | **91 s** |
+
+The best load is full and all at the top rate, so it's worth 5 times the capacity, and every order gives that value. Each should take seconds at most, since the package solves the same parcels at once in another order. A tolerance of 0.001 cures the 91 s, but 0.0001 still takes 88 s.
+
+A subset sum does it too. Take 30,000 sales to 500,000,000, where sale i is 4,999, 12,900, 19,999, 34,950 or 59,900, as i mod 5 is 0 to 4. The target is met in 6 ms in the order of i, 2.5 s with the smallest first, and **27 s** with the largest first.
+
+These times are within the worst case that SPEC.md and README.md give. I count it as minutes of work where seconds would do, because a sorted list is ordinary input, and nothing tells a caller that order matters. Of 1,832 drawn problems, each tried unsorted and sorted both ways, 20 took under 0.1 s in one order and were stopped after 4 s in another.
+
+### For the owner to decide
+- **Sorting the items can turn an answer into a refusal.** Take a subset sum of 10,000 files to 4,700,000,000, where file i has 1,000,000 + (i³ × 7,919 mod 4,000,001) bytes. In the order of i, it's met in under 1 ms. With the largest first, it's refused, and asks for 113 GB. To 8,500,000,000, both sorted orders are refused, and the order of i is still met at once. Rule 6 in NOTES.md allows this, but neither the refusal nor README.md suggests another order. Of those 1,832 problems, 25 were answered in one order and refused in another.
+
+### What I tried
+- Those 1,832 problems, of 30 to 30,000 items with every kind of rule but `:at_least`, also with less memory and at two tolerances. The totals were real, and the exact answers that came within 4 s agreed in value and weight.
+- 4,868 exact problems of 3,000 to 30,000 items, full of ties, and half of them sorted. The counts were the plain solver's.
+- 1,248 problems of up to 10,000 items whose table doesn't fit, at tight tolerances. The slowest of 465 refusals took 5.5 s, and none of those problems was answered in exact mode.
+- A million items: loose, unlimited, in one group, in pairs, and each in a group of its own. None took over 0.3 s.
+- Eight hard problems, timed beside the plain solver. In the six that both finished within a minute, the package was at most 8% slower.
+- A new project that adds the package: README.md's examples, items that can't be copied or that borrow text, empty group names, and 200 calls from `tasks.map`. Repeating two large calls 31 times didn't raise the peak memory.
+
+I didn't go through what README.md calls proved, which this issue leaves out.
