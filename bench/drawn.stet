@@ -1,0 +1,111 @@
+// Draws problems that should be easy however they're put, for test/drawn.sh. `drawn KIND COUNT`
+// checks so many of a kind, and prints each that's answered wrongly or slowly.
+import knapsack { Selection }
+import random { Rng }
+import ./easy { Order, in_order, prefers_earlier }
+import ./memory { Problem, Thing }
+
+type Kind = repeated_items | repeated_groups
+
+// These take well under a second, so this leaves room for a slow or busy machine.
+const time_limit = 5s
+
+data Fault { what: Text }
+
+fn solve_in_time(problem: Problem) -> Selection {
+  start = Clock.monotonic()
+  chosen = problem.solve() catch refusal { fail Fault { what: "{refusal}" } }
+  took = Clock.monotonic() - start
+  if took > time_limit { fail Fault { what: "a call took {took}" } }
+  chosen
+}
+
+// Returns the weight and the value that every order gives.
+fn in_every_order(problem: Problem) -> (Int, Int) {
+  totals = Order.all.map(order => {
+    ordered = in_order(copy problem, order)
+    chosen = solve_in_time(ordered)
+    if not prefers_earlier(ordered.things, chosen.counts) {
+      fail Fault { what: "{order}, the earlier of two identical items is passed over" }
+    }
+
+    (chosen.weight, chosen.value)
+  })
+
+  if totals.any(other => other != totals[0]) { fail Fault { what: "the orders give {totals}" } }
+  totals[0]
+}
+
+// A line for each box has to be as good as a limit for each kind.
+fn check_repeated_items(edit rng: Rng) {
+  (heaviest, fee) = (1 << rng.between(6, 14), rng.below(3))
+  kinds = List.filled_by(rng.between(1, 12), _ => {
+    weight = rng.between(heaviest / 4, heaviest)
+    value = weight + fee * rng.below(heaviest)
+    Thing { weight, value, rule: :up_to(rng.between(1000, 20_000)) }
+  })
+
+  var lines = List<Thing>()
+  for kind in kinds {
+    if kind.rule is :up_to(copies) { lines.grow_by(copies, Thing { ..kind, rule: :up_to(1) }) }
+  }
+
+  rng.shuffle(edit lines)
+  capacity = rng.below(lines.sum(thing => thing.weight))
+  merged = solve_in_time(Problem { things: kinds, capacity })
+  if in_every_order(Problem { things: lines, capacity }) != (merged.weight, merged.value) {
+    fail Fault { what: "the lines and the kinds have different answers" }
+  }
+}
+
+// Each stream has one of a few ladders of encodings.
+fn check_repeated_groups(edit rng: Rng) {
+  ladders = List.filled_by(rng.between(1, 4), _ => {
+    List.filled_by(rng.between(1, 6), _ => {
+      rate = 50 * rng.between(4, 160)
+      (rate, (rate * rng.between(90, 110)).isqrt())
+    })
+  })
+
+  is_required = rng.chance(0.5)
+  var things = List<Thing>(), least = 0, most = 0
+  for stream in 0..rng.between(20_000, 50_000) {
+    ladder = ladders[rng.below(ladders.size)]
+    rates = ladder.map(encoding => encoding.0).sorted()
+    (least, most) = (least + rates[0] * Int(is_required), most + rates[rates.size - 1])
+    for (weight, value) in ladder {
+      things.push(Thing {
+        weight,
+        value,
+        rule: if is_required { :exactly_one_of("{stream}") } else { :one_of("{stream}") },
+      })
+    }
+  }
+
+  _ = in_every_order(Problem { things, capacity: rng.between(least, most) })
+}
+
+fn main() -> u8 {
+  [name, count] = Env.args() else return usage()
+  kind = Kind.all.first_where(kind => name == kind.name) else return usage()
+  var status: u8 = 0
+  for seed in 0..(count.to_int() else return usage()) {
+    var rng = random.new(seed)
+    {
+      match kind {
+        :repeated_items => check_repeated_items(edit rng)
+        :repeated_groups => check_repeated_groups(edit rng)
+      }
+    } catch Fault { what } {
+      Log.line("{kind} {seed}: {what}")
+      status = 1
+    }
+  }
+
+  status
+}
+
+fn usage() -> u8 {
+  Log.line("usage: drawn KIND COUNT")
+  2
+}
