@@ -366,7 +366,7 @@ pub fn Catalog.audit(self, held: [Int], upper_bound: Int) -> Selection? {
 
 // Returns items that the plain solver treats just as it would the caller's.
 pub fn Catalog.items(self, rival: Rival) -> List<Item> {
-  proved require @is_faithful() and is_allowed(@given, @capacity, rival) and fits(self, rival)
+  proved require @has_slots(rival) and fits(self, rival)
   claim is_allowed(result, @capacity, rival)
     and total_value(result, rival) == value_in(@entries, rival)
   claim are_optional(result)
@@ -408,6 +408,14 @@ pub spec fn Catalog.is_faithful(self) -> Bool {
   @item_count == @given.size <= 1 << 48
     and stand_for(@entries, @given, @capacity)
     and are_stages(@entries, @loose_count, @groups, @given)
+}
+
+// Whether each entry has an item of its own, and the rival has a count for each item.
+pub spec fn Catalog.has_slots(self, rival: [Int]) -> Bool {
+  rival.size == @item_count <= 1 << 48
+    and (every count in rival { count >= 0 })
+    and (every entry in @entries { entry.item < @item_count })
+    and @entries.all_distinct(entry => entry.item)
 }
 
 pub spec fn Intake.given(self) -> [Item] {
@@ -454,6 +462,7 @@ pub proof fn best_fits(catalog: Catalog) {
   spec best = best_counts(catalog.given, catalog.capacity)
   claim is_allowed(catalog.given, catalog.capacity, best) and fits(catalog, best)
   claim nothing_beats(catalog.given, catalog.capacity, value_in(catalog.entries, best))
+  claim catalog.has_slots(best)
 
   nothing = catalog.given.map(_ => 0)
   best_is_best(catalog.given, catalog.capacity, nothing)

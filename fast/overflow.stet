@@ -2,11 +2,12 @@
 
 import ../core/problem { half_range, nothing_beats }
 import ./catalog { Catalog }
+import ./steps { Steps }
 
 // Returns true if it finds an allowed selection that's worth half of an Int's range, along with
-// what's required. A bound is less than the densest steps' `counts` plus all of one more entry, so
+// what's required. A bound is less than the densest steps plus all of one more entry, so
 // if it overflows, one of those is.
-pub fn finds_half_range(catalog: Catalog, counts: [Int]) -> Bool {
+pub fn finds_half_range(catalog: Catalog) -> Bool {
   proved require catalog.is_faithful()
   claim if result {
     not nothing_beats(catalog.given, catalog.capacity, half_range - 1 - catalog.required_value)
@@ -17,6 +18,8 @@ pub fn finds_half_range(catalog: Catalog, counts: [Int]) -> Bool {
   if entries.find_where(entry => entry.limit * entry.value >= half_range) is some(at) {
     kept[at] = entries[at].limit
   } else {
+    counts = Steps(catalog).prefix_within(catalog.capacity).packing.counts
+
     // It stops once it has enough, so that the total fits.
     for at, entry in entries {
       if value >= half_range { break }

@@ -41,12 +41,7 @@ pub fn Plan.new(
   max_memory: Size,
 ) -> Plan {
   require catalog.entries.size > 0
-  proved require catalog.is_faithful()
-  claim result.most_lost == (result.unit - 1) * roundings_in(catalog)
-  claim if result.fallback is :refusal(shortage) {
-    is_short(shortage, catalog.capacity, max_memory)
-      and not is_sure(catalog.given, catalog.capacity, max_memory)
-  }
+  claim result.is_for(catalog, max_memory)
 
   (unit, most_lost) = rounding(catalog, greedy_value, tolerance)
   cells = i128(min(catalog.capacity, bound / unit)) + 1
@@ -122,4 +117,14 @@ fn rounding(catalog: Catalog, greedy_value: Int, tolerance: Tolerance) -> (Posit
   roundings = bundles + catalog.groups.size
   slack = allowed_loss(known_value + catalog.required_value, tolerance) / roundings
   (slack + 1, slack * roundings)
+}
+
+// Whether a plan allows for all of its roundings, and would only refuse the caller's items if they
+// really are short of memory.
+pub spec fn Plan.is_for(self, catalog: Catalog, max_memory: Int) -> Bool {
+  @most_lost == (@unit - 1) * roundings_in(catalog)
+    and if @fallback is :refusal(shortage) and catalog.is_faithful() {
+      is_short(shortage, catalog.capacity, max_memory)
+        and not is_sure(catalog.given, catalog.capacity, max_memory)
+    }
 }

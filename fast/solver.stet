@@ -26,13 +26,15 @@ const any_work = i128.max_value()
 // enough for everyday jobs.
 const turns = [1 << 18, 1 << 20, 1 << 22, 1 << 24]
 
-// A problem that the greedy selection didn't settle. `price` is the marginal one, and gave `bound`.
-data Unsettled {
+// A catalog, with its greedy selection. `price` is the marginal one, and gave `bound`.
+data Solver {
   catalog: read Catalog,
-  steps: read Steps,
+  steps: Steps,
   greedy: Packing,
   price: Price,
   bound: Amount,
+  tolerance: Tolerance,
+  max_memory: Size,
 }
 
 pub fn solve(take intake: Intake, tolerance: Tolerance, max_memory: Size) -> Selection
@@ -99,8 +101,13 @@ fn solve_optional(catalog: Catalog, tolerance: Tolerance, max_memory: Size) -> S
 
   proof best_fits(catalog)
   rival: Rival = proof_only(best_counts(catalog.given, catalog.capacity))
-  chosen = without_table(catalog, tolerance, max_memory, rival)
-    else with_table(catalog, tolerance, max_memory, rival)
+  solver = Solver.of(catalog, tolerance, max_memory) else {
+    if not overflow.finds_half_range(catalog) { panic("a bound is less than twice the best value") }
+    fail :overflow
+  }
+
+  found = solver.greedily(rival) else solver.by_plan(solver.plan(), rival)
+  chosen = catalog.audit(found.counts, found.value) else panic("the selection is allowed")
   if not chosen.is_within(tolerance, catalog.required_value) {
     panic("the selection is as good as its bound says")
   }
@@ -108,115 +115,108 @@ fn solve_optional(catalog: Catalog, tolerance: Tolerance, max_memory: Size) -> S
   chosen
 }
 
-fn with_table(catalog: Catalog, tolerance: Tolerance, max_memory: Size, rival: Rival) -> Selection {
-  proved require catalog.is_faithful() and fits(catalog, rival)
-  proved require is_allowed(catalog.given, catalog.capacity, rival)
-  claim is_sound(catalog.given, catalog.capacity, result)
-  claim value_in(catalog.entries, rival) <= result.upper_bound
-
-  Catalog { capacity, required_value, .. } = catalog
-  items = catalog.items(rival)
-  chosen = plain.solve_optional(items, capacity, required_value, tolerance, max_memory) catch _ {
-    panic("the plan has ruled out every refusal")
+// Returns none if the bound, with what's required, doesn't fit in an Int. Once it does, so does the
+// value of every allowed selection.
+fn Solver.of(catalog: read Catalog, tolerance: Tolerance, max_memory: Size) -> Solver? {
+  claim if result is some(solver) {
+    solver.catalog == catalog and solver.max_memory == max_memory
   }
-
-  audited(catalog, catalog.entries.map(entry => chosen.counts[entry.item]), chosen.upper_bound)
-}
-
-// Returns none if the problem needs the table after all.
-fn without_table(
-  catalog: Catalog,
-  tolerance: Tolerance,
-  max_memory: Size,
-  rival: Rival,
-) -> Selection? fails Refusal {
-  proved require catalog.is_faithful() and fits(catalog, rival)
-  claim if succeeds and result is some(chosen) { answers(chosen, catalog, rival) }
-  claim if fails refusal { is_too_large(refusal, catalog, max_memory) }
 
   steps = Steps(catalog)
   prefix = steps.prefix_within(catalog.capacity)
-
-  // Once this fits in an Int, so does the value of every allowed selection.
-  whole_bound = Int.of(prefix.bound() + catalog.required_value) else {
-    if not overflow.finds_half_range(catalog, prefix.packing.counts) {
-      panic("a bound is less than twice the best value")
-    }
-
-    fail :overflow
-  }
-
-  bound: Amount = whole_bound - catalog.required_value
-  price = prefix.price
+  whole_bound = try Int.of(prefix.bound() + catalog.required_value)
+  (price, bound) = (prefix.price, whole_bound - catalog.required_value)
 
   // In exact mode, the greedy selection is of no use unless it meets the bound.
   greedy = if tolerance == 0 { steps.hasty(prefix) } else { steps.greedy(prefix) }
-  if bound - greedy.value <= allowed_loss(whole_bound, tolerance)
-      and (tolerance > 0 or is_lightest(greedy, steps, catalog.capacity)) {
-    return audited(catalog, greedy.counts, ceiling.at_price(catalog, price, rival))
-  }
+  Solver { catalog, steps, greedy, price, bound, tolerance, max_memory }
+}
 
-  plan = Plan(catalog, Int(greedy.value), bound, tolerance, max_memory)
-  unsettled = Unsettled { catalog, steps, greedy, price, bound }
+// Returns the greedy selection, if the bound shows that it's good enough.
+fn Solver.greedily(self, rival: Rival) -> Found? {
+  proved require fits(@catalog, rival)
+  claim if result is some(found) { bounds(found, @catalog, rival) }
+
+  is_enough = @bound - @greedy.value <= allowed_loss(@bound + @catalog.required_value, @tolerance)
+    and (@tolerance > 0 or is_lightest(@greedy, @steps, @catalog.capacity))
+  if not is_enough { return none }
+  Found { counts: @greedy.counts, value: ceiling.at_price(@catalog, @price, rival) }
+}
+
+fn Solver.plan(self) -> Plan {
+  claim result.is_for(@catalog, @max_memory)
+
+  Plan(@catalog, Int(@greedy.value), @bound, @tolerance, @max_memory)
+}
+
+fn Solver.by_plan(self, plan: Plan, rival: Rival) -> Found fails Refusal {
+  proved require fits(@catalog, rival) and @catalog.has_slots(rival)
+  proved require plan.is_for(@catalog, @max_memory)
+  claim if succeeds { bounds(result, @catalog, rival) }
+  claim if fails refusal and @catalog.is_faithful() { is_too_large(refusal, @catalog, @max_memory) }
 
   // Sums never take longer than an exact table, so they needn't give up.
   if plan.unit == 1
       and plan.fallback is :table
-      and by_sums(catalog, max_memory, any_work, rival) is some(chosen) {
-    return chosen
+      and by_sums(@catalog, @max_memory, any_work, rival) is some(found) {
+    return found
   }
 
-  tried = if plan.unit == 1 {
-    unsettled.exactly(plan.budget, rival)
-  } else {
-    unsettled.by_turns(plan, max_memory, rival)
-  }
-
-  if tried is not none { return tried }
+  tried = if plan.unit == 1 { @exactly(plan.budget, rival) } else { @by_turns(plan, rival) }
+  if take tried is some(found) { return found }
   match plan.fallback {
-    :table => none
-    :bit_sets => by_sums(catalog, max_memory, any_work, rival) else panic("the bit sets fit")
+    :table => @by_table(rival)
+    :bit_sets => by_sums(@catalog, @max_memory, any_work, rival) else panic("the bit sets fit")
     :refusal(shortage) => fail :too_much_memory(shortage)
   }
 }
 
+fn Solver.by_table(self, rival: Rival) -> Found {
+  proved require fits(@catalog, rival) and @catalog.has_slots(rival)
+  claim bounds(result, @catalog, rival)
+
+  Catalog { entries, capacity, required_value, .. } = @catalog
+  items = @catalog.items(rival)
+  chosen = plain.solve_optional(items, capacity, required_value, @tolerance, @max_memory) catch _ {
+    panic("the plan has ruled out every refusal")
+  }
+
+  Found { counts: entries.map(entry => chosen.counts[entry.item]), value: chosen.upper_bound }
+}
+
 // Rounding can make an easy problem hard, as well as a hard one easy, and only trying tells which.
 // So the two ways take turns, which get longer.
-fn Unsettled.by_turns(self, plan: Plan, max_memory: Size, rival: Rival) -> Selection? {
-  proved require @catalog.is_faithful() and fits(@catalog, rival)
-  proved require plan.most_lost == (plan.unit - 1) * roundings_in(@catalog)
-  claim if result is some(chosen) { answers(chosen, @catalog, rival) }
+fn Solver.by_turns(self, plan: Plan, rival: Rival) -> Found? {
+  proved require fits(@catalog, rival) and plan.is_for(@catalog, @max_memory)
+  claim if result is some(found) { bounds(found, @catalog, rival) }
 
   budget = plan.budget
   for work in turns {
     if 4 * work > budget.work { break }
-    tried = @rounded(plan, short_budget(@catalog, work, max_memory), rival)
-      else @exactly(short_budget(@catalog, 4 * work, max_memory), rival)
+    tried = @rounded(plan, short_budget(@catalog, work, @max_memory), rival)
+      else @exactly(short_budget(@catalog, 4 * work, @max_memory), rival)
     if tried is not none { return tried }
   }
 
-  if @rounded(plan, budget, rival) is some(chosen) { return chosen }
+  if @rounded(plan, budget, rival) is some(found) { return found }
   is_table_quick = plan.fallback is :table and budget.work < turns[0]
   if is_table_quick {
     none
   } else {
-    @exactly(short_budget(@catalog, 2 * budget.work, max_memory), rival)
+    @exactly(short_budget(@catalog, 2 * budget.work, @max_memory), rival)
   }
 }
 
-fn Unsettled.exactly(self, budget: Budget, rival: Rival) -> Selection? {
-  proved require @catalog.is_faithful() and fits(@catalog, rival)
-  claim if result is some(chosen) { answers(chosen, @catalog, rival) }
+fn Solver.exactly(self, budget: Budget, rival: Rival) -> Found? {
+  proved require fits(@catalog, rival)
+  claim if result is some(found) { bounds(found, @catalog, rival) }
 
-  if by_sums(@catalog, budget.bytes, budget.work, rival) is some(chosen) { return chosen }
-  found = try @search(1, @greedy.value, budget, rival)
-  audited(@catalog, found.counts, found.value)
+  by_sums(@catalog, budget.bytes, budget.work, rival) else @search(1, @greedy.value, budget, rival)
 }
 
-fn Unsettled.rounded(self, plan: Plan, budget: Budget, rival: Rival) -> Selection? {
-  proved require @catalog.is_faithful() and fits(@catalog, rival)
-  proved require plan.most_lost == (plan.unit - 1) * roundings_in(@catalog)
-  claim if result is some(chosen) { answers(chosen, @catalog, rival) }
+fn Solver.rounded(self, plan: Plan, budget: Budget, rival: Rival) -> Found? {
+  proved require fits(@catalog, rival) and plan.is_for(@catalog, @max_memory)
+  claim if result is some(found) { bounds(found, @catalog, rival) }
 
   found = try @search(plan.unit, @greedy.value - plan.most_lost, budget, rival)
 
@@ -231,16 +231,10 @@ fn Unsettled.rounded(self, plan: Plan, budget: Budget, rival: Rival) -> Selectio
     ceiling.at_price(@catalog, @price, rival)
   }
 
-  audited(@catalog, better.counts, upper_bound)
+  Found { counts: better.counts, value: upper_bound }
 }
 
-fn Unsettled.search(
-  self,
-  unit: Positive,
-  known_value: i128,
-  budget: Budget,
-  rival: Rival,
-) -> Found? {
+fn Solver.search(self, unit: Positive, known_value: i128, budget: Budget, rival: Rival) -> Found? {
   proved require fits(@catalog, rival)
   claim if result is some(found) {
     value_in(@catalog.entries, rival) <= found.value + (unit - 1) * roundings_in(@catalog)
@@ -251,20 +245,12 @@ fn Unsettled.search(
   search.best(@catalog, base, Int(known_value), budget, rival) catch GaveUp(_) { return none }
 }
 
-fn by_sums(catalog: Catalog, bytes: Size, work: i128, rival: Rival) -> Selection? {
-  proved require catalog.is_faithful() and fits(catalog, rival)
-  claim if result is some(chosen) { answers(chosen, catalog, rival) }
+fn by_sums(catalog: Catalog, bytes: Size, work: i128, rival: Rival) -> Found? {
+  proved require fits(catalog, rival)
+  claim if result is some(found) { bounds(found, catalog, rival) }
 
   if not sums.is_evenly_dense(catalog.entries) { return none }
-  heaviest = sums.heaviest(catalog, bytes, work, rival) catch GaveUp(_) { return none }
-  audited(catalog, heaviest.counts, heaviest.value)
-}
-
-fn audited(catalog: Catalog, counts: [Int], upper_bound: Int) -> Selection {
-  proved require catalog.is_faithful()
-  claim is_sound(catalog.given, catalog.capacity, result) and result.upper_bound == upper_bound
-
-  catalog.audit(counts, upper_bound) else panic("the selection is allowed")
+  sums.heaviest(catalog, bytes, work, rival) catch GaveUp(_) { return none }
 }
 
 // Returns true only if every lighter selection is worth less.
@@ -273,10 +259,9 @@ fn is_lightest(packing: Packing, steps: Steps, capacity: Amount) -> Bool {
   weight == 0 or steps.prefix_within(weight - 1).bound() < packing.value
 }
 
-// Whether a selection is sound, and its bound holds for the rival.
-spec fn answers(chosen: Selection, catalog: Catalog, rival: [Int]) -> Bool {
-  is_sound(catalog.given, catalog.capacity, chosen)
-    and value_in(catalog.entries, rival) <= chosen.upper_bound
+// Whether the bound that was found holds for the rival.
+spec fn bounds(found: Found, catalog: Catalog, rival: [Int]) -> Bool {
+  value_in(catalog.entries, rival) <= found.value
 }
 
 // Whether a catalog, which has no faults, really is as large as a refusal says.

@@ -28,12 +28,11 @@ pub fn is_evenly_dense(entries: [Entry]) -> Bool {
 
 // If `heaviest` can't fail for lack of `bytes`, returns about how many words its bit sets write.
 pub fn sure_cost(catalog: Catalog, bytes: Size) -> i128? {
-  proved require catalog.is_faithful()
-  claim if is_sure(catalog.given, catalog.capacity, bytes) and catalog.entries.size > 0 {
-    result is not none
+  claim if catalog.is_faithful() and is_sure(catalog.given, catalog.capacity, bytes) {
+    catalog.entries.size == 0 or result is not none
   }
 
-  proof has_no_more_entries_than_items(catalog)
+  proof if catalog.is_faithful() { has_no_more_entries_than_items(catalog) }
   Catalog { entries, capacity, .. } = catalog
   if not is_evenly_dense(entries) or capacity.checked_mul(entries.size) is none { return none }
   last = capacity / common_factor(entries)
