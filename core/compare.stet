@@ -1,6 +1,6 @@
 // Says whether the package agrees with the plain solver. Only tests and tested claims use this.
 import ./entries { entries_of }
-import ./problem { Item, Refusal, Selection, Shortage, Tolerance }
+import ./problem { Item, Refusal, Selection, Shortage, Tolerance, minimum_of }
 import ./required { Problem, Split }
 import ./solver as plain
 
@@ -17,9 +17,9 @@ pub fn outcome_of(solve: fn() -> Selection fails Refusal) -> Outcome {
   :chosen(chosen)
 }
 
-// The package has to give the plain solver's very counts, bound or refusal. But in place of a
-// refusal for memory, it may give the answer that enough memory would. And with a tolerance, it may
-// give the exact answer if the problem is evenly dense or its table is slow or doesn't fit.
+// Where its table is quick, the package has to give the plain solver's very counts, bound or
+// refusal, or with a tolerance, the exact answer of an evenly dense problem. Where the table is
+// slow or doesn't fit, it may find another selection that's as good, but may not add a refusal.
 pub fn is_as_plain(
   outcome: Outcome,
   items: [Item],
@@ -29,34 +29,46 @@ pub fn is_as_plain(
 ) -> Bool {
   expected = outcome_of(() => plain.solve(items, capacity, tolerance, max_memory))
   if outcome == expected { return true }
-  if outcome is :refused(_) { return false }
-  has_no_table = expected is :refused(:too_much_memory(_))
-  if has_no_table and matches_least_table(outcome, items, capacity, tolerance) { return true }
+  :chosen(chosen) = outcome else return false
+  if expected is :refused(:too_much_memory(_)) or has_slow_table(items, capacity, tolerance) {
+    // That an answer is within its tolerance is proved.
+    return tolerance > 0 or is_exact(chosen, items, capacity)
+  }
 
   tolerance > 0
-    and is_exact(outcome, items, capacity)
-    and (has_no_table
-      or is_evenly_dense(items, capacity)
-      or has_slow_table(items, capacity, tolerance))
+    and is_evenly_dense(items, capacity)
+    and is_exact(chosen, items, capacity)
+    and (exact_in_least_memory(items, capacity) is not some(exact) or chosen == exact)
 }
 
-// Whether it's the plain solver's answer in the least memory that it accepts. If that's too much to
-// compare with, this returns true, and tests/no_table.tests checks such answers.
-fn matches_least_table(
-  outcome: Outcome,
-  items: [Item],
-  capacity: Int,
-  tolerance: Tolerance,
-) -> Bool {
-  needed = table_bytes(items, capacity, tolerance)
-  needed > largest_table
-    or outcome == outcome_of(() => plain.solve(items, capacity, tolerance, Size(needed)))
+// Whether it's as valuable and as light as the plain solver's exact answer, and breaks ties as it
+// should.
+fn is_exact(chosen: Selection, items: [Item], capacity: Int) -> Bool {
+  chosen.value == chosen.upper_bound
+    and keeps_tie_rules(items, chosen.counts)
+    and (exact_in_least_memory(items, capacity) is not some(exact)
+      or (chosen.weight, chosen.value) == (exact.weight, exact.value))
 }
 
-fn is_exact(outcome: Outcome, items: [Item], capacity: Int) -> Bool {
-  outcome is :chosen(chosen)
-    and chosen.value == chosen.upper_bound
-    and matches_least_table(outcome, items, capacity, tolerance: 0)
+// Returns none if the table is too large to compare with. tests/no_table.tests checks such answers.
+fn exact_in_least_memory(items: [Item], capacity: Int) -> Selection? {
+  needed = table_bytes(items, capacity, tolerance: 0)
+  if needed > largest_table { return none }
+  plain.solve(items, capacity, 0, Size(needed)) catch _ { panic("the table fits") }
+}
+
+// Whether nothing is taken beyond its minimum if it's worthless, or while an identical item before
+// it has copies left. An exactly-one group may have only worthless items.
+fn keeps_tie_rules(items: [Item], counts: [Int]) -> Bool {
+  var passed_over = Set<Item>()
+  for at, item in items {
+    is_wasted = item.value == 0 and item.rule is not :exactly_one_of(_)
+    if counts[at] > minimum_of(item.rule) and (is_wasted or passed_over.has(item)) { return false }
+    is_used_up = item.rule is :up_to(limit) | :between(_, limit) and counts[at] == limit
+    if not is_used_up { passed_over.add(item) }
+  }
+
+  true
 }
 
 fn is_evenly_dense(items: [Item], capacity: Int) -> Bool {

@@ -23,6 +23,12 @@ const residues_per_change = 8
 const min_work = 1000
 const min_bytes = 1 << 27
 
+// This much work takes a few milliseconds, and is enough for everyday jobs.
+const brief_work = 1 << 18
+
+// Merging takes about as long as this much work for each entry.
+const work_per_merge = 16
+
 // If the table doesn't fit, a search may do this much, which takes a second or two. It's counted
 // and not timed, so that every machine refuses the same problems.
 const max_work = 1 << 27
@@ -72,6 +78,34 @@ pub fn Plan.new(
   plan
 }
 
+// Whether even the fallback takes so little time that there's no point in simplifying the problem.
+pub fn Plan.is_quick(self) -> Bool { @budget.work < brief_work }
+
+// Adapts a merged catalog's plan.
+pub fn Plan.after_merging(take self, catalog: Catalog) -> Plan {
+  claim result == Plan { ..old self, budget: result.budget }
+
+  match @fallback {
+    // A search that would have finished with the copies listed one by one shouldn't give up.
+    :table => @budget.work *= passes(catalog).ceil_div(catalog.entries.size)
+    :bit_sets => {}
+    // The original catalog is tried next, and the two mustn't keep a refusal waiting.
+    :refusal(_) => @budget = short_budget(catalog, max_work / 4, @budget.bytes)
+  }
+
+  self
+}
+
+// How many times a table by weight goes over its row.
+fn passes(catalog: Catalog) -> Int {
+  catalog.entries.sum(entry => min(entry.limit, table.few_copies))
+}
+
+// Returns the budget of a first try, which takes no longer than simplifying the problem would.
+pub fn brief_budget(catalog: Catalog, bytes: Size) -> Budget {
+  short_budget(catalog, brief_work + work_per_merge * catalog.entries.size, bytes)
+}
+
 // How much work it's worth doing to avoid writing so many cells.
 fn work_before(cells: i128) -> i128 { cells / cells_per_change + min_work }
 
@@ -99,7 +133,7 @@ fn budget_of(catalog: Catalog, work: i128, bytes: Size, max_residues: i128) -> B
 fn is_by_weight(catalog: Catalog, last_value: Amount, max_memory: Size) -> Bool {
   (by_weight, by_value) = (i128(catalog.capacity) + 1, i128(last_value) + 1)
   if max(by_weight, by_value) * table.bytes_per_cell > max_memory { return by_weight <= by_value }
-  var weight_work = by_weight * catalog.entries.sum(entry => min(entry.limit, table.few_copies))
+  var weight_work = by_weight * passes(catalog)
   if is_evenly_dense(catalog.entries) { weight_work /= table.bits_per_word }
   value_work = by_value * catalog.entries.sum(entry => entry.limit.bit_width())
   (weight_work, by_weight) <= (value_work, by_value)

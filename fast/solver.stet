@@ -12,9 +12,10 @@ import ../core/solver as plain
 import ./catalog { Catalog, Intake, best_fits, intake_of, nothing_is_allowed }
 import ./ceiling
 import ./front { Budget, GaveUp }
+import ./merged { Merged }
 import ./moves { Base, max_amount, roundings_in, workable }
 import ./overflow
-import ./plan { Plan, short_budget }
+import ./plan { Plan, brief_budget, short_budget }
 import ./rival { Rival, best_counts, fits, value_in }
 import ./search { Found }
 import ./steps { Packing, Steps }
@@ -22,17 +23,18 @@ import ./sums
 
 const any_work = i128.max_value()
 
-// The work of the rounded search's turns, before the one that gets its whole budget. The first is
-// enough for everyday jobs.
-const turns = [1 << 18, 1 << 20, 1 << 22, 1 << 24]
+// The work of the rounded search's turns, before the one that gets its whole budget.
+const turns = [1 << 20, 1 << 22, 1 << 24]
 
-// A catalog, with its greedy selection. `price` is the marginal one, and gave `bound`.
+// A catalog, with its greedy selection. `price` is the marginal one, and gave `bound`. A search
+// gives the same answer at any price.
 data Solver {
   catalog: read Catalog,
   steps: Steps,
   greedy: Packing,
   price: Price,
   bound: Amount,
+  search_price: Price,
   tolerance: Tolerance,
   max_memory: Size,
 }
@@ -106,7 +108,7 @@ fn solve_optional(catalog: Catalog, tolerance: Tolerance, max_memory: Size) -> S
     fail :overflow
   }
 
-  found = solver.greedily(rival) else solver.by_plan(solver.plan(), rival)
+  found = solver.solve(rival)
   chosen = catalog.audit(found.counts, found.value) else panic("the selection is allowed")
   if not chosen.is_within(tolerance, catalog.required_value) {
     panic("the selection is as good as its bound says")
@@ -129,7 +131,19 @@ fn Solver.of(catalog: read Catalog, tolerance: Tolerance, max_memory: Size) -> S
 
   // In exact mode, the greedy selection is of no use unless it meets the bound.
   greedy = if tolerance == 0 { steps.hasty(prefix) } else { steps.greedy(prefix) }
-  Solver { catalog, steps, greedy, price, bound, tolerance, max_memory }
+  Solver { catalog, steps, greedy, price, bound, search_price: price, tolerance, max_memory }
+}
+
+// Everyday jobs end with a brief try at the catalog as it is. Any other is simplified first.
+fn Solver.solve(self, rival: Rival) -> Found fails Refusal {
+  proved require fits(@catalog, rival) and @catalog.has_slots(rival) and @catalog.is_faithful()
+  claim if succeeds { bounds(result, @catalog, rival) }
+  claim if fails refusal { is_too_large(refusal, @catalog, @max_memory) }
+
+  if @greedily(rival) is some(found) { return found }
+  plan = @plan()
+  if plan.is_quick() { return @by_plan(plan, rival) }
+  @briefly(plan, rival) else @by_merging(rival) else @by_plan(plan, rival)
 }
 
 // Returns the greedy selection, if the bound shows that it's good enough.
@@ -147,6 +161,35 @@ fn Solver.plan(self) -> Plan {
   claim result.is_for(@catalog, @max_memory)
 
   Plan(@catalog, Int(@greedy.value), @bound, @tolerance, @max_memory)
+}
+
+fn Solver.briefly(self, plan: Plan, rival: Rival) -> Found? {
+  proved require fits(@catalog, rival) and plan.is_for(@catalog, @max_memory)
+  claim if result is some(found) { bounds(found, @catalog, rival) }
+
+  budget = brief_budget(@catalog, @max_memory)
+  if plan.unit > 1 and @rounded(plan, budget, rival) is some(found) { return found }
+  @exactly(budget, rival)
+}
+
+// Returns none if nothing merges, or if the merged catalog would be refused.
+fn Solver.by_merging(self, rival: Rival) -> Found? {
+  proved require fits(@catalog, rival)
+  claim if result is some(found) { bounds(found, @catalog, rival) }
+
+  merged = Merged(@catalog, rival)
+  if not merged.has_repeats { return none }
+  var solver =
+    Solver.of(merged.catalog, @tolerance, @max_memory) else panic("merging doesn't raise the bound")
+  found = solver.greedily(merged.rival) else {
+    // The marginal step may now be a bundle of groups, which would have far more residues.
+    solver.search_price = @search_price
+    solver.by_plan(solver.plan().after_merging(merged.catalog), merged.rival) catch _ {
+      return none
+    }
+  }
+
+  Found { counts: merged.shared_out(found.counts), value: found.value }
 }
 
 fn Solver.by_plan(self, plan: Plan, rival: Rival) -> Found fails Refusal {
@@ -199,8 +242,7 @@ fn Solver.by_turns(self, plan: Plan, rival: Rival) -> Found? {
   }
 
   if @rounded(plan, budget, rival) is some(found) { return found }
-  is_table_quick = plan.fallback is :table and budget.work < turns[0]
-  if is_table_quick {
+  if plan.fallback is :table and plan.is_quick() {
     none
   } else {
     @exactly(short_budget(@catalog, 2 * budget.work, @max_memory), rival)
@@ -241,7 +283,7 @@ fn Solver.search(self, unit: Positive, known_value: i128, budget: Budget, rival:
   }
 
   if max(@catalog.capacity, @bound) >= max_amount { return none }
-  base = Base(@catalog, workable(@price, @bound), unit, rival)
+  base = Base(@catalog, workable(@search_price, @bound), unit, rival)
   search.best(@catalog, base, Int(known_value), budget, rival) catch GaveUp(_) { return none }
 }
 

@@ -61,7 +61,7 @@ test "200 invoices that meet a payment of 50 million" {
 test "a common factor lets bit sets fit where nothing else does" {
   amounts = numbered(60, i => 10 * (1000 + i.pow(3) * 7919 % 3000)) + [1]
   found = subset_sum(amounts, 600_005 << 30, n => n << 30, max_memory: 400_000)
-  expect found.counts == subset_sum(amounts, 600_005, n => n).counts
+  expect model.is_sound(amounts.map(n => single(n << 30, n << 30)), 600_005 << 30, found)
   expect found.weight == 600_001 << 30 and found.upper_bound == found.weight
 }
 
@@ -77,7 +77,7 @@ test "60 huge amounts are refused in a megabyte" {
   expect subset_sum(amounts, target, n => n, max_memory: 1_000_000) fails :too_much_memory(shortage)
 }
 
-test "however little memory there is, an answer is the one that the table would give" (seed: u32) {
+test "however little memory there is, an answer is as good as the table's" (seed: u32) {
   var rng = random.new(seed)
   tolerances: List<Tolerance> = [0, 0, 0.01, 0.1]
   for tolerance in tolerances {

@@ -6,7 +6,7 @@ import ./model { Thing }
 import ./problems { Capacity, Few, choose, crowded, least_capacity, with_requirements }
 
 // A later twin is only taken once the earlier one has none left to give.
-fn expect_earlier_first(things: [Thing], counts: [Int]) {
+pub fn expect_earlier_first(things: [Thing], counts: [Int]) {
   for later, twin in things {
     if counts[later] == model.minimum(twin) { continue }
     for earlier, thing in things[..later] {

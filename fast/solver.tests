@@ -1,0 +1,63 @@
+// A small problem is settled before it's simplified, so these call that step themselves.
+import random { Rng }
+import ../core/problem { Item }
+import ../tests/model { Thing }
+import ../tests/problems { crowded, grouped, items_of }
+import ../tests/ties { expect_earlier_first }
+
+const tolerances: List<Tolerance> = [0, 0, 0.01, 0.1]
+const plenty: Size = 1 << 30
+
+fn catalog_of(things: [Thing], capacity: Int) -> Catalog {
+  :optional(catalog) =
+    intake_of(items_of(things), capacity, [], item => item).0 else panic("nothing is required")
+  catalog
+}
+
+fn expect_as_good(found: Found, things: [Thing], catalog: Catalog, tolerance: Tolerance) {
+  chosen = catalog.audit(found.counts, found.value) else panic("the selection is allowed")
+  best = plain.solve(items_of(things), catalog.capacity, 0, plenty)
+  expect chosen.is_within(tolerance) and chosen.upper_bound >= best.value
+  if tolerance == 0 {
+    expect (chosen.weight, chosen.value) == (best.weight, best.value)
+    expect_earlier_first(things, chosen.counts)
+  }
+}
+
+// Draws from a few kinds of item and of group. Some weigh nothing.
+fn repeats(edit rng: Rng) -> List<Thing> {
+  kinds = crowded(edit rng, rng.between(1, 6), 20, 50).map(thing => {
+    Thing { ..thing, weight: thing.weight - Int(thing.rule is not :unlimited) }
+  })
+
+  ladders = List.filled_by(3, _ => crowded(edit rng, rng.between(1, 4), 30, 60))
+  var things = List.filled_by(rng.below(30), _ => kinds[rng.below(kinds.size)])
+  for stream in 0..rng.between(4, 40) {
+    for thing in ladders[rng.below(ladders.size)] {
+      things.push(grouped(thing.weight, thing.value, "stream {stream}"))
+    }
+  }
+
+  rng.shuffle(edit things)
+  things
+}
+
+test "merging identical items and groups loses nothing" (seed: u32) {
+  var rng = random.new(seed)
+  for tolerance in tolerances {
+    things = repeats(edit rng)
+    catalog = catalog_of(things, rng.between(30, 1 << rng.between(5, 9)))
+    solver = Solver.of(catalog, tolerance, plenty) else panic("the values are small")
+    found = solver.by_merging(proof_only([])) else panic("four groups of three kinds have a repeat")
+    expect_as_good(found, things, catalog, tolerance)
+  }
+}
+
+test "merged limits and bundles don't overflow" {
+  most = Int.max_value()
+  things = List.filled(3, problems.unlimited(1, 1))
+    + List.filled_by(9, at => grouped(most / 2, most / 2, "{at}"))
+  catalog = catalog_of(things, most)
+  solver = Solver.of(catalog, 0, plenty) else panic("the bound is the capacity")
+  expect solver.by_merging(proof_only([]))?.counts == [most] + List.filled(11, 0)
+}
