@@ -1,8 +1,10 @@
-// Long lists that should be answered at once, for test/easy.sh. `easy CASE ORDER` prints the
-// answer, and exits with 1 if it passes over the earlier of two identical items.
-import ./memory { Problem, Thing }
+// Long lists that should be answered at once, for test/easy.sh. `easy CASE ORDER MILLIONTHS` prints
+// the answer within that tolerance, and exits with 1 if an exact one passes over the earlier of two
+// identical items.
+import knapsack { Tolerance }
+import ./memory { Problem, Thing, amount }
 
-type Case = boxes | streams
+type Case = parcels | fewer_parcels | sales | disc | larger_disc | boxes | streams
 
 pub type Order = as_listed | lightest_first | heaviest_first
 
@@ -23,10 +25,28 @@ fn numbered(count: Size, formula: fn(Int) -> Thing) -> List<Thing> {
 
 fn single(weight: Int, value: Int) -> Thing { Thing { weight, value, rule: :up_to(1) } }
 
+fn scattered(i: Int, modulus: Int) -> Int { i.pow(3) * 7919 % modulus }
+
+fn parcel(i: Int) -> Thing {
+  weight = 1 + scattered(i, 9999)
+  single(weight, weight * [2, 3, 5][i % 3])
+}
+
+fn sale(i: Int) -> Thing {
+  amount([4999, 12_900, 19_999, 34_950, 59_900][i % 5], :up_to(1))
+}
+
+fn file(i: Int) -> Thing { amount(1_000_000 + scattered(i, 4_000_001), :up_to(1)) }
+
 const encodings = [(400, 400), (800, 570), (1500, 720), (3000, 840), (5000, 910), (8000, 950)]
 
 fn problem_for(case: Case) -> Problem {
   match case {
+    :parcels => Problem { things: numbered(20_000, parcel), capacity: 10_000_000 }
+    :fewer_parcels => Problem { things: numbered(10_000, parcel), capacity: 5_000_000 }
+    :sales => Problem { things: numbered(30_000, sale), capacity: 500_000_000 }
+    :disc => Problem { things: numbered(10_000, file), capacity: 4_700_000_000 }
+    :larger_disc => Problem { things: numbered(10_000, file), capacity: 8_500_000_000 }
     :boxes => Problem {
       things: numbered(100_000, i => if i % 2 == 1 { single(700, 900) } else { single(450, 500) }),
       capacity: 20_000_005,
@@ -52,33 +72,31 @@ pub fn prefers_earlier(things: [Thing], counts: [Int]) -> Bool {
   true
 }
 
-// Says how many are taken of each weight, if there are only two.
-fn few_weights(things: [Thing], counts: [Int]) -> Text {
+// Says how many are taken of each weight.
+fn tally(things: [Thing], counts: [Int]) -> Text {
   var taken = Map<Int, Int>()
   for at, thing in things {
     if counts[at] > 0 { taken.get_or_insert(thing.weight, 0) += counts[at] }
   }
 
-  if taken.size > 2 { return "" }
   taken.keys().sorted().map(weight => ", {taken[weight]} x {weight}").join("")
 }
 
 fn main() -> u8 {
-  [case_name, order_name] = Env.args() else return usage()
+  [case_name, order_name, millionths] = Env.args() else return usage()
   case = Case.all.first_where(case => case_name == case.name) else return usage()
   order = Order.all.first_where(order => order_name == order.name) else return usage()
-  problem = in_order(problem_for(case), order)
+  tolerance = Tolerance.units(1000 * (millionths.to_int() else return usage()))
+  problem = Problem { ..in_order(problem_for(case), order), tolerance }
   start = Clock.monotonic()
   chosen = problem.solve()
   Log.line("{case}, {order}: {(Clock.monotonic() - start).ms()} ms")
-  Console.print(
-    "weight {chosen.weight}, value {chosen.value}{few_weights(problem.things, chosen.counts)}"
-  )
-
-  if prefers_earlier(problem.things, chosen.counts) { 0 } else { 1 }
+  detail: Text = if case is :boxes | :streams { tally(problem.things, chosen.counts) } else { "" }
+  Console.print("weight {chosen.weight}, value {chosen.value}{detail}")
+  if tolerance > 0 or prefers_earlier(problem.things, chosen.counts) { 0 } else { 1 }
 }
 
 fn usage() -> u8 {
-  Log.line("usage: easy CASE ORDER")
+  Log.line("usage: easy CASE ORDER MILLIONTHS")
   2
 }

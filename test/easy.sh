@@ -8,11 +8,26 @@ stet build bench/easy.stet -o tmp/test_easy
 # `exactly CASE ANSWER` tries every order.
 exactly() {
   for order in as_listed lightest_first heaviest_first; do
-    answer=$(timeout 10 tmp/test_easy "$1" $order)
+    answer=$(timeout 10 tmp/test_easy "$1" $order 0)
     echo "$answer"
     test "$answer" = "$2"
   done
 }
 
+# `within CASE MILLIONTHS LEAST_VALUE` does too.
+within() {
+  for order in as_listed lightest_first heaviest_first; do
+    answer=$(timeout 10 tmp/test_easy "$1" $order "$2")
+    echo "$answer"
+    test "$(echo "$answer" | sed 's/.*value \([0-9]*\).*/\1/')" -ge "$3"
+  done
+}
+
+exactly parcels "weight 10000000, value 50000000"
+exactly fewer_parcels "weight 5000000, value 25000000"
+within fewer_parcels 100 24997500
+exactly sales "weight 500000000, value 500000000"
+exactly disc "weight 4700000000, value 4700000000"
+exactly larger_disc "weight 8500000000, value 8500000000"
 exactly boxes "weight 19999900, value 25714000, 2 x 450, 28570 x 700"
 exactly streams "weight 199999500, value 75999960, 66667 x 1500, 33333 x 3000"
