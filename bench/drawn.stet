@@ -5,7 +5,7 @@ import random { Rng }
 import ./easy { Order, in_order, prefers_earlier }
 import ./memory { Problem, Thing }
 
-type Kind = repeated_items | repeated_groups
+type Kind = repeated_items | repeated_groups | full_loads | met_sums
 
 // These take well under a second, so this leaves room for a slow or busy machine.
 const time_limit = 5s
@@ -85,6 +85,43 @@ fn check_repeated_groups(edit rng: Rng) {
   _ = in_every_order(Problem { things, capacity: rng.between(least, most) })
 }
 
+// How a list's weights are spread out.
+type Spread = from_one | narrow | very_narrow | few_prices | every_size
+
+fn draw_weights(edit rng: Rng) -> List<Int> {
+  (spread, top) = (Spread.all[rng.below(Spread.all.size)], 1 << rng.between(12, 26))
+  prices = List.filled_by(rng.between(5, 30), _ => rng.between(1000, 60_000))
+  factor = if rng.chance(0.3) { 10 } else { 1 }
+  List.filled_by(
+    rng.between(2000, 30_000),
+    _ => factor * match spread {
+      :from_one => rng.between(1, top)
+      :narrow => rng.between(top / 5, top)
+      :very_narrow => rng.between(top - top / 10, top)
+      :few_prices => prices[rng.below(prices.size)]
+      :every_size => rng.between(1, top >> rng.below(12))
+    },
+  )
+}
+
+// Items are paid at one of a few rates. The capacity is what's filled by all those above some rate
+// and by some of those at it, so that's the best load.
+fn check_full_load(edit rng: Rng, rates: Int) {
+  (last_rate, share) = (rng.between(1, rates), 0.02 + 0.96 * rng.float())
+  highest_limit = if rng.chance(0.3) { 20 } else { 1 }
+  var things = List<Thing>(), capacity = 0, best = 0
+  for weight in draw_weights(edit rng) {
+    (rate, limit) = (rng.between(1, rates), rng.between(1, highest_limit))
+    things.push(Thing { weight, value: rate * weight, rule: :up_to(limit) })
+    if rate > last_rate or (rate == last_rate and rng.chance(share)) {
+      (capacity, best) = (capacity + limit * weight, best + limit * rate * weight)
+    }
+  }
+
+  totals = in_every_order(Problem { things, capacity })
+  if totals != (capacity, best) { fail Fault { what: "{totals} isn't {(capacity, best)}" } }
+}
+
 fn main() -> u8 {
   [name, count] = Env.args() else return usage()
   kind = Kind.all.first_where(kind => name == kind.name) else return usage()
@@ -95,6 +132,8 @@ fn main() -> u8 {
       match kind {
         :repeated_items => check_repeated_items(edit rng)
         :repeated_groups => check_repeated_groups(edit rng)
+        :full_loads => check_full_load(edit rng, rates: rng.between(2, 4))
+        :met_sums => check_full_load(edit rng, rates: 1)
       }
     } catch Fault { what } {
       Log.line("{kind} {seed}: {what}")

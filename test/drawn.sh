@@ -6,3 +6,5 @@ stet build bench/drawn.stet -o tmp/test_drawn
 
 timeout 100 tmp/test_drawn repeated_items 30
 timeout 100 tmp/test_drawn repeated_groups 12
+timeout 100 tmp/test_drawn full_loads 50
+timeout 100 tmp/test_drawn met_sums 50
