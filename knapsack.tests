@@ -41,7 +41,7 @@ test "each function is called once for each item" {
 }
 
 test "max_memory is enough when it's what the refusal asked for" {
-  weights = [600, 500, 500]
+  weights = [601, 500, 500]
   shortage = Shortage { needed: 24_048, max_memory: 9 }
   expect subset_sum(weights, 1001, n => n, max_memory: 9) fails :too_much_memory(shortage)
   expect subset_sum(weights, 1001, n => n, max_memory: 24_048).counts == [0, 1, 1]

@@ -48,7 +48,8 @@ inline fn most_profit(members: [Entry], price: Price, rival: Rival) -> i128 {
   most
 }
 
-inline fn profit_on(entry: Entry, price: Price) -> i128 {
+// What one copy gains by buying its weight at a price, multiplied by `price.per_weight`.
+pub inline fn profit_on(entry: Entry, price: Price) -> i128 {
   i128(entry.value) * price.per_weight - i128(entry.weight) * price.value
 }
 

@@ -4,9 +4,10 @@
 import ../core/entries { Amount, Positive }
 import ./catalog { Catalog, Entry, Span }
 import ./rival { Rival, fits, value_in }
+import ./sums { usable_capacity }
 
 // A catalog with the same best value and weight as the original. Its kinds keep the order in which
-// they first came, and each entry's `item` is its own position.
+// they first came, each entry's `item` is its own position, and its capacity is only what's usable.
 pub type Merged {
   pub readonly catalog: Catalog,
   pub readonly rival: Rival,
@@ -42,7 +43,8 @@ pub fn Merged.new(original: read Catalog, rival: Rival) -> Merged {
   claim fits(result.catalog, result.rival) and result.catalog.has_slots(result.rival)
   claim value_in(result.catalog.entries, result.rival) == value_in(original.entries, rival)
 
-  Catalog { entries, loose_count, groups, capacity, required_value, .. } = original
+  Catalog { entries, loose_count, groups, required_value, .. } = original
+  capacity = usable_capacity(original, rival)
   var loose = Kinds {}, grouped = Kinds {}, firsts = List<Size>()
   for at, entry in entries[..loose_count] {
     firsts.push(loose.add(at, entries[at..at + 1], entry.limit))

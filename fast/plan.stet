@@ -29,6 +29,9 @@ const brief_work = 1 << 18
 // Merging takes about as long as this much work for each entry.
 const work_per_merge = 16
 
+// The filler may list this many sums, which takes a few tenths of a second.
+const max_fill_work = 1 << 25
+
 // If the table doesn't fit, a search may do this much, which takes a second or two. It's counted
 // and not timed, so that every machine refuses the same problems.
 const max_work = 1 << 27
@@ -94,6 +97,13 @@ pub fn Plan.after_merging(take self, catalog: Catalog) -> Plan {
   }
 
   self
+}
+
+// Returns the filler's budget, which adds little to the time of what would come next.
+pub fn Plan.fill_budget(self, catalog: Catalog) -> Budget {
+  var work = min(@budget.work, max_fill_work)
+  if sure_cost(catalog, @budget.bytes) is some(words) { work = min(work, work_before(words)) }
+  Budget { ..@budget, work }
 }
 
 // How many times a table by weight goes over its row.

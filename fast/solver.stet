@@ -11,6 +11,7 @@ import ../core/required { Split, extras_are_plain, value_carries_over }
 import ../core/solver as plain
 import ./catalog { Catalog, Intake, best_fits, intake_of, nothing_is_allowed }
 import ./ceiling
+import ./filler
 import ./front { Budget, GaveUp }
 import ./merged { Merged }
 import ./moves { Base, max_amount, roundings_in, workable }
@@ -140,21 +141,31 @@ fn Solver.solve(self, rival: Rival) -> Found fails Refusal {
   claim if succeeds { bounds(result, @catalog, rival) }
   claim if fails refusal { is_too_large(refusal, @catalog, @max_memory) }
 
-  if @greedily(rival) is some(found) { return found }
+  if @accepted(@greedy, rival) is some(found) { return found }
   plan = @plan()
   if plan.is_quick() { return @by_plan(plan, rival) }
-  @briefly(plan, rival) else @by_merging(rival) else @by_plan(plan, rival)
+  @briefly(plan, rival) else @simplified(rival) else @by_plan(plan, rival)
 }
 
-// Returns the greedy selection, if the bound shows that it's good enough.
-fn Solver.greedily(self, rival: Rival) -> Found? {
+// Returns a packing's counts, if the bound shows that it's good enough.
+fn Solver.accepted(self, packing: Packing, rival: Rival) -> Found? {
   proved require fits(@catalog, rival)
   claim if result is some(found) { bounds(found, @catalog, rival) }
 
-  is_enough = @bound - @greedy.value <= allowed_loss(@bound + @catalog.required_value, @tolerance)
-    and (@tolerance > 0 or is_lightest(@greedy, @steps, @catalog.capacity))
+  is_enough = @bound - packing.value <= @allowed_loss()
+    and (@tolerance > 0 or is_lightest(packing, @steps, @catalog.capacity))
   if not is_enough { return none }
-  Found { counts: @greedy.counts, value: ceiling.at_price(@catalog, @price, rival) }
+  Found { counts: packing.counts, value: ceiling.at_price(@catalog, @price, rival) }
+}
+
+fn Solver.allowed_loss(self) -> Int { allowed_loss(@bound + @catalog.required_value, @tolerance) }
+
+// Returns the greedy selection with its ties at the margin broken to fill the capacity.
+fn Solver.fullest(self, budget: Budget) -> Packing {
+  slack = min(i128(@allowed_loss()) * @price.per_weight / @price.value, i128(@catalog.capacity))
+  var packing = @steps.packing_of(filler.fullest(@catalog, @price, Int(slack), budget))
+  @steps.fill(edit packing)
+  packing
 }
 
 fn Solver.plan(self) -> Plan {
@@ -172,24 +183,31 @@ fn Solver.briefly(self, plan: Plan, rival: Rival) -> Found? {
   @exactly(budget, rival)
 }
 
-// Returns none if nothing merges, or if the merged catalog would be refused.
-fn Solver.by_merging(self, rival: Rival) -> Found? {
+// Merges identical stages, and tries the filler, which neither their order nor their number can
+// slow down. Returns none if that fails, and either nothing merged or the rest would be refused.
+fn Solver.simplified(self, rival: Rival) -> Found? {
   proved require fits(@catalog, rival)
   claim if result is some(found) { bounds(found, @catalog, rival) }
 
   merged = Merged(@catalog, rival)
-  if not merged.has_repeats { return none }
   var solver =
     Solver.of(merged.catalog, @tolerance, @max_memory) else panic("merging doesn't raise the bound")
-  found = solver.greedily(merged.rival) else {
-    // The marginal step may now be a bundle of groups, which would have far more residues.
-    solver.search_price = @search_price
-    solver.by_plan(solver.plan().after_merging(merged.catalog), merged.rival) catch _ {
-      return none
-    }
-  }
 
+  // The marginal step may now be a bundle of groups, which would have far more residues.
+  solver.search_price = @search_price
+  found = try solver.solve_merged(merged.has_repeats, merged.rival)
   Found { counts: merged.shared_out(found.counts), value: found.value }
+}
+
+fn Solver.solve_merged(self, has_repeats: Bool, rival: Rival) -> Found? {
+  proved require fits(@catalog, rival) and @catalog.has_slots(rival)
+  claim if result is some(found) { bounds(found, @catalog, rival) }
+
+  if @accepted(@greedy, rival) is some(found) { return found }
+  plan = @plan().after_merging(@catalog)
+  if @accepted(@fullest(plan.fill_budget(@catalog)), rival) is some(found) { return found }
+  if not has_repeats { return none }
+  @by_plan(plan, rival) catch _ { return none }
 }
 
 fn Solver.by_plan(self, plan: Plan, rival: Rival) -> Found fails Refusal {

@@ -1,6 +1,6 @@
 // A small problem is settled before it's simplified, so these call that step themselves.
 import random { Rng }
-import ../core/problem { Item }
+import ../core/problem { Rule }
 import ../tests/model { Thing }
 import ../tests/problems { crowded, grouped, items_of }
 import ../tests/ties { expect_earlier_first }
@@ -48,7 +48,7 @@ test "merging identical items and groups loses nothing" (seed: u32) {
     things = repeats(edit rng)
     catalog = catalog_of(things, rng.between(30, 1 << rng.between(5, 9)))
     solver = Solver.of(catalog, tolerance, plenty) else panic("the values are small")
-    found = solver.by_merging(proof_only([])) else panic("four groups of three kinds have a repeat")
+    found = solver.simplified(proof_only([])) else panic("four groups of three kinds have a repeat")
     expect_as_good(found, things, catalog, tolerance)
   }
 }
@@ -59,5 +59,45 @@ test "merged limits and bundles don't overflow" {
     + List.filled_by(9, at => grouped(most / 2, most / 2, "{at}"))
   catalog = catalog_of(things, most)
   solver = Solver.of(catalog, 0, plenty) else panic("the bound is the capacity")
-  expect solver.by_merging(proof_only([]))?.counts == [most] + List.filled(11, 0)
+  expect solver.simplified(proof_only([]))?.counts == [most] + List.filled(11, 0)
+}
+
+test "the filler's selection is allowed, and is only accepted if it's good enough" (seed: u32) {
+  var rng = random.new(seed)
+  for tolerance in tolerances {
+    (rates, divisor) = (rng.between(1, 3), rng.between(1, 3))
+    things = crowded(edit rng, rng.between(1, 40), 60, 1).map(thing => {
+      Thing { ..thing, value: thing.weight * rng.between(1, rates) / divisor }
+    })
+
+    catalog = catalog_of(things, rng.between(60, 600))
+    solver = Solver.of(catalog, tolerance, plenty) else panic("the values are small")
+    if solver.price.value == 0 { continue }
+    packing = solver.fullest(brief_budget(catalog, 1 << rng.below(16)))
+    expect catalog.audit(packing.counts, 0)?.value == Int(packing.value)
+    if solver.simplified(proof_only([])) is some(found) {
+      expect_as_good(found, things, catalog, tolerance)
+    }
+  }
+}
+
+fn filled_weight(amounts: [Int], rule: Rule, target: Int) -> Int {
+  catalog = catalog_of(amounts.map(weight => Thing { weight, value: weight, rule }), target)
+  solver = Solver.of(catalog, 0, plenty) else panic("the values are small")
+  target - solver.fullest(brief_budget(catalog, plenty)).room
+}
+
+test "the filler finds the one amount that isn't round" {
+  amounts = List.filled_by(500, at => 10 * (3000 + at.pow(3) * 7919 % 9000) + Int(at == 250))
+  expect filled_weight(amounts, :unlimited, 80_000_007) == 80_000_007
+}
+
+test "the filler finds a few amounts to take, or to leave out" {
+  amounts = List.filled_by(500, at => 10_000 + at.pow(3) * 7919 % 40_001)
+  target = each(150_001, amounts.sum() - 150_001)
+  expect filled_weight(amounts, :up_to(1), target) == target
+}
+
+test "the filler meets a huge target with three amounts" {
+  expect filled_weight([6, 10, 15], :unlimited, 1_000_000_000_001) == 1_000_000_000_001
 }

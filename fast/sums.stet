@@ -4,7 +4,7 @@
 
 part proofs/sums
 
-import ../core/entries { Positive }
+import ../core/entries { Amount, Positive }
 import ../core/problem { Item }
 import ../core/table { bits_per_word, bytes_per_cell }
 import ./catalog { Catalog, Entry, Span, has_no_more_entries_than_items }
@@ -66,6 +66,15 @@ pub fn heaviest(catalog: Catalog, bytes: Size, work: i128, rival: Rival) -> Foun
   first = catalog.entries[0]
   proof value_follows_weight(catalog.entries, first, rival, most * factor)
   Found { counts: take sums.counts, value: Int(i128(most * factor) * first.value / first.weight) }
+}
+
+// Returns the capacity, less what no selection could use since the weights share a factor.
+pub fn usable_capacity(catalog: Catalog, rival: Rival) -> Amount {
+  proved require fits(catalog, rival)
+  claim weight_in(catalog.entries, rival) <= result
+
+  factor = common_factor(catalog.entries)
+  catalog.capacity / factor * factor
 }
 
 fn common_factor(entries: [Entry]) -> Positive {
