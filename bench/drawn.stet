@@ -5,7 +5,7 @@ import random { Rng }
 import ./easy { Order, in_order, prefers_earlier }
 import ./memory { Problem, Thing }
 
-type Kind = repeated_items | repeated_groups | full_loads | met_sums
+type Kind = repeated_items | repeated_groups | full_loads | met_sums | with_fees
 
 // These take well under a second, so this leaves room for a slow or busy machine.
 const time_limit = 5s
@@ -122,6 +122,28 @@ fn check_full_load(edit rng: Rng, rates: Int) {
   if totals != (capacity, best) { fail Fault { what: "{totals} isn't {(capacity, best)}" } }
 }
 
+// Each item earns a fee and a rate, so hundreds that weigh about the same are close to the margin.
+// A sorted list has them side by side. There's no memory for a table, so a problem that's hard in
+// every order is soon refused.
+fn check_with_fees(edit rng: Rng) {
+  top = rng.between(100_000, 2_000_000)
+  things = List.filled_by(rng.between(300, 1000), _ => {
+    weight = rng.between(1, top >> rng.below(12))
+    Thing { weight, value: weight + top / 10, rule: :up_to(1) }
+  })
+
+  capacity = rng.between(1_000_000, things.sum(thing => thing.weight) / 2)
+  problem = Problem { things, capacity, max_memory: 20_000_000 }
+  if Order.all.any(order => is_answered(in_order(copy problem, order))) {
+    _ = in_every_order(problem)
+  }
+}
+
+fn is_answered(problem: Problem) -> Bool {
+  _ = problem.solve() catch _ { return false }
+  true
+}
+
 fn main() -> u8 {
   [name, count] = Env.args() else return usage()
   kind = Kind.all.first_where(kind => name == kind.name) else return usage()
@@ -134,6 +156,7 @@ fn main() -> u8 {
         :repeated_groups => check_repeated_groups(edit rng)
         :full_loads => check_full_load(edit rng, rates: rng.between(2, 4))
         :met_sums => check_full_load(edit rng, rates: 1)
+        :with_fees => check_with_fees(edit rng)
       }
     } catch Fault { what } {
       Log.line("{kind} {seed}: {what}")

@@ -8,3 +8,4 @@ timeout 100 tmp/test_drawn repeated_items 30
 timeout 100 tmp/test_drawn repeated_groups 12
 timeout 100 tmp/test_drawn full_loads 50
 timeout 100 tmp/test_drawn met_sums 50
+timeout 100 tmp/test_drawn with_fees 100
