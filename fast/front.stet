@@ -39,7 +39,7 @@ pub inline fn Sieve.admits(self, weight: Int, value: Int) -> Bool {
 pub type Builder {
   pub sieve: Sieve,
   pub readonly budget: Budget,
-  pub readonly work_done: Int = 0,
+  pub work_done: Int = 0,
   offered: List<Change> = [],
   spare: List<Change> = [],
 }

@@ -30,13 +30,18 @@ pub const few_residues = 4096
 // `value` is the most that any selection is worth, with its values rounded if they are.
 pub data Found { counts: List<Int>, value: Int }
 
+// A change, and every move in any way of making it.
+data Share { moves: List<Move>, change: Change }
+
 type Search { catalog: read Catalog, base: Base, builder: Builder }
 
-// Some selection is known to be worth `known_value`, even after rounding.
+// Some selection is known to be worth `known_value`, even after rounding. If `any_will_do`, ties
+// needn't be broken as the table would.
 pub fn best(
   catalog: Catalog,
   take base: Base,
   known_value: Int,
+  any_will_do: Bool,
   budget: Budget,
   rival: Rival,
 ) -> Found fails GaveUp {
@@ -61,6 +66,10 @@ pub fn best(
 
   // No selection is worth a whole unit more, so none is worth more.
   if value % search.base.unit != 0 { panic("rounded values add up to whole units") }
+  if any_will_do and search.counts_for(moves, change) is some(counts) {
+    return Found { value, counts }
+  }
+
   search.trace(catalog.whole(), moves, change)
   Found { value, counts: take search.base.counts }
 }
@@ -228,13 +237,56 @@ fn Search.trace(edit self, span: Span, moves: [Move], change: Change) fails Gave
     return
   }
 
+  (first, second) = @split(moves[..cut], moves[cut..], change)
+  @trace(earlier, first.moves, first.change)
+  @trace(later, second.moves, second.change)
+}
+
+// Returns counts that make `change`. If the items are sorted, the moves are side by side, and a cut
+// by `trace` may leave nearly all of them in one front. This deals them out, so their order doesn't
+// matter. If it gives up, it leaves the budget as it was.
+fn Search.counts_for(edit self, moves: [Move], change: Change) -> List<Int>? {
+  var counts = copy @base.counts
+  work_done = @builder.work_done
+  @deal(moves, change, edit counts) catch GaveUp(_) {
+    @builder.work_done = work_done
+    return none
+  }
+
+  counts
+}
+
+// allow(may-not-terminate): each hand has half of the stages.
+fn Search.deal(edit self, moves: [Move], change: Change, edit counts: [Int]) fails GaveUp {
+  var stages = moves.chunks_by(move => move.stage)
+  if stages.size <= 1 {
+    if moves.first() is some(move) {
+      @catalog.settle(move.stage, move.base_value + change.value, edit counts)
+    }
+
+    return
+  }
+
+  stages.sort_by(stage => (stage[0].loss, stage[0].weight))
+  var hands = [List<Move>(), List<Move>()]
+  for rank, stage in stages { hands[rank % 2].extend(stage) }
+  (first, second) = @split(hands[0], hands[1], change)
+  @deal(first.moves, first.change, edit counts)
+  @deal(second.moves, second.change, edit counts)
+}
+
+// Shares a change between two lists of moves, and gives the earlier as much as it can.
+fn Search.split(edit self, earlier: [Move], later: [Move], change: Change) -> (Share, Share)
+    fails GaveUp {
   loss = loss_of(change.weight, change.value, @base.price)
   edit sieve = @builder.sieve
   (sieve.room, sieve.max_loss, sieve.max_gap) = (change.weight, loss, loss)
-  first = Menu(moves[..cut], @catalog.loose_count, loss, @builder.budget.bundles)
-  second = Menu(moves[cut..], @catalog.loose_count, loss, @builder.budget.bundles)
+  first = Menu(earlier, @catalog.loose_count, loss, @builder.budget.bundles)
+  second = Menu(later, @catalog.loose_count, loss, @builder.budget.bundles)
   pair = best_pair(@front_of(first, second), @front_of(second, first), change.weight)
     else panic("the moves can make the change")
-  @trace(earlier, first.marked(pair.earlier.marks), pair.earlier)
-  @trace(later, second.marked(pair.later.marks), pair.later)
+  (
+    Share { moves: first.marked(pair.earlier.marks), change: pair.earlier },
+    Share { moves: second.marked(pair.later.marks), change: pair.later },
+  )
 }

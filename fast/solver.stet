@@ -38,6 +38,8 @@ data Solver {
   search_price: Price,
   tolerance: Tolerance,
   max_memory: Size,
+  // Once it's known that no loose entries are identical, any of the best selections will do.
+  any_will_do: Bool = false,
 }
 
 pub fn solve(take intake: Intake, tolerance: Tolerance, max_memory: Size) -> Selection
@@ -136,15 +138,19 @@ fn Solver.of(catalog: read Catalog, tolerance: Tolerance, max_memory: Size) -> S
 }
 
 // Everyday jobs end with a brief try at the catalog as it is. Any other is simplified first.
-fn Solver.solve(self, rival: Rival) -> Found fails Refusal {
+fn Solver.solve(take self, rival: Rival) -> Found fails Refusal {
   proved require fits(@catalog, rival) and @catalog.has_slots(rival) and @catalog.is_faithful()
-  claim if succeeds { bounds(result, @catalog, rival) }
-  claim if fails refusal { is_too_large(refusal, @catalog, @max_memory) }
+  claim if succeeds { bounds(result, old @catalog, rival) }
+  claim if fails refusal { is_too_large(refusal, old @catalog, old @max_memory) }
 
   if @accepted(@greedy, rival) is some(found) { return found }
   plan = @plan()
   if plan.is_quick() { return @by_plan(plan, rival) }
-  @briefly(plan, rival) else @simplified(rival) else @by_plan(plan, rival)
+  if @briefly(plan, rival) is some(found) { return found }
+  merged = Merged(@catalog, rival)
+  if @simplified(merged) is some(found) { return found }
+  @any_will_do = not merged.has_repeats
+  @by_plan(plan, rival)
 }
 
 // Returns a packing's counts, if the bound shows that it's good enough.
@@ -183,18 +189,18 @@ fn Solver.briefly(self, plan: Plan, rival: Rival) -> Found? {
   @exactly(budget, rival)
 }
 
-// Merges identical stages, and tries the filler, which neither their order nor their number can
-// slow down. Returns none if that fails, and either nothing merged or the rest would be refused.
-fn Solver.simplified(self, rival: Rival) -> Found? {
-  proved require fits(@catalog, rival)
-  claim if result is some(found) { bounds(found, @catalog, rival) }
+// Solves the merged catalog instead. Returns none if the filler doesn't settle it, and either
+// nothing was merged or it would be refused.
+fn Solver.simplified(self, merged: Merged) -> Found? {
+  proved require fits(merged.catalog, merged.rival) and merged.catalog.has_slots(merged.rival)
+  claim if result is some(found) { bounds(found, merged.catalog, merged.rival) }
 
-  merged = Merged(@catalog, rival)
   var solver =
     Solver.of(merged.catalog, @tolerance, @max_memory) else panic("merging doesn't raise the bound")
 
   // The marginal step may now be a bundle of groups, which would have far more residues.
   solver.search_price = @search_price
+  solver.any_will_do = true
   found = try solver.solve_merged(merged.has_repeats, merged.rival)
   Found { counts: merged.shared_out(found.counts), value: found.value }
 }
@@ -302,7 +308,9 @@ fn Solver.search(self, unit: Positive, known_value: i128, budget: Budget, rival:
 
   if max(@catalog.capacity, @bound) >= max_amount { return none }
   base = Base(@catalog, workable(@search_price, @bound), unit, rival)
-  search.best(@catalog, base, Int(known_value), budget, rival) catch GaveUp(_) { return none }
+  search.best(@catalog, base, Int(known_value), @any_will_do, budget, rival) catch GaveUp(_) {
+    return none
+  }
 }
 
 fn by_sums(catalog: Catalog, bytes: Size, work: i128, rival: Rival) -> Found? {

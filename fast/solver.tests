@@ -48,7 +48,8 @@ test "merging identical items and groups loses nothing" (seed: u32) {
     things = repeats(edit rng)
     catalog = catalog_of(things, rng.between(30, 1 << rng.between(5, 9)))
     solver = Solver.of(catalog, tolerance, plenty) else panic("the values are small")
-    found = solver.simplified(proof_only([])) else panic("four groups of three kinds have a repeat")
+    found = solver.simplified(Merged(catalog, proof_only([])))
+      else panic("four groups of three kinds have a repeat")
     expect_as_good(found, things, catalog, tolerance)
   }
 }
@@ -59,7 +60,7 @@ test "merged limits and bundles don't overflow" {
     + List.filled_by(9, at => grouped(most / 2, most / 2, "{at}"))
   catalog = catalog_of(things, most)
   solver = Solver.of(catalog, 0, plenty) else panic("the bound is the capacity")
-  expect solver.simplified(proof_only([]))?.counts == [most] + List.filled(11, 0)
+  expect solver.simplified(Merged(catalog, proof_only([])))?.counts == [most] + List.filled(11, 0)
 }
 
 test "the filler's selection is allowed, and is only accepted if it's good enough" (seed: u32) {
@@ -75,7 +76,7 @@ test "the filler's selection is allowed, and is only accepted if it's good enoug
     if solver.price.value == 0 { continue }
     packing = solver.fullest(brief_budget(catalog, 1 << rng.below(16)))
     expect catalog.audit(packing.counts, 0)?.value == Int(packing.value)
-    if solver.simplified(proof_only([])) is some(found) {
+    if solver.simplified(Merged(catalog, proof_only([]))) is some(found) {
       expect_as_good(found, things, catalog, tolerance)
     }
   }
