@@ -12,6 +12,7 @@ type Case =
   | full_bit_sets
   | huge_amounts
   | many_amounts
+  | many_huge_amounts
   | many_items
   | many_items_rounded
   | required_payment
@@ -36,10 +37,10 @@ fn hundreds(count: Size, spread: Int, rule: fn(Int) -> Rule) -> List<Thing> {
 fn in_pairs(at: Int) -> Rule { :one_of("{at / 2}") }
 
 // Values follow weights so closely that a search runs out of work before it runs out of memory.
-fn many_things(noise: Int) -> List<Thing> {
+fn many_things(noise: Int, heaviest: Int = 1 << 39) -> List<Thing> {
   var rng = random.new(1)
   List.filled_by(10_000, _ => {
-    weight = rng.between(1, 1 << 39)
+    weight = rng.between(1, heaviest)
     Thing { weight, value: weight + rng.between(0, noise), rule: :up_to(1) }
   })
 }
@@ -78,6 +79,7 @@ fn problem_for(case: Case) -> Problem {
       max_memory: 1_000_000,
     }
     :many_amounts => Problem { things: many_things(0), capacity: 1 << 48 }
+    :many_huge_amounts => Problem { things: many_things(0, 1 << 50), capacity: 1 << 58 }
     :many_items => Problem { things: many_things(1 << 20), capacity: 1 << 48 }
     :many_items_rounded => Problem {
       things: many_things(1 << 20),

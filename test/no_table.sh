@@ -15,13 +15,14 @@ check() {
 check close_payment 1 "50000001 of at most 50000001"
 check close_billion 1 "1000000000 of at most 1000000000"
 
+check many_amounts 10 "281474976710656 of at most 281474976710656"
 check unmet_payment 60 "500000001 of at most 500000001"
 check grouped_billion 60 "999999901 of at most 999999901"
 check full_bit_sets 60 "100000001 of at most 100000001"
 
 # The first two run out of memory, and the others run out of work, in 2 s and 6 s.
 check huge_amounts 10 "too much memory"
-check many_amounts 10 "too much memory"
+check many_huge_amounts 10 "too much memory"
 check many_items 30 "too much memory"
 check many_items_rounded 30 "too much memory"
 
