@@ -1,10 +1,23 @@
 // Long lists that should be answered at once, for test/easy.sh. `easy CASE ORDER MILLIONTHS` prints
 // the answer within that tolerance, and exits with 1 if an exact one passes over the earlier of two
 // identical items.
-import knapsack { Tolerance }
+import knapsack { Rule, Tolerance }
 import ./memory { Problem, Thing, amount }
 
-type Case = parcels | fewer_parcels | sales | disc | larger_disc | boxes | streams
+type Case =
+  | parcels
+  | fewer_parcels
+  | sales
+  | disc
+  | larger_disc
+  | boxes
+  | streams
+  | many_amounts
+  | close_amounts
+  | spread_amounts
+  | unlimited_amounts
+  | discounts
+  | bulk_discounts
 
 pub type Order = as_listed | lightest_first | heaviest_first
 
@@ -38,6 +51,20 @@ fn sale(i: Int) -> Thing {
 
 fn file(i: Int) -> Thing { amount(1_000_000 + scattered(i, 4_000_001), :up_to(1)) }
 
+fn amounts(count: Size, least: Int, spread: Int, rule: Rule) -> List<Thing> {
+  numbered(count, i => amount(least + scattered(i, spread), rule))
+}
+
+fn discounted(i: Int) -> Thing {
+  weight = 100 * (499 + scattered(i, 499))
+  Thing { weight, value: weight - 10_000, rule: :up_to(5) }
+}
+
+fn bulk_discounted(i: Int) -> Thing {
+  weight = 1000 * (86_000 + scattered(i, 4499))
+  Thing { weight, value: weight - 17_264_600, rule: :unlimited }
+}
+
 const encodings = [(400, 400), (800, 570), (1500, 720), (3000, 840), (5000, 910), (8000, 950)]
 
 fn problem_for(case: Case) -> Problem {
@@ -58,6 +85,24 @@ fn problem_for(case: Case) -> Problem {
       }),
       capacity: 200_000_050,
     }
+    :many_amounts => Problem {
+      things: amounts(2000, 2_000_000, 999_999, :up_to(40)),
+      capacity: 800_000_001,
+    }
+    :close_amounts => Problem {
+      things: amounts(100, 500_000, 50_000, :up_to(1000)),
+      capacity: 300_000_001,
+    }
+    :spread_amounts => Problem {
+      things: amounts(100, 500_000, 500_000, :up_to(40)),
+      capacity: 500_012_345,
+    }
+    :unlimited_amounts => Problem {
+      things: amounts(500, 1_000_000, 100_000, :unlimited),
+      capacity: 100_000_000,
+    }
+    :discounts => Problem { things: numbered(1000, discounted), capacity: 10_012_345 }
+    :bulk_discounts => Problem { things: numbered(40, bulk_discounted), capacity: 885_943_500 }
   }
 }
 

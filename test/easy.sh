@@ -31,3 +31,16 @@ exactly disc "weight 4700000000, value 4700000000"
 exactly larger_disc "weight 8500000000, value 8500000000"
 exactly boxes "weight 19999900, value 25714000, 2 x 450, 28570 x 700"
 exactly streams "weight 199999500, value 75999960, 66667 x 1500, 33333 x 3000"
+
+exactly many_amounts "weight 800000001, value 800000001"
+within many_amounts 1000 799200001
+exactly close_amounts "weight 300000001, value 300000001"
+within close_amounts 100 299970001
+exactly spread_amounts "weight 500012345, value 500012345"
+within spread_amounts 50 499987345
+exactly unlimited_amounts "weight 100000000, value 100000000"
+within unlimited_amounts 1000 99900000
+exactly discounts "weight 10012300, value 8992300"
+within discounts 1000 8983308
+exactly bulk_discounts "weight 885943000, value 713297000"
+within bulk_discounts 10 713289868
