@@ -1,11 +1,11 @@
 // Draws problems that should be easy however they're put, for test/drawn.sh. `drawn KIND COUNT`
 // checks so many of a kind, and prints each that's answered wrongly or slowly.
-import knapsack { Selection }
+import knapsack { Selection, Tolerance }
 import random { Rng }
 import ./easy { Order, in_order, prefers_earlier }
 import ./memory { Problem, Thing }
 
-type Kind = repeated_items | repeated_groups | full_loads | met_sums | with_fees
+type Kind = repeated_items | repeated_groups | full_loads | met_sums | with_fees | tolerances
 
 // These take well under a second, so this leaves room for a slow or busy machine.
 const time_limit = 5s
@@ -139,6 +139,28 @@ fn check_with_fees(edit rng: Rng) {
   }
 }
 
+const tolerances: List<Tolerance> = [0.000001, 0.00001, 0.0001, 0.001]
+
+// Weights are in thousands, but for one, and values follow them. So the exact search has few sums
+// to tell apart, and rounding gives each of them many values. No exact table fits.
+fn check_tolerances(edit rng: Rng) {
+  (top, count) = (rng.between(2000, 100_000), rng.between(30, 200))
+  (is_grouped, cost) = (rng.chance(0.5), rng.between(100, 200) * top)
+  things = List.filled_by(count, at => {
+    weight = 1000 * rng.between(top - top / 20, top) + Int(at == 0)
+    Thing {
+      weight,
+      value: weight - cost,
+      rule: if is_grouped { :one_of("{at / 3}") } else { :unlimited },
+    }
+  })
+
+  problem = Problem { things, capacity: 100_000_000 + rng.below(200 * top * count) }
+  start = Clock.monotonic()
+  if not is_answered(problem) or Clock.monotonic() - start > 1s { return }
+  for tolerance in tolerances { _ = solve_in_time(Problem { ..copy problem, tolerance }) }
+}
+
 fn is_answered(problem: Problem) -> Bool {
   _ = problem.solve() catch _ { return false }
   true
@@ -157,6 +179,7 @@ fn main() -> u8 {
         :full_loads => check_full_load(edit rng, rates: rng.between(2, 4))
         :met_sums => check_full_load(edit rng, rates: 1)
         :with_fees => check_with_fees(edit rng)
+        :tolerances => check_tolerances(edit rng)
       }
     } catch Fault { what } {
       Log.line("{kind} {seed}: {what}")

@@ -9,3 +9,4 @@ timeout 100 tmp/test_drawn repeated_groups 12
 timeout 100 tmp/test_drawn full_loads 50
 timeout 100 tmp/test_drawn met_sums 50
 timeout 100 tmp/test_drawn with_fees 100
+timeout 100 tmp/test_drawn tolerances 10
