@@ -10,7 +10,15 @@ pub data Change { weight: Int, value: Int, marks: u64 = 0 }
 
 // What a search may use before it gives up. `work` counts changes, and `bundles` limits each list
 // of moves, or of bundles of their copies.
-pub data Budget { work: i128, bytes: Size, residues: Size, bundles: Int }
+pub data Budget {
+  work: i128,
+  bytes: Size,
+  residues: Size,
+  bundles: Int,
+  // How many times in all a residue may be offered a bundle.
+  residue_work: i128 = i128.max_value(),
+}
+
 pub data GaveUp {}
 
 // Five lists of 24-byte changes are alive at once, each may have room for twice what it holds, and

@@ -16,6 +16,10 @@ import ./sums { is_evenly_dense, is_sure, sure_cost }
 // has added little to the table's time.
 const cells_per_change = 64
 
+// A change takes about half as long as this many of a table's cells, or of a bit set's words.
+const cells_per_patience = 8
+const words_per_patience = 16
+
 // A change takes about as long as this many residues.
 const residues_per_change = 8
 
@@ -29,18 +33,26 @@ const brief_work = 1 << 18
 // Merging takes about as long as this much work for each entry.
 const work_per_merge = 16
 
-// The filler may list this many sums, which takes a few tenths of a second.
-const max_fill_work = 1 << 25
-
 // If the table doesn't fit, a search may do this much, which takes a second or two. It's counted
 // and not timed, so that every machine refuses the same problems.
 const max_work = 1 << 27
+
+// A limit that's never reached, though it can be multiplied.
+pub const any_work = i128(1) << 100
 
 // What's left if the budget runs out. Bit sets are exact, and only suit evenly dense entries.
 pub type Fallback = table | bit_sets | refusal(Shortage)
 
 // Values are rounded down to a multiple of `unit`, which costs no selection more than `most_lost`.
-pub data Plan { unit: Positive, most_lost: Amount, budget: Budget, fallback: Fallback }
+// `patience` is the work that takes about half as long as the fallback, up to `max_work`. Before a
+// refusal, only the budget is a limit.
+pub data Plan {
+  unit: Positive,
+  most_lost: Amount,
+  budget: Budget,
+  fallback: Fallback,
+  patience: i128,
+}
 
 pub fn Plan.new(
   catalog: Catalog,
@@ -55,27 +67,29 @@ pub fn Plan.new(
   (unit, most_lost) = rounding(catalog, greedy_value, tolerance)
   cells = i128(min(catalog.capacity, bound / unit)) + 1
   needed = cells * table.bytes_per_cell
-  work = work_before(cells * catalog.entries.size)
-  bytes = Int(min(max(needed, min_bytes), i128(max_memory)))
-
-  // More residues than the table has cells could take longer than the table.
-  budget = budget_of(catalog, work, bytes, max_residues: cells)
-  var plan = Plan { unit, most_lost, budget, fallback: :table }
+  budget = budget_before_table(catalog, cells, max_memory)
+  patience = min(cells * bundles_in(catalog) / cells_per_patience, max_work)
+  var plan = Plan { unit, most_lost, budget, fallback: :table, patience }
 
   // Without rounding, the two axes give the same answer.
   if unit > 1 and is_by_weight(catalog, bound / unit, max_memory) {
     (plan.unit, plan.most_lost) = (1, 0)
+    if not plan.is_quick() {
+      plan.budget = budget_before_table(catalog, i128(catalog.capacity) + 1, max_memory)
+    }
   }
 
   has_table = needed <= max_memory
   if has_table and plan.unit == 1 { return plan }
   if sure_cost(catalog, max_memory) is some(words)
-      and (not has_table or work_before(words) < work) {
+      and (not has_table or work_before(words) < budget.work) {
     plan.budget = short_budget(catalog, work_before(words), max_memory)
     plan.fallback = :bit_sets
+    plan.patience = min(words / words_per_patience, max_work)
   } else if not has_table {
     plan.budget = short_budget(catalog, max_work, max_memory)
     plan.fallback = :refusal(Shortage { needed, max_memory })
+    plan.patience = any_work
   }
 
   plan
@@ -99,9 +113,10 @@ pub fn Plan.after_merging(take self, catalog: Catalog) -> Plan {
   self
 }
 
-// Returns the filler's budget, which adds little to the time of what would come next.
+// Returns the filler's budget, which adds little to the time of what would come next, and a few
+// tenths of a second at most.
 pub fn Plan.fill_budget(self, catalog: Catalog) -> Budget {
-  var work = min(@budget.work, max_fill_work)
+  var work = min(@patience, max_work) / 4
   if sure_cost(catalog, @budget.bytes) is some(words) { work = min(work, work_before(words)) }
   Budget { ..@budget, work }
 }
@@ -111,9 +126,19 @@ fn passes(catalog: Catalog) -> Int {
   catalog.entries.sum(entry => min(entry.limit, table.few_copies))
 }
 
+// How many times a table by value does.
+fn bundles_in(catalog: Catalog) -> Int { catalog.entries.sum(entry => entry.limit.bit_width()) }
+
 // Returns the budget of a first try, which takes no longer than simplifying the problem would.
 pub fn brief_budget(catalog: Catalog, bytes: Size) -> Budget {
   short_budget(catalog, brief_work + work_per_merge * catalog.entries.size, bytes)
+}
+
+fn budget_before_table(catalog: Catalog, cells: i128, max_memory: Size) -> Budget {
+  bytes = Int(min(max(cells * table.bytes_per_cell, min_bytes), i128(max_memory)))
+
+  // More residues than the table has cells could take longer than the table.
+  budget_of(catalog, work_before(cells * catalog.entries.size), bytes, max_residues: cells)
 }
 
 // How much work it's worth doing to avoid writing so many cells.
@@ -123,8 +148,8 @@ fn work_before(cells: i128) -> i128 { cells / cells_per_change + min_work }
 // its residues for each bundle without counting that, so they're limited too.
 pub fn short_budget(catalog: Catalog, wanted: i128, bytes: Size) -> Budget {
   work = min(wanted, max_work)
-  bundles = catalog.entries.sum(entry => entry.limit.bit_width())
-  budget_of(catalog, work, bytes, max_residues: few_residues + work * residues_per_change / bundles)
+  max_residues = few_residues + work * residues_per_change / bundles_in(catalog)
+  budget_of(catalog, work, bytes, max_residues)
 }
 
 // The fronts get half of the bytes, the residues a third and the bundles a sixth.
@@ -145,7 +170,7 @@ fn is_by_weight(catalog: Catalog, last_value: Amount, max_memory: Size) -> Bool 
   if max(by_weight, by_value) * table.bytes_per_cell > max_memory { return by_weight <= by_value }
   var weight_work = by_weight * passes(catalog)
   if is_evenly_dense(catalog.entries) { weight_work /= table.bits_per_word }
-  value_work = by_value * catalog.entries.sum(entry => entry.limit.bit_width())
+  value_work = by_value * bundles_in(catalog)
   (weight_work, by_weight) <= (value_work, by_value)
 }
 

@@ -26,6 +26,7 @@ pub type Residues {
   gaps: List<Cell>,
   spare: List<Cell>,
   pub readonly covered: Int = -1,
+  work_left: i128,
   price: ProofOnly<Price>,
   ways: ProofOnly<List<Way>>,
 }
@@ -33,7 +34,7 @@ pub type Residues {
   claim every way in @ways { is_way(way, @price) }
   claim covers(@gaps, @price, stock_of(@ways, @covered))
 
-pub fn Residues.new(base: Base) -> Residues {
+pub fn Residues.new(base: Base, work: i128) -> Residues {
   proved require base.is_sound()
   claim result.is_for(base)
 
@@ -42,7 +43,13 @@ pub fn Residues.new(base: Base) -> Residues {
     List.filled_by(base.price.per_weight, room => Cell(min(min(room, max_cell) * step, max_cell)))
   proof covers_no_moves(gaps, base.price)
   proof covers_less(gaps, base.price, [], stock_of(base.ways(), -1))
-  Residues { spare: gaps, gaps, price: proof_only(base.price), ways: proof_only(base.ways()) }
+  Residues {
+    spare: gaps,
+    gaps,
+    work_left: work,
+    price: proof_only(base.price),
+    ways: proof_only(base.ways()),
+  }
 }
 
 // No moves that have been covered fill `room` with a smaller gap than this.
@@ -74,11 +81,13 @@ pub fn Residues.settled_gap(
 }
 
 // Covers every count of every move that loses no more than `max_loss`.
-pub fn Residues.cover(edit self, moves: [Move], max_loss: Int) {
+pub fn Residues.cover(edit self, moves: [Move], max_loss: Int) fails GaveUp {
   proved require @are_moves_within(moves, max_loss)
-  claim @covered >= max_loss
+  claim if succeeds { @covered >= max_loss }
 
   if max_loss <= @covered { return }
+  @work_left -= i128(@gaps.size) * moves.sum(move => @new_bundles(move, max_loss))
+  if @work_left < 0 { fail GaveUp {} }
   spec ways = ways_of(moves)
   proof cheap_ways_cover_alike(@gaps, @price, @ways, @covered, max_loss)
   for at, move in moves {
@@ -102,6 +111,11 @@ pub fn Residues.cover(edit self, moves: [Move], max_loss: Int) {
 
   proof cheap_ways_cover_alike(@gaps, @price, @ways, max_loss, max_loss)
   @covered = max_loss
+}
+
+// About how many bundles of a move `cover` would offer.
+inline fn Residues.new_bundles(self, move: Move, max_loss: Int) -> Int {
+  copies_within(move, max_loss).bit_width() - copies_within(move, @covered).bit_width()
 }
 
 // Returns at least the copies that lose no more than `max_loss`. It rounds up to whole bundles of

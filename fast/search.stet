@@ -88,7 +88,7 @@ fn Search.best_change(edit self, known_value: Int) -> (Change, List<Move>) fails
     invariant @is_sound() and @builder.sieve.room == room
 
     if @wants_residues() {
-      var residues = Residues(@base)
+      var residues = Residues(@base, @builder.budget.residue_work)
       least_gap = residues.settled_gap(@base, room, margin, @builder.budget.bundles)
       margin = least_gap / 16
       @builder.sieve.residues = residues

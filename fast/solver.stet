@@ -16,16 +16,21 @@ import ./front { Budget, GaveUp }
 import ./merged { Merged }
 import ./moves { Base, max_amount, roundings_in, workable }
 import ./overflow
-import ./plan { Plan, brief_budget, short_budget }
+import ./plan { Plan, any_work, brief_budget, short_budget }
 import ./rival { Rival, best_counts, fits, value_in }
 import ./search { Found }
 import ./steps { Packing, Steps }
 import ./sums
 
-const any_work = i128.max_value()
+// A change takes no longer than this many listed sums, or this many offers to a residue.
+const sums_per_change = 4
+const residues_per_change = 48
 
-// The work of the rounded search's turns, before the one that gets its whole budget.
+// With a tolerance, the work of each way's turns, before it gets its whole budget.
 const turns = [1 << 20, 1 << 22, 1 << 24]
+
+// A catalog that's `distinct` is as it was given, but is known to have no identical stages.
+type Form = as_given | distinct | merged
 
 // A catalog, with its greedy selection. `price` is the marginal one, and gave `bound`. A search
 // gives the same answer at any price.
@@ -38,8 +43,7 @@ data Solver {
   search_price: Price,
   tolerance: Tolerance,
   max_memory: Size,
-  // Once it's known that no loose entries are identical, any of the best selections will do.
-  any_will_do: Bool = false,
+  form: Form = :as_given,
 }
 
 pub fn solve(take intake: Intake, tolerance: Tolerance, max_memory: Size) -> Selection
@@ -144,12 +148,12 @@ fn Solver.solve(take self, rival: Rival) -> Found fails Refusal {
   claim if fails refusal { is_too_large(refusal, old @catalog, old @max_memory) }
 
   if @accepted(@greedy, rival) is some(found) { return found }
-  plan = @plan()
+  plan = @plan(@tolerance)
   if plan.is_quick() { return @by_plan(plan, rival) }
   if @briefly(plan, rival) is some(found) { return found }
   merged = Merged(@catalog, rival)
   if @simplified(merged) is some(found) { return found }
-  @any_will_do = not merged.has_repeats
+  if not merged.has_repeats { @form = :distinct }
   @by_plan(plan, rival)
 }
 
@@ -174,10 +178,11 @@ fn Solver.fullest(self, budget: Budget) -> Packing {
   packing
 }
 
-fn Solver.plan(self) -> Plan {
+fn Solver.plan(self, tolerance: Tolerance) -> Plan {
   claim result.is_for(@catalog, @max_memory)
 
-  Plan(@catalog, Int(@greedy.value), @bound, @tolerance, @max_memory)
+  plan = Plan(@catalog, Int(@greedy.value), @bound, tolerance, @max_memory)
+  if @form is :merged { plan.after_merging(@catalog) } else { plan }
 }
 
 fn Solver.briefly(self, plan: Plan, rival: Rival) -> Found? {
@@ -200,7 +205,7 @@ fn Solver.simplified(self, merged: Merged) -> Found? {
 
   // The marginal step may now be a bundle of groups, which would have far more residues.
   solver.search_price = @search_price
-  solver.any_will_do = true
+  solver.form = :merged
   found = try solver.solve_merged(merged.has_repeats, merged.rival)
   Found { counts: merged.shared_out(found.counts), value: found.value }
 }
@@ -210,7 +215,7 @@ fn Solver.solve_merged(self, has_repeats: Bool, rival: Rival) -> Found? {
   claim if result is some(found) { bounds(found, @catalog, rival) }
 
   if @accepted(@greedy, rival) is some(found) { return found }
-  plan = @plan().after_merging(@catalog)
+  plan = @plan(@tolerance)
   if @accepted(@fullest(plan.fill_budget(@catalog)), rival) is some(found) { return found }
   if not has_repeats { return none }
   @by_plan(plan, rival) catch _ { return none }
@@ -222,20 +227,35 @@ fn Solver.by_plan(self, plan: Plan, rival: Rival) -> Found fails Refusal {
   claim if succeeds { bounds(result, @catalog, rival) }
   claim if fails refusal and @catalog.is_faithful() { is_too_large(refusal, @catalog, @max_memory) }
 
-  // Sums never take longer than an exact table, so they needn't give up.
-  if plan.unit == 1
-      and plan.fallback is :table
-      and by_sums(@catalog, @max_memory, any_work, rival) is some(found) {
-    return found
-  }
-
-  tried = if plan.unit == 1 { @exactly(plan.budget, rival) } else { @by_turns(plan, rival) }
+  tried = if plan.unit == 1 { @before_table(plan, any_work, rival) } else { @by_turns(plan, rival) }
   if take tried is some(found) { return found }
   match plan.fallback {
     :table => @by_table(rival)
     :bit_sets => by_sums(@catalog, @max_memory, any_work, rival) else panic("the bit sets fit")
     :refusal(shortage) => fail :too_much_memory(shortage)
   }
+}
+
+// Does all that exact mode does short of filling a table, but gives up on any step that would take
+// longer than `limit` work.
+fn Solver.before_table(self, plan: Plan, limit: i128, rival: Rival) -> Found? {
+  proved require fits(@catalog, rival)
+  claim if result is some(found) { bounds(found, @catalog, rival) }
+
+  // Sums never take longer than an exact table, so they needn't keep to its budget.
+  sum_work = limit * sums_per_change
+  if plan.fallback is :table and by_sums(@catalog, @max_memory, sum_work, rival) is some(found) {
+    return found
+  }
+
+  budget = Budget {
+    ..plan.budget,
+    work: min(plan.budget.work, limit),
+    residue_work: limit * residues_per_change,
+  }
+
+  if @exactly(budget, rival) is some(found) { return found }
+  if plan.fallback is :bit_sets { by_sums(@catalog, @max_memory, sum_work, rival) } else { none }
 }
 
 fn Solver.by_table(self, rival: Rival) -> Found {
@@ -257,20 +277,26 @@ fn Solver.by_turns(self, plan: Plan, rival: Rival) -> Found? {
   proved require fits(@catalog, rival) and plan.is_for(@catalog, @max_memory)
   claim if result is some(found) { bounds(found, @catalog, rival) }
 
-  budget = plan.budget
+  if plan.is_quick() and plan.fallback is :table { return @rounded(plan, plan.budget, rival) }
   for work in turns {
-    if 4 * work > budget.work { break }
-    tried = @rounded(plan, short_budget(@catalog, work, @max_memory), rival)
-      else @exactly(short_budget(@catalog, 4 * work, @max_memory), rival)
+    if work >= plan.budget.work {
+      return @rounded(plan, plan.budget, rival) else @as_if_exact(plan, rival)
+    }
+
+    budget = short_budget(@catalog, work, @max_memory)
+    tried = @rounded(plan, budget, rival) else @exactly(budget, rival)
     if tried is not none { return tried }
   }
 
-  if @rounded(plan, budget, rival) is some(found) { return found }
-  if plan.fallback is :table and plan.is_quick() {
-    none
-  } else {
-    @exactly(short_budget(@catalog, 2 * budget.work, @max_memory), rival)
-  }
+  @as_if_exact(plan, rival) else @rounded(plan, plan.budget, rival)
+}
+
+// Takes exact mode's very steps, so that a tolerance can't be slow where those are quick.
+fn Solver.as_if_exact(self, plan: Plan, rival: Rival) -> Found? {
+  proved require fits(@catalog, rival)
+  claim if result is some(found) { bounds(found, @catalog, rival) }
+
+  @before_table(@plan(0), plan.patience, rival)
 }
 
 fn Solver.exactly(self, budget: Budget, rival: Rival) -> Found? {
@@ -307,8 +333,11 @@ fn Solver.search(self, unit: Positive, known_value: i128, budget: Budget, rival:
   }
 
   if max(@catalog.capacity, @bound) >= max_amount { return none }
+
+  // Only the table's way of breaking ties prefers the earlier of identical entries.
+  any_will_do = @form is not :as_given
   base = Base(@catalog, workable(@search_price, @bound), unit, rival)
-  search.best(@catalog, base, Int(known_value), @any_will_do, budget, rival) catch GaveUp(_) {
+  search.best(@catalog, base, Int(known_value), any_will_do, budget, rival) catch GaveUp(_) {
     return none
   }
 }
