@@ -29,6 +29,7 @@ type Case =
   | copies_then_table
   | sum_by_bits
   | sum_by_lists
+  | full_table
 
 fn drawn(count: Size, draw: fn(edit Rng, Int) -> Thing) -> List<Thing> {
   var rng = random.new(1)
@@ -61,6 +62,15 @@ fn problem_for(case: Case, capacity: Int) -> Problem {
       things: with_fee(capacity, huge, huge),
       capacity: capacity * huge,
       tolerance: Tolerance.units(30_000_000_000 / capacity),
+    }
+
+    // The search gives up, and then the best selection is in the table's last cell but one.
+    :full_table => Problem {
+      things: List.filled_by(100, at => {
+        weight = 2 * (15_000 + (at + 1).pow(3) * 7919 % 40_000)
+        Thing { weight, value: weight + 13_500, rule: :up_to(1) }
+      }),
+      capacity: capacity + 1,
     }
 
     // Nearly every item is as dense as the rest, and no selection fills the capacity.

@@ -85,3 +85,4 @@ resident table_by_value 1000000 table
 resident rounded_table 1000000 table
 resident search_then_table 1000000 table
 resident sum_by_bits 10000000 no_table
+resident full_table 2900000 table
