@@ -63,11 +63,12 @@ pub fn solve_optional(
   by_weight = Plan { axis: :by_weight, last: room }
   by_value = Plan { axis: :by_value(Scale { unit, capacity: room }), last: bound / unit }
   Plan { axis, last } = quickest(entries, by_weight, by_value, max_memory)
-  peak = table.peak(entries, axis, last)
+  var memory = table.memory_for(last)
+  peak = table.peak(entries, axis, last, edit memory)
   prove bound < (bound / unit + 1) * unit
   prove is_upper_bound(entries, room, peak.upper_bound)
   var counts = List.filled(items.size, 0)
-  table.trace_back(entries, axis, peak.cell, edit counts)
+  table.trace_back(entries, axis, peak.cell, edit memory, edit counts)
 
   // The table ignores what's worth less than a unit, though there may be room for it.
   greedy.fill(entries, steps, room, edit counts)

@@ -30,14 +30,18 @@ pub type Axis =
 
 pub data Scale { unit: Positive, capacity: Amount }
 
-// Returns the table's last row, from cell 0 to cell `last`.
-fn last_row(entries: [Entry], axis: Axis, last: Amount) -> List<Int> {
-  claim result.size == last + 1
+// Returns the memory for a table from cell 0 to cell `last`. It's one block, used again and again.
+// Rows that came and went would each be rounded up to huge pages, and leave holes between them.
+pub fn memory_for(last: Amount) -> List<Int> { List.filled(3 * (last + 1), 0) }
+
+// Makes `row` the table's last row.
+fn fill(entries: [Entry], axis: Axis, edit row: [Int], edit spare: [Int]) {
+  require row.size > 0, spare.size == row.size
   claim every counts: List<Int> {
-    if respects(entries, counts) { covers(result, entries, axis, counts) }
+    if respects(entries, counts) { covers(row, entries, axis, counts) }
   }
 
-  var row = first_row(axis, last), spare = List.filled(last + 1, 0)
+  start(axis, edit row)
   for at, entry in entries {
     // Any counts of the entries so far lead to a cell whose score is at least theirs.
     invariant covers_all(row, spare, entries, at, axis)
@@ -62,17 +66,20 @@ fn last_row(entries: [Entry], axis: Axis, last: Amount) -> List<Int> {
       proof covers_in_group(row, spare, row_before, spare_before, entries, at, axis)
     }
   }
-
-  row
 }
 
-fn first_row(axis: Axis, last: Amount) -> List<Int> {
-  claim result.size == last + 1 and result[0] == first_score(axis)
+// Makes `row` the table's first row.
+fn start(axis: Axis, edit row: [Int]) {
+  require row.size > 0
+  claim row[0] == first_score(axis)
 
-  :by_value(scale) = axis else return List.filled(last + 1, 0)
-  var row = List.filled(last + 1, -1)
-  row[0] = scale.capacity
-  row
+  match axis {
+    :by_weight => row.fill(0)
+    :by_value(scale) => {
+      row.fill(-1)
+      row[0] = scale.capacity
+    }
+  }
 }
 
 fn offer_by_weight(edit row: [Int], edit spare: [Int], entry: Entry) {
@@ -110,7 +117,7 @@ fn offer_by_value(edit row: [Int], entry: Entry, left: Amount, unit: Positive) {
   offer_by_value(edit row, entry, left / 2, unit)
 }
 
-// About how many times `last_row` goes over its row.
+// About how many times `fill` goes over its row.
 pub fn passes(entries: [Entry], axis: Axis) -> Int {
   entries.sum(entry => match axis {
     :by_weight => min(entry.limit, few_copies)
@@ -134,14 +141,16 @@ pub fn roundings(entries: [Entry]) -> Amount {
 pub data Peak { cell: Amount, upper_bound: i128 }
 
 // Fills a table, and finds the cell with the most value, and of those the least weight.
-pub fn peak(entries: [Entry], axis: Axis, last: Amount) -> Peak {
+pub fn peak(entries: [Entry], axis: Axis, last: Amount, edit memory: [Int]) -> Peak {
   claim every counts: List<Int> {
     if respects(entries, counts) and is_in_table(entries, axis, last, counts) {
       packed_value(entries, counts) <= result.upper_bound
     }
   }
 
-  row = last_row(entries, axis, last)
+  size = last + 1
+  fill(entries, axis, edit memory[..size], edit memory[size..2 * size])
+  row = memory[..size]
   match axis {
     :by_weight => {
       cell = row.find_max_by(value => value) else panic("a row isn't empty")
@@ -167,7 +176,13 @@ pub spec fn is_in_table(entries: [Entry], axis: Axis, last: Int, counts: [Int]) 
 
 // Sets the entries' counts to a selection that's as good as the last row's at `cell`.
 // allow(deep-input): two cuts either halve the entries or leave just one stage.
-pub fn trace_back(entries: [Entry], axis: Axis, cell: Amount, edit counts: [Int]) {
+pub fn trace_back(
+  entries: [Entry],
+  axis: Axis,
+  cell: Amount,
+  edit memory: [Int],
+  edit counts: [Int],
+) {
   decreases entries.size
   claim terminates
 
@@ -176,9 +191,9 @@ pub fn trace_back(entries: [Entry], axis: Axis, cell: Amount, edit counts: [Int]
     return
   }
 
-  share = best_share(entries[..middle], entries[middle..], axis, cell)
-  trace_back(entries[..middle], axis, share, edit counts)
-  trace_back(entries[middle..], axis, cell - share, edit counts)
+  share = best_share(entries[..middle], entries[middle..], axis, cell, edit memory)
+  trace_back(entries[..middle], axis, share, edit memory, edit counts)
+  trace_back(entries[middle..], axis, cell - share, edit memory, edit counts)
 }
 
 // Returns the most even place to cut that doesn't split a group, or none if there's just one stage.
@@ -211,9 +226,17 @@ fn settle_stage(stage: [Entry], axis: Axis, cell: Amount, edit counts: [Int]) {
 }
 
 // Returns how much of `cell` the earlier entries should get. A tie goes to them.
-fn best_share(earlier: [Entry], later: [Entry], axis: Axis, cell: Amount) -> Amount {
-  left = last_row(earlier, axis, cell)
-  right = last_row(later, axis, cell)
+fn best_share(
+  earlier: [Entry],
+  later: [Entry],
+  axis: Axis,
+  cell: Amount,
+  edit memory: [Int],
+) -> Amount {
+  size = cell + 1
+  fill(earlier, axis, edit memory[..size], edit memory[size..2 * size])
+  fill(later, axis, edit memory[size..2 * size], edit memory[2 * size..3 * size])
+  (left, right) = (memory[..size], memory[size..2 * size])
   var best: Amount = 0, best_score = i128.min_value()
   for share in 0..=cell {
     score = i128(left[share]) + right[cell - share]

@@ -11,9 +11,10 @@ fn on_both_axes(things: [Thing], capacity: Int) -> List<List<Int>> {
   all_value = entries.sum(entry => entry.limit * entry.value)
   [(Axis.by_weight, capacity), (Axis.by_value(Scale { unit: 1, capacity }), all_value)].map(
     ((axis, last)) => {
-      cell = table.peak(entries, axis, last).cell
+      var memory = table.memory_for(last)
+      cell = table.peak(entries, axis, last, edit memory).cell
       var counts = List.filled(things.size, 0)
-      table.trace_back(entries, axis, cell, edit counts)
+      table.trace_back(entries, axis, cell, edit memory, edit counts)
       counts
     }
   )
