@@ -151,6 +151,10 @@ pub fn peak(entries: [Entry], axis: Axis, last: Amount, edit memory: [Int]) -> P
   size = last + 1
   fill(entries, axis, edit memory[..size], edit memory[size..2 * size])
   row = memory[..size]
+  prove row.size == last + 1 and every counts: List<Int> {
+    if respects(entries, counts) { covers(row, entries, axis, counts) }
+  }
+
   match axis {
     :by_weight => {
       cell = row.find_max_by(value => value) else panic("a row isn't empty")

@@ -1,9 +1,12 @@
 // Merges identical stages, so that a list with a line for each box is as easy as one with a limit
 // for each kind, and shares the counts out again.
 
+part proofs/merged
+
 import ../core/entries { Amount, Positive }
-import ./catalog { Catalog, Entry, Span }
-import ./rival { Rival, fits, value_in }
+import ./catalog { Catalog, Entry, Span, group_start, is_laid_out }
+import ./lots { Lot, Shift, value_of, weight_of }
+import ./rival { Rival, copies_in, fits, keeps_limits, taken, totals_join, value_in, weight_in }
 import ./sums { usable_capacity }
 
 // A catalog with the same best value and weight as the original. Its kinds keep the order in which
@@ -24,7 +27,13 @@ pub type Merged {
 data Source { first: Size, copies: Positive }
 
 // Identical stages, of which the first is at `start`. Between them they can take `copies` members.
-data Kind { start: Size, members: [Entry], copies: i128 }
+data Kind {
+  start: Size,
+  members: [Entry],
+  copies: i128,
+  // How many the rival takes of each member, in all of them.
+  lots: ProofOnly<List<Lot>>,
+}
 
 // `places` finds a kind by its members' weights and values.
 data Kinds { list: List<Kind> = [], places: Map<List<(Int, Int)>, Size> = Map() }
@@ -33,8 +42,11 @@ data Kinds { list: List<Kind> = [], places: Map<List<(Int, Int)>, Size> = Map() 
 data Listing {
   capacity: Amount,
   entries: List<Entry> = [],
+  loose_count: Size = 0,
   groups: List<Span> = [],
   sources: List<Source> = [],
+  // How many the merged rival takes of each entry.
+  lots: ProofOnly<List<Lot>> = proof_only([]),
 }
 
 // The original's best value has to fit in an Int.
@@ -47,28 +59,55 @@ pub fn Merged.new(original: read Catalog, rival: Rival) -> Merged {
   capacity = usable_capacity(original, rival)
   var loose = Kinds {}, grouped = Kinds {}, firsts = List<Size>()
   for at, entry in entries[..loose_count] {
-    firsts.push(loose.add(at, entries[at..at + 1], entry.limit))
+    invariant loose.are_sound() and loose.hold(entries[..at], rival)
+
+    proof totals_join(entries, at, at + 1, rival)
+    firsts.push(loose.add(at, entries[at..at + 1], entry.limit, rival))
   }
 
-  for Span { start, end } in groups {
-    first = grouped.add(start, entries[start..end], 1)
+  for rank, Span { start, end } in groups {
+    invariant grouped.are_sound()
+      and grouped.hold(entries[loose_count..group_start(loose_count, groups, rank)], rival)
+
+    first = grouped.add(start, entries[start..end], 1, rival)
     for offset in 0..end - start { firsts.push(first + offset) }
   }
 
+  proof totals_join(entries, loose_count, entries.size, rival)
+  proof each_is_lighter(loose.list)
+  proof each_is_lighter(grouped.list)
   var listing = Listing { capacity }
-  for kind in loose.list { listing.add_loose(kind) }
-  for kind in grouped.list { listing.add_groups(kind) }
+  for done, kind in loose.list {
+    invariant listing.is_sound() and listing.capacity == capacity and listing.groups.is_empty()
+    invariant weight_of(listing.lots) == weight_of_all(loose.list[..done])
+    invariant value_of(listing.lots) == value_of_all(loose.list[..done])
+
+    listing.add_loose(kind)
+  }
+
+  for done, kind in grouped.list {
+    invariant listing.is_sound() and listing.capacity == capacity
+    invariant weight_of(listing.lots)
+      == weight_of_all(loose.list) + weight_of_all(grouped.list[..done])
+    invariant value_of(listing.lots)
+      == value_of_all(loose.list) + value_of_all(grouped.list[..done])
+
+    listing.add_groups(kind)
+  }
+
+  merged_rival: Rival = proof_only(counts_of(listing.lots))
+  proof lots_make_a_rival(listing)
   Merged {
     catalog: Catalog {
       item_count: listing.entries.size,
       entries: take listing.entries,
-      loose_count: loose.list.size,
+      loose_count: listing.loose_count,
       groups: take listing.groups,
       capacity,
       given: proof_only([]),
       required_value,
     },
-    rival,
+    rival: merged_rival,
     has_repeats: loose.list.size + grouped.list.size < loose_count + groups.size,
     original,
     firsts,
@@ -77,49 +116,96 @@ pub fn Merged.new(original: read Catalog, rival: Rival) -> Merged {
 }
 
 // Adds a stage that can take `copies` members, and returns where the first of its kind starts.
-fn Kinds.add(edit self, start: Size, members: [Entry], copies: Positive) -> Size {
+fn Kinds.add(edit self, start: Size, members: [Entry], copies: Positive, rival: Rival) -> Size {
   from members
 
-  numbers = members.map(entry => (Int(entry.weight), Int(entry.value)))
-  place: Size = @places.get_or_insert(numbers, @list.size)
-  if place == @list.size { @list.push(Kind { start, members, copies: 0 }) }
-  @list[place].copies += copies
-  @list[place].start
+  proved require @are_sound()
+    and keeps_limits(members, rival)
+    and copies_in(members, rival) <= copies
+  claim @are_sound()
+  claim weight_of_all(@list) == weight_of_all(old @list) + weight_in(members, rival)
+  claim value_of_all(@list) == value_of_all(old @list) + value_in(members, rival)
+
+  place: Size = @places.get_or_insert(numbers_of(members), @list.size)
+  if place == @list.size {
+    @list.push(Kind { start, members, copies: 0, lots: proof_only(untaken(members)) })
+  }
+
+  edit kind = @list[place]
+  proof adds_up(kind.lots, members, rival)
+  kind.copies += copies
+  kind.lots = proof_only(with_taken(kind.lots, members, rival))
+  kind.start
+}
+
+fn numbers_of(members: [Entry]) -> List<(Int, Int)> {
+  members.map(entry => (Int(entry.weight), Int(entry.value)))
 }
 
 fn Listing.add_loose(edit self, kind: Kind) {
+  require kind.members.size == 1
+  proved require @is_sound() and @groups.is_empty()
+  proved require kind.is_sound() and weight_of(kind.lots) <= @capacity
+  claim @is_sound() and @has_added(old self, kind.lots)
+
   Entry { weight, value, .. } = kind.members[0]
   limit = if weight == 0 { kind.copies } else { min(kind.copies, i128(@capacity / weight)) }
   @entries.push(Entry { weight, value, limit: Int(limit), item: @entries.size })
   @sources.push(Source { first: kind.start, copies: 1 })
+  @loose_count += 1
+  @lots = proof_only(@lots + kind.lots)
 }
 
 // Adds bundles of a kind's groups, in each of which they all make the same choice. However the
 // groups that are left choose, some choice is made by at least an even share of them. So a bundle
-// of that many loses no selection, and 100,000 groups of six become about 70.
+// of that many loses no selection, and 100,000 groups of five become about 60.
 fn Listing.add_groups(edit self, kind: Kind) {
+  proved require @is_sound() and kind.is_sound() and weight_of(kind.lots) <= @capacity
+  claim @is_sound() and @has_added(old self, kind.lots)
+
   // Taking nothing is a choice too.
   choices = kind.members.size + 1
   var left = Int(kind.copies)
+  spec var rest = kind.lots
   while left > 0 {
+    invariant @is_sound() and @capacity == old @capacity
+    invariant are_lots_of(rest, kind.members, left) and weight_of(rest) <= @capacity
+    invariant weight_of(@lots) + weight_of(rest) == weight_of(old @lots) + weight_of(kind.lots)
+    invariant value_of(@lots) + value_of(rest) == value_of(old @lots) + value_of(kind.lots)
+
     copies = left.ceil_div(choices)
-    @add_bundle(kind, copies)
+    proof gives_a_bundle(rest, kind.members, left, copies)
+    @add_bundle(kind, copies, proof_only(pick_of(rest, copies)))
+    spec rest = without_bundle(rest, copies)
     left -= copies
   }
+
+  proof none_is_left(rest)
 }
 
-fn Listing.add_bundle(edit self, kind: Kind, copies: Positive) {
+// The rival picks the member at `pick`, or nothing if that's past the last.
+fn Listing.add_bundle(edit self, kind: Kind, copies: Positive, pick: ProofOnly<Int>) {
+  spec picked = shift_at(kind.members, pick)
+
+  proved require @is_sound() and pick >= 0 and copies * picked.weight <= @capacity
+  claim @is_sound() and @capacity == old @capacity
+  claim weight_of(@lots) == weight_of(old @lots) + copies * picked.weight
+  claim value_of(@lots) == value_of(old @lots) + copies * picked.value
+
   start = @entries.size
   for offset, Entry { weight, value, .. } in kind.members {
-    if i128(copies) * weight > @capacity { continue }
-    @entries.push(Entry {
-      weight: copies * weight,
-      value: copies * value,
-      limit: 1,
-      item: @entries.size,
-    })
+    invariant are_numbered(@entries, @lots) and start <= @lots.size and @lots[..start] == old @lots
+    invariant count_of(@lots[start..]) == Int(pick < offset)
+    invariant weight_of(@lots)
+      == weight_of(old @lots) + if pick < offset { copies * picked.weight } else { 0 }
+    invariant value_of(@lots)
+      == value_of(old @lots) + if pick < offset { copies * picked.value } else { 0 }
 
+    if i128(copies) * weight > @capacity { continue }
+    entry = Entry { weight: copies * weight, value: copies * value, limit: 1, item: @entries.size }
+    @entries.push(entry)
     @sources.push(Source { first: kind.start + offset, copies })
+    @lots = proof_only(@lots + [Lot { shift: shift_of(entry), count: Int(offset == pick) }])
   }
 
   if @entries.size > start { @groups.push(Span { start, end: @entries.size }) }

@@ -74,6 +74,7 @@ pub fn usable_capacity(catalog: Catalog, rival: Rival) -> Amount {
   claim weight_in(catalog.entries, rival) <= result
 
   factor = common_factor(catalog.entries)
+  proof weight_has_factor(catalog.entries, factor, rival)
   catalog.capacity / factor * factor
 }
 

@@ -43,3 +43,14 @@ proof fn totals_are_as_dense(entries: [Entry], first: Entry, rival: [Int]) {
     totals_are_as_dense(entries[..entries.size - 1], first, rival)
   }
 }
+
+proof fn weight_has_factor(entries: [Entry], factor: Positive, rival: [Int]) {
+  require every entry in entries { entry.weight % factor == 0 }
+  decreases entries.size
+  claim weight_in(entries, rival)
+    == factor * entries.sum(entry => taken(entry, rival) * (entry.weight / factor))
+
+  if entries.size > 0 {
+    weight_has_factor(entries[..entries.size - 1], factor, rival)
+  }
+}
