@@ -27,7 +27,8 @@ const sums_per_change = 4
 const residues_per_change = 48
 
 // With a tolerance, the work of each way's turns, before it gets its whole budget.
-const turns = [1 << 20, 1 << 22, 1 << 24]
+const shortest_turn = i128(1) << 20
+const longest_turn = i128(1) << 24
 
 // A catalog that's `distinct` is as it was given, but is known to have no identical stages.
 type Form = as_given | distinct | merged
@@ -278,14 +279,14 @@ fn Solver.by_turns(self, plan: Plan, rival: Rival) -> Found? {
   claim if result is some(found) { bounds(found, @catalog, rival) }
 
   if plan.is_quick() and plan.fallback is :table { return @rounded(plan, plan.budget, rival) }
-  for work in turns {
-    if work >= plan.budget.work {
-      return @rounded(plan, plan.budget, rival) else @as_if_exact(plan, rival)
-    }
-
-    budget = short_budget(@catalog, work, @max_memory)
-    tried = @rounded(plan, budget, rival) else @exactly(budget, rival)
-    if tried is not none { return tried }
+  last = min(plan.budget.work, longest_turn)
+  var work = shortest_turn
+  loop {
+    budget = short_budget(@catalog, min(work, last), @max_memory)
+    if @rounded(plan, budget, rival) is some(found) { return found }
+    if work >= last { break }
+    if @exactly(budget, rival) is some(found) { return found }
+    work *= 4
   }
 
   @as_if_exact(plan, rival) else @rounded(plan, plan.budget, rival)
