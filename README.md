@@ -40,7 +40,7 @@ demo/main.stet also gives every video stream an encoding within a bandwidth, wit
 |-|-|-|
 | `rule` | one of each | A function that gives an item's one rule, from the next table. |
 | `tolerance` | 0, which is exact | The share of the best value that may be given up, as a decimal from 0 to 1 with up to nine places. 0.01 keeps at least 99%. Above 0, an exact subset sum may be missed. |
-| `max_memory` | 1 GiB | The most bytes that a call may take, whether it answers or refuses. Its lists of the items are on top of that. If it's more than the machine has, a call may run out of memory instead of being refused. |
+| `max_memory` | 1 GiB | The most bytes that a call may take, whether it answers or refuses. Its lists of the items and a margin of 16 MB are on top of that, as Memory explains below. If it's more than the machine has, a call may run out of memory instead of being refused. |
 | `current_plan` | none | How many of each item you're taking now, like an answer's `counts`. It's the answer if it's still good enough, as the next section explains. |
 
 | Rule | How many are taken |
@@ -56,7 +56,9 @@ Rules can be mixed freely, and a group's items may be anywhere in the list. A mi
 
 The `Selection` has `counts`, which says how many to take of each item, their total `weight` and `value`, and an `upper_bound` that no allowed selection is worth more than. All of these include what was required.
 
-**Ties.** Exact mode returns a lightest of the most valuable selections, and prefers the earlier of identical items. An item that's worth nothing is only taken as far as a rule requires: its minimum, or as its group's one item. A current plan that's kept comes ahead of all this. The same input always gets the same answer.
+**Ties.** Exact mode returns a lightest of the most valuable selections, and prefers the earlier of identical items. An item that's worth nothing is only taken as far as a rule requires: its minimum, or as its group's one item. A current plan that's kept comes ahead of all this. The same input always gets the same answer. With the items in another order or another `max_memory`, an exact answer has the same value and weight, but may be another such selection.
+
+**Memory.** As the system counts it, a call grows your process by no more than `max_memory`, plus its lists of the items, plus a fixed margin of 16 MB, however large the call is. Allow 512 bytes an item for the lists. There has to be a margin because a table may take the whole of `max_memory`, and the system also counts the code that runs, whole pages, and what the allocator keeps after it's freed. The most that's been measured is 0.4 MB.
 
 **Refusals.** A call fails with a `Refusal` before it builds any table. `at` is the item's position.
 
@@ -117,18 +119,32 @@ A greedy selection is tried first, and returned if a bound shows that it's good 
 
 A current plan is checked as the items are read, and on these jobs adds less than the reading takes: about 5 µs for the freight, and 20 to 35 µs for the video (bench/current_plan.stet). Most of that is one hash lookup for each group, so with groups of only one or two items it can take a few times as long as the reading.
 
-If the search goes on too long, it gives up, having added about a tenth to the time. The solver then fills a table, which takes 24 bytes a cell however many items there are, and gives the same answer. So the table sets the worst case:
+If that takes more than a few milliseconds, identical items and identical groups are merged. Then the items that are just as dense as the last that fits are sorted and shuffled, to see if some of them fill the capacity. These long lists are from bench/easy.stet, and take about as long sorted either way or not at all:
+
+| List | Time |
+|-|-|
+| 20,000 parcels at three rates, or a subset sum of 30,000 sales or 10,000 files | 20 ms at most |
+| 100,000 boxes of two kinds, with a line for each | 50 ms |
+| 100,000 identical streams of six encodings | 0.3 s |
+
+Otherwise the search goes on. If it takes too long, it gives up, having added about a tenth to the time. The solver then fills a table, which takes 24 bytes a cell however many items there are. So the table sets the worst case:
 - **Exact mode** has a cell for each unit of capacity, so its time grows with the items times the capacity, however high their limits are. It uses a cell for each unit of value instead if that's quicker, or if only that fits.
-- **Approximate mode** rounds values down, and has at most 2n / tolerance cells, so its time grows with n² / tolerance. Here a group counts as one item for the cells, and an item with k copies as about log₂ k. If an exact table is quicker and fits in `max_memory`, it uses that. Before a slow table, it also tries for the exact answer, in turns with its own search, which adds a few seconds at most.
+- **Approximate mode** rounds values down, and has at most 2n / tolerance cells, so its time grows with n² / tolerance. Here a group counts as one item for the cells, and an item with k copies as about log₂ k. If an exact table is quicker and fits in `max_memory`, it uses that. Before a long search or a slow table, it takes exact mode's own steps, for a few seconds at most. So where the exact answer takes under a second, any tolerance takes under five.
 - **A subset sum** has bit sets in place of an exact table. They're about 64 times as quick, and need half a byte for each unit of the target.
 
 If none of those fits, the search gets a fixed amount of work, and the problem is refused if it gives up. The search rules out less as the capacity or the best value nears 2^59, and from there up it can't be used.
+
+**Where order can still matter.** The items are also tried in the order that you gave, and a lucky order can still decide the time, or a refusal:
+- A subset sum that only a few selections meet, or a load like it, is quick if one of those is nearly a run from the start of your list. That can happen with weights above about 10^11, or if many copies are needed of the one amount that isn't round. Put what you expect to be taken first, and that amount at the very start.
+- A search that only just finishes within its work or memory may give up in another order. Try shuffling the items.
+
+A tolerance or coarser units help with both. If no table fits, merged items get a quarter of the usual work, so merging them yourself may avoid a refusal.
 
 There's no limit on an answer's time. These hard cases are from bench/main.stet and bench/no_table.stet, on one core:
 
 | Problem | Time |
 |-|-|
-| 1,000 items whose values follow their weights, capacity 1,000,000, exact | 0.1 s, or under 1 ms with high limits, or 2.3 s in groups, which needs the table |
+| 1,000 items whose values follow their weights, capacity 1,000,000, exact | 0.1 s, or a few milliseconds with high limits or in groups |
 | 100 items, capacity 44,000,000, exact, which is at the default memory limit | 0.02 s |
 | 200 items whose values follow their weights, capacity 17,000,000, exact, which needs the table | 11 s |
 | 1,000 items with weights up to 10^12, within 0.1% | 2 ms |
@@ -142,7 +158,7 @@ There's no limit on an answer's time. These hard cases are from bench/main.stet 
 
 ## What's proved
 proved.stet states these of `choose` and `subset_sum` themselves, whichever way a problem is solved, and with any current plan or none. They hold of every call that ends without a panic. The claims use one type of item, whose weight, value and rule are its fields, and your own type goes through the same code.
-- **The bound.** No allowed combination is worth more than `upper_bound`. This is proved of the algorithms themselves: the greedy bound, the search, the subset sum and the table.
+- **The bound.** No allowed combination is worth more than `upper_bound`. This is proved of the algorithms themselves: the greedy bound, the search, the subset sum, the table, and merging identical items and groups.
 - **The selection** keeps to the capacity, the limits and the groups, meets every minimum, and takes one item from every exactly-one group. Its weight and value are its real totals. What fills the spare room is checked on every call, by a proved check. Setting aside what's required, and adding it back, are proved against the caller's own items.
 - **The value** is within the tolerance of `upper_bound`, and so in exact mode it's the best. This too is checked on every call, by a proved check.
 - **A current plan** is kept when, and only when, it's allowed and within the tolerance of the answer's `upper_bound`. That this is the bound you'd be told without a plan is only tested.
@@ -160,11 +176,12 @@ These are only tested:
 - That a plan changes nothing else. You get the same bound or refusal as without it, and the same answer if it isn't kept.
 - That passing an answer's counts back as your plan gets that answer again.
 - Which fault is reported if one item has several, and the words of a refusal.
-- That the counts, bound and refusals are the very ones of the plain solver in core/, without a plan, on generated problems of many shapes and on the benchmark's jobs. Where it has no memory for its table, an answer is the one that it would give with enough, and huge problems are compared with trying every combination. With a tolerance, a problem may get its exact answer instead, if its table is slow or doesn't fit, or its items are all equally dense.
+- That the counts, bound and refusals are the very ones of the plain solver in core/, without a plan, on the benchmark's jobs and on generated problems of many shapes whose table is quick. With a tolerance, equally dense items may get their exact answer instead. Where the table is slow or doesn't fit, an exact answer only has to have the plain solver's weight and value and keep the rules for ties, and huge problems are compared with trying every combination.
+- That an exact answer has the same weight in every order, and that long lists are answered in seconds, sorted either way or not at all. test/easy.sh and test/drawn.sh try lists with repeats, with a few rates and with fees, and subset sums.
 - That 20 items with numbers up to 10^15 are never refused.
 - That a subset sum never overflows, that the memory a refusal asks for is enough, and that a tolerance needs no more cells than is said above.
-- That a call stays within `max_memory`. test/memory.sh measures each kind of table, a search, a search that gives up, subset sums, and drawn problems under each kind of rule, with or without requirements or a plan, with the table's memory and with less. test/no_table.sh measures large answers and refusals. They allow 512 bytes an item for the lists.
-- That a tolerance doesn't make a hard subset sum much slower than its exact answer, on the six problems in test/work.sh and test/no_table.sh. It isn't true of every problem: REVIEWS.md has one that takes minutes with a tolerance, and under a second without.
+- That a call stays within `max_memory`. test/memory.sh measures each kind of table, a search, a search that gives up, subset sums, and drawn problems under each kind of rule, with or without requirements or a plan, with the table's memory and with less. test/no_table.sh measures large answers and refusals, and test/resident.sh asks the system about tables and bit sets that only just fit. They allow 512 bytes an item for the lists, and only 1 MB of the margin.
+- That a tolerance takes seconds at most where the exact answer is quick, on the problems in test/easy.sh, test/drawn.sh, test/work.sh and test/no_table.sh.
 - That a refusal comes soon. test/no_table.sh allows 30 s, in case the machine is slow.
 - That each function is called once for each item, and that the default rule is one of each.
 

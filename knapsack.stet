@@ -12,7 +12,8 @@ pub type Selection = problem.Selection
 pub type Refusal = problem.Refusal
 pub type Shortage = problem.Shortage
 
-// The most bytes that a call may take beside its lists of the items, unless it passes `max_memory`.
+// The most bytes that a call may take, unless it passes `max_memory`. Its lists of the items are on
+// top of that, and so is the fixed margin that README.md gives.
 pub const default_max_memory: Size = 1 << 30
 
 // Returns the most valuable selection of the items that weighs no more than `capacity`. Of several

@@ -145,7 +145,7 @@ spec fn meets_requirements(items: [Item], counts: [Int]) -> Bool {
   }
 }
 
-// The plain solver defines which of the selections that keep those promises is returned. That's
+// The plain solver defines the ties and refusals that those promises leave open. That's
 // tested apart from the claims above, since a test can only sample their combinations, and stops
 // generating calls when it can't find the one that justifies an overflow.
 pub fn fast_choose(

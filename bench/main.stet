@@ -48,7 +48,8 @@ fn main() {
 
   // Two large items defeat the greedy selection, so all the small ones go through the table too.
   boulder = Thing { weight: 6000 * huge, value: 9000 * huge, rule: :up_to(1) }
-  mixed = things(10_000, huge / 10, _ => :up_to(1)) + [boulder, boulder]
+  mixed = things(10_000, huge / 10, _ => :up_to(1))
+    + [boulder, Thing { ..boulder, value: boulder.value + 1 }]
   time("10,000 small items and two large, within 1%", mixed, 10_000 * huge, 0.01)
 
   // Nearly every item is as dense as the rest, and no selection fills the capacity.

@@ -1,4 +1,5 @@
-// The plain solver, which defines every answer. It decides how to solve a problem, or refuses it.
+// The plain solver, which every answer is compared with. It decides how to solve a problem, or
+// refuses it.
 
 import ./audit { audit }
 import ./ceiling

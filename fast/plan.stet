@@ -145,7 +145,7 @@ fn budget_before_table(catalog: Catalog, cells: i128, max_memory: Size) -> Budge
 fn work_before(cells: i128) -> i128 { cells / cells_per_change + min_work }
 
 // Returns a budget that takes about as long as `wanted` work, up to `max_work`. A search goes over
-// its residues for each bundle without counting that, so they're limited too.
+// its residues for each bundle without counting that as work, so they're limited too.
 pub fn short_budget(catalog: Catalog, wanted: i128, bytes: Size) -> Budget {
   work = min(wanted, max_work)
   max_residues = few_residues + work * residues_per_change / bundles_in(catalog)

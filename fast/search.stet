@@ -1,4 +1,4 @@
-// Finds the selection that the table would, by trying only the moves that lose little.
+// Finds a selection as good as the table's, by trying only the moves that lose little.
 
 part proofs/search
 

@@ -1,5 +1,5 @@
-// Gives the same answers as the plain solver in core/, but usually without filling its table. So it
-// can also answer many problems whose table doesn't fit in memory.
+// Gives answers as good as the plain solver's in core/, but usually without filling its table. So
+// it can also answer many problems whose table doesn't fit in memory.
 
 import ../core/ceiling as plain_ceiling { Price }
 import ../core/entries { Amount, Positive }
@@ -22,9 +22,10 @@ import ./search { Found }
 import ./steps { Packing, Steps }
 import ./sums
 
-// A change takes no longer than this many listed sums, or this many offers to a residue.
-const sums_per_change = 4
-const residues_per_change = 48
+// Even at their quickest, this many listed sums take as long as a change, and so do this many
+// offers to a residue.
+const quick_sums = 4
+const quick_offers = 48
 
 // With a tolerance, the work of each way's turns, before it gets its whole budget.
 const shortest_turn = i128(1) << 20
@@ -34,7 +35,7 @@ const longest_turn = i128(1) << 24
 type Form = as_given | distinct | merged
 
 // A catalog, with its greedy selection. `price` is the marginal one, and gave `bound`. A search
-// gives the same answer at any price.
+// finds the same value at any price, and uses `search_price`.
 data Solver {
   catalog: read Catalog,
   steps: Steps,
@@ -244,7 +245,7 @@ fn Solver.before_table(self, plan: Plan, limit: i128, rival: Rival) -> Found? {
   claim if result is some(found) { bounds(found, @catalog, rival) }
 
   // Sums never take longer than an exact table, so they needn't keep to its budget.
-  sum_work = limit * sums_per_change
+  sum_work = limit * quick_sums
   if plan.fallback is :table and by_sums(@catalog, @max_memory, sum_work, rival) is some(found) {
     return found
   }
@@ -252,7 +253,7 @@ fn Solver.before_table(self, plan: Plan, limit: i128, rival: Rival) -> Found? {
   budget = Budget {
     ..plan.budget,
     work: min(plan.budget.work, limit),
-    residue_work: limit * residues_per_change,
+    residue_work: limit * quick_offers,
   }
 
   if @exactly(budget, rival) is some(found) { return found }
