@@ -168,7 +168,6 @@ fn Listing.add_groups(edit self, kind: Kind) {
   var left = Int(kind.copies)
   spec var rest = kind.lots
   while left > 0 {
-    invariant @is_sound() and @capacity == old @capacity
     invariant are_lots_of(rest, kind.members, left) and weight_of(rest) <= @capacity
     invariant weight_of(@lots) + weight_of(rest) == weight_of(old @lots) + weight_of(kind.lots)
     invariant value_of(@lots) + value_of(rest) == value_of(old @lots) + value_of(kind.lots)

@@ -139,8 +139,6 @@ proof fn lots_make_a_rival(listing: Listing) {
   } by {
     lots_are_taken(entries, listing.lots, group.start, group.end)
   }
-
-  lots_are_taken(entries, listing.lots, 0, entries.size)
 }
 
 proof fn lots_are_taken(entries: [Entry], lots: [Lot], start: Int, end: Int) {
