@@ -18,6 +18,7 @@ type Case =
   | unlimited_amounts
   | discounts
   | bulk_discounts
+  | full_table
 
 pub type Order = as_listed | lightest_first | heaviest_first
 
@@ -74,6 +75,7 @@ fn problem_for(case: Case) -> Problem {
     :sales => Problem { things: numbered(30_000, sale), capacity: 500_000_000 }
     :disc => Problem { things: numbered(10_000, file), capacity: 4_700_000_000 }
     :larger_disc => Problem { things: numbered(10_000, file), capacity: 8_500_000_000 }
+    :full_table => Problem { ..memory.problem_for(:full_table, 2_900_000), max_memory: 69_600_048 }
     :boxes => Problem {
       things: numbered(100_000, i => if i % 2 == 1 { single(700, 900) } else { single(450, 500) }),
       capacity: 20_000_005,

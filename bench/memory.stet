@@ -20,7 +20,7 @@ pub data Problem {
   current_plan: List<Int> = [],
 }
 
-type Case =
+pub type Case =
   | table_by_weight
   | table_by_value
   | rounded_table
@@ -49,7 +49,7 @@ fn with_fee(capacity: Int, heavier: Int = 1, dearer: Int = 1) -> List<Thing> {
 pub fn amount(weight: Int, rule: Rule) -> Thing { Thing { weight, value: weight, rule } }
 
 // The capacity should be a multiple of 1,000.
-fn problem_for(case: Case, capacity: Int) -> Problem {
+pub fn problem_for(case: Case, capacity: Int) -> Problem {
   // The search leaves a problem with a number this large to the table.
   huge = (1 << 60) / capacity
   match case {

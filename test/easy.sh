@@ -1,6 +1,6 @@
 #!/bin/sh
-# Runs bench/easy.stet's long lists. Each takes well under a second, and minutes if it's solved the
-# hard way.
+# Runs bench/easy.stet's long lists. Each takes a second at most, and most take minutes if they're
+# solved the hard way.
 set -eu
 
 stet build bench/easy.stet -o tmp/test_easy
@@ -44,3 +44,6 @@ exactly discounts "weight 10012300, value 8992300"
 within discounts 1000 8983308
 exactly bulk_discounts "weight 885943000, value 713297000"
 within bulk_discounts 10 713289868
+
+# test/memory.sh measures this one.
+exactly full_table "weight 2900000, value 3615500"
