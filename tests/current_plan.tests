@@ -140,3 +140,10 @@ test "a plan's counts may be of any size" {
 test "a plan may take an item that would overflow but for what's required" {
   expect is_kept([limited(5, 1 << 62, 2), at_least(1, 1, 1), single(1, 0)], 10, [1, 1, 1])
 }
+
+test "a truck keeps its load until more capacity makes another worth restacking for" {
+  (cargo, plan) = ([limited(1900, 1150, 2), limited(1100, 640, 6)], [1, 5])
+  expect choose(cargo, 7600, 0.05, current_plan: plan).counts == plan
+  changed = choose(cargo, 8200, 0.05, current_plan: plan)
+  expect changed.counts == [2, 4] and changed.weight == 8200 and changed.value == 4860
+}
