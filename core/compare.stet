@@ -30,23 +30,28 @@ pub fn is_as_plain(
   expected = outcome_of(() => plain.solve(items, capacity, tolerance, max_memory))
   if outcome == expected { return true }
   :chosen(chosen) = outcome else return false
-  if expected is :refused(:too_much_memory(_)) or has_slow_table(items, capacity, tolerance) {
-    // That an answer is within its tolerance is proved.
-    return tolerance > 0 or is_exact(chosen, items, capacity)
-  }
 
-  tolerance > 0
-    and is_evenly_dense(items, capacity)
-    and is_exact(chosen, items, capacity)
-    and (exact_in_least_memory(items, capacity) is not some(exact) or chosen == exact)
+  // That an answer is within its tolerance is proved, so only exact ones are compared.
+  match expected {
+    :refused(:too_much_memory(_)) =>
+      tolerance > 0 or is_exact(chosen, items, exact_in_least_memory(items, capacity))
+    :refused(_) => false
+    :chosen(by_table) if has_slow_table(items, capacity, tolerance) =>
+      tolerance > 0 or is_exact(chosen, items, by_table)
+    :chosen(_) => {
+      if tolerance == 0 or not is_evenly_dense(items, capacity) { return false }
+      exact = exact_in_least_memory(items, capacity)
+      is_exact(chosen, items, exact) and (exact is none or exact == chosen)
+    }
+  }
 }
 
-// Whether it's as valuable and as light as the plain solver's exact answer, and breaks ties as it
-// should.
-fn is_exact(chosen: Selection, items: [Item], capacity: Int) -> Bool {
+// Whether it meets its bound, breaks ties as it should, and is as valuable and as light as the
+// plain solver's exact answer, if there's one to compare with.
+fn is_exact(chosen: Selection, items: [Item], by_table: Selection?) -> Bool {
   chosen.value == chosen.upper_bound
     and keeps_tie_rules(items, chosen.counts)
-    and (exact_in_least_memory(items, capacity) is not some(exact)
+    and (by_table is not some(exact)
       or (chosen.weight, chosen.value) == (exact.weight, exact.value))
 }
 
