@@ -6,9 +6,9 @@
 import random
 import ../core/ceiling as plain_ceiling { Price }
 import ../core/entries { Positive }
+import ./budget { Budget, work_per_tie }
 import ./catalog { Catalog, Span }
 import ./ceiling { profit_on }
-import ./front { Budget }
 import ./window { Bundle, Window, bytes_per_sum }
 
 // The windows double from the one size to the other, which is enough for weights up to about 10^11.
@@ -17,9 +17,6 @@ const max_sums = 1 << 20
 
 // If memory keeps the windows small, the work would allow for millions of rounds.
 const max_rounds = 64
-
-// Shuffling the ties and going over them takes about as long as listing this many sums for each.
-const work_per_tie = 4
 
 // A way to add weight at the marginal price, by taking the entry at `at` in place of whatever its
 // stage holds. Of its copies, some are `chosen`, some are `free`, and the rest are in the window.

@@ -2,24 +2,12 @@
 // beats in both weight and value, from the lightest to the most valuable.
 
 import ../core/ceiling { Price }
+import ./budget { Budget, GaveUp }
 import ./moves { exact_loss, loss_of }
 import ./residues { Residues }
 
 // Either number may be negative. `marks` has a bit for each move in any way of making the change.
 pub data Change { weight: Int, value: Int, marks: u64 = 0 }
-
-// What a search may use before it gives up. `work` counts changes, and `bundles` limits each list
-// of moves, or of bundles of their copies.
-pub data Budget {
-  work: i128,
-  bytes: Size,
-  residues: Size,
-  bundles: Int,
-  // How many times in all a residue may be offered a bundle.
-  residue_work: i128 = i128.max_value(),
-}
-
-pub data GaveUp {}
 
 // Five lists of 24-byte changes are alive at once, each may have room for twice what it holds, and
 // half of the budget is kept for the residues and the bundles.

@@ -1,8 +1,9 @@
 // Turns moves into the changes that are offered to a front, and a front's marks back into moves.
 
 import ../core/entries { Positive }
+import ./budget { GaveUp }
 import ./catalog { Span }
-import ./front { Change, GaveUp }
+import ./front { Change }
 import ./lots { Lot, Shift, Way, are_same, held, made_in, made_of }
 import ./moves { Move, ways_of }
 

@@ -6,8 +6,8 @@ part proofs/moves
 
 import ../core/ceiling { Price }
 import ../core/entries { Amount, Positive }
+import ./budget { GaveUp }
 import ./catalog { Catalog, Entry, Span, group_start }
-import ./front { GaveUp }
 import ./lots {
   Shift, Way, are_ways, is_way, made_in, made_of, rise_of, value_of, weight_of, within,
 }

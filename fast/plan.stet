@@ -4,24 +4,17 @@
 import ../core/entries { Amount, Positive }
 import ../core/problem { Shortage, Tolerance, allowed_loss, is_short }
 import ../core/table
+import ./budget { Budget, cells_per_work, offers_per_work, words_per_work, work_per_merge }
 import ./catalog { Catalog }
-import ./front { Budget }
 import ./menu { bytes_per_bundle }
 import ./moves { roundings_in }
 import ./residues { bytes_per_residue }
 import ./search { few_residues }
 import ./sums { is_evenly_dense, is_sure, sure_cost }
 
-// A search may handle one change for this many of the table's cells, so that one which gives up
-// has added little to the table's time.
-const cells_per_change = 64
-
-// A change takes about half as long as this many of a table's cells, or of a bit set's words.
-const cells_per_patience = 8
-const words_per_patience = 16
-
-// A change takes about as long as this many residues.
-const residues_per_change = 8
+// A search may do a unit of work for this many of the cells that it would save, so that one which
+// gives up has added little to the table's time.
+const cells_to_save = 64
 
 // A search may always do this much, and take this much if `max_memory` allows.
 const min_work = 1000
@@ -30,11 +23,7 @@ const min_bytes = 1 << 27
 // This much work takes a few milliseconds, and is enough for everyday jobs.
 const brief_work = 1 << 18
 
-// Merging takes about as long as this much work for each entry.
-const work_per_merge = 16
-
-// If the table doesn't fit, a search may do this much, which takes a second or two. It's counted
-// and not timed, so that every machine refuses the same problems.
+// If the table doesn't fit, a search may do this much, which takes a second or two.
 const max_work = 1 << 27
 
 // A limit that's never reached, though it can be multiplied.
@@ -68,7 +57,7 @@ pub fn Plan.new(
   cells = i128(min(catalog.capacity, bound / unit)) + 1
   needed = cells * table.bytes_per_cell
   budget = budget_before_table(catalog, cells, max_memory)
-  patience = min(cells * bundles_in(catalog) / cells_per_patience, max_work)
+  patience = min(cells * bundles_in(catalog) / cells_per_work / 2, max_work)
   var plan = Plan { unit, most_lost, budget, fallback: :table, patience }
 
   // Without rounding, the two axes give the same answer.
@@ -85,7 +74,7 @@ pub fn Plan.new(
       and (not has_table or work_before(words) < budget.work) {
     plan.budget = short_budget(catalog, work_before(words), max_memory)
     plan.fallback = :bit_sets
-    plan.patience = min(words / words_per_patience, max_work)
+    plan.patience = min(words / words_per_work / 2, max_work)
   } else if not has_table {
     plan.budget = short_budget(catalog, max_work, max_memory)
     plan.fallback = :refusal(Shortage { needed, max_memory })
@@ -142,13 +131,13 @@ fn budget_before_table(catalog: Catalog, cells: i128, max_memory: Size) -> Budge
 }
 
 // How much work it's worth doing to avoid writing so many cells.
-fn work_before(cells: i128) -> i128 { cells / cells_per_change + min_work }
+fn work_before(cells: i128) -> i128 { cells / cells_to_save + min_work }
 
 // Returns a budget that takes about as long as `wanted` work, up to `max_work`. A search goes over
 // its residues for each bundle without counting that as work, so they're limited too.
 pub fn short_budget(catalog: Catalog, wanted: i128, bytes: Size) -> Budget {
   work = min(wanted, max_work)
-  max_residues = few_residues + work * residues_per_change / bundles_in(catalog)
+  max_residues = few_residues + work * offers_per_work / bundles_in(catalog)
   budget_of(catalog, work, bytes, max_residues)
 }
 

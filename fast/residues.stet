@@ -6,7 +6,7 @@
 part proofs/residues
 
 import ../core/ceiling { Price }
-import ./front { GaveUp }
+import ./budget { GaveUp }
 import ./lots {
   Lot, Shift, Way, each_loses_less, held, is_way, is_within, loss_in, made_of, same_totals,
   takes_away, weight_of, within, without,
@@ -26,7 +26,7 @@ pub type Residues {
   gaps: List<Cell>,
   spare: List<Cell>,
   pub readonly covered: Int = -1,
-  work_left: i128,
+  offers_left: i128,
   price: ProofOnly<Price>,
   ways: ProofOnly<List<Way>>,
 }
@@ -34,7 +34,7 @@ pub type Residues {
   claim every way in @ways { is_way(way, @price) }
   claim covers(@gaps, @price, stock_of(@ways, @covered))
 
-pub fn Residues.new(base: Base, work: i128) -> Residues {
+pub fn Residues.new(base: Base, offers: i128) -> Residues {
   proved require base.is_sound()
   claim result.is_for(base)
 
@@ -46,7 +46,7 @@ pub fn Residues.new(base: Base, work: i128) -> Residues {
   Residues {
     spare: gaps,
     gaps,
-    work_left: work,
+    offers_left: offers,
     price: proof_only(base.price),
     ways: proof_only(base.ways()),
   }
@@ -86,8 +86,8 @@ pub fn Residues.cover(edit self, moves: [Move], max_loss: Int) fails GaveUp {
   claim if succeeds { @covered >= max_loss }
 
   if max_loss <= @covered { return }
-  @work_left -= i128(@gaps.size) * moves.sum(move => @new_bundles(move, max_loss))
-  if @work_left < 0 { fail GaveUp {} }
+  @offers_left -= i128(@gaps.size) * moves.sum(move => @new_bundles(move, max_loss))
+  if @offers_left < 0 { fail GaveUp {} }
   spec ways = ways_of(moves)
   proof cheap_ways_cover_alike(@gaps, @price, @ways, @covered, max_loss)
   for at, move in moves {

@@ -3,10 +3,11 @@
 part proofs/search
 
 import ../core/ceiling { Price }
+import ./budget { Budget, GaveUp }
 import ./catalog { Catalog, Span }
+import ./found { Found }
 import ./front {
-  Budget, Builder, Change, GaveUp, Sieve, best_pair, covers, covers_with, is_front, matches,
-  unchanged,
+  Builder, Change, Sieve, best_pair, covers, covers_with, is_front, matches, unchanged,
 }
 import ./lots {
   Lot, Shift, Way, are_same, each_loses_less, held, is_way, is_within, loss_in, made_in, made_of,
@@ -27,16 +28,13 @@ const light_work = 4096
 // search has done about as much work without it.
 pub const few_residues = 4096
 
-// `value` is the most that any selection is worth, with its values rounded if they are.
-pub data Found { counts: List<Int>, value: Int }
-
 // A change, and every move in any way of making it.
 data Share { moves: List<Move>, change: Change }
 
 type Search { catalog: read Catalog, base: Base, builder: Builder }
 
-// Some selection is known to be worth `known_value`, even after rounding. If `any_will_do`, ties
-// needn't be broken as the table would.
+// The result's bound is on values as the base rounds them. Some selection is known to be worth
+// `known_value`, even after that. If `any_will_do`, ties needn't be broken as the table would.
 pub fn best(
   catalog: Catalog,
   take base: Base,
@@ -47,7 +45,7 @@ pub fn best(
 ) -> Found fails GaveUp {
   proved require base.catalog == catalog and base.is_sound() and base.leads_to(rival)
   claim if succeeds {
-    value_in(catalog.entries, rival) <= result.value + (base.unit - 1) * roundings_in(catalog)
+    value_in(catalog.entries, rival) <= result.upper_bound + (base.unit - 1) * roundings_in(catalog)
   }
 
   if base.weight > 2 * max_amount or base.value > 2 * max_amount / base.price.per_weight {
@@ -67,11 +65,11 @@ pub fn best(
   // No selection is worth a whole unit more, so none is worth more.
   if value % search.base.unit != 0 { panic("rounded values add up to whole units") }
   if any_will_do and search.counts_for(moves, change) is some(counts) {
-    return Found { value, counts }
+    return Found { counts, upper_bound: value }
   }
 
   search.trace(catalog.whole(), moves, change)
-  Found { value, counts: take search.base.counts }
+  Found { counts: take search.base.counts, upper_bound: value }
 }
 
 // Returns the best change to the base, and a list with every move in any way of making it. Each
@@ -88,7 +86,7 @@ fn Search.best_change(edit self, known_value: Int) -> (Change, List<Move>) fails
     invariant @is_sound() and @builder.sieve.room == room
 
     if @wants_residues() {
-      var residues = Residues(@base, @builder.budget.residue_work)
+      var residues = Residues(@base, @builder.budget.residue_offers)
       least_gap = residues.settled_gap(@base, room, margin, @builder.budget.bundles)
       margin = least_gap / 16
       @builder.sieve.residues = residues

@@ -9,23 +9,19 @@ import ../core/problem {
 }
 import ../core/required { Split, extras_are_plain, value_carries_over }
 import ../core/solver as plain
+import ./budget { Budget, GaveUp, most_offers_per_work, most_sums_per_work }
 import ./catalog { Catalog, Intake, best_fits, intake_of, nothing_is_allowed }
 import ./ceiling
 import ./filler
-import ./front { Budget, GaveUp }
+import ./found { Found, bounds }
 import ./merged { Merged }
 import ./moves { Base, max_amount, roundings_in, workable }
 import ./overflow
 import ./plan { Plan, any_work, brief_budget, short_budget }
 import ./rival { Rival, best_counts, fits, value_in }
-import ./search { Found }
+import ./search
 import ./steps { Packing, Steps }
 import ./sums
-
-// Even at their quickest, this many listed sums take as long as a change, and so do this many
-// offers to a residue.
-const quick_sums = 4
-const quick_offers = 48
 
 // With a tolerance, the work of each way's turns, before it gets its whole budget.
 const shortest_turn = i128(1) << 20
@@ -118,7 +114,7 @@ fn solve_optional(catalog: Catalog, tolerance: Tolerance, max_memory: Size) -> S
   }
 
   found = solver.solve(rival)
-  chosen = catalog.audit(found.counts, found.value) else panic("the selection is allowed")
+  chosen = catalog.audit(found.counts, found.upper_bound) else panic("the selection is allowed")
   if not chosen.is_within(tolerance, catalog.required_value) {
     panic("the selection is as good as its bound says")
   }
@@ -167,7 +163,7 @@ fn Solver.accepted(self, packing: Packing, rival: Rival) -> Found? {
   is_enough = @bound - packing.value <= @allowed_loss()
     and (@tolerance > 0 or is_lightest(packing, @steps, @catalog.capacity))
   if not is_enough { return none }
-  Found { counts: packing.counts, value: ceiling.at_price(@catalog, @price, rival) }
+  Found { counts: packing.counts, upper_bound: ceiling.at_price(@catalog, @price, rival) }
 }
 
 fn Solver.allowed_loss(self) -> Int { allowed_loss(@bound + @catalog.required_value, @tolerance) }
@@ -209,7 +205,7 @@ fn Solver.simplified(self, merged: Merged) -> Found? {
   solver.search_price = @search_price
   solver.form = :merged
   found = try solver.solve_merged(merged.has_repeats, merged.rival)
-  Found { counts: merged.shared_out(found.counts), value: found.value }
+  Found { counts: merged.shared_out(found.counts), upper_bound: found.upper_bound }
 }
 
 fn Solver.solve_merged(self, has_repeats: Bool, rival: Rival) -> Found? {
@@ -245,7 +241,7 @@ fn Solver.before_table(self, plan: Plan, limit: i128, rival: Rival) -> Found? {
   claim if result is some(found) { bounds(found, @catalog, rival) }
 
   // Sums never take longer than an exact table, so they needn't keep to its budget.
-  sum_work = limit * quick_sums
+  sum_work = limit * most_sums_per_work
   if plan.fallback is :table and by_sums(@catalog, @max_memory, sum_work, rival) is some(found) {
     return found
   }
@@ -253,7 +249,7 @@ fn Solver.before_table(self, plan: Plan, limit: i128, rival: Rival) -> Found? {
   budget = Budget {
     ..plan.budget,
     work: min(plan.budget.work, limit),
-    residue_work: limit * quick_offers,
+    residue_offers: limit * most_offers_per_work,
   }
 
   if @exactly(budget, rival) is some(found) { return found }
@@ -270,7 +266,8 @@ fn Solver.by_table(self, rival: Rival) -> Found {
     panic("the plan has ruled out every refusal")
   }
 
-  Found { counts: entries.map(entry => chosen.counts[entry.item]), value: chosen.upper_bound }
+  counts = entries.map(entry => chosen.counts[entry.item])
+  Found { counts, upper_bound: chosen.upper_bound }
 }
 
 // Rounding can make an easy problem hard, as well as a hard one easy, and only trying tells which.
@@ -318,20 +315,20 @@ fn Solver.rounded(self, plan: Plan, budget: Budget, rival: Rival) -> Found? {
   var filled = @steps.packing_of(found.counts)
   @steps.fill(edit filled)
   better = if @greedy.value > filled.value { @greedy } else { filled }
-  unrounded = found.value + plan.most_lost
+  unrounded = found.upper_bound + plan.most_lost
   upper_bound = if unrounded <= @bound {
     unrounded
   } else {
     ceiling.at_price(@catalog, @price, rival)
   }
 
-  Found { counts: better.counts, value: upper_bound }
+  Found { counts: better.counts, upper_bound }
 }
 
 fn Solver.search(self, unit: Positive, known_value: i128, budget: Budget, rival: Rival) -> Found? {
   proved require fits(@catalog, rival)
   claim if result is some(found) {
-    value_in(@catalog.entries, rival) <= found.value + (unit - 1) * roundings_in(@catalog)
+    value_in(@catalog.entries, rival) <= found.upper_bound + (unit - 1) * roundings_in(@catalog)
   }
 
   if max(@catalog.capacity, @bound) >= max_amount { return none }
@@ -356,11 +353,6 @@ fn by_sums(catalog: Catalog, bytes: Size, work: i128, rival: Rival) -> Found? {
 fn is_lightest(packing: Packing, steps: Steps, capacity: Amount) -> Bool {
   weight = capacity - packing.room
   weight == 0 or steps.prefix_within(weight - 1).bound() < packing.value
-}
-
-// Whether the bound that was found holds for the rival.
-spec fn bounds(found: Found, catalog: Catalog, rival: [Int]) -> Bool {
-  value_in(catalog.entries, rival) <= found.value
 }
 
 // Whether a catalog, which has no faults, really is as large as a refusal says.

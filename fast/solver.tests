@@ -15,7 +15,7 @@ fn catalog_of(things: [Thing], capacity: Int) -> Catalog {
 }
 
 fn expect_as_good(found: Found, things: [Thing], catalog: Catalog, tolerance: Tolerance) {
-  chosen = catalog.audit(found.counts, found.value) else panic("the selection is allowed")
+  chosen = catalog.audit(found.counts, found.upper_bound) else panic("the selection is allowed")
   best = plain.solve(items_of(things), catalog.capacity, 0, plenty)
   expect chosen.is_within(tolerance) and chosen.upper_bound >= best.value
   if tolerance == 0 {

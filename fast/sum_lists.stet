@@ -1,8 +1,8 @@
 // Finds the least sum of some entries that other entries can complete, by meeting in the middle.
 // Where few sums can be made, listing them is much quicker than a bit for every number.
 
+import ./budget { GaveUp }
 import ./catalog { Entry }
-import ./front { GaveUp }
 
 // A list's positions have to fit in a u16.
 const max_sums = 1 << 15
@@ -10,10 +10,7 @@ const max_sums = 1 << 15
 // A listed sum takes at most this many of the table's cells in memory, with its share of the index.
 const cells_per_sum = 8
 
-// A listed sum takes about as long as this many bits of a bit set.
-pub const bits_per_sum = 512
-
-// `work_left` counts listed sums.
+// Each sum that it lists is a unit of work.
 pub type Lister { max_size: Size, pub readonly work_left: i128 }
 
 // It gives up before it takes more memory than a table of so many `cells`.

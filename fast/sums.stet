@@ -7,16 +7,12 @@ part proofs/sums
 import ../core/entries { Amount, Positive }
 import ../core/problem { Item }
 import ../core/table { bits_per_word, bytes_per_cell }
+import ./budget { GaveUp, words_per_work, work_per_bundle }
 import ./catalog { Catalog, Entry, Span, has_no_more_entries_than_items }
-import ./front { GaveUp }
+import ./found { Found }
 import ./rival { Rival, copies_in, fits, taken, value_in, weight_in }
-import ./search { Found }
 import ./sum_bits { closest_sum, rows_bytes, sums_of, words_written }
-import ./sum_lists { Lister, bits_per_sum }
-
-// Sorting a bundle and offering it to each round's lists take about as long as listing this many
-// sums.
-const sums_per_bundle = 16
+import ./sum_lists { Lister }
 
 pub fn is_evenly_dense(entries: [Entry]) -> Bool {
   claim if result { entries.size > 0 and are_as_dense(entries, entries[0]) }
@@ -46,12 +42,11 @@ type Sums { catalog: Catalog, totals: List<Int>, counts: List<Int>, bytes: Size,
 
 // Returns how many of each entry the table would take, and the most that a selection can be worth.
 // That comes from the sums that can be made, and not from the counts. It gives up if the weights
-// are too large to add up, or before it takes more than `bytes`, or longer than listing `work`
-// sums.
+// are too large to add up, or before it takes more than `bytes` or `work`.
 pub fn heaviest(catalog: Catalog, bytes: Size, work: i128, rival: Rival) -> Found fails GaveUp {
   proved require fits(catalog, rival)
   proved require catalog.entries.size > 0 and are_as_dense(catalog.entries, catalog.entries[0])
-  claim if succeeds { value_in(catalog.entries, rival) <= result.value }
+  claim if succeeds { value_in(catalog.entries, rival) <= result.upper_bound }
 
   factor = common_factor(catalog.entries)
   var sums = Sums.of(divided(catalog, factor, rival), bytes, work) else fail GaveUp {}
@@ -65,7 +60,8 @@ pub fn heaviest(catalog: Catalog, bytes: Size, work: i128, rival: Rival) -> Foun
 
   first = catalog.entries[0]
   proof value_follows_weight(catalog.entries, first, rival, most * factor)
-  Found { counts: take sums.counts, value: Int(i128(most * factor) * first.value / first.weight) }
+  upper_bound = Int(i128(most * factor) * first.value / first.weight)
+  Found { counts: take sums.counts, upper_bound }
 }
 
 // Returns the capacity, less what no selection could use since the weights share a factor.
@@ -169,10 +165,11 @@ fn Sums.make_in_stage(edit self, stage: Span, target: Int) -> Bool {
 fn Sums.largest_share(edit self, earlier: Span, later: Span, target: Int) -> Int? fails GaveUp {
   if later.end > @catalog.loose_count { return @share_by_bits(earlier, later, target) }
   bundles = @catalog.entries[earlier.start..later.end].sum(entry => entry.limit.bit_width())
-  @spend(bundles * sums_per_bundle)
+  @spend(bundles * work_per_bundle)
 
   // The lists give up once bit sets up to the target would have been as quick.
-  work = min(i128(target / bits_per_sum) * (later.end - earlier.start), @work_left)
+  work_per_entry = target / bits_per_word / words_per_work
+  work = min(i128(work_per_entry) * (later.end - earlier.start), @work_left)
   var lister = Lister(cells: min(target, @bytes / bytes_per_cell), work)
   share = @share_by_lists(edit lister, earlier, later, target) catch GaveUp(_) {
     @share_by_bits(earlier, later, target)
@@ -205,7 +202,7 @@ fn Sums.share_by_bits(edit self, earlier: Span, later: Span, target: Int) -> Int
 
 fn Sums.pay_for_row(edit self, span: Span, last: Int) fails GaveUp {
   if rows_bytes(last) > @bytes { fail GaveUp {} }
-  @spend(words_written(@catalog.entries[span.start..span.end], last) * bits_per_word / bits_per_sum)
+  @spend(words_written(@catalog.entries[span.start..span.end], last) / words_per_work)
 }
 
 fn Sums.spend(edit self, work: i128) fails GaveUp {

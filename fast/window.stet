@@ -13,7 +13,7 @@ pub data Bundle { owner: Size, copies: Int, weight: Int }
 // `bundle` is the position of the one that first made this sum, from the sum of earlier ones.
 data Sum { weight: Int, bundle: Size }
 
-// Each half lists the sums of its bundles up to `goal`, in order. `work` counts listed sums.
+// Each half lists the sums of its bundles up to `goal`, in order. Each is a unit of work.
 pub type Window {
   pub readonly goal: Int,
   pub readonly total: i128 = 0,
