@@ -168,7 +168,7 @@ proved.stet states these of `choose` and `subset_sum` themselves, whichever way 
 - **A subset sum** is never refused for memory if `max_memory` has 32 bytes for each 64 sums from 0 to the target, and the target times the number of items fits in an Int. By default, that covers any target up to 1,000,000,000, with up to nine billion items.
 - **`:overflow`** only happens if some allowed selection is worth 2^62 or more. Where it takes more than one item to overflow, this is checked on every refusal, by a proved check. If nothing is required, the items before a faulty one may be refused for overflow before its fault is reported.
 
-The proofs stop at finding a selection. One that failed a check would be a bug, and the call would panic. So would the table or the bit sets, if they refused a problem that was planned for them.
+The proofs stop at finding a selection. One that failed a check would be a bug, and the call would panic. So would the table or the bit sets, if they refused a problem that they were expected to solve.
 
 These are only tested:
 - That every call ends and none panics. The tests compare with trying every combination, and use numbers of every size.

@@ -13,7 +13,7 @@ import ./required { Problem, Split, extras_are_plain }
 import ./table { Axis, Scale }
 
 // A table that would solve the problem, with cells from 0 to `last`.
-data Plan { axis: Axis, last: Amount }
+data TableSize { axis: Axis, last: Amount }
 
 pub fn solve(items: [Item], capacity: Int, tolerance: Tolerance, max_memory: Size) -> Selection
     fails Refusal {
@@ -61,9 +61,9 @@ pub fn solve_optional(
   }
 
   unit = value_unit(entries, quick.value, required_value, tolerance)
-  by_weight = Plan { axis: :by_weight, last: room }
-  by_value = Plan { axis: :by_value(Scale { unit, capacity: room }), last: bound / unit }
-  Plan { axis, last } = quickest(entries, by_weight, by_value, max_memory)
+  by_weight = TableSize { axis: :by_weight, last: room }
+  by_value = TableSize { axis: :by_value(Scale { unit, capacity: room }), last: bound / unit }
+  TableSize { axis, last } = quickest(entries, by_weight, by_value, max_memory)
   var memory = table.memory_for(last)
   peak = table.peak(entries, axis, last, edit memory)
   prove bound < (bound / unit + 1) * unit
@@ -97,8 +97,9 @@ fn value_unit(
   loss / table.roundings(entries) + 1
 }
 
-// Returns the quicker plan, unless only the other fits in memory.
-fn quickest(entries: [Entry], a: Plan, b: Plan, max_memory: Size) -> Plan fails Refusal {
+// Returns the quicker table, unless only the other fits in memory.
+fn quickest(entries: [Entry], a: TableSize, b: TableSize, max_memory: Size) -> TableSize
+    fails Refusal {
   claim if succeeds { result == a or result == b }
   claim if succeeds { (result.last + 1) * table.bytes_per_cell <= max_memory }
 
@@ -110,9 +111,9 @@ fn quickest(entries: [Entry], a: Plan, b: Plan, max_memory: Size) -> Plan fails 
   smaller
 }
 
-fn Plan.bytes(self) -> i128 { (i128(@last) + 1) * table.bytes_per_cell }
+fn TableSize.bytes(self) -> i128 { (i128(@last) + 1) * table.bytes_per_cell }
 
-fn Plan.work(self, entries: [Entry]) -> i128 {
+fn TableSize.work(self, entries: [Entry]) -> i128 {
   work = (i128(@last) + 1) * table.passes(entries, @axis)
   if @axis is :by_weight and is_evenly_dense(entries) { work / table.bits_per_word } else { work }
 }

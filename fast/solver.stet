@@ -13,11 +13,11 @@ import ./budget { Budget, GaveUp, most_offers_per_work, most_sums_per_work }
 import ./catalog { Catalog, Intake, best_fits, intake_of, nothing_is_allowed }
 import ./ceiling
 import ./filler
+import ./forecast { Forecast, any_work, brief_budget, short_budget }
 import ./found { Found, bounds }
 import ./merged { Merged }
 import ./moves { Base, max_amount, roundings_in, workable }
 import ./overflow
-import ./plan { Plan, any_work, brief_budget, short_budget }
 import ./rival { Rival, best_counts, fits, value_in }
 import ./search
 import ./steps { Packing, Steps }
@@ -146,13 +146,13 @@ fn Solver.solve(take self, rival: Rival) -> Found fails Refusal {
   claim if fails refusal { is_too_large(refusal, old @catalog, old @max_memory) }
 
   if @accepted(@greedy, rival) is some(found) { return found }
-  plan = @plan(@tolerance)
-  if plan.is_quick() { return @by_plan(plan, rival) }
-  if @briefly(plan, rival) is some(found) { return found }
+  forecast = @forecast(@tolerance)
+  if forecast.is_quick() { return @by_forecast(forecast, rival) }
+  if @briefly(forecast, rival) is some(found) { return found }
   merged = Merged(@catalog, rival)
   if @simplified(merged) is some(found) { return found }
   if not merged.has_repeats { @form = :distinct }
-  @by_plan(plan, rival)
+  @by_forecast(forecast, rival)
 }
 
 // Returns a packing's counts, if the bound shows that it's good enough.
@@ -176,19 +176,19 @@ fn Solver.fullest(self, budget: Budget) -> Packing {
   packing
 }
 
-fn Solver.plan(self, tolerance: Tolerance) -> Plan {
+fn Solver.forecast(self, tolerance: Tolerance) -> Forecast {
   claim result.is_for(@catalog, @max_memory)
 
-  plan = Plan(@catalog, Int(@greedy.value), @bound, tolerance, @max_memory)
-  if @form is :merged { plan.after_merging(@catalog) } else { plan }
+  forecast = Forecast(@catalog, Int(@greedy.value), @bound, tolerance, @max_memory)
+  if @form is :merged { forecast.after_merging(@catalog) } else { forecast }
 }
 
-fn Solver.briefly(self, plan: Plan, rival: Rival) -> Found? {
-  proved require fits(@catalog, rival) and plan.is_for(@catalog, @max_memory)
+fn Solver.briefly(self, forecast: Forecast, rival: Rival) -> Found? {
+  proved require fits(@catalog, rival) and forecast.is_for(@catalog, @max_memory)
   claim if result is some(found) { bounds(found, @catalog, rival) }
 
   budget = brief_budget(@catalog, @max_memory)
-  if plan.unit > 1 and @rounded(plan, budget, rival) is some(found) { return found }
+  if forecast.unit > 1 and @rounded(forecast, budget, rival) is some(found) { return found }
   @exactly(budget, rival)
 }
 
@@ -213,21 +213,26 @@ fn Solver.solve_merged(self, has_repeats: Bool, rival: Rival) -> Found? {
   claim if result is some(found) { bounds(found, @catalog, rival) }
 
   if @accepted(@greedy, rival) is some(found) { return found }
-  plan = @plan(@tolerance)
-  if @accepted(@fullest(plan.fill_budget(@catalog)), rival) is some(found) { return found }
+  forecast = @forecast(@tolerance)
+  if @accepted(@fullest(forecast.fill_budget(@catalog)), rival) is some(found) { return found }
   if not has_repeats { return none }
-  @by_plan(plan, rival) catch _ { return none }
+  @by_forecast(forecast, rival) catch _ { return none }
 }
 
-fn Solver.by_plan(self, plan: Plan, rival: Rival) -> Found fails Refusal {
+fn Solver.by_forecast(self, forecast: Forecast, rival: Rival) -> Found fails Refusal {
   proved require fits(@catalog, rival) and @catalog.has_slots(rival)
-  proved require plan.is_for(@catalog, @max_memory)
+  proved require forecast.is_for(@catalog, @max_memory)
   claim if succeeds { bounds(result, @catalog, rival) }
   claim if fails refusal and @catalog.is_faithful() { is_too_large(refusal, @catalog, @max_memory) }
 
-  tried = if plan.unit == 1 { @before_table(plan, any_work, rival) } else { @by_turns(plan, rival) }
+  tried = if forecast.unit == 1 {
+    @before_table(forecast, any_work, rival)
+  } else {
+    @by_turns(forecast, rival)
+  }
+
   if take tried is some(found) { return found }
-  match plan.fallback {
+  match forecast.fallback {
     :table => @by_table(rival)
     :bit_sets => by_sums(@catalog, @max_memory, any_work, rival) else panic("the bit sets fit")
     :refusal(shortage) => fail :too_much_memory(shortage)
@@ -236,24 +241,29 @@ fn Solver.by_plan(self, plan: Plan, rival: Rival) -> Found fails Refusal {
 
 // Does all that exact mode does short of filling a table, but gives up on any step that would take
 // longer than `limit` work.
-fn Solver.before_table(self, plan: Plan, limit: i128, rival: Rival) -> Found? {
+fn Solver.before_table(self, forecast: Forecast, limit: i128, rival: Rival) -> Found? {
   proved require fits(@catalog, rival)
   claim if result is some(found) { bounds(found, @catalog, rival) }
 
   // Sums never take longer than an exact table, so they needn't keep to its budget.
   sum_work = limit * most_sums_per_work
-  if plan.fallback is :table and by_sums(@catalog, @max_memory, sum_work, rival) is some(found) {
+  if forecast.fallback is :table
+      and by_sums(@catalog, @max_memory, sum_work, rival) is some(found) {
     return found
   }
 
   budget = Budget {
-    ..plan.budget,
-    work: min(plan.budget.work, limit),
+    ..forecast.budget,
+    work: min(forecast.budget.work, limit),
     residue_offers: limit * most_offers_per_work,
   }
 
   if @exactly(budget, rival) is some(found) { return found }
-  if plan.fallback is :bit_sets { by_sums(@catalog, @max_memory, sum_work, rival) } else { none }
+  if forecast.fallback is :bit_sets {
+    by_sums(@catalog, @max_memory, sum_work, rival)
+  } else {
+    none
+  }
 }
 
 fn Solver.by_table(self, rival: Rival) -> Found {
@@ -263,7 +273,7 @@ fn Solver.by_table(self, rival: Rival) -> Found {
   Catalog { entries, capacity, required_value, .. } = @catalog
   items = @catalog.items(rival)
   chosen = plain.solve_optional(items, capacity, required_value, @tolerance, @max_memory) catch _ {
-    panic("the plan has ruled out every refusal")
+    panic("the forecast has ruled out every refusal")
   }
 
   counts = entries.map(entry => chosen.counts[entry.item])
@@ -272,30 +282,33 @@ fn Solver.by_table(self, rival: Rival) -> Found {
 
 // Rounding can make an easy problem hard, as well as a hard one easy, and only trying tells which.
 // So the two ways take turns, which get longer.
-fn Solver.by_turns(self, plan: Plan, rival: Rival) -> Found? {
-  proved require fits(@catalog, rival) and plan.is_for(@catalog, @max_memory)
+fn Solver.by_turns(self, forecast: Forecast, rival: Rival) -> Found? {
+  proved require fits(@catalog, rival) and forecast.is_for(@catalog, @max_memory)
   claim if result is some(found) { bounds(found, @catalog, rival) }
 
-  if plan.is_quick() and plan.fallback is :table { return @rounded(plan, plan.budget, rival) }
-  last = min(plan.budget.work, longest_turn)
+  if forecast.is_quick() and forecast.fallback is :table {
+    return @rounded(forecast, forecast.budget, rival)
+  }
+
+  last = min(forecast.budget.work, longest_turn)
   var work = shortest_turn
   loop {
     budget = short_budget(@catalog, min(work, last), @max_memory)
-    if @rounded(plan, budget, rival) is some(found) { return found }
+    if @rounded(forecast, budget, rival) is some(found) { return found }
     if work >= last { break }
     if @exactly(budget, rival) is some(found) { return found }
     work *= 4
   }
 
-  @as_if_exact(plan, rival) else @rounded(plan, plan.budget, rival)
+  @as_if_exact(forecast, rival) else @rounded(forecast, forecast.budget, rival)
 }
 
 // Takes exact mode's very steps, so that a tolerance can't be slow where those are quick.
-fn Solver.as_if_exact(self, plan: Plan, rival: Rival) -> Found? {
+fn Solver.as_if_exact(self, forecast: Forecast, rival: Rival) -> Found? {
   proved require fits(@catalog, rival)
   claim if result is some(found) { bounds(found, @catalog, rival) }
 
-  @before_table(@plan(0), plan.patience, rival)
+  @before_table(@forecast(0), forecast.patience, rival)
 }
 
 fn Solver.exactly(self, budget: Budget, rival: Rival) -> Found? {
@@ -305,17 +318,17 @@ fn Solver.exactly(self, budget: Budget, rival: Rival) -> Found? {
   by_sums(@catalog, budget.bytes, budget.work, rival) else @search(1, @greedy.value, budget, rival)
 }
 
-fn Solver.rounded(self, plan: Plan, budget: Budget, rival: Rival) -> Found? {
-  proved require fits(@catalog, rival) and plan.is_for(@catalog, @max_memory)
+fn Solver.rounded(self, forecast: Forecast, budget: Budget, rival: Rival) -> Found? {
+  proved require fits(@catalog, rival) and forecast.is_for(@catalog, @max_memory)
   claim if result is some(found) { bounds(found, @catalog, rival) }
 
-  found = try @search(plan.unit, @greedy.value - plan.most_lost, budget, rival)
+  found = try @search(forecast.unit, @greedy.value - forecast.most_lost, budget, rival)
 
   // Rounding ignores what's worth less than a unit, though there may be room for it.
   var filled = @steps.packing_of(found.counts)
   @steps.fill(edit filled)
   better = if @greedy.value > filled.value { @greedy } else { filled }
-  unrounded = found.upper_bound + plan.most_lost
+  unrounded = found.upper_bound + forecast.most_lost
   upper_bound = if unrounded <= @bound {
     unrounded
   } else {

@@ -35,7 +35,7 @@ pub type Fallback = table | bit_sets | refusal(Shortage)
 // Values are rounded down to a multiple of `unit`, which costs no selection more than `most_lost`.
 // `patience` is the work that takes about half as long as the fallback, up to `max_work`. Before a
 // refusal, only the budget is a limit.
-pub data Plan {
+pub data Forecast {
   unit: Positive,
   most_lost: Amount,
   budget: Budget,
@@ -43,13 +43,13 @@ pub data Plan {
   patience: i128,
 }
 
-pub fn Plan.new(
+pub fn Forecast.new(
   catalog: Catalog,
   greedy_value: Int,
   bound: Amount,
   tolerance: Tolerance,
   max_memory: Size,
-) -> Plan {
+) -> Forecast {
   require catalog.entries.size > 0
   claim result.is_for(catalog, max_memory)
 
@@ -58,38 +58,38 @@ pub fn Plan.new(
   needed = cells * table.bytes_per_cell
   budget = budget_before_table(catalog, cells, max_memory)
   patience = min(cells * bundles_in(catalog) / cells_per_work / 2, max_work)
-  var plan = Plan { unit, most_lost, budget, fallback: :table, patience }
+  var forecast = Forecast { unit, most_lost, budget, fallback: :table, patience }
 
   // Without rounding, the two axes give the same answer.
   if unit > 1 and is_by_weight(catalog, bound / unit, max_memory) {
-    (plan.unit, plan.most_lost) = (1, 0)
-    if not plan.is_quick() {
-      plan.budget = budget_before_table(catalog, i128(catalog.capacity) + 1, max_memory)
+    (forecast.unit, forecast.most_lost) = (1, 0)
+    if not forecast.is_quick() {
+      forecast.budget = budget_before_table(catalog, i128(catalog.capacity) + 1, max_memory)
     }
   }
 
   has_table = needed <= max_memory
-  if has_table and plan.unit == 1 { return plan }
+  if has_table and forecast.unit == 1 { return forecast }
   if sure_cost(catalog, max_memory) is some(words)
       and (not has_table or work_before(words) < budget.work) {
-    plan.budget = short_budget(catalog, work_before(words), max_memory)
-    plan.fallback = :bit_sets
-    plan.patience = min(words / words_per_work / 2, max_work)
+    forecast.budget = short_budget(catalog, work_before(words), max_memory)
+    forecast.fallback = :bit_sets
+    forecast.patience = min(words / words_per_work / 2, max_work)
   } else if not has_table {
-    plan.budget = short_budget(catalog, max_work, max_memory)
-    plan.fallback = :refusal(Shortage { needed, max_memory })
-    plan.patience = any_work
+    forecast.budget = short_budget(catalog, max_work, max_memory)
+    forecast.fallback = :refusal(Shortage { needed, max_memory })
+    forecast.patience = any_work
   }
 
-  plan
+  forecast
 }
 
 // Whether even the fallback takes so little time that there's no point in simplifying the problem.
-pub fn Plan.is_quick(self) -> Bool { @budget.work < brief_work }
+pub fn Forecast.is_quick(self) -> Bool { @budget.work < brief_work }
 
-// Adapts a merged catalog's plan.
-pub fn Plan.after_merging(take self, catalog: Catalog) -> Plan {
-  claim result == Plan { ..old self, budget: result.budget }
+// Adapts a merged catalog's forecast.
+pub fn Forecast.after_merging(take self, catalog: Catalog) -> Forecast {
+  claim result == Forecast { ..old self, budget: result.budget }
 
   match @fallback {
     // A search that would have finished with the copies listed one by one shouldn't give up.
@@ -104,7 +104,7 @@ pub fn Plan.after_merging(take self, catalog: Catalog) -> Plan {
 
 // Returns the filler's budget, which adds little to the time of what would come next, and a few
 // tenths of a second at most.
-pub fn Plan.fill_budget(self, catalog: Catalog) -> Budget {
+pub fn Forecast.fill_budget(self, catalog: Catalog) -> Budget {
   var work = min(@patience, max_work) / 4
   if sure_cost(catalog, @budget.bytes) is some(words) { work = min(work, work_before(words)) }
   Budget { ..@budget, work }
@@ -177,9 +177,9 @@ fn rounding(catalog: Catalog, greedy_value: Int, tolerance: Tolerance) -> (Posit
   (slack + 1, slack * roundings)
 }
 
-// Whether a plan allows for all of its roundings, and would only refuse the caller's items if they
-// really are short of memory.
-pub spec fn Plan.is_for(self, catalog: Catalog, max_memory: Int) -> Bool {
+// Whether a forecast allows for all of its roundings, and would only refuse the caller's items if
+// they really are short of memory.
+pub spec fn Forecast.is_for(self, catalog: Catalog, max_memory: Int) -> Bool {
   @most_lost == (@unit - 1) * roundings_in(catalog)
     and if @fallback is :refusal(shortage) and catalog.is_faithful() {
       is_short(shortage, catalog.capacity, max_memory)
