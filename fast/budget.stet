@@ -20,8 +20,8 @@ pub data GaveUp {}
 // Merging, for each entry.
 pub const work_per_merge = 16
 
-// Shuffling the filler's ties and going over them, for each one.
-pub const work_per_tie = 4
+// Shuffling the filler's top-ups and going over them, for each one.
+pub const work_per_top_up = 4
 
 // Sorting a bundle, and offering it to each round's lists of sums.
 pub const work_per_bundle = 16

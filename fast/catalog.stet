@@ -41,7 +41,7 @@ pub type Intake = optional(Catalog) | required(Problem)
 
 // The groups' members so far, in the items' order. The loose entries are in a list of their own,
 // which stays in registers, and is slower as a field here.
-data Listing {
+data Reader {
   capacity: Amount,
   item_count: Size,
   given: ProofOnly<List<Item>> = proof_only([]),
@@ -86,22 +86,22 @@ pub inline fn intake_of<T: Any>(
     fail :negative_capacity
   }
 
-  var listing = Listing { capacity: room, item_count: items.size }, loose = List<Entry>()
+  var reader = Reader { capacity: room, item_count: items.size }, loose = List<Entry>()
   var tally = Tally {}
   loose.reserve_exact(items.size)
   for at, each in items {
-    invariant listing.given == items[..at].map(describe) and listing.is_faithful(loose)
-    invariant tally.given == listing.given and tally.is_faithful(plan)
+    invariant reader.given == items[..at].map(describe) and reader.is_faithful(loose)
+    invariant tally.given == reader.given and tally.is_faithful(plan)
 
     // A later requirement may use a name for the other kind of group, so none is forgotten.
-    invariant listing.keeps_names()
+    invariant reader.keeps_names()
 
     // If `item` were moved below, every item's name would be copied, and not just one for each run.
     item = describe(each)
     if is_requirement(item.rule) {
       rest = [copy item] + items[at + 1..].map(describe)
       tally.add_all(plan, rest, at)
-      return (:required(listing.followed_by(loose, rest)), tally)
+      return (:required(reader.followed_by(loose, rest)), tally)
     }
 
     limit = limit_of(item.weight, item.value, item.rule, at, room) catch refusal {
@@ -113,23 +113,17 @@ pub inline fn intake_of<T: Any>(
 
       // What's required may leave too little room for this item to overflow.
       tally.add_all(plan, rest, at)
-      return (:required(listing.followed_by(loose, rest)), tally)
+      return (:required(reader.followed_by(loose, rest)), tally)
     }
 
     tally.add(plan, item, at)
-    listing.add(edit loose, item, at, limit)
+    reader.add(edit loose, item, at, limit)
   }
 
-  (:optional(listing.gathered(loose)), tally)
+  (:optional(reader.gathered(loose)), tally)
 }
 
-inline fn Listing.add(
-  edit self,
-  edit loose: List<Entry>,
-  take item: Item,
-  at: Size,
-  limit: Amount,
-) {
+inline fn Reader.add(edit self, edit loose: List<Entry>, take item: Item, at: Size, limit: Amount) {
   proved require @is_faithful(loose) and @keeps_names() and at == @given.size
   proved require not is_faulty(item) and not is_requirement(item.rule)
   proved require is_limit(limit, item.weight, item.rule, @capacity)
@@ -155,7 +149,7 @@ inline fn Listing.add(
   }
 }
 
-inline fn Listing.is_latest(self, name: Str) -> Bool {
+inline fn Reader.is_latest(self, name: Str) -> Bool {
   (@runs.last() is some(run) and run.name == name)
     or (@idlers.last() is some(idler) and idler.name == name)
 }
@@ -196,7 +190,7 @@ inline fn note_member(edit runs: List<Run>, take name: Text, at: Size) {
 }
 
 // Turns the entries so far back into items, and adds the rest of the caller's.
-fn Listing.followed_by(take self, take loose: List<Entry>, take rest: List<Item>) -> Problem {
+fn Reader.followed_by(take self, take loose: List<Entry>, take rest: List<Item>) -> Problem {
   proved require @is_faithful(loose) and @keeps_names() and @item_count == @given.size + rest.size
   claim result.is_faithful() and result.given == @given + rest and result.capacity == @capacity
 
@@ -234,12 +228,12 @@ fn Listing.followed_by(take self, take loose: List<Entry>, take rest: List<Item>
 }
 
 // Puts the entries in their stages' order.
-fn Listing.gathered(take self, take loose: List<Entry>) -> Catalog {
+fn Reader.gathered(take self, take loose: List<Entry>) -> Catalog {
   proved require @is_faithful(loose) and @item_count == @given.size <= 1 << 48
   claim result.is_faithful() and result.given == @given and result.capacity == @capacity
   claim result.required_value == 0
 
-  Listing { capacity, item_count, given, members, runs, .. } = take self
+  Reader { capacity, item_count, given, members, runs, .. } = take self
   loose_count = loose.size
   var entries = loose, groups = List<Span>()
   if not runs.is_empty() { groups = append_groups(edit entries, members, runs, given) }

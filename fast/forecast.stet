@@ -10,7 +10,7 @@ import ./menu { bytes_per_bundle }
 import ./moves { roundings_in }
 import ./residues { bytes_per_residue }
 import ./search { few_residues }
-import ./sums { is_evenly_dense, is_sure, sure_cost }
+import ./sums { bit_set_words, bit_sets_suffice, is_evenly_dense }
 
 // A search may do a unit of work for this many of the cells that it would save, so that one which
 // gives up has added little to the table's time.
@@ -70,7 +70,7 @@ pub fn Forecast.new(
 
   has_table = needed <= max_memory
   if has_table and forecast.unit == 1 { return forecast }
-  if sure_cost(catalog, max_memory) is some(words)
+  if bit_set_words(catalog, max_memory) is some(words)
       and (not has_table or work_before(words) < budget.work) {
     forecast.budget = short_budget(catalog, work_before(words), max_memory)
     forecast.fallback = :bit_sets
@@ -106,7 +106,7 @@ pub fn Forecast.after_merging(take self, catalog: Catalog) -> Forecast {
 // tenths of a second at most.
 pub fn Forecast.fill_budget(self, catalog: Catalog) -> Budget {
   var work = min(@patience, max_work) / 4
-  if sure_cost(catalog, @budget.bytes) is some(words) { work = min(work, work_before(words)) }
+  if bit_set_words(catalog, @budget.bytes) is some(words) { work = min(work, work_before(words)) }
   Budget { ..@budget, work }
 }
 
@@ -183,6 +183,6 @@ pub spec fn Forecast.is_for(self, catalog: Catalog, max_memory: Int) -> Bool {
   @most_lost == (@unit - 1) * roundings_in(catalog)
     and if @fallback is :refusal(shortage) and catalog.is_faithful() {
       is_short(shortage, catalog.capacity, max_memory)
-        and not is_sure(catalog.given, catalog.capacity, max_memory)
+        and not bit_sets_suffice(catalog.given, catalog.capacity, max_memory)
     }
 }

@@ -186,10 +186,12 @@ pub fn best_pair(earlier: [Change], later: [Change], room: Int) -> Pair? {
       marks: a.marks | b.marks,
     }
 
-    if best is some(Pair { total: rival, .. }) {
-      if total.value < rival.value { continue }
-      if total.value == rival.value and total.weight > rival.weight { continue }
-      if total.value == rival.value and total.weight == rival.weight { total.marks |= rival.marks }
+    if best?.total is some(so_far) {
+      if total.value < so_far.value { continue }
+      if total.value == so_far.value and total.weight > so_far.weight { continue }
+      if total.value == so_far.value and total.weight == so_far.weight {
+        total.marks |= so_far.marks
+      }
     }
 
     best = Pair { earlier: a, later: b, total }

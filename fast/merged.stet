@@ -39,7 +39,7 @@ data Kind {
 data Kinds { list: List<Kind> = [], places: Map<List<(Int, Int)>, Size> = Map() }
 
 // The merged catalog so far.
-data Listing {
+data Draft {
   capacity: Amount,
   entries: List<Entry> = [],
   loose_count: Size = 0,
@@ -76,33 +76,32 @@ pub fn Merged.new(original: read Catalog, rival: Rival) -> Merged {
   proof totals_join(entries, loose_count, entries.size, rival)
   proof each_is_lighter(loose.list)
   proof each_is_lighter(grouped.list)
-  var listing = Listing { capacity }
+  var draft = Draft { capacity }
   for done, kind in loose.list {
-    invariant listing.is_sound() and listing.capacity == capacity and listing.groups.is_empty()
-    invariant weight_of(listing.lots) == weight_of_all(loose.list[..done])
-    invariant value_of(listing.lots) == value_of_all(loose.list[..done])
+    invariant draft.is_sound() and draft.capacity == capacity and draft.groups.is_empty()
+    invariant weight_of(draft.lots) == weight_of_all(loose.list[..done])
+    invariant value_of(draft.lots) == value_of_all(loose.list[..done])
 
-    listing.add_loose(kind)
+    draft.add_loose(kind)
   }
 
   for done, kind in grouped.list {
-    invariant listing.is_sound() and listing.capacity == capacity
-    invariant weight_of(listing.lots)
+    invariant draft.is_sound() and draft.capacity == capacity
+    invariant weight_of(draft.lots)
       == weight_of_all(loose.list) + weight_of_all(grouped.list[..done])
-    invariant value_of(listing.lots)
-      == value_of_all(loose.list) + value_of_all(grouped.list[..done])
+    invariant value_of(draft.lots) == value_of_all(loose.list) + value_of_all(grouped.list[..done])
 
-    listing.add_groups(kind)
+    draft.add_groups(kind)
   }
 
-  merged_rival: Rival = proof_only(counts_of(listing.lots))
-  proof lots_make_a_rival(listing)
+  merged_rival: Rival = proof_only(counts_of(draft.lots))
+  proof lots_make_a_rival(draft)
   Merged {
     catalog: Catalog {
-      item_count: listing.entries.size,
-      entries: take listing.entries,
-      loose_count: listing.loose_count,
-      groups: take listing.groups,
+      item_count: draft.entries.size,
+      entries: take draft.entries,
+      loose_count: draft.loose_count,
+      groups: take draft.groups,
       capacity,
       given: proof_only([]),
       required_value,
@@ -111,7 +110,7 @@ pub fn Merged.new(original: read Catalog, rival: Rival) -> Merged {
     has_repeats: loose.list.size + grouped.list.size < loose_count + groups.size,
     original,
     firsts,
-    sources: take listing.sources,
+    sources: take draft.sources,
   }
 }
 
@@ -142,7 +141,7 @@ fn numbers_of(members: [Entry]) -> List<(Int, Int)> {
   members.map(entry => (Int(entry.weight), Int(entry.value)))
 }
 
-fn Listing.add_loose(edit self, kind: Kind) {
+fn Draft.add_loose(edit self, kind: Kind) {
   require kind.members.size == 1
   proved require @is_sound() and @groups.is_empty()
   proved require kind.is_sound() and weight_of(kind.lots) <= @capacity
@@ -159,7 +158,7 @@ fn Listing.add_loose(edit self, kind: Kind) {
 // Adds bundles of a kind's groups, in each of which they all make the same choice. However the
 // groups that are left choose, some choice is made by at least an even share of them. So a bundle
 // of that many loses no selection, and 100,000 groups of five become about 60.
-fn Listing.add_groups(edit self, kind: Kind) {
+fn Draft.add_groups(edit self, kind: Kind) {
   proved require @is_sound() and kind.is_sound() and weight_of(kind.lots) <= @capacity
   claim @is_sound() and @has_added(old self, kind.lots)
 
@@ -183,7 +182,7 @@ fn Listing.add_groups(edit self, kind: Kind) {
 }
 
 // The rival picks the member at `pick`, or nothing if that's past the last.
-fn Listing.add_bundle(edit self, kind: Kind, copies: Positive, pick: ProofOnly<Int>) {
+fn Draft.add_bundle(edit self, kind: Kind, copies: Positive, pick: ProofOnly<Int>) {
   spec picked = shift_at(kind.members, pick)
 
   proved require @is_sound() and pick >= 0 and copies * picked.weight <= @capacity

@@ -57,7 +57,7 @@ pub fn solve(take intake: Intake, tolerance: Tolerance, max_memory: Size) -> Sel
   claim if succeeds { nothing_beats(items, capacity, result.upper_bound) }
   claim if succeeds { is_close(result.value, result.upper_bound, tolerance) }
   claim if fails refusal { is_fair(refusal, items, capacity, max_memory) }
-  claim if fails :too_much_memory(_) { not sums.is_sure(items, capacity, max_memory) }
+  claim if fails :too_much_memory(_) { not sums.bit_sets_suffice(items, capacity, max_memory) }
 
   match take intake {
     :optional(catalog) => {
@@ -80,7 +80,7 @@ fn solve_split(split: Split, tolerance: Tolerance, max_memory: Size) -> Selectio
   claim if succeeds { nothing_beats(items, capacity, result.upper_bound) }
   claim if succeeds { is_close(result.value, result.upper_bound, tolerance) }
   claim if fails refusal { is_fair(refusal, items, capacity, max_memory) }
-  claim if fails :too_much_memory(_) { not sums.is_sure(items, capacity, max_memory) }
+  claim if fails :too_much_memory(_) { not sums.bit_sets_suffice(items, capacity, max_memory) }
 
   proof extras_are_plain(split)
   proof value_carries_over(split, half_range - 1 - split.value)
@@ -168,7 +168,7 @@ fn Solver.accepted(self, packing: Packing, rival: Rival) -> Found? {
 
 fn Solver.allowed_loss(self) -> Int { allowed_loss(@bound + @catalog.required_value, @tolerance) }
 
-// Returns the greedy selection with its ties at the margin broken to fill the capacity.
+// Returns the greedy selection with its choices at the margin changed to fill the capacity.
 fn Solver.fullest(self, budget: Budget) -> Packing {
   slack = min(i128(@allowed_loss()) * @price.per_weight / @price.value, i128(@catalog.capacity))
   var packing = @steps.packing_of(filler.fullest(@catalog, @price, Int(slack), budget))
@@ -373,8 +373,8 @@ spec fn is_too_large(refusal: Refusal, catalog: Catalog, max_memory: Int) -> Boo
   Catalog { given, capacity, required_value, .. } = catalog
   match refusal {
     :overflow => not nothing_beats(given, capacity, half_range - 1 - required_value)
-    :too_much_memory(shortage) =>
-      is_short(shortage, capacity, max_memory) and not sums.is_sure(given, capacity, max_memory)
+    :too_much_memory(shortage) => is_short(shortage, capacity, max_memory)
+      and not sums.bit_sets_suffice(given, capacity, max_memory)
     else => false
   }
 }

@@ -23,8 +23,8 @@ pub fn is_evenly_dense(entries: [Entry]) -> Bool {
 }
 
 // If `heaviest` can't fail for lack of `bytes`, returns about how many words its bit sets write.
-pub fn sure_cost(catalog: Catalog, bytes: Size) -> i128? {
-  claim if catalog.is_faithful() and is_sure(catalog.given, catalog.capacity, bytes) {
+pub fn bit_set_words(catalog: Catalog, bytes: Size) -> i128? {
+  claim if catalog.is_faithful() and bit_sets_suffice(catalog.given, catalog.capacity, bytes) {
     catalog.entries.size == 0 or result is not none
   }
 
@@ -217,7 +217,7 @@ pub spec fn are_as_dense(entries: [Entry], first: Entry) -> Bool {
 }
 
 // Whether it's a subset sum whose totals fit in an Int, and whose bit sets fit in `bytes`.
-pub spec fn is_sure(items: [Item], capacity: Int, bytes: Int) -> Bool {
+pub spec fn bit_sets_suffice(items: [Item], capacity: Int, bytes: Int) -> Bool {
   (every item in items { item.value == item.weight })
     and capacity * items.size <= Int.max_value()
     and 32 * (capacity / 64 + 1) <= bytes

@@ -72,14 +72,14 @@ spec fn are_runs(runs: [Run], members: [Entry], items: [Item]) -> Bool {
   }
 }
 
-spec fn Listing.is_faithful(self, loose: [Entry]) -> Bool {
+spec fn Reader.is_faithful(self, loose: [Entry]) -> Bool {
   stand_for(loose + @members, @given, @capacity)
     and are_loose(loose, @given)
     and are_runs(@runs, @members, @given)
 }
 
 // Whether each group's name is still known, from an item that's no later than any of its members.
-spec fn Listing.keeps_names(self) -> Bool {
+spec fn Reader.keeps_names(self) -> Bool {
   (every idler in @idlers {
     @given.get(idler.item) is some(item)
       and item.weight == idler.weight
@@ -101,13 +101,13 @@ spec fn are_restored(items: [Item], given: [Item], capacity: Int) -> Bool {
     and every at, item in items { item == blank_item or stands_in(item, given[at], capacity) }
 }
 
-proof fn restored_stand_in(listing: Listing, loose: [Entry], items: [Item]) {
-  require listing.is_faithful(loose), listing.keeps_names()
-  require are_restored(items, listing.given, listing.capacity)
-  require every entry in loose + listing.members { items[entry.item] != blank_item }
-  require every idler in listing.idlers { items[idler.item] != blank_item }
-  claim every at, item in listing.given { stands_in(items[at], item, listing.capacity) }
-  claim every at, item in listing.given {
+proof fn restored_stand_in(reader: Reader, loose: [Entry], items: [Item]) {
+  require reader.is_faithful(loose), reader.keeps_names()
+  require are_restored(items, reader.given, reader.capacity)
+  require every entry in loose + reader.members { items[entry.item] != blank_item }
+  require every idler in reader.idlers { items[idler.item] != blank_item }
+  claim every at, item in reader.given { stands_in(items[at], item, reader.capacity) }
+  claim every at, item in reader.given {
     if item.rule is :one_of(_) {
       any kept in 0..at + 1 { items[kept].rule == item.rule }
     }

@@ -114,13 +114,13 @@ spec fn are_numbered(entries: [Entry], lots: [Lot]) -> Bool {
   }
 }
 
-spec fn Listing.is_sound(self) -> Bool {
+spec fn Draft.is_sound(self) -> Bool {
   are_numbered(@entries, @lots)
     and is_laid_out(@entries.size, @loose_count, @groups)
     and every group in @groups { count_of(@lots[group.start..group.end]) <= 1 }
 }
 
-spec fn Listing.has_added(self, before: Listing, lots: [Lot]) -> Bool {
+spec fn Draft.has_added(self, before: Draft, lots: [Lot]) -> Bool {
   @capacity == before.capacity
     and weight_of(@lots) == weight_of(before.lots) + weight_of(lots)
     and value_of(@lots) == value_of(before.lots) + value_of(lots)
@@ -128,16 +128,14 @@ spec fn Listing.has_added(self, before: Listing, lots: [Lot]) -> Bool {
 
 spec fn counts_of(lots: [Lot]) -> [Int] { lots.map(lot => lot.count) }
 
-proof fn lots_make_a_rival(listing: Listing) {
-  require listing.is_sound()
+proof fn lots_make_a_rival(draft: Draft) {
+  require draft.is_sound()
 
-  spec (entries, rival) = (listing.entries, counts_of(listing.lots))
-  claim weight_in(entries, rival) == weight_of(listing.lots)
-  claim value_in(entries, rival) == value_of(listing.lots)
-  claim every group in listing.groups {
-    copies_in(entries[group.start..group.end], rival) <= 1
-  } by {
-    lots_are_taken(entries, listing.lots, group.start, group.end)
+  spec (entries, rival) = (draft.entries, counts_of(draft.lots))
+  claim weight_in(entries, rival) == weight_of(draft.lots)
+  claim value_in(entries, rival) == value_of(draft.lots)
+  claim every group in draft.groups { copies_in(entries[group.start..group.end], rival) <= 1 } by {
+    lots_are_taken(entries, draft.lots, group.start, group.end)
   }
 }
 
