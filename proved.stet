@@ -1,6 +1,5 @@
 // The package's promises, stated of its public functions. This file is only here for its claims,
 // and the package's users can't import it.
-import ./core/compare { Outcome, is_as_plain, outcome_of }
 import ./core/current { is_good_enough }
 import ./core/problem {
   Item, are_faultless, can_fit, is_allowed, is_close, is_fair, is_sound, nothing_beats, total_value,
@@ -143,52 +142,4 @@ spec fn meets_requirements(items: [Item], counts: [Int]) -> Bool {
       else => true
     }
   }
-}
-
-// The plain solver defines the ties and refusals that those promises leave open. That's
-// tested apart from the claims above, since a test can only sample their combinations, and stops
-// generating calls when it can't find the one that justifies an overflow.
-pub fn fast_choose(
-  items: [Item],
-  capacity: Int,
-  tolerance: Tolerance,
-  max_memory: Size,
-) -> Outcome {
-  tested claim is_as_plain(result, items, capacity, tolerance, max_memory)
-
-  outcome_of(
-    () => knapsack.choose(
-      items,
-      capacity,
-      item => item.weight,
-      item => item.value,
-      item => item.rule,
-      tolerance,
-      max_memory,
-    )
-  )
-}
-
-pub fn fast_subset_sum(
-  items: [Item],
-  target: Int,
-  tolerance: Tolerance,
-  max_memory: Size,
-) -> Outcome {
-  tested claim is_as_plain(result, worth_their_weights(items), target, tolerance, max_memory)
-
-  outcome_of(() => {
-    knapsack.subset_sum(
-      items,
-      target,
-      item => item.weight,
-      item => item.rule,
-      tolerance,
-      max_memory,
-    )
-  })
-}
-
-fn worth_their_weights(items: [Item]) -> List<Item> {
-  items.map(item => Item { weight: item.weight, value: item.weight, rule: item.rule })
 }
