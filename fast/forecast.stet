@@ -69,7 +69,7 @@ pub fn Forecast.new(
   }
 
   has_table = needed <= max_memory
-  if has_table and forecast.unit == 1 { return forecast }
+  if has_table and not forecast.is_rounded() { return forecast }
   if bit_set_words(catalog, max_memory) is some(words)
       and (not has_table or work_before(words) < budget.work) {
     forecast.budget = short_budget(catalog, work_before(words), max_memory)
@@ -83,6 +83,8 @@ pub fn Forecast.new(
 
   forecast
 }
+
+pub fn Forecast.is_rounded(self) -> Bool { @unit > 1 }
 
 // Whether even the fallback takes so little time that there's no point in simplifying the problem.
 pub fn Forecast.is_quick(self) -> Bool { @budget.work < brief_work }

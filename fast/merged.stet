@@ -5,6 +5,7 @@ part proofs/merged
 
 import ../core/entries { Amount, Positive }
 import ./catalog { Catalog, Entry, Span, group_start, is_laid_out }
+import ./found { Found }
 import ./lots { Lot, Shift, value_of, weight_of }
 import ./rival { Rival, copies_in, fits, keeps_limits, taken, totals_join, value_in, weight_in }
 import ./sums { usable_capacity }
@@ -211,10 +212,12 @@ fn Draft.add_bundle(edit self, kind: Kind, copies: Positive, pick: ProofOnly<Int
 
 // Turns counts of the merged entries into counts of the original ones. Of identical stages, the
 // earlier gets as much as it can.
-pub fn Merged.shared_out(self, merged_counts: [Int]) -> List<Int> {
+pub fn Merged.shared_out(self, found: Found) -> Found {
+  claim result.upper_bound == found.upper_bound
+
   Catalog { entries, loose_count, groups, .. } = @original
   var left = List.filled(entries.size, 0), counts = List.filled(entries.size, 0)
-  for at, Source { first, copies } in @sources { left[first] += merged_counts[at] * copies }
+  for at, Source { first, copies } in @sources { left[first] += found.counts[at] * copies }
   for at, entry in entries[..loose_count] {
     counts[at] = min(entry.limit, left[@firsts[at]])
     left[@firsts[at]] -= counts[at]
@@ -226,5 +229,5 @@ pub fn Merged.shared_out(self, merged_counts: [Int]) -> List<Int> {
     left[@firsts[start + offset]] -= 1
   }
 
-  counts
+  Found { counts, upper_bound: found.upper_bound }
 }

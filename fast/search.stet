@@ -5,7 +5,7 @@ part proofs/search
 import ../core/ceiling { Price }
 import ./budget { Budget, GaveUp }
 import ./catalog { Catalog, Span }
-import ./found { Found }
+import ./found { Found, Ties }
 import ./front {
   Builder, Change, Sieve, best_pair, covers, covers_with, is_front, matches, unchanged,
 }
@@ -34,12 +34,12 @@ data Share { moves: List<Move>, change: Change }
 type Search { catalog: read Catalog, base: Base, builder: Builder }
 
 // The result's bound is on values as the base rounds them. Some selection is known to be worth
-// `known_value`, even after that. If `any_will_do`, ties needn't be broken as the table would.
+// `known_value`, even after that.
 pub fn best(
   catalog: Catalog,
   take base: Base,
   known_value: Int,
-  any_will_do: Bool,
+  ties: Ties,
   budget: Budget,
   rival: Rival,
 ) -> Found fails GaveUp {
@@ -64,7 +64,7 @@ pub fn best(
 
   // No selection is worth a whole unit more, so none is worth more.
   if value % search.base.unit != 0 { panic("rounded values add up to whole units") }
-  if any_will_do and search.counts_for(moves, change) is some(counts) {
+  if ties is :any and search.counts_for(moves, change) is some(counts) {
     return Found { counts, upper_bound: value }
   }
 

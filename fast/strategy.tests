@@ -1,9 +1,11 @@
 // A small problem is settled before it's simplified, so these call that step themselves.
 import random { Rng }
-import ../core/problem { Rule }
+import ../core/problem { Rule, Tolerance }
+import ../core/solver as plain
 import ../tests/model { Thing }
 import ../tests/problems { crowded, grouped, items_of }
 import ../tests/ties { expect_earlier_first }
+import ./catalog { intake_of }
 
 const tolerances: List<Tolerance> = [0, 0, 0.01, 0.1]
 const plenty: Size = 1 << 30
@@ -12,6 +14,11 @@ fn catalog_of(things: [Thing], capacity: Int) -> Catalog {
   :optional(catalog) =
     intake_of(items_of(things), capacity, [], item => item).0 else panic("nothing is required")
   catalog
+}
+
+fn simplified(solver: Solver) -> Found? {
+  merged = Merged(solver.catalog, proof_only([]))
+  merged.shared_out(try by_merging(solver, merged))
 }
 
 fn expect_as_good(found: Found, things: [Thing], catalog: Catalog, tolerance: Tolerance) {
@@ -48,8 +55,7 @@ test "merging identical items and groups loses nothing" (seed: u32) {
     things = repeats(edit rng)
     catalog = catalog_of(things, rng.between(30, 1 << rng.between(5, 9)))
     solver = Solver.of(catalog, tolerance, plenty) else panic("the values are small")
-    found = solver.simplified(Merged(catalog, proof_only([])))
-      else panic("four groups of three kinds have a repeat")
+    found = simplified(solver) else panic("four groups of three kinds have a repeat")
     expect_as_good(found, things, catalog, tolerance)
   }
 }
@@ -60,7 +66,7 @@ test "merged limits and bundles don't overflow" {
     + List.filled_by(9, at => grouped(most / 2, most / 2, "{at}"))
   catalog = catalog_of(things, most)
   solver = Solver.of(catalog, 0, plenty) else panic("the bound is the capacity")
-  expect solver.simplified(Merged(catalog, proof_only([])))?.counts == [most] + List.filled(11, 0)
+  expect simplified(solver)?.counts == [most] + List.filled(11, 0)
 }
 
 test "the filler's selection is allowed, and is only accepted if it's good enough" (seed: u32) {
@@ -76,9 +82,7 @@ test "the filler's selection is allowed, and is only accepted if it's good enoug
     if solver.price.value == 0 { continue }
     packing = solver.fullest(brief_budget(catalog, 1 << rng.below(16)))
     expect catalog.audit(packing.counts, 0)?.value == Int(packing.value)
-    if solver.simplified(Merged(catalog, proof_only([]))) is some(found) {
-      expect_as_good(found, things, catalog, tolerance)
-    }
+    if simplified(solver) is some(found) { expect_as_good(found, things, catalog, tolerance) }
   }
 }
 
