@@ -35,12 +35,17 @@ pub inline fn Sieve.admits(self, weight: Int, value: Int) -> Bool {
 pub type Builder {
   pub sieve: Sieve,
   pub readonly budget: Budget,
-  pub work_done: Int = 0,
+  pub readonly work_done: Int = 0,
   offered: List<Change> = [],
   spare: List<Change> = [],
 }
 
 pub fn Builder.new(take sieve: Sieve, budget: Budget) -> Builder { Builder { sieve, budget } }
+
+pub fn Builder.work_left(self) -> i128 { @budget.work - @work_done }
+
+// Lets it do this much more work, whatever it had left.
+pub fn Builder.allow_work(edit self, work: i128) { @budget.work = @work_done + work }
 
 pub fn unchanged() -> List<Change> { [Change { weight: 0, value: 0 }] }
 

@@ -4,7 +4,7 @@ part proofs/search
 
 import ../core/ceiling { Price }
 import ./budget { Budget, GaveUp }
-import ./catalog { Catalog, Span }
+import ./catalog { Catalog }
 import ./found { Found, Ties }
 import ./front {
   Builder, Change, Sieve, best_pair, covers, covers_with, is_front, matches, unchanged,
@@ -17,6 +17,7 @@ import ./menu { Menu, can_make, offers, picks_of }
 import ./moves { Base, Move, exact_loss, loss_of, max_amount, roundings_in, ways_of }
 import ./residues { Residues, allows_for_rival }
 import ./rival { Rival, value_in }
+import ./trace
 
 // The first round allows the moves of about this many stages.
 const first_stages = 16
@@ -27,9 +28,6 @@ const light_work = 4096
 // A table of this many residues is quick enough to make at once. A larger one waits until the
 // search has done about as much work without it.
 pub const few_residues = 4096
-
-// A change, and every move in any way of making it.
-data Share { moves: List<Move>, change: Change }
 
 type Search { catalog: read Catalog, base: Base, builder: Builder }
 
@@ -64,12 +62,9 @@ pub fn best(
 
   // No selection is worth a whole unit more, so none is worth more.
   if value % search.base.unit != 0 { panic("rounded values add up to whole units") }
-  if ties is :any and search.counts_for(moves, change) is some(counts) {
-    return Found { counts, upper_bound: value }
-  }
-
-  search.trace(catalog.whole(), moves, change)
-  Found { counts: take search.base.counts, upper_bound: value }
+  counts =
+    trace.counts_of(catalog, take search.base.counts, take search.builder, moves, change, ties)
+  Found { counts, upper_bound: value }
 }
 
 // Returns the best change to the base, and a list with every move in any way of making it. Each
@@ -199,92 +194,4 @@ fn Search.even_fronts(edit self, menu: Menu) -> (List<Change>, List<Change>) fai
 
   proof same_totals(in_first + in_second, picks)
   (first, second)
-}
-
-// Returns the front of a menu's changes that `others` might bring to exactly the sieve's room.
-fn Search.front_of(edit self, menu: Menu, others: Menu) -> List<Change> fails GaveUp {
-  claim if succeeds { is_front(result) }
-
-  room = @builder.sieve.room
-  var lightest = room - menu.most() - others.most(), heaviest = room - menu.least() - others.least()
-  var front = unchanged()
-  for choice in menu.choices {
-    @builder.offer(edit front, menu.alternatives(choice))
-    (lightest, heaviest) = (lightest + choice.most, heaviest + choice.least)
-    front.truncate(front.partition_point(change => change.weight <= heaviest))
-    front.remove_range(0, front.partition_point(change => change.weight < lightest))
-  }
-
-  front
-}
-
-// Makes `change` with the moves of a span. It cuts the span where `table.trace_back` would, and
-// gives the earlier part as much as it can, so that ties are broken in the same way.
-// allow(may-not-terminate): two cuts either halve the span or leave just one stage.
-fn Search.trace(edit self, span: Span, moves: [Move], change: Change) fails GaveUp {
-  move = moves.first() else return
-  if move.stage == moves[moves.size - 1].stage {
-    @catalog.settle(move.stage, move.base_value + change.value, edit @base.counts)
-    return
-  }
-
-  (earlier, later) = @catalog.halves(span) else panic("the moves are of two stages or more")
-  cut = moves.partition_point(other => other.stage.start < later.start)
-  if cut == 0 or cut == moves.size {
-    @trace(if cut == 0 { later } else { earlier }, moves, change)
-    return
-  }
-
-  (first, second) = @split(moves[..cut], moves[cut..], change)
-  @trace(earlier, first.moves, first.change)
-  @trace(later, second.moves, second.change)
-}
-
-// Returns counts that make `change`. If the items are sorted, the moves are side by side, and a cut
-// by `trace` may leave nearly all of them in one front. This deals them out, so their order doesn't
-// matter. If it gives up, it leaves the budget as it was.
-fn Search.counts_for(edit self, moves: [Move], change: Change) -> List<Int>? {
-  var counts = copy @base.counts
-  work_done = @builder.work_done
-  @deal(moves, change, edit counts) catch GaveUp(_) {
-    @builder.work_done = work_done
-    return none
-  }
-
-  counts
-}
-
-// allow(may-not-terminate): each hand has half of the stages.
-fn Search.deal(edit self, moves: [Move], change: Change, edit counts: [Int]) fails GaveUp {
-  var stages = moves.chunks_by(move => move.stage)
-  if stages.size <= 1 {
-    if moves.first() is some(move) {
-      @catalog.settle(move.stage, move.base_value + change.value, edit counts)
-    }
-
-    return
-  }
-
-  stages.sort_by(stage => (stage[0].loss, stage[0].weight))
-  var hands = [List<Move>(), List<Move>()]
-  for rank, stage in stages { hands[rank % 2].extend(stage) }
-  (first, second) = @split(hands[0], hands[1], change)
-  @deal(first.moves, first.change, edit counts)
-  @deal(second.moves, second.change, edit counts)
-}
-
-// Shares a change between two lists of moves, and gives the earlier as much as it can.
-fn Search.split(edit self, earlier: [Move], later: [Move], change: Change) -> (Share, Share)
-    fails GaveUp {
-  loss = loss_of(change.weight, change.value, @base.price)
-  edit sieve = @builder.sieve
-  (sieve.room, sieve.max_loss, sieve.max_gap) = (change.weight, loss, loss)
-  first = Menu(earlier, @catalog.loose_count, loss, @builder.budget.bundles)
-  second = Menu(later, @catalog.loose_count, loss, @builder.budget.bundles)
-  pair = best_pair(@front_of(first, second), @front_of(second, first), change.weight)
-    else panic("the moves can make the change")
-  (
-    Share { moves: first.marked(pair.earlier.marks), change: pair.earlier },
-    Share { moves: second.marked(pair.later.marks), change: pair.later },
-  )
 }
