@@ -289,6 +289,9 @@ fn is_lighter(a: Entry, b: Entry) -> Bool {
   a.weight < b.weight or (a.weight == b.weight and a.value > b.value)
 }
 
+// How many bundles of 1, 2, 4 and so on it takes to make any count of each entry.
+pub fn bundle_count(entries: [Entry]) -> Int { entries.sum(entry => entry.limit.bit_width()) }
+
 pub fn Catalog.whole(self) -> Span { Span { start: 0, end: @entries.size } }
 
 pub fn Catalog.stage_at(self, at: Size) -> Span {

@@ -5,7 +5,7 @@ import ../core/entries { Amount, Positive }
 import ../core/problem { Shortage, Tolerance, allowed_loss, is_short }
 import ../core/table
 import ./budget { Budget, cells_per_work, offers_per_work, words_per_work, work_per_merge }
-import ./catalog { Catalog }
+import ./catalog { Catalog, bundle_count }
 import ./menu { bytes_per_bundle }
 import ./moves { roundings_in }
 import ./residues { bytes_per_residue }
@@ -57,7 +57,7 @@ pub fn Forecast.new(
   cells = i128(min(catalog.capacity, bound / unit)) + 1
   needed = cells * table.bytes_per_cell
   budget = budget_before_table(catalog, cells, max_memory)
-  patience = min(cells * bundles_in(catalog) / cells_per_work / 2, max_work)
+  patience = min(cells * bundle_count(catalog.entries) / cells_per_work / 2, max_work)
   var forecast = Forecast { unit, most_lost, budget, fallback: :table, patience }
 
   // Without rounding, the two axes give the same answer.
@@ -112,13 +112,10 @@ pub fn Forecast.fill_budget(self, catalog: Catalog) -> Budget {
   Budget { ..@budget, work }
 }
 
-// How many times a table by weight goes over its row.
+// How many times a table by weight goes over its row. One by value does once for each bundle.
 fn passes(catalog: Catalog) -> Int {
   catalog.entries.sum(entry => min(entry.limit, table.few_copies))
 }
-
-// How many times a table by value does.
-fn bundles_in(catalog: Catalog) -> Int { catalog.entries.sum(entry => entry.limit.bit_width()) }
 
 // Returns the budget of a first try, which takes no longer than simplifying the problem would.
 pub fn brief_budget(catalog: Catalog, bytes: Size) -> Budget {
@@ -139,7 +136,7 @@ fn work_before(cells: i128) -> i128 { cells / cells_to_save + min_work }
 // its residues for each bundle without counting that as work, so they're limited too.
 pub fn short_budget(catalog: Catalog, wanted: i128, bytes: Size) -> Budget {
   work = min(wanted, max_work)
-  max_residues = few_residues + work * offers_per_work / bundles_in(catalog)
+  max_residues = few_residues + work * offers_per_work / bundle_count(catalog.entries)
   budget_of(catalog, work, bytes, max_residues)
 }
 
@@ -161,7 +158,7 @@ fn is_by_weight(catalog: Catalog, last_value: Amount, max_memory: Size) -> Bool 
   if max(by_weight, by_value) * table.bytes_per_cell > max_memory { return by_weight <= by_value }
   var weight_work = by_weight * passes(catalog)
   if is_evenly_dense(catalog.entries) { weight_work /= table.bits_per_word }
-  value_work = by_value * bundles_in(catalog)
+  value_work = by_value * bundle_count(catalog.entries)
   (weight_work, by_weight) <= (value_work, by_value)
 }
 
@@ -173,8 +170,7 @@ fn rounding(catalog: Catalog, greedy_value: Int, tolerance: Tolerance) -> (Posit
   if tolerance == 0 { return (1, 0) }
   var known_value = greedy_value
   for entry in catalog.entries { known_value = max(known_value, entry.value) }
-  bundles = catalog.entries[..catalog.loose_count].sum(entry => entry.limit.bit_width())
-  roundings = bundles + catalog.groups.size
+  roundings = bundle_count(catalog.entries[..catalog.loose_count]) + catalog.groups.size
   slack = allowed_loss(known_value + catalog.required_value, tolerance) / roundings
   (slack + 1, slack * roundings)
 }

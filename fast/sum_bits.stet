@@ -4,7 +4,7 @@ part proofs/sum_bits
 
 import bitset { BitSet }
 import ../core/entries { Amount }
-import ./catalog { Catalog, Entry, Span, group_start }
+import ./catalog { Catalog, Entry, Span, bundle_count, group_start }
 import ./rival { Rival, copies_in, fits, keeps_limits, taken, totals_join, weight_in }
 
 // Making a row and reading it take about as long as this many passes over it.
@@ -22,7 +22,7 @@ pub fn rows_bytes(last: Int) -> Int { 4 * 8 * row_words(last) }
 
 // About how many words are written in finding the entries' sums up to `last`.
 pub fn words_written(entries: [Entry], last: Int) -> i128 {
-  i128(row_words(last)) * (passes_per_row + entries.sum(entry => entry.limit.bit_width()))
+  i128(row_words(last)) * (passes_per_row + bundle_count(entries))
 }
 
 // Returns the sums up to `last` of the weights in a span.

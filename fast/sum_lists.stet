@@ -1,5 +1,9 @@
 // Finds the least sum of some entries that other entries can complete, by meeting in the middle.
 // Where few sums can be made, listing them is much quicker than a bit for every number.
+//
+// window.stet won't do for this, since it only looks at the bundles that it has room for, and can't
+// say which share of a total is the least. Ties depend on that, so this tries every sum or gives
+// up. It only asks whether a sum can be made, so its lists needn't be in order, which is quicker.
 
 import ./budget { GaveUp }
 import ./catalog { Entry }

@@ -8,7 +8,7 @@ import ../core/entries { Amount, Positive }
 import ../core/problem { Item }
 import ../core/table { bits_per_word, bytes_per_cell }
 import ./budget { GaveUp, words_per_work, work_per_bundle }
-import ./catalog { Catalog, Entry, Span, has_no_more_entries_than_items }
+import ./catalog { Catalog, Entry, Span, bundle_count, has_no_more_entries_than_items }
 import ./found { Found }
 import ./rival { Rival, copies_in, fits, taken, value_in, weight_in }
 import ./sum_bits { closest_sum, rows_bytes, sums_of, words_written }
@@ -164,8 +164,7 @@ fn Sums.make_in_stage(edit self, stage: Span, target: Int) -> Bool {
 // Returns the most that the earlier span can weigh while the two weigh exactly `target`.
 fn Sums.largest_share(edit self, earlier: Span, later: Span, target: Int) -> Int? fails GaveUp {
   if later.end > @catalog.loose_count { return @share_by_bits(earlier, later, target) }
-  bundles = @catalog.entries[earlier.start..later.end].sum(entry => entry.limit.bit_width())
-  @spend(bundles * work_per_bundle)
+  @spend(bundle_count(@catalog.entries[earlier.start..later.end]) * work_per_bundle)
 
   // The lists give up once bit sets up to the target would have been as quick.
   work_per_entry = target / bits_per_word / words_per_work

@@ -1,4 +1,8 @@
 // Finds the bundles whose weights come closest to a target, by meeting in the middle.
+//
+// sum_lists.stet won't do for the filler, since it only finds a sum that meets its target exactly,
+// and doesn't know which bundles made it. A window keeps its sums in order, with a way back from
+// each, and when it's full it still has an answer.
 
 // Three lists of 16-byte sums are alive at once, and a list of 24-byte bundles that may have room
 // for twice what it holds.
