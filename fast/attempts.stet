@@ -5,6 +5,7 @@ import ../core/ceiling as plain_ceiling { Price }
 import ../core/entries { Amount, Positive }
 import ../core/problem { Tolerance, allowed_loss }
 import ../core/solver as plain
+import ./as_items { items_of }
 import ./budget { Budget, GaveUp }
 import ./catalog { Catalog }
 import ./ceiling
@@ -174,7 +175,7 @@ pub fn Solver.by_table(self, rival: Rival) -> Found {
   claim bounds(result, @catalog, rival)
 
   Catalog { entries, capacity, required_value, .. } = @catalog
-  items = @catalog.items(rival)
+  items = items_of(@catalog, rival)
   chosen = plain.solve_optional(items, capacity, required_value, @tolerance, @max_memory) catch _ {
     panic("the forecast has ruled out every refusal")
   }

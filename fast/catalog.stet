@@ -12,7 +12,6 @@ import ../core/problem {
 }
 import ../core/required { Problem, stands_in }
 import ./rival { Rival, best_counts, best_is_best, copies_in, fits, taken, value_in, weight_in }
-import ./scan { nonzero_positions }
 
 // An item that fits the capacity and is worth something. `item` is its position among the caller's,
 // and `limit` is the most that its rule allows and the capacity has room for.
@@ -317,87 +316,6 @@ pub fn Catalog.settle(self, stage: Span, wanted: Int, edit counts: [Int]) {
   ) else panic("a stage isn't empty")
   counts[stage.start..stage.end].fill(0)
   counts[stage.start + best] = wanted.ceil_div(members[best].value)
-}
-
-// Adds up so many of each entry. Returns none if that breaks the capacity, a limit or a group.
-pub fn Catalog.audit(self, held: [Int], upper_bound: Int) -> Selection? {
-  proved require @is_faithful()
-  claim if result is some(chosen) {
-    is_sound(@given, @capacity, chosen) and chosen.upper_bound == upper_bound
-  }
-
-  var counts = List.filled(@item_count, 0), weight = 0, value = 0
-
-  // The groups before this one have been used or passed.
-  var group: Size = 0
-  positions = nonzero_positions(held[..@entries.size])
-  for done, at in positions {
-    invariant keeps_rules(@given, counts) and group <= @groups.size
-    invariant weight == total_weight(@given, counts) and value == total_value(@given, counts)
-    invariant every item in 0..counts.size { counts[item] == 0 or is_listed(@entries, item) }
-    invariant every place, entry in @entries {
-      if counts[entry.item] != 0 {
-        done > 0
-          and place <= positions[done - 1]
-          and place < group_start(@loose_count, @groups, group)
-      }
-    }
-
-    (entry, count) = (@entries[at], held[at])
-    if count < 0 or count > entry.limit { return none }
-    if at >= @loose_count {
-      while group < @groups.size and @groups[group].end <= at { group += 1 }
-      if group == @groups.size or at < @groups[group].start { return none }
-      group += 1
-    }
-
-    proof totals_with(@given, counts, entry.item, count)
-    counts[entry.item] = count
-    weight += count * entry.weight
-    value += count * entry.value
-  }
-
-  if weight > @capacity { return none }
-  Selection { counts, weight, value, upper_bound }
-}
-
-// Returns items that the plain solver treats just as it would the caller's.
-pub fn Catalog.items(self, rival: Rival) -> List<Item> {
-  proved require @has_slots(rival) and fits(self, rival)
-  claim is_allowed(result, @capacity, rival)
-    and total_value(result, rival) == value_in(@entries, rival)
-  claim are_optional(result)
-
-  var items = List.filled(@item_count, Item { weight: 0, value: 0, rule: :unlimited })
-  for done, Entry { weight, value, limit, item } in @entries {
-    invariant has_numbers_of(items, @entries[..done]) and items.size == @item_count
-    invariant every at, each in items {
-      each.rule is :up_to(_) | :unlimited and obeys(each.rule, rival[at])
-    }
-
-    items[item] = Item { weight, value, rule: :up_to(limit) }
-  }
-
-  for rank, group in @groups {
-    invariant has_numbers_of(items, @entries) and keeps_rules(items, rival) and are_optional(items)
-    invariant every later in rank..@groups.size { not takes_from(items, rival, later) }
-
-    for at in group.start..group.end {
-      invariant has_numbers_of(items, @entries)
-        and keeps_rules(items, rival)
-        and are_optional(items)
-      invariant every later in rank + 1..@groups.size { not takes_from(items, rival, later) }
-      invariant if takes_from(items, rival, rank) {
-        copies_in(@entries[group.start..at], rival) >= 1
-      }
-
-      prove copies_in(@entries[group.start..at + 1], rival) <= 1
-      items[@entries[at].item].rule = :one_of(rank.sort_key())
-    }
-  }
-
-  proof totals_by_entry(@entries, items, rival, items.size)
-  items
 }
 
 // Whether the catalog says all that its items do, and nothing else. No list is longer than 2^48.

@@ -1,3 +1,5 @@
+import ./audit { audit }
+
 const items: List<Item> = [
   Item { weight: 3, value: 7, rule: :one_of("b") },
   Item { weight: 2, value: 3, rule: :up_to(2) },
@@ -17,10 +19,10 @@ test "loose entries come first, and then each group, by name and lightest first"
 }
 
 test "an allowed selection is added up, in the items' order" {
-  expect sample().audit([1, 1, 0, 1], 99)
+  expect audit(sample(), [1, 1, 0, 1], 99)
     == Selection { counts: [1, 1, 0, 0, 1], weight: 9, value: 14, upper_bound: 99 }
 }
 
 test "each way of breaking a rule is caught" {
-  expect sample().audit(each([2, 1, 0, 1], [3, 0, 0, 0], [0, 0, 1, 1], [-1, 0, 0, 0]), 99) is none
+  expect audit(sample(), each([2, 1, 0, 1], [3, 0, 0, 0], [0, 0, 1, 1], [-1, 0, 0, 0]), 99) is none
 }

@@ -1,6 +1,7 @@
-// Checks a refusal for overflow, as `Catalog.audit` checks an answer.
+// Checks a refusal for overflow, as `audit` checks an answer.
 
 import ../core/problem { half_range, nothing_beats }
+import ./audit { audit }
 import ./catalog { Catalog }
 import ./steps { Steps }
 
@@ -28,6 +29,6 @@ pub fn finds_half_range(catalog: Catalog) -> Bool {
     }
   }
 
-  catalog.audit(kept, Int.max_value()) is some(chosen)
+  audit(catalog, kept, Int.max_value()) is some(chosen)
     and chosen.value >= half_range - catalog.required_value
 }

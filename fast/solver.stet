@@ -9,6 +9,7 @@ import ../core/problem {
 }
 import ../core/required { Split, extras_are_plain, value_carries_over }
 import ./attempts { Solver }
+import ./audit { audit }
 import ./catalog { Catalog, Intake, best_fits, intake_of, nothing_is_allowed }
 import ./overflow
 import ./rival { Rival, best_counts }
@@ -85,7 +86,7 @@ fn solve_optional(catalog: Catalog, tolerance: Tolerance, max_memory: Size) -> S
   }
 
   found = strategy.solve(solver, rival)
-  chosen = catalog.audit(found.counts, found.upper_bound) else panic("the selection is allowed")
+  chosen = audit(catalog, found.counts, found.upper_bound) else panic("the selection is allowed")
   if not chosen.is_within(tolerance, catalog.required_value) {
     panic("the selection is as good as its bound says")
   }

@@ -5,6 +5,7 @@ import ../core/solver as plain
 import ../tests/model { Thing }
 import ../tests/problems { crowded, grouped, items_of }
 import ../tests/ties { expect_earlier_first }
+import ./audit { audit }
 import ./catalog { intake_of }
 
 const tolerances: List<Tolerance> = [0, 0, 0.01, 0.1]
@@ -22,7 +23,7 @@ fn simplified(solver: Solver) -> Found? {
 }
 
 fn expect_as_good(found: Found, things: [Thing], catalog: Catalog, tolerance: Tolerance) {
-  chosen = catalog.audit(found.counts, found.upper_bound) else panic("the selection is allowed")
+  chosen = audit(catalog, found.counts, found.upper_bound) else panic("the selection is allowed")
   best = plain.solve(items_of(things), catalog.capacity, 0, plenty)
   expect chosen.is_within(tolerance) and chosen.upper_bound >= best.value
   if tolerance == 0 {
@@ -81,7 +82,7 @@ test "the filler's selection is allowed, and is only accepted if it's good enoug
     solver = Solver.of(catalog, tolerance, plenty) else panic("the values are small")
     if solver.price.value == 0 { continue }
     packing = solver.fullest(brief_budget(catalog, 1 << rng.below(16)))
-    expect catalog.audit(packing.counts, 0)?.value == Int(packing.value)
+    expect audit(catalog, packing.counts, 0)?.value == Int(packing.value)
     if simplified(solver) is some(found) { expect_as_good(found, things, catalog, tolerance) }
   }
 }

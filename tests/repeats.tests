@@ -1,6 +1,5 @@
 // Long lists of identical items and groups, which are only quick because they're merged. A test's
 // limit on its steps is what times them.
-import knapsack { Selection }
 import ./model { Thing }
 import ./problems { between, choose, grouped, limited, single }
 

@@ -19,7 +19,7 @@ spec fn is_useless(item: Item, capacity: Int) -> Bool {
   item.value == 0 or is_limit(0, item.weight, item.rule, capacity)
 }
 
-spec fn is_listed(entries: [Entry], at: Int) -> Bool {
+pub spec fn is_listed(entries: [Entry], at: Int) -> Bool {
   any entry in entries { entry.item == at }
 }
 
@@ -157,7 +157,7 @@ proof fn runs_tile(runs: [Run], sorted: [Run], members: [Entry], items: [Item]) 
 }
 
 // Whether the entries' items have their weights and values, and the other items have none.
-spec fn has_numbers_of(items: [Item], entries: [Entry]) -> Bool {
+pub spec fn has_numbers_of(items: [Item], entries: [Entry]) -> Bool {
   (every entry in entries { has_numbers(items, entry) }) and every at, item in items {
     is_listed(entries, at) or (item.weight == 0 and item.value == 0)
   }
@@ -167,13 +167,6 @@ spec fn has_numbers(items: [Item], entry: Entry) -> Bool {
   items.get(entry.item) is some(item) and item.weight == entry.weight and item.value == entry.value
 }
 
-// Whether the rival takes from the group that `Catalog.items` names for this rank.
-spec fn takes_from(items: [Item], rival: [Int], rank: Int) -> Bool {
-  any at, item in items {
-    item.rule is :one_of(name) and name.bytes == sort_key_of(rank) and count_at(rival, at) != 0
-  }
-}
-
 // What the entries of the first `end` items add up to.
 spec fn total_before(entries: [Entry], end: Int, amount: fn(Entry) -> Int) -> Int {
   entries.sum(entry => if entry.item < end { amount(entry) } else { 0 })
@@ -181,7 +174,7 @@ spec fn total_before(entries: [Entry], end: Int, amount: fn(Entry) -> Int) -> In
 
 // Adding up the items is the same as adding up their entries, unless those without one add
 // something.
-proof fn totals_by_entry(entries: [Entry], items: [Item], rival: [Int], end: Int) {
+pub proof fn totals_by_entry(entries: [Entry], items: [Item], rival: [Int], end: Int) {
   require 0 <= end <= items.size, entries.all_distinct(entry => entry.item)
   require every entry in entries { has_numbers(items, entry) }
   require every at, item in items {
