@@ -3,7 +3,7 @@
 pub module
 
 import ./core/problem
-import ./fast/catalog { intake_of }
+import ./fast/intake { intake_of }
 import ./fast/solver
 
 pub type Rule = problem.Rule

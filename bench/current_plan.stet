@@ -3,7 +3,7 @@
 import knapsack { Refusal, Rule }
 import random
 import ../core/problem { Item }
-import ../fast/catalog { intake_of }
+import ../fast/intake { intake_of }
 import ./jobs
 
 fn seconds_for(work: fn() fails Refusal) -> F64 {

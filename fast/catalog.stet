@@ -1,291 +1,39 @@
-// Checks the caller's items one at a time, and keeps just their numbers.
+// The form of a problem that the fast solver works on: just the numbers of its optional items.
 
 part proofs/catalog
 
-import ../core/current { Tally }
 import ../core/entries { Amount, Positive }
 import ../core/problem {
-  Item, Refusal, Rule, Selection, are_faultless, are_optional, nothing_adds_nothing, total_has_each,
-  totals_with, blank_item, count_at, half_range, has_negative_limit, is_allowed, is_endless,
-  is_fair, is_faulty, is_requirement, is_sound, keeps_rules, nothing_beats, obeys, total_value,
-  total_weight,
+  Item, Rule, are_faultless, nothing_adds_nothing, total_has_each, count_at, is_allowed, is_faulty,
+  is_requirement, nothing_beats, obeys, total_value, total_weight,
 }
-import ../core/required { Problem, stands_in }
-import ./rival { Rival, best_counts, best_is_best, copies_in, fits, taken, value_in, weight_in }
+import ./rival { best_counts, best_is_best, copies_in, fits, taken, value_in }
 
-// An item that fits the capacity and is worth something. `item` is its position among the caller's,
-// and `limit` is the most that its rule allows and the capacity has room for.
+// An item that fits the capacity and is worth something. `limit` is the most that its rule allows
+// and the capacity has room for. `item` is its position among the catalog's items.
 pub data Entry { weight: Amount, value: Positive, limit: Positive, item: Size }
 
 // The entries from `start` up to `end`.
 pub data Span { start: Size, end: Size }
 
-// A stage is one decision: either a whole group, or a loose entry, which has no group. The stages
-// are in the plain solver's order, since ties depend on it: first the loose entries, in the items'
-// order, and then the groups, by name. A group's entries are in the order of `is_lighter`.
+// A stage is one decision: either a whole group, or a loose entry, which has no group. The loose
+// entries come first, and a group's entries are lightest first, and then most valuable first.
+//
+// A catalog that was read from a list has that list's items. Its stages are in the plain solver's
+// order, since ties depend on it: the loose entries in the items' order, and the groups by name.
+//
+// A merged catalog has no list behind it, and so isn't `is_faithful`. Each entry is an item of its
+// own, and the stages are in the order that their kinds first came.
 pub data Catalog {
   entries: List<Entry>,
   loose_count: Size,
   groups: List<Span>,
   capacity: Amount,
   item_count: Size,
-  // What the caller's functions said about its items.
+  // The list that was read, which is empty for a merged catalog.
   given: ProofOnly<List<Item>>,
   // The value of any requirements that were split off. It counts toward the tolerance and overflow.
   required_value: Amount = 0,
-}
-
-// A catalog only has optional items, so a problem with requirements is left as a list.
-pub type Intake = optional(Catalog) | required(Problem)
-
-// The groups' members so far, in the items' order. The loose entries are in a list of their own,
-// which stays in registers, and is slower as a field here.
-data Reader {
-  capacity: Amount,
-  item_count: Size,
-  given: ProofOnly<List<Item>> = proof_only([]),
-  members: List<Entry> = [],
-  runs: List<Run> = [],
-  idlers: List<Idler> = [],
-}
-
-// A group's member that can add nothing. It's only kept if its name may be new, since that could
-// turn out to be a mixed group's.
-data Idler { item: Size, weight: Int, value: Int, name: Text }
-
-// Members of one group that came one after another. A name is kept once for each run.
-data Run { name: Text, start: Size, end: Size }
-
-// Calls `describe` once for each item, even if the problem is then refused. It only makes a list of
-// the items once it meets a requirement, since that would slow an everyday job by up to 40%. So the
-// caller's current plan is added up here too. It has no effect on the Intake or on a refusal,
-// and being inline lets the compiler drop that work from a call without a plan.
-pub inline fn intake_of<T: Any>(
-  items: [T],
-  capacity: Int,
-  plan: [Int],
-  describe: fn(T) -> Item,
-) -> (Intake, Tally) fails Refusal {
-  claim if succeeds {
-    result.0.is_faithful()
-      and result.0.given() == items.map(describe)
-      and result.0.capacity() == capacity
-  }
-
-  claim if succeeds {
-    result.1.is_faithful(plan) and result.1.given == items.map(describe)
-  }
-
-  claim if fails refusal {
-    refusal is not :too_much_memory(_) and is_fair(refusal, items.map(describe), capacity, 0)
-  }
-
-  room = Amount.of(capacity) else {
-    for item in items { _ = describe(item) }
-    fail :negative_capacity
-  }
-
-  var reader = Reader { capacity: room, item_count: items.size }, loose = List<Entry>()
-  var tally = Tally {}
-  loose.reserve_exact(items.size)
-  for at, each in items {
-    invariant reader.given == items[..at].map(describe) and reader.is_faithful(loose)
-    invariant tally.given == reader.given and tally.is_faithful(plan)
-
-    // A later requirement may use a name for the other kind of group, so none is forgotten.
-    invariant reader.keeps_names()
-
-    // If `item` were moved below, every item's name would be copied, and not just one for each run.
-    item = describe(each)
-    if is_requirement(item.rule) {
-      rest = [copy item] + items[at + 1..].map(describe)
-      tally.add_all(plan, rest, at)
-      return (:required(reader.followed_by(loose, rest)), tally)
-    }
-
-    limit = limit_of(item.weight, item.value, item.rule, at, room) catch refusal {
-      rest = [copy item] + items[at + 1..].map(describe)
-      if not rest.any(later => is_requirement(later.rule)) {
-        proof first_fault_is_fair(refusal, items.map(describe), at, room)
-        fail refusal
-      }
-
-      // What's required may leave too little room for this item to overflow.
-      tally.add_all(plan, rest, at)
-      return (:required(reader.followed_by(loose, rest)), tally)
-    }
-
-    tally.add(plan, item, at)
-    reader.add(edit loose, item, at, limit)
-  }
-
-  (:optional(reader.gathered(loose)), tally)
-}
-
-inline fn Reader.add(edit self, edit loose: List<Entry>, take item: Item, at: Size, limit: Amount) {
-  proved require @is_faithful(loose) and @keeps_names() and at == @given.size
-  proved require not is_faulty(item) and not is_requirement(item.rule)
-  proved require is_limit(limit, item.weight, item.rule, @capacity)
-  claim @is_faithful(loose) and @keeps_names() and @given == old @given + [item]
-
-  @given = proof_only(@given + [item])
-  Item { weight, value, rule } = take item
-  if limit == 0 or value == 0 {
-    if take rule is :one_of(name) and not @is_latest(name) {
-      @idlers.push(Idler { item: at, weight, value, name })
-    }
-
-    return
-  }
-
-  entry = Entry { weight, value, limit, item: at }
-  if take rule is :one_of(name) {
-    if @members.is_empty() { @members.reserve_exact(@item_count - at) }
-    @members.push(entry)
-    note_member(edit @runs, name, @members.size - 1)
-  } else {
-    loose.push(entry)
-  }
-}
-
-inline fn Reader.is_latest(self, name: Str) -> Bool {
-  (@runs.last() is some(run) and run.name == name)
-    or (@idlers.last() is some(idler) and idler.name == name)
-}
-
-// Checks an optional item, and returns the most copies that can be taken of it.
-inline fn limit_of(weight: Int, value: Int, rule: Rule, at: Size, capacity: Amount) -> Amount
-    fails Refusal {
-  proved require not is_requirement(rule)
-
-  spec item = Item { weight, value, rule }
-  claim if succeeds {
-    not is_faulty(item) and is_limit(result, weight, rule, capacity)
-  }
-
-  claim if fails refusal { is_fault_of(refusal, item, at, capacity) }
-
-  if weight < 0 { fail :negative_weight(at) }
-  if value < 0 { fail :negative_value(at) }
-  allowed = match rule {
-    :at_least(least) | :between(least, _) if least < 0 => fail :negative_limit(at)
-    :up_to(limit) | :between(_, limit) => Amount.of(limit) else fail :negative_limit(at)
-    :unlimited | :at_least(_) if weight == 0 and value > 0 => fail :unbounded(at)
-    :unlimited | :at_least(_) => Int.max_value()
-    :one_of(_) | :exactly_one_of(_) => return Int(weight <= capacity)
-  }
-
-  limit = if weight == 0 { allowed } else { min(allowed, capacity / weight) }
-  if value.checked_mul(limit) is none { fail :overflow }
-  limit
-}
-
-inline fn note_member(edit runs: List<Run>, take name: Text, at: Size) {
-  if edit runs.last() is some(run) and run.name == name {
-    run.end = at + 1
-  } else {
-    runs.push(Run { name, start: at, end: at + 1 })
-  }
-}
-
-// Turns the entries so far back into items, and adds the rest of the caller's.
-fn Reader.followed_by(take self, take loose: List<Entry>, take rest: List<Item>) -> Problem {
-  proved require @is_faithful(loose) and @keeps_names() and @item_count == @given.size + rest.size
-  claim result.is_faithful() and result.given == @given + rest and result.capacity == @capacity
-
-  var items = List.filled(@item_count - rest.size, blank_item)
-  for done, Entry { weight, value, limit, item } in loose {
-    invariant are_restored(items, @given, @capacity)
-    invariant every entry in loose[..done] { items[entry.item] != blank_item }
-
-    items[item] = Item { weight, value, rule: :up_to(limit) }
-  }
-
-  for rank, run in @runs {
-    invariant are_restored(items, @given, @capacity)
-    invariant every entry in loose + @members[..run_start(@runs, rank)] {
-      items[entry.item] != blank_item
-    }
-
-    for at in run.start..run.end {
-      invariant are_restored(items, @given, @capacity)
-      invariant every entry in loose + @members[..at] { items[entry.item] != blank_item }
-
-      Entry { weight, value, item, .. } = @members[at]
-      items[item] = Item { weight, value, rule: :one_of(run.name) }
-    }
-  }
-
-  for Idler { item, weight, value, name } in @idlers {
-    invariant are_restored(items, @given, @capacity)
-
-    items[item] = Item { weight, value, rule: :one_of(name) }
-  }
-
-  proof restored_stand_in(self, loose, items)
-  Problem { given: proof_only(@given + rest), items: items + rest, capacity: @capacity }
-}
-
-// Puts the entries in their stages' order.
-fn Reader.gathered(take self, take loose: List<Entry>) -> Catalog {
-  proved require @is_faithful(loose) and @item_count == @given.size <= 1 << 48
-  claim result.is_faithful() and result.given == @given and result.capacity == @capacity
-  claim result.required_value == 0
-
-  Reader { capacity, item_count, given, members, runs, .. } = take self
-  loose_count = loose.size
-  var entries = loose, groups = List<Span>()
-  if not runs.is_empty() { groups = append_groups(edit entries, members, runs, given) }
-  Catalog { entries, loose_count, groups, capacity, item_count, given }
-}
-
-// Adds the groups' members to the loose entries, and returns where each group is.
-fn append_groups(
-  edit entries: List<Entry>,
-  members: [Entry],
-  runs: [Run],
-  given: ProofOnly<List<Item>>,
-) -> List<Span> {
-  proved require are_loose(entries, given) and are_runs(runs, members, given)
-  claim is_permutation(entries, old entries + members)
-  claim are_stages(entries, (old entries).size, result, given)
-
-  spec loose = entries
-  order = runs.sorted_indexes((a, b) => a.name < b.name)
-  spec sorted = in_order(runs, order)
-  proof order_is_permutation(runs, order)
-  proof runs_tile(runs, sorted, members, given)
-  var groups = List<Span>(), start = entries.size
-  groups.reserve_exact(runs.size)
-  for rank, place in order {
-    invariant every entry: Entry {
-      entries.count_of(entry)
-        == loose.count_of(entry) + count_in_runs(sorted[..rank], members, entry)
-    }
-
-    invariant start <= entries.size and are_stages(entries[..start], loose.size, groups, given)
-    invariant every at in start..entries.size {
-      rank < runs.size and group_of(entries[at], given) == sorted[rank].name
-    }
-
-    invariant every at in 0..start {
-      every later in rank..runs.size { group_of(entries[at], given) != sorted[later].name }
-    }
-
-    run = runs[place]
-    entries.extend(members[run.start..run.end])
-    if order.get(rank + 1) is some(later) and runs[later].name == run.name { continue }
-    entries[start..].sort_with(is_lighter)
-    prove every at in start..entries.size { group_of(entries[at], given) == run.name }
-    groups.push(Span { start, end: entries.size })
-    start = entries.size
-  }
-
-  groups
-}
-
-fn is_lighter(a: Entry, b: Entry) -> Bool {
-  a.weight < b.weight or (a.weight == b.weight and a.value > b.value)
 }
 
 // How many bundles of 1, 2, 4 and so on it takes to make any count of each entry.
@@ -331,27 +79,6 @@ pub spec fn Catalog.has_slots(self, rival: [Int]) -> Bool {
     and (every count in rival { count >= 0 })
     and (every entry in @entries { entry.item < @item_count })
     and @entries.all_distinct(entry => entry.item)
-}
-
-pub spec fn Intake.given(self) -> [Item] {
-  match self {
-    :optional(catalog) => catalog.given
-    :required(problem) => problem.given
-  }
-}
-
-pub spec fn Intake.capacity(self) -> Int {
-  match self {
-    :optional(catalog) => catalog.capacity
-    :required(problem) => problem.capacity
-  }
-}
-
-pub spec fn Intake.is_faithful(self) -> Bool {
-  match self {
-    :optional(catalog) => catalog.is_faithful() and catalog.required_value == 0
-    :required(problem) => problem.is_faithful()
-  }
 }
 
 // Whether the groups follow the loose entries, with no gaps, up to the last entry.

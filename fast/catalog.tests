@@ -1,4 +1,6 @@
+import ../core/problem { Selection }
 import ./audit { audit }
+import ./intake { intake_of }
 
 const items: List<Item> = [
   Item { weight: 3, value: 7, rule: :one_of("b") },

@@ -10,7 +10,8 @@ import ../core/problem {
 import ../core/required { Split, extras_are_plain, value_carries_over }
 import ./attempts { Solver }
 import ./audit { audit }
-import ./catalog { Catalog, Intake, best_fits, intake_of, nothing_is_allowed }
+import ./catalog { Catalog, best_fits, nothing_is_allowed }
+import ./intake { Intake, intake_of }
 import ./overflow
 import ./rival { Rival, best_counts }
 import ./strategy { is_too_large }

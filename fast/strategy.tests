@@ -6,7 +6,7 @@ import ../tests/model { Thing }
 import ../tests/problems { crowded, grouped, items_of }
 import ../tests/ties { expect_earlier_first }
 import ./audit { audit }
-import ./catalog { intake_of }
+import ./intake { intake_of }
 
 const tolerances: List<Tolerance> = [0, 0, 0.01, 0.1]
 const plenty: Size = 1 << 30

@@ -2,7 +2,7 @@
 part of catalog
 
 // Whether the counts up to `limit` are just those that the rule allows and there's room for.
-spec fn is_limit(limit: Int, weight: Int, rule: Rule, capacity: Int) -> Bool {
+pub spec fn is_limit(limit: Int, weight: Int, rule: Rule, capacity: Int) -> Bool {
   obeys(rule, limit) and every count: Int {
     if obeys(rule, count) and count * weight <= capacity { count <= limit }
   }
@@ -24,7 +24,7 @@ pub spec fn is_listed(entries: [Entry], at: Int) -> Bool {
 }
 
 // Whether each item has just one entry, or else can add nothing.
-spec fn stand_for(entries: [Entry], items: [Item], capacity: Int) -> Bool {
+pub spec fn stand_for(entries: [Entry], items: [Item], capacity: Int) -> Bool {
   (every entry in entries { stands_for(entry, items, capacity) })
     and entries.all_distinct(entry => entry.item)
     and every at, item in items {
@@ -34,12 +34,8 @@ spec fn stand_for(entries: [Entry], items: [Item], capacity: Int) -> Bool {
     }
 }
 
-spec fn group_of(entry: Entry, items: [Item]) -> Text? {
+pub spec fn group_of(entry: Entry, items: [Item]) -> Text? {
   if items.get(entry.item)?.rule is some(:one_of(name)) { name } else { none }
-}
-
-spec fn are_loose(entries: [Entry], items: [Item]) -> Bool {
-  every entry in entries { group_of(entry, items) is none }
 }
 
 // Whether a span has all of one group's entries, and no others.
@@ -50,110 +46,10 @@ spec fn is_group(entries: [Entry], span: Span, items: [Item]) -> Bool {
   }
 }
 
-spec fn are_stages(entries: [Entry], loose_count: Int, groups: [Span], items: [Item]) -> Bool {
+pub spec fn are_stages(entries: [Entry], loose_count: Int, groups: [Span], items: [Item]) -> Bool {
   is_laid_out(entries.size, loose_count, groups)
     and (every at in 0..loose_count { group_of(entries[at], items) is none })
     and every group in groups { is_group(entries, group, items) }
-}
-
-spec fn is_run(run: Run, members: [Entry], items: [Item]) -> Bool {
-  run.start < run.end <= members.size
-    and every at in run.start..run.end { group_of(members[at], items) == run.name }
-}
-
-spec fn run_start(runs: [Run], rank: Int) -> Int {
-  if 0 < rank <= runs.size { runs[rank - 1].end } else { 0 }
-}
-
-// Whether each member is in just one run, which has its group's name.
-spec fn are_runs(runs: [Run], members: [Entry], items: [Item]) -> Bool {
-  run_start(runs, runs.size) == members.size and every rank, run in runs {
-    is_run(run, members, items) and run.start == run_start(runs, rank)
-  }
-}
-
-spec fn Reader.is_faithful(self, loose: [Entry]) -> Bool {
-  stand_for(loose + @members, @given, @capacity)
-    and are_loose(loose, @given)
-    and are_runs(@runs, @members, @given)
-}
-
-// Whether each group's name is still known, from an item that's no later than any of its members.
-spec fn Reader.keeps_names(self) -> Bool {
-  (every idler in @idlers {
-    @given.get(idler.item) is some(item)
-      and item.weight == idler.weight
-      and item.value == idler.value
-      and item.rule is :one_of(name)
-      and name == idler.name
-  })
-    and every at, item in @given {
-      if item.rule is :one_of(name) {
-        (any entry in @members { entry.item <= at and group_of(entry, @given) == name })
-          or any idler in @idlers { idler.item <= at and idler.name == name }
-      }
-    }
-}
-
-// Whether each item is either blank so far, or stands in for the one that was given.
-spec fn are_restored(items: [Item], given: [Item], capacity: Int) -> Bool {
-  items.size == given.size
-    and every at, item in items { item == blank_item or stands_in(item, given[at], capacity) }
-}
-
-proof fn restored_stand_in(reader: Reader, loose: [Entry], items: [Item]) {
-  require reader.is_faithful(loose), reader.keeps_names()
-  require are_restored(items, reader.given, reader.capacity)
-  require every entry in loose + reader.members { items[entry.item] != blank_item }
-  require every idler in reader.idlers { items[idler.item] != blank_item }
-  claim every at, item in reader.given { stands_in(items[at], item, reader.capacity) }
-  claim every at, item in reader.given {
-    if item.rule is :one_of(_) {
-      any kept in 0..at + 1 { items[kept].rule == item.rule }
-    }
-  }
-}
-
-spec fn count_in_runs(runs: [Run], members: [Entry], entry: Entry) -> Int {
-  runs.sum(run => if run.start <= run.end <= members.size {
-    members[run.start..run.end].count_of(entry)
-  } else {
-    0
-  })
-}
-
-proof fn first_runs_tile(runs: [Run], members: [Entry], items: [Item], entry: Entry, end: Int) {
-  require are_runs(runs, members, items), 0 <= end <= runs.size
-  decreases end
-  claim count_in_runs(runs[..end], members, entry)
-    == members[..run_start(runs, end)].count_of(entry)
-
-  if end > 0 { first_runs_tile(runs, members, items, entry, end - 1) }
-}
-
-spec fn in_order(runs: [Run], order: [Int]) -> [Run] {
-  order.map(place => runs.get(place) else Run { name: "", start: 0, end: 0 })
-}
-
-proof fn order_is_permutation(runs: [Run], order: [Int]) {
-  require order.all_distinct(place => place), every place in order { 0 <= place < runs.size }
-  require every place in 0..runs.size { order.has(place) }
-  claim is_permutation(in_order(runs, order), runs)
-
-  places = range_list(0, runs.size)
-  prove every place in order + places { order.count_of(place) == 1 and places.count_of(place) == 1 }
-  permutation_map(order, places, place => runs.get(place) else Run { name: "", start: 0, end: 0 })
-}
-
-// In any order, the runs have each member once.
-proof fn runs_tile(runs: [Run], sorted: [Run], members: [Entry], items: [Item]) {
-  require are_runs(runs, members, items), is_permutation(sorted, runs)
-  claim every run in sorted { is_run(run, members, items) }
-  claim every entry: Entry {
-    count_in_runs(sorted, members, entry) == members.count_of(entry)
-  } by {
-    first_runs_tile(runs, members, items, entry, runs.size)
-  }
 }
 
 // Whether the entries' items have their weights and values, and the other items have none.
@@ -239,42 +135,5 @@ proof fn allowed_fits(catalog: Catalog, rival: [Int]) {
     copies_in(catalog.entries[group.start..group.end], rival) <= 1
   } by {
     one_from_group(catalog.entries[group.start..group.end], rival)
-  }
-}
-
-spec fn overflows_alone(item: Item, count: Int, capacity: Int) -> Bool {
-  obeys(item.rule, count)
-    and count * item.weight <= capacity
-    and count * item.value > Int.max_value()
-}
-
-spec fn most_copies(item: Item, capacity: Int) -> Int {
-  allowed = if item.rule is :up_to(limit) | :between(_, limit) { limit } else { Int.max_value() }
-  if item.weight <= 0 { allowed } else { min(allowed, capacity / item.weight) }
-}
-
-spec fn is_fault_of(refusal: Refusal, item: Item, at: Int, capacity: Int) -> Bool {
-  match refusal {
-    :negative_weight(place) => place == at and item.weight < 0
-    :negative_value(place) => place == at and item.value < 0
-    :negative_limit(place) => place == at and has_negative_limit(item)
-    :unbounded(place) => place == at and is_endless(item)
-    :overflow =>
-      not is_faulty(item) and overflows_alone(item, most_copies(item, capacity), capacity)
-    :negative_capacity | :empty_range(_) | :mixed_group(_) | :cannot_fit(_) | :too_much_memory(_) =>
-      false
-  }
-}
-
-proof fn first_fault_is_fair(refusal: Refusal, items: [Item], at: Int, capacity: Amount) {
-  require 0 <= at < items.size <= 1 << 48, is_fault_of(refusal, items[at], at, capacity)
-  require are_optional(items), every earlier in 0..at { not is_faulty(items[earlier]) }
-  claim is_fair(refusal, items, capacity, 0)
-
-  if refusal is :overflow {
-    sound = items[..(items.find_where(item => is_faulty(item)) else items.size)]
-    (nothing, count) = (sound.map(_ => 0), most_copies(items[at], capacity))
-    nothing_adds_nothing(sound, nothing)
-    totals_with(sound, nothing, at, count)
   }
 }
