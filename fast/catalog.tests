@@ -1,6 +1,6 @@
 import ../core/problem { Selection }
 import ./audit { audit }
-import ./intake { intake_of }
+import ./intake { catalog_of }
 
 const items: List<Item> = [
   Item { weight: 3, value: 7, rule: :one_of("b") },
@@ -10,10 +10,7 @@ const items: List<Item> = [
   Item { weight: 4, value: 4, rule: :one_of("a") },
 ]
 
-fn sample() -> Catalog {
-  :optional(catalog) = intake_of(items, 10, [], item => item).0 else panic("nothing is required")
-  catalog
-}
+fn sample() -> Catalog { catalog_of(items, 10) }
 
 test "loose entries come first, and then each group, by name and lightest first" {
   expect sample().entries.map(entry => entry.item) == [1, 4, 3, 0]

@@ -15,6 +15,9 @@ import ./reader { Reader }
 // A catalog only has optional items, so a problem with requirements is left as a list.
 pub type Intake = optional(Catalog) | required(Problem)
 
+// Why an item can't go in a catalog.
+type Stop = requirement | fault(Refusal)
+
 // Calls `describe` once for each item, even if the problem is then refused. It only makes a list of
 // the items once it meets a requirement, since that would slow an everyday job by up to 40%. So the
 // caller's current plan is added up here too. It has no effect on the Intake or on a refusal,
@@ -56,20 +59,15 @@ pub inline fn intake_of<T: Any>(
 
     // If `item` were moved below, every item's name would be copied, and not just one for each run.
     item = describe(each)
-    if is_requirement(item.rule) {
+    limit = optional_limit(item, at, room) catch stop {
       rest = [copy item] + items[at + 1..].map(describe)
-      tally.add_all(plan, rest, at)
-      return (:required(reader.followed_by(loose, rest)), tally)
-    }
 
-    limit = limit_of(item.weight, item.value, item.rule, at, room) catch refusal {
-      rest = [copy item] + items[at + 1..].map(describe)
-      if not rest.any(later => is_requirement(later.rule)) {
+      // If anything is required, that may leave too little room for this item to overflow.
+      if stop is :fault(refusal) and not rest.any(later => is_requirement(later.rule)) {
         proof first_fault_is_fair(refusal, items.map(describe), at, room)
         fail refusal
       }
 
-      // What's required may leave too little room for this item to overflow.
       tally.add_all(plan, rest, at)
       return (:required(reader.followed_by(loose, rest)), tally)
     }
@@ -79,6 +77,38 @@ pub inline fn intake_of<T: Any>(
   }
 
   (:optional(reader.gathered(loose)), tally)
+}
+
+// Reads a list that's known to have no requirements.
+pub fn catalog_of(items: [Item], capacity: Amount) -> Catalog fails Refusal {
+  proved require are_optional(items)
+  claim if succeeds {
+    result.is_faithful() and result.given == items and result.capacity == capacity
+  }
+
+  claim if fails refusal {
+    refusal is not :too_much_memory(_) and is_fair(refusal, items, capacity, 0)
+  }
+
+  var reader = Reader { capacity, item_count: items.size }, loose = List<Entry>()
+  loose.reserve_exact(items.size)
+  for at, item in items {
+    invariant reader.given == items[..at] and reader.is_faithful(loose) and reader.keeps_names()
+
+    limit = limit_of(item.weight, item.value, item.rule, at, capacity) catch refusal {
+      proof first_fault_is_fair(refusal, items, at, capacity)
+      fail refusal
+    }
+
+    reader.add(edit loose, item, at, limit)
+  }
+
+  reader.gathered(loose)
+}
+
+inline fn optional_limit(item: Item, at: Size, capacity: Amount) -> Amount fails Stop {
+  if is_requirement(item.rule) { fail :requirement }
+  limit_of(item.weight, item.value, item.rule, at, capacity) catch refusal { fail :fault(refusal) }
 }
 
 // Checks an optional item, and returns the most copies that can be taken of it.

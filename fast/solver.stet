@@ -11,7 +11,7 @@ import ../core/required { Split, extras_are_plain, value_carries_over }
 import ./attempts { Solver }
 import ./audit { audit }
 import ./catalog { Catalog, best_fits, nothing_is_allowed }
-import ./intake { Intake, intake_of }
+import ./intake { Intake, catalog_of }
 import ./overflow
 import ./rival { Rival, best_counts }
 import ./strategy { is_too_large }
@@ -57,10 +57,7 @@ fn solve_split(split: Split, tolerance: Tolerance, max_memory: Size) -> Selectio
 
   proof extras_are_plain(split)
   proof value_carries_over(split, half_range - 1 - split.value)
-  prove split.extras.map(item => item) == split.extras
-  :optional(extras) =
-    intake_of(split.extras, split.spare_room, [], item => item).0 else panic("no extra is required")
-  catalog = Catalog { ..extras, required_value: split.value }
+  catalog = Catalog { ..catalog_of(split.extras, split.spare_room), required_value: split.value }
   split.joined(solve_optional(catalog, tolerance, max_memory))
 }
 

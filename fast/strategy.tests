@@ -6,16 +6,10 @@ import ../tests/model { Thing }
 import ../tests/problems { crowded, grouped, items_of }
 import ../tests/ties { expect_earlier_first }
 import ./audit { audit }
-import ./intake { intake_of }
+import ./intake { catalog_of }
 
 const tolerances: List<Tolerance> = [0, 0, 0.01, 0.1]
 const plenty: Size = 1 << 30
-
-fn catalog_of(things: [Thing], capacity: Int) -> Catalog {
-  :optional(catalog) =
-    intake_of(items_of(things), capacity, [], item => item).0 else panic("nothing is required")
-  catalog
-}
 
 fn simplified(solver: Solver) -> Found? {
   merged = Merged(solver.catalog, proof_only([]))
@@ -54,7 +48,7 @@ test "merging identical items and groups loses nothing" (seed: u32) {
   var rng = random.new(seed)
   for tolerance in tolerances {
     things = repeats(edit rng)
-    catalog = catalog_of(things, rng.between(30, 1 << rng.between(5, 9)))
+    catalog = catalog_of(items_of(things), rng.between(30, 1 << rng.between(5, 9)))
     solver = Solver.of(catalog, tolerance, plenty) else panic("the values are small")
     found = simplified(solver) else panic("four groups of three kinds have a repeat")
     expect_as_good(found, things, catalog, tolerance)
@@ -65,7 +59,7 @@ test "merged limits and bundles don't overflow" {
   most = Int.max_value()
   things = List.filled(3, problems.unlimited(1, 1))
     + List.filled_by(9, at => grouped(most / 2, most / 2, "{at}"))
-  catalog = catalog_of(things, most)
+  catalog = catalog_of(items_of(things), most)
   solver = Solver.of(catalog, 0, plenty) else panic("the bound is the capacity")
   expect simplified(solver)?.counts == [most] + List.filled(11, 0)
 }
@@ -78,7 +72,7 @@ test "the filler's selection is allowed, and is only accepted if it's good enoug
       Thing { ..thing, value: thing.weight * rng.between(1, rates) / divisor }
     })
 
-    catalog = catalog_of(things, rng.between(60, 600))
+    catalog = catalog_of(items_of(things), rng.between(60, 600))
     solver = Solver.of(catalog, tolerance, plenty) else panic("the values are small")
     if solver.price.value == 0 { continue }
     packing = solver.fullest(brief_budget(catalog, 1 << rng.below(16)))
@@ -88,7 +82,8 @@ test "the filler's selection is allowed, and is only accepted if it's good enoug
 }
 
 fn filled_weight(amounts: [Int], rule: Rule, target: Int) -> Int {
-  catalog = catalog_of(amounts.map(weight => Thing { weight, value: weight, rule }), target)
+  things = amounts.map(weight => Thing { weight, value: weight, rule })
+  catalog = catalog_of(items_of(things), target)
   solver = Solver.of(catalog, 0, plenty) else panic("the values are small")
   target - solver.fullest(brief_budget(catalog, plenty)).room
 }
