@@ -2,8 +2,9 @@
 // checks so many of a kind, and prints each that's answered wrongly or slowly.
 import knapsack { Selection, Tolerance }
 import random { Rng }
+import ../support/things { Thing }
 import ./easy { Order, in_order, prefers_earlier }
-import ./memory { Problem, Thing }
+import ./memory { Problem }
 
 type Kind = repeated_items | repeated_groups | full_loads | met_sums | with_fees | tolerances
 

@@ -2,7 +2,8 @@
 // the answer within that tolerance, and exits with 1 if an exact one passes over the earlier of two
 // identical items.
 import knapsack { Rule, Tolerance }
-import ./memory { Problem, Thing, amount }
+import ../support/things { Thing, amount, numbered, scattered, single }
+import ./memory { Problem }
 
 type Case =
   | parcels
@@ -32,25 +33,14 @@ pub fn in_order(take problem: Problem, order: Order) -> Problem {
   problem
 }
 
-// Lists a formula's items for 1 to `count`.
-fn numbered(count: Size, formula: fn(Int) -> Thing) -> List<Thing> {
-  List.filled_by(count, at => formula(at + 1))
-}
-
-fn single(weight: Int, value: Int) -> Thing { Thing { weight, value, rule: :up_to(1) } }
-
-fn scattered(i: Int, modulus: Int) -> Int { i.pow(3) * 7919 % modulus }
-
 fn parcel(i: Int) -> Thing {
   weight = 1 + scattered(i, 9999)
   single(weight, weight * [2, 3, 5][i % 3])
 }
 
-fn sale(i: Int) -> Thing {
-  amount([4999, 12_900, 19_999, 34_950, 59_900][i % 5], :up_to(1))
-}
+fn sale(i: Int) -> Thing { amount([4999, 12_900, 19_999, 34_950, 59_900][i % 5]) }
 
-fn file(i: Int) -> Thing { amount(1_000_000 + scattered(i, 4_000_001), :up_to(1)) }
+fn file(i: Int) -> Thing { amount(1_000_000 + scattered(i, 4_000_001)) }
 
 fn amounts(count: Size, least: Int, spread: Int, rule: Rule) -> List<Thing> {
   numbered(count, i => amount(least + scattered(i, spread), rule))

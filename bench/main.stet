@@ -2,8 +2,7 @@
 // hard case.
 import knapsack { Rule, Tolerance }
 import random
-
-data Thing { weight: Int, value: Int, rule: Rule }
+import ../support/things { Thing, choose }
 
 fn things(count: Size, max_weight: Int, rule: fn(Int) -> Rule) -> List<Thing> {
   var rng = random.new(1)
@@ -15,15 +14,7 @@ fn things(count: Size, max_weight: Int, rule: fn(Int) -> Rule) -> List<Thing> {
 
 fn time(title: Str, items: [Thing], capacity: Int, tolerance: Tolerance = 0) {
   start = Clock.monotonic()
-  chosen = knapsack.choose(
-    items,
-    capacity,
-    thing => thing.weight,
-    thing => thing.value,
-    thing => thing.rule,
-    tolerance,
-  )
-
+  chosen = choose(items, capacity, tolerance)
   took = Clock.monotonic() - start
   Console.print("{title}: {took.ms()} ms, worth {chosen.value} of at most {chosen.upper_bound}")
 }

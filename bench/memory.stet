@@ -1,16 +1,15 @@
 // Solves a problem with just the `max_memory` that its table needs, so that test/memory.sh can see
 // what the call really takes. `memory CASE CAPACITY` prints what it may take, and then how much it
 // raised the process's peak. A process has only one peak, so each case needs its own run.
-import knapsack { Rule, Shortage, Tolerance }
+import knapsack { Shortage, Tolerance }
 import random { Rng }
 import unix { Process }
 import ../core/problem { Item }
 import ../core/solver as plain
+import ../support/things { Thing, amount, choose, numbered, scattered, single }
 
 // The lists of the items are on top of `max_memory`.
 const bytes_per_item = 512
-
-pub data Thing { weight: Int, value: Int, rule: Rule }
 
 pub data Problem {
   things: List<Thing>,
@@ -46,8 +45,6 @@ fn with_fee(capacity: Int, heavier: Int = 1, dearer: Int = 1) -> List<Thing> {
   })
 }
 
-pub fn amount(weight: Int, rule: Rule) -> Thing { Thing { weight, value: weight, rule } }
-
 // The capacity should be a multiple of 1,000.
 pub fn problem_for(case: Case, capacity: Int) -> Problem {
   // The search leaves a problem with a number this large to the table.
@@ -66,9 +63,9 @@ pub fn problem_for(case: Case, capacity: Int) -> Problem {
 
     // The search gives up, and then the best selection is in the table's last cell but one.
     :full_table => Problem {
-      things: List.filled_by(100, at => {
-        weight = 2 * (15_000 + (at + 1).pow(3) * 7919 % 40_000)
-        Thing { weight, value: weight + 13_500, rule: :up_to(1) }
+      things: numbered(100, i => {
+        weight = 2 * (15_000 + scattered(i, 40_000))
+        single(weight, weight + 13_500)
       }),
       capacity: capacity + 1,
     }
@@ -112,7 +109,7 @@ pub fn problem_for(case: Case, capacity: Int) -> Problem {
     :sum_by_lists => Problem {
       things: drawn(400, (edit rng, at) => {
         weight = if at < 200 { 2 * rng.between(1, 4) } else { 100 * rng.between(1, capacity / 100) }
-        amount(if at == 399 { capacity - 1 } else { weight }, :up_to(1))
+        amount(if at == 399 { capacity - 1 } else { weight })
       }),
       capacity: capacity + 1,
     }
@@ -167,16 +164,7 @@ pub fn with_plan(take problem: Problem) -> Problem {
 }
 
 pub fn Problem.solve(self) -> knapsack.Selection {
-  knapsack.choose(
-    @things,
-    @capacity,
-    thing => thing.weight,
-    thing => thing.value,
-    thing => thing.rule,
-    @tolerance,
-    @max_memory,
-    @current_plan,
-  )
+  choose(@things, @capacity, @tolerance, @max_memory, @current_plan)
 }
 
 pub fn Problem.allowed_bytes(self) -> Int { @max_memory + bytes_per_item * @things.size }

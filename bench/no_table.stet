@@ -1,8 +1,9 @@
 // Large problems whose exact table doesn't fit, for test/no_table.sh. `no_table CASE` prints the
 // answer or the refusal, and exits with 1 if the call took more memory than it may.
-import knapsack { Rule, Tolerance }
+import knapsack { Rule }
 import random
-import ./memory { Problem, Thing, amount, peak_bytes, with_requirements }
+import ../support/things { Thing, amount, numbered, scattered }
+import ./memory { Problem, peak_bytes, with_requirements }
 
 type Case =
   | close_payment
@@ -20,18 +21,9 @@ type Case =
 
 const quadrillion = 1_000_000_000_000_000
 
-// Lists a formula's amounts for 1 to `count`.
-fn amounts(
-  count: Size,
-  formula: fn(Int) -> Int,
-  rule: fn(Int) -> Rule = knapsack.at_most_one,
-) -> List<Thing> {
-  List.filled_by(count, at => amount(formula(at + 1), rule(at)))
-}
-
 // An amount of 1 hides the common factor of the rest, so only bit sets show that a target is unmet.
 fn hundreds(count: Size, spread: Int, rule: fn(Int) -> Rule) -> List<Thing> {
-  amounts(count, i => 100 * (1000 + i.pow(3) * 7919 % spread), rule) + [amount(1, :up_to(1))]
+  numbered(count, i => amount(100 * (1000 + scattered(i, spread)), rule(i - 1))) + [amount(1)]
 }
 
 fn in_pairs(at: Int) -> Rule { :one_of("{at / 2}") }
@@ -48,14 +40,14 @@ fn many_things(noise: Int, heaviest: Int = 1 << 39) -> List<Thing> {
 fn problem_for(case: Case) -> Problem {
   match case {
     :close_payment => Problem {
-      things: amounts(200, i => 1000 + i.pow(3) * 7919 % 1_500_000),
+      things: numbered(200, i => amount(1000 + scattered(i, 1_500_000))),
       capacity: 50_000_001,
       tolerance: 0.00002,
     }
 
     // Here the rounded table is quicker than bit sets, but neither is needed.
     :close_billion => Problem {
-      things: amounts(400, i => 5_000_000 + i.pow(3) * 7919 % 1_500_000),
+      things: numbered(400, i => amount(5_000_000 + scattered(i, 1_500_000))),
       capacity: 1_000_000_000,
       tolerance: 0.00005,
     }
@@ -70,10 +62,10 @@ fn problem_for(case: Case) -> Problem {
       max_memory: 50_000_032,
     }
     :huge_amounts => Problem {
-      things: amounts(60, i => {
+      things: numbered(60, i => {
         var power = 1
         for _ in 0..40 + i { power = 3 * power % quadrillion }
-        quadrillion + power
+        amount(quadrillion + power)
       }),
       capacity: 45 * quadrillion,
       max_memory: 1_000_000,

@@ -2,7 +2,8 @@
 // the call may take, and then how much it raised the process's peak.
 import knapsack { Rule }
 import random { Rng }
-import ./memory { Problem, Thing, amount, peak_bytes }
+import ../support/things { Thing, amount }
+import ./memory { Problem, peak_bytes }
 
 // Values follow weights, and one odd weight hides the common factor of the rest. So the search
 // usually gives up, and leaves what it has freed to a table that only just fits.

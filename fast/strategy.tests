@@ -2,8 +2,8 @@
 import random { Rng }
 import ../core/problem { Rule, Tolerance }
 import ../core/solver as plain
-import ../tests/model { Thing }
-import ../tests/problems { crowded, grouped, items_of }
+import ../support/things { Thing, grouped, items_of, scattered, unlimited }
+import ../tests/problems { crowded }
 import ../tests/ties { expect_earlier_first }
 import ./audit { audit }
 import ./intake { catalog_of }
@@ -57,8 +57,8 @@ test "merging identical items and groups loses nothing" (seed: u32) {
 
 test "merged limits and bundles don't overflow" {
   most = Int.max_value()
-  things = List.filled(3, problems.unlimited(1, 1))
-    + List.filled_by(9, at => grouped(most / 2, most / 2, "{at}"))
+  things =
+    List.filled(3, unlimited(1, 1)) + List.filled_by(9, at => grouped(most / 2, most / 2, "{at}"))
   catalog = catalog_of(items_of(things), most)
   solver = Solver.of(catalog, 0, plenty) else panic("the bound is the capacity")
   expect simplified(solver)?.counts == [most] + List.filled(11, 0)
@@ -89,12 +89,12 @@ fn filled_weight(amounts: [Int], rule: Rule, target: Int) -> Int {
 }
 
 test "the filler finds the one amount that isn't round" {
-  amounts = List.filled_by(500, at => 10 * (3000 + at.pow(3) * 7919 % 9000) + Int(at == 250))
+  amounts = List.filled_by(500, at => 10 * (3000 + scattered(at, 9000)) + Int(at == 250))
   expect filled_weight(amounts, :unlimited, 80_000_007) == 80_000_007
 }
 
 test "the filler finds a few amounts to take, or to leave out" {
-  amounts = List.filled_by(500, at => 10_000 + at.pow(3) * 7919 % 40_001)
+  amounts = List.filled_by(500, at => 10_000 + scattered(at, 40_001))
   target = each(150_001, amounts.sum() - 150_001)
   expect filled_weight(amounts, :up_to(1), target) == target
 }

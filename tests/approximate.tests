@@ -1,7 +1,8 @@
 import knapsack { Tolerance }
 import random
-import ./model { Thing }
-import ./problems { Capacity, Few, choose, grouped, limited, single, unlimited }
+import ../support/things { Thing, choose, grouped, limited, single, unlimited }
+import ./model
+import ./problems { Capacity, Few }
 
 const tolerances: List<Tolerance> = [0.0001, 0.01, 0.05, 0.1, 0.25, 0.5, 1]
 

@@ -1,8 +1,8 @@
 // Compares the package with the plain solver, on problems too large to try every combination.
 import knapsack { Tolerance }
 import random
-import ./model { Thing }
-import ./problems { Capacity, Few, crowded, expect_as_plain, grouped, single }
+import ../support/things { Thing, grouped, limited, single }
+import ./problems { Capacity, Few, crowded, expect_as_plain }
 
 const tolerances: List<Tolerance> = [0, 0, 0.001, 0.01, 0.03, 0.1, 1]
 
@@ -72,7 +72,7 @@ test "many copies of items that earn a fee and a rate, where remainders decide" 
   things = List.filled_by(30, _ => {
     weight = rng.between(5, 30)
     value = scale * (50 + weight * rng.between(9, 11))
-    problems.limited(weight, value, rng.between(1, 12))
+    limited(weight, value, rng.between(1, 12))
   })
 
   expect_as_plain(things, rng.below(1500))

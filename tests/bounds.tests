@@ -2,6 +2,7 @@ import random
 import ../core/ceiling
 import ../core/entries { entries_of }
 import ../core/greedy
+import ../support/things { items_of }
 import ./model
 import ./problems
 
@@ -10,7 +11,7 @@ test "the greedy selection is allowed, and the bound is within one item of it" (
   for _ in 0..10 {
     things = problems.crowded(edit rng, 8, 15, 30)
     capacity = rng.below(45)
-    entries = entries_of(problems.items_of(things), capacity)
+    entries = entries_of(items_of(things), capacity)
     steps = greedy.steps_of(entries)
     var counts = List.filled(things.size, 0)
     greedy.fill(entries, steps, capacity, edit counts)

@@ -1,9 +1,9 @@
 // Calls that pass the caller's current plan.
 import knapsack { Selection, Tolerance }
-import ./model { Thing }
-import ./problems {
-  at_least, between, choose, exactly_one, five_hundred_streams, grouped, limited, single, unlimited,
+import ../support/things {
+  Thing, at_least, between, choose, exactly_one, grouped, limited, single, unlimited,
 }
+import ./problems { five_hundred_streams }
 
 test "a plan is kept down to the very edge of the tolerance" {
   streams = [

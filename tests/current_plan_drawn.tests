@@ -2,8 +2,9 @@
 import knapsack { Tolerance }
 import random { Rng }
 import ../core/compare { outcome_of }
-import ./model { Thing }
-import ./problems { Capacity, Few, choose, crowded, least_capacity, with_requirements }
+import ../support/things { Thing, choose }
+import ./model
+import ./problems { Capacity, Few, crowded, least_capacity, with_requirements }
 
 const tolerances: List<Tolerance> = [0, 0.001, 0.03, 0.2, 1]
 

@@ -1,6 +1,7 @@
 import random
-import ./model { Thing }
-import ./problems { Capacity, Few, choose, grouped, limited, single, unlimited }
+import ../support/things { Thing, choose, grouped, limited, single, unlimited }
+import ./model
+import ./problems { Capacity, Few }
 
 fn expect_best(things: [Thing], capacity: Int) {
   chosen = choose(things, capacity)

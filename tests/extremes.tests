@@ -4,28 +4,15 @@ import knapsack { Rule, Tolerance }
 import random
 import ../core/compare { outcome_of }
 import ../core/solver as plain
-import ./model { Thing, Totals }
-import ./problems { choose, crowded, expect_as_plain, table_bytes }
+import ../support/things { Thing, choose, items_of }
+import ./model { Totals }
+import ./problems { crowded, expect_as_plain, table_bytes }
 
-fn choose_in_little_memory(
-  things: [Thing],
-  capacity: Int,
-  tolerance: Tolerance,
-) -> knapsack.Selection {
-  knapsack.choose(
-    things,
-    capacity,
-    thing => thing.weight,
-    thing => thing.value,
-    thing => thing.rule,
-    tolerance,
-    max_memory: 20_000,
-  )
-}
+const little_memory = 20_000
 
 fn expect_answer_or_reason(things: [Thing], capacity: Int, tolerance: Tolerance) {
-  expect_as_plain(things, capacity, tolerance, max_memory: 20_000)
-  chosen = choose_in_little_memory(things, capacity, tolerance) catch refusal {
+  expect_as_plain(things, capacity, tolerance, little_memory)
+  chosen = choose(things, capacity, tolerance, little_memory) catch refusal {
     required = lightest_totals(things)
     expect match refusal {
       :negative_capacity => capacity < 0
@@ -37,7 +24,8 @@ fn expect_answer_or_reason(things: [Thing], capacity: Int, tolerance: Tolerance)
       :mixed_group(at) => things[..at].any(earlier => disagree(earlier.rule, things[at].rule))
       :cannot_fit(least) => least == Int.of(required.weight) and required.weight > capacity
       :overflow => required.weight <= capacity and reaches_half_range(things, capacity)
-      :too_much_memory(shortage) => shortage.needed > 20_000 and capacity - required.weight > 800
+      :too_much_memory(shortage) =>
+        shortage.needed > little_memory and capacity - required.weight > 800
     }
 
     return
@@ -175,7 +163,7 @@ test "requirements of every size are answered or refused" (seed: u32) {
     expect_answer_or_reason(things, capacity, tolerance)
     amounts = things.map(thing => Thing { ..thing, value: thing.weight })
     expect_answer_or_reason(amounts, capacity, tolerance)
-    expect outcome_of(() => choose_in_little_memory(amounts, capacity, tolerance))
+    expect outcome_of(() => choose(amounts, capacity, tolerance, little_memory))
       != :refused(:overflow)
   }
 }
@@ -186,7 +174,7 @@ test "a subset sum never overflows, under any rules" (things: List<Thing>, targe
     target,
     thing => thing.weight,
     thing => thing.rule,
-    max_memory: 20_000,
+    max_memory: little_memory,
   ) catch refusal {
     expect refusal is not :overflow
     return
@@ -237,12 +225,7 @@ fn expect_fair_shortage(things: [Thing], spare_room: Int) {
     expect choose(things, capacity, tolerance, max_memory: needed) succeeds
 
     // The table needs every byte, and if the package refuses, it asks for just as many.
-    expect plain.solve(
-      problems.items_of(things),
-      capacity,
-      tolerance,
-      needed - 1,
-    ) fails :too_much_memory(_)
+    expect plain.solve(items_of(things), capacity, tolerance, needed - 1) fails :too_much_memory(_)
     for max_memory in [0, needed - 1] { expect_as_plain(things, capacity, tolerance, max_memory) }
   }
 }

@@ -1,7 +1,7 @@
 // The spec's rules, written as plainly as possible. Nothing here calls the solver's code.
 import knapsack
+import ../support/things { Thing }
 
-pub data Thing { weight: Int, value: Int, rule: knapsack.Rule }
 pub data Totals { weight: i128, value: i128 }
 
 pub fn totals(things: [Thing], counts: [Int]) -> Totals {

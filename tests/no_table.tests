@@ -1,15 +1,11 @@
 // Problems whose table doesn't fit in `max_memory`.
 import knapsack { Shortage, Tolerance, subset_sum }
 import random
-import ./model { Thing }
-import ./problems { choose, crowded, expect_as_plain, grouped, limited, single, unlimited }
+import ../support/things { Thing, choose, grouped, limited, numbered, scattered, single, unlimited }
+import ./model
+import ./problems { crowded, expect_as_plain }
 
 const quadrillion = 1_000_000_000_000_000
-
-// Lists a formula's values for 1 to `count`.
-fn numbered<T: Owned>(count: Size, formula: fn(Int) -> T) -> List<T> {
-  List.filled_by(count, at => formula(at + 1))
-}
 
 test "three projects with a budget of a billion" {
   projects = [
@@ -53,13 +49,13 @@ test "20 invoices that can't meet a payment" {
 }
 
 test "200 invoices that meet a payment of 50 million" {
-  invoices = numbered(200, i => 1000 + i.pow(3) * 7919 % 1_500_000)
+  invoices = numbered(200, i => 1000 + scattered(i, 1_500_000))
   expect subset_sum(invoices, 50_000_001, n => n).weight == 50_000_001
   expect subset_sum(invoices, 50_000_001, n => n, tolerance: 0.00002).weight >= 49_999_001
 }
 
 test "a common factor lets bit sets fit where nothing else does" {
-  amounts = numbered(60, i => 10 * (1000 + i.pow(3) * 7919 % 3000)) + [1]
+  amounts = numbered(60, i => 10 * (1000 + scattered(i, 3000))) + [1]
   found = subset_sum(amounts, 600_005 << 30, n => n << 30, max_memory: 400_000)
   expect model.is_sound(amounts.map(n => single(n << 30, n << 30)), 600_005 << 30, found)
   expect found.weight == 600_001 << 30 and found.upper_bound == found.weight

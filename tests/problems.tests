@@ -1,29 +1,12 @@
-// Ways to write and to generate problems.
+// Ways to generate problems, and to check them.
 import knapsack
 import random
 import ../core/compare { is_as_plain, outcome_of }
-import ../core/problem { Item }
 import ../core/solver as plain
-import ./model { Thing }
-
-pub fn choose(
-  things: [Thing],
-  capacity: Int,
-  tolerance: knapsack.Tolerance = 0,
-  max_memory: Size = knapsack.default_max_memory,
-  current_plan: [Int] = [],
-) -> knapsack.Selection {
-  knapsack.choose(
-    things,
-    capacity,
-    thing => thing.weight,
-    thing => thing.value,
-    thing => thing.rule,
-    tolerance,
-    max_memory,
-    current_plan,
-  )
+import ../support/things {
+  Thing, choose, exactly_one, grouped, items_of, limited, single, unlimited,
 }
+import ./model
 
 pub fn expect_as_plain(
   things: [Thing],
@@ -42,34 +25,6 @@ pub fn table_bytes(things: [Thing], capacity: Int, tolerance: knapsack.Tolerance
   }
 
   none
-}
-
-pub fn items_of(things: [Thing]) -> List<Item> {
-  things.map(Thing { weight, value, rule } => Item { weight, value, rule })
-}
-
-pub fn single(weight: Int, value: Int) -> Thing { limited(weight, value, 1) }
-
-pub fn limited(weight: Int, value: Int, limit: Int) -> Thing {
-  Thing { weight, value, rule: :up_to(limit) }
-}
-
-pub fn unlimited(weight: Int, value: Int) -> Thing { Thing { weight, value, rule: :unlimited } }
-
-pub fn at_least(weight: Int, value: Int, least: Int) -> Thing {
-  Thing { weight, value, rule: :at_least(least) }
-}
-
-pub fn between(weight: Int, value: Int, least: Int, most: Int) -> Thing {
-  Thing { weight, value, rule: :between(least, most) }
-}
-
-pub fn grouped(weight: Int, value: Int, group: Str) -> Thing {
-  Thing { weight, value, rule: :one_of(group) }
-}
-
-pub fn exactly_one(weight: Int, value: Int, group: Str) -> Thing {
-  Thing { weight, value, rule: :exactly_one_of(group) }
 }
 
 // Each has to get one of its six encodings.

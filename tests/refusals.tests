@@ -1,6 +1,5 @@
 // The words of each refusal, and which is given when several would be true.
-import ./model { Thing }
-import ./problems { between, choose, single, unlimited }
+import ../support/things { Thing, between, choose, single, unlimited }
 
 fn refusal_of(things: [Thing], capacity: Int) -> Text? {
   _ = choose(things, capacity) catch refusal { return "{refusal}" }

@@ -1,7 +1,6 @@
 // Long lists of identical items and groups, which are only quick because they're merged. A test's
 // limit on its steps is what times them.
-import ./model { Thing }
-import ./problems { between, choose, grouped, limited, single }
+import ../support/things { Thing, between, choose, grouped, limited, single }
 
 fn alternating(count: Size, first: Thing, second: Thing) -> List<Thing> {
   List.filled_by(count, at => if at % 2 == 0 { first } else { second })

@@ -1,11 +1,10 @@
 // Problems in which something has to be taken.
 import knapsack { Refusal, Rule, Tolerance }
 import ../core/compare { outcome_of }
-import ./model { Thing }
-import ./problems {
-  at_least, between, choose, exactly_one, expect_as_plain, five_hundred_streams, grouped, limited,
-  single, unlimited,
+import ../support/things {
+  Thing, at_least, between, choose, exactly_one, grouped, limited, single, unlimited,
 }
+import ./problems { expect_as_plain, five_hundred_streams }
 
 test "promised freight is carried, even if it pays nothing" {
   cargo = [

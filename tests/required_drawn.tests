@@ -1,10 +1,9 @@
 // Draws problems that have requirements, and checks each of the package's promises on them.
 import knapsack { Tolerance }
 import random
-import ./model { Thing }
-import ./problems {
-  Capacity, Few, choose, crowded, expect_as_plain, least_capacity, with_requirements,
-}
+import ../support/things { Thing, choose }
+import ./model
+import ./problems { Capacity, Few, crowded, expect_as_plain, least_capacity, with_requirements }
 
 const tolerances: List<Tolerance> = [0, 0.001, 0.03, 0.2, 1]
 

@@ -2,7 +2,7 @@
 // of any size and under any mix of rules.
 import knapsack { Rule, Tolerance }
 import random { Rng }
-import ./model { Thing }
+import ../support/things { Thing }
 import ./problems { expect_as_plain, least_capacity, with_requirements }
 
 // How a value follows from a weight.

@@ -2,12 +2,13 @@
 import random
 import ../core/entries { entries_of }
 import ../core/table { Axis, Scale }
-import ./model { Thing }
-import ./problems { Capacity, Few, single }
+import ../support/things { Thing, grouped, items_of, single }
+import ./model
+import ./problems { Capacity, Few }
 
 // Returns the counts that each axis gives.
 fn on_both_axes(things: [Thing], capacity: Int) -> List<List<Int>> {
-  entries = entries_of(problems.items_of(things), capacity)
+  entries = entries_of(items_of(things), capacity)
   all_value = entries.sum(entry => entry.limit * entry.value)
   [(Axis.by_weight, capacity), (Axis.by_value(Scale { unit: 1, capacity }), all_value)].map(
     ((axis, last)) => {
@@ -50,6 +51,5 @@ test "the axes agree on problems that are too large to try in full" (seed: u32) 
 
 test "each axis takes the earlier of identical items" {
   expect on_both_axes(List.filled(5, single(3, 7)), 8).all(counts => counts == [1, 1, 0, 0, 0])
-  expect on_both_axes(List.filled(3, problems.grouped(3, 7, "a")), 8)
-    .all(counts => counts == [1, 0, 0])
+  expect on_both_axes(List.filled(3, grouped(3, 7, "a")), 8).all(counts => counts == [1, 0, 0])
 }

@@ -2,8 +2,9 @@
 // could share a mistake.
 import knapsack
 import random { Rng }
-import ./model { Thing }
-import ./problems { Capacity, Few, choose, crowded, least_capacity, with_requirements }
+import ../support/things { Thing, choose }
+import ./model
+import ./problems { Capacity, Few, crowded, least_capacity, with_requirements }
 
 // A later twin is only taken once the earlier one has none left to give.
 pub fn expect_earlier_first(things: [Thing], counts: [Int]) {
