@@ -2,8 +2,9 @@
 // checks so many of a kind, and prints each that's answered wrongly or slowly.
 import knapsack { Selection, Tolerance }
 import random { Rng }
-import ../support/things { Thing }
-import ./easy { Order, in_order, prefers_earlier }
+import ../core/compare { keeps_tie_rules }
+import ../support/things { Thing, items_of }
+import ./easy { Order, in_order }
 import ./memory { Problem }
 
 type Kind = repeated_items | repeated_groups | full_loads | met_sums | with_fees | tolerances
@@ -26,8 +27,8 @@ fn in_every_order(problem: Problem) -> (Int, Int) {
   totals = Order.all.map(order => {
     ordered = in_order(copy problem, order)
     chosen = solve_in_time(ordered)
-    if not prefers_earlier(ordered.things, chosen.counts) {
-      fail Fault { what: "{order}, the earlier of two identical items is passed over" }
+    if not keeps_tie_rules(items_of(ordered.things), chosen.counts) {
+      fail Fault { what: "{order}, the rules for ties are broken" }
     }
 
     (chosen.weight, chosen.value)

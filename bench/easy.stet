@@ -1,8 +1,8 @@
 // Long lists that should be answered at once, for test/easy.sh. `easy CASE ORDER MILLIONTHS` prints
-// the answer within that tolerance, and exits with 1 if an exact one passes over the earlier of two
-// identical items.
+// the answer within that tolerance, and exits with 1 if an exact one breaks the rules for ties.
 import knapsack { Rule, Tolerance }
-import ../support/things { Thing, amount, numbered, scattered, single }
+import ../core/compare { keeps_tie_rules }
+import ../support/things { Thing, amount, items_of, numbered, scattered, single }
 import ./memory { Problem }
 
 type Case =
@@ -98,17 +98,6 @@ fn problem_for(case: Case) -> Problem {
   }
 }
 
-// Whether no item is taken while an identical one before it has copies left.
-pub fn prefers_earlier(things: [Thing], counts: [Int]) -> Bool {
-  var passed_over = Set<Thing>()
-  for at, thing in things {
-    if counts[at] > 0 and passed_over.has(thing) { return false }
-    if thing.rule != :up_to(counts[at]) { passed_over.add(thing) }
-  }
-
-  true
-}
-
 // Says how many are taken of each weight.
 fn tally(things: [Thing], counts: [Int]) -> Text {
   var taken = Map<Int, Int>()
@@ -130,7 +119,7 @@ fn main() -> u8 {
   Log.line("{case}, {order}: {(Clock.monotonic() - start).ms()} ms")
   detail: Text = if case is :boxes | :streams { tally(problem.things, chosen.counts) } else { "" }
   Console.print("weight {chosen.weight}, value {chosen.value}{detail}")
-  if tolerance > 0 or prefers_earlier(problem.things, chosen.counts) { 0 } else { 1 }
+  if tolerance > 0 or keeps_tie_rules(items_of(problem.things), chosen.counts) { 0 } else { 1 }
 }
 
 fn usage() -> u8 {

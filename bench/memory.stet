@@ -1,12 +1,11 @@
 // Solves a problem with just the `max_memory` that its table needs, so that test/memory.sh can see
 // what the call really takes. `memory CASE CAPACITY` prints what it may take, and then how much it
 // raised the process's peak. A process has only one peak, so each case needs its own run.
-import knapsack { Shortage, Tolerance }
+import knapsack { Tolerance }
 import random { Rng }
 import unix { Process }
-import ../core/problem { Item }
-import ../core/solver as plain
-import ../support/things { Thing, amount, choose, numbered, scattered, single }
+import ../core/compare { table_bytes }
+import ../support/things { Thing, amount, choose, items_of, numbered, scattered, single }
 
 // The lists of the items are on top of `max_memory`.
 const bytes_per_item = 512
@@ -169,28 +168,21 @@ pub fn Problem.solve(self) -> knapsack.Selection {
 
 pub fn Problem.allowed_bytes(self) -> Int { @max_memory + bytes_per_item * @things.size }
 
-fn table_bytes(problem: Problem) -> Size {
-  items = problem.things.map(Thing { weight, value, rule } => Item { weight, value, rule })
-  _ = plain.solve(items, problem.capacity, problem.tolerance, 0) catch :too_much_memory(Shortage {
-    needed,
-    ..,
-  }) {
-    return Size(needed)
-  }
-
-  panic("the greedy selection isn't enough for any of the cases")
+fn Problem.table_memory(self) -> Size {
+  bytes = table_bytes(items_of(@things), @capacity, @tolerance)
+  Size(bytes else panic("the greedy selection isn't enough for any of the cases"))
 }
 
 // Returns the most bytes that the call should have taken.
 fn solve_in_table_memory(take problem: Problem) -> Int {
-  problem.max_memory = table_bytes(problem)
+  problem.max_memory = problem.table_memory()
   _ = problem.solve()
   problem.allowed_bytes()
 }
 
 // The same with only a part of the table's memory, so the problem may be refused.
 pub fn try_in_less_memory(take problem: Problem, divisor: Int) -> Int {
-  problem.max_memory = (table_bytes(problem) - 1) / divisor
+  problem.max_memory = (problem.table_memory() - 1) / divisor
   _ = problem.solve() catch :too_much_memory(_) {}
   problem.allowed_bytes()
 }

@@ -1,6 +1,6 @@
-// Says whether the package agrees with the plain solver. Only tests and tested claims use this.
+// Says whether the package agrees with the plain solver. Only tests and benchmarks use this.
 import ./entries { entries_of }
-import ./problem { Item, Refusal, Selection, Shortage, Tolerance, minimum_of }
+import ./problem { Item, Refusal, Selection, Tolerance }
 import ./required { Problem, Split }
 import ./solver as plain
 
@@ -57,18 +57,20 @@ fn is_exact(chosen: Selection, items: [Item], by_table: Selection?) -> Bool {
 
 // Returns none if the table is too large to compare with. tests/no_table.tests checks such answers.
 fn exact_in_least_memory(items: [Item], capacity: Int) -> Selection? {
-  needed = table_bytes(items, capacity, tolerance: 0)
+  needed = table_bytes(items, capacity, tolerance: 0) else 0
   if needed > largest_table { return none }
   plain.solve(items, capacity, 0, Size(needed)) catch _ { panic("the table fits") }
 }
 
 // Whether nothing is taken beyond its minimum if it's worthless, or while an identical item before
-// it has copies left. An exactly-one group may have only worthless items.
-fn keeps_tie_rules(items: [Item], counts: [Int]) -> Bool {
+// it has copies left. An exactly-one group may have only worthless items. This reads the rules for
+// itself, so that it can't share a mistake with a solver.
+pub fn keeps_tie_rules(items: [Item], counts: [Int]) -> Bool {
   var passed_over = Set<Item>()
   for at, item in items {
+    minimum = if item.rule is :at_least(least) | :between(least, _) { least } else { 0 }
     is_wasted = item.value == 0 and item.rule is not :exactly_one_of(_)
-    if counts[at] > minimum_of(item.rule) and (is_wasted or passed_over.has(item)) { return false }
+    if counts[at] != minimum and (is_wasted or passed_over.has(item)) { return false }
     is_used_up = item.rule is :up_to(limit) | :between(_, limit) and counts[at] == limit
     if not is_used_up { passed_over.add(item) }
   }
@@ -82,11 +84,15 @@ fn is_evenly_dense(items: [Item], capacity: Int) -> Bool {
 }
 
 fn has_slow_table(items: [Item], capacity: Int, tolerance: Tolerance) -> Bool {
-  table_bytes(items, capacity, tolerance) * items.size >= slow_table
+  table_bytes(items, capacity, tolerance) is some(bytes) and bytes * items.size >= slow_table
 }
 
-// Returns 0 for a problem that needs no table.
-fn table_bytes(items: [Item], capacity: Int, tolerance: Tolerance) -> i128 {
-  outcome = outcome_of(() => plain.solve(items, capacity, tolerance, max_memory: 0))
-  if outcome is :refused(:too_much_memory(shortage)) { shortage.needed } else { 0 }
+// Returns the size of the plain solver's smaller table, or none if it needs no table. The problem
+// can't be one that's refused for anything but memory.
+pub fn table_bytes(items: [Item], capacity: Int, tolerance: Tolerance) -> i128? {
+  match outcome_of(() => plain.solve(items, capacity, tolerance, max_memory: 0)) {
+    :chosen(_) => none
+    :refused(:too_much_memory(shortage)) => shortage.needed
+    :refused(_) => panic("the problem has no fault, and doesn't overflow")
+  }
 }

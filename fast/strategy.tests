@@ -1,10 +1,10 @@
 // A small problem is settled before it's simplified, so these call that step themselves.
 import random { Rng }
+import ../core/compare { keeps_tie_rules }
 import ../core/problem { Rule, Tolerance }
 import ../core/solver as plain
 import ../support/things { Thing, grouped, items_of, scattered, unlimited }
 import ../tests/problems { crowded }
-import ../tests/ties { expect_earlier_first }
 import ./audit { audit }
 import ./intake { catalog_of }
 
@@ -22,7 +22,7 @@ fn expect_as_good(found: Found, things: [Thing], catalog: Catalog, tolerance: To
   expect chosen.is_within(tolerance) and chosen.upper_bound >= best.value
   if tolerance == 0 {
     expect (chosen.weight, chosen.value) == (best.weight, best.value)
-    expect_earlier_first(things, chosen.counts)
+    expect keeps_tie_rules(items_of(things), chosen.counts)
   }
 }
 

@@ -1,6 +1,7 @@
 import knapsack { Tolerance }
 import random
-import ../support/things { Thing, choose, grouped, limited, single, unlimited }
+import ../core/compare { table_bytes }
+import ../support/things { Thing, choose, grouped, items_of, limited, single, unlimited }
 import ./model
 import ./problems { Capacity, Few }
 
@@ -49,7 +50,7 @@ test "it's within the tolerance of exact mode, with many items and copies" (seed
 test "a tolerance solves what exact mode has no table for" {
   unit = 1_000_000_000_000
   things = [single(3 * unit, 4 * unit), single(2 * unit, 2 * unit), single(2 * unit, 2 * unit + 1)]
-  expect problems.table_bytes(things, 4 * unit, 0) == 24 * (4 * unit + 1)
+  expect table_bytes(items_of(things), 4 * unit, 0) == 24 * (4 * unit + 1)
   expect_within(things, 4 * unit, 4 * unit + 1, 0.001)
 }
 

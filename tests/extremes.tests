@@ -2,11 +2,11 @@
 // or refused for a true reason.
 import knapsack { Rule, Tolerance }
 import random
-import ../core/compare { outcome_of }
+import ../core/compare { outcome_of, table_bytes }
 import ../core/solver as plain
 import ../support/things { Thing, choose, items_of }
 import ./model { Totals }
-import ./problems { crowded, expect_as_plain, table_bytes }
+import ./problems { crowded, expect_as_plain }
 
 const little_memory = 20_000
 
@@ -219,7 +219,7 @@ fn expect_fair_shortage(things: [Thing], spare_room: Int) {
   capacity = problems.least_capacity(things) + spare_room
   tolerances: List<Tolerance> = [0, 0.02, 0.3]
   for tolerance in tolerances {
-    needed = table_bytes(things, capacity, tolerance) else continue
+    needed = Int(table_bytes(items_of(things), capacity, tolerance) else continue)
     expect needed <= 24 * (spare_room + 1)
     expect (needed / 24 - 1) * tolerance.units <= 2_000_000_000 * rounded_count(things, spare_room)
     expect choose(things, capacity, tolerance, max_memory: needed) succeeds

@@ -2,7 +2,6 @@
 import knapsack
 import random
 import ../core/compare { is_as_plain, outcome_of }
-import ../core/solver as plain
 import ../support/things {
   Thing, choose, exactly_one, grouped, items_of, limited, single, unlimited,
 }
@@ -16,15 +15,6 @@ pub fn expect_as_plain(
 ) {
   outcome = outcome_of(() => choose(things, capacity, tolerance, max_memory))
   expect is_as_plain(outcome, items_of(things), capacity, tolerance, max_memory)
-}
-
-// Returns the size of the smaller table, or none for a problem that needs no table.
-pub fn table_bytes(things: [Thing], capacity: Int, tolerance: knapsack.Tolerance) -> Int? {
-  _ = plain.solve(items_of(things), capacity, tolerance, 0) catch :too_much_memory(shortage) {
-    return Int(shortage.needed)
-  }
-
-  none
 }
 
 // Each has to get one of its six encodings.

@@ -2,20 +2,13 @@
 // could share a mistake.
 import knapsack
 import random { Rng }
-import ../support/things { Thing, choose }
+import ../core/compare { keeps_tie_rules }
+import ../support/things { Thing, choose, items_of }
 import ./model
 import ./problems { Capacity, Few, crowded, least_capacity, with_requirements }
 
-// A later twin is only taken once the earlier one has none left to give.
-pub fn expect_earlier_first(things: [Thing], counts: [Int]) {
-  for later, twin in things {
-    if counts[later] == model.minimum(twin) { continue }
-    for earlier, thing in things[..later] {
-      if thing == twin {
-        expect thing.rule is :up_to(limit) | :between(_, limit) and counts[earlier] == limit
-      }
-    }
-  }
+fn expect_tie_rules(things: [Thing], counts: [Int]) {
+  expect keeps_tie_rules(items_of(things), counts)
 }
 
 // Draws from just a few kinds, so that most items have twins, near and far.
@@ -25,7 +18,7 @@ fn repeated(edit rng: Rng, kinds: [Thing], count: Size) -> List<Thing> {
 
 test "the earlier twin is preferred in small problems" (drawn: Few, capacity: Capacity) {
   things = problems.things_of(drawn + drawn.reversed() + drawn)
-  expect_earlier_first(things, choose(things, capacity).counts)
+  expect_tie_rules(things, choose(things, capacity).counts)
 }
 
 test "the earlier twin is preferred by the greedy selection and the search" (seed: u32) {
@@ -33,7 +26,7 @@ test "the earlier twin is preferred by the greedy selection and the search" (see
   for _ in 0..10 {
     kinds = crowded(edit rng, rng.between(1, 9), 20, 1 << rng.between(2, 12))
     things = repeated(edit rng, kinds, rng.below(80))
-    expect_earlier_first(things, choose(things, rng.below(300)).counts)
+    expect_tie_rules(things, choose(things, rng.below(300)).counts)
   }
 }
 
@@ -45,7 +38,7 @@ test "the earlier twin is preferred in a subset sum" (seed: u32) {
       .map(thing => Thing { ..thing, value: thing.weight })
     target = rng.below(8 * heaviest)
     found = knapsack.subset_sum(things, target, thing => thing.weight, thing => thing.rule)
-    expect_earlier_first(things, found.counts)
+    expect_tie_rules(things, found.counts)
   }
 }
 
@@ -58,7 +51,7 @@ test "the earlier twin is preferred when the search leaves it to the table" (see
     })
 
     (things, capacity) = (repeated(edit rng, kinds, 30), rng.below(60))
-    expect_earlier_first(things, choose(things, capacity, max_memory: 24 * (capacity + 1)).counts)
+    expect_tie_rules(things, choose(things, capacity, max_memory: 24 * (capacity + 1)).counts)
   }
 }
 
@@ -71,7 +64,7 @@ test "the earlier twin is preferred when the table doesn't fit" (seed: u32) {
   })
 
   things = repeated(edit rng, kinds, rng.below(30))
-  expect_earlier_first(things, choose(things, rng.below(20 * unit)).counts)
+  expect_tie_rules(things, choose(things, rng.below(20 * unit)).counts)
 }
 
 test "the earlier twin is preferred for what's required, and for what's beyond it" (seed: u32) {
@@ -83,6 +76,6 @@ test "the earlier twin is preferred for what's required, and for what's beyond i
     }
 
     things = repeated(edit rng, with_requirements(edit rng, kinds, highest: 3), rng.below(60))
-    expect_earlier_first(things, choose(things, least_capacity(things) + rng.below(200)).counts)
+    expect_tie_rules(things, choose(things, least_capacity(things) + rng.below(200)).counts)
   }
 }
