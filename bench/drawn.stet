@@ -4,8 +4,7 @@ import knapsack { Selection, Tolerance }
 import random { Rng }
 import ../core/compare { keeps_tie_rules }
 import ../support/things { Thing, items_of }
-import ./easy { Order, in_order }
-import ./memory { Problem }
+import ./harness { Order, Problem, in_order }
 
 type Kind = repeated_items | repeated_groups | full_loads | met_sums | with_fees | tolerances
 

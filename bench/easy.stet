@@ -3,7 +3,7 @@
 import knapsack { Rule, Tolerance }
 import ../core/compare { keeps_tie_rules }
 import ../support/things { Thing, amount, items_of, numbered, scattered, single }
-import ./memory { Problem }
+import ./harness { Order, Problem, full_table, in_order }
 
 type Case =
   | parcels
@@ -20,18 +20,6 @@ type Case =
   | discounts
   | bulk_discounts
   | full_table
-
-pub type Order = as_listed | lightest_first | heaviest_first
-
-pub fn in_order(take problem: Problem, order: Order) -> Problem {
-  match order {
-    :as_listed => {}
-    :lightest_first => problem.things.sort_by(thing => thing.weight)
-    :heaviest_first => problem.things.sort_by(thing => -thing.weight)
-  }
-
-  problem
-}
 
 fn parcel(i: Int) -> Thing {
   weight = 1 + scattered(i, 9999)
@@ -65,7 +53,7 @@ fn problem_for(case: Case) -> Problem {
     :sales => Problem { things: numbered(30_000, sale), capacity: 500_000_000 }
     :disc => Problem { things: numbered(10_000, file), capacity: 4_700_000_000 }
     :larger_disc => Problem { things: numbered(10_000, file), capacity: 8_500_000_000 }
-    :full_table => Problem { ..memory.problem_for(:full_table, 2_900_000), max_memory: 69_600_048 }
+    :full_table => Problem { ..full_table(2_900_000), max_memory: 69_600_048 }
     :boxes => Problem {
       things: numbered(100_000, i => if i % 2 == 1 { single(700, 900) } else { single(450, 500) }),
       capacity: 20_000_005,

@@ -3,22 +3,11 @@
 // raised the process's peak. A process has only one peak, so each case needs its own run.
 import knapsack { Tolerance }
 import random { Rng }
-import unix { Process }
 import ../core/compare { table_bytes }
-import ../support/things { Thing, amount, choose, items_of, numbered, scattered, single }
+import ../support/things { Thing, amount, items_of }
+import ./harness { Problem, full_table, peak_bytes }
 
-// The lists of the items are on top of `max_memory`.
-const bytes_per_item = 512
-
-pub data Problem {
-  things: List<Thing>,
-  capacity: Int,
-  tolerance: Tolerance = 0,
-  max_memory: Size = knapsack.default_max_memory,
-  current_plan: List<Int> = [],
-}
-
-pub type Case =
+type Case =
   | table_by_weight
   | table_by_value
   | rounded_table
@@ -45,7 +34,7 @@ fn with_fee(capacity: Int, heavier: Int = 1, dearer: Int = 1) -> List<Thing> {
 }
 
 // The capacity should be a multiple of 1,000.
-pub fn problem_for(case: Case, capacity: Int) -> Problem {
+fn problem_for(case: Case, capacity: Int) -> Problem {
   // The search leaves a problem with a number this large to the table.
   huge = (1 << 60) / capacity
   match case {
@@ -59,15 +48,7 @@ pub fn problem_for(case: Case, capacity: Int) -> Problem {
       capacity: capacity * huge,
       tolerance: Tolerance.units(30_000_000_000 / capacity),
     }
-
-    // The search gives up, and then the best selection is in the table's last cell but one.
-    :full_table => Problem {
-      things: numbered(100, i => {
-        weight = 2 * (15_000 + scattered(i, 40_000))
-        single(weight, weight + 13_500)
-      }),
-      capacity: capacity + 1,
-    }
+    :full_table => full_table(capacity)
 
     // Nearly every item is as dense as the rest, and no selection fills the capacity.
     :search => Problem {
@@ -138,58 +119,29 @@ pub fn any_problem(seed: Int) -> Problem {
   Problem { things, capacity: capacity + 1, tolerance: if is_rounded { 0.2 } else { 0 } }
 }
 
-// Requires every group, and one more copy of each light item. The old capacity is the spare room.
-pub fn with_requirements(take problem: Problem) -> Problem {
-  for edit thing in problem.things {
-    thing.rule = match thing.rule {
-      :one_of(name) => :exactly_one_of(name)
-      :up_to(limit) if thing.weight < problem.capacity / 2 => :between(1, limit + 1)
-      :unlimited => :at_least(1)
-      else => continue
-    }
-  }
-
-  _ = Problem { ..problem, capacity: 0 }.solve() catch :cannot_fit(some(least)) {
-    return Problem { ..problem, capacity: problem.capacity + least }
-  }
-
-  panic("something that has a weight is required")
-}
-
 // The plan is the greedy selection, which is allowed and takes no memory to find.
 pub fn with_plan(take problem: Problem) -> Problem {
   problem.current_plan = Problem { ..problem, tolerance: 1 }.solve().counts
   problem
 }
 
-pub fn Problem.solve(self) -> knapsack.Selection {
-  choose(@things, @capacity, @tolerance, @max_memory, @current_plan)
-}
-
-pub fn Problem.allowed_bytes(self) -> Int { @max_memory + bytes_per_item * @things.size }
-
-fn Problem.table_memory(self) -> Size {
-  bytes = table_bytes(items_of(@things), @capacity, @tolerance)
+fn table_memory(problem: Problem) -> Size {
+  bytes = table_bytes(items_of(problem.things), problem.capacity, problem.tolerance)
   Size(bytes else panic("the greedy selection isn't enough for any of the cases"))
 }
 
 // Returns the most bytes that the call should have taken.
 fn solve_in_table_memory(take problem: Problem) -> Int {
-  problem.max_memory = problem.table_memory()
+  problem.max_memory = table_memory(problem)
   _ = problem.solve()
   problem.allowed_bytes()
 }
 
 // The same with only a part of the table's memory, so the problem may be refused.
 pub fn try_in_less_memory(take problem: Problem, divisor: Int) -> Int {
-  problem.max_memory = (problem.table_memory() - 1) / divisor
+  problem.max_memory = (table_memory(problem) - 1) / divisor
   _ = problem.solve() catch :too_much_memory(_) {}
   problem.allowed_bytes()
-}
-
-pub fn peak_bytes() -> Int {
-  :ok(_, _, peak) = Process.resource_usage() else panic("a process can read its own usage")
-  peak
 }
 
 fn main() -> u8 {

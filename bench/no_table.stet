@@ -3,7 +3,7 @@
 import knapsack { Rule }
 import random
 import ../support/things { Thing, amount, numbered, scattered }
-import ./memory { Problem, peak_bytes, with_requirements }
+import ./harness { Problem, peak_bytes }
 
 type Case =
   | close_payment
@@ -78,11 +78,8 @@ fn problem_for(case: Case) -> Problem {
       capacity: 1 << 48,
       tolerance: 0.000000001,
     }
-    :required_payment => with_requirements(Problem {
-      things: hundreds(200, 100_000, _ => :up_to(1)),
-      capacity: 500_000_050,
-    })
-    :many_required => with_requirements(Problem { things: many_things(1 << 20), capacity: 1 << 48 })
+    :required_payment => problem_for(:unmet_payment).requiring_one_of_each()
+    :many_required => problem_for(:many_items).requiring_one_of_each()
   }
 }
 

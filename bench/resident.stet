@@ -3,7 +3,7 @@
 import knapsack { Rule }
 import random { Rng }
 import ../support/things { Thing, amount }
-import ./memory { Problem, peak_bytes }
+import ./harness { Problem, peak_bytes }
 
 // Values follow weights, and one odd weight hides the common factor of the rest. So the search
 // usually gives up, and leaves what it has freed to a table that only just fits.

@@ -56,19 +56,19 @@ done | all_within 91
 # Requirements make more lists of the items.
 {
   for seed in $(seq 0 15); do
-    echo "solve_in_table_memory(with_requirements(any_problem($seed)))"
-    echo "try_in_less_memory(with_requirements(any_problem($seed)), 16)"
+    echo "solve_in_table_memory(any_problem($seed).requiring_one_of_each())"
+    echo "try_in_less_memory(any_problem($seed).requiring_one_of_each(), 16)"
   done
   for case in search search_then_table copies_then_table sum_by_bits sum_by_lists; do
-    echo "solve_in_table_memory(with_requirements(problem_for(:$case, 20000)))"
-    echo "try_in_less_memory(with_requirements(problem_for(:$case, 200000)), 47)"
+    echo "solve_in_table_memory(problem_for(:$case, 20000).requiring_one_of_each())"
+    echo "try_in_less_memory(problem_for(:$case, 200000).requiring_one_of_each(), 47)"
   done
 } | all_within 42
 
 # A plan adds a map of its groups.
 for seed in $(seq 0 7); do
   echo "solve_in_table_memory(with_plan(any_problem($seed)))"
-  echo "try_in_less_memory(with_plan(with_requirements(any_problem($seed))), 16)"
+  echo "try_in_less_memory(with_plan(any_problem($seed).requiring_one_of_each()), 16)"
 done | all_within 16
 
 # `resident CASE CAPACITY WAY` asks the system, which also sees what's been freed but not given
