@@ -119,7 +119,7 @@ A greedy selection is tried first, and returned if a bound shows that it's good 
 
 A current plan is checked as the items are read, and on these jobs adds less than the reading takes: about 5 µs for the freight, and 20 to 35 µs for the video (bench/current_plan.stet). Most of that is one hash lookup for each group, so with groups of only one or two items it can take a few times as long as the reading.
 
-If that takes more than a few milliseconds, identical items and identical groups are merged. Then the items that are just as dense as the last that fits are sorted and shuffled, to see if some of them fill the capacity. These long lists are from bench/easy.stet, and take about as long sorted either way or not at all:
+If that takes more than a few milliseconds, identical items and identical groups are merged. Then the items that are just as dense as the last that fits are sorted and shuffled, to see if some of them fill the capacity. These long lists are from bench/quick_known_answers.stet, and take about as long sorted either way or not at all:
 
 | List | Time |
 |-|-|
@@ -177,11 +177,11 @@ These are only tested:
 - That passing an answer's counts back as your plan gets that answer again.
 - Which fault is reported if one item has several, and the words of a refusal.
 - That the counts, bound and refusals are the very ones of the plain solver in core/, without a plan, on the benchmark's jobs and on generated problems of many shapes whose table is quick. With a tolerance, equally dense items may get their exact answer instead. Where the table is slow or doesn't fit, an exact answer only has to have the plain solver's weight and value and keep the rules for ties, and huge problems are compared with trying every combination.
-- That an exact answer has the same weight in every order, and that long lists are answered in seconds, sorted either way or not at all. test/easy.sh and test/drawn.sh try lists with repeats, with a few rates and with fees, and subset sums.
+- That an exact answer has the same weight in every order, and that long lists are answered in seconds, sorted either way or not at all. test/quick_known_answers.sh and test/quick_in_any_form.sh try lists with repeats, with a few rates and with fees, and subset sums.
 - That 20 items with numbers up to 10^15 are never refused.
 - That a subset sum never overflows, that the memory a refusal asks for is enough, and that a tolerance needs no more cells than is said above.
 - That a call stays within `max_memory`. test/memory.sh measures each kind of table, a search, a search that gives up, subset sums, and drawn problems under each kind of rule, with or without requirements or a plan, with the table's memory and with less. test/no_table.sh measures large answers and refusals, and test/resident.sh asks the system about tables and bit sets that only just fit. They allow 512 bytes an item for the lists, and only 1 MB of the margin.
-- That a tolerance takes seconds at most where the exact answer is quick, on the problems in test/easy.sh, test/drawn.sh, test/work.sh and test/no_table.sh.
+- That a tolerance takes seconds at most where the exact answer is quick, on the problems in test/quick_known_answers.sh, test/quick_in_any_form.sh, test/work.sh and test/no_table.sh.
 - That a refusal comes soon. test/no_table.sh allows 30 s, in case the machine is slow.
 - That each function is called once for each item, and that the default rule is one of each.
 

@@ -1,5 +1,6 @@
-// Long lists that should be answered at once, for test/easy.sh. `easy CASE ORDER MILLIONTHS` prints
-// the answer within that tolerance, and exits with 1 if an exact one breaks the rules for ties.
+// Problems whose answers are known, and should come at once in any order and at any tolerance.
+// test/quick_known_answers.sh has the answers. `quick_known_answers CASE ORDER MILLIONTHS` prints
+// the one within that tolerance, and exits with 1 if an exact one breaks the rules for ties.
 import knapsack { Rule, Tolerance }
 import ../core/compare { keeps_tie_rules }
 import ../support/things { Thing, amount, items_of, numbered, scattered, single }
@@ -13,7 +14,7 @@ type Case =
   | larger_disc
   | boxes
   | streams
-  | many_amounts
+  | stocked_amounts
   | close_amounts
   | spread_amounts
   | unlimited_amounts
@@ -65,7 +66,7 @@ fn problem_for(case: Case) -> Problem {
       }),
       capacity: 200_000_050,
     }
-    :many_amounts => Problem {
+    :stocked_amounts => Problem {
       things: amounts(2000, 2_000_000, 999_999, :up_to(40)),
       capacity: 800_000_001,
     }
@@ -111,6 +112,6 @@ fn main() -> u8 {
 }
 
 fn usage() -> u8 {
-  Log.line("usage: easy CASE ORDER MILLIONTHS")
+  Log.line("usage: quick_known_answers CASE ORDER MILLIONTHS")
   2
 }

@@ -1,5 +1,6 @@
-// Draws problems that should be easy however they're put, for test/drawn.sh. `drawn KIND COUNT`
-// checks so many of a kind, and prints each that's answered wrongly or slowly.
+// Draws problems that should be quick in any form: sorted or not, with a line for each copy, or
+// with a tolerance. `quick_in_any_form KIND COUNT` checks so many of a kind, and prints each that's
+// answered wrongly or slowly. test/quick_in_any_form.sh runs it.
 import knapsack { Selection, Tolerance }
 import random { Rng }
 import ../core/compare { keeps_tie_rules }
@@ -192,6 +193,6 @@ fn main() -> u8 {
 }
 
 fn usage() -> u8 {
-  Log.line("usage: drawn KIND COUNT")
+  Log.line("usage: quick_in_any_form KIND COUNT")
   2
 }

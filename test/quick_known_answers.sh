@@ -1,14 +1,14 @@
 #!/bin/sh
-# Runs bench/easy.stet's long lists. Each takes a second at most, and most take minutes if they're
-# solved the hard way.
+# Runs bench/quick_known_answers.stet's problems. Each takes a second at most, and most take minutes
+# if they're solved the hard way.
 set -eu
 
-stet build bench/easy.stet -o tmp/test_easy
+stet build bench/quick_known_answers.stet -o tmp/test_quick_known_answers
 
 # `exactly CASE ANSWER` tries every order.
 exactly() {
   for order in as_listed lightest_first heaviest_first; do
-    answer=$(timeout 10 tmp/test_easy "$1" $order 0)
+    answer=$(timeout 10 tmp/test_quick_known_answers "$1" $order 0)
     echo "$answer"
     test "$answer" = "$2"
   done
@@ -17,7 +17,7 @@ exactly() {
 # `within CASE MILLIONTHS LEAST_VALUE` does too.
 within() {
   for order in as_listed lightest_first heaviest_first; do
-    answer=$(timeout 10 tmp/test_easy "$1" $order "$2")
+    answer=$(timeout 10 tmp/test_quick_known_answers "$1" $order "$2")
     echo "$answer"
     test "$(echo "$answer" | sed 's/.*value \([0-9]*\).*/\1/')" -ge "$3"
   done
@@ -32,8 +32,8 @@ exactly larger_disc "weight 8500000000, value 8500000000"
 exactly boxes "weight 19999900, value 25714000, 2 x 450, 28570 x 700"
 exactly streams "weight 199999500, value 75999960, 66667 x 1500, 33333 x 3000"
 
-exactly many_amounts "weight 800000001, value 800000001"
-within many_amounts 1000 799200001
+exactly stocked_amounts "weight 800000001, value 800000001"
+within stocked_amounts 1000 799200001
 exactly close_amounts "weight 300000001, value 300000001"
 within close_amounts 100 299970001
 exactly spread_amounts "weight 500012345, value 500012345"
