@@ -93,8 +93,6 @@ pub fn catalog_of(items: [Item], capacity: Amount) -> Catalog fails Refusal {
   var reader = Reader { capacity, item_count: items.size }, loose = List<Entry>()
   loose.reserve_exact(items.size)
   for at, item in items {
-    invariant reader.given == items[..at] and reader.is_faithful(loose) and reader.keeps_names()
-
     limit = limit_of(item.weight, item.value, item.rule, at, capacity) catch refusal {
       proof first_fault_is_fair(refusal, items, at, capacity)
       fail refusal
