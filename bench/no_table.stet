@@ -37,6 +37,12 @@ fn many_things(noise: Int, heaviest: Int = 1 << 39) -> List<Thing> {
   })
 }
 
+fn unmet_payment() -> Problem {
+  Problem { things: hundreds(200, 100_000, _ => :up_to(1)), capacity: 500_000_050 }
+}
+
+fn many_items() -> Problem { Problem { things: many_things(1 << 20), capacity: 1 << 48 } }
+
 fn problem_for(case: Case) -> Problem {
   match case {
     :close_payment => Problem {
@@ -51,10 +57,7 @@ fn problem_for(case: Case) -> Problem {
       capacity: 1_000_000_000,
       tolerance: 0.00005,
     }
-    :unmet_payment => Problem {
-      things: hundreds(200, 100_000, _ => :up_to(1)),
-      capacity: 500_000_050,
-    }
+    :unmet_payment => unmet_payment()
     :grouped_billion => Problem { things: hundreds(100, 500_009, in_pairs), capacity: 999_999_950 }
     :full_bit_sets => Problem {
       things: hundreds(400, 50_021, in_pairs),
@@ -72,14 +75,10 @@ fn problem_for(case: Case) -> Problem {
     }
     :many_amounts => Problem { things: many_things(0), capacity: 1 << 48 }
     :many_huge_amounts => Problem { things: many_things(0, 1 << 50), capacity: 1 << 58 }
-    :many_items => Problem { things: many_things(1 << 20), capacity: 1 << 48 }
-    :many_items_rounded => Problem {
-      things: many_things(1 << 20),
-      capacity: 1 << 48,
-      tolerance: 0.000000001,
-    }
-    :required_payment => problem_for(:unmet_payment).requiring_one_of_each()
-    :many_required => problem_for(:many_items).requiring_one_of_each()
+    :many_items => many_items()
+    :many_items_rounded => Problem { ..many_items(), tolerance: 0.000000001 }
+    :required_payment => unmet_payment().requiring_one_of_each()
+    :many_required => many_items().requiring_one_of_each()
   }
 }
 
