@@ -47,8 +47,10 @@ pub fn solve(solver: Solver, rival: Rival) -> Found fails Refusal {
   merged = Merged(solver.catalog, rival)
   if by_merging(solver, merged) is some(found) { return merged.shared_out(found) }
 
-  // Only the table's way of breaking ties prefers the earlier of identical stages.
-  thoroughly(solver, forecast, if merged.has_repeats { :as_table } else { :any }, rival)
+  // Only the table's way of breaking ties prefers the earlier of identical stages. This is the
+  // last use of `merged`, so that it's freed before the thorough try.
+  ties: Ties = if merged.has_repeats { :as_table } else { :any }
+  thoroughly(solver, forecast, ties, rival)
 }
 
 // Step 3. Any tie will do, since sharing the counts out is what prefers the earlier stages.
